@@ -3,5 +3,15 @@
 pub module
 
 import ./core/contents
+import ./core/operation
+import ./core/shore
+import ./core/volume
 
 pub type Contents = contents.Contents
+pub type Item = volume.Item
+pub type Kind = volume.Kind
+pub type Operation = operation.Operation
+pub type PathError = volume.PathError
+pub type PathProblem = volume.PathProblem
+pub type Shore = shore.Shore
+pub type Volume = volume.Volume

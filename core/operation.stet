@@ -1,0 +1,130 @@
+// What a user can do to a volume. An operation is first checked and turned into a step, and then
+// performed, so that the log can look at the volume in between.
+
+import ./contents { Contents, max_file_size }
+import ./volume { Id, Node, PathError, PathProblem, Place, Stamp, Volume }
+
+pub type Operation =
+  | make_folder(path: Str)
+  // Creates a file, or replaces all that it holds.
+  | save(path: Str, bytes: [u8])
+  // Overwrites part of a file. If the offset is past the end, the gap reads as zeros.
+  | write(path: Str, offset: Int, bytes: [u8])
+  // Cuts a file short, or extends it with zeros.
+  | resize(path: Str, size: Int)
+  // Moves a file or a folder. A file may replace another file.
+  | rename(from: Str, to: Str)
+  // Removes a file, or an empty folder.
+  | remove(path: Str)
+
+internal data Step { id: Id, action: Action }
+
+internal type Action =
+  | make_folder(Place)
+  | make_file(Place, bytes: [u8])
+  | save(bytes: [u8])
+  | write(offset: Size, bytes: [u8])
+  | resize(Size)
+  | move(Place, replaced: Id?)
+  | remove
+
+// Checks an operation, and returns none if it has nothing to do. `stamp` is the id for a new node.
+internal fn resolve(volume: Volume, operation: Operation, stamp: Stamp) -> Step? fails PathError {
+  from operation
+
+  match operation {
+    :make_folder(path) => {
+      place = volume.locate(path) else fail refusal(path, :exists)
+      if volume.occupant(place) is not none { fail refusal(path, :exists) }
+      Step { id: stamp, action: :make_folder(place) }
+    }
+    :save(path, bytes) => {
+      place = volume.locate(path) else fail refusal(path, :not_a_file)
+      id = volume.occupant(place) else return Step { id: stamp, action: :make_file(place, bytes) }
+      if volume.existing(id).kind() is :folder { fail refusal(path, :not_a_file) }
+      Step { id, action: :save(bytes) }
+    }
+    :write(path, offset, bytes) => {
+      id = find_file(volume, path)
+      if not 0 <= offset <= max_file_size - bytes.size { fail refusal(path, :out_of_range) }
+      if bytes.is_empty() { none } else { Step { id, action: :write(offset, bytes) } }
+    }
+    :resize(path, size) => {
+      id = find_file(volume, path)
+      if not 0 <= size <= max_file_size { fail refusal(path, :out_of_range) }
+      Step { id, action: :resize(size) }
+    }
+    :rename(from, to) => resolve_rename(volume, from, to)
+    :remove(path) => {
+      id = find_below_root(volume, path)
+      if volume.existing(id).body is :folder(children) and not children.is_empty() {
+        fail refusal(path, :not_empty)
+      }
+
+      Step { id, action: :remove }
+    }
+  }
+}
+
+fn resolve_rename(volume: Volume, from: Str, to: Str) -> Step? fails PathError {
+  from constants
+
+  id = find_below_root(volume, from)
+  place = volume.locate(to) else fail refusal(to, :is_root)
+  replaced = volume.occupant(place)
+  if replaced == id { return none }
+  if volume.is_within(place.folder, id) { fail refusal(to, :inside_itself) }
+  if replaced is some(other) and [id, other].any(each => volume.existing(each).kind() is :folder) {
+    fail refusal(to, :exists)
+  }
+
+  Step { id, action: :move(place, replaced) }
+}
+
+fn find_file(volume: Volume, path: Str) -> Id fails PathError {
+  id = volume.find(path)
+  if volume.existing(id).kind() is :folder { fail refusal(path, :not_a_file) }
+  id
+}
+
+fn find_below_root(volume: Volume, path: Str) -> Id fails PathError {
+  place = volume.locate(path) else fail refusal(path, :is_root)
+  volume.occupant(place) else fail refusal(path, :missing)
+}
+
+fn refusal(path: Str, problem: PathProblem) -> PathError { PathError { path, problem } }
+
+// Takes a step that `resolve` returned. `stamp` is the new version of a file that it edits.
+internal fn perform(edit volume: Volume, step: Step, stamp: Stamp) {
+  id = step.id
+  match step.action {
+    :make_folder(place) => {
+      volume.insert(id, Node { place, version: stamp, body: :folder(Map()) })
+      volume.attach(id, place)
+    }
+    :make_file(place, bytes) => {
+      volume.insert(id, Node { place, version: stamp, body: :file(Contents.of(bytes)) })
+      volume.attach(id, place)
+    }
+    :save(bytes) => {
+      // Saving a file unchanged keeps its version, so that it can't cause a conflict.
+      saved = Contents.of(bytes)
+      if volume.existing(id).contents() != saved {
+        volume.edit_file(id, stamp, (edit contents) => { contents = saved })
+      }
+    }
+    :write(offset, bytes) => volume.edit_file(id, stamp, (edit it) => it.write(offset, bytes))
+    :resize(size) => volume.edit_file(id, stamp, (edit it) => it.resize(size))
+    :move(place, replaced) => {
+      if replaced is some(other) { remove(edit volume, other) }
+      volume.detach(id)
+      volume.attach(id, place)
+    }
+    :remove => remove(edit volume, id)
+  }
+}
+
+fn remove(edit volume: Volume, id: Id) {
+  volume.detach(id)
+  volume.discard(id)
+}

@@ -1,0 +1,165 @@
+// A tree of files and folders, in memory. The ship and the shore each have one.
+
+import ./contents { Contents }
+
+// A number that's never issued twice. The shore is issuer 0, and each ship has a number of its own.
+internal data Stamp { issuer: Size, serial: Size }
+
+// A node is a file or a folder. It keeps its id when it's renamed, and has the same one ashore and
+// at sea.
+internal type Id = Stamp
+
+// A file gets a new version each time it's edited. A folder's never changes.
+internal type Version = Stamp
+
+internal const root = Stamp { issuer: 0, serial: 0 }
+
+internal data Place { folder: Id, name: Text }
+internal type Body = file(Contents) | folder(Map<Text, Id>)
+internal data Node { place: Place, version: Version, body: Body }
+
+pub type Kind = file | folder
+pub data Item { name: Text, kind: Kind }
+
+pub type PathProblem =
+  | bad_name
+  | missing
+  | exists
+  | not_a_file
+  | not_a_folder
+  | not_empty
+  | is_root
+  | inside_itself
+  | out_of_range
+
+// An operation or a read was refused, and nothing was changed.
+pub data PathError { path: Text, problem: PathProblem }
+
+PathError is Shown {
+  fn text(self) -> Text {
+    reason = match @problem {
+      :bad_name => "has . or .. in it"
+      :missing => "doesn't exist"
+      :exists => "already exists"
+      :not_a_file => "is a folder"
+      :not_a_folder => "has a file where a folder is needed"
+      :not_empty => "isn't empty"
+      :is_root => "is the root"
+      :inside_itself => "is inside the folder that's being moved"
+      :out_of_range => "can't have a negative offset or size, or one over 2^56"
+    }
+
+    "'{@path}' {reason}"
+  }
+}
+
+pub type Volume { nodes: Map<Id, Node> }
+
+internal fn Volume.empty() -> Volume {
+  top = Node { place: Place { folder: root, name: "" }, version: root, body: :folder(Map()) }
+  Volume { nodes: Map.of_pairs([(root, top)]) }
+}
+
+// Returns what a file holds now, in constant time. Later edits don't change the result.
+pub fn Volume.read(self, path: Str) -> Contents fails PathError {
+  :file(contents) = @nodes[@find(path)].body else fail PathError { path, problem: :not_a_file }
+  contents
+}
+
+// Returns what's in a folder, sorted by name. The root's path is "".
+pub fn Volume.list(self, path: Str) -> List<Item> fails PathError {
+  :folder(children) = @nodes[@find(path)].body else fail PathError { path, problem: :not_a_folder }
+  children
+    .map((name, id) => Item { name, kind: @nodes[id].kind() })
+    .sorted_by(item => item.name[..])
+}
+
+// Returns whether a path is a file or a folder, or none if it's neither.
+pub fn Volume.kind(self, path: Str) -> Kind? {
+  id = @find(path) catch _ { return none }
+  @nodes[id].kind()
+}
+
+internal fn is_name(name: Str) -> Bool {
+  not name.is_empty() and name != "." and name != ".." and not name.has('/')
+}
+
+internal fn Node.kind(self) -> Kind {
+  if @body is :file(_) { :file } else { :folder }
+}
+
+internal fn Node.contents(self) -> Contents? {
+  if @body is :file(contents) { contents } else { none }
+}
+
+internal fn Volume.node(self, id: Id) -> read Node? { @nodes.get(id) }
+
+internal fn Volume.existing(self, id: Id) -> read Node { @nodes[id] }
+
+internal fn Volume.occupant(self, place: Place) -> Id? { @child(place.folder, place.name) }
+
+fn Volume.child(self, folder: Id, name: Str) -> Id? {
+  :folder(children) = (try @nodes.get(folder)).body else return none
+  try children.get(name)
+}
+
+internal fn Volume.find(self, path: Str) -> Id fails PathError {
+  place = @locate(path) else return root
+  @occupant(place) else fail PathError { path, problem: :missing }
+}
+
+// Returns the place that a path names, which may be vacant, or none for the root.
+internal fn Volume.locate(self, path: Str) -> Place? fails PathError {
+  var folder = root, last: Str = ""
+  for name in path.split('/') {
+    if name.is_empty() { continue }
+    if not is_name(name) { fail PathError { path, problem: :bad_name } }
+    if not last.is_empty() {
+      folder = @child(folder, last) else fail PathError { path, problem: :missing }
+      if @nodes[folder].body is :file(_) { fail PathError { path, problem: :not_a_folder } }
+    }
+
+    last = name
+  }
+
+  if last.is_empty() { none } else { Place { folder, name: last } }
+}
+
+// Whether `id` is `ancestor`, or somewhere below it.
+internal fn Volume.is_within(self, id: Id, ancestor: Id) -> Bool {
+  var at = id
+  while at != ancestor {
+    if at == root { return false }
+    at = @nodes[at].place.folder
+  }
+
+  true
+}
+
+// The methods below leave it to their callers to keep the volume a tree. Several nodes can trade
+// places, by detaching them all and then attaching them all.
+
+// Adds a node that isn't attached to its place yet.
+internal fn Volume.insert(edit self, id: Id, take node: Node) { @nodes[id] = node }
+
+// Forgets a node that has been detached.
+internal fn Volume.discard(edit self, id: Id) { @nodes.swap_remove(id) }
+
+internal fn Volume.attach(edit self, id: Id, place: Place) {
+  @nodes[id].place = place
+  :folder(children) = edit @nodes[place.folder].body else panic("a node's parent is a folder")
+  if children.put(place.name, id) is not none { panic("a name is vacated before it's reused") }
+}
+
+internal fn Volume.detach(edit self, id: Id) {
+  place = copy @nodes[id].place
+  :folder(children) = edit @nodes[place.folder].body else panic("a node's parent is a folder")
+  children.swap_remove(place.name)
+}
+
+internal fn Volume.edit_file(edit self, id: Id, version: Version, change: fn(edit Contents)) {
+  edit node = @nodes[id]
+  node.version = version
+  :file(contents) = edit node.body else panic("only files are edited")
+  change(edit contents)
+}
