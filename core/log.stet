@@ -1,0 +1,92 @@
+// The ship's log of what it has done and not yet sent.
+//
+// Each operation is folded into one entry for the node that it touches, so the log is always fully
+// trimmed. An entry has the node's earlier state, and the parts of it that have been written since.
+// Its present state is in the ship's volume, so the log holds no second copy of any bytes.
+
+import ./contents { Contents }
+import ./operation { Step }
+import ./ranges { Ranges }
+import ./volume { Id, Place, Version, Volume }
+
+// What a node was when the log began. A folder has no contents.
+internal data Earlier { place: Place, version: Version, contents: Contents? }
+
+// The file is now its first `kept` earlier bytes and then zeros, except in the `written` ranges.
+internal data Edits { kept: Size, written: Ranges }
+
+// `earlier` is none for a node that the ship made, and `edits` is none if its bytes are untouched.
+internal data Entry { earlier: Earlier?, edits: Edits? = none }
+
+internal type Log { internal readonly entries: Map<Id, Entry> = Map() }
+
+// How much is in the log: the files and folders that it covers, and the bytes written to them.
+pub data Backlog { entries: Size, bytes: Int }
+
+internal fn Log.empty() -> Log { Log {} }
+
+internal fn Log.backlog(self) -> Backlog {
+  var bytes = 0
+  for _, entry in @entries {
+    if entry.edits is some(edits) { bytes += edits.written.total }
+  }
+
+  Backlog { entries: @entries.size, bytes }
+}
+
+// Records a step that's about to be performed on `volume`.
+internal fn Log.record(edit self, volume: Volume, step: Step) {
+  id = step.id
+  match step.action {
+    :make_folder(_) => @entries[id] = Entry { earlier: none }
+    :make_file(_, bytes) => {
+      @entries[id] = Entry { earlier: none }
+      @edits(volume, id).written.add(0, bytes.size)
+    }
+    :save(bytes) => {
+      edit edits = @edits(volume, id)
+      edits.cut(0)
+      edits.written.add(0, bytes.size)
+    }
+    :write(offset, bytes) => @edits(volume, id).written.add(offset, offset + bytes.size)
+    :resize(size) => @edits(volume, id).cut(size)
+    :move(place, replaced) => {
+      if replaced is some(other) { @record_removal(volume, other) }
+      edit entry = @entry(volume, id)
+      is_back = entry.earlier is some(earlier) and earlier.place == place
+      if is_back and entry.edits is none { @entries.swap_remove(id) }
+    }
+    :remove => @record_removal(volume, id)
+  }
+}
+
+// A node that the shore never heard of is forgotten. For any other, only the removal is left.
+fn Log.record_removal(edit self, volume: Volume, id: Id) {
+  edit entry = @entry(volume, id)
+  entry.edits = none
+  if entry.earlier is none { @entries.swap_remove(id) }
+}
+
+fn Log.entry(edit self, volume: Volume, id: Id) -> edit Entry {
+  @entries.get_or_insert_by(id, () => {
+    node = volume.existing(id)
+    Entry {
+      earlier: Earlier { place: node.place, version: node.version, contents: node.contents() },
+    }
+  })
+}
+
+fn Log.edits(edit self, volume: Volume, id: Id) -> edit Edits {
+  edit entry = @entry(volume, id)
+  if entry.edits is none {
+    kept = if entry.earlier?.contents is some(contents) { contents.size } else { 0 }
+    entry.edits = Edits { kept, written: Ranges.empty() }
+  }
+
+  entry.edits else panic("it was just set")
+}
+
+fn Edits.cut(edit self, size: Size) {
+  @kept = min(@kept, size)
+  @written.cut(size)
+}
