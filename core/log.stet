@@ -86,7 +86,7 @@ fn Log.edits(edit self, volume: Volume, id: Id) -> edit Edits {
   entry.edits else panic("it was just set")
 }
 
-fn Edits.cut(edit self, size: Size) {
+internal fn Edits.cut(edit self, size: Size) {
   @kept = min(@kept, size)
   @written.cut(size)
 }
