@@ -1,0 +1,137 @@
+// A change is what the log has left of a node's operations. It carries the earlier state that it
+// was made against, and this module checks that against the shore's volume.
+
+import ./contents { Contents }
+import ./patch { Patch }
+import ./volume { Id, Place, Version, Volume }
+
+// A node as the ship last knew it ashore.
+internal data Seen { id: Id, place: Place, version: Version }
+
+// A file that ends up with a removed file's name `replaces` it, in the same change, so the shore
+// never loses the one without getting the other. A new file's patch has that file as its basis.
+internal type Change =
+  | make_folder(id: Id, to: Place)
+  | make_file(id: Id, to: Place, replaces: Seen?, version: Version, patch: Patch)
+  | rewrite(file: Seen, version: Version, patch: Patch)
+  | move(id: Id, from: Place, to: Place, replaces: Seen?)
+  | remove(node: Seen)
+
+// How the shore differs from what a change expected.
+pub type Reason =
+  | edited         // The file's contents have changed.
+  | moved          // It has another name, or is in another folder.
+  | removed        // It isn't there.
+  | replaced       // Something else has its old name.
+  | name_taken     // Something else has the name that it was to get.
+  | no_folder      // The folder that it was to go in isn't there.
+  | not_empty      // The folder to be removed has something in it.
+  | inside_itself  // The move would put a folder inside itself.
+  | invalid        // No ship makes such a change, so the packets were forged.
+
+// `node` is what's in the way, or what's missing.
+internal data Obstacle { reason: Reason, node: Id }
+
+internal fn Change.id(self) -> Id {
+  match self {
+    :make_folder(id, _) | :make_file(id, _, _, _, _) | :move(id, _, _, _) => id
+    :rewrite(seen, _, _) | :remove(seen) => seen.id
+  }
+}
+
+internal fn Change.destination(self) -> read Place? {
+  match self {
+    :make_folder(_, to) | :make_file(_, to, _, _, _) | :move(_, _, to, _) => to
+    :rewrite(_, _, _) | :remove(_) => none
+  }
+}
+
+// Returns the node that this change removes or replaces.
+internal fn Change.victim(self) -> read Seen? {
+  match self {
+    :make_file(_, _, replaces, _, _) | :move(_, _, _, replaces) => try replaces
+    :remove(seen) => seen
+    :make_folder(_, _) | :rewrite(_, _, _) => none
+  }
+}
+
+// Checks the earlier state of the nodes that a change is about. No other change can make up for a
+// difference here.
+internal fn mismatch(volume: Volume, change: Change) -> Obstacle? {
+  if change.victim() is some(seen) and victim_mismatch(volume, seen) is some(found) { return found }
+  match change {
+    :make_folder(id, _) => unless(volume.node(id) is none, :invalid, id)
+    :make_file(id, _, replaces, _, patch) => {
+      if replaces is some(seen) and volume.node(seen.id) is none { return gone(volume, seen) }
+      unless(volume.node(id) is none and fits(patch, basis(volume, replaces)), :invalid, id)
+    }
+    :rewrite(seen, _, patch) => {
+      node = volume.node(seen.id) else return gone(volume, seen)
+      if node.version != seen.version { return Obstacle { reason: :edited, node: seen.id } }
+
+      // An edit follows a file that was renamed ashore, unless its name went to another. Then the
+      // old file is likely a backup, where the edit would never be seen.
+      if volume.occupant(seen.place) is some(other) and other != seen.id {
+        return Obstacle { reason: :replaced, node: other }
+      }
+
+      unless(fits(patch, node.contents()), :invalid, seen.id)
+    }
+    :move(id, from, to, _) => {
+      node = volume.node(id) else return gone_from(volume, id, from)
+      unless(node.place == from or node.place == to, :moved, id)
+    }
+    :remove(_) => none
+  }
+}
+
+// A node may be removed if it's just as the ship saw it, or if the shore has removed it too.
+fn victim_mismatch(volume: Volume, seen: Seen) -> Obstacle? {
+  node = volume.node(seen.id)
+    else return Obstacle { reason: :replaced, node: try volume.occupant(seen.place) }
+
+  if node.version != seen.version { return Obstacle { reason: :edited, node: seen.id } }
+  unless(node.place == seen.place, :moved, seen.id)
+}
+
+fn gone(volume: Volume, seen: Seen) -> Obstacle { gone_from(volume, seen.id, seen.place) }
+
+fn gone_from(volume: Volume, id: Id, place: Place) -> Obstacle {
+  other = volume.occupant(place) else return Obstacle { reason: :removed, node: id }
+  Obstacle { reason: :replaced, node: other }
+}
+
+fn unless(is_fine: Bool, reason: Reason, node: Id) -> Obstacle? {
+  if is_fine { none } else { Obstacle { reason, node } }
+}
+
+fn fits(patch: Patch, contents: Contents?) -> Bool { contents is some(it) and patch.fits(it) }
+
+// Returns the bytes that a new file's patch starts from.
+internal fn basis(volume: Volume, replaces: Seen?) -> Contents? {
+  seen = replaces else return Contents.empty()
+  (try volume.node(seen.id)).contents()
+}
+
+// Returns what has to be made, or to get out of the way, before a change can be applied. Another of
+// the ship's changes may see to that.
+internal fn needs(volume: Volume, change: Change) -> List<Obstacle> {
+  var found = List<Obstacle>()
+  if change.destination() is some(to) {
+    if not volume.node(to.folder)?.body is some(:folder(_)) {
+      found.push(Obstacle { reason: :no_folder, node: to.folder })
+    }
+
+    if volume.occupant(to) is some(other)
+        and other != change.id()
+        and other != change.victim()?.id {
+      found.push(Obstacle { reason: :name_taken, node: other })
+    }
+  }
+
+  if change.victim() is some(seen) and volume.node(seen.id)?.body is some(:folder(children)) {
+    for _, child in children { found.push(Obstacle { reason: :not_empty, node: child }) }
+  }
+
+  found
+}
