@@ -125,6 +125,21 @@ internal fn Volume.locate(self, path: Str) -> Place? fails PathError {
   if last.is_empty() { none } else { Place { folder, name: last } }
 }
 
+internal fn Volume.path(self, id: Id) -> Text { path_by(id, at => @nodes[at].place) }
+
+// Returns a node's path in the tree that `place_of` describes.
+internal fn path_by(id: Id, place_of: fn(Id) -> Place) -> Text {
+  var names = List<Text>(), at = id
+  while at != root {
+    Place { folder, name } = place_of(at)
+    names.push(name)
+    at = folder
+  }
+
+  names.reverse()
+  names.join("/")
+}
+
 // Whether `id` is `ancestor`, or somewhere below it.
 internal fn Volume.is_within(self, id: Id, ancestor: Id) -> Bool {
   var at = id

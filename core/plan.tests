@@ -1,0 +1,52 @@
+import ./operation { Operation, perform, resolve }
+import ./volume { Stamp }
+
+// Returns the plan for some operations on a volume that has the files "a" and "d/b".
+fn plan_for(operations: [Operation]) -> List<Planned> {
+  var volume = Volume.empty(), log = Log.empty(), serial = 0
+  setup: List<Operation> = [:save("a", "one"), :make_folder("d"), :save("d/b", "two")]
+  for operation in setup + copy operations {
+    if serial == setup.size { log = Log.empty() }
+    serial += 1
+    stamp = Stamp { issuer: 1, serial }
+    step = resolve(volume, operation, stamp) else continue
+    log.record(volume, step)
+    perform(edit volume, step, stamp)
+  }
+
+  plan(log, edit volume)
+}
+
+fn summary(operations: [Operation]) -> List<Text> {
+  plan_for(operations).map(planned => "{planned.note.attempt} {planned.note.path}")
+}
+
+test "a chain of renames becomes one move" {
+  planned = plan_for([:rename("a", "x"), :rename("x", "d/y"), :rename("d", "e")])
+  expect planned.map(it => (it.note.attempt, it.note.path))
+    == [(:move("d"), "e"), (:move("a"), "e/y")]
+}
+
+test "edits that cancel out aren't sent" {
+  expect summary([:write("a", 0, "two"), :resize("a", 9), :save("a", "one")]).is_empty()
+}
+
+test "edits go first, then removals from the leaves up, and then the rest from the root down" {
+  operations: List<Operation> = [
+    :rename("d", "e"),
+    :remove("e/b"),
+    :remove("e"),
+    :make_folder("x"),
+    :save("x/y", ""),
+    :write("a", 0, "O"),
+  ]
+
+  expect summary(operations) == ["edit_file a", "remove d/b", "remove d", "create x", "create x/y"]
+}
+
+test "a file that takes a removed file's name replaces it in one change" {
+  expect plan_for([:save("t", "new"), :rename("t", "a")])
+    is [Planned { change: :make_file(_, _, some(_), _, _), .. }]
+  expect plan_for([:remove("a"), :rename("d/b", "a")])
+    is [Planned { change: :move(_, _, _, some(_)), .. }]
+}
