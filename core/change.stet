@@ -58,7 +58,10 @@ internal fn Change.victim(self) -> read Seen? {
 // Checks the earlier state of the nodes that a change is about. No other change can make up for a
 // difference here.
 internal fn mismatch(volume: Volume, change: Change) -> Obstacle? {
-  if change.victim() is some(seen) and victim_mismatch(volume, seen) is some(found) { return found }
+  if change.victim() is some(seen) and victim_mismatch(volume, seen, change.id()) is some(found) {
+    return found
+  }
+
   match change {
     :make_folder(id, _) => unless(volume.node(id) is none, :invalid, id)
     :make_file(id, _, replaces, _, patch) => {
@@ -86,9 +89,11 @@ internal fn mismatch(volume: Volume, change: Change) -> Obstacle? {
 }
 
 // A node may be removed if it's just as the ship saw it, or if the shore has removed it too.
-fn victim_mismatch(volume: Volume, seen: Seen) -> Obstacle? {
-  node = volume.node(seen.id)
-    else return Obstacle { reason: :replaced, node: try volume.occupant(seen.place) }
+fn victim_mismatch(volume: Volume, seen: Seen, successor: Id) -> Obstacle? {
+  node = volume.node(seen.id) else {
+    other = try volume.occupant(seen.place)
+    return unless(other == successor, :replaced, other)
+  }
 
   if node.version != seen.version { return Obstacle { reason: :edited, node: seen.id } }
   unless(node.place == seen.place, :moved, seen.id)

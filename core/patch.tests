@@ -38,5 +38,5 @@ test "a patch that reaches outside its files doesn't fit" {
   basis = Contents.of("soup")
   expect not Patch { kept: 5, size: 9, pieces: [] }.fits(basis)
   expect not Patch { kept: 4, size: 3, pieces: [] }.fits(basis)
-  expect not Patch { kept: 4, size: 4, pieces: [Piece { offset: 3, bytes: [1, 2] }] }.fits(basis)
+  expect not Patch { kept: 4, size: 4, pieces: [Piece { gap: 3, bytes: [1, 2] }] }.fits(basis)
 }

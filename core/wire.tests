@@ -1,0 +1,44 @@
+const stamp = Stamp { issuer: 1, serial: 300 }
+const place = Place { folder: Stamp { issuer: 0, serial: 0 }, name: "é" }
+
+fn encoded(change: Change) -> List<u8> {
+  var out = List<u8>()
+  put_change(edit out, change)
+  out
+}
+
+fn samples(id: Stamp, version: Stamp, patch: Patch) -> List<Change> {
+  seen = Seen { id: version, place, version: id }
+  from = Place { folder: id, name: "x" }
+  [
+    :make_folder(id, place),
+    :make_file(id, place, none, version, patch),
+    :make_file(id, place, seen, version, patch),
+    :rewrite(seen, id, patch),
+    :move(id, from, place, none),
+    :move(id, from, place, seen),
+    :remove(seen),
+  ]
+}
+
+test "the format, worked by hand" {
+  expect encoded(:make_folder(stamp, place)) == [0, 1, 0xac, 0x02, 0, 0, 2, 0xc3, 0xa9]
+}
+
+test "every kind of change reads back" (id: Stamp, version: Stamp, patch: Patch) {
+  for change in samples(id, version, patch) { expect read_change(encoded(change)) == change }
+}
+
+test "a change that's cut short or too long is refused" {
+  patch = Patch { kept: 1, size: 9, pieces: [Piece { gap: 2, bytes: [7, 8] }] }
+  for change in samples(stamp, stamp, patch) {
+    bytes = encoded(change)
+    for size in 0..bytes.size { expect read_change(bytes[..size]) fails Malformed {} }
+    expect read_change(bytes + [0]) fails Malformed {}
+  }
+}
+
+test "a name that no path could reach is refused" {
+  name = each("", ".", "..", "a/b")
+  expect read_change(encoded(:make_folder(stamp, Place { ..place, name }))) fails Malformed {}
+}
