@@ -54,6 +54,11 @@ internal fn Contents.stored_from(self, offset: Int) -> [u8] {
   page.value[min(offset % page_size, page.size)..]
 }
 
+// Returns the offset of each page that isn't all zeros, in order.
+internal fn Contents.stored_offsets(self) -> List<Int> {
+  @pages.map((number, _) => number * page_size).sorted()
+}
+
 // Overwrites the bytes at `offset`. If that's past the end, the gap reads as zeros.
 internal fn Contents.write(edit self, offset: Size, bytes: [u8]) {
   require bytes.size <= max_file_size - offset

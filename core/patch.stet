@@ -21,6 +21,18 @@ internal fn Patch.between(basis: Contents, after: Contents, edits: Edits) -> Pat
   Patch { kept: edits.kept, size: after.size, pieces }
 }
 
+// Returns the patch that makes a file from an empty one.
+internal fn Patch.whole(file: Contents) -> Patch {
+  var pieces = List<Piece>(), done = 0
+  for offset in file.stored_offsets() {
+    bytes = file.stored_from(offset)
+    pieces.push(Piece { gap: offset - done, bytes })
+    done = offset + bytes.size
+  }
+
+  Patch { kept: 0, size: file.size, pieces }
+}
+
 // Whether the patch stays inside both its basis and its result.
 internal fn Patch.fits(self, basis: Contents) -> Bool {
   var room: Int = @size

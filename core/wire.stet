@@ -31,6 +31,10 @@ internal fn get_text(edit input: Cursor) -> Text fails Malformed {
   get_bytes(edit input).utf8() else fail Malformed {}
 }
 
+internal fn put_flag(edit out: List<u8>, flag: Bool) {
+  out.push(if flag { 1 } else { 0 })
+}
+
 internal fn get_flag(edit input: Cursor) -> Bool fails Malformed {
   n = get_size(edit input)
   if n > 1 { fail Malformed {} }
@@ -132,7 +136,7 @@ fn get_seen(edit input: Cursor) -> Seen {
 }
 
 fn put_victim(edit out: List<u8>, victim: Seen?) {
-  out.push(if victim is none { 0 } else { 1 })
+  put_flag(edit out, victim is not none)
   seen = victim else return
   put_stamp(edit out, seen.id)
   put_stamp(edit out, seen.version)

@@ -1,0 +1,99 @@
+// A change that was held back, as the shore reports it and as the ship's user sees it.
+//
+// A report is the change's number, the reason's number, an optional number of the change that it
+// waits for, and the shore's optional path with its optional patch from an empty file. Each
+// optional starts with a 0 or a 1.
+
+import cursor
+import ./change { Reason }
+import ./contents { Contents }
+import ./patch { Patch }
+import ./plan { Attempt, Note }
+import ./replay { Held }
+import ./volume { Volume }
+import ./wire { Malformed, get_flag, get_patch, get_size, get_text, put_flag, put_patch, put_size }
+
+// What the shore has, and still keeps. A folder has no contents.
+pub data Ashore { path: Text, contents: Contents? }
+
+pub data Conflict {
+  attempt: Attempt,
+  // The path on the ship. For a removal, it's the path that the ship found it at.
+  path: Text,
+  reason: Reason,
+  // If the change was held only because another one was, this is that one's path.
+  waits_for: Text?,
+  // The ship's file when the change was sent. It's none for a folder or a removal.
+  ours: Contents?,
+  // What's in the change's way. It's none if that's something missing, or another held change.
+  theirs: Ashore?,
+}
+
+Conflict is Shown {
+  fn text(self) -> Text {
+    what = match @attempt {
+      :create => "create '{@path}'"
+      :edit_file => "edit '{@path}'"
+      :move(from) => "move '{from}' to '{@path}'"
+      :remove => "remove '{@path}'"
+    }
+
+    if @waits_for is some(other) { return "couldn't {what}: it depends on '{other}'" }
+    why = match @reason {
+      :edited => "the shore's file has changed"
+      :moved => "the shore has it at '{@theirs?.path else ""}'"
+      :removed => "the shore doesn't have it"
+      :replaced => "the shore has something else in its place"
+      :name_taken => "the name is taken ashore"
+      :no_folder => "the shore doesn't have its folder"
+      :not_empty => "the shore's folder isn't empty"
+      :inside_itself => "ashore, that would put it inside itself"
+      :invalid => "the shore couldn't make sense of the change"
+    }
+
+    "couldn't {what}: {why}"
+  }
+}
+
+internal fn write_report(volume: Volume, held: Held) -> List<u8> {
+  var out = List<u8>()
+  obstacle = held.hold.obstacle
+  put_size(edit out, held.number)
+  put_size(edit out, Int(obstacle.reason))
+  put_flag(edit out, held.hold.waits_for is not none)
+  if held.hold.waits_for is some(other) { put_size(edit out, other) }
+
+  has_theirs = held.hold.waits_for is none and volume.node(obstacle.node) is not none
+  put_flag(edit out, has_theirs)
+  if has_theirs {
+    cursor.put_length_prefixed(edit out, volume.path(obstacle.node))
+    contents = volume.existing(obstacle.node).contents()
+    put_flag(edit out, contents is not none)
+    if contents is some(file) { put_patch(edit out, Patch.whole(file)) }
+  }
+
+  out
+}
+
+// `notes` has what the ship remembers of each change in the batch.
+internal fn read_report(bytes: [u8], notes: [Note]) -> Conflict fails Malformed {
+  var input = cursor.new(bytes)
+  note = notes.get(get_size(edit input)) else fail Malformed {}
+  reason = Reason.all.get(get_size(edit input)) else fail Malformed {}
+  var waits_for: Text? = none, theirs: Ashore? = none
+  if get_flag(edit input) {
+    waits_for = (notes.get(get_size(edit input)) else fail Malformed {}).path
+  }
+
+  if get_flag(edit input) { theirs = get_ashore(edit input) }
+  if not input.is_at_end() { fail Malformed {} }
+  Conflict { attempt: note.attempt, path: note.path, reason, waits_for, ours: note.ours, theirs }
+}
+
+fn get_ashore(edit input: cursor.Cursor) -> Ashore fails Malformed {
+  path = get_text(edit input)
+  if not get_flag(edit input) { return Ashore { path, contents: none } }
+  patch = get_patch(edit input)
+  if not patch.fits(Contents.empty()) { fail Malformed {} }
+  Ashore { path, contents: patch.applied_to(Contents.empty()) }
+}

@@ -1,0 +1,44 @@
+import ./change { Obstacle }
+import ./group { Hold }
+import ./shore { Shore }
+
+fn notes() -> List<Note> {
+  [
+    Note { attempt: :edit_file, path: "menu", ours: Contents.of("stew") },
+    Note { attempt: :move("a"), path: "b", ours: none },
+  ]
+}
+
+fn report(number: Size, waits_for: Size?) -> List<u8> {
+  var shore = Shore.new("office")
+  shore.apply(:save("dinner", "soup"))
+  shore.apply(:write("dinner", 1 << 40, "fish"))
+  obstacle = Obstacle { reason: :edited, node: shore.volume.find("dinner") }
+  write_report(shore.volume, Held { number, hold: Hold { obstacle, waits_for } })
+}
+
+test "a conflict has both versions, and a gap in the shore's costs nothing to send" {
+  conflict = read_report(report(0, none), notes())
+  var theirs = Contents.of("soup")
+  theirs.write(1 << 40, "fish")
+  expect conflict.ours == Contents.of("stew")
+  expect conflict.theirs == Ashore { path: "dinner", contents: theirs }
+  expect "{conflict}" == "couldn't edit 'menu': the shore's file has changed"
+  expect report(0, none).size < 40
+}
+
+test "a dependent change names the one that it waits for" {
+  conflict = read_report(report(1, 0), notes())
+  expect conflict.waits_for == "menu" and conflict.theirs is none
+  expect "{conflict}" == "couldn't move 'a' to 'b': it depends on 'menu'"
+}
+
+test "a report that's cut short, or about no change that was sent, is refused" {
+  bytes = report(0, none)
+  for size in 0..bytes.size {
+    expect read_report(bytes[..size], notes()) fails Malformed {}
+  }
+
+  expect read_report(report(2, none), notes()) fails Malformed {}
+  expect read_report(report(1, 2), notes()) fails Malformed {}
+}
