@@ -7,7 +7,7 @@ import cursor
 import ./wire { Malformed, get_size, put_size }
 
 // The largest header and the checksum take 49 bytes, so this always leaves room for some data.
-pub const min_packet_size = 64
+const min_packet_size = 64
 pub type PacketSize = Int where min_packet_size <= it <= 1 << 56
 
 const checksum_size = 4

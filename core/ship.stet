@@ -1,18 +1,36 @@
 // The ship's end: a copy of the shore's volume, and a log of what has been done to it.
 
+import ./batch { Batch }
+import ./conflict { Conflict }
 import ./log { Backlog, Log }
 import ./operation { Operation, perform, resolve }
+import ./packet { Header, LinkError, PacketSize, read_packet, write_packet }
+import ./plan { plan }
+import ./shore { Shore }
 import ./volume { PathError, Stamp, Volume }
+
+const default_packet_size = 64 * 1024
 
 // It can't be copied, since two copies would issue the same stamps for different things.
 pub unique type Ship {
+  // The name of the shore's volume.
+  home: Text,
   number: Size,
   pub readonly volume: Volume,
   serial: Size = 0,
   log: Log = Log.empty(),
+  // The replay that's under way, which is the last of the `batches` that have been sealed.
+  batch: Batch? = none,
+  batches: Size = 0,
+  conflicts: List<Conflict> = [],
 }
 
-internal fn Ship.launched(number: Size, take volume: Volume) -> Ship { Ship { number, volume } }
+// The bytes that crossed the link in each direction.
+pub data Traffic { sent: Size, received: Size }
+
+internal fn Ship.launched(home: Str, number: Size, take volume: Volume) -> Ship {
+  Ship { home, number, volume }
+}
 
 // Makes a change at sea, and logs it. If it fails, nothing has changed.
 pub fn Ship.apply(edit self, operation: Operation) fails PathError {
@@ -23,5 +41,57 @@ pub fn Ship.apply(edit self, operation: Operation) fails PathError {
   perform(edit @volume, step, stamp)
 }
 
-// Returns what's left in the log after trimming.
+// Returns what's left in the log after trimming. That leaves out a replay that's under way.
 pub fn Ship.backlog(self) -> Backlog { @log.backlog() }
+
+// Returns the packet to send now, or none once everything has been replayed. Neither it nor its
+// reply has more than `limit` bytes. If no reply comes, just call this again.
+//
+// What's logged by the first call of a replay can't be trimmed against later operations, so wait
+// until the link is up.
+pub fn Ship.next_packet(edit self, limit: PacketSize = default_packet_size) -> List<u8>? {
+  if @batch is none { @seal() }
+  batch = try @batch
+  header = Header {
+    ship: @number,
+    batch: @batches,
+    received: batch.reports.received(),
+    offset: batch.confirmed,
+    limit,
+  }
+
+  write_packet(@home, :ship, header, batch.stream)
+}
+
+fn Ship.seal(edit self) {
+  planned = plan(replace(edit @log, Log.empty()), edit @volume)
+  if planned.is_empty() { return }
+  @batch = Batch.of(planned)
+  @batches += 1
+}
+
+// Takes a reply from the shore. It's safe to pass the same one again, or an old one.
+pub fn Ship.receive(edit self, bytes: [u8]) fails LinkError {
+  reply = read_packet(@home, :shore, bytes)
+  if reply.header.ship != @number { fail :damaged }
+  if reply.header.batch != @batches { return }
+  edit batch = @batch else return
+  batch.receive(reply, edit @conflicts)
+  if batch.is_finished() { @batch = none }
+}
+
+// Replays everything against a shore that's in the same program.
+pub fn Ship.replay(edit self, edit shore: Shore) -> Traffic fails LinkError {
+  var traffic = Traffic { sent: 0, received: 0 }
+  while @next_packet() is some(packet) {
+    reply = shore.receive(packet)
+    @receive(reply)
+    traffic.sent += packet.size
+    traffic.received += reply.size
+  }
+
+  traffic
+}
+
+// Hands over the conflicts that have come back since the last call.
+pub fn Ship.take_conflicts(edit self) -> List<Conflict> { @conflicts.take() }

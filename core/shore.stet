@@ -1,6 +1,8 @@
-// The shore's end: the volume that everyone shares.
+// The shore's end: the volume that everyone shares, and how far each ship's replay has got.
 
 import ./operation { Operation, perform, resolve }
+import ./packet { Header, LinkError, read_packet, write_packet }
+import ./session { Session }
 import ./ship { Ship }
 import ./volume { PathError, Stamp, Volume }
 
@@ -9,10 +11,11 @@ pub unique type Shore {
   pub readonly name: Text,
   pub readonly volume: Volume,
   serial: Size = 0,
-  ships: Size = 0,
+  // Each ship's latest replay. Ships are numbered from 1.
+  sessions: List<Session> = [],
 }
 
-// Makes an empty volume. Give each volume a name of its own.
+// Makes an empty volume. Give each one its own name, so that it refuses another's packets.
 pub fn Shore.new(name: Str) -> Shore { Shore { name, volume: Volume.empty() } }
 
 // Makes a change ashore. If it fails, nothing has changed.
@@ -26,6 +29,28 @@ pub fn Shore.apply(edit self, operation: Operation) fails PathError {
 // Returns a new ship, with its own copy of the volume. Files share their bytes until they're
 // edited.
 pub fn Shore.launch(edit self) -> Ship {
-  @ships += 1
-  Ship.launched(@ships, @volume)
+  @sessions.push(Session.before_first())
+  Ship.launched(@name, @sessions.size, @volume)
+}
+
+// Takes a packet from a ship, replays what it completes, and returns the reply to send back. It's
+// safe to pass the same packet again, or an old one.
+pub fn Shore.receive(edit self, bytes: [u8]) -> List<u8> fails LinkError {
+  packet = read_packet(@name, :ship, bytes)
+  header = packet.header
+  edit session = @sessions.get(header.ship - 1) else fail :damaged
+
+  // The ship has moved on too, and will ignore this reply.
+  if header.batch < session.batch {
+    return write_packet(@name, :shore, Header { ..header, received: 0, offset: 0 }, [])
+  }
+
+  if header.batch > session.batch {
+    if header.batch > session.batch + 1 or not session.is_finished() { fail :malformed }
+    session = Session.new(header.batch)
+  }
+
+  session.receive(edit @volume, packet)
+  reply = Header { ..header, received: session.changes.received(), offset: header.received }
+  write_packet(@name, :shore, reply, session.reports)
 }

@@ -104,3 +104,14 @@ pub fn random_act(edit rng: random.Rng, tree: Tree) -> Act {
     else => :remove(source)
   }
 }
+
+// Returns some operations that are allowed, and performs them on the tree.
+pub fn random_acts(edit rng: random.Rng, edit tree: Tree, tries: Int) -> List<Act> {
+  var acts = List<Act>()
+  for _ in 0..tries {
+    act = random_act(edit rng, tree)
+    if perform(edit tree, act) { acts.push(act) }
+  }
+
+  acts
+}

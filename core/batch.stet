@@ -1,0 +1,57 @@
+// The ship's side of one replay.
+//
+// A batch is a log that has been sealed. It never changes again, since the ship can't know how much
+// of it the shore has applied. What's done at sea in the meantime goes into a new log.
+
+import ./conflict { Conflict, read_report }
+import ./inbox { Inbox, put_frame }
+import ./packet { LinkError, Packet }
+import ./plan { Note, Planned }
+import ./wire { put_change }
+
+type Stage = open | finished | broken
+
+internal type Batch {
+  internal readonly stream: List<u8>,
+  notes: List<Note>,
+  // How much of the stream the shore is known to have.
+  internal readonly confirmed: Size = 0,
+  internal readonly reports: Inbox = Inbox.new(),
+  stage: Stage = :open,
+}
+
+internal fn Batch.of(take planned: List<Planned>) -> Batch {
+  var stream = List<u8>(), notes = List<Note>(), frame = List<u8>()
+  for Planned { change, note } in take planned {
+    frame.clear()
+    put_change(edit frame, change)
+    put_frame(edit stream, frame)
+    notes.push(note)
+  }
+
+  put_frame(edit stream, [])
+  Batch { stream, notes }
+}
+
+// Whether the shore has replayed it all, and every conflict has come back.
+internal fn Batch.is_finished(self) -> Bool { @stage is :finished }
+
+// Takes one of the shore's replies about this batch, and adds the conflicts that it completes.
+internal fn Batch.receive(edit self, reply: Packet, edit conflicts: List<Conflict>)
+    fails LinkError {
+  if @stage is :broken or reply.header.received > @stream.size { fail :malformed }
+  @confirmed = max(@confirmed, reply.header.received)
+  @reports.accept(reply.header.offset, reply.payload)
+  while @stage is :open and @reports.next_frame() is some(frame) {
+    if frame.is_empty() {
+      @stage = :finished
+    } else {
+      conflict = read_report(frame, @notes) catch _ {
+        @stage = :broken  // Carrying on would pass over a conflict in silence.
+        fail :malformed
+      }
+
+      conflicts.push(conflict)
+    }
+  }
+}
