@@ -1,0 +1,132 @@
+import logbook { Conflict, Ship, Shore }
+import random
+import ./model { Tree, operation, random_acts, tree_of }
+import ./office { office, random_office }
+
+// A link that loses, repeats, delays and damages packets in both directions. Each one stays in the
+// air, so it may arrive again at any later time.
+type Storm { rng: random.Rng, up: List<List<u8>> = [], down: List<List<u8>> = [] }
+
+// Returns false once the ship has nothing left to send.
+fn Storm.step(edit self, edit ship: Ship, edit shore: Shore) -> Bool {
+  @up.push(ship.next_packet(64 + @rng.below(40)) else return false)
+  if arrival(edit @rng, @up) is some(packet) {
+    { @down.push(shore.receive(packet)) } catch :damaged {}
+  }
+
+  if arrival(edit @rng, @down) is some(reply) {
+    ship.receive(reply) catch :damaged {}
+  }
+
+  true
+}
+
+fn arrival(edit rng: random.Rng, sent: [List<u8>]) -> List<u8>? {
+  if sent.is_empty() or rng.chance(0.2) { return none }
+  var packet = copy sent[if rng.chance(0.7) { sent.size - 1 } else { rng.below(sent.size) }]
+  if rng.chance(0.1) { packet[rng.below(packet.size)] ^= 0x10 }
+  packet
+}
+
+// Both sides work for a few voyages. The work depends only on the seed.
+fn voyages(seed: u64, is_stormy: Bool) -> (Tree, List<Conflict>) {
+  var rng = random.new(seed), shore = random_office(edit rng), ship = shore.launch()
+  var storm = Storm { rng: random.stream(seed, 1) }
+  for _ in 0..3 {
+    var at_sea = tree_of(ship.volume), ashore = tree_of(shore.volume)
+    for act in random_acts(edit rng, edit at_sea, 25) { ship.apply(operation(act)) }
+    for act in random_acts(edit rng, edit ashore, 5) { shore.apply(operation(act)) }
+    if is_stormy {
+      while storm.step(edit ship, edit shore) {}
+    } else {
+      _ = ship.replay(edit shore)
+    }
+  }
+
+  (tree_of(shore.volume), ship.take_conflicts())
+}
+
+test "a bad link gives the same tree and the same conflicts as a good one" (seed: u64) {
+  expect voyages(seed, true) == voyages(seed, false)
+}
+
+test "the office can keep working while a replay is interrupted" (seed: u64) {
+  var rng = random.new(seed), shore = random_office(edit rng), ship = shore.launch()
+  var full = tree_of(shore.volume), storm = Storm { rng: random.stream(seed, 1) }
+  for _ in 0..12 {
+    for act in random_acts(edit rng, edit full, 10) { ship.apply(operation(act)) }
+    for _ in 0..rng.below(8) { _ = storm.step(edit ship, edit shore) }
+  }
+
+  while storm.step(edit ship, edit shore) {}
+  expect tree_of(shore.volume) == full and ship.take_conflicts().is_empty()
+}
+
+// Nothing in the volume shows that these were ever applied, so only the protocol can stop a repeat.
+test "what the shore undid isn't done again when the reply was lost" {
+  var shore = office(), ship = shore.launch()
+  ship.apply(:save("notice", "Drill at noon"))
+  ship.apply(:rename("menu", "old/menu"))
+  packet = ship.next_packet() else panic("there are changes")
+  _ = shore.receive(packet)
+  shore.apply(:remove("notice"))
+  shore.apply(:rename("old/menu", "menu"))
+
+  _ = ship.replay(edit shore)
+  ship.apply(:remove("prices"))
+  _ = ship.replay(edit shore)
+  _ = shore.receive(packet)
+  expect shore.volume.list("").map(item => item.name) == ["crew", "menu", "old"]
+  expect ship.take_conflicts().is_empty()
+}
+
+test "a replay resumes in the middle of a file" {
+  var shore = office(), ship = shore.launch(), rng = random.new(1)
+  ship.apply(:save("photo", rng.bytes(10_000)))
+  for _ in 0..9 {
+    ship.receive(shore.receive(ship.next_packet(1000) else panic("there's more")))
+  }
+
+  expect shore.volume.kind("photo") is none
+  expect ship.replay(edit shore).sent < 1200
+  expect shore.volume.read("photo") == ship.volume.read("photo")
+}
+
+test "of three ships that replay at once, one wins each name and the others hear of it" (
+  seed: u64,
+) {
+  var shore = office(), ships = List.filled_by(3, _ => shore.launch())
+  var storms = List.filled_by(3, i => Storm { rng: random.stream(seed, i) })
+  names = ["menu", "prices", "notice"]
+  for i in 0..3 {
+    for name in names { ships[i].apply(:save(name, "ship {i}".repeat(5))) }
+    ships[i].apply(:save("log {i}", "calm"))
+  }
+
+  var is_busy = true
+  while is_busy {
+    is_busy = false
+    for i in 0..3 {
+      if storms[i].step(edit ships[i], edit shore) { is_busy = true }
+    }
+  }
+
+  for i in 0..3 {
+    lost = names.filter(name => shore.volume.read(name).text() != "ship {i}".repeat(5))
+    conflicts = ships[i].take_conflicts()
+    expect conflicts.map(it => it.path[..]).sorted() == lost.sorted()
+    expect conflicts.all(it => it.theirs?.contents == shore.volume.read(it.path))
+    expect shore.volume.read("log {i}").text() == "calm"
+  }
+
+  expect names.all(name => shore.volume.read(name).bytes().starts_with("ship"))
+}
+
+test "a reply that's meant for another ship is refused" {
+  var shore = office(), first = shore.launch(), second = shore.launch()
+  first.apply(:remove("menu"))
+  second.apply(:remove("prices"))
+  _ = second.next_packet()
+  reply = shore.receive(first.next_packet() else panic("there's a change"))
+  expect second.receive(reply) fails :damaged
+}
