@@ -115,3 +115,15 @@ pub fn random_acts(edit rng: random.Rng, edit tree: Tree, tries: Int) -> List<Ac
 
   acts
 }
+
+// Returns the same operation, with its paths inside a folder.
+pub fn Act.inside(self, folder: Str) -> Act {
+  match self {
+    :make_folder(path) => :make_folder("{folder}/{path}")
+    :save(path, bytes) => :save("{folder}/{path}", bytes)
+    :write(path, offset, bytes) => :write("{folder}/{path}", offset, bytes)
+    :resize(path, size) => :resize("{folder}/{path}", size)
+    :rename(from, to) => :rename("{folder}/{from}", "{folder}/{to}")
+    :remove(path) => :remove("{folder}/{path}")
+  }
+}

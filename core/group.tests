@@ -1,0 +1,77 @@
+// Checks by brute force that a replay holds back no more than it has to.
+
+import random
+import ./log { Log }
+import ./operation { perform, resolve }
+import ./plan { plan }
+import ./replay { Replay }
+import ./volume { Stamp }
+import ../tests/model { random_act, tree_of }
+
+// Takes random steps, mostly ones that change the tree's shape, and returns their log.
+fn wander(edit rng: random.Rng, edit volume: Volume, issuer: Size, steps: Int) -> Log {
+  var log = Log.empty()
+  for serial in 1..=steps {
+    tree = tree_of(volume)
+    var act = random_act(edit rng, tree)
+    if act is :write(_, _, _) | :resize(_, _) { act = random_act(edit rng, tree) }
+    stamp = Stamp { issuer, serial }
+    step = (resolve(volume, model.operation(act), stamp) catch _ { continue }) else continue
+    log.record(volume, step)
+    perform(edit volume, step, stamp)
+  }
+
+  log
+}
+
+// Where each node is, and whether it's a folder.
+type Layout = Map<Id, (Place, Bool)>
+
+fn layout(volume: Volume) -> Layout {
+  Map.of(tree_of(volume).keys(), path => {
+    id = volume.find(path)
+    (id, (volume.existing(id).place, volume.existing(id).kind() is :folder))
+  })
+}
+
+// Whether making all of these changes at once would leave a tree.
+fn leaves_a_tree(take nodes: Layout, changes: [Change]) -> Bool {
+  for change in changes {
+    if change.victim() is some(seen) { nodes.swap_remove(seen.id) }
+    is_folder = change is :make_folder(_, _) or nodes.get(change.id()) is some((_, true))
+    if change.destination() is some(to) { nodes[change.id()] = (to, is_folder) }
+  }
+
+  Set.of(nodes.map((_, node) => node.0)).size == nodes.size and nodes.all((_, node) => {
+    var at = node.0.folder
+    for _ in 0..=nodes.size {
+      if at == root { return true }
+      some((place, true)) = nodes.get(at) else return false
+      at = place.folder
+    }
+
+    false
+  })
+}
+
+test "no set of the held changes could have been applied" (seed: u64) {
+  var rng = random.new(seed)
+  for _ in 0..10 {
+    var shore = Volume.empty(), replay = Replay.new()
+    _ = wander(edit rng, edit shore, 1, 25)
+    var ship = copy shore
+    log = wander(edit rng, edit ship, 2, 25)
+    _ = wander(edit rng, edit shore, 3, 8)
+    changes = plan(log, edit ship).map(it => it.change)
+    for change in changes { replay.offer(edit shore, change) }
+    held = replay.finish(edit shore).map(it => changes[it.number])
+
+    nodes = layout(shore)
+    eligible = held.filter(change => mismatch(shore, change) is none)
+    for set in 1..1 << eligible.size {
+      chosen =
+        List.filled_by(eligible.size, i => i).filter(i => (set >> i) & 1 == 1).map(i => eligible[i])
+      expect not leaves_a_tree(nodes, chosen)
+    }
+  }
+}
