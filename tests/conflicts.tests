@@ -1,23 +1,44 @@
 import logbook { Conflict, Operation }
 import random
-import ./model { Act, Tree, operation, random_acts, tree_of }
+import ./model { Act, Tree, operation, perform, random_acts, tree_of }
 import ./office { office, random_office }
 
 fn files_of(tree: Tree) -> Set<List<u8>> {
   Set.of(tree.filter_map((_, entry) => if entry is :file(bytes) { bytes } else { none }))
 }
 
+// Returns the bytes that just one file had at the start, and that neither side wrote to another.
+// Two files can be alike by chance, as empty ones are, and each side may then remove a different
+// one.
+fn only_in_one_file(start: Tree, sides: [List<Act>]) -> Set<List<u8>> {
+  var found = files_of(start).filter(bytes => start.count((_, entry) => entry == :file(bytes)) == 1)
+  for acts in sides {
+    var tree = copy start
+    for act in acts {
+      _ = perform(edit tree, act)
+      if act is :save(path, _) | :write(path, _, _) | :resize(path, _)
+          and tree[path] is :file(bytes) {
+        found.swap_remove(bytes)
+      }
+    }
+  }
+
+  found
+}
+
 fn summary(conflicts: [Conflict]) -> List<Text> { conflicts.map(conflict => "{conflict}") }
 
-// Files hold random bytes, so they can be told apart by those, wherever they end up.
+// Files hold random bytes, so the test can look for those, wherever they end up.
 test "nobody's work is lost" (seed: u64) {
   var rng = random.new(seed)
   for _ in 0..10 {
     var shore = random_office(edit rng), ship = shore.launch()
     start = tree_of(shore.volume)
     var at_sea = copy start, ashore = copy start
-    for act in random_acts(edit rng, edit at_sea, 20) { ship.apply(operation(act)) }
-    for act in random_acts(edit rng, edit ashore, 10) { shore.apply(operation(act)) }
+    ship_acts = random_acts(edit rng, edit at_sea, 20)
+    shore_acts = random_acts(edit rng, edit ashore, 10)
+    for act in ship_acts { ship.apply(operation(act)) }
+    for act in shore_acts { shore.apply(operation(act)) }
     _ = ship.replay(edit shore)
 
     conflicts = ship.take_conflicts()
@@ -25,7 +46,8 @@ test "nobody's work is lost" (seed: u64) {
     after = files_of(tree_of(shore.volume))
     returned = Set.of(conflicts.filter_map(it => it.ours.map(file => file.bytes())))
     expect after.has_all(theirs.difference(before))
-    expect after.has_all(ours.intersection(theirs))
+    untouched = only_in_one_file(start, [ship_acts, shore_acts])
+    expect after.has_all(ours.intersection(theirs).intersection(untouched))
     expect after.union(returned).has_all(ours.difference(before))
 
     // No file is a blend of both sides' edits.
