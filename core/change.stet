@@ -80,7 +80,8 @@ internal fn mismatch(volume: Volume, change: Change) -> Obstacle? {
 
       unless(fits(patch, node.contents()), :invalid, seen.id)
     }
-    :move(id, from, to, _) => {
+    :move(id, from, to, replaces) => {
+      if replaces?.id == id { return Obstacle { reason: :invalid, node: id } }
       node = volume.node(id) else return gone_from(volume, id, from)
       unless(node.place == from or node.place == to, :moved, id)
     }

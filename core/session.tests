@@ -1,0 +1,98 @@
+// What the shore does with packets whose checksum is right, but that no ship would send.
+
+import random
+import ./change { Change, Seen }
+import ./packet { Header, write_packet }
+import ./patch { Patch }
+import ./shore { Shore }
+import ./volume { Place, Stamp }
+import ./wire { put_change }
+
+const header = Header { ship: 1, batch: 1, received: 0, offset: 0, limit: 1 << 20 }
+
+// Its nodes have the serial numbers 1 to 5.
+fn office() -> Shore {
+  var shore = Shore.new("office")
+  for path in ["a", "b", "a/a"] { shore.apply(:make_folder(path)) }
+  for path in ["a/b", "b/a"] { shore.apply(:save(path, "soup")) }
+  _ = shore.launch()
+  shore
+}
+
+fn any_id(edit rng: random.Rng) -> Stamp { Stamp { issuer: 0, serial: rng.below(8) } }
+
+fn any_place(edit rng: random.Rng) -> Place {
+  Place { folder: any_id(edit rng), name: if rng.chance(0.5) { "a" } else { "b" } }
+}
+
+// The earlier state is usually right, so that the change gets past the first checks.
+fn forged_change(edit rng: random.Rng, volume: Volume) -> Change {
+  id = Stamp { issuer: 0, serial: rng.between(1, 7) }
+  from = volume.node(id)?.place else any_place(edit rng)
+  to = any_place(edit rng)
+  other = volume.occupant(to) else any_id(edit rng)
+  victim: Seen? = if rng.chance(0.4) { Seen { id: other, place: to, version: other } } else { none }
+  patch = Patch { kept: rng.below(6), size: rng.below(6), pieces: [] }
+  match rng.below(6) {
+    0 => :make_folder(id, to)
+    1 => :make_file(id, to, victim, id, patch)
+    2 => :rewrite(Seen { id, place: from, version: id }, id, patch)
+    3 => :remove(Seen { id, place: from, version: id })
+    else => :move(id, from, to, victim)
+  }
+}
+
+test "forged changes leave the volume a tree" (seed: u64) {
+  var rng = random.new(seed)
+  for _ in 0..50 {
+    var shore = office(), stream = List<u8>()
+    for _ in 0..rng.below(12) {
+      var frame = List<u8>()
+      put_change(edit frame, forged_change(edit rng, shore.volume))
+      put_frame(edit stream, frame)
+    }
+
+    put_frame(edit stream, [])
+    _ = shore.receive(write_packet("office", :ship, header, stream))
+    for serial in 0..8 {
+      id = Stamp { issuer: 0, serial }
+      node = shore.volume.node(id) else continue
+      expect shore.volume.find(shore.volume.path(id)) == id
+      if node.body is :folder(children) {
+        expect children.all(
+          (name, child) => shore.volume.existing(child).place == Place { folder: id, name }
+        )
+      }
+    }
+  }
+}
+
+test "a file can't replace itself" {
+  var shore = office()
+  id = shore.volume.find("a/b")
+  place = copy shore.volume.existing(id).place
+  var frame = List<u8>(), stream = List<u8>()
+  put_change(edit frame, :move(id, place, place, Seen { id, place, version: id }))
+  put_frame(edit stream, frame)
+  _ = shore.receive(write_packet("office", :ship, header, stream + [0]))
+  expect shore.volume.read("a/b").text() == "soup"
+}
+
+test "a change that can't be read stops the replay, and isn't skipped" {
+  var shore = office()
+  packet = write_packet("office", :ship, header, [1, 99, 0])
+  for _ in 0..2 { expect shore.receive(packet) fails :malformed }
+}
+
+test "a header that no ship would write is refused" {
+  var shore = office()
+  expect shore.receive(write_packet("office", :ship, Header { ..header, ship: each(0, 2) }, [
+    0,
+  ])) fails :damaged
+  expect shore.receive(write_packet("office", :ship, Header { ..header, batch: 2 }, [
+    0,
+  ])) fails :malformed
+  expect shore.receive(write_packet("office", :ship, Header { ..header, received: 1 }, [
+    0,
+  ])) fails :malformed
+}
