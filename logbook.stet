@@ -36,6 +36,7 @@ pub type Backlog = log.Backlog
 pub type PacketSize = packet.PacketSize
 pub type Traffic = ship.Traffic
 pub type LinkError = packet.LinkError
+pub type RefreshError = ship.RefreshError
 
 // What comes back.
 pub type Conflict = conflict.Conflict

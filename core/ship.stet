@@ -28,6 +28,17 @@ pub unique type Ship {
 // The bytes that crossed the link in each direction.
 pub data Traffic { sent: Size, received: Size }
 
+pub type RefreshError = unsent_changes | other_volume
+
+RefreshError is Shown {
+  fn text(self) -> Text {
+    match self {
+      :unsent_changes => "the ship has changes that haven't been replayed"
+      :other_volume => "the ship was launched from another volume"
+    }
+  }
+}
+
 internal fn Ship.launched(home: Str, number: Size, take volume: Volume) -> Ship {
   Ship { home, number, volume }
 }
@@ -95,3 +106,15 @@ pub fn Ship.replay(edit self, edit shore: Shore) -> Traffic fails LinkError {
 
 // Hands over the conflicts that have come back since the last call.
 pub fn Ship.take_conflicts(edit self) -> List<Conflict> { @conflicts.take() }
+
+// Replaces the ship's volume with a copy of the shore's, after a replay. The ship's side of each
+// conflict is then only in its Conflict, from which it can be saved again.
+pub fn Ship.refresh(edit self, shore: Shore) fails RefreshError {
+  claim fails == (shore.name != @home or @batch is not none or not @log.entries.is_empty())
+  claim identical(@volume, if succeeds { shore.volume } else { old @volume })
+  claim identical(@conflicts, old @conflicts)
+
+  if shore.name != @home { fail :other_volume }
+  if @batch is not none or not @log.entries.is_empty() { fail :unsent_changes }
+  @volume = shore.volume
+}
