@@ -5,13 +5,14 @@
 //   place    the folder's stamp, the name's text
 //   seen     id, place, version
 //   victim   0, or 1 with the id and version of the file that's at the change's destination
-//   patch    kept, size, the number of pieces, and then for each its gap from the last and its bytes
+//   piece    gap, and then 0, size and bytes, or else 1 and an offset and a length in the basis
+//   patch    kept, size, the number of pieces, the pieces
 //   change   a tag from 0 to 4, and then its case's values in order
 
 import cursor { Cursor }
 import leb128
 import ./change { Change, Seen }
-import ./patch { Patch, Piece }
+import ./patch { Patch, Piece, ReusedLength, Source }
 import ./volume { Place, Stamp, is_name }
 
 // The bytes aren't what any ship or shore would write.
@@ -153,15 +154,30 @@ internal fn put_patch(edit out: List<u8>, patch: Patch) {
   put_size(edit out, patch.pieces.size)
   for piece in patch.pieces {
     put_size(edit out, piece.gap)
-    cursor.put_length_prefixed(edit out, piece.bytes)
+    match piece.source {
+      :bytes(bytes) => {
+        put_flag(edit out, false)
+        cursor.put_length_prefixed(edit out, bytes)
+      }
+      :basis(from, length) => {
+        put_flag(edit out, true)
+        put_size(edit out, from)
+        put_size(edit out, length)
+      }
+    }
   }
 }
 
 internal fn get_patch(edit input: Cursor) -> Patch fails Malformed {
   var patch = Patch { kept: get_size(edit input), size: get_size(edit input), pieces: [] }
   for _ in 0..get_size(edit input) {
-    patch.pieces.push(Piece { gap: get_size(edit input), bytes: copy get_bytes(edit input) })
+    patch.pieces.push(Piece { gap: get_size(edit input), source: get_source(edit input) })
   }
 
   patch
+}
+
+fn get_source(edit input: Cursor) -> Source {
+  if not get_flag(edit input) { return :bytes(get_bytes(edit input)) }
+  :basis(get_size(edit input), ReusedLength.of(get_size(edit input)) else fail Malformed {})
 }

@@ -30,7 +30,12 @@ test "every kind of change reads back" (id: Stamp, version: Stamp, patch: Patch)
 }
 
 test "a change that's cut short or too long is refused" {
-  patch = Patch { kept: 1, size: 9, pieces: [Piece { gap: 2, bytes: [7, 8] }] }
+  patch = Patch {
+    kept: 1,
+    size: 9,
+    pieces: [Piece { gap: 2, source: :bytes([7, 8]) }, Piece { gap: 0, source: :basis(3, 4) }],
+  }
+
   for change in samples(stamp, stamp, patch) {
     bytes = encoded(change)
     for size in 0..bytes.size { expect read_change(bytes[..size]) fails Malformed {} }

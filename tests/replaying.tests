@@ -55,3 +55,15 @@ test "a conflict comes back with both versions, and the rest is applied" {
   expect shore.volume.read("prices").text() == "tea 3"
   expect ship.take_conflicts().is_empty()
 }
+
+test "a document that's saved whole, or through a temporary file, makes a small transfer" {
+  var shore = office(), rng = random.new(1)
+  text = rng.bytes(50_000)
+  shore.apply(:save("guide", text))
+  var ship = shore.launch()
+  name = each("guide", "guide.tmp")
+  ship.apply(:save(name, concat([text[..999], "one more line", text[999..]])))
+  ship.apply(:rename(name, "guide"))
+  expect ship.replay(edit shore).sent < 100
+  expect shore.volume.read("guide") == ship.volume.read("guide")
+}

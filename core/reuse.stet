@@ -1,0 +1,107 @@
+// Finds runs of new bytes that the shore already has, in the part of a file that they displaced.
+//
+// Most programs save a document by writing all of it again, so the log alone would send the whole
+// file for a small edit. This is rsync's idea, without its round trip, since the ship has both
+// files.
+
+import ./contents { Contents, page_size }
+
+// A shorter run isn't worth a piece of its own. It's also how many bytes are hashed.
+const min_match = 16
+
+// How far apart the indexed offsets are. It divides the page size, so no hashed run crosses a page.
+const stride = 32
+
+const tag_bits: u64 = 0xff00_0000_0000_0000
+
+// `length` of the new bytes, from `at` on, are the same as the basis has from `from` on.
+internal data Match { at: Int, from: Int, length: Int }
+
+// A slot is 0, or holds one more than an offset in the basis, with 8 bits of its hash above that. A
+// later offset may overwrite an earlier one, since a match grows backwards too.
+internal type Index { slots: List<u64> }
+
+// Indexes these ranges of the basis.
+internal fn Index.of(basis: Contents, ranges: [(Int, Int)]) -> Index {
+  count = ranges.sum(((start, end)) => (end - start) / stride)
+  var slots = List.filled(1 << u64(count).bit_width(), u64(0))
+  for (start, end) in ranges {
+    for offset in start.round_up(stride)..=end - min_match by stride {
+      stored = basis.stored_from(offset)
+      if stored.size < min_match { continue }
+      hash = hash_at(stored, 0)
+      slots[slot_of(hash, slots.size)] = (hash & tag_bits) | u64(offset + 1)
+    }
+  }
+
+  Index { slots }
+}
+
+// Returns matches for `bytes`, in order and apart. They were written at `offset` in the file.
+internal fn Index.matches(self, basis: Contents, bytes: [u8], offset: Int) -> List<Match> {
+  var found = List<Match>(), at = 0, unmatched = 0
+  if basis.size < min_match { return found }
+
+  // Bytes tend to have moved as far as the last match did, and in a file that repeats itself that's
+  // a better guess than the index's.
+  var shift = offset
+  while at <= bytes.size - min_match {
+    candidate = @candidate(hash_at(bytes, at))
+    if candidate is none and (at - unmatched) % stride != 0 {
+      at += 1
+      continue
+    }
+
+    var from = at + shift, length = common_length(basis, from, bytes[at..])
+    if length < min_match and candidate is some(other) {
+      (from, length) = (other, common_length(basis, other, bytes[at..]))
+    }
+
+    if length < min_match {
+      at += 1
+      continue
+    }
+
+    while at > unmatched and from > 0 and common_length(basis, from - 1, bytes[at - 1..at]) == 1 {
+      (at, from, length) = (at - 1, from - 1, length + 1)
+    }
+
+    found.push(Match { at, from, length })
+    shift = from - at
+    at += length
+    unmatched = at
+  }
+
+  found
+}
+
+fn Index.candidate(self, hash: u64) -> Int? {
+  slot = @slots[slot_of(hash, @slots.size)]
+  if slot == 0 or (slot ^ hash) & tag_bits != 0 { none } else { Int(slot & ~tag_bits) - 1 }
+}
+
+fn hash_at(bytes: [u8], at: Int) -> u64 {
+  mixed = (bytes.load_le64(at) *% 0x9e37_79b9_7f4a_7c15) ^ bytes.load_le64(at + 8)
+  (mixed ^ (mixed >> 32)) *% 0xd6e8_feb8_6659_fd93
+}
+
+fn slot_of(hash: u64, slots: Int) -> Int { Int(hash >> 24) & (slots - 1) }
+
+// Returns how many of the first of `bytes` the basis has, from `from` on.
+fn common_length(basis: Contents, from: Int, bytes: [u8]) -> Int {
+  limit = min(bytes.size, basis.size - from)
+  var length = 0
+  while length < limit {
+    part = bytes[length..limit].first_items(page_size - (from + length) % page_size)
+    stored = basis.stored_from(from + length)
+    var same = part.common_prefix(stored).size
+    if same == stored.size {
+      same += part[same..].find_where(byte => byte != 0) else part.size - same
+    }
+
+    length += same
+    if same < part.size { break }
+  }
+
+  length
+}
