@@ -1,0 +1,124 @@
+// Runs large voyages through the package, checks each result, and prints the times and the traffic.
+// An argument multiplies the sizes.
+
+import logbook { Ship, Shore, Volume }
+import random
+
+fn main() {
+  scale = if Env.args() is [arg] { arg.to_int() else panic("the scale is a number") } else { 1 }
+  busy_office(10_000 * scale)
+  scattered_writes(100_000 * scale)
+  saved_whole(25_000_000 * scale)
+  rotated_names(10_000 * scale, has_conflict: false)
+  rotated_names(10_000 * scale, has_conflict: true)
+  deep_folders(500 * scale)
+}
+
+// Times the work at sea, and then its replay.
+fn voyage(
+  title: Str,
+  edit shore: Shore,
+  conflicts: Int,
+  work: fn(edit Ship, edit Shore) fails logbook.PathError,
+) {
+  var ship = shore.launch()
+  start = Clock.monotonic()
+  work(edit ship, edit shore)
+  docked = Clock.monotonic()
+  traffic = ship.replay(edit shore)
+  end = Clock.monotonic()
+  if ship.take_conflicts().size != conflicts { panic("the wrong number of conflicts") }
+  if conflicts == 0 and not are_alike(ship.volume, shore.volume) { panic("the trees differ") }
+  Console.print(
+    "{title}: {(docked - start).ms()} ms at sea, {(end - docked).ms()} ms to replay, {traffic.sent.with_commas()} bytes sent"
+  )
+}
+
+fn are_alike(a: Volume, b: Volume) -> Bool {
+  var folders: List<Text> = [""]
+  while folders.pop() is some(folder) {
+    items = a.list(folder)
+    if items != b.list(folder) { return false }
+    for item in items {
+      path = "{folder}/{item.name}"
+      if item.kind is :folder {
+        folders.push(path)
+      } else if a.read(path) != b.read(path) {
+        return false
+      }
+    }
+  }
+
+  true
+}
+
+fn busy_office(files: Int) {
+  var shore = Shore.new("office"), rng = random.new(1)
+  page = rng.bytes(2000)
+  noise = rng.bytes(1 << 16)
+  paths = List.filled_by(files, n => "deck {n % 100}/cabin {n}")
+  for n in 0..100 { shore.apply(:make_folder("deck {n}")) }
+  for path in paths { shore.apply(:save(path, page)) }
+  rounds = 20 * files
+  title = "{(3 * rounds).with_commas()} operations on {files.with_commas()} files, writing {(rounds * 1100).with_commas()} bytes"
+  voyage(title, edit shore, 0, (edit ship, _) => {
+    for _ in 0..rounds {
+      ship.apply(:save("print job", noise[..1000]))
+      ship.apply(
+        :write(paths[rng.below(files)], 100 * rng.below(2), noise[rng.below(60_000)..][..100])
+      )
+      ship.apply(:remove("print job"))
+    }
+  })
+}
+
+fn scattered_writes(writes: Int) {
+  var shore = Shore.new("office"), rng = random.new(2)
+  size = 250 * writes
+  shore.apply(:save("ledger", rng.bytes(size)))
+  title = "{writes.with_commas()} writes of 8 bytes to a file of {size.with_commas()}"
+  voyage(title, edit shore, 0, (edit ship, _) => {
+    for _ in 0..writes {
+      ship.apply(:write("ledger", rng.below(size), rng.next().le_bytes()))
+    }
+  })
+}
+
+fn saved_whole(size: Int) {
+  var shore = Shore.new("office"), rng = random.new(3), bytes = rng.bytes(size)
+  shore.apply(:save("archive", bytes))
+  bytes.insert(size / 3, 7)
+  voyage(
+    "{size.with_commas()} bytes saved again with one inserted",
+    edit shore,
+    0,
+    (edit ship, _) => { ship.apply(:save("archive", bytes)) },
+  )
+
+  bytes = rng.bytes(size)
+  voyage("{size.with_commas()} bytes all replaced", edit shore, 0, (edit ship, _) => {
+    ship.apply(:save("archive", bytes))
+  })
+}
+
+// Every move needs the next one, so they can only be applied, or held, all together.
+fn rotated_names(files: Int, has_conflict: Bool) {
+  var shore = Shore.new("office")
+  for n in 0..files { shore.apply(:save("{n}", "{n}")) }
+  title = "{files.with_commas()} names rotated{if has_conflict { ", all held" } else { "" }}"
+  voyage(title, edit shore, if has_conflict { files } else { 0 }, (edit ship, edit ashore) => {
+    for n in reverse 0..files { ship.apply(:rename("{n}", "{n + 1}")) }
+    ship.apply(:rename("{files}", "0"))
+    if has_conflict {
+      ashore.apply(:rename("0", "kept"))
+      ashore.apply(:save("0", "new"))
+    }
+  })
+}
+
+fn deep_folders(depth: Int) {
+  var shore = Shore.new("office")
+  voyage("{depth.with_commas()} folders, each inside the last", edit shore, 0, (edit ship, _) => {
+    for n in 1..=depth { ship.apply(:make_folder("d/".repeat(n))) }
+  })
+}
