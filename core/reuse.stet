@@ -12,6 +12,9 @@ const min_match = 16
 // How far apart the indexed offsets are. It divides the page size, so no hashed run crosses a page.
 const stride = 32
 
+// How far ahead of the scan a slot is prefetched.
+const lookahead = 32
+
 const tag_bits: u64 = 0xff00_0000_0000_0000
 
 // `length` of the new bytes, from `at` on, are the same as the basis has from `from` on.
@@ -46,6 +49,10 @@ internal fn Index.matches(self, basis: Contents, bytes: [u8], offset: Int) -> Li
   // a better guess than the index's.
   var shift = offset
   while at <= bytes.size - min_match {
+    if at + lookahead <= bytes.size - min_match {
+      @slots.prefetch(slot_of(hash_at(bytes, at + lookahead), @slots.size))
+    }
+
     candidate = @candidate(hash_at(bytes, at))
     if candidate is none and (at - unmatched) % stride != 0 {
       at += 1
@@ -77,7 +84,9 @@ internal fn Index.matches(self, basis: Contents, bytes: [u8], offset: Int) -> Li
 
 fn Index.candidate(self, hash: u64) -> Int? {
   slot = @slots[slot_of(hash, @slots.size)]
-  if slot == 0 or (slot ^ hash) & tag_bits != 0 { none } else { Int(slot & ~tag_bits) - 1 }
+
+  // The tag is tested first, since that branch is predictable and the other isn't.
+  if (slot ^ hash) & tag_bits != 0 or slot == 0 { none } else { Int(slot & ~tag_bits) - 1 }
 }
 
 fn hash_at(bytes: [u8], at: Int) -> u64 {
