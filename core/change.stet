@@ -55,9 +55,33 @@ internal fn Change.victim(self) -> read Seen? {
   }
 }
 
+// Whether all that a change would overwrite, remove or move is still as the ship saw it. It's
+// written apart from `mismatch` and its helpers, so that a slip in those can't hide here too.
+internal spec fn spares_shore_work(volume: Volume, change: Change) -> Bool {
+  match change {
+    :make_folder(id, _) | :make_file(id, _, none, _, _) => volume.node(id) is none
+    :make_file(id, _, some(seen), _, _) => volume.node(id) is none and is_as_seen(volume, seen)
+    :rewrite(seen, _, _) => volume.node(seen.id) is some(node) and node.version == seen.version
+    :move(id, from, to, replaces) => {
+      volume.node(id) is some(node)
+        and (node.place == from or node.place == to)
+        and if replaces is some(seen) { is_as_seen(volume, seen) } else { true }
+    }
+    :remove(seen) => is_as_seen(volume, seen)
+  }
+}
+
+// A node that's already gone has nothing left to lose.
+spec fn is_as_seen(volume: Volume, seen: Seen) -> Bool {
+  node = volume.node(seen.id) else return true
+  node.version == seen.version and node.place == seen.place
+}
+
 // Checks the earlier state of the nodes that a change is about. No other change can make up for a
 // difference here.
 internal fn mismatch(volume: Volume, change: Change) -> Obstacle? {
+  claim if result is none { spares_shore_work(volume, change) }
+
   if change.victim() is some(seen) and victim_mismatch(volume, seen, change.id()) is some(found) {
     return found
   }

@@ -4,7 +4,7 @@
 // then each one that needed something of a held one. So nothing is held without a chain of needs
 // that leads to a conflict.
 
-import ./change { Change, Obstacle, mismatch, needs }
+import ./change { Change, Obstacle, mismatch, needs, spares_shore_work }
 import ./volume { Id, Place, Volume, root }
 
 // `waits_for` is the held change that would have cleared the obstacle, if there is one.
@@ -22,6 +22,9 @@ type Verdicts {
 
 // Returns why each change has to be held, or none for those that can be applied together.
 internal fn judge(volume: Volume, changes: [Change]) -> List<Hold?> {
+  claim result.size == changes.size
+  claim every i, hold in result { hold is not none or spares_shore_work(volume, changes[i]) }
+
   var verdicts = Verdicts {
     holds: changes.map(change => mismatch(volume, change).map(obstacle => Hold { obstacle })),
     dependents: List.filled(changes.size, List<Dependent>()),

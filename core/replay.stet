@@ -3,7 +3,7 @@
 // A change is applied as it arrives, if it can be. The others wait for the end of the batch, since
 // some only work together, as when two files have traded names.
 
-import ./change { Change, Obstacle, basis, mismatch, needs }
+import ./change { Change, Obstacle, basis, mismatch, needs, spares_shore_work }
 import ./group { Hold, judge }
 import ./volume { Id, Node, Volume }
 
@@ -80,6 +80,8 @@ fn can_go_alone(volume: Volume, change: Change) -> Bool {
 
 // Every name is vacated before any is taken, so the order of the changes doesn't matter.
 fn Replay.apply_together(edit self, edit volume: Volume, changes: [Change]) {
+  proved require every change in changes { spares_shore_work(volume, change) }
+
   for change in changes {
     match change {
       :make_folder(id, place) =>
