@@ -1,11 +1,7 @@
 import logbook { Conflict, Operation }
 import random
-import ./model { Act, Tree, operation, perform, random_acts, tree_of }
+import ./model { Act, Tree, files_of, operation, perform, random_acts, tree_of }
 import ./office { office, random_office }
-
-fn files_of(tree: Tree) -> Set<List<u8>> {
-  Set.of(tree.filter_map((_, entry) => if entry is :file(bytes) { bytes } else { none }))
-}
 
 // Returns the bytes that just one file had at the start, and that neither side wrote to another.
 // Two files can be alike by chance, as empty ones are, and each side may then remove a different

@@ -127,3 +127,8 @@ pub fn Act.inside(self, folder: Str) -> Act {
     :remove(path) => :remove("{folder}/{path}")
   }
 }
+
+// Returns what the tree's files hold, wherever they are.
+pub fn files_of(tree: Tree) -> Set<List<u8>> {
+  Set.of(tree.filter_map((_, entry) => if entry is :file(bytes) { bytes } else { none }))
+}

@@ -1,6 +1,6 @@
 import logbook { Conflict, Ship, Shore }
 import random
-import ./model { Tree, operation, random_acts, tree_of }
+import ./model { Tree, files_of, operation, random_acts, tree_of }
 import ./office { office, random_office }
 
 // A link that loses, repeats, delays and damages packets in both directions. Each one stays in the
@@ -129,4 +129,25 @@ test "a reply that's meant for another ship is refused" {
   _ = second.next_packet()
   reply = shore.receive(first.next_packet() else panic("there's a change"))
   expect second.receive(reply) fails :damaged
+}
+
+test "two ships that did anything at all can replay at once, and lose no work" (seed: u64) {
+  var rng = random.new(seed), shore = random_office(edit rng)
+  var ships = List.filled_by(2, _ => shore.launch())
+  var storms = List.filled_by(2, i => Storm { rng: random.stream(seed, i) })
+  start = tree_of(shore.volume)
+  for i in 0..2 {
+    var tree = copy start
+    for act in random_acts(edit rng, edit tree, 30) { ships[i].apply(operation(act)) }
+  }
+
+  while storms[0].step(edit ships[0], edit shore) | storms[1].step(edit ships[1], edit shore) {}
+  for i in 0..2 {
+    var kept = files_of(tree_of(shore.volume))
+    for conflict in ships[i].take_conflicts() {
+      if conflict.ours is some(file) { kept.add(file.bytes()) }
+    }
+
+    expect kept.has_all(files_of(tree_of(ships[i].volume)).difference(files_of(start)))
+  }
 }

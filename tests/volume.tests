@@ -26,6 +26,11 @@ test "a refusal says what's wrong" {
   expect shore.apply(:write("crew", 0, "x")) fails PathError { problem: :not_a_file, .. }
   expect shore.apply(:save("crew/rota/x", "")) fails PathError { problem: :not_a_folder, .. }
   expect shore.apply(:remove("crew")) fails PathError { problem: :not_empty, .. }
+  expect shore.volume.read("crew") fails PathError { problem: :not_a_file, .. }
+  expect shore.volume.list("crew/rota") fails PathError { problem: :not_a_folder, .. }
+  expect shore.apply(:make_folder("")) fails PathError { problem: :exists, .. }
+  expect shore.apply(:save("", "")) fails PathError { problem: :not_a_file, .. }
+  expect shore.apply(:rename("crew", "")) fails PathError { problem: :is_root, .. }
   expect shore.apply(:remove("/")) fails PathError { problem: :is_root, .. }
   expect shore.apply(:rename("crew", "crew/x")) fails PathError { problem: :inside_itself, .. }
   for offset in [-1, 1 << 56, Int.max_value()] {
