@@ -16,4 +16,26 @@
 3. A conflict holds back only the operations that depend on it.
 4. However often the link breaks, no operation is applied twice, and none is skipped.
 5. I don't pay to send what no longer matters: overwritten bytes, or files that I made and removed.
-6. Whatever arrives over the link, the shore's volume stays a tree, and neither end crashes.
+6. Whatever arrives over the link, the shore's volume stays a tree, and a damaged packet changes nothing.
+
+## Other rules
+- Paths use `/`. Extra slashes mean nothing, `.` and `..` are refused, and names are compared exactly.
+- A rename may replace a file with a file, and nothing else. Only an empty folder can be removed.
+- A file can have up to 2^56 bytes. A gap reads as zeros, and takes no memory or transfer.
+- Conflicts are about whole files, so edits to different ranges of one file aren't merged.
+- Any `write` or `resize` ashore counts as a change, even if it's later undone. Saving the same bytes
+  doesn't. At sea, edits that cancel out aren't sent.
+- A file's contents and its name are separate changes, so one can be applied while the other is held.
+- An edit follows a file that was renamed ashore, unless something else has taken its old name.
+- Moving or removing what the shore has moved elsewhere is a conflict. Renaming a folder above it isn't.
+- The same move or removal on both sides is no conflict. Making the same name on both sides is one,
+  even for two folders or for equal files.
+- Removing a file and giving its name to another file is one replacement, applied or held as a whole.
+- If several of a ship's moves close a loop with the shore's, the last one sent is held. Nothing that
+  could be applied alone stays held, but in such a tangle a group that could go together might.
+- During an interrupted replay the shore shows the changes so far, but never part of a file's edit.
+- A conflict carries the shore's whole file, so one about a large file makes a large reply.
+- Until a refresh, the ship keeps its own version of what was held. Later work that builds on that is
+  held too, with a reason of its own, since `waits_for` only names changes of the same batch.
+- A change or a conflict that can't be read, though its checksum is right, stops that ship's replay
+  for good, rather than being skipped.
