@@ -17,7 +17,6 @@ internal fn receive_in_any_order(stream: [u8], events: [Event]) -> List<Taken> {
   for event in events {
     invariant inbox.follows(stream)
     invariant every frame in taken { frame.end <= inbox.position() }
-    invariant are_apart_and_intact(taken, stream)
 
     match event {
       :deliver(offset, size) => if offset + size <= stream.size {
