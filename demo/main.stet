@@ -63,6 +63,7 @@ fn shown(file: Contents) -> Text {
   if file.size < 40 and file.text() is some(text) { text } else { "{file.size} bytes" }
 }
 
+// allow(may-not-terminate): each call goes one level further down a finite tree.
 fn print_tree(volume: Volume, folder: Str) {
   for item in volume.list(folder) {
     path = "{folder}{item.name}"
