@@ -1,13 +1,5 @@
 # Notes
 
-## Open questions about the spec
-- **Must anything survive a restart?** The spec calls the volume simulated, so both ends live in
-  memory. An "interrupted replay" is taken to mean a link that loses, repeats, delays or damages
-  packets, for any length of time.
-- **Should the shore's own changes travel back over the link?** The spec asks only for the replay
-  and its conflicts. So a ship catches up by copying the shore's volume directly, once its log is
-  empty.
-
 ## Rules that must always hold
 1. If nobody changed anything ashore, the shore ends up with exactly the tree that replaying every
    one of my operations would have given.
@@ -19,6 +11,10 @@
 6. Whatever arrives over the link, the shore's volume stays a tree, and a damaged packet changes nothing.
 
 ## Other rules
+- Both ends live in memory, and nothing survives a restart. An "interrupted replay" means a link that
+  loses, repeats, delays or damages packets, for any length of time.
+- The shore's own changes don't travel over the link. A refresh copies the shore's volume directly,
+  once the ship's log is empty.
 - Paths use `/`. Extra slashes mean nothing, `.` and `..` are refused, and names are compared exactly.
 - A rename may replace a file with a file, and nothing else. Only an empty folder can be removed.
 - A file can have up to 2^56 bytes. A gap reads as zeros, and takes no memory or transfer.
