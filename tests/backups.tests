@@ -1,0 +1,188 @@
+// Saves by editors that rename the document to a backup, and write a new file under its name.
+
+import logbook { Conflict, Contents, Operation, Ship, Shore }
+import ./model { tree_of }
+
+const menu: List<Operation> = [:save("menu.txt", "Pea soup")]
+
+const backup_save: List<Operation> = [
+  :rename("menu.txt", "menu.bak"),
+  :save("menu.txt", "Fish stew"),
+]
+
+const salad: List<Operation> = [:save("menu.txt", "Green salad")]
+
+const move_held = "couldn't move 'menu.txt' to 'menu.bak': the shore's file has changed; ours Pea soup; theirs menu.txt=Green salad"
+const creation_held = "couldn't create 'menu.txt': it depends on 'menu.bak'; ours Fish stew"
+
+// What the shore ends up with, and the conflicts. Both are sorted.
+data Outcome { files: List<Text>, conflicts: List<Text> = [] }
+
+fn voyage(at_launch: [Operation], at_sea: [Operation], ashore: [Operation]) -> (Ship, Shore) {
+  var shore = Shore.new("office")
+  for operation in at_launch { shore.apply(operation) }
+  var ship = shore.launch()
+  for operation in at_sea { ship.apply(operation) }
+  for operation in ashore { shore.apply(operation) }
+  (ship, shore)
+}
+
+fn replayed(at_launch: [Operation], at_sea: [Operation], ashore: [Operation]) -> Outcome {
+  var (ship, shore) = voyage(at_launch, at_sea, ashore)
+  _ = ship.replay(edit shore)
+  outcome(edit ship, shore)
+}
+
+fn outcome(edit ship: Ship, shore: Shore) -> Outcome {
+  files = tree_of(shore.volume).map((path, entry) => {
+    if entry is :file(bytes) { "{path}={bytes.utf8_lossy()}" } else { "{path}/" }
+  })
+
+  Outcome { files: files.sorted(), conflicts: ship.take_conflicts().map(described).sorted() }
+}
+
+fn described(conflict: Conflict) -> Text {
+  var text = "{conflict}"
+  if conflict.ours is some(file) { text.add("; ours {words(file)}") }
+  if conflict.theirs is some(it) and it.contents is some(file) {
+    text.add("; theirs {it.path}={words(file)}")
+  }
+
+  text
+}
+
+fn words(file: Contents) -> Text { file.text() else panic("these files hold text") }
+
+test "a backup isn't made of a file that was edited ashore, over any link" {
+  var (ship, shore) = voyage(menu, backup_save + [:save("rota.txt", "Ann")], salad)
+  if each(true, false) {
+    var replies = 0
+    while ship.next_packet(64) is some(packet) {
+      _ = shore.receive(packet)
+      reply = shore.receive(packet)
+      replies += 1
+      if replies % 2 == 1 { ship.receive(reply) }
+    }
+  } else {
+    _ = ship.replay(edit shore)
+  }
+
+  expect outcome(edit ship, shore) == Outcome {
+    files: ["menu.txt=Green salad", "rota.txt=Ann"],
+    conflicts: [creation_held, move_held],
+  }
+}
+
+test "a backup that's held leaves the older backup alone" {
+  at_sea: List<Operation> = [
+    :save("menu.tmp", "Fish stew"),
+    :rename("menu.txt", "menu.bak"),
+    :rename("menu.tmp", "menu.txt"),
+  ]
+
+  at_launch = menu + [:save("menu.bak", "Old")]
+  expect replayed(at_launch, at_sea, salad) == Outcome {
+    files: ["menu.bak=Old", "menu.txt=Green salad"],
+    conflicts: [creation_held, move_held],
+  }
+
+  // The conflict is about the document, even if the older backup has changed too.
+  expect replayed(at_launch, at_sea, salad + [:save("menu.bak", "Older")]) == Outcome {
+    files: ["menu.bak=Older", "menu.txt=Green salad"],
+    conflicts: [creation_held, move_held],
+  }
+}
+
+test "the ship's own edits to a backup aren't a change ashore" {
+  leek: List<Operation> = [:save("menu.txt", "Leek soup")]
+  expect replayed(menu, leek + backup_save, [])
+    == Outcome { files: ["menu.bak=Leek soup", "menu.txt=Fish stew"] }
+  expect replayed(menu, leek + menu + backup_save, [])
+    == Outcome { files: ["menu.bak=Pea soup", "menu.txt=Fish stew"] }
+
+  // Here the ship's edit is held, and the shore's file is still as it was.
+  ashore: List<Operation> = [:rename("menu.txt", "menu.old"), :save("menu.txt", "Green salad")]
+  expect replayed(menu, leek + backup_save, ashore).conflicts.has(
+    "couldn't move 'menu.txt' to 'menu.bak': the shore has it at 'menu.old'; ours Leek soup; theirs menu.old=Pea soup"
+  )
+}
+
+test "if the old name is left vacant, the shore's edit goes with the move" {
+  expect replayed(menu, backup_save + [:remove("menu.txt")], salad)
+    == Outcome { files: ["menu.bak=Green salad"] }
+}
+
+test "a trade of names is held if one of the files was edited ashore" {
+  at_sea: List<Operation> = [:rename("a", "t"), :rename("b", "a"), :rename("t", "b")]
+  expect replayed([:save("a", "A"), :save("b", "B")], at_sea, [:save("a", "A2")]) == Outcome {
+    files: ["a=A2", "b=B"],
+    conflicts: [
+      "couldn't move 'a' to 'b': the shore's file has changed; ours A; theirs a=A2",
+      "couldn't move 'b' to 'a': it depends on 'b'; ours B",
+    ],
+  }
+}
+
+test "of numbered backups, only the one that was edited ashore is held" {
+  at_sea: List<Operation> = [
+    :rename("menu.1", "menu.2"),
+    :rename("menu.txt", "menu.1"),
+    :save("menu.txt", "Fish stew"),
+  ]
+
+  expect replayed(menu + [:save("menu.1", "Old")], at_sea, salad) == Outcome {
+    files: ["menu.2=Old", "menu.txt=Green salad"],
+    conflicts: [creation_held, move_held].map(it => it.replace("menu.bak", "menu.1")),
+  }
+}
+
+test "the same backup on both sides is no conflict" {
+  expect replayed(menu, backup_save, salad + [:rename("menu.txt", "menu.bak")])
+    == Outcome { files: ["menu.bak=Green salad", "menu.txt=Fish stew"] }
+}
+
+test "a file that the shore edited and renamed still holds back what was to take its name" {
+  at_sea: List<Operation> = [:rename("menu.txt", "menu.txt.bak"), :save("menu.txt", "Fish stew")]
+  renaming: List<Operation> = [:rename("menu.txt", "dinner")]
+  expect replayed(menu, at_sea, salad + renaming) == Outcome {
+    files: ["dinner=Green salad"],
+    conflicts: [
+      "couldn't create 'menu.txt': it depends on 'menu.txt.bak'; ours Fish stew",
+      "couldn't move 'menu.txt' to 'menu.txt.bak': the shore's file has changed; ours Pea soup; theirs dinner=Green salad",
+    ],
+  }
+
+  expect replayed(menu, at_sea, renaming).files == ["dinner=Pea soup", "menu.txt=Fish stew"]
+}
+
+test "a folder that was to take the name is held too, with what's in it" {
+  at_sea: List<Operation> = [
+    :rename("menu.txt", "menu.bak"),
+    :make_folder("menu.txt"),
+    :save("menu.txt/fish", "Stew"),
+  ]
+
+  expect replayed(menu, at_sea, salad) == Outcome {
+    files: ["menu.txt=Green salad"],
+    conflicts: [
+      "couldn't create 'menu.txt': it depends on 'menu.bak'",
+      "couldn't create 'menu.txt/fish': it depends on 'menu.txt'; ours Stew",
+      move_held,
+    ],
+  }
+}
+
+test "a folder moves, whatever was edited inside it" {
+  at_sea: List<Operation> = [:rename("d", "old"), :make_folder("d"), :save("d/a", "Fish stew")]
+  expect replayed([:make_folder("d"), :save("d/a", "A")], at_sea, [:save("d/a", "A2")])
+    == Outcome { files: ["d/", "d/a=Fish stew", "old/", "old/a=A2"] }
+}
+
+test "a move is a plain one if its old name is only reused in a later replay" {
+  var (ship, shore) = voyage(menu, [:rename("menu.txt", "menu.bak")], salad)
+  _ = ship.next_packet()
+  ship.apply(:save("menu.txt", "Fish stew"))
+  _ = ship.replay(edit shore)
+  expect outcome(edit ship, shore)
+    == Outcome { files: ["menu.bak=Green salad", "menu.txt=Fish stew"] }
+}
