@@ -1,0 +1,96 @@
+// When two sides save one document, neither save may vanish, however their editors go about it.
+
+import logbook { Conflict, Contents, Operation, Shore }
+import random
+import ./model { Act, is_below, operation, random_acts, tree_of }
+import ./office { random_office }
+
+type Editor = in_place | temporary | recreating | backup | backup_and_temporary | numbered_backups
+
+// Returns the operations by which an editor saves the document "menu".
+fn saving(editor: Editor, text: Str) -> List<Operation> {
+  match editor {
+    :in_place => [:save("menu", text)]
+    :temporary => [:save("tmp", text), :rename("tmp", "menu")]
+    :recreating => [:remove("menu"), :save("menu", text)]
+    :backup => [:rename("menu", "~"), :save("menu", text)]
+    :backup_and_temporary => [:save("tmp", text), :rename("menu", "menu.1"), :rename("tmp", "menu")]
+    :numbered_backups => [
+      :rename("menu.1", "menu.2"),
+      :rename("menu", "menu.1"),
+      :save("menu", text),
+    ]
+  }
+}
+
+fn office() -> Shore {
+  var shore = Shore.new("office")
+  shore.apply(:save("menu", "soup"))
+  shore.apply(:save("menu.1", "gruel"))
+  shore
+}
+
+fn has_both(conflicts: [Conflict], ours: Contents, theirs: Contents) -> Bool {
+  conflicts.any(it => it.ours == ours) and conflicts.any(it => it.theirs?.contents == theirs)
+}
+
+test "if both sides saved a document, the shore's stays and both versions come back" {
+  var shore = office(), ship = shore.launch()
+  for day in 0..each(1..=3) {
+    for step in saving(each(Editor.all), "stew {day}") { ship.apply(step) }
+  }
+
+  for step in saving(each(Editor.in_place, :temporary, :recreating), "salad") { shore.apply(step) }
+  theirs = shore.volume.read("menu")
+  _ = ship.replay(edit shore)
+  expect shore.volume.read("menu") == theirs
+  expect has_both(ship.take_conflicts(), ship.volume.read("menu"), theirs)
+}
+
+// The saves take several packets, so one can arrive at any point in the other's replay.
+test "if two ships saved a document and replay at once, one's stays and the other is told" {
+  var shore = office(), first = shore.launch(), second = shore.launch()
+  for step in saving(each(Editor.all), "stew ".repeat(30)) { first.apply(step) }
+  for step in saving(each(Editor.in_place, :temporary, :recreating), "salad ".repeat(30)) {
+    second.apply(step)
+  }
+
+  for _ in 0..each(0..=6) {
+    if first.next_packet(64) is some(packet) { first.receive(shore.receive(packet)) }
+  }
+
+  _ = second.replay(edit shore)
+  _ = first.replay(edit shore)
+  kept = shore.volume.read("menu")
+  edit loser = if kept == first.volume.read("menu") { second } else { first }
+  expect loser.take_conflicts().any(it => it.ours == loser.volume.read("menu"))
+  expect kept == first.volume.read("menu") or kept == second.volume.read("menu")
+}
+
+test "whatever the ship did, a file that was edited ashore doesn't lose its name to another" (
+  seed: u64,
+) {
+  var rng = random.new(seed)
+  for _ in 0..20 {
+    var shore = random_office(edit rng), ship = shore.launch(), at_sea = tree_of(shore.volume)
+    edited = at_sea.keys().filter(path => at_sea[path] is :file(_) and rng.chance(0.5))
+    acts = random_acts(edit rng, edit at_sea, 12)
+    for act in acts { ship.apply(operation(act)) }
+    for path in edited { shore.apply(:save(path, "the shore's {path}")) }
+    _ = ship.replay(edit shore)
+
+    conflicts = ship.take_conflicts()
+    for path in edited.filter(path => not acts.any(act => displaces_folder_of(act, path))) {
+      if at_sea.has(path) {
+        expect shore.volume.read(path).text() == "the shore's {path}"
+      } else {
+        // The name is left vacant, so the edit is no reason to hold a move.
+        expect not conflicts.any(it => it.attempt == :move(path) and it.theirs?.path == path)
+      }
+    }
+  }
+}
+
+fn displaces_folder_of(act: Act, path: Str) -> Bool {
+  act is :rename(folder, _) | :remove(folder) and is_below(path, folder)
+}
