@@ -1,14 +1,21 @@
 # Notes
 
+## Open questions about the spec
+- **Should a backup hold back its successor if the shore has edited the file and also renamed it?**
+  The old name is then vacant ashore, so the ship's new file could go in. It's held all the same, as
+  depending on the move, since both sides edited the document and both versions have to come back.
+
 ## Rules that must always hold
 1. If nobody changed anything ashore, the shore ends up with exactly the tree that replaying every
    one of my operations would have given.
 2. Nobody's work is lost. A replay never overwrites or removes what was changed ashore, and a change
    of mine that's held back comes back to me with both versions.
 3. A conflict holds back only the operations that depend on it.
-4. However often the link breaks, no operation is applied twice, and none is skipped.
-5. I don't pay to send what no longer matters: overwritten bytes, or files that I made and removed.
-6. Whatever arrives over the link, the shore's volume stays a tree, and a damaged packet changes nothing.
+4. If we both edited a document, I get a conflict with both versions, even when my editor keeps a
+   backup. The same move on both sides, and a name that's reused in a later replay, are left out.
+5. However often the link breaks, no operation is applied twice, and none is skipped.
+6. I don't pay to send what no longer matters: overwritten bytes, or files that I made and removed.
+7. Whatever arrives over the link, the shore's volume stays a tree, and a damaged packet changes nothing.
 
 ## Other rules
 - Both ends live in memory, and nothing survives a restart. An "interrupted replay" means a link that
@@ -23,6 +30,11 @@
   doesn't. At sea, edits that cancel out aren't sent.
 - A file's contents and its name are separate changes, so one can be applied while the other is held.
 - An edit follows a file that was renamed ashore, unless something else has taken its old name.
+- A file's move is a *backup* if, in the same replay, something else of the ship's ends up with its old
+  name. That means the same name in the same folder, and not in a new folder with the same path.
+- A backup is held if the file's contents have changed ashore, other than by the ship's own edits. Its
+  conflict says so and carries the shore's file, whatever else is in its way. What was to take the name
+  is held as depending on it. Any other move takes the shore's edits with it, as a folder's always does.
 - Moving or removing what the shore has moved elsewhere is a conflict. Renaming a folder above it isn't.
 - The same move or removal on both sides is no conflict. Making the same name on both sides is one,
   even for two folders or for equal files.
@@ -30,6 +42,7 @@
 - If several of a ship's moves close a loop with the shore's, the last one sent is held. Nothing that
   could be applied alone stays held, but in such a tangle a group that could go together might.
 - During an interrupted replay the shore shows the changes so far, but never part of a file's edit.
+  A backup and what takes its name only show when the replay ends.
 - A conflict carries the shore's whole file, so one about a large file makes a large reply.
 - Until a refresh, the ship keeps its own version of what was held. Later work that builds on that is
   held too, with a reason of its own, since `waits_for` only names changes of the same batch.

@@ -50,6 +50,12 @@ demo/main.stet is a longer story. Build it with `stet build demo/main.stet -o tm
 Packets have a checksum, but aren't compressed, encrypted or authenticated. Use a link that only your
 ships can write to. NOTES.md has the finer rules about what conflicts.
 
+Many editors save by renaming a document to a backup, and writing a new file under its name. If the
+shore has edited that document, both steps are held, and the shore's file stays as it is. **That only
+works if both steps are in the same replay,** which takes what was logged by its first `next_packet`.
+If the old name is only reused in a later one, the move counts as a plain one, and the shore's edit
+goes into the backup with no conflict.
+
 ## How it works
 - **The log** (core/log.stet) has one entry for each file or folder that was touched: its earlier
   state, and the ranges written since. Overwritten ranges merge, a chain of renames becomes one, and
@@ -58,7 +64,8 @@ ships can write to. NOTES.md has the finer rules about what conflicts.
   matched against its earlier bytes, so only what's new is sent (reuse.stet). The office can keep
   working, in a new log.
 - **The shore** applies each change as it arrives, if it passes its checks (change.stet). At the end it
-  applies those that only work together, such as a trade of names, and holds the rest (group.stet).
+  applies those that only work together, such as a trade of names or a save that keeps a backup, and
+  holds the rest (group.stet).
 - **Resuming** is by position in the batch's bytes (inbox.stet), even in the middle of a file.
 
 test/large.stet times these, when it's built and given the argument 10. On one core:
@@ -73,9 +80,10 @@ test/large.stet times these, when it's built and given the argument 10. On one c
 
 ## What's proved
 - A replay applies a change only if the file that it overwrites or removes still has the version that
-  the change expects, and what it moves or removes is still in the expected place. A move or a removal
-  that the shore has made too also passes. That every edit gives a file a new version, and that the
-  ship expects the right one, are only tested.
+  the change expects, and what it moves or removes is still in the expected place. A file that's moved
+  as a backup must also have a version that the move expects. A move or a removal that the shore has
+  made too also passes. That every edit gives a file a new version, that the ship expects the right
+  one, and that it marks the right moves as backups, are only tested.
 - However a batch's packets are lost, repeated or reordered, the code that reassembles it hands on its
   bytes unchanged and in order, and none of them twice. That it cuts them into the right changes and
   skips none, and that an old batch isn't started again, are only tested.
@@ -87,8 +95,11 @@ test/large.stet times these, when it's built and given the argument 10. On one c
 ## What's only tested
 - The trimmed log gives the same tree as the full one: random voyages, against a plain file system.
 - No work is lost when both sides edit at random, and conflicts carry both versions.
+- If both sides saved a document, by any of six kinds of editor, one save stays and the other comes
+  back as a conflict. A file that was edited ashore doesn't lose its name to another.
 - A conflict holds back only what depends on it: in random voyages, brute force finds no set of the held
-  changes that could have been applied.
+  changes that could have been applied. What was to take a backup's name counts as depending on it, if
+  the file was edited ashore.
 - A link that loses, repeats, delays and damages packets gives the same result as a good one. Other
   tests have the office working during a replay, and several ships replaying at once.
 - Transfers are small, and patches rebuild their files exactly.

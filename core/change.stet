@@ -8,13 +8,18 @@ import ./volume { Id, Place, Version, Volume }
 // A node as the ship last knew it ashore.
 internal data Seen { id: Id, place: Place, version: Version }
 
+// A file is moved as a backup if something else of the ship's ends up with its old name. An edit
+// made ashore mustn't go with it, so it has to have its `earlier` version still, or else the one
+// that the ship's own edit gives it.
+internal data Backup { earlier: Version, edited: Version? }
+
 // A file that ends up with a removed file's name `replaces` it, in the same change, so the shore
 // never loses the one without getting the other. A new file's patch has that file as its basis.
 internal type Change =
   | make_folder(id: Id, to: Place)
   | make_file(id: Id, to: Place, replaces: Seen?, version: Version, patch: Patch)
   | rewrite(file: Seen, version: Version, patch: Patch)
-  | move(id: Id, from: Place, to: Place, replaces: Seen?)
+  | move(id: Id, from: Place, to: Place, replaces: Seen?, backup: Backup?)
   | remove(node: Seen)
 
 // How the shore differs from what a change expected.
@@ -34,14 +39,14 @@ internal data Obstacle { reason: Reason, node: Id }
 
 internal fn Change.id(self) -> Id {
   match self {
-    :make_folder(id, _) | :make_file(id, _, _, _, _) | :move(id, _, _, _) => id
+    :make_folder(id, _) | :make_file(id, _, _, _, _) | :move(id, _, _, _, _) => id
     :rewrite(seen, _, _) | :remove(seen) => seen.id
   }
 }
 
 internal fn Change.destination(self) -> read Place? {
   match self {
-    :make_folder(_, to) | :make_file(_, to, _, _, _) | :move(_, _, to, _) => to
+    :make_folder(_, to) | :make_file(_, to, _, _, _) | :move(_, _, to, _, _) => to
     :rewrite(_, _, _) | :remove(_) => none
   }
 }
@@ -49,10 +54,15 @@ internal fn Change.destination(self) -> read Place? {
 // Returns the node that this change removes or replaces.
 internal fn Change.victim(self) -> read Seen? {
   match self {
-    :make_file(_, _, replaces, _, _) | :move(_, _, _, replaces) => try replaces
+    :make_file(_, _, replaces, _, _) | :move(_, _, _, replaces, _) => try replaces
     :remove(seen) => seen
     :make_folder(_, _) | :rewrite(_, _, _) => none
   }
+}
+
+// Returns a backup's old name, or none for any other change.
+internal fn Change.reused_name(self) -> read Place? {
+  if self is :move(_, from, _, _, some(_)) { from } else { none }
 }
 
 // Whether all that a change would overwrite, remove or move is still as the ship saw it. It's
@@ -62,13 +72,18 @@ internal spec fn spares_shore_work(volume: Volume, change: Change) -> Bool {
     :make_folder(id, _) | :make_file(id, _, none, _, _) => volume.node(id) is none
     :make_file(id, _, some(seen), _, _) => volume.node(id) is none and is_as_seen(volume, seen)
     :rewrite(seen, _, _) => volume.node(seen.id) is some(node) and node.version == seen.version
-    :move(id, from, to, replaces) => {
+    :move(id, from, to, replaces, backup) => {
       volume.node(id) is some(node)
-        and (node.place == from or node.place == to)
+        and (node.place == to or (node.place == from and is_expected(node.version, backup)))
         and if replaces is some(seen) { is_as_seen(volume, seen) } else { true }
     }
     :remove(seen) => is_as_seen(volume, seen)
   }
+}
+
+spec fn is_expected(version: Version, backup: Backup?) -> Bool {
+  known = backup else return true
+  version == known.earlier or known.edited == version
 }
 
 // A node that's already gone has nothing left to lose.
@@ -82,6 +97,7 @@ spec fn is_as_seen(volume: Volume, seen: Seen) -> Bool {
 internal fn mismatch(volume: Volume, change: Change) -> Obstacle? {
   claim if result is none { spares_shore_work(volume, change) }
 
+  if buries_edit(volume, change) { return Obstacle { reason: :edited, node: change.id() } }
   if change.victim() is some(seen) and victim_mismatch(volume, seen, change.id()) is some(found) {
     return found
   }
@@ -104,13 +120,21 @@ internal fn mismatch(volume: Volume, change: Change) -> Obstacle? {
 
       unless(fits(patch, node.contents()), :invalid, seen.id)
     }
-    :move(id, from, to, replaces) => {
+    :move(id, from, to, replaces, _) => {
       if replaces?.id == id { return Obstacle { reason: :invalid, node: id } }
       node = volume.node(id) else return gone_from(volume, id, from)
       unless(node.place == from or node.place == to, :moved, id)
     }
     :remove(_) => none
   }
+}
+
+// Whether a change would make a backup of a file that was edited ashore. If the shore has made the
+// same move, it has put its edit there itself.
+internal fn buries_edit(volume: Volume, change: Change) -> Bool {
+  :move(id, _, to, _, some(backup)) = change else return false
+  node = volume.node(id) else return false
+  node.place != to and node.version != backup.earlier and backup.edited != node.version
 }
 
 // A node may be removed if it's just as the ship saw it, or if the shore has removed it too.
@@ -144,15 +168,15 @@ internal fn basis(volume: Volume, replaces: Seen?) -> Contents? {
 }
 
 // Returns what has to be made, or to get out of the way, before a change can be applied. Another of
-// the ship's changes may see to that.
-internal fn needs(volume: Volume, change: Change) -> List<Obstacle> {
+// the ship's changes may see to that. A `reserved` name counts as its node's, even if it's vacant.
+internal fn needs(volume: Volume, reserved: Map<Place, Id>, change: Change) -> List<Obstacle> {
   var found = List<Obstacle>()
   if change.destination() is some(to) {
     if not volume.node(to.folder)?.body is some(:folder(_)) {
       found.push(Obstacle { reason: :no_folder, node: to.folder })
     }
 
-    if volume.occupant(to) is some(other)
+    if (volume.occupant(to) else reserved.get(to)) is some(other)
         and other != change.id()
         and other != change.victim()?.id {
       found.push(Obstacle { reason: :name_taken, node: other })

@@ -24,7 +24,7 @@ fn reasons(before: Shore, after: Shore) -> List<Reason?> {
   menu = seen(before, "menu")
   changes: List<Change> = [
     :rewrite(menu, fresh, keep_four),
-    :move(menu.id, menu.place, place(before, "crew/menu"), none),
+    :move(menu.id, menu.place, place(before, "crew/menu"), none, none),
     :remove(menu),
     :make_file(fresh, menu.place, menu, fresh, keep_four),
   ]
@@ -57,14 +57,15 @@ test "a change needs its folder, a vacant name, and nothing left in what it remo
   var shore = office()
   crew = seen(shore, "crew")
   arrival = Change.make_folder(fresh, place(shore, "crew/deck"))
-  expect needs(shore.volume, arrival) == [] and needs(shore.volume, :remove(crew)) == []
+  expect needs(shore.volume, Map(), arrival) == []
+    and needs(shore.volume, Map(), :remove(crew)) == []
 
   shore.apply(:save("crew/deck", ""))
   node = shore.volume.find("crew/deck")
-  expect needs(shore.volume, arrival) == [Obstacle { reason: :name_taken, node }]
-  expect needs(shore.volume, :remove(crew)) == [Obstacle { reason: :not_empty, node }]
+  expect needs(shore.volume, Map(), arrival) == [Obstacle { reason: :name_taken, node }]
+  expect needs(shore.volume, Map(), :remove(crew)) == [Obstacle { reason: :not_empty, node }]
 
   shore.apply(:remove("crew/deck"))
   shore.apply(:remove("crew"))
-  expect needs(shore.volume, arrival) == [Obstacle { reason: :no_folder, node: crew.id }]
+  expect needs(shore.volume, Map(), arrival) == [Obstacle { reason: :no_folder, node: crew.id }]
 }

@@ -21,7 +21,7 @@ type Verdicts {
 }
 
 // Returns why each change has to be held, or none for those that can be applied together.
-internal fn judge(volume: Volume, changes: [Change]) -> List<Hold?> {
+internal fn judge(volume: Volume, reserved: Map<Place, Id>, changes: [Change]) -> List<Hold?> {
   claim result.size == changes.size
   claim every i, hold in result { hold is not none or spares_shore_work(volume, changes[i]) }
 
@@ -33,7 +33,7 @@ internal fn judge(volume: Volume, changes: [Change]) -> List<Hold?> {
 
   verdicts.hold_clashes(changes)
   for i in 0..changes.size {
-    if verdicts.holds[i] is none { verdicts.link_needs(volume, changes, i) }
+    if verdicts.holds[i] is none { verdicts.link_needs(volume, reserved, changes, i) }
   }
 
   var fresh = List<Size>()
@@ -81,8 +81,14 @@ fn Verdicts.hold_clashes(edit self, changes: [Change]) {
 }
 
 // Finds the change that meets each of this one's needs, and holds this one if some need has none.
-fn Verdicts.link_needs(edit self, volume: Volume, changes: [Change], change: Size) {
-  for obstacle in needs(volume, changes[change]) {
+fn Verdicts.link_needs(
+  edit self,
+  volume: Volume,
+  reserved: Map<Place, Id>,
+  changes: [Change],
+  change: Size,
+) {
+  for obstacle in needs(volume, reserved, changes[change]) {
     if @movers.get(obstacle.node) is some(helper) and clears(changes[helper], obstacle) {
       @dependents[helper].push(Dependent { change, obstacle })
     } else {

@@ -54,6 +54,18 @@ fn leaves_a_tree(take nodes: Layout, changes: [Change]) -> Bool {
   })
 }
 
+// Whether a change takes the old name of a file that the shore edited, and whose move is held. It
+// depends on that move, even if the shore has renamed the file and so left the name vacant.
+fn succeeds_edited_file(shore: Volume, held: [Change], change: Change) -> Bool {
+  held.any(other => {
+    other is :move(id, from, to, _, _)
+      and change.destination() == from
+      and shore.node(id) is some(node)
+      and node.version.issuer == 3
+      and node.place != to
+  })
+}
+
 test "no set of the held changes could have been applied" (seed: u64) {
   var rng = random.new(seed)
   for _ in 0..10 {
@@ -67,7 +79,10 @@ test "no set of the held changes could have been applied" (seed: u64) {
     held = replay.finish(edit shore).map(it => changes[it.number])
 
     nodes = layout(shore)
-    eligible = held.filter(change => mismatch(shore, change) is none)
+    eligible = held.filter(change => {
+      mismatch(shore, change) is none and not succeeds_edited_file(shore, held, change)
+    })
+
     for set in 1..1 << eligible.size {
       chosen =
         List.filled_by(eligible.size, i => i).filter(i => (set >> i) & 1 == 1).map(i => eligible[i])

@@ -1,10 +1,10 @@
 // Turns a log into the changes to send.
 
-import ./change { Change, Seen }
+import ./change { Backup, Change, Seen }
 import ./contents { Contents }
 import ./log { Earlier, Entry, Log }
 import ./patch { Patch }
-import ./volume { Id, Place, Volume, path_by }
+import ./volume { Id, Place, Version, Volume, path_by }
 
 // What the ship did, after trimming. A file that was both edited and moved has one of each.
 pub type Attempt = create | edit_file | move(from: Text) | remove
@@ -30,18 +30,22 @@ internal fn plan(log: Log, edit volume: Volume) -> List<Planned> {
       continue
     }
 
+    var edited: Version? = none
     if entry.edits is some(edits) and earlier.contents is some(basis) and ours is some(after) {
       if after == basis {
         unedited.push(id)
       } else {
+        edited = node.version
         change = Change.rewrite(seen(id, earlier), node.version, Patch.between(basis, after, edits))
         planned.push(Planned { change, note: Note { attempt: :edit_file, path, ours } })
       }
     }
 
     if is_placed {
+      is_backup = ours is not none and volume.occupant(earlier.place) is not none
+      backup = if is_backup { Backup { earlier: earlier.version, edited } } else { none }
       note = Note { attempt: :move(earlier_path(log, volume, id)), path, ours }
-      planned.push(Planned { change: :move(id, earlier.place, node.place, replaces), note })
+      planned.push(Planned { change: :move(id, earlier.place, node.place, replaces, backup), note })
     }
   }
 
@@ -58,17 +62,20 @@ internal fn plan(log: Log, edit volume: Volume) -> List<Planned> {
     volume.edit_file(id, earlier_state(log.entries[id]).version, _ => {})
   }
 
-  planned.sort_by_int(rank)
+  planned.sort_by(rank)
   planned
 }
 
 // Edits go first, and then removals from the leaves up, since both are checked against names that
-// the other changes may reuse. The rest go from the root down, so that few wait for their folder.
-fn rank(planned: Planned) -> Int {
+// the other changes may reuse. Backups are next, so that the shore can reserve their old names. The
+// rest go from the root down, so that few wait for their folder.
+fn rank(planned: Planned) -> (Int, Int) {
+  depth = planned.note.path.size
   match planned.note.attempt {
-    :edit_file => Int.min_value()
-    :remove => -planned.note.path.size
-    :create | :move(_) => planned.note.path.size
+    :edit_file => (0, 0)
+    :remove => (1, -depth)
+    :move(_) if planned.change.reused_name() is not none => (2, depth)
+    :create | :move(_) => (3, depth)
   }
 }
 

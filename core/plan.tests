@@ -44,9 +44,13 @@ test "edits go first, then removals from the leaves up, and then the rest from t
   expect summary(operations) == ["edit_file a", "remove d/b", "remove d", "create x", "create x/y"]
 }
 
+test "a backup goes ahead of what takes its name" {
+  expect summary([:rename("a", "a.bak"), :save("a", "new")]) == [`move("a") a.bak`, "create a"]
+}
+
 test "a file that takes a removed file's name replaces it in one change" {
   expect plan_for([:save("t", "new"), :rename("t", "a")])
     is [Planned { change: :make_file(_, _, some(_), _, _), .. }]
   expect plan_for([:remove("a"), :rename("d/b", "a")])
-    is [Planned { change: :move(_, _, _, some(_)), .. }]
+    is [Planned { change: :move(_, _, _, some(_), _), .. }]
 }

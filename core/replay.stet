@@ -1,11 +1,12 @@
 // Applies a batch of changes to the shore's volume, and holds back the ones that conflict.
 //
 // A change is applied as it arrives, if it can be. The others wait for the end of the batch, since
-// some only work together, as when two files have traded names.
+// some only work together, as when two files have traded names. A backup always waits, and so does
+// whatever takes its old name. Otherwise another ship's edit could follow the file between the two.
 
-import ./change { Change, Obstacle, basis, mismatch, needs, spares_shore_work }
+import ./change { Change, Obstacle, basis, buries_edit, mismatch, needs, spares_shore_work }
 import ./group { Hold, judge }
-import ./volume { Id, Node, Volume }
+import ./volume { Id, Node, Place, Volume }
 
 internal type Replay {
   count: Size = 0,
@@ -14,6 +15,9 @@ internal type Replay {
   numbers: List<Size> = [],
   // The nodes that this batch has put in their places.
   placed: Set<Id> = Set(),
+  // The backups' old names, which nothing may take. At the end of the batch, each is released
+  // unless its file was edited ashore.
+  reserved: Map<Place, Id> = Map(),
 }
 
 // A change that was held back. Here `hold.waits_for` is a position in the batch, as `number` is.
@@ -23,14 +27,26 @@ internal fn Replay.new() -> Replay { Replay {} }
 
 // Takes the batch's next change.
 internal fn Replay.offer(edit self, edit volume: Volume, take change: Change) {
-  @try_alone(edit volume, change, @count)
+  if change.reused_name() is some(name) {
+    @reserved[name] = change.id()
+    @wait(change, @count)
+  } else {
+    @try_alone(edit volume, change, @count)
+  }
+
   @count += 1
 }
 
 // Ends the batch, and returns the changes that can't be applied, in order.
 internal fn Replay.finish(edit self, edit volume: Volume) -> List<Held> {
+  for change in @waiting {
+    if change.reused_name() is some(name) and not buries_edit(volume, change) {
+      @reserved.swap_remove(name)
+    }
+  }
+
   loop {
-    holds = judge(volume, @waiting)
+    holds = judge(volume, @reserved, @waiting)
     before = @waiting.size
     var ready = List<Change>(), rest = List<(Change, Size)>(), held = List<Held>()
     numbers = @numbers.take()
@@ -64,18 +80,22 @@ fn Replay.ashore(self, change: Change, obstacle: Obstacle) -> Obstacle? {
 }
 
 fn Replay.try_alone(edit self, edit volume: Volume, take change: Change, number: Size) {
-  if can_go_alone(volume, change) {
+  if can_go_alone(volume, @reserved, change) {
     @apply_together(edit volume, [change])
   } else {
-    @waiting.push(change)
-    @numbers.push(number)
+    @wait(change, number)
   }
 }
 
-fn can_go_alone(volume: Volume, change: Change) -> Bool {
+fn Replay.wait(edit self, take change: Change, number: Size) {
+  @waiting.push(change)
+  @numbers.push(number)
+}
+
+fn can_go_alone(volume: Volume, reserved: Map<Place, Id>, change: Change) -> Bool {
   mismatch(volume, change) is none
-    and needs(volume, change).is_empty()
-    and not (change is :move(id, _, to, _) and volume.is_within(to.folder, id))
+    and needs(volume, reserved, change).is_empty()
+    and not (change is :move(id, _, to, _, _) and volume.is_within(to.folder, id))
 }
 
 // Every name is vacated before any is taken, so the order of the changes doesn't matter.
@@ -93,7 +113,7 @@ fn Replay.apply_together(edit self, edit volume: Volume, changes: [Change]) {
       :rewrite(seen, version, patch) => {
         volume.edit_file(seen.id, version, (edit it) => { it = patch.applied_to(it) })
       }
-      :move(id, _, _, _) => volume.detach(id)
+      :move(id, _, _, _, _) => volume.detach(id)
       :remove(_) => {}
     }
 

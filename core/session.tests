@@ -1,7 +1,7 @@
 // What the shore does with packets whose checksum is right, but that no ship would send.
 
 import random
-import ./change { Change, Seen }
+import ./change { Backup, Change, Seen }
 import ./packet { Header, write_packet }
 import ./patch { Patch }
 import ./shore { Shore }
@@ -33,12 +33,14 @@ fn forged_change(edit rng: random.Rng, volume: Volume) -> Change {
   other = volume.occupant(to) else any_id(edit rng)
   victim: Seen? = if rng.chance(0.4) { Seen { id: other, place: to, version: other } } else { none }
   patch = Patch { kept: rng.below(6), size: rng.below(6), pieces: [] }
-  match rng.below(6) {
+  backup = Backup { earlier: if rng.chance(0.7) { id } else { other }, edited: none }
+  match rng.below(7) {
     0 => :make_folder(id, to)
     1 => :make_file(id, to, victim, id, patch)
     2 => :rewrite(Seen { id, place: from, version: id }, id, patch)
     3 => :remove(Seen { id, place: from, version: id })
-    else => :move(id, from, to, victim)
+    4 => :move(id, from, to, victim, backup)
+    else => :move(id, from, to, victim, none)
   }
 }
 
@@ -72,7 +74,7 @@ test "a file can't replace itself" {
   id = shore.volume.find("a/b")
   place = copy shore.volume.existing(id).place
   var frame = List<u8>(), stream = List<u8>()
-  put_change(edit frame, :move(id, place, place, Seen { id, place, version: id }))
+  put_change(edit frame, :move(id, place, place, Seen { id, place, version: id }, none))
   put_frame(edit stream, frame)
   _ = shore.receive(write_packet("office", :ship, header, stream + [0]))
   expect shore.volume.read("a/b").text() == "soup"

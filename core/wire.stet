@@ -5,13 +5,14 @@
 //   place    the folder's stamp, the name's text
 //   seen     id, place, version
 //   victim   0, or 1 with the id and version of the file that's at the change's destination
+//   backup   the earlier version, and then 0, or 1 and the edited version
 //   piece    gap, and then 0, size and bytes, or else 1 and an offset and a length in the basis
 //   patch    kept, size, the number of pieces, the pieces
-//   change   a tag from 0 to 4, and then its case's values in order
+//   change   a tag from 0 to 4, or 5 for a move with a backup, and then its case's values in order
 
 import cursor { Cursor }
 import leb128
-import ./change { Change, Seen }
+import ./change { Backup, Change, Seen }
 import ./patch { Patch, Piece, ReusedLength, Source }
 import ./volume { Place, Stamp, is_name }
 
@@ -63,12 +64,13 @@ internal fn put_change(edit out: List<u8>, change: Change) {
       put_stamp(edit out, version)
       put_patch(edit out, patch)
     }
-    :move(id, from, to, replaces) => {
-      out.push(3)
+    :move(id, from, to, replaces, backup) => {
+      out.push(if backup is none { 3 } else { 5 })
       put_stamp(edit out, id)
       put_place(edit out, from)
       put_place(edit out, to)
       put_victim(edit out, replaces)
+      if backup is some(versions) { put_backup(edit out, versions) }
     }
     :remove(seen) => {
       out.push(4)
@@ -82,7 +84,8 @@ internal fn read_change(bytes: [u8]) -> Change fails Malformed {
   claim never panics
 
   var input = cursor.new(bytes)
-  change: Change = match get_size(edit input) {
+  tag = get_size(edit input)
+  change: Change = match tag {
     0 => :make_folder(get_stamp(edit input), get_place(edit input))
     1 => {
       id = get_stamp(edit input)
@@ -91,11 +94,12 @@ internal fn read_change(bytes: [u8]) -> Change fails Malformed {
       :make_file(id, to, replaces, get_stamp(edit input), get_patch(edit input))
     }
     2 => :rewrite(get_seen(edit input), get_stamp(edit input), get_patch(edit input))
-    3 => {
+    3 | 5 => {
       id = get_stamp(edit input)
       from = get_place(edit input)
       to = get_place(edit input)
-      :move(id, from, to, get_victim(edit input, to))
+      replaces = get_victim(edit input, to)
+      :move(id, from, to, replaces, if tag == 5 { get_backup(edit input) } else { none })
     }
     4 => :remove(get_seen(edit input))
     else => fail Malformed {}
@@ -146,6 +150,17 @@ fn put_victim(edit out: List<u8>, victim: Seen?) {
 fn get_victim(edit input: Cursor, place: Place) -> Seen? {
   if not get_flag(edit input) { return none }
   Seen { id: get_stamp(edit input), place, version: get_stamp(edit input) }
+}
+
+fn put_backup(edit out: List<u8>, backup: Backup) {
+  put_stamp(edit out, backup.earlier)
+  put_flag(edit out, backup.edited is not none)
+  if backup.edited is some(version) { put_stamp(edit out, version) }
+}
+
+fn get_backup(edit input: Cursor) -> Backup {
+  earlier = get_stamp(edit input)
+  Backup { earlier, edited: if get_flag(edit input) { get_stamp(edit input) } else { none } }
 }
 
 internal fn put_patch(edit out: List<u8>, patch: Patch) {

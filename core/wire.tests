@@ -15,8 +15,10 @@ fn samples(id: Stamp, version: Stamp, patch: Patch) -> List<Change> {
     :make_file(id, place, none, version, patch),
     :make_file(id, place, seen, version, patch),
     :rewrite(seen, id, patch),
-    :move(id, from, place, none),
-    :move(id, from, place, seen),
+    :move(id, from, place, none, none),
+    :move(id, from, place, seen, none),
+    :move(id, from, place, none, Backup { earlier: version, edited: none }),
+    :move(id, from, place, seen, Backup { earlier: version, edited: id }),
     :remove(seen),
   ]
 }
