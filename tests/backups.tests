@@ -186,3 +186,14 @@ test "a move is a plain one if its old name is only reused in a later replay" {
   expect outcome(edit ship, shore)
     == Outcome { files: ["menu.bak=Green salad", "menu.txt=Fish stew"] }
 }
+
+test "if the shore's editor keeps the backup, the conflict still has the shore's new version" {
+  ashore: List<Operation> = [:rename("menu.txt", "menu.old"), :save("menu.txt", "Green salad")]
+  twice = backup_save + backup_save
+  expect replayed(menu, twice, ashore) == Outcome {
+    files: ["menu.bak=Fish stew", "menu.old=Pea soup", "menu.txt=Green salad"],
+    conflicts: [
+      "couldn't create 'menu.txt': the shore has something else in its place; ours Fish stew; theirs menu.txt=Green salad",
+    ],
+  }
+}
