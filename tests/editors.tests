@@ -40,7 +40,11 @@ test "if both sides saved a document, the shore's stays and both versions come b
     for step in saving(each(Editor.all), "stew {day}") { ship.apply(step) }
   }
 
-  for step in saving(each(Editor.in_place, :temporary, :recreating), "salad") { shore.apply(step) }
+  editor = each(Editor.all)
+  for day in 0..each(1..=2) {
+    for step in saving(editor, "salad {day}") { shore.apply(step) }
+  }
+
   theirs = shore.volume.read("menu")
   _ = ship.replay(edit shore)
   expect shore.volume.read("menu") == theirs
@@ -51,9 +55,7 @@ test "if both sides saved a document, the shore's stays and both versions come b
 test "if two ships saved a document and replay at once, one's stays and the other is told" {
   var shore = office(), first = shore.launch(), second = shore.launch()
   for step in saving(each(Editor.all), "stew ".repeat(30)) { first.apply(step) }
-  for step in saving(each(Editor.in_place, :temporary, :recreating), "salad ".repeat(30)) {
-    second.apply(step)
-  }
+  for step in saving(each(Editor.all), "salad ".repeat(30)) { second.apply(step) }
 
   for _ in 0..each(0..=6) {
     if first.next_packet(64) is some(packet) { first.receive(shore.receive(packet)) }
