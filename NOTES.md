@@ -39,6 +39,8 @@
 - The same move or removal on both sides is no conflict. Making the same name on both sides is one,
   even for two folders or for equal files.
 - Removing a file and giving its name to another file is one replacement, applied or held as a whole.
+- If the shore has renamed a file and given its name to another, a held edit or replacement carries
+  that other file. But if the shore has also edited the renamed file, it carries that one.
 - If several of a ship's moves close a loop with the shore's, the last one sent is held. Nothing that
   could be applied alone stays held, but in such a tangle a group that could go together might.
 - During an interrupted replay the shore shows the changes so far, but never part of a file's edit.

@@ -145,6 +145,16 @@ fn victim_mismatch(volume: Volume, seen: Seen, successor: Id) -> Obstacle? {
   }
 
   if node.version != seen.version { return Obstacle { reason: :edited, node: seen.id } }
+
+  // If its name has gone to another file ashore, that one is the rival of the ship's replacement.
+  is_replacement = successor != seen.id
+  if is_replacement
+      and volume.occupant(seen.place) is some(other)
+      and other != seen.id
+      and other != successor {
+    return Obstacle { reason: :replaced, node: other }
+  }
+
   unless(node.place == seen.place, :moved, seen.id)
 }
 

@@ -42,7 +42,7 @@ test "each change is checked against its file's and its name's earlier state" {
   after.apply(:rename("menu", "menu.bak"))
   expect reasons(office(), after) == [none, :moved, :moved, :moved]
   after.apply(:save("menu", "stew"))
-  expect reasons(office(), after) == [:replaced, :moved, :moved, :moved]
+  expect reasons(office(), after) == [:replaced, :moved, :moved, :replaced]
   after.apply(:remove("menu.bak"))
   expect reasons(office(), after) == [:replaced, :replaced, :replaced, :replaced]
   after.apply(:remove("menu"))
