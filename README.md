@@ -76,7 +76,8 @@ test/large.stet times these, when it's built and given the argument 10. On one c
 | A million 8-byte writes to a 250 MB file | 1.1 s | 0.4 s | 11 MB |
 | A 250 MB file saved again, with one byte inserted | 0.1 s | 0.5 s | 2 KB |
 | A 250 MB file replaced with noise | 0.1 s | 3.2 s | 250 MB |
-| 100,000 names rotated in one cycle | 0.0 s | 0.1 s | 2.3 MB |
+| 100,000 names rotated in one cycle | 0.0 s | 0.2 s | 2.7 MB |
+| 100,000 files saved with backups, half of them edited ashore | 0.2 s | 0.7 s | 6.0 MB |
 
 ## What's proved
 - A replay applies a change only if the file that it overwrites or removes still has the version that

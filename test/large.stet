@@ -11,6 +11,7 @@ fn main() {
   saved_whole(25_000_000 * scale)
   rotated_names(10_000 * scale, has_conflict: false)
   rotated_names(10_000 * scale, has_conflict: true)
+  kept_backups(10_000 * scale)
   deep_folders(500 * scale)
 }
 
@@ -112,6 +113,20 @@ fn rotated_names(files: Int, has_conflict: Bool) {
     if has_conflict {
       ashore.apply(:rename("0", "kept"))
       ashore.apply(:save("0", "new"))
+    }
+  })
+}
+
+// Each file that the shore edits holds back two changes: its backup, and the new file.
+fn kept_backups(files: Int) {
+  var shore = Shore.new("office")
+  for n in 0..files { shore.apply(:save("{n}", "soup")) }
+  title = "{files.with_commas()} files saved with backups, half of them edited ashore"
+  voyage(title, edit shore, files, (edit ship, edit ashore) => {
+    for n in 0..files {
+      ship.apply(:rename("{n}", "{n}.bak"))
+      ship.apply(:save("{n}", "stew"))
+      if n % 2 == 0 { ashore.apply(:save("{n}", "salad")) }
     }
   })
 }
