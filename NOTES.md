@@ -12,7 +12,8 @@
    of mine that's held back comes back to me with both versions.
 3. A conflict holds back only the operations that depend on it.
 4. If we both edited a document, I get a conflict with both versions, even when my editor keeps a
-   backup. The same move on both sides, and a name that's reused in a later replay, are left out.
+   backup. That leaves out a shore that made the same move and left the name vacant, and a name that's
+   only reused in a later replay.
 5. However often the link breaks, no operation is applied twice, and none is skipped.
 6. I don't pay to send what no longer matters: overwritten bytes, or files that I made and removed.
 7. Whatever arrives over the link, the shore's volume stays a tree, and a damaged packet changes nothing.

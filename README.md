@@ -96,11 +96,12 @@ test/large.stet times these, when it's built and given the argument 10. On one c
 ## What's only tested
 - The trimmed log gives the same tree as the full one: random voyages, against a plain file system.
 - No work is lost when both sides edit at random, and conflicts carry both versions.
-- If both sides saved a document, by any of six kinds of editor, one save stays and the other comes
-  back as a conflict. A file that was edited ashore doesn't lose its name to another.
+- If both sides saved a document, by any of six kinds of editor, the shore's save stays and both versions
+  come back. In random voyages, a file that was edited ashore doesn't lose its name to another.
 - A conflict holds back only what depends on it: in random voyages, brute force finds no set of the held
   changes that could have been applied. What was to take a backup's name counts as depending on it, if
-  the file was edited ashore.
+  the file was edited ashore. A longer search does find the exception that NOTES.md gives, where several
+  folder moves close a loop (seed 4063121283984915541 in core/group.tests).
 - A link that loses, repeats, delays and damages packets gives the same result as a good one. Other
   tests have the office working during a replay, and several ships replaying at once.
 - Transfers are small, and patches rebuild their files exactly.
