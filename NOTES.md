@@ -4,6 +4,10 @@
 - **Should a backup hold back its successor if the shore has edited the file and also renamed it?**
   The old name is then vacant ashore, so the ship's new file could go in. It's held all the same, as
   depending on the move, since both sides edited the document and both versions have to come back.
+- **May the search of a tangle of folder moves give up?** Finding held moves that can go together can
+  take twice as long with each move. So that one ship can't hang the shore, it stops after 4,096 tries
+  for a move, which then stays held, though rule 3 might let it go. That takes over a dozen folder moves
+  in one tangle. Random voyages that moved hundreds of folders needed 12 tries at most.
 
 ## Rules that must always hold
 1. If nobody changed anything ashore, the shore ends up with exactly the tree that replaying every
@@ -42,8 +46,8 @@
 - Removing a file and giving its name to another file is one replacement, applied or held as a whole.
 - If the shore has renamed a file and given its name to another, a held edit or replacement carries
   that other file. But if the shore has also edited the renamed file, it carries that one.
-- If several of a ship's moves close a loop with the shore's, the last one sent is held. Nothing that
-  could be applied alone stays held, but in such a tangle a group that could go together might.
+- If several of a ship's moves close a loop with the shore's, the last one sent is held first. Any group
+  of the held changes that can still go together is then applied.
 - During an interrupted replay the shore shows the changes so far, but never part of a file's edit.
   A backup and what takes its name only show when the replay ends.
 - A conflict carries the shore's whole file, so one about a large file makes a large reply.

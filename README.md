@@ -100,8 +100,7 @@ test/large.stet times these, when it's built and given the argument 10. On one c
   come back. In random voyages, a file that was edited ashore doesn't lose its name to another.
 - A conflict holds back only what depends on it: in random voyages, brute force finds no set of the held
   changes that could have been applied. What was to take a backup's name counts as depending on it, if
-  the file was edited ashore. A longer search does find the exception that NOTES.md gives, where several
-  folder moves close a loop (seed 4063121283984915541 in core/group.tests).
+  the file was edited ashore. Some of those voyages only move folders, so that they close loops.
 - A link that loses, repeats, delays and damages packets gives the same result as a good one. Other
   tests have the office working during a replay, and several ships replaying at once.
 - Transfers are small, and patches rebuild their files exactly.

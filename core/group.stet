@@ -5,6 +5,7 @@
 // that leads to a conflict.
 
 import ./change { Change, Obstacle, mismatch, needs, spares_shore_work }
+import ./tangle { untangle }
 import ./volume { Id, Place, Volume, root }
 
 // `waits_for` is the held change that would have cleared the obstacle, if there is one.
@@ -25,8 +26,36 @@ internal fn judge(volume: Volume, reserved: Map<Place, Id>, changes: [Change]) -
   claim result.size == changes.size
   claim every i, hold in result { hold is not none or spares_shore_work(volume, changes[i]) }
 
+  var holds = settle(volume, reserved, changes, List<Hold?>.filled(changes.size, none))
+  if holds.has(none) { return holds }
+  freed = untangle(volume, reserved, changes, holds)
+  if freed.is_empty() { return holds }
+  for change in freed { holds[change] = none }
+  settle(volume, reserved, changes, holds)
+}
+
+// Adds to the holds, until the other changes can be applied together.
+fn settle(
+  volume: Volume,
+  reserved: Map<Place, Id>,
+  changes: [Change],
+  take holds: List<Hold?>,
+) -> List<Hold?> {
+  require holds.size == changes.size
+  claim result.size == changes.size
+  claim every i, hold in result { hold is not none or spares_shore_work(volume, changes[i]) }
+
+  for i, change in changes {
+    invariant holds.size == changes.size
+    invariant every j in 0..i {
+      holds[j] is not none or spares_shore_work(volume, changes[j])
+    }
+
+    if mismatch(volume, change) is some(obstacle) { holds[i] = Hold { obstacle } }
+  }
+
   var verdicts = Verdicts {
-    holds: changes.map(change => mismatch(volume, change).map(obstacle => Hold { obstacle })),
+    holds,
     dependents: List.filled(changes.size, List<Dependent>()),
     movers: movers(changes),
   }
@@ -49,7 +78,7 @@ internal fn judge(volume: Volume, reserved: Map<Place, Id>, changes: [Change]) -
   }
 }
 
-fn movers(changes: [Change]) -> Map<Id, Size> {
+internal fn movers(changes: [Change]) -> Map<Id, Size> {
   var movers = Map<Id, Size>()
   for i, change in changes {
     if change.destination() is not none { movers[change.id()] = i }
@@ -125,7 +154,7 @@ fn Verdicts.break_loops(edit self, volume: Volume, changes: [Change]) -> List<Si
   }
 
   var broken = List<Size>()
-  for nodes in loops(volume, parents) {
+  for nodes in loops(volume, parents, parents.keys()) {
     last = nodes.filter_map(id => arrivals.get(id)).max() else panic("the shore's tree has no loop")
     waits_for = nodes.filter(id => not arrivals.has(id)).filter_map(id => @movers.get(id)).first()
     obstacle = Obstacle { reason: :inside_itself, node: parents[changes[last].id()] }
@@ -136,10 +165,10 @@ fn Verdicts.break_loops(edit self, volume: Volume, changes: [Change]) -> List<Si
   broken
 }
 
-// Returns the nodes of each loop that the volume would have, if these nodes had these parents.
-fn loops(volume: Volume, parents: Map<Id, Id>) -> List<List<Id>> {
+// Returns the nodes of each loop that would be above the `starts`, if some nodes had new parents.
+internal fn loops(volume: Volume, parents: Map<Id, Id>, starts: [Id]) -> List<List<Id>> {
   var found = List<List<Id>>(), visited = Set<Id>(), trail = List<Id>()
-  for start, _ in parents {
+  for start in starts {
     var at = start
     trail.clear()
     while at != root and visited.add(at) {

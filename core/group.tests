@@ -66,27 +66,74 @@ fn succeeds_edited_file(shore: Volume, held: [Change], change: Change) -> Bool {
   })
 }
 
-test "no set of the held changes could have been applied" (seed: u64) {
+// Replays a log, and tries every set of the changes that were held.
+fn expect_no_more_fit(take shore: Volume, take ship: Volume, log: Log) {
+  var replay = Replay.new()
+  changes = plan(log, edit ship).map(it => it.change)
+  for change in changes { replay.offer(edit shore, change) }
+  held = replay.finish(edit shore).map(it => changes[it.number])
+
+  nodes = layout(shore)
+  eligible = held.filter(change => {
+    mismatch(shore, change) is none and not succeeds_edited_file(shore, held, change)
+  })
+
+  for set in 1..1 << eligible.size {
+    chosen =
+      List.filled_by(eligible.size, i => i).filter(i => (set >> i) & 1 == 1).map(i => eligible[i])
+    expect not leaves_a_tree(nodes, chosen)
+  }
+}
+
+fn check_voyages(seed: u64) {
   var rng = random.new(seed)
   for _ in 0..10 {
-    var shore = Volume.empty(), replay = Replay.new()
+    var shore = Volume.empty()
     _ = wander(edit rng, edit shore, 1, 25)
     var ship = copy shore
     log = wander(edit rng, edit ship, 2, 25)
     _ = wander(edit rng, edit shore, 3, 8)
-    changes = plan(log, edit ship).map(it => it.change)
-    for change in changes { replay.offer(edit shore, change) }
-    held = replay.finish(edit shore).map(it => changes[it.number])
+    expect_no_more_fit(shore, ship, log)
+  }
+}
 
-    nodes = layout(shore)
-    eligible = held.filter(change => {
-      mismatch(shore, change) is none and not succeeds_edited_file(shore, held, change)
-    })
+test "no set of the held changes could have been applied" (seed: u64) { check_voyages(seed) }
 
-    for set in 1..1 << eligible.size {
-      chosen =
-        List.filled_by(eligible.size, i => i).filter(i => (set >> i) & 1 == 1).map(i => eligible[i])
-      expect not leaves_a_tree(nodes, chosen)
+test "the voyage whose folder moves once held back too much" { check_voyages(4063121283984915541) }
+
+const folder_count = 7
+
+// Makes the folders, or moves them at random if they're there. With only two names, most moves
+// need another to go first.
+fn shuffle_folders(edit rng: random.Rng, edit volume: Volume, steps: Int) -> Log {
+  var log = Log.empty()
+  for _ in 0..steps {
+    id = Stamp { issuer: 0, serial: 1 + rng.below(folder_count) }
+    parent = Stamp { issuer: 0, serial: rng.below(folder_count + 1) }
+    if volume.node(parent) is none { continue }
+    to = "{volume.path(parent)}/{rng.below(2)}"
+    act: model.Act = if volume.node(id) is none {
+      :make_folder(to)
+    } else {
+      :rename(volume.path(id), to)
     }
+
+    step = (resolve(volume, model.operation(act), id) catch _ { continue }) else continue
+    log.record(volume, step)
+    perform(edit volume, step, id)
+  }
+
+  log
+}
+
+test "nor could any, when both sides do nothing but move folders" (seed: u64) {
+  var rng = random.new(seed)
+  for _ in 0..10 {
+    var shore = Volume.empty()
+    _ = shuffle_folders(edit rng, edit shore, 50)
+    var ship = copy shore
+    log = shuffle_folders(edit rng, edit ship, 30)
+    _ = shuffle_folders(edit rng, edit shore, 4)
+    expect_no_more_fit(shore, ship, log)
   }
 }

@@ -1,0 +1,105 @@
+// Searches the changes that were held for a loop of folders, for some that can go after all.
+//
+// Holding a loop's last move always opens it, but may hold too much. Moves that need that one might
+// have gone with it, if another of the loop's moves had been held instead. Only a search can tell.
+// It just proposes a group, which is then judged like any other.
+
+import ./change { Change, needs }
+import ./group { Hold, loops, movers }
+import ./volume { Id, Place, Volume }
+
+// How many groups are tried for each move. The number of them can double with each move in a
+// tangle, and without a limit one ship could keep the shore busy for good. This covers every group
+// that 12 other moves can make.
+const max_tries = 1 << 12
+
+type Choice = undecided | chosen | ruled_out
+
+type Search {
+  volume: read Volume,
+  reserved: read Map<Place, Id>,
+  changes: [Change],
+  movers: Map<Id, Size>,
+  choices: List<Choice>,
+  // The changes that have been decided, in order, so that the latest can be undone.
+  trail: List<Size> = [],
+  // The folder that each chosen change puts its node in.
+  parents: Map<Id, Id> = Map(),
+  tries_left: Size = 0,
+}
+
+// Returns the positions of some changes that can be applied together, though `holds` has them all.
+internal fn untangle(
+  volume: Volume,
+  reserved: Map<Place, Id>,
+  changes: [Change],
+  holds: [Hold?],
+) -> List<Size> {
+  if not holds.any(is_for_loop) { return [] }
+  choices = holds.map(hold => {
+    if is_for_loop(hold) or hold?.waits_for is not none { Choice.undecided } else { :ruled_out }
+  })
+
+  // Any other change needs a held one, so every group has a move that was held for a loop.
+  var search = Search { volume, reserved, changes, movers: movers(changes), choices }
+  for change, hold in holds {
+    search.tries_left = max_tries
+    if is_for_loop(hold) { _ = search.try_with(change, search.trail.size) }
+  }
+
+  search.trail.filter(change => search.choices[change] is :chosen)
+}
+
+fn is_for_loop(hold: Hold?) -> Bool { hold is some(it) and it.obstacle.reason is :inside_itself }
+
+// Adds a change to the group that starts at `start` in the trail, with whatever else it takes. If
+// that can't be done, it rules the change out and returns false.
+fn Search.try_with(edit self, change: Size, start: Size) -> Bool {
+  if @choices[change] is not :undecided or @tries_left == 0 { return false }
+  @tries_left -= 1
+  mark = @trail.size
+  if @choose(change) and @open_loops(start) { return true }
+  for undone in @trail.split_off(mark) {
+    if @choices[undone] is :chosen { @parents.swap_remove(@changes[undone].id()) }
+    @choices[undone] = :undecided
+  }
+
+  @decide(change, :ruled_out)
+  false
+}
+
+// Chooses a change and all that it needs. It returns false if one of those is ruled out.
+fn Search.choose(edit self, first: Size) -> Bool {
+  var wanted: List<Size> = [first]
+  while wanted.pop() is some(next) {
+    if @choices[next] is :ruled_out { return false }
+    if @choices[next] is :chosen { continue }
+    @decide(next, :chosen)
+    change = @changes[next]
+    if change.destination() is some(to) { @parents[change.id()] = to.folder }
+    for obstacle in needs(@volume, @reserved, change) { wanted.push(@movers[obstacle.node]) }
+  }
+
+  true
+}
+
+// A loop only opens if another of its folders moves too. The loop with the fewest such moves goes
+// first, so that a hopeless group is given up early.
+fn Search.open_loops(edit self, start: Size) -> Bool {
+  moved = @trail[start..].map(change => @changes[change].id()).filter(id => @parents.has(id))
+  ways_out = loops(@volume, @parents, moved).map(nodes => {
+    nodes.filter_map(id => @movers.get(id)).filter(change => @choices[change] is :undecided)
+  })
+
+  fewest = ways_out.min_by(moves => moves.size) else return true
+  for change in fewest {
+    if @try_with(change, start) { return true }
+  }
+
+  false
+}
+
+fn Search.decide(edit self, change: Size, choice: Choice) {
+  @choices[change] = choice
+  @trail.push(change)
+}
