@@ -56,9 +56,16 @@ internal fn write_packet(volume: Str, sender: Sender, header: Header, stream: [u
   out
 }
 
+// Whether a packet ends with the checksum of the rest of it.
+internal spec fn is_intact(volume: Str, sender: Sender, bytes: [u8]) -> Bool {
+  bytes.size >= 4
+    and bytes.le32(bytes.size - 4) == checksum(volume, sender, bytes[..bytes.size - 4])
+}
+
 internal fn read_packet(volume: Str, sender: Sender, bytes: [u8]) -> Packet fails LinkError {
   from bytes
   claim never panics
+  claim (fails :damaged) == not is_intact(volume, sender, bytes)
 
   sum = bytes.le32(bytes.size - checksum_size) else fail :damaged
   body = bytes[..bytes.size - checksum_size]

@@ -4,7 +4,7 @@ import ./batch { Batch }
 import ./conflict { Conflict }
 import ./log { Backlog, Log }
 import ./operation { Operation, perform, resolve }
-import ./packet { Header, LinkError, PacketSize, read_packet, write_packet }
+import ./packet { Header, LinkError, PacketSize, is_intact, read_packet, write_packet }
 import ./plan { plan }
 import ./shore { Shore }
 import ./volume { PathError, Stamp, Volume }
@@ -45,6 +45,8 @@ internal fn Ship.launched(home: Str, number: Size, take volume: Volume) -> Ship 
 
 // Makes a change at sea, and logs it. If it fails, nothing has changed.
 pub fn Ship.apply(edit self, operation: Operation) fails PathError {
+  claim if fails { identical(self, old self) }
+
   stamp = Stamp { issuer: @number, serial: @serial + 1 }
   step = resolve(@volume, operation, stamp) else return
   @serial += 1
@@ -83,6 +85,10 @@ fn Ship.seal(edit self) {
 
 // Takes a reply from the shore. It's safe to pass the same one again, or an old one.
 pub fn Ship.receive(edit self, bytes: [u8]) fails LinkError {
+  // A reply with a wrong checksum is refused as damaged, and a damaged reply changes nothing.
+  claim if not is_intact(old @home, :shore, bytes) { fails :damaged }
+  claim if fails :damaged { identical(self, old self) }
+
   reply = read_packet(@home, :shore, bytes)
   if reply.header.ship != @number { fail :damaged }
   if reply.header.batch != @batches { return }

@@ -1,7 +1,7 @@
 // The shore's end: the volume that everyone shares, and how far each ship's replay has got.
 
 import ./operation { Operation, perform, resolve }
-import ./packet { Header, LinkError, read_packet, write_packet }
+import ./packet { Header, LinkError, is_intact, read_packet, write_packet }
 import ./session { Session }
 import ./ship { Ship }
 import ./volume { PathError, Stamp, Volume }
@@ -20,6 +20,8 @@ pub fn Shore.new(name: Str) -> Shore { Shore { name, volume: Volume.empty() } }
 
 // Makes a change ashore. If it fails, nothing has changed.
 pub fn Shore.apply(edit self, operation: Operation) fails PathError {
+  claim if fails { identical(self, old self) }
+
   stamp = Stamp { issuer: 0, serial: @serial + 1 }
   step = resolve(@volume, operation, stamp) else return
   @serial += 1
@@ -36,6 +38,10 @@ pub fn Shore.launch(edit self) -> Ship {
 // Takes a packet from a ship, replays what it completes, and returns the reply to send back. It's
 // safe to pass the same packet again, or an old one.
 pub fn Shore.receive(edit self, bytes: [u8]) -> List<u8> fails LinkError {
+  // A packet with a wrong checksum is refused as damaged, and a damaged packet changes nothing.
+  claim if not is_intact(old @name, :ship, bytes) { fails :damaged }
+  claim if fails :damaged { identical(self, old self) }
+
   packet = read_packet(@name, :ship, bytes)
   header = packet.header
   edit session = @sessions.get(header.ship - 1) else fail :damaged

@@ -58,6 +58,8 @@ fn Search.try_with(edit self, change: Size, start: Size) -> Bool {
   if @choices[change] is not :undecided or @tries_left == 0 { return false }
   @tries_left -= 1
   mark = @trail.size
+
+  // allow(may-not-terminate): each level uses up one of the tries.
   if @choose(change) and @open_loops(start) { return true }
   for undone in @trail.split_off(mark) {
     if @choices[undone] is :chosen { @parents.swap_remove(@changes[undone].id()) }
