@@ -2,7 +2,10 @@
 // performed, so that the log can look at the volume in between.
 
 import ./contents { Contents, max_file_size }
-import ./volume { Id, Node, PathError, PathProblem, Place, Stamp, Volume }
+import ./tree {
+  is_outside, is_tree, rooted_after_move, rooted_with_new_leaf, rooted_with_same_places,
+}
+import ./volume { Body, Id, Node, PathError, PathProblem, Place, Stamp, Volume, root }
 
 pub type Operation =
   | make_folder(path: Str)
@@ -28,9 +31,30 @@ internal type Action =
   | move(Place, replaced: Id?)
   | remove
 
+// Whether a step can be taken, and would leave a tree.
+internal spec fn is_allowed(volume: Volume, step: Step) -> Bool {
+  id = step.id
+  match step.action {
+    :make_folder(place) | :make_file(place, _) =>
+      volume.state(id) is none and volume.is_folder(place.folder) and volume.listed(place) is none
+    :save(_) | :write(_, _) | :resize(_) => volume.state(id)?.contents is not none
+    :move(place, replaced) => {
+      id != root
+        and volume.state(id) is not none
+        and volume.is_folder(place.folder)
+        and is_outside(volume, place.folder, id)
+        and volume.listed(place) == replaced
+        and if replaced is some(other) { other != id and not volume.is_folder(other) } else { true }
+    }
+    :remove => id != root and volume.state(id) is not none and volume.is_childless(id)
+  }
+}
+
 // Checks an operation, and returns none if it has nothing to do. `stamp` is the id for a new node.
 internal fn resolve(volume: Volume, operation: Operation, stamp: Stamp) -> Step? fails PathError {
   from operation
+  proved require is_tree(volume) and volume.state(stamp) is none
+  claim if succeeds and result is some(step) { is_allowed(volume, step) }
 
   match operation {
     :make_folder(path) => {
@@ -68,6 +92,8 @@ internal fn resolve(volume: Volume, operation: Operation, stamp: Stamp) -> Step?
 
 fn resolve_rename(volume: Volume, from: Str, to: Str) -> Step? fails PathError {
   from constants
+  proved require is_tree(volume)
+  claim if succeeds and result is some(step) { is_allowed(volume, step) }
 
   id = find_below_root(volume, from)
   place = volume.locate(to) else fail refusal(to, :is_root)
@@ -96,16 +122,13 @@ fn refusal(path: Str, problem: PathProblem) -> PathError { PathError { path, pro
 
 // Takes a step that `resolve` returned. `stamp` is the new version of a file that it edits.
 internal fn perform(edit volume: Volume, step: Step, stamp: Stamp) {
+  proved require is_tree(volume) and is_allowed(volume, step)
+  claim is_tree(volume)
+
   id = step.id
   match step.action {
-    :make_folder(place) => {
-      volume.insert(id, Node { place, version: stamp, body: :folder(Map()) })
-      volume.attach(id, place)
-    }
-    :make_file(place, bytes) => {
-      volume.insert(id, Node { place, version: stamp, body: :file(Contents.of(bytes)) })
-      volume.attach(id, place)
-    }
+    :make_folder(place) => make(edit volume, id, place, stamp, :folder(Map()))
+    :make_file(place, bytes) => make(edit volume, id, place, stamp, :file(Contents.of(bytes)))
     :save(bytes) => {
       // Saving a file unchanged keeps its version, so that it can't cause a conflict.
       saved = Contents.of(bytes)
@@ -117,14 +140,38 @@ internal fn perform(edit volume: Volume, step: Step, stamp: Stamp) {
     :resize(size) => volume.edit_file(id, stamp, (edit it) => it.resize(size))
     :move(place, replaced) => {
       if replaced is some(other) { remove(edit volume, other) }
-      volume.detach(id)
-      volume.attach(id, place)
+      move(edit volume, id, place)
     }
     :remove => remove(edit volume, id)
   }
 }
 
+fn make(edit volume: Volume, id: Id, place: Place, version: Stamp, take body: Body) {
+  proved require is_tree(volume) and volume.state(id) is none
+  proved require volume.is_folder(place.folder) and volume.listed(place) is none
+  proved require if body is :folder(children) { children.is_empty() }
+  claim is_tree(volume)
+
+  volume.insert(id, Node { place, version, body })
+  volume.attach(id, place)
+  proof rooted_with_new_leaf(old volume, volume, id)
+}
+
+fn move(edit volume: Volume, id: Id, place: Place) {
+  proved require is_tree(volume) and id != root and is_outside(volume, place.folder, id)
+  proved require volume.is_folder(place.folder) and volume.listed(place) is none
+  claim is_tree(volume)
+
+  volume.detach(id)
+  volume.attach(id, place)
+  proof rooted_after_move(old volume, volume, id)
+}
+
 fn remove(edit volume: Volume, id: Id) {
+  proved require is_tree(volume) and id != root and volume.is_childless(id)
+  claim is_tree(volume)
+
   volume.detach(id)
   volume.discard(id)
+  proof rooted_with_same_places(old volume, volume)
 }

@@ -80,6 +80,22 @@ test "a file can't replace itself" {
   expect shore.volume.read("a/b").text() == "soup"
 }
 
+test "an id that a forged change took isn't given to another node" {
+  var shore = office(), ship = shore.launch(), stream = List<u8>()
+  for (name, id) in [("x", Stamp { issuer: 0, serial: 6 }), ("y", Stamp { issuer: 2, serial: 1 })] {
+    var frame = List<u8>()
+    put_change(edit frame, :make_folder(id, Place { folder: shore.volume.find(""), name }))
+    put_frame(edit stream, frame)
+  }
+
+  _ = shore.receive(write_packet("office", :ship, header, stream + [0]))
+  ship.refresh(shore)
+  shore.apply(:save("menu", "soup"))
+  ship.apply(:save("menu", "stew"))
+  expect shore.volume.kind("x") == :folder
+  expect ship.volume.kind("y") == :folder
+}
+
 test "a change that can't be read stops the replay, and isn't skipped" {
   var shore = office()
   packet = write_packet("office", :ship, header, [1, 99, 0])

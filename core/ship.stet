@@ -7,7 +7,8 @@ import ./operation { Operation, perform, resolve }
 import ./packet { Header, LinkError, PacketSize, is_intact, read_packet, write_packet }
 import ./plan { plan }
 import ./shore { Shore }
-import ./volume { PathError, Stamp, Volume }
+import ./tree { is_tree }
+import ./volume { PathError, Volume }
 
 const default_packet_size = 64 * 1024
 
@@ -24,6 +25,7 @@ pub unique type Ship {
   batches: Size = 0,
   conflicts: List<Conflict> = [],
 }
+  claim is_tree(@volume)
 
 // The bytes that crossed the link in each direction.
 pub data Traffic { sent: Size, received: Size }
@@ -40,6 +42,8 @@ RefreshError is Shown {
 }
 
 internal fn Ship.launched(home: Str, number: Size, take volume: Volume) -> Ship {
+  proved require is_tree(volume)
+
   Ship { home, number, volume }
 }
 
@@ -47,9 +51,9 @@ internal fn Ship.launched(home: Str, number: Size, take volume: Volume) -> Ship 
 pub fn Ship.apply(edit self, operation: Operation) fails PathError {
   claim if fails { identical(self, old self) }
 
-  stamp = Stamp { issuer: @number, serial: @serial + 1 }
+  stamp = @volume.next_stamp(@number, @serial)
   step = resolve(@volume, operation, stamp) else return
-  @serial += 1
+  @serial = stamp.serial
   @log.record(@volume, step)
   perform(edit @volume, step, stamp)
 }

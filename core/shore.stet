@@ -4,7 +4,8 @@ import ./operation { Operation, perform, resolve }
 import ./packet { Header, LinkError, is_intact, read_packet, write_packet }
 import ./session { Session }
 import ./ship { Ship }
-import ./volume { PathError, Stamp, Volume }
+import ./tree { is_tree }
+import ./volume { PathError, Volume }
 
 // It can't be copied, since two copies would issue the same stamps for different things.
 pub unique type Shore {
@@ -14,6 +15,8 @@ pub unique type Shore {
   // Each ship's latest replay. Ships are numbered from 1.
   sessions: List<Session> = [],
 }
+  // Whatever arrives over the link, the volume stays a tree.
+  claim is_tree(@volume)
 
 // Makes an empty volume. Give each one its own name, so that it refuses another's packets.
 pub fn Shore.new(name: Str) -> Shore { Shore { name, volume: Volume.empty() } }
@@ -22,9 +25,9 @@ pub fn Shore.new(name: Str) -> Shore { Shore { name, volume: Volume.empty() } }
 pub fn Shore.apply(edit self, operation: Operation) fails PathError {
   claim if fails { identical(self, old self) }
 
-  stamp = Stamp { issuer: 0, serial: @serial + 1 }
+  stamp = @volume.next_stamp(0, @serial)
   step = resolve(@volume, operation, stamp) else return
-  @serial += 1
+  @serial = stamp.serial
   perform(edit @volume, step, stamp)
 }
 

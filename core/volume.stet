@@ -1,6 +1,7 @@
 // A tree of files and folders, in memory. The ship and the shore each have one.
 
 import ./contents { Contents }
+import ./tree { is_cut_off_by, is_outside, is_tree, rooted_with_same_places }
 
 // A number that's never issued twice. The shore is issuer 0, and each ship has a number of its own.
 internal data Stamp { issuer: Size, serial: Size }
@@ -55,7 +56,49 @@ PathError is Shown {
 
 pub type Volume { nodes: Map<Id, Node> }
 
+// A node as claims see it. A folder has no contents, and what's in it is no part of its state.
+internal spec data State { place: Place, version: Version, contents: Contents? }
+
+internal spec fn Volume.state(self, id: Id) -> State? {
+  opaque
+
+  node = try @nodes.get(id)
+  State { place: node.place, version: node.version, contents: node.contents() }
+}
+
+internal spec fn Volume.is_folder(self, id: Id) -> Bool {
+  @state(id) is some(node) and node.contents is none
+}
+
+// Returns the node that a folder lists under a name.
+internal spec fn Volume.listed(self, place: Place) -> Id? {
+  opaque
+
+  claim result is none or @is_folder(place.folder)
+
+  :folder(children) = (try @nodes.get(place.folder)).body else return none
+  try children.get(place.name)
+}
+
+// Whether every node but one is as it was in `earlier`.
+internal spec fn Volume.only_differs_at(self, earlier: Volume, id: Id) -> Bool {
+  every other: Id {
+    other == id or identical(@state(other), earlier.state(other))
+  }
+}
+
+// Whether every folder lists what it did in `earlier`.
+spec fn Volume.lists_as(self, earlier: Volume) -> Bool {
+  every place: Place { @listed(place) == earlier.listed(place) }
+}
+
+internal spec fn Volume.is_childless(self, id: Id) -> Bool {
+  every place: Place { place.folder != id or @listed(place) is none }
+}
+
 internal fn Volume.empty() -> Volume {
+  claim is_tree(result)
+
   top = Node { place: Place { folder: root, name: "" }, version: root, body: :folder(Map()) }
   Volume { nodes: Map.of_pairs([(root, top)]) }
 }
@@ -96,7 +139,11 @@ internal fn Volume.node(self, id: Id) -> read Node? { @nodes.get(id) }
 
 internal fn Volume.existing(self, id: Id) -> read Node { @nodes[id] }
 
-internal fn Volume.occupant(self, place: Place) -> Id? { @child(place.folder, place.name) }
+internal fn Volume.occupant(self, place: Place) -> Id? {
+  claim result == @listed(place)
+
+  @child(place.folder, place.name)
+}
 
 fn Volume.child(self, folder: Id, name: Str) -> Id? {
   :folder(children) = (try @nodes.get(folder)).body else return none
@@ -110,6 +157,8 @@ internal fn Volume.find(self, path: Str) -> Id fails PathError {
 
 // Returns the place that a path names, which may be vacant, or none for the root.
 internal fn Volume.locate(self, path: Str) -> Place? fails PathError {
+  claim if succeeds and result is some(place) and @is_folder(root) { @is_folder(place.folder) }
+
   var folder = root, last: Str = ""
   for name in path.split('/') {
     if name.is_empty() { continue }
@@ -123,6 +172,15 @@ internal fn Volume.locate(self, path: Str) -> Place? fails PathError {
   }
 
   if last.is_empty() { none } else { Place { folder, name: last } }
+}
+
+// Returns an issuer's next stamp. It skips any that a forged change has used as an id.
+internal fn Volume.next_stamp(self, issuer: Size, last_serial: Size) -> Stamp {
+  claim result.issuer == issuer and result.serial > last_serial and @state(result) is none
+
+  var stamp = Stamp { issuer, serial: last_serial + 1 }
+  while @nodes.has(stamp) { stamp.serial += 1 }
+  stamp
 }
 
 internal fn Volume.path(self, id: Id) -> Text { path_by(id, at => @nodes[at].place) }
@@ -142,8 +200,14 @@ internal fn path_by(id: Id, place_of: fn(Id) -> Place) -> Text {
 
 // Whether `id` is `ancestor`, or somewhere below it.
 internal fn Volume.is_within(self, id: Id, ancestor: Id) -> Bool {
+  claim result or is_outside(self, id, ancestor)
+
   var at = id
   while at != ancestor {
+    invariant every nodes: SpecSet<Id> {
+      if is_cut_off_by(self, nodes, ancestor) and nodes.has(id) { nodes.has(at) }
+    }
+
     if at == root { return false }
     at = @nodes[at].place.folder
   }
@@ -155,26 +219,66 @@ internal fn Volume.is_within(self, id: Id, ancestor: Id) -> Bool {
 // places, by detaching them all and then attaching them all.
 
 // Adds a node that isn't attached to its place yet.
-internal fn Volume.insert(edit self, id: Id, take node: Node) { @nodes[id] = node }
+internal fn Volume.insert(edit self, id: Id, take node: Node) {
+  proved require @state(id) is none
+  proved require if node.body is :folder(children) { children.is_empty() }
+  claim identical(@state(id), State {
+    place: node.place,
+    version: node.version,
+    contents: node.contents(),
+  })
+
+  claim @only_differs_at(old self, id) and @lists_as(old self)
+
+  @nodes[id] = node
+}
 
 // Forgets a node that has been detached.
-internal fn Volume.discard(edit self, id: Id) { @nodes.swap_remove(id) }
+internal fn Volume.discard(edit self, id: Id) {
+  proved require @is_childless(id)
+  claim @state(id) is none and @only_differs_at(old self, id) and @lists_as(old self)
+
+  @nodes.swap_remove(id)
+}
 
 internal fn Volume.attach(edit self, id: Id, place: Place) {
+  // A name that's taken is never overwritten.
+  proved require @is_folder(place.folder) and @listed(place) is none
+  claim (old self).state(id) is some(node) and identical(@state(id), State { ..node, place })
+  claim @only_differs_at(old self, id)
+  claim every at: Place {
+    @listed(at) == if at == place { id } else { (old self).listed(at) }
+  }
+
   @nodes[id].place = place
   :folder(children) = edit @nodes[place.folder].body else panic("a node's parent is a folder")
   if children.put(place.name, id) is not none { panic("a name is vacated before it's reused") }
 }
 
 internal fn Volume.detach(edit self, id: Id) {
+  claim every other: Id { identical(@state(other), (old self).state(other)) }
+  claim every at: Place {
+    @listed(at) == if @state(id)?.place == at { none } else { (old self).listed(at) }
+  }
+
   place = copy @nodes[id].place
   :folder(children) = edit @nodes[place.folder].body else panic("a node's parent is a folder")
   children.swap_remove(place.name)
 }
 
 internal fn Volume.edit_file(edit self, id: Id, version: Version, change: fn(edit Contents)) {
+  claim @only_differs_at(old self, id) and @lists_as(old self)
+  claim (old self).state(id) is some(was)
+    and @state(id) is some(now)
+    and was.contents is not none
+    and now.contents is not none
+    and now.place == was.place
+    and now.version == version
+  claim if is_tree(old self) { is_tree(self) }
+
   edit node = @nodes[id]
   node.version = version
   :file(contents) = edit node.body else panic("only files are edited")
   change(edit contents)
+  proof if is_tree(old self) { rooted_with_same_places(old self, self) }
 }
