@@ -3,7 +3,8 @@
 
 import ./contents { Contents }
 import ./patch { Patch }
-import ./volume { Id, Place, Version, Volume }
+import ./tree { is_linked }
+import ./volume { Id, Place, Version, Volume, root }
 
 // A node as the ship last knew it ashore.
 internal data Seen { id: Id, place: Place, version: Version }
@@ -65,6 +66,27 @@ internal fn Change.reused_name(self) -> read Place? {
   if self is :move(_, from, _, _, some(_)) { from } else { none }
 }
 
+internal spec fn Change.places(self, id: Id) -> Bool { @id() == id and @destination() is not none }
+
+internal spec fn Change.removes(self, id: Id) -> Bool { @victim() is some(seen) and seen.id == id }
+
+internal spec fn Change.relocates(self, id: Id) -> Bool { @places(id) or @removes(id) }
+
+internal spec fn Change.touches(self, id: Id) -> Bool { @id() == id or @removes(id) }
+
+// Whether this change makes the folder that another one lacks, or takes a node out of its way.
+internal spec fn Change.meets(self, need: Obstacle) -> Bool {
+  @relocates(need.node) and (need.reason is not :no_folder or self is :make_folder(_, _))
+}
+
+// No ship changes the root, or has a node replace itself or the folder that it goes in.
+internal fn is_sensible(change: Change) -> Bool {
+  if change.id() == root { return false }
+  victim = change.victim() else return true
+  to = change.destination() else return true
+  victim.id != root and victim.id != change.id() and victim.id != to.folder
+}
+
 // Whether all that a change would overwrite, remove or move is still as the ship saw it. It's
 // written apart from `mismatch` and its helpers, so that a slip in those can't hide here too.
 internal spec fn spares_shore_work(volume: Volume, change: Change) -> Bool {
@@ -95,8 +117,9 @@ spec fn is_as_seen(volume: Volume, seen: Seen) -> Bool {
 // Checks the earlier state of the nodes that a change is about. No other change can make up for a
 // difference here.
 internal fn mismatch(volume: Volume, change: Change) -> Obstacle? {
-  claim if result is none { spares_shore_work(volume, change) }
+  claim if result is none { is_sensible(change) and spares_shore_work(volume, change) }
 
+  if not is_sensible(change) { return Obstacle { reason: :invalid, node: change.id() } }
   if buries_edit(volume, change) { return Obstacle { reason: :edited, node: change.id() } }
   if change.victim() is some(seen) and victim_mismatch(volume, seen, change.id()) is some(found) {
     return found
@@ -120,8 +143,7 @@ internal fn mismatch(volume: Volume, change: Change) -> Obstacle? {
 
       unless(fits(patch, node.contents()), :invalid, seen.id)
     }
-    :move(id, from, to, replaces, _) => {
-      if replaces?.id == id { return Obstacle { reason: :invalid, node: id } }
+    :move(id, from, to, _, _) => {
       node = volume.node(id) else return gone_from(volume, id, from)
       unless(node.place == from or node.place == to, :moved, id)
     }
@@ -177,9 +199,38 @@ internal fn basis(volume: Volume, replaces: Seen?) -> Contents? {
   (try volume.node(seen.id)).contents()
 }
 
+internal spec fn is_needed(
+  volume: Volume,
+  reserved: Map<Place, Id>,
+  change: Change,
+  need: Obstacle,
+) -> Bool {
+  opaque
+
+  node = need.node
+  match need.reason {
+    :no_folder =>
+      change.destination() is some(to) and to.folder == node and not volume.is_folder(node)
+    :name_taken => {
+      change.destination() is some(to)
+        and (volume.listed(to) else reserved.get(to)) == node
+        and not change.touches(node)
+    }
+    :not_empty =>
+      node != root and volume.state(node) is some(child) and change.removes(child.place.folder)
+    else => false
+  }
+}
+
 // Returns what has to be made, or to get out of the way, before a change can be applied. Another of
 // the ship's changes may see to that. A `reserved` name counts as its node's, even if it's vacant.
 internal fn needs(volume: Volume, reserved: Map<Place, Id>, change: Change) -> List<Obstacle> {
+  claim if is_linked(volume) {
+    every need: Obstacle {
+      result.has(need) == is_needed(volume, reserved, change, need)
+    }
+  }
+
   var found = List<Obstacle>()
   if change.destination() is some(to) {
     if not volume.node(to.folder)?.body is some(:folder(_)) {
@@ -193,8 +244,10 @@ internal fn needs(volume: Volume, reserved: Map<Place, Id>, change: Change) -> L
     }
   }
 
-  if change.victim() is some(seen) and volume.node(seen.id)?.body is some(:folder(children)) {
-    for _, child in children { found.push(Obstacle { reason: :not_empty, node: child }) }
+  if change.victim() is some(seen) {
+    for child in volume.children(seen.id) {
+      found.push(Obstacle { reason: :not_empty, node: child })
+    }
   }
 
   found

@@ -4,8 +4,15 @@
 // then each one that needed something of a held one. So nothing is held without a chain of needs
 // that leads to a conflict.
 
-import ./change { Change, Obstacle, mismatch, needs, spares_shore_work }
+part proofs/group
+
+import ./apply {
+  are_apart, are_safe, can_go, close_no_loop, is_member, is_placed, meet_all_needs, overlap,
+  would_be_cut_off,
+}
+import ./change { Change, Obstacle, is_needed, is_sensible, mismatch, needs, spares_shore_work }
 import ./tangle { untangle }
+import ./tree { has_parent_among, is_linked }
 import ./volume { Id, Place, Volume, root }
 
 // `waits_for` is the held change that would have cleared the obstacle, if there is one.
@@ -23,8 +30,8 @@ type Verdicts {
 
 // Returns why each change has to be held, or none for those that can be applied together.
 internal fn judge(volume: Volume, reserved: Map<Place, Id>, changes: [Change]) -> List<Hold?> {
-  claim result.size == changes.size
-  claim every i, hold in result { hold is not none or spares_shore_work(volume, changes[i]) }
+  proved require is_linked(volume)
+  claim can_go(volume, reserved, changes, result)
 
   var holds = settle(volume, reserved, changes, List<Hold?>.filled(changes.size, none))
   if holds.has(none) { return holds }
@@ -42,17 +49,8 @@ fn settle(
   take holds: List<Hold?>,
 ) -> List<Hold?> {
   require holds.size == changes.size
-  claim result.size == changes.size
-  claim every i, hold in result { hold is not none or spares_shore_work(volume, changes[i]) }
-
-  for i, change in changes {
-    invariant holds.size == changes.size
-    invariant every j in 0..i {
-      holds[j] is not none or spares_shore_work(volume, changes[j])
-    }
-
-    if mismatch(volume, change) is some(obstacle) { holds[i] = Hold { obstacle } }
-  }
+  proved require is_linked(volume)
+  claim can_go(volume, reserved, changes, result)
 
   var verdicts = Verdicts {
     holds,
@@ -60,27 +58,46 @@ fn settle(
     movers: movers(changes),
   }
 
+  verdicts.hold_mismatches(volume, changes)
   verdicts.hold_clashes(changes)
+  spec checked = verdicts
   for i in 0..changes.size {
+    invariant verdicts.follows(checked)
+    invariant every j in 0..i {
+      if is_member(verdicts.holds, j) { verdicts.has_helpers(volume, reserved, changes, j) }
+    }
+
     if verdicts.holds[i] is none { verdicts.link_needs(volume, reserved, changes, i) }
   }
 
   var fresh = List<Size>()
   for i, hold in verdicts.holds {
+    invariant every j in 0..i { is_member(verdicts.holds, j) or fresh.has(j) }
+
     if hold is not none { fresh.push(i) }
   }
 
   // A move that's held leaves its folder where it was, which can close another loop.
+  spec linked = verdicts
   loop {
+    invariant verdicts.follows(linked) and verdicts.has_passed_on(fresh)
+
     verdicts.hold_dependents(fresh)
     fresh = verdicts.break_loops(volume, changes)
-    if fresh.is_empty() { return verdicts.holds }
+    if fresh.is_empty() {
+      proof helpers_are_members(volume, reserved, changes, linked, verdicts)
+      return verdicts.holds
+    }
   }
 }
 
 internal fn movers(changes: [Change]) -> Map<Id, Size> {
+  claim are_movers(result, changes)
+
   var movers = Map<Id, Size>()
   for i, change in changes {
+    invariant are_movers(movers, changes)
+
     if change.destination() is not none { movers[change.id()] = i }
     if change.victim() is some(seen) { movers[seen.id] = i }
   }
@@ -88,25 +105,68 @@ internal fn movers(changes: [Change]) -> Map<Id, Size> {
   movers
 }
 
+fn Verdicts.hold_mismatches(edit self, volume: Volume, changes: [Change]) {
+  claim @follows(old self) and are_safe(volume, changes, @holds)
+
+  for i, change in changes {
+    invariant @follows(old self)
+    invariant every j in 0..i {
+      if is_member(@holds, j) {
+        is_sensible(changes[j]) and spares_shore_work(volume, changes[j])
+      }
+    }
+
+    if mismatch(volume, change) is some(obstacle) { @holds[i] = Hold { obstacle } }
+  }
+}
+
 // A ship's changes all lead to one tree, but forged ones could contradict each other.
 fn Verdicts.hold_clashes(edit self, changes: [Change]) {
+  claim @follows(old self) and are_apart(changes, @holds)
+
   var victims = Set<Id>(), nodes = Set<Id>(), places = Set<Place>()
   for i, change in changes {
+    invariant every j in 0..i {
+      if is_member(@holds, j) and changes[j].victim() is some(seen) { victims.has(seen.id) }
+    }
+
     if @holds[i] is none and change.victim() is some(seen) { victims.add(seen.id) }
   }
 
   for i, change in changes {
-    if @holds[i] is not none { continue }
-    var is_clear = change is :remove(_) or nodes.add(change.id())
-    if change.victim() is some(seen) and not nodes.add(seen.id) { is_clear = false }
-    if change.destination() is some(to) and (victims.has(to.folder) or not places.add(to)) {
-      is_clear = false
+    invariant @follows(old self)
+    invariant every j in 0..i {
+      if is_member(@holds, j) {
+        is_noted(changes[j], nodes, places)
+          and not (changes[j].destination() is some(to) and victims.has(to.folder))
+          and every k in 0..i {
+            k == j or not is_member(@holds, k) or not overlap(changes[j], changes[k])
+          }
+      }
     }
 
-    if not is_clear {
+    if @holds[i] is not none { continue }
+    is_first = note(change, edit nodes, edit places)
+    if not is_first or (change.destination() is some(to) and victims.has(to.folder)) {
       @holds[i] = Hold { obstacle: Obstacle { reason: :invalid, node: change.id() } }
     }
   }
+}
+
+// Adds a change's nodes and its new name to the sets, and returns whether it's the first with each.
+fn note(change: Change, edit nodes: Set<Id>, edit places: Set<Place>) -> Bool {
+  claim is_noted(change, nodes, places)
+  claim every other: Change {
+    if is_noted(other, old nodes, old places) {
+      is_noted(other, nodes, places)
+        and not (result and (overlap(change, other) or overlap(other, change)))
+    }
+  }
+
+  var is_first = change is :remove(_) or nodes.add(change.id())
+  if change.victim() is some(seen) and not nodes.add(seen.id) { is_first = false }
+  if change.destination() is some(to) and not places.add(to) { is_first = false }
+  is_first
 }
 
 // Finds the change that meets each of this one's needs, and holds this one if some need has none.
@@ -117,14 +177,32 @@ fn Verdicts.link_needs(
   changes: [Change],
   change: Size,
 ) {
-  for obstacle in needs(volume, reserved, changes[change]) {
+  proved require is_linked(volume) and are_movers(@movers, changes)
+  claim @follows(old self)
+  claim if is_member(@holds, change) { @has_helpers(volume, reserved, changes, change) }
+
+  obstacles = needs(volume, reserved, changes[change])
+  for i, obstacle in obstacles {
+    invariant @follows(old self)
+    invariant every j in 0..i { @has_helper(changes, change, obstacles[j]) }
+
     if @movers.get(obstacle.node) is some(helper) and clears(changes[helper], obstacle) {
-      @dependents[helper].push(Dependent { change, obstacle })
+      @link(helper, Dependent { change, obstacle })
     } else {
       @holds[change] = Hold { obstacle }
       return
     }
   }
+}
+
+fn Verdicts.link(edit self, helper: Size, dependent: Dependent) {
+  claim every a: Size {
+    every b: Size {
+      @links(a, b) == ((old self).links(a, b) or (a == helper and b == dependent.change))
+    }
+  }
+
+  @dependents[helper].push(dependent)
 }
 
 fn clears(helper: Change, obstacle: Obstacle) -> Bool {
@@ -133,8 +211,16 @@ fn clears(helper: Change, obstacle: Obstacle) -> Bool {
 
 // Holds whatever depends on the `fresh` holds, directly or not.
 fn Verdicts.hold_dependents(edit self, take fresh: List<Size>) {
+  proved require @has_passed_on(fresh)
+  claim @follows(old self) and @has_passed_on([])
+
   while fresh.pop() is some(held) {
-    for dependent in @dependents[held].take() {
+    invariant @follows(old self) and @has_passed_on(fresh)
+
+    for i, dependent in @dependents[held] {
+      invariant @follows(old self) and @has_passed_on(fresh + [held])
+      invariant every j in 0..i { not is_member(@holds, @dependents[held][j].change) }
+
       if @holds[dependent.change] is not none { continue }
       @holds[dependent.change] = Hold { obstacle: dependent.obstacle, waits_for: held }
       fresh.push(dependent.change)
@@ -145,16 +231,27 @@ fn Verdicts.hold_dependents(edit self, take fresh: List<Size>) {
 // Looks for folders that would end up inside themselves. It holds one change in each such loop, and
 // returns those.
 fn Verdicts.break_loops(edit self, volume: Volume, changes: [Change]) -> List<Size> {
+  proved require @has_passed_on([])
+  claim @follows(old self) and @has_passed_on(result)
+  claim if result.is_empty() { close_no_loop(volume, changes, @holds) }
+
   var arrivals = Map<Id, Size>(), parents = Map<Id, Id>()
   for i, change in changes {
+    invariant are_new_parents(parents, changes, @holds, i)
+
     if @holds[i] is none and change.destination() is some(to) {
       arrivals[change.id()] = i
       parents[change.id()] = to.folder
     }
   }
 
+  found = loops(volume, parents, parents.keys())
+  proof if found.is_empty() { none_closes_a_loop(volume, parents, changes, @holds) }
   var broken = List<Size>()
-  for nodes in loops(volume, parents, parents.keys()) {
+  for i, nodes in found {
+    invariant @follows(old self) and @has_passed_on(broken)
+    invariant broken.size == i and (i > 0 or identical(@holds, old @holds))
+
     last = nodes.filter_map(id => arrivals.get(id)).max() else panic("the shore's tree has no loop")
     waits_for = nodes.filter(id => not arrivals.has(id)).filter_map(id => @movers.get(id)).first()
     obstacle = Obstacle { reason: :inside_itself, node: parents[changes[last].id()] }
@@ -167,15 +264,33 @@ fn Verdicts.break_loops(edit self, volume: Volume, changes: [Change]) -> List<Si
 
 // Returns the nodes of each loop that would be above the `starts`, if some nodes had new parents.
 internal fn loops(volume: Volume, parents: Map<Id, Id>, starts: [Id]) -> List<List<Id>> {
+  claim if result.is_empty() {
+    every id in starts { reaches_root(volume, parents, id) }
+  }
+
   var found = List<List<Id>>(), visited = Set<Id>(), trail = List<Id>()
-  for start in starts {
+  for i, start in starts {
+    invariant if found.is_empty() {
+      every id in visited { reaches_root(volume, parents, id) }
+        and every j in 0..i { reaches_root(volume, parents, starts[j]) }
+    }
+
+    spec settled = visited
     var at = start
     trail.clear()
     while at != root and visited.add(at) {
+      invariant every id in visited { settled.has(id) or trail.has(id) }
+      invariant if reaches_root(volume, parents, at) {
+        reaches_root(volume, parents, start)
+          and every id in trail { reaches_root(volume, parents, id) }
+      }
+
+      proof reaches_root_by_parent(volume, parents, at)
       trail.push(at)
       at = parents.get(at) else volume.existing(at).place.folder
     }
 
+    proof reaches_root_by_parent(volume, parents, at)
     if trail.find(at) is some(first) { found.push(copy trail[first..]) }
   }
 

@@ -4,9 +4,11 @@
 // some only work together, as when two files have traded names. A backup always waits, and so does
 // whatever takes its old name. Otherwise another ship's edit could follow the file between the two.
 
-import ./change { Change, Obstacle, basis, buries_edit, mismatch, needs, spares_shore_work }
+import ./apply { apply_group, can_go, one_closes_no_loop }
+import ./change { Change, Obstacle, buries_edit, mismatch, needs }
 import ./group { Hold, judge }
-import ./volume { Id, Node, Place, Volume }
+import ./tree { is_tree }
+import ./volume { Id, Place, Volume }
 
 internal type Replay {
   count: Size = 0,
@@ -27,6 +29,9 @@ internal fn Replay.new() -> Replay { Replay {} }
 
 // Takes the batch's next change.
 internal fn Replay.offer(edit self, edit volume: Volume, take change: Change) {
+  proved require is_tree(volume)
+  claim is_tree(volume)
+
   if change.reused_name() is some(name) {
     @reserved[name] = change.id()
     @wait(change, @count)
@@ -39,6 +44,9 @@ internal fn Replay.offer(edit self, edit volume: Volume, take change: Change) {
 
 // Ends the batch, and returns the changes that can't be applied, in order.
 internal fn Replay.finish(edit self, edit volume: Volume) -> List<Held> {
+  proved require is_tree(volume)
+  claim is_tree(volume)
+
   for change in @waiting {
     if change.reused_name() is some(name) and not buries_edit(volume, change) {
       @reserved.swap_remove(name)
@@ -46,29 +54,29 @@ internal fn Replay.finish(edit self, edit volume: Volume) -> List<Held> {
   }
 
   loop {
-    holds = judge(volume, @reserved, @waiting)
-    before = @waiting.size
-    var ready = List<Change>(), rest = List<(Change, Size)>(), held = List<Held>()
-    numbers = @numbers.take()
-    for i, change in take @waiting.take() {
-      hold = holds[i] else {
-        ready.push(change)
-        continue
-      }
+    invariant is_tree(volume)
 
+    changes = @waiting.take()
+    numbers = @numbers.take()
+    holds = judge(volume, @reserved, changes)
+    @apply_together(edit volume, changes, holds)
+
+    // What's applied now may clear the way for more. The reasons come from a round in which nothing
+    // was, so they describe the final tree.
+    var held = List<Held>()
+    for i, change in take changes {
+      invariant is_tree(volume)
+
+      hold = holds[i] else continue
       waits_for = hold.waits_for.map(other => numbers[other])
       if @ashore(change, hold.obstacle) is some(obstacle) {
         held.push(Held { number: numbers[i], hold: Hold { obstacle, waits_for } })
       }
 
-      rest.push((change, numbers[i]))
+      @try_alone(edit volume, change, numbers[i])
     }
 
-    // What's applied now may clear the way for more. The reasons come from a round in which nothing
-    // was, so they describe the final tree.
-    @apply_together(edit volume, ready)
-    for (change, number) in take rest { @try_alone(edit volume, change, number) }
-    if @waiting.size == before { return held }
+    if @waiting.size == numbers.size { return held }
   }
 }
 
@@ -80,8 +88,11 @@ fn Replay.ashore(self, change: Change, obstacle: Obstacle) -> Obstacle? {
 }
 
 fn Replay.try_alone(edit self, edit volume: Volume, take change: Change, number: Size) {
+  proved require is_tree(volume)
+  claim is_tree(volume)
+
   if can_go_alone(volume, @reserved, change) {
-    @apply_together(edit volume, [change])
+    @apply_together(edit volume, [change], [none])
   } else {
     @wait(change, number)
   }
@@ -93,38 +104,22 @@ fn Replay.wait(edit self, take change: Change, number: Size) {
 }
 
 fn can_go_alone(volume: Volume, reserved: Map<Place, Id>, change: Change) -> Bool {
+  proved require is_tree(volume)
+  claim if result { can_go(volume, reserved, [change], [none]) } by {
+    one_closes_no_loop(volume, reserved, change)
+  }
+
   mismatch(volume, change) is none
     and needs(volume, reserved, change).is_empty()
     and not (change is :move(id, _, to, _, _) and volume.is_within(to.folder, id))
 }
 
-// Every name is vacated before any is taken, so the order of the changes doesn't matter.
-fn Replay.apply_together(edit self, edit volume: Volume, changes: [Change]) {
-  proved require every change in changes { spares_shore_work(volume, change) }
+fn Replay.apply_together(edit self, edit volume: Volume, changes: [Change], holds: [Hold?]) {
+  proved require is_tree(volume) and can_go(volume, @reserved, changes, holds)
+  claim is_tree(volume)
 
-  for change in changes {
-    match change {
-      :make_folder(id, place) =>
-        volume.insert(id, Node { place, version: id, body: :folder(Map()) })
-      :make_file(id, place, replaces, version, patch) => {
-        start = basis(volume, replaces) else panic("the replaced file was checked")
-        volume.insert(id, Node { place, version, body: :file(patch.applied_to(start)) })
-      }
-      :rewrite(seen, version, patch) => {
-        volume.edit_file(seen.id, version, (edit it) => { it = patch.applied_to(it) })
-      }
-      :move(id, _, _, _, _) => volume.detach(id)
-      :remove(_) => {}
-    }
-
-    if change.victim() is some(seen) and volume.node(seen.id) is not none { volume.detach(seen.id) }
-  }
-
-  for change in changes {
-    if change.victim() is some(seen) { volume.discard(seen.id) }
-    if change.destination() is some(place) {
-      volume.attach(change.id(), place)
-      @placed.add(change.id())
-    }
+  apply_group(edit volume, @reserved, changes, holds)
+  for i, change in changes {
+    if holds[i] is none and change.destination() is not none { @placed.add(change.id()) }
   }
 }

@@ -4,6 +4,7 @@ import ./conflict { write_report }
 import ./inbox { Inbox, put_frame }
 import ./packet { LinkError, Packet }
 import ./replay { Replay }
+import ./tree { is_tree }
 import ./volume { Volume }
 import ./wire { read_change }
 
@@ -27,6 +28,9 @@ internal fn Session.is_finished(self) -> Bool { @stage is :finished }
 
 // Takes one of the ship's packets for this batch, and replays the changes that it completes.
 internal fn Session.receive(edit self, edit volume: Volume, packet: Packet) fails LinkError {
+  proved require is_tree(volume)
+  claim is_tree(volume)
+
   if @stage is :broken or packet.header.received > @reports.size { fail :malformed }
   if @stage is :finished { return }
   @changes.accept(packet.header.offset, packet.payload)
@@ -42,6 +46,9 @@ internal fn Session.receive(edit self, edit volume: Volume, packet: Packet) fail
 }
 
 fn Session.finish(edit self, edit volume: Volume) {
+  proved require is_tree(volume)
+  claim is_tree(volume)
+
   var replay = replace(edit @replay, Replay.new())
   for held in replay.finish(edit volume) { put_frame(edit @reports, write_report(volume, held)) }
   put_frame(edit @reports, [])

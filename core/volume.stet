@@ -1,7 +1,7 @@
 // A tree of files and folders, in memory. The ship and the shore each have one.
 
 import ./contents { Contents }
-import ./tree { is_cut_off_by, is_outside, is_tree, rooted_with_same_places }
+import ./tree { is_cut_off_by, is_linked, is_outside, is_tree, rooted_with_same_places }
 
 // A number that's never issued twice. The shore is issuer 0, and each ship has a number of its own.
 internal data Stamp { issuer: Size, serial: Size }
@@ -143,6 +143,20 @@ internal fn Volume.occupant(self, place: Place) -> Id? {
   claim result == @listed(place)
 
   @child(place.folder, place.name)
+}
+
+// Returns what's in a folder. For a file or a missing node, that's nothing.
+internal fn Volume.children(self, folder: Id) -> List<Id> {
+  claim if is_linked(self) {
+    every id: Id {
+      result.has(id) == (id != root and @state(id)?.place.folder == folder)
+    }
+  }
+
+  node = @nodes.get(folder) else return []
+  :folder(children) = node.body else return []
+  prove every name, id in children { @listed(Place { folder, name }) == id }
+  children.values()
 }
 
 fn Volume.child(self, folder: Id, name: Str) -> Id? {

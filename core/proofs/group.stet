@@ -1,0 +1,142 @@
+// Why the changes that `settle` doesn't hold can be applied together.
+
+part of group
+
+// Whether these verdicts have all the holds and links of earlier ones.
+spec fn Verdicts.follows(self, earlier: Verdicts) -> Bool {
+  @holds.size == earlier.holds.size
+    and identical(@movers, earlier.movers)
+    and every i in 0..@holds.size {
+      if is_member(@holds, i) { is_member(earlier.holds, i) }
+    }
+    and every helper: Size {
+      every change: Size {
+        if earlier.links(helper, change) { @links(helper, change) }
+      }
+    }
+}
+
+// Whether a change is on record as counting on a helper.
+spec fn Verdicts.links(self, helper: Int, change: Int) -> Bool {
+  0 <= helper < @dependents.size and any it in @dependents[helper] { it.change == change }
+}
+
+spec fn Verdicts.has_helpers(
+  self,
+  volume: Volume,
+  reserved: Map<Place, Id>,
+  changes: [Change],
+  change: Int,
+) -> Bool {
+  0 <= change < changes.size and every need: Obstacle {
+    if is_needed(volume, reserved, changes[change], need) { @has_helper(changes, change, need) }
+  }
+}
+
+spec fn Verdicts.has_helper(self, changes: [Change], change: Int, need: Obstacle) -> Bool {
+  @movers.get(need.node) is some(helper)
+    and helper < changes.size
+    and changes[helper].meets(need)
+    and @links(helper, change)
+}
+
+// Whether all that counts on a held change is held too, apart from the `fresh` holds.
+spec fn Verdicts.has_passed_on(self, fresh: [Size]) -> Bool {
+  every helper: Size {
+    every change: Size {
+      if helper < @holds.size and @links(helper, change) and is_member(@holds, change) {
+        is_member(@holds, helper) or fresh.has(helper)
+      }
+    }
+  }
+}
+
+proof fn helpers_are_members(
+  volume: Volume,
+  reserved: Map<Place, Id>,
+  changes: [Change],
+  linked: Verdicts,
+  now: Verdicts,
+) {
+  require linked.holds.size == changes.size and now.follows(linked) and now.has_passed_on([])
+  require every i in 0..changes.size {
+    if is_member(linked.holds, i) { linked.has_helpers(volume, reserved, changes, i) }
+  }
+
+  claim meet_all_needs(volume, reserved, changes, now.holds)
+}
+
+spec fn are_movers(found: Map<Id, Size>, changes: [Change]) -> Bool {
+  every id, i in found { i < changes.size and changes[i].relocates(id) }
+}
+
+spec fn is_noted(change: Change, nodes: Set<Id>, places: Set<Place>) -> Bool {
+  opaque
+
+  nodes.has(change.id())
+    and if change.victim() is some(seen) { nodes.has(seen.id) } else { true }
+    and if change.destination() is some(to) { places.has(to) } else { true }
+}
+
+// Whether these are the folders that the members among the first `done` changes put their nodes in.
+spec fn are_new_parents(
+  parents: Map<Id, Id>,
+  changes: [Change],
+  holds: [Hold?],
+  done: Int,
+) -> Bool {
+  every i, change in changes {
+    if i < done and is_member(holds, i) and change.destination() is not none {
+      parents.has(change.id())
+    }
+  }
+    and every id, folder in parents {
+      any i, change in changes {
+        is_member(holds, i) and change.id() == id and change.destination()?.folder == folder
+      }
+    }
+}
+
+proof fn none_closes_a_loop(
+  volume: Volume,
+  parents: Map<Id, Id>,
+  changes: [Change],
+  holds: [Hold?],
+) {
+  require are_new_parents(parents, changes, holds, changes.size)
+  require every id, _ in parents { reaches_root(volume, parents, id) }
+  claim close_no_loop(volume, changes, holds)
+
+  prove every id: Id {
+    if is_placed(changes, holds, id) { parents.has(id) }
+  }
+
+  prove every nodes: SpecSet<Id> {
+    if would_be_cut_off(volume, changes, holds, nodes) { is_cut_off_with(volume, parents, nodes) }
+  }
+}
+
+spec fn parent_with(volume: Volume, parents: Map<Id, Id>, id: Id) -> Id? {
+  parents.get(id) else volume.state(id)?.place.folder
+}
+
+spec fn is_cut_off_with(volume: Volume, parents: Map<Id, Id>, nodes: SpecSet<Id>) -> Bool {
+  every id: Id {
+    if nodes.has(id) {
+      id != root and parent_with(volume, parents, id) is some(up) and nodes.has(up)
+    }
+  }
+}
+
+spec fn reaches_root(volume: Volume, parents: Map<Id, Id>, id: Id) -> Bool {
+  every nodes: SpecSet<Id> {
+    if is_cut_off_with(volume, parents, nodes) { not nodes.has(id) }
+  }
+}
+
+proof fn reaches_root_by_parent(volume: Volume, parents: Map<Id, Id>, id: Id) {
+  claim reaches_root(volume, parents, root)
+  claim if parent_with(volume, parents, id) is some(up) and reaches_root(volume, parents, up) {
+    reaches_root(volume, parents, id)
+  }
+}
