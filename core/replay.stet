@@ -4,7 +4,7 @@
 // some only work together, as when two files have traded names. A backup always waits, and so does
 // whatever takes its old name. Otherwise another ship's edit could follow the file between the two.
 
-import ./apply { apply_group, can_go, one_closes_no_loop }
+import ./apply { apply_group, can_go, is_member, one_closes_no_loop }
 import ./change { Change, Obstacle, buries_edit, mismatch, needs }
 import ./group { Hold, judge }
 import ./tree { is_tree }
@@ -20,6 +20,39 @@ internal type Replay {
   // The backups' old names, which nothing may take. At the end of the batch, each is released
   // unless its file was edited ashore.
   reserved: Map<Place, Id> = Map(),
+  // The batch so far, and the positions in it of the changes that have been applied.
+  internal readonly offered: ProofOnly<List<Change>> = proof_only([]),
+  internal readonly applied: ProofOnly<SpecSet<Size>> = proof_only(SpecSet<Size>()),
+}
+
+// Whether each change so far has either been applied or is waiting, and not both.
+internal spec fn Replay.accounts_for_all(self) -> Bool {
+  @offered.size == @count
+    and @accounts_up_to(@count)
+    and every n: Size { n < @count or not @applied.has(n) }
+}
+
+// The same, for the changes before position `end`. None after those is waiting.
+spec fn Replay.accounts_up_to(self, end: Int) -> Bool {
+  @are_unapplied(@waiting, @numbers)
+    and every n in @numbers { n < end }
+    and every n: Size { n >= end or @applied.has(n) or @numbers.has(n) }
+}
+
+// Whether these are changes of the batch, in order, that haven't been applied.
+spec fn Replay.are_unapplied(self, changes: [Change], numbers: [Size]) -> Bool {
+  changes.size == numbers.size and every i, n in numbers {
+    @is_unapplied(changes[i], n) and every j in 0..i { numbers[j] < n }
+  }
+}
+
+spec fn Replay.is_unapplied(self, change: Change, number: Size) -> Bool {
+  number < @offered.size and identical(change, @offered[number]) and not @applied.has(number)
+}
+
+// Whether this replay remembers all that it had applied earlier.
+internal spec fn Replay.remembers(self, earlier: Replay) -> Bool {
+  every n: Size { @applied.has(n) or not earlier.applied.has(n) }
 }
 
 // A change that was held back. Here `hold.waits_for` is a position in the batch, as `number` is.
@@ -29,9 +62,11 @@ internal fn Replay.new() -> Replay { Replay {} }
 
 // Takes the batch's next change.
 internal fn Replay.offer(edit self, edit volume: Volume, take change: Change) {
-  proved require is_tree(volume)
-  claim is_tree(volume)
+  proved require is_tree(volume) and @accounts_for_all()
+  claim is_tree(volume) and @accounts_for_all() and @remembers(old self)
+  claim identical(@offered, old @offered + [change])
 
+  @offered = proof_only(@offered + [change])
   if change.reused_name() is some(name) {
     @reserved[name] = change.id()
     @wait(change, @count)
@@ -44,8 +79,8 @@ internal fn Replay.offer(edit self, edit volume: Volume, take change: Change) {
 
 // Ends the batch, and returns the changes that can't be applied, in order.
 internal fn Replay.finish(edit self, edit volume: Volume) -> List<Held> {
-  proved require is_tree(volume)
-  claim is_tree(volume)
+  proved require is_tree(volume) and @accounts_for_all()
+  claim is_tree(volume) and @accounts_for_all() and @remembers(old self)
 
   for change in @waiting {
     if change.reused_name() is some(name) and not buries_edit(volume, change) {
@@ -54,18 +89,23 @@ internal fn Replay.finish(edit self, edit volume: Volume) -> List<Held> {
   }
 
   loop {
-    invariant is_tree(volume)
+    invariant is_tree(volume) and @accounts_for_all() and @remembers(old self)
 
     changes = @waiting.take()
     numbers = @numbers.take()
     holds = judge(volume, @reserved, changes)
-    @apply_together(edit volume, changes, holds)
+    @apply_together(edit volume, changes, proof_only(numbers), holds)
 
     // What's applied now may clear the way for more. The reasons come from a round in which nothing
     // was, so they describe the final tree.
     var held = List<Held>()
+    spec judged = self
     for i, change in take changes {
-      invariant is_tree(volume)
+      invariant is_tree(volume) and @remembers(judged)
+      invariant @accounts_up_to(numbers.get(i) else @count)
+      invariant every n: Size {
+        n < (numbers.get(i) else @count) or @applied.has(n) == judged.applied.has(n)
+      }
 
       hold = holds[i] else continue
       waits_for = hold.waits_for.map(other => numbers[other])
@@ -88,11 +128,12 @@ fn Replay.ashore(self, change: Change, obstacle: Obstacle) -> Obstacle? {
 }
 
 fn Replay.try_alone(edit self, edit volume: Volume, take change: Change, number: Size) {
-  proved require is_tree(volume)
-  claim is_tree(volume)
+  proved require is_tree(volume) and @accounts_up_to(number) and @is_unapplied(change, number)
+  claim is_tree(volume) and @accounts_up_to(number + 1)
+  claim every n: Size { n == number or @applied.has(n) == (old @applied).has(n) }
 
   if can_go_alone(volume, @reserved, change) {
-    @apply_together(edit volume, [change], [none])
+    @apply_together(edit volume, [change], proof_only([number]), [none])
   } else {
     @wait(change, number)
   }
@@ -114,12 +155,38 @@ fn can_go_alone(volume: Volume, reserved: Map<Place, Id>, change: Change) -> Boo
     and not (change is :move(id, _, to, _, _) and volume.is_within(to.folder, id))
 }
 
-fn Replay.apply_together(edit self, edit volume: Volume, changes: [Change], holds: [Hold?]) {
+// This is the only way that a replay changes the volume.
+fn Replay.apply_together(
+  edit self,
+  edit volume: Volume,
+  changes: [Change],
+  numbers: ProofOnly<List<Size>>,
+  holds: [Hold?],
+) {
   proved require is_tree(volume) and can_go(volume, @reserved, changes, holds)
+
+  // No change is applied twice.
+  proved require @are_unapplied(changes, numbers)
+  claim apply_group.calls.size == 1
+  claim every n: Size {
+    @applied.has(n) == ((old @applied).has(n) or is_among(n, numbers, holds, numbers.size))
+  }
+
   claim is_tree(volume)
 
   apply_group(edit volume, @reserved, changes, holds)
   for i, change in changes {
-    if holds[i] is none and change.destination() is not none { @placed.add(change.id()) }
+    invariant every n: Size {
+      @applied.has(n) == ((old @applied).has(n) or is_among(n, numbers, holds, i))
+    }
+
+    if holds[i] is not none { continue }
+    @applied = proof_only(@applied.with_key(numbers[i]))
+    if change.destination() is not none { @placed.add(change.id()) }
   }
+}
+
+// Whether a number belongs to a member among the first `done` changes.
+spec fn is_among(number: Size, numbers: [Size], holds: [Hold?], done: Int) -> Bool {
+  any i, n in numbers { i < done and is_member(holds, i) and n == number }
 }

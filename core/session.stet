@@ -18,6 +18,7 @@ internal type Session {
   internal readonly reports: List<u8> = [],
   stage: Stage = :open,
 }
+  claim @replay.accounts_for_all()
 
 internal fn Session.new(batch: Size) -> Session { Session { batch } }
 

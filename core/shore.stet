@@ -1,7 +1,9 @@
 // The shore's end: the volume that everyone shares, and how far each ship's replay has got.
 
+import ./apply
 import ./operation { Operation, perform, resolve }
 import ./packet { Header, LinkError, is_intact, read_packet, write_packet }
+import ./replay
 import ./session { Session }
 import ./ship { Ship }
 import ./tree { is_tree }
@@ -44,6 +46,9 @@ pub fn Shore.receive(edit self, bytes: [u8]) -> List<u8> fails LinkError {
   // A packet with a wrong checksum is refused as damaged, and a damaged packet changes nothing.
   claim if not is_intact(old @name, :ship, bytes) { fails :damaged }
   claim if fails :damaged { identical(self, old self) }
+
+  // Nothing gets round the checks and the count that `apply_together` requires.
+  claim never uses apply.apply_group except [replay.Replay.apply_together]
 
   packet = read_packet(@name, :ship, bytes)
   header = packet.header
