@@ -4,15 +4,22 @@
 // kept. So each frame comes out once, and that's why a resumed replay applies nothing twice.
 
 import cursor
+import leb128
 
 // `bytes` is the stream from `start` on. The first `used` of them have been handed out.
-internal type Inbox { start: Size = 0, bytes: List<u8> = [], used: Size = 0 }
-  where used <= bytes.size
+internal type Inbox {
+  start: Size = 0,
+  bytes: List<u8> = [],
+  used: Size = 0,
+  internal readonly handed_out: ProofOnly<List<List<u8>>> = proof_only([]),
+} where used <= bytes.size
 
 internal fn Inbox.new() -> Inbox { Inbox {} }
 
 // How much of the stream has arrived.
 internal fn Inbox.received(self) -> Size { @start + @bytes.size }
+
+internal spec fn Inbox.has_received(self, size: Int) -> Bool { size <= @start + @bytes.size }
 
 // How much of the stream has been handed out.
 internal fn Inbox.position(self) -> Size { @start + @used }
@@ -22,11 +29,41 @@ internal spec fn Inbox.follows(self, stream: [u8]) -> Bool {
   @start + @bytes.size <= stream.size and @bytes == stream[@start..@start + @bytes.size]
 }
 
+// The stream that `put_frame` makes of some frames.
+internal spec fn stream_of(frames: [List<u8>]) -> [u8] { frames.flat_map(frame => framed(frame)) }
+
+spec fn framed(frame: [u8]) -> List<u8> { leb128.encoding(frame.size) + frame }
+
+// Whether the inbox has handed out the first few of these frames, and is at the start of the next.
+internal spec fn Inbox.is_reading(self, frames: [List<u8>]) -> Bool {
+  opaque
+
+  @follows(stream_of(frames))
+    and @handed_out.is_prefix_of(frames)
+    and @start + @used == stream_of(@handed_out).size
+}
+
+// Whether every frame that has wholly arrived has been handed out.
+internal spec fn Inbox.is_drained(self) -> Bool {
+  rest = @bytes[@used..]
+  leb128.end(rest, 0) == 0 or leb128.end(rest, 0) + Int(leb128.first(rest)) > rest.size
+}
+
 // Takes a packet's bytes, which belong at `offset`. If there's a gap before them, they're ignored.
 internal fn Inbox.accept(edit self, offset: Size, payload: [u8]) {
   claim @position() == (old self).position()
   claim if offset <= (old self).received() {
     @received() == max((old self).received(), offset + payload.size)
+  }
+
+  claim if offset > (old self).received() or offset + payload.size <= (old self).received() {
+    identical(self, old self)
+  }
+
+  claim every frames: List<List<u8>> {
+    if (old self).is_reading(frames) and appears_at(stream_of(frames), payload, offset) {
+      @is_reading(frames)
+    }
   }
 
   known = @received() - offset
@@ -39,14 +76,68 @@ internal fn Inbox.accept(edit self, offset: Size, payload: [u8]) {
 
 // Hands out the next frame, if all of it has arrived.
 internal fn Inbox.next_frame(edit self) -> edit [u8]? {
+  size = try @pass_frame()
+  @bytes[@used - size..@used]
+}
+
+// Moves past the next frame, and returns its size.
+fn Inbox.pass_frame(edit self) -> Size? {
+  claim (result is none) == (old self).is_drained()
+  claim if result is some(size) {
+    size < @used - old @used and @handed_out == old @handed_out + [@bytes[@used - size..@used]]
+  } else {
+    identical(self, old self)
+  }
+
+  claim every frames: List<List<u8>> {
+    if (old self).is_reading(frames) { @is_reading(frames) }
+  } by {
+    next_is_in_line(old self, frames)
+  }
+
   var input = cursor.new(@bytes[@used..])
   size = (input.length_prefixed() catch _ { return none }).size
-  end = @bytes.size - input.remaining()
-  @used = end
-  @bytes[end - size..end]
+  @used = @bytes.size - input.remaining()
+  @handed_out = proof_only(@handed_out + [@bytes[@used - size..@used]])
+  size
 }
 
 // Adds a frame to a stream. An empty frame marks the stream's end.
 internal fn put_frame(edit stream: List<u8>, frame: [u8]) {
+  claim stream == old stream + framed(frame)
+
   cursor.put_length_prefixed(edit stream, frame)
+}
+
+proof fn next_is_in_line(inbox: Inbox, frames: [List<u8>]) {
+  require inbox.is_reading(frames)
+
+  spec rest = inbox.bytes[inbox.used..]
+  claim inbox.is_drained()
+    or (frames.get(inbox.handed_out.size) is some(next)
+      and framed(next).is_prefix_of(rest)
+      and leb128.end(rest, 0) == leb128.encoding(next.size).size
+      and leb128.first(rest) == next.size)
+
+  count = inbox.handed_out.size
+  if inbox.is_drained() { return }
+  prove count < frames.size
+  next = frames[count]
+  later = framed(next) + stream_of(frames[count + 1..])
+  prove frames == inbox.handed_out + [next] + frames[count + 1..]
+  prove stream_of(frames) == stream_of(inbox.handed_out) + later
+  prove rest.is_prefix_of(later)
+  leb128.reads_back(later, u64(next.size))
+  ends_alike(rest, later, 0)
+  values_alike(rest, later, leb128.end(rest, 0))
+}
+
+proof fn ends_alike(part: [u8], whole: [u8], at: Int) {
+  require part.is_prefix_of(whole) and leb128.end(part, at) > 0
+  claim leb128.end(whole, at) == leb128.end(part, at)
+}
+
+proof fn values_alike(part: [u8], whole: [u8], size: Int) {
+  require part.is_prefix_of(whole) and size <= part.size
+  claim leb128.value(whole, size) == leb128.value(part, size)
 }

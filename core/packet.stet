@@ -42,6 +42,10 @@ internal data Header {
 
 internal data Packet { header: Header, payload: [u8] }
 
+internal spec fn Packet.is_part_of(self, stream: [u8]) -> Bool {
+  appears_at(stream, @payload, @header.offset)
+}
+
 // Returns a packet with as much of `stream`, from the header's offset on, as fits.
 internal fn write_packet(volume: Str, sender: Sender, header: Header, stream: [u8]) -> List<u8> {
   require header.offset <= stream.size

@@ -1,7 +1,8 @@
 // The shore's side of one replay.
 
+import ./change { Change }
 import ./conflict { write_report }
-import ./inbox { Inbox, put_frame }
+import ./inbox { Inbox, put_frame, stream_of }
 import ./packet { LinkError, Packet }
 import ./replay { Replay }
 import ./tree { is_tree }
@@ -19,6 +20,44 @@ internal type Session {
   stage: Stage = :open,
 }
   claim @replay.accounts_for_all()
+  // The replay has been offered one change for each frame that has come out, in order.
+  claim @stage is not :open or were_read_from(@replay.offered, @changes.handed_out)
+  // A batch only ends at its empty frame.
+  claim @stage is not :finished
+    or @batch == 0
+    or (@changes.handed_out.last() is some(frame) and frame.is_empty())
+
+spec fn were_read_from(changes: [Change], frames: [List<u8>]) -> Bool {
+  changes.size == frames.size and every i, frame in frames { was_read_from(changes[i], frame) }
+}
+
+spec fn was_read_from(change: Change, frame: [u8]) -> Bool {
+  opaque
+
+  frame.size <= 1 << 48 and decoded(frame) is some(it) and identical(it, change)
+}
+
+fn decoded(frame: [u8]) -> Change? {
+  read_change(frame) catch _ { none }
+}
+
+// Whether nothing is left to do with the bytes that have arrived.
+internal spec fn Session.is_at_rest(self) -> Bool { @stage is not :open or @changes.is_drained() }
+
+// Whether the shore is done with the first `size` bytes of a batch.
+internal spec fn Session.is_past(self, batch: Size, size: Int) -> Bool {
+  batch < @batch or (batch == @batch and (@stage is not :open or @changes.has_received(size)))
+}
+
+// Whether this is a later batch, or else the same one, with nothing forgotten or opened again.
+internal spec fn Session.goes_on_from(self, earlier: Session) -> Bool {
+  if @batch != earlier.batch { return @batch > earlier.batch }
+  earlier.changes.handed_out.is_prefix_of(@changes.handed_out)
+    and every size: Int {
+      @changes.has_received(size) or not earlier.changes.has_received(size)
+    }
+    and (@stage is not :open or (earlier.stage is :open and @replay.remembers(earlier.replay)))
+}
 
 internal fn Session.new(batch: Size) -> Session { Session { batch } }
 
@@ -29,15 +68,39 @@ internal fn Session.is_finished(self) -> Bool { @stage is :finished }
 
 // Takes one of the ship's packets for this batch, and replays the changes that it completes.
 internal fn Session.receive(edit self, edit volume: Volume, packet: Packet) fails LinkError {
-  proved require is_tree(volume)
-  claim is_tree(volume)
+  spec end = packet.header.offset + packet.payload.size
+  proved require is_tree(volume) and @is_at_rest()
+  claim is_tree(volume) and @is_at_rest() and @goes_on_from(old self)
+  claim identical(volume, old volume)
+    or (@is_past(@batch, end) and not (old self).is_past(@batch, end))
+
+  // A packet is taken whole, unless there's a gap before it.
+  claim if succeeds and (old self).is_past(@batch, packet.header.offset) { @is_past(@batch, end) }
+  claim every frames: List<List<u8>> {
+    if (old @changes).is_reading(frames) and packet.is_part_of(stream_of(frames)) {
+      @changes.is_reading(frames)
+    }
+  }
 
   if @stage is :broken or packet.header.received > @reports.size { fail :malformed }
   if @stage is :finished { return }
   @changes.accept(packet.header.offset, packet.payload)
+  spec accepted = @changes
   while @changes.next_frame() is some(frame) {
-    if frame.is_empty() { return @finish(edit volume) }
-    change = read_change(frame) catch _ {
+    invariant is_tree(volume) and @stage is :open and @goes_on_from(old self)
+    invariant @replay.accounts_for_all() and were_read_from(@replay.offered, @changes.handed_out)
+    invariant every size: Int { @changes.has_received(size) == accepted.has_received(size) }
+    invariant if accepted.is_drained() { @changes.is_drained() and identical(volume, old volume) }
+    invariant every frames: List<List<u8>> {
+      if accepted.is_reading(frames) { @changes.is_reading(frames) }
+    }
+
+    if frame.is_empty() {
+      @stage = :finished
+      return @finish(edit volume)
+    }
+
+    change = decoded(frame) else {
       @stage = :broken  // Carrying on would pass over a change in silence.
       fail :malformed
     }
@@ -47,11 +110,10 @@ internal fn Session.receive(edit self, edit volume: Volume, packet: Packet) fail
 }
 
 fn Session.finish(edit self, edit volume: Volume) {
-  proved require is_tree(volume)
+  proved require is_tree(volume) and @is_finished()
   claim is_tree(volume)
 
   var replay = replace(edit @replay, Replay.new())
   for held in replay.finish(edit volume) { put_frame(edit @reports, write_report(volume, held)) }
   put_frame(edit @reports, [])
-  @stage = :finished
 }

@@ -1,8 +1,9 @@
 // The shore's end: the volume that everyone shares, and how far each ship's replay has got.
 
 import ./apply
+import ./inbox { stream_of }
 import ./operation { Operation, perform, resolve }
-import ./packet { Header, LinkError, is_intact, read_packet, write_packet }
+import ./packet { Header, LinkError, Packet, is_intact, read_packet, write_packet }
 import ./replay
 import ./session { Session }
 import ./ship { Ship }
@@ -19,6 +20,25 @@ pub unique type Shore {
 }
   // Whatever arrives over the link, the volume stays a tree.
   claim is_tree(@volume)
+  claim every session in @sessions { session.is_at_rest() }
+  // An old batch is never started again, and the shore never forgets how far one has got.
+  claim every method {
+    @sessions.size >= old @sessions.size
+      and every i, earlier in old @sessions { @sessions[i].goes_on_from(earlier) }
+  }
+
+// Whether the shore is done with all that a packet carries.
+spec fn Shore.is_past(self, packet: Packet) -> Bool {
+  header = packet.header
+  @sessions.get(header.ship - 1) is some(session)
+    and session.is_past(header.batch, header.offset + packet.payload.size)
+}
+
+// Whether all that the shore has taken from a ship's batch is the first few of these frames.
+spec fn Shore.is_reading(self, ship: Size, batch: Size, frames: [List<u8>]) -> Bool {
+  session = @sessions.get(ship - 1) else return true
+  session.batch != batch or session.changes.is_reading(frames)
+}
 
 // Makes an empty volume. Give each one its own name, so that it refuses another's packets.
 pub fn Shore.new(name: Str) -> Shore { Shore { name, volume: Volume.empty() } }
@@ -45,7 +65,30 @@ pub fn Shore.launch(edit self) -> Ship {
 pub fn Shore.receive(edit self, bytes: [u8]) -> List<u8> fails LinkError {
   // A packet with a wrong checksum is refused as damaged, and a damaged packet changes nothing.
   claim if not is_intact(old @name, :ship, bytes) { fails :damaged }
-  claim if fails :damaged { identical(self, old self) }
+  claim if fails :damaged or read_packet(old @name, :ship, bytes) fails {
+    identical(self, old self)
+  }
+
+  // A packet only changes the volume if it brings something new, and then it's never new again.
+  claim if read_packet(old @name, :ship, bytes) returns packet {
+    identical(@volume, old @volume) or (@is_past(packet) and not (old self).is_past(packet))
+  }
+
+  // However a batch is cut into packets, and in whatever order they come, its frames reach the
+  // replay in order, once each.
+  claim if read_packet(old @name, :ship, bytes) returns packet {
+    every ship: Size {
+      every batch: Size {
+        every frames: List<List<u8>> {
+          is_other = packet.header.ship != ship or packet.header.batch != batch
+          if (old self).is_reading(ship, batch, frames)
+              and (is_other or packet.is_part_of(stream_of(frames))) {
+            @is_reading(ship, batch, frames)
+          }
+        }
+      }
+    }
+  }
 
   // Nothing gets round the checks and the count that `apply_together` requires.
   claim never uses apply.apply_group except [replay.Replay.apply_together]
