@@ -154,10 +154,12 @@ internal fn apply_group(
   }
 
   claim spares_the_rest(old volume, volume, changes, holds)
+  claim holds.has(none) or identical(volume, old volume)
 
   spec was = volume
   for i, change in changes {
     invariant are_prepared(was, volume, changes, holds, i)
+    invariant holds.has(none) or identical(volume, was)
 
     spec last = volume
     if holds[i] is none { prepare(edit volume, change) }
@@ -168,6 +170,7 @@ internal fn apply_group(
   proof all_have_room(was, prepared, reserved, changes, holds)
   for i, change in changes {
     invariant are_completed(prepared, volume, changes, holds, i)
+    invariant holds.has(none) or identical(volume, was)
 
     spec last = volume
     if holds[i] is none {

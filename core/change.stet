@@ -114,10 +114,34 @@ spec fn is_as_seen(volume: Volume, seen: Seen) -> Bool {
   node.version == seen.version and node.place == seen.place
 }
 
+// Whether nothing ashore conflicts with a change itself, though it may still need other changes.
+internal spec fn is_unopposed(volume: Volume, change: Change) -> Bool {
+  opaque
+
+  is_sensible(change) and spares_shore_work(volume, change) and match change {
+    :make_folder(_, _) | :move(_, _, _, none, _) => true
+    :make_file(_, _, none, _, patch) => patch.fits(Contents.empty())
+    :make_file(_, _, some(seen), _, patch) =>
+      volume.state(seen.id)?.contents is some(it) and patch.fits(it)
+    :rewrite(seen, _, patch) => {
+      has_no_rival(volume, seen.id, seen.place)
+        and volume.state(seen.id)?.contents is some(it)
+        and patch.fits(it)
+    }
+    :move(_, _, _, some(seen), _) | :remove(seen) =>
+      volume.state(seen.id) is not none or has_no_rival(volume, change.id(), seen.place)
+  }
+}
+
+spec fn has_no_rival(volume: Volume, id: Id, place: Place) -> Bool {
+  (volume.listed(place) else id) == id
+}
+
 // Checks the earlier state of the nodes that a change is about. No other change can make up for a
 // difference here.
 internal fn mismatch(volume: Volume, change: Change) -> Obstacle? {
   claim if result is none { is_sensible(change) and spares_shore_work(volume, change) }
+  claim if is_linked(volume) { (result is none) == is_unopposed(volume, change) }
 
   if not is_sensible(change) { return Obstacle { reason: :invalid, node: change.id() } }
   if buries_edit(volume, change) { return Obstacle { reason: :edited, node: change.id() } }

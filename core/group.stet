@@ -8,15 +8,21 @@ part proofs/group
 
 import ./apply {
   are_apart, are_safe, can_go, close_no_loop, is_member, is_placed, meet_all_needs, overlap,
-  would_be_cut_off,
+  removes_folder_of, would_be_cut_off,
 }
-import ./change { Change, Obstacle, is_needed, is_sensible, mismatch, needs, spares_shore_work }
+import ./change {
+  Change, Obstacle, is_needed, is_sensible, is_unopposed, mismatch, needs, spares_shore_work,
+}
 import ./tangle { untangle }
 import ./tree { has_parent_among, is_linked }
 import ./volume { Id, Place, Volume, root }
 
 // `waits_for` is the held change that would have cleared the obstacle, if there is one.
 internal data Hold { obstacle: Obstacle, waits_for: Size? = none }
+
+internal fn is_for_loop(hold: Hold?) -> Bool {
+  hold is some(it) and it.obstacle.reason is :inside_itself
+}
 
 // A change that counts on another one to clear an obstacle.
 data Dependent { change: Size, obstacle: Obstacle }
@@ -28,17 +34,75 @@ type Verdicts {
   movers: Map<Id, Size>,
 }
 
+// Whether a group has no conflict of its own, and depends on no change outside it.
+internal spec fn is_independent(
+  volume: Volume,
+  reserved: Map<Place, Id>,
+  changes: [Change],
+  group: [Hold?],
+) -> Bool {
+  every i, change in changes {
+    if is_member(group, i) { is_unopposed(volume, change) }
+  } and meet_all_needs(volume, reserved, changes, group)
+}
+
+// Whether a change has a conflict or depends on one, however indirectly.
+internal spec fn is_stuck(
+  volume: Volume,
+  reserved: Map<Place, Id>,
+  changes: [Change],
+  i: Int,
+) -> Bool {
+  opaque
+
+  every group: List<Hold?> {
+    not (is_member(group, i) and is_independent(volume, reserved, changes, group))
+  }
+}
+
+internal spec fn are_all_stuck(
+  volume: Volume,
+  reserved: Map<Place, Id>,
+  changes: [Change],
+) -> Bool {
+  every i in 0..changes.size { is_stuck(volume, reserved, changes, i) }
+}
+
+// Whether no two changes contradict each other, as forged ones could.
+internal spec fn never_clash(volume: Volume, changes: [Change]) -> Bool {
+  relocate_once(changes) and every i, a in changes {
+    every j, b in changes {
+      if is_unopposed(volume, a) and is_unopposed(volume, b) {
+        not removes_folder_of(a, b) and (i == j or not overlap(a, b))
+      }
+    }
+  }
+}
+
+internal spec fn relocate_once(changes: [Change]) -> Bool {
+  every i, a in changes {
+    every j, b in changes {
+      every id: Id { i == j or not (a.relocates(id) and b.relocates(id)) }
+    }
+  }
+}
+
 // Returns why each change has to be held, or none for those that can be applied together.
 internal fn judge(volume: Volume, reserved: Map<Place, Id>, changes: [Change]) -> List<Hold?> {
   proved require is_linked(volume)
   claim can_go(volume, reserved, changes, result)
+  claim if never_clash(volume, changes) and not result.has(none) and not result.any(is_for_loop) {
+    are_all_stuck(volume, reserved, changes)
+  }
 
-  var holds = settle(volume, reserved, changes, List<Hold?>.filled(changes.size, none))
+  holds = settle(volume, reserved, changes, List<Hold?>.filled(changes.size, none))
   if holds.has(none) { return holds }
   freed = untangle(volume, reserved, changes, holds)
   if freed.is_empty() { return holds }
-  for change in freed { holds[change] = none }
-  settle(volume, reserved, changes, holds)
+  var proposed = copy holds
+  for change in freed { proposed[change] = none }
+  settled = settle(volume, reserved, changes, proposed)
+  if settled.has(none) { settled } else { holds }
 }
 
 // Adds to the holds, until the other changes can be applied together.
@@ -51,7 +115,11 @@ fn settle(
   require holds.size == changes.size
   proved require is_linked(volume)
   claim can_go(volume, reserved, changes, result)
+  claim if never_clash(volume, changes) and are_forced(volume, reserved, changes, holds) {
+    result.any(is_for_loop) or are_forced(volume, reserved, changes, result)
+  }
 
+  spec is_fair = never_clash(volume, changes) and are_forced(volume, reserved, changes, holds)
   var verdicts = Verdicts {
     holds,
     dependents: List.filled(changes.size, List<Dependent>()),
@@ -59,10 +127,19 @@ fn settle(
   }
 
   verdicts.hold_mismatches(volume, changes)
+  proof if is_fair {
+    mismatches_are_forced(volume, reserved, changes, old holds, verdicts.holds)
+  }
+
   verdicts.hold_clashes(changes)
   spec checked = verdicts
   for i in 0..changes.size {
     invariant verdicts.follows(checked)
+    invariant if is_fair {
+      are_forced(volume, reserved, changes, verdicts.holds)
+        and verdicts.are_links_real(volume, reserved, changes)
+    }
+
     invariant every j in 0..i {
       if is_member(verdicts.holds, j) { verdicts.has_helpers(volume, reserved, changes, j) }
     }
@@ -73,16 +150,23 @@ fn settle(
   var fresh = List<Size>()
   for i, hold in verdicts.holds {
     invariant every j in 0..i { is_member(verdicts.holds, j) or fresh.has(j) }
+    invariant every j in fresh { j < i and not is_member(verdicts.holds, j) }
 
     if hold is not none { fresh.push(i) }
   }
 
   // A move that's held leaves its folder where it was, which can close another loop.
   spec linked = verdicts
+  spec first = fresh
   loop {
     invariant verdicts.follows(linked) and verdicts.has_passed_on(fresh)
+    invariant verdicts.holds.any(is_for_loop) or (identical(verdicts, linked) and fresh == first)
 
     verdicts.hold_dependents(fresh)
+    proof if is_fair and not verdicts.holds.any(is_for_loop) {
+      dependents_are_forced(volume, reserved, changes, linked, first, verdicts)
+    }
+
     fresh = verdicts.break_loops(volume, changes)
     if fresh.is_empty() {
       proof helpers_are_members(volume, reserved, changes, linked, verdicts)
@@ -92,11 +176,11 @@ fn settle(
 }
 
 internal fn movers(changes: [Change]) -> Map<Id, Size> {
-  claim are_movers(result, changes)
+  claim are_movers(result, changes) and has_all_movers(result, changes)
 
   var movers = Map<Id, Size>()
   for i, change in changes {
-    invariant are_movers(movers, changes)
+    invariant are_movers(movers, changes) and has_all_movers(movers, changes[..i])
 
     if change.destination() is not none { movers[change.id()] = i }
     if change.victim() is some(seen) { movers[seen.id] = i }
@@ -107,6 +191,10 @@ internal fn movers(changes: [Change]) -> Map<Id, Size> {
 
 fn Verdicts.hold_mismatches(edit self, volume: Volume, changes: [Change]) {
   claim @follows(old self) and are_safe(volume, changes, @holds)
+  claim if is_linked(volume) { keeps_unopposed(volume, changes, old @holds, @holds) }
+  claim every i, change in changes {
+    if is_linked(volume) and is_member(@holds, i) { is_unopposed(volume, change) }
+  }
 
   for i, change in changes {
     invariant @follows(old self)
@@ -116,18 +204,30 @@ fn Verdicts.hold_mismatches(edit self, volume: Volume, changes: [Change]) {
       }
     }
 
+    invariant if is_linked(volume) { keeps_unopposed(volume, changes, old @holds, @holds) }
+    invariant every j in 0..i {
+      if is_linked(volume) and is_member(@holds, j) { is_unopposed(volume, changes[j]) }
+    }
+
     if mismatch(volume, change) is some(obstacle) { @holds[i] = Hold { obstacle } }
   }
 }
 
 // A ship's changes all lead to one tree, but forged ones could contradict each other.
 fn Verdicts.hold_clashes(edit self, changes: [Change]) {
+  spec is_clear = are_apart(changes, old @holds)
+    and every n, it in changes { is_sensible(it) or not is_member(old @holds, n) }
   claim @follows(old self) and are_apart(changes, @holds)
+  claim if is_clear { identical(@holds, old @holds) }
 
   var victims = Set<Id>(), nodes = Set<Id>(), places = Set<Place>()
   for i, change in changes {
     invariant every j in 0..i {
       if is_member(@holds, j) and changes[j].victim() is some(seen) { victims.has(seen.id) }
+    }
+
+    invariant every id in victims {
+      any j in 0..i { is_member(@holds, j) and changes[j].removes(id) }
     }
 
     if @holds[i] is none and change.victim() is some(seen) { victims.add(seen.id) }
@@ -145,6 +245,15 @@ fn Verdicts.hold_clashes(edit self, changes: [Change]) {
       }
     }
 
+    invariant if is_clear { identical(@holds, old @holds) }
+    invariant every id in nodes {
+      any j in 0..i { is_member(old @holds, j) and changes[j].touches(id) }
+    }
+
+    invariant every to in places {
+      any j in 0..i { is_member(old @holds, j) and changes[j].destination() == to }
+    }
+
     if @holds[i] is not none { continue }
     is_first = note(change, edit nodes, edit places)
     if not is_first or (change.destination() is some(to) and victims.has(to.folder)) {
@@ -156,6 +265,10 @@ fn Verdicts.hold_clashes(edit self, changes: [Change]) {
 // Adds a change's nodes and its new name to the sets, and returns whether it's the first with each.
 fn note(change: Change, edit nodes: Set<Id>, edit places: Set<Place>) -> Bool {
   claim is_noted(change, nodes, places)
+  claim result
+    or not is_sensible(change)
+    or any id in old nodes { change.touches(id) }
+    or any to in old places { change.destination() == to }
   claim every other: Change {
     if is_noted(other, old nodes, old places) {
       is_noted(other, nodes, places)
@@ -177,14 +290,29 @@ fn Verdicts.link_needs(
   changes: [Change],
   change: Size,
 ) {
-  proved require is_linked(volume) and are_movers(@movers, changes)
+  spec is_fair = relocate_once(changes)
+    and are_forced(volume, reserved, changes, old @holds)
+    and (old self).are_links_real(volume, reserved, changes)
+  proved require is_linked(volume)
+    and are_movers(@movers, changes)
+    and has_all_movers(@movers, changes)
   claim @follows(old self)
   claim if is_member(@holds, change) { @has_helpers(volume, reserved, changes, change) }
+  claim if is_fair {
+    are_forced(volume, reserved, changes, @holds) and @are_links_real(volume, reserved, changes)
+  }
 
   obstacles = needs(volume, reserved, changes[change])
   for i, obstacle in obstacles {
     invariant @follows(old self)
     invariant every j in 0..i { @has_helper(changes, change, obstacles[j]) }
+    invariant if is_fair {
+      are_forced(volume, reserved, changes, @holds) and @are_links_real(volume, reserved, changes)
+    }
+
+    proof if is_fair {
+      stuck_without_helper(volume, reserved, changes, @movers, change, obstacle)
+    }
 
     if @movers.get(obstacle.node) is some(helper) and clears(changes[helper], obstacle) {
       @link(helper, Dependent { change, obstacle })
@@ -213,15 +341,21 @@ fn clears(helper: Change, obstacle: Obstacle) -> Bool {
 fn Verdicts.hold_dependents(edit self, take fresh: List<Size>) {
   proved require @has_passed_on(fresh)
   claim @follows(old self) and @has_passed_on([])
+  claim @only_adds_dependents(old self, fresh)
 
   while fresh.pop() is some(held) {
     invariant @follows(old self) and @has_passed_on(fresh)
+    invariant @only_adds_dependents(old self, old fresh)
+      and every it in fresh { (old self).leads_to(old fresh, it) }
 
     for i, dependent in @dependents[held] {
       invariant @follows(old self) and @has_passed_on(fresh + [held])
+      invariant @only_adds_dependents(old self, old fresh)
+        and every it in fresh { (old self).leads_to(old fresh, it) }
       invariant every j in 0..i { not is_member(@holds, @dependents[held][j].change) }
 
       if @holds[dependent.change] is not none { continue }
+      proof leads_on(old self, old fresh, held, dependent.change)
       @holds[dependent.change] = Hold { obstacle: dependent.obstacle, waits_for: held }
       fresh.push(dependent.change)
     }
@@ -233,7 +367,11 @@ fn Verdicts.hold_dependents(edit self, take fresh: List<Size>) {
 fn Verdicts.break_loops(edit self, volume: Volume, changes: [Change]) -> List<Size> {
   proved require @has_passed_on([])
   claim @follows(old self) and @has_passed_on(result)
-  claim if result.is_empty() { close_no_loop(volume, changes, @holds) }
+  claim if result.is_empty() {
+    close_no_loop(volume, changes, @holds) and identical(@holds, old @holds)
+  } else {
+    @holds.any(is_for_loop)
+  }
 
   var arrivals = Map<Id, Size>(), parents = Map<Id, Id>()
   for i, change in changes {
@@ -251,6 +389,7 @@ fn Verdicts.break_loops(edit self, volume: Volume, changes: [Change]) -> List<Si
   for i, nodes in found {
     invariant @follows(old self) and @has_passed_on(broken)
     invariant broken.size == i and (i > 0 or identical(@holds, old @holds))
+    invariant i == 0 or @holds.any(is_for_loop)
 
     last = nodes.filter_map(id => arrivals.get(id)).max() else panic("the shore's tree has no loop")
     waits_for = nodes.filter(id => not arrivals.has(id)).filter_map(id => @movers.get(id)).first()

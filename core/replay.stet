@@ -4,10 +4,10 @@
 // some only work together, as when two files have traded names. A backup always waits, and so does
 // whatever takes its old name. Otherwise another ship's edit could follow the file between the two.
 
-import ./apply { apply_group, can_go, is_member, one_closes_no_loop }
-import ./change { Change, Obstacle, buries_edit, mismatch, needs }
-import ./group { Hold, judge }
-import ./tree { is_tree }
+import ./apply { apply_group, can_go, is_member, one_closes_no_loop, took_effect }
+import ./change { Change, Obstacle, buries_edit, is_needed, is_unopposed, mismatch, needs }
+import ./group { Hold, are_all_stuck, is_for_loop, judge, never_clash }
+import ./tree { is_outside, is_tree }
 import ./volume { Id, Place, Volume }
 
 internal type Replay {
@@ -66,6 +66,17 @@ internal fn Replay.offer(edit self, edit volume: Volume, take change: Change) {
   claim is_tree(volume) and @accounts_for_all() and @remembers(old self)
   claim identical(@offered, old @offered + [change])
 
+  // A change that has nothing in its way is applied at once, unless it's a backup. Any other waits.
+  claim if change.reused_name() is none and is_free(old volume, old @reserved, change) {
+    @applied.has(old @count) and took_effect(old volume, volume, change)
+  } else {
+    identical(volume, old volume)
+  }
+
+  claim every name: Place {
+    change.reused_name() == name or @reserved.get(name) == (old @reserved).get(name)
+  }
+
   @offered = proof_only(@offered + [change])
   if change.reused_name() is some(name) {
     @reserved[name] = change.id()
@@ -81,6 +92,25 @@ internal fn Replay.offer(edit self, edit volume: Volume, take change: Change) {
 internal fn Replay.finish(edit self, edit volume: Volume) -> List<Held> {
   proved require is_tree(volume) and @accounts_for_all()
   claim is_tree(volume) and @accounts_for_all() and @remembers(old self)
+
+  // Nothing is held that could have gone alone. All that's held is reported, though a removal
+  // needn't be.
+  claim every change in @waiting { not is_free(volume, @reserved, change) }
+  claim every i, number in @numbers {
+    @waiting[i] is :remove(_) or any it in result { it.number == number }
+  }
+
+  // Unless folder moves closed a loop, no group of the held changes could have gone either.
+  claim if never_clash(volume, @waiting) and every it in result { not is_for_loop(it.hold) } {
+    are_all_stuck(volume, @reserved, @waiting)
+  }
+
+  // A backup's old name is only kept from others if its file was edited ashore.
+  claim every change in old @waiting {
+    if change.reused_name() is some(name) and @reserved.has(name) {
+      buries_edit(old volume, change)
+    }
+  }
 
   for change in @waiting {
     if change.reused_name() is some(name) and not buries_edit(volume, change) {
@@ -100,11 +130,31 @@ internal fn Replay.finish(edit self, edit volume: Volume) -> List<Held> {
     // was, so they describe the final tree.
     var held = List<Held>()
     spec judged = self
+    spec tree = volume
+    spec round = changes
     for i, change in take changes {
       invariant is_tree(volume) and @remembers(judged)
       invariant @accounts_up_to(numbers.get(i) else @count)
       invariant every n: Size {
         n < (numbers.get(i) else @count) or @applied.has(n) == judged.applied.has(n)
+      }
+
+      invariant @waiting.size <= i
+      invariant if @waiting.size == i {
+        identical(volume, tree)
+          and identical(@waiting, round[..i])
+          and @numbers == numbers[..i]
+          and every j in 0..i {
+            holds[j] is not none and not is_free(tree, @reserved, round[j])
+          }
+      }
+
+      invariant every j in 0..i {
+        holds[j] is none or round[j] is :remove(_) or any it in held { it.number == numbers[j] }
+      }
+
+      invariant every j in 0..i {
+        not is_for_loop(holds[j]) or any it in held { is_for_loop(it.hold) }
       }
 
       hold = holds[i] else continue
@@ -131,6 +181,15 @@ fn Replay.try_alone(edit self, edit volume: Volume, take change: Change, number:
   proved require is_tree(volume) and @accounts_up_to(number) and @is_unapplied(change, number)
   claim is_tree(volume) and @accounts_up_to(number + 1)
   claim every n: Size { n == number or @applied.has(n) == (old @applied).has(n) }
+  claim if is_free(old volume, @reserved, change) {
+    @applied.has(number)
+      and took_effect(old volume, volume, change)
+      and identical(@waiting, old @waiting)
+  } else {
+    identical(volume, old volume)
+      and identical(@waiting, old @waiting + [change])
+      and @numbers == old @numbers + [number]
+  }
 
   if can_go_alone(volume, @reserved, change) {
     @apply_together(edit volume, [change], proof_only([number]), [none])
@@ -144,8 +203,18 @@ fn Replay.wait(edit self, take change: Change, number: Size) {
   @numbers.push(number)
 }
 
+// Whether a change has no conflict, needs no other change, and closes no loop.
+spec fn is_free(volume: Volume, reserved: Map<Place, Id>, change: Change) -> Bool {
+  opaque
+
+  is_unopposed(volume, change)
+    and every need: Obstacle { not is_needed(volume, reserved, change, need) }
+    and if change is :move(id, _, to, _, _) { is_outside(volume, to.folder, id) } else { true }
+}
+
 fn can_go_alone(volume: Volume, reserved: Map<Place, Id>, change: Change) -> Bool {
   proved require is_tree(volume)
+  claim result == is_free(volume, reserved, change)
   claim if result { can_go(volume, reserved, [change], [none]) } by {
     one_closes_no_loop(volume, reserved, change)
   }
@@ -173,6 +242,11 @@ fn Replay.apply_together(
   }
 
   claim is_tree(volume)
+  claim every i, change in changes {
+    if is_member(holds, i) { took_effect(old volume, volume, change) }
+  }
+
+  claim holds.has(none) or identical(volume, old volume)
 
   apply_group(edit volume, @reserved, changes, holds)
   for i, change in changes {

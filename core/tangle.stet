@@ -5,7 +5,7 @@
 // It just proposes a group, which is then judged like any other.
 
 import ./change { Change, needs }
-import ./group { Hold, loops, movers }
+import ./group { Hold, is_for_loop, loops, movers }
 import ./volume { Id, Place, Volume }
 
 // How many groups are tried for each move. The number of them can double with each move in a
@@ -49,8 +49,6 @@ internal fn untangle(
 
   search.trail.filter(change => search.choices[change] is :chosen)
 }
-
-fn is_for_loop(hold: Hold?) -> Bool { hold is some(it) and it.obstacle.reason is :inside_itself }
 
 // Adds a change to the group that starts at `start` in the trail, with whatever else it takes. If
 // that can't be done, it rules the change out and returns false.

@@ -214,15 +214,19 @@ internal fn path_by(id: Id, place_of: fn(Id) -> Place) -> Text {
 
 // Whether `id` is `ancestor`, or somewhere below it.
 internal fn Volume.is_within(self, id: Id, ancestor: Id) -> Bool {
-  claim result or is_outside(self, id, ancestor)
+  claim result != is_outside(self, id, ancestor)
 
   var at = id
+  spec var passed = SpecSet<Id>()
   while at != ancestor {
     invariant every nodes: SpecSet<Id> {
       if is_cut_off_by(self, nodes, ancestor) and nodes.has(id) { nodes.has(at) }
     }
 
+    invariant passed.with_key(at).has(id) and is_cut_off_by(self, passed.with_key(at), at)
+
     if at == root { return false }
+    spec passed = passed.with_key(at)
     at = @nodes[at].place.folder
   }
 

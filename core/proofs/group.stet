@@ -140,3 +140,122 @@ proof fn reaches_root_by_parent(volume: Volume, parents: Map<Id, Id>, id: Id) {
     reaches_root(volume, parents, id)
   }
 }
+
+// ## Why nothing is held without cause
+
+spec fn are_forced(
+  volume: Volume,
+  reserved: Map<Place, Id>,
+  changes: [Change],
+  holds: [Hold?],
+) -> Bool {
+  every i in 0..holds.size {
+    is_member(holds, i) or is_stuck(volume, reserved, changes, i)
+  }
+}
+
+spec fn keeps_unopposed(volume: Volume, changes: [Change], was: [Hold?], now: [Hold?]) -> Bool {
+  every i, change in changes {
+    if is_member(was, i) and is_unopposed(volume, change) { is_member(now, i) }
+  }
+}
+
+proof fn mismatches_are_forced(
+  volume: Volume,
+  reserved: Map<Place, Id>,
+  changes: [Change],
+  was: [Hold?],
+  now: [Hold?],
+) {
+  require was.size == changes.size and now.size == changes.size
+  require are_forced(volume, reserved, changes, was) and keeps_unopposed(volume, changes, was, now)
+  claim are_forced(volume, reserved, changes, now)
+}
+
+spec fn has_all_movers(found: Map<Id, Size>, changes: [Change]) -> Bool {
+  every change in changes {
+    every id: Id { found.has(id) or not change.relocates(id) }
+  }
+}
+
+proof fn stuck_without_helper(
+  volume: Volume,
+  reserved: Map<Place, Id>,
+  changes: [Change],
+  found: Map<Id, Size>,
+  change: Size,
+  need: Obstacle,
+) {
+  require relocate_once(changes) and are_movers(found, changes) and has_all_movers(found, changes)
+  require change < changes.size and is_needed(volume, reserved, changes[change], need)
+  claim is_stuck(volume, reserved, changes, change)
+    or (found.get(need.node) is some(helper)
+      and changes[helper].meets(need)
+      and not is_stuck(volume, reserved, changes, helper))
+}
+
+// Whether each change that's on record as counting on a helper can't go without it.
+spec fn Verdicts.are_links_real(
+  self,
+  volume: Volume,
+  reserved: Map<Place, Id>,
+  changes: [Change],
+) -> Bool {
+  every helper: Size {
+    every change: Size {
+      if @links(helper, change) and is_stuck(volume, reserved, changes, helper) {
+        is_stuck(volume, reserved, changes, change)
+      }
+    }
+  }
+}
+
+// Whether a chain of links leads from one of the `starts` to a change.
+spec fn Verdicts.leads_to(self, starts: [Size], change: Int) -> Bool {
+  opaque
+
+  every set: SpecSet<Int> {
+    if @is_closed(starts, set) { set.has(change) }
+  }
+}
+
+spec fn Verdicts.is_closed(self, starts: [Size], set: SpecSet<Int>) -> Bool {
+  every start in starts { set.has(start) } and every helper: Size {
+    every change: Size {
+      if @links(helper, change) and change < @holds.size and set.has(helper) { set.has(change) }
+    }
+  }
+}
+
+proof fn leads_on(verdicts: Verdicts, starts: [Size], helper: Size, change: Size) {
+  require verdicts.leads_to(starts, helper)
+    and verdicts.links(helper, change)
+    and change < verdicts.holds.size
+  claim verdicts.leads_to(starts, change)
+}
+
+spec fn Verdicts.only_adds_dependents(self, earlier: Verdicts, starts: [Size]) -> Bool {
+  @holds.size == earlier.holds.size and every i, hold in earlier.holds {
+    @holds[i] == hold or (hold is none and earlier.leads_to(starts, i))
+  }
+}
+
+proof fn dependents_are_forced(
+  volume: Volume,
+  reserved: Map<Place, Id>,
+  changes: [Change],
+  was: Verdicts,
+  starts: [Size],
+  now: Verdicts,
+) {
+  require are_forced(volume, reserved, changes, was.holds)
+    and was.are_links_real(volume, reserved, changes)
+  require every start in starts { start < was.holds.size and not is_member(was.holds, start) }
+  require now.only_adds_dependents(was, starts)
+  claim are_forced(volume, reserved, changes, now.holds)
+
+  stuck =
+    SpecSet.of(range_list(0, was.holds.size)).filter(i => is_stuck(volume, reserved, changes, i))
+  prove every i in 0..was.holds.size { stuck.has(i) == is_stuck(volume, reserved, changes, i) }
+  prove was.is_closed(starts, stuck)
+}
