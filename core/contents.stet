@@ -12,14 +12,46 @@ internal const max_file_size = 1 << 56
 type Page = Frozen<List<u8>>
 
 pub type Contents { pub readonly size: Size, pages: Frozen<Map<Int, Page>> }
+  claim are_pages(@pages.value)
+  claim every at: Size { at < @size or byte_in(@pages.value, at) == 0 }
+
+// Returns a file's byte at an offset. Past its end, that's a zero.
+internal spec fn Contents.byte(self, at: Int) -> u8 { byte_in(@pages.value, at) }
+
+internal spec fn Contents.is_like(self, other: Contents) -> Bool {
+  @size == other.size and every at: Size { @byte(at) == other.byte(at) }
+}
+
+// Whether a file has these bytes, from `start` on.
+internal spec fn Contents.has_at(self, start: Int, bytes: [u8]) -> Bool {
+  every at in start..start + bytes.size { @byte(at) == bytes[at - start] }
+}
+
+spec fn are_pages(pages: Map<Int, Page>) -> Bool {
+  every _, page in pages { page.size <= page_size }
+}
+
+spec fn page_in(pages: Map<Int, Page>, number: Int) -> [u8] {
+  if pages.get(number) is some(page) { page.value } else { [] }
+}
+
+spec fn byte_in(pages: Map<Int, Page>, at: Int) -> u8 {
+  opaque
+
+  page_in(pages, at / page_size).get(at % page_size) else 0
+}
 
 pub Contents is Equal
 
 internal fn Contents.empty() -> Contents {
+  claim result.size == 0
+
   Contents { size: 0, pages: Frozen.of(Map<Int, Page>()) }
 }
 
 internal fn Contents.of(bytes: [u8]) -> Contents {
+  claim result.size == bytes.size and result.has_at(0, bytes)
+
   var contents = Contents.empty()
   contents.write(0, bytes)
   contents
@@ -34,10 +66,13 @@ pub fn Contents.text(self) -> Text? { @bytes().into_text() }
 // Returns the bytes from `start` up to `end`.
 pub fn Contents.slice(self, start: Int, end: Int) -> List<u8> {
   require 0 <= start <= end <= @size
+  claim result.size == end - start and @has_at(start, result)
 
   var bytes = List<u8>()
   bytes.reserve_exact(end - start)
   while start + bytes.size < end {
+    invariant start + bytes.size <= end and @has_at(start, bytes)
+
     at = start + bytes.size
     wanted = min(end - at, page_size - at % page_size)
     stored = @stored_from(at).first_items(wanted)
@@ -50,6 +85,12 @@ pub fn Contents.slice(self, start: Int, end: Int) -> List<u8> {
 
 // Returns what's stored from `offset` to the end of its page. The rest of the page is zeros.
 internal fn Contents.stored_from(self, offset: Int) -> [u8] {
+  claim if offset >= 0 {
+    every at in offset..offset + page_size - offset % page_size {
+      @byte(at) == (result.get(at - offset) else 0)
+    }
+  }
+
   page = @pages.get(offset / page_size) else return []
   page.value[min(offset % page_size, page.size)..]
 }
@@ -62,19 +103,26 @@ internal fn Contents.stored_offsets(self) -> List<Int> {
 // Overwrites the bytes at `offset`. If that's past the end, the gap reads as zeros.
 internal fn Contents.write(edit self, offset: Size, bytes: [u8]) {
   require bytes.size <= max_file_size - offset
+  claim @size == if bytes.is_empty() { old @size } else { max(old @size, offset + bytes.size) }
+  claim every at: Size {
+    @byte(at) == (bytes.get(at - offset) else (old self).byte(at))
+  }
 
   if bytes.is_empty() { return }
   @size = max(@size, offset + bytes.size)
   @pages.edit_value(pages => {
+    spec earlier = pages
     var done = 0
     while done < bytes.size {
+      invariant are_pages(pages) and 0 <= done <= bytes.size
+      invariant every i: Size {
+        byte_in(pages, i)
+          == if offset <= i < offset + done { bytes[i - offset] } else { byte_in(earlier, i) }
+      }
+
       at = offset + done
       part = bytes[done..].first_items(page_size - at % page_size)
-      edit_page(
-        edit pages,
-        at / page_size,
-        (edit page) => overwrite(edit page, at % page_size, part),
-      )
+      write_in_page(edit pages, at, part)
       done += part.size
     }
   })
@@ -82,35 +130,81 @@ internal fn Contents.write(edit self, offset: Size, bytes: [u8]) {
 
 // Cuts the file short, or extends it with zeros.
 internal fn Contents.resize(edit self, size: Size) {
-  if size < @size {
-    kept = size.ceil_div(page_size)
-    had = @size.ceil_div(page_size)
-    @pages.edit_value(pages => {
-      // A sparse file can span far more pages than it has.
-      if had - kept < pages.size {
-        for number in kept..had { pages.swap_remove(number) }
-      } else {
-        pages.retain((number, _) => number < kept)
-      }
-
-      edit_page(edit pages, size / page_size, (edit page) => page.truncate(size % page_size))
-    })
+  claim @size == size
+  claim every at: Size {
+    @byte(at) == if at < size { (old self).byte(at) } else { 0 }
   }
 
+  end = @size
+  if size < end { @pages.edit_value(pages => cut_pages(edit pages, size, end)) }
   @size = size
+}
+
+fn write_in_page(edit pages: Map<Int, Page>, offset: Size, part: [u8]) {
+  proved require are_pages(pages) and offset % page_size + part.size <= page_size
+  claim are_pages(pages)
+  claim every at: Size {
+    byte_in(pages, at) == (part.get(at - offset) else byte_in(old pages, at))
+  }
+
+  edit_page(
+    edit pages,
+    offset / page_size,
+    (edit page) => overwrite(edit page, offset % page_size, part),
+  )
+}
+
+// Zeroes the bytes from `size` on, in a file that ends at `end`.
+fn cut_pages(edit pages: Map<Int, Page>, size: Size, end: Size) {
+  proved require are_pages(pages) and every at: Size { at < end or byte_in(pages, at) == 0 }
+  claim are_pages(pages)
+  claim every at: Size {
+    byte_in(pages, at) == if at < size { byte_in(old pages, at) } else { 0 }
+  }
+
+  kept = size.ceil_div(page_size)
+  had = end.ceil_div(page_size)
+
+  // A sparse file can span far more pages than it has.
+  if had - kept < pages.size {
+    for number in kept..had {
+      invariant are_pages(pages)
+      invariant every n: Int {
+        page_in(pages, n) == if kept <= n < number { [] } else { page_in(old pages, n) }
+      }
+
+      pages.swap_remove(number)
+    }
+  } else {
+    pages.retain((number, _) => number < kept)
+  }
+
+  edit_page(edit pages, size / page_size, (edit page) => page.truncate(size % page_size))
+}
+
+fn trim_zeros(edit page: List<u8>) {
+  claim page.size <= old page.size
+    and every i: Size { (page.get(i) else 0) == ((old page).get(i) else 0) }
+
+  page.truncate((page.find_last_where(byte => byte != 0) else -1) + 1)
 }
 
 fn edit_page(edit pages: Map<Int, Page>, number: Int, change: nonblocking fn(edit List<u8>)) {
   edit page = pages.get_or_insert_by(number, () => Frozen.of(List<u8>()))
   page.edit_value(bytes => {
     change(edit bytes)
-    bytes.truncate((bytes.find_last_where(byte => byte != 0) else -1) + 1)
+    trim_zeros(edit bytes)
   })
 
   if page.is_empty() { pages.swap_remove(number) }
 }
 
 fn overwrite(edit page: List<u8>, at: Int, part: [u8]) {
+  claim page.size == max(old page.size, at + part.size)
+  claim every i: Size {
+    (page.get(i) else 0) == (part.get(i - at) else (old page).get(i) else 0)
+  }
+
   page.grow_to(at, 0)
   overlap = min(part.size, page.size - at)
   page[at..at + overlap].copy_from(part[..overlap])

@@ -20,6 +20,19 @@ const tag_bits: u64 = 0xff00_0000_0000_0000
 // `length` of the new bytes, from `at` on, are the same as the basis has from `from` on.
 internal data Match { at: Int, from: Int, length: Int }
 
+internal spec fn is_match(run: Match, basis: Contents, bytes: [u8]) -> Bool {
+  0 <= run.at < run.at + run.length <= bytes.size
+    and 0 <= run.from <= basis.size - run.length
+    and basis.has_at(run.from, bytes[run.at..run.at + run.length])
+}
+
+// Whether these are all real, in order and apart, and none goes past `end`.
+internal spec fn are_matches(runs: [Match], basis: Contents, bytes: [u8], end: Int) -> Bool {
+  every i, run in runs {
+    is_match(run, basis, bytes) and run.at + run.length <= (runs.get(i + 1)?.at else end)
+  }
+}
+
 // A slot is 0, or holds one more than an offset in the basis, with 8 bits of its hash above that. A
 // later offset may overwrite an earlier one, since a match grows backwards too.
 internal type Index { slots: List<u64> }
@@ -41,14 +54,19 @@ internal fn Index.of(basis: Contents, ranges: [(Int, Int)]) -> Index {
 }
 
 // Returns matches for `bytes`, in order and apart. They were written at `offset` in the file.
-internal fn Index.matches(self, basis: Contents, bytes: [u8], offset: Int) -> List<Match> {
+internal fn Index.matches(self, basis: Contents, bytes: [u8], offset: Size) -> List<Match> {
+  claim are_matches(result, basis, bytes, bytes.size)
+
   var found = List<Match>(), at = 0, unmatched = 0
   if basis.size < min_match { return found }
 
   // Bytes tend to have moved as far as the last match did, and in a file that repeats itself that's
   // a better guess than the index's.
-  var shift = offset
+  var shift: Int = offset
   while at <= bytes.size - min_match {
+    invariant 0 <= unmatched <= at <= bytes.size and at + shift >= 0
+    invariant are_matches(found, basis, bytes, unmatched)
+
     if at + lookahead <= bytes.size - min_match {
       @slots.prefetch(slot_of(hash_at(bytes, at + lookahead), @slots.size))
     }
@@ -70,6 +88,8 @@ internal fn Index.matches(self, basis: Contents, bytes: [u8], offset: Int) -> Li
     }
 
     while at > unmatched and from > 0 and common_length(basis, from - 1, bytes[at - 1..at]) == 1 {
+      invariant unmatched <= at and is_match(Match { at, from, length }, basis, bytes)
+
       (at, from, length) = (at - 1, from - 1, length + 1)
     }
 
@@ -82,7 +102,7 @@ internal fn Index.matches(self, basis: Contents, bytes: [u8], offset: Int) -> Li
   found
 }
 
-fn Index.candidate(self, hash: u64) -> Int? {
+fn Index.candidate(self, hash: u64) -> Size? {
   slot = @slots[slot_of(hash, @slots.size)]
 
   // The tag is tested first, since that branch is predictable and the other isn't.
@@ -98,9 +118,15 @@ fn slot_of(hash: u64, slots: Int) -> Int { Int(hash >> 24) & (slots - 1) }
 
 // Returns how many of the first of `bytes` the basis has, from `from` on.
 fn common_length(basis: Contents, from: Int, bytes: [u8]) -> Int {
+  proved require from >= 0
+  claim 0 <= result <= bytes.size and (result == 0 or from + result <= basis.size)
+  claim basis.has_at(from, bytes[..result])
+
   limit = min(bytes.size, basis.size - from)
   var length = 0
   while length < limit {
+    invariant 0 <= length <= max(limit, 0) and basis.has_at(from, bytes[..length])
+
     part = bytes[length..limit].first_items(page_size - (from + length) % page_size)
     stored = basis.stored_from(from + length)
     var same = part.common_prefix(stored).size
