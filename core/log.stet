@@ -15,6 +15,18 @@ internal data Earlier { place: Place, version: Version, contents: Contents? }
 // The file is now its first `kept` earlier bytes and then zeros, except in the `written` ranges.
 internal data Edits { kept: Size, written: Ranges }
 
+internal spec fn Edits.explain(self, basis: Contents, after: Contents) -> Bool {
+  opaque
+
+  @kept <= min(basis.size, after.size) and every at: Size {
+    if @written.has(at) {
+      at < after.size
+    } else {
+      after.byte(at) == if at < @kept { basis.byte(at) } else { 0 }
+    }
+  }
+}
+
 // `earlier` is none for a node that the ship made, and `edits` is none if its bytes are untouched.
 internal data Entry { earlier: Earlier?, edits: Edits? = none }
 

@@ -1,5 +1,7 @@
 // How to turn a file's earlier bytes, which are its basis, into its later ones.
 
+part proofs/patch
+
 import ./contents { Contents, page_size }
 import ./log { Edits }
 import ./reuse { Index }
@@ -24,31 +26,94 @@ fn Source.size(self) -> Size {
   }
 }
 
+// Whether the patch turns `basis` into exactly the bytes of `after`.
+internal spec fn Patch.rebuilds(self, basis: Contents, after: Contents) -> Bool {
+  opaque
+
+  @is_inside(basis)
+    and @size == after.size
+    and every at: Size { patched(basis, @kept, @pieces, at) == after.byte(at) }
+}
+
+internal spec fn Patch.is_inside(self, basis: Contents) -> Bool {
+  @kept <= min(basis.size, @size) and end_of(@pieces) <= @size and are_within(@pieces, basis.size)
+}
+
+spec fn are_within(pieces: [Piece], size: Int) -> Bool {
+  every piece in pieces {
+    if piece.source is :basis(from, length) { from + length <= size }
+  }
+}
+
+spec fn end_of(pieces: [Piece]) -> Int { pieces.sum(piece => piece.gap + piece.source.size()) }
+
+// Returns the byte that a patch with these pieces leaves at an offset.
+spec fn patched(basis: Contents, kept: Int, pieces: [Piece], at: Int) -> u8 {
+  last = pieces.last() else return if at < kept { basis.byte(at) } else { 0 }
+  others = pieces[..pieces.size - 1]
+  last.source.byte(basis, at - end_of(others) - last.gap) else patched(basis, kept, others, at)
+}
+
+spec fn Source.byte(self, basis: Contents, at: Int) -> u8? {
+  match self {
+    :bytes(bytes) => try bytes.get(at)
+    :basis(from, length) => if 0 <= at < length { basis.byte(from + at) } else { none }
+  }
+}
+
 // Returns the patch for a file that was `basis`, and became `after` by these edits.
 internal fn Patch.between(basis: Contents, after: Contents, edits: Edits) -> Patch {
+  proved require edits.explain(basis, after)
+  claim result.rebuilds(basis, after)
+
   written = edits.written.list()
   index = Index.of(basis, displaced(basis, edits.kept, written))
   var pieces = List<Piece>(), done = 0
-  for (start, end) in written {
+  for i, (start, end) in written {
+    invariant done == (if i == 0 { 0 } else { written[i - 1].1 })
+      and done == end_of(pieces)
+      and done <= after.size
+    invariant rebuild_up_to(basis, after, edits.kept, pieces, done)
+
+    prove every offset in done..start { not edits.written.has(offset) }
     var bytes = after.slice(start, end), gap = start - done, at = 0
-    for run in index.matches(basis, bytes, start) {
+    runs = index.matches(basis, bytes, start)
+    for j, run in runs {
+      invariant 0 <= at <= (runs.get(j)?.at else bytes.size) and (gap == 0 or at == 0)
+      invariant end_of(pieces) + gap == start + at
+      invariant rebuild_up_to(basis, after, edits.kept, pieces, start + at)
+
       if at < run.at {
-        pieces.push(Piece { gap: replace(edit gap, 0), source: :bytes(bytes[at..run.at]) })
+        piece = Piece { gap: replace(edit gap, 0), source: :bytes(bytes[at..run.at]) }
+        proof one_more_piece(basis, after, edits.kept, pieces, piece)
+        pieces.push(piece)
       }
 
-      for part in 0..run.length by max_reused {
-        source = Source.basis(run.from + part, min(run.length - part, max_reused))
-        pieces.push(Piece { gap: replace(edit gap, 0), source })
-      }
+      at = run.at
+      while at < run.at + run.length {
+        invariant run.at <= at <= run.at + run.length and (gap == 0 or at == 0)
+        invariant end_of(pieces) + gap == start + at
+        invariant rebuild_up_to(basis, after, edits.kept, pieces, start + at)
 
-      at = run.at + run.length
+        length = min(run.at + run.length - at, max_reused)
+        piece = Piece { gap: replace(edit gap, 0), source: :basis(run.from + at - run.at, length) }
+        proof one_more_piece(basis, after, edits.kept, pieces, piece)
+        pieces.push(piece)
+        at += length
+      }
     }
 
     bytes.remove_range(0, at)
-    if not bytes.is_empty() { pieces.push(Piece { gap, source: :bytes(bytes) }) }
+    if not bytes.is_empty() {
+      piece = Piece { gap, source: :bytes(bytes) }
+      proof one_more_piece(basis, after, edits.kept, pieces, piece)
+      pieces.push(piece)
+    }
+
     done = end
   }
 
+  prove every offset: Size { offset < done or not edits.written.has(offset) }
   Patch { kept: edits.kept, size: after.size, pieces }
 }
 
@@ -80,8 +145,14 @@ internal fn Patch.whole(file: Contents) -> Patch {
 
 // Whether the patch stays inside both its basis and its result.
 internal fn Patch.fits(self, basis: Contents) -> Bool {
+  claim result == @is_inside(basis)
+
   var room: Int = @size
-  for piece in @pieces {
+  for i, piece in @pieces {
+    invariant 0 <= room
+      and room == @size - end_of(@pieces[..i])
+      and are_within(@pieces[..i], basis.size)
+
     room -= piece.gap + piece.source.size()
     if room < 0 { return false }
     if piece.source is :basis(from, length) and from + length > basis.size { return false }
@@ -92,11 +163,18 @@ internal fn Patch.fits(self, basis: Contents) -> Bool {
 
 internal fn Patch.applied_to(self, basis: Contents) -> Contents {
   require @fits(basis)
+  claim @rebuilds(basis, result)
 
   var contents = copy basis, at = 0
   contents.resize(@kept)
   contents.resize(@size)
-  for piece in @pieces {
+  for i, piece in @pieces {
+    invariant at == end_of(@pieces[..i]) and contents.size == @size
+    invariant every offset: Size {
+      contents.byte(offset) == patched(basis, @kept, @pieces[..i], offset)
+    }
+
+    prove end_of(@pieces[..i + 1]) <= end_of(@pieces)
     at += piece.gap
     match piece.source {
       :bytes(bytes) => contents.write(at, bytes)
