@@ -10,7 +10,7 @@ import ../tests/model { random_act, tree_of }
 
 // Takes random steps, mostly ones that change the tree's shape, and returns their log.
 fn wander(edit rng: random.Rng, edit volume: Volume, issuer: Size, steps: Int) -> Log {
-  var log = Log.empty()
+  var log = Log.new(volume)
   for serial in 1..=steps {
     tree = tree_of(volume)
     var act = random_act(edit rng, tree)
@@ -106,7 +106,7 @@ const folder_count = 7
 // Makes the folders, or moves them at random if they're there. With only two names, most moves
 // need another to go first.
 fn shuffle_folders(edit rng: random.Rng, edit volume: Volume, steps: Int) -> Log {
-  var log = Log.empty()
+  var log = Log.new(volume)
   for _ in 0..steps {
     id = Stamp { issuer: 0, serial: 1 + rng.below(folder_count) }
     parent = Stamp { issuer: 0, serial: rng.below(folder_count + 1) }

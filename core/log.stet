@@ -5,9 +5,9 @@
 // Its present state is in the ship's volume, so the log holds no second copy of any bytes.
 
 import ./contents { Contents }
-import ./operation { Step }
+import ./operation { Step, is_allowed, took_step }
 import ./ranges { Ranges }
-import ./volume { Id, Place, Version, Volume }
+import ./volume { Id, Place, Stamp, State, Version, Volume }
 
 // What a node was when the log began. A folder has no contents.
 internal data Earlier { place: Place, version: Version, contents: Contents? }
@@ -15,6 +15,7 @@ internal data Earlier { place: Place, version: Version, contents: Contents? }
 // The file is now its first `kept` earlier bytes and then zeros, except in the `written` ranges.
 internal data Edits { kept: Size, written: Ranges }
 
+// Whether these edits account for every byte of `after`.
 internal spec fn Edits.explain(self, basis: Contents, after: Contents) -> Bool {
   opaque
 
@@ -30,12 +31,44 @@ internal spec fn Edits.explain(self, basis: Contents, after: Contents) -> Bool {
 // `earlier` is none for a node that the ship made, and `edits` is none if its bytes are untouched.
 internal data Entry { earlier: Earlier?, edits: Edits? = none }
 
-internal type Log { internal readonly entries: Map<Id, Entry> = Map() }
+internal type Log {
+  internal readonly entries: Map<Id, Entry> = Map(),
+  // The volume as it was when the log began.
+  internal readonly base: ProofOnly<Volume>,
+}
+
+// Whether the log accounts for every difference between its base and `volume`.
+internal spec fn Log.tracks(self, volume: Volume) -> Bool {
+  every id: Id {
+    is_tracked(id, @entries.get(id), @base.state(id), volume.state(id))
+  }
+}
+
+internal spec fn is_tracked(id: Id, logged: Entry?, was: State?, now: State?) -> Bool {
+  entry = logged else return identical(now, was)
+  earlier = entry.earlier else return was is none and now is some(made) and is_new(id, entry, made)
+  identical(was, State {
+    place: earlier.place,
+    version: earlier.version,
+    contents: earlier.contents,
+  }) and if now is some(node) { is_edited_from(earlier, entry, node) } else { true }
+}
+
+spec fn is_new(id: Id, entry: Entry, node: State) -> Bool {
+  file = node.contents else return node.version == id
+  entry.edits is some(edits) and edits.kept == 0 and edits.explain(file, file)
+}
+
+spec fn is_edited_from(earlier: Earlier, entry: Entry, node: State) -> Bool {
+  edits = entry.edits
+    else return node.version == earlier.version and identical(node.contents, earlier.contents)
+  earlier.contents is some(basis) and node.contents is some(file) and edits.explain(basis, file)
+}
 
 // How much is in the log: the files and folders that it covers, and the bytes written to them.
 pub data Backlog { entries: Size, bytes: Int }
 
-internal fn Log.empty() -> Log { Log {} }
+internal fn Log.new(_volume: Volume) -> Log { Log { base: proof_only(_volume) } }
 
 internal fn Log.backlog(self) -> Backlog {
   var bytes = 0
@@ -48,6 +81,19 @@ internal fn Log.backlog(self) -> Backlog {
 
 // Records a step that's about to be performed on `volume`.
 internal fn Log.record(edit self, volume: Volume, step: Step) {
+  proved require is_allowed(volume, step)
+  proved require volume.state(step.id) is not none or not @entries.has(step.id)
+
+  // Trimming drops nothing that still matters.
+  claim every after: Volume {
+    every stamp: Stamp {
+      is_stamped = volume.state(step.id) is not none or stamp == step.id
+      if (old self).tracks(volume) and is_stamped and took_step(volume, after, step, stamp) {
+        @tracks(after)
+      }
+    }
+  }
+
   id = step.id
   match step.action {
     :make_folder(_) => @entries[id] = Entry { earlier: none }

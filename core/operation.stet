@@ -5,7 +5,7 @@ import ./contents { Contents, max_file_size }
 import ./tree {
   is_outside, is_tree, rooted_after_move, rooted_with_new_leaf, rooted_with_same_places,
 }
-import ./volume { Body, Id, Node, PathError, PathProblem, Place, Stamp, Volume, root }
+import ./volume { Body, Id, Node, PathError, PathProblem, Place, Stamp, State, Volume, root }
 
 pub type Operation =
   | make_folder(path: Str)
@@ -37,6 +37,7 @@ internal spec fn is_allowed(volume: Volume, step: Step) -> Bool {
   match step.action {
     :make_folder(place) | :make_file(place, _) =>
       volume.state(id) is none and volume.is_folder(place.folder) and volume.listed(place) is none
+    :write(_, []) => false
     :save(_) | :write(_, _) | :resize(_) => volume.state(id)?.contents is not none
     :move(place, replaced) => {
       id != root
@@ -50,11 +51,77 @@ internal spec fn is_allowed(volume: Volume, step: Step) -> Bool {
   }
 }
 
+// Whether `now` is what a step makes of `was`. Whatever it makes or edits has `stamp` as its
+// version.
+internal spec fn took_step(was: Volume, now: Volume, step: Step, stamp: Stamp) -> Bool {
+  is_outcome(was.state(step.id), now.state(step.id), step.action, stamp) and every id: Id {
+    if step.action is :move(_, replaced) and replaced == id {
+      now.state(id) is none
+    } else {
+      id == step.id or identical(now.state(id), was.state(id))
+    }
+  }
+}
+
+spec fn is_outcome(was: State?, now: State?, action: Action, stamp: Stamp) -> Bool {
+  node = now else return action is :remove
+  match action {
+    :make_folder(place) => node.place == place and node.version == stamp and node.contents is none
+    :make_file(place, bytes) => node.place == place and node.version == stamp and holds(node, bytes)
+    :save(bytes) => was?.place == node.place
+      and holds(node, bytes)
+      and (node.version == stamp or identical(now, was))
+    :write(_, _) | :resize(_) => {
+      was?.place == node.place
+        and node.version == stamp
+        and was?.contents is some(earlier)
+        and node.contents is some(file)
+        and is_edit(earlier, file, action)
+    }
+    :move(place, _) => was is some(earlier) and identical(node, State { ..earlier, place })
+    :remove => false
+  }
+}
+
+spec fn holds(node: State, bytes: [u8]) -> Bool {
+  node.contents is some(file) and file.size == bytes.size and file.has_at(0, bytes)
+}
+
+spec fn is_edit(was: Contents, now: Contents, action: Action) -> Bool {
+  match action {
+    :write(offset, bytes) => {
+      now.size == max(was.size, offset + bytes.size)
+        and every at: Size { now.byte(at) == (bytes.get(at - offset) else was.byte(at)) }
+    }
+    :resize(size) => now.size == size and every at in 0..size { now.byte(at) == was.byte(at) }
+    else => false
+  }
+}
+
+// Whether each node has the version and bytes that it had, or a version that was issued since.
+// `serials` has the issuer's last serial number then and now.
+internal spec fn stamps_edits(
+  was: Volume,
+  now: Volume,
+  issuer: Size,
+  serials: (Size, Size),
+) -> Bool {
+  every id: Id {
+    if now.state(id) is some(node) {
+      (node.version.issuer == issuer and serials.0 < node.version.serial <= serials.1)
+        or (was.state(id) is some(it)
+          and it.version == node.version
+          and identical(it.contents, node.contents))
+    }
+  }
+}
+
 // Checks an operation, and returns none if it has nothing to do. `stamp` is the id for a new node.
 internal fn resolve(volume: Volume, operation: Operation, stamp: Stamp) -> Step? fails PathError {
   from operation
   proved require is_tree(volume) and volume.state(stamp) is none
   claim if succeeds and result is some(step) { is_allowed(volume, step) }
+  claim if succeeds and result is some(step) and volume.state(step.id) is none { step.id == stamp }
 
   match operation {
     :make_folder(path) => {
@@ -123,7 +190,7 @@ fn refusal(path: Str, problem: PathProblem) -> PathError { PathError { path, pro
 // Takes a step that `resolve` returned. `stamp` is the new version of a file that it edits.
 internal fn perform(edit volume: Volume, step: Step, stamp: Stamp) {
   proved require is_tree(volume) and is_allowed(volume, step)
-  claim is_tree(volume)
+  claim is_tree(volume) and took_step(old volume, volume, step, stamp)
 
   id = step.id
   match step.action {

@@ -3,10 +3,10 @@ import ./volume { Stamp }
 
 // Returns the plan for some operations on a volume that has the files "a" and "d/b".
 fn plan_for(operations: [Operation]) -> List<Planned> {
-  var volume = Volume.empty(), log = Log.empty(), serial = 0
+  var volume = Volume.empty(), log = Log.new(volume), serial = 0
   setup: List<Operation> = [:save("a", "one"), :make_folder("d"), :save("d/b", "two")]
   for operation in setup + copy operations {
-    if serial == setup.size { log = Log.empty() }
+    if serial == setup.size { log = Log.new(volume) }
     serial += 1
     stamp = Stamp { issuer: 1, serial }
     step = resolve(volume, operation, stamp) else continue

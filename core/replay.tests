@@ -5,7 +5,7 @@ import ./volume { Stamp }
 
 // Performs operations on a volume, and returns their log.
 fn run(edit volume: Volume, issuer: Size, operations: [Operation]) -> Log {
-  var log = Log.empty()
+  var log = Log.new(volume)
   for i, operation in operations {
     stamp = Stamp { issuer, serial: i + 1 }
     step = resolve(volume, operation, stamp) else continue

@@ -96,6 +96,19 @@ test "an id that a forged change took isn't given to another node" {
   expect ship.volume.kind("y") == :folder
 }
 
+test "nor is it after the ship has removed that node" {
+  var shore = office(), ship = shore.launch(), frame = List<u8>(), stream = List<u8>()
+  place = Place { folder: shore.volume.find(""), name: "x" }
+  put_change(edit frame, :make_folder(Stamp { issuer: 2, serial: 2 }, place))
+  put_frame(edit stream, frame)
+  _ = shore.receive(write_packet("office", :ship, header, stream + [0]))
+  ship.refresh(shore)
+  ship.apply(:remove("x"))
+  ship.apply(:save("menu", "stew"))
+  _ = ship.replay(edit shore)
+  expect shore.volume.list("") == ship.volume.list("")
+}
+
 test "a change that can't be read stops the replay, and isn't skipped" {
   var shore = office()
   packet = write_packet("office", :ship, header, [1, 99, 0])

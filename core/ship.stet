@@ -3,12 +3,12 @@
 import ./batch { Batch }
 import ./conflict { Conflict }
 import ./log { Backlog, Log }
-import ./operation { Operation, perform, resolve }
+import ./operation { Operation, perform, resolve, stamps_edits }
 import ./packet { Header, LinkError, PacketSize, is_intact, read_packet, write_packet }
 import ./plan { plan }
 import ./shore { Shore }
 import ./tree { is_tree }
-import ./volume { PathError, Volume }
+import ./volume { PathError, Stamp, Volume }
 
 const default_packet_size = 64 * 1024
 
@@ -16,16 +16,18 @@ const default_packet_size = 64 * 1024
 pub unique type Ship {
   // The name of the shore's volume.
   home: Text,
-  number: Size,
+  internal readonly number: Size,
   pub readonly volume: Volume,
   serial: Size = 0,
-  log: Log = Log.empty(),
+  internal readonly log: Log,
   // The replay that's under way, which is the last of the `batches` that have been sealed.
   batch: Batch? = none,
   batches: Size = 0,
   conflicts: List<Conflict> = [],
 }
-  claim is_tree(@volume)
+  claim is_tree(@volume) and is_tree(@log.base)
+  claim @log.tracks(@volume)
+  claim every method { @serial >= old @serial and @number == old @number }
 
 // The bytes that crossed the link in each direction.
 pub data Traffic { sent: Size, received: Size }
@@ -44,18 +46,32 @@ RefreshError is Shown {
 internal fn Ship.launched(home: Str, number: Size, take volume: Volume) -> Ship {
   proved require is_tree(volume)
 
-  Ship { home, number, volume }
+  Ship { home, number, log: Log.new(volume), volume }
 }
 
 // Makes a change at sea, and logs it. If it fails, nothing has changed.
 pub fn Ship.apply(edit self, operation: Operation) fails PathError {
   claim if fails { identical(self, old self) }
+  claim identical(@log.base, old @log.base)
 
-  stamp = @volume.next_stamp(@number, @serial)
+  // Every edit gives its file a version that this ship has never given out before.
+  claim stamps_edits(old @volume, @volume, @number, (old @serial, @serial))
+
+  stamp = @next_stamp()
   step = resolve(@volume, operation, stamp) else return
   @serial = stamp.serial
   @log.record(@volume, step)
   perform(edit @volume, step, stamp)
+}
+
+// It also skips a forged id whose node has been removed, since the log still has that removal.
+fn Ship.next_stamp(self) -> Stamp {
+  claim result.issuer == @number and result.serial > @serial
+  claim @volume.state(result) is none and not @log.entries.has(result)
+
+  var stamp = @volume.next_stamp(@number, @serial)
+  while @log.entries.has(stamp) { stamp = @volume.next_stamp(@number, stamp.serial) }
+  stamp
 }
 
 // Returns what's left in the log after trimming. That leaves out a replay that's under way.
@@ -81,7 +97,8 @@ pub fn Ship.next_packet(edit self, limit: PacketSize = default_packet_size) -> L
 }
 
 fn Ship.seal(edit self) {
-  planned = plan(replace(edit @log, Log.empty()), edit @volume)
+  planned = plan(replace(edit @log, Log.new(@volume)), edit @volume)
+  @log = Log.new(@volume)  // Planning may have changed some versions.
   if planned.is_empty() { return }
   @batch = Batch.of(planned)
   @batches += 1
@@ -127,4 +144,5 @@ pub fn Ship.refresh(edit self, shore: Shore) fails RefreshError {
   if shore.name != @home { fail :other_volume }
   if @batch is not none or not @log.entries.is_empty() { fail :unsent_changes }
   @volume = shore.volume
+  @log = Log.new(@volume)
 }

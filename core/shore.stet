@@ -2,7 +2,7 @@
 
 import ./apply
 import ./inbox { stream_of }
-import ./operation { Operation, perform, resolve }
+import ./operation { Operation, perform, resolve, stamps_edits }
 import ./packet { Header, LinkError, Packet, is_intact, read_packet, write_packet }
 import ./replay
 import ./session { Session }
@@ -20,6 +20,7 @@ pub unique type Shore {
 }
   // Whatever arrives over the link, the volume stays a tree.
   claim is_tree(@volume)
+  claim every method { @serial >= old @serial }
   claim every session in @sessions { session.is_at_rest() }
   // An old batch is never started again, and the shore never forgets how far one has got.
   claim every method {
@@ -47,6 +48,9 @@ pub fn Shore.new(name: Str) -> Shore { Shore { name, volume: Volume.empty() } }
 pub fn Shore.apply(edit self, operation: Operation) fails PathError {
   claim if fails { identical(self, old self) }
 
+  // Every edit gives its file a version that the shore has never given out before.
+  claim stamps_edits(old @volume, @volume, 0, (old @serial, @serial))
+
   stamp = @volume.next_stamp(0, @serial)
   step = resolve(@volume, operation, stamp) else return
   @serial = stamp.serial
@@ -56,6 +60,10 @@ pub fn Shore.apply(edit self, operation: Operation) fails PathError {
 // Returns a new ship, with its own copy of the volume. Files share their bytes until they're
 // edited.
 pub fn Shore.launch(edit self) -> Ship {
+  // Its number isn't the shore's or another ship's, so nor are its stamps.
+  claim result.number == @sessions.size and @sessions.size > old @sessions.size
+  claim identical(result.volume, @volume) and identical(result.log.base, @volume)
+
   @sessions.push(Session.before_first())
   Ship.launched(@name, @sessions.size, @volume)
 }
