@@ -74,6 +74,21 @@ internal spec fn Change.relocates(self, id: Id) -> Bool { @places(id) or @remove
 
 internal spec fn Change.touches(self, id: Id) -> Bool { @id() == id or @removes(id) }
 
+internal spec fn Change.is_rewrite(self) -> Bool { self is :rewrite(_, _, _) }
+
+internal spec fn Change.rewrites(self, id: Id) -> Bool { @is_rewrite() and @id() == id }
+
+// Whether this change's patch makes these bytes, out of what a volume has.
+internal spec fn Change.builds(self, volume: Volume, contents: Contents?) -> Bool {
+  file = contents else return false
+  match self {
+    :make_file(_, _, none, _, patch) => patch.rebuilds(Contents.empty(), file)
+    :make_file(_, _, some(seen), _, patch) | :rewrite(seen, _, patch) =>
+      volume.state(seen.id)?.contents is some(start) and patch.rebuilds(start, file)
+    else => false
+  }
+}
+
 // Whether this change makes the folder that another one lacks, or takes a node out of its way.
 internal spec fn Change.meets(self, need: Obstacle) -> Bool {
   @relocates(need.node) and (need.reason is not :no_folder or self is :make_folder(_, _))
@@ -103,7 +118,7 @@ internal spec fn spares_shore_work(volume: Volume, change: Change) -> Bool {
   }
 }
 
-spec fn is_expected(version: Version, backup: Backup?) -> Bool {
+internal spec fn is_expected(version: Version, backup: Backup?) -> Bool {
   known = backup else return true
   version == known.earlier or known.edited == version
 }

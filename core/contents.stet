@@ -22,6 +22,15 @@ internal spec fn Contents.is_like(self, other: Contents) -> Bool {
   @size == other.size and every at: Size { @byte(at) == other.byte(at) }
 }
 
+internal proof fn equal_is_alike(a: Contents, b: Contents) {
+  require a == b
+  claim a.is_like(b)
+
+  prove every number: Int {
+    page_in(a.pages.value, number) == page_in(b.pages.value, number)
+  }
+}
+
 // Whether a file has these bytes, from `start` on.
 internal spec fn Contents.has_at(self, start: Int, bytes: [u8]) -> Bool {
   every at in start..start + bytes.size { @byte(at) == bytes[at - start] }

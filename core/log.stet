@@ -4,9 +4,10 @@
 // trimmed. An entry has the node's earlier state, and the parts of it that have been written since.
 // Its present state is in the ship's volume, so the log holds no second copy of any bytes.
 
-import ./contents { Contents }
+import ./contents { Contents, equal_is_alike }
 import ./operation { Step, is_allowed, took_step }
 import ./ranges { Ranges }
+import ./tree { is_tree }
 import ./volume { Id, Place, Stamp, State, Version, Volume }
 
 // What a node was when the log began. A folder has no contents.
@@ -115,6 +116,29 @@ internal fn Log.record(edit self, volume: Volume, step: Step) {
       if is_back and entry.edits is none { @entries.swap_remove(id) }
     }
     :remove => @record_removal(volume, id)
+  }
+}
+
+// Forgets the edits of each file that has its earlier bytes again. It gets its earlier version back
+// too, since the shore won't hear of the new one.
+internal fn Log.forget_canceled_edits(edit self, edit volume: Volume) {
+  proved require @tracks(volume) and is_tree(volume)
+  claim @tracks(volume) and is_tree(volume) and volume.only_differs_in_versions(old volume)
+
+  for id in @entries.keys() {
+    invariant @tracks(volume) and is_tree(volume) and volume.only_differs_in_versions(old volume)
+
+    edit entry = @entries[id]
+    earlier = entry.earlier else continue
+    basis = earlier.contents else continue
+    if entry.edits is not none
+        and volume.node(id) is some(node)
+        and node.body is :file(now)
+        and now == basis {
+      proof equal_is_alike(now, basis)
+      volume.edit_file(id, earlier.version, (edit it) => { it = copy basis })
+      entry.edits = none
+    }
   }
 }
 

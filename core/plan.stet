@@ -1,9 +1,13 @@
 // Turns a log into the changes to send.
 
+part proofs/plan
+
 import ./change { Backup, Change, Seen }
 import ./contents { Contents }
-import ./log { Earlier, Entry, Log }
+import ./diff { is_diff, is_faithful, is_in_place, is_removed, is_up_to_date, may_precede }
+import ./log { Earlier, Entry, Log, is_tracked }
 import ./patch { Patch }
+import ./tree { is_tree }
 import ./volume { Id, Place, Version, Volume, path_by }
 
 // What the ship did, after trimming. A file that was both edited and moved has one of each.
@@ -14,42 +18,91 @@ internal data Note { attempt: Attempt, path: Text, ours: Contents? }
 
 internal data Planned { change: Change, note: Note }
 
-// Returns the changes that turn the volume's earlier tree into its present one. A file whose edits
-// canceled out gets its earlier version back, since the shore won't hear of the new one.
-internal fn plan(log: Log, edit volume: Volume) -> List<Planned> {
-  var planned = List<Planned>(), vacated = removed_files(log, volume), unedited = List<Id>()
+// Returns the changes that turn the volume's earlier tree into its present one.
+internal fn plan(take log: Log, edit volume: Volume) -> List<Planned> {
+  proved require log.tracks(volume) and is_tree(log.base) and is_tree(volume)
+  claim is_diff(log.base, volume, result.map(it => it.change))
+  claim is_tree(volume) and volume.only_differs_in_versions(old volume)
+
+  log.forget_canceled_edits(edit volume)
+  var rest = relocations(log, volume)
+  spec unsorted = rest
+  rest.sort_by(rank)
+  edits = rewrites(log, volume)
+  proof in_any_order(log.base, volume, unsorted, rest)
+  proof make_a_diff(log.base, volume, edits, rest)
+  edits + rest
+}
+
+fn rewrites(log: Log, volume: Volume) -> List<Planned> {
+  proved require log.tracks(volume)
+  claim rewrite_all(log.base, volume, result)
+
+  var planned = List<Planned>()
   for id, entry in log.entries {
-    node = volume.node(id) else continue
-    ours = node.contents()
-    path = volume.path(id)
-    is_placed = entry.earlier?.place != node.place
-    replaces = if is_placed and ours is not none { vacated.swap_remove(node.place) } else { none }
-    earlier = entry.earlier else {
-      change = creation(log, volume, id, replaces)
-      planned.push(Planned { change, note: Note { attempt: :create, path, ours } })
-      continue
+    invariant are_rewrites(log.base, volume, planned)
+      and every it in planned { not _rest.has(it.change.id()) }
+    invariant every file: Id {
+      _rest.has(file)
+        or is_up_to_date(log.base, volume, file)
+        or any it in planned { it.change.id() == file }
     }
 
-    var edited: Version? = none
-    if entry.edits is some(edits) and earlier.contents is some(basis) and ours is some(after) {
-      if after == basis {
-        unedited.push(id)
-      } else {
-        edited = node.version
-        change = Change.rewrite(seen(id, earlier), node.version, Patch.between(basis, after, edits))
-        planned.push(Planned { change, note: Note { attempt: :edit_file, path, ours } })
-      }
-    }
-
-    if is_placed {
-      is_backup = ours is not none and volume.occupant(earlier.place) is not none
-      backup = if is_backup { Backup { earlier: earlier.version, edited } } else { none }
-      note = Note { attempt: :move(earlier_path(log, volume, id)), path, ours }
-      planned.push(Planned { change: :move(id, earlier.place, node.place, replaces, backup), note })
+    prove is_tracked(id, entry, log.base.state(id), volume.state(id))
+    if entry.edits is some(edits)
+        and entry.earlier is some(earlier)
+        and earlier.contents is some(basis)
+        and volume.node(id) is some(node)
+        and node.body is :file(after) {
+      change = Change.rewrite(seen(id, earlier), node.version, Patch.between(basis, after, edits))
+      prove is_faithful(log.base, volume, change)
+      planned.push(Planned {
+        change,
+        note: Note { attempt: :edit_file, path: volume.path(id), ours: after },
+      })
     }
   }
 
+  planned
+}
+
+// Returns the changes that make, move or remove something.
+fn relocations(log: Log, volume: Volume) -> List<Planned> {
+  proved require log.tracks(volume) and is_tree(log.base)
+  claim relocate_all(log.base, volume, result)
+
+  var planned = List<Planned>(), vacated = removed_files(log, volume)
   for id, entry in log.entries {
+    invariant are_relocations(log.base, volume, planned)
+      and are_removed_files(log.base, volume, vacated)
+    invariant every other: Id {
+      (relocations_of(other, planned) == 1)
+        == if volume.state(other) is none {
+          is_replaced(log.base, vacated, other)
+        } else {
+          not _rest.has(other) and not is_in_place(log.base, volume, other)
+        }
+    }
+
+    prove is_tracked(id, entry, log.base.state(id), volume.state(id))
+    node = volume.node(id) else continue
+    if entry.earlier?.place == node.place { continue }
+    replaces = if node.kind() is :file { vacated.swap_remove(node.place) } else { none }
+    planned.push(placement(log, volume, id, replaces))
+  }
+
+  spec placed = planned
+  for id, entry in log.entries {
+    invariant are_relocations(log.base, volume, planned)
+    invariant every other: Id {
+      if _rest.has(other) {
+        relocations_of(other, planned) == relocations_of(other, placed)
+      } else {
+        is_in_place(log.base, volume, other) or relocations_of(other, planned) == 1
+      }
+    }
+
+    prove is_tracked(id, entry, log.base.state(id), volume.state(id))
     if volume.node(id) is not none { continue }
     earlier = earlier_state(entry)
     was_replaced = earlier.contents is not none and not vacated.has(earlier.place)
@@ -58,12 +111,40 @@ internal fn plan(log: Log, edit volume: Volume) -> List<Planned> {
     planned.push(Planned { change: :remove(seen(id, earlier)), note })
   }
 
-  for id in unedited {
-    volume.edit_file(id, earlier_state(log.entries[id]).version, _ => {})
+  planned
+}
+
+// Returns the change that puts a node where it is now.
+fn placement(log: Log, volume: Volume, id: Id, replaces: Seen?) -> Planned {
+  proved require log.tracks(volume) and not is_in_place(log.base, volume, id)
+  proved require if replaces is some(victim) {
+    is_removed(log.base, volume, victim) and not volume.is_folder(id)
   }
 
-  planned.sort_by(rank)
-  planned
+  claim is_faithful(log.base, volume, result.change) and not result.change.is_rewrite()
+  claim every other: Id {
+    result.change.relocates(other) == (other == id or replaces?.id == other)
+  }
+
+  // A file's move is marked as a backup exactly if something else has its old name.
+  claim if result.change is :move(_, from, _, _, backup) {
+    (backup is not none) == (not volume.is_folder(id) and volume.listed(from) is not none)
+  }
+
+  node = volume.existing(id)
+  entry = log.entries[id]
+  ours = node.contents()
+  path = volume.path(id)
+  earlier = entry.earlier else return Planned {
+    change: creation(log, volume, id, replaces),
+    note: Note { attempt: :create, path, ours },
+  }
+
+  edited = if entry.edits is none { none } else { node.version }
+  is_backup = ours is not none and volume.occupant(earlier.place) is not none
+  backup = if is_backup { Backup { earlier: earlier.version, edited } } else { none }
+  note = Note { attempt: :move(earlier_path(log, volume, id)), path, ours }
+  Planned { change: :move(id, earlier.place, node.place, replaces, backup), note }
 }
 
 // Edits go first, and then removals from the leaves up, since both are checked against names that
@@ -80,8 +161,21 @@ fn rank(planned: Planned) -> (Int, Int) {
 }
 
 fn removed_files(log: Log, volume: Volume) -> Map<Place, Seen> {
+  proved require log.tracks(volume)
+  claim are_removed_files(log.base, volume, result)
+  claim every id: Id {
+    volume.state(id) is not none or not is_replaced(log.base, result, id)
+  }
+
   var removed = Map<Place, Seen>()
   for id, entry in log.entries {
+    invariant are_removed_files(log.base, volume, removed)
+    invariant every other: Id {
+      _rest.has(other)
+        or volume.state(other) is not none
+        or not is_replaced(log.base, removed, other)
+    }
+
     if entry.earlier is some(earlier) and earlier.contents is not none and volume.node(id) is none {
       removed[earlier.place] = seen(id, earlier)
     }
@@ -91,6 +185,8 @@ fn removed_files(log: Log, volume: Volume) -> Map<Place, Seen> {
 }
 
 fn creation(log: Log, volume: Volume, id: Id, replaces: Seen?) -> Change {
+  proved require log.tracks(volume) and log.base.state(id) is none
+
   node = volume.existing(id)
   :file(after) = node.body else return :make_folder(id, node.place)
   edits = log.entries[id].edits else panic("making a file counts as an edit")

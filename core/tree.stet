@@ -7,6 +7,7 @@ internal spec fn is_tree(volume: Volume) -> Bool { is_linked(volume) and is_root
 // The root is a folder. Every other node is listed by its folder, under its name, and nowhere else.
 internal spec fn is_linked(volume: Volume) -> Bool {
   volume.is_folder(root)
+    and volume.state(root)?.place == Place { folder: root, name: "" }
     and every id: Id {
       if id != root and volume.state(id) is some(node) { volume.listed(node.place) == id }
     }

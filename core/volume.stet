@@ -87,6 +87,18 @@ internal spec fn Volume.only_differs_at(self, earlier: Volume, id: Id) -> Bool {
   }
 }
 
+// Whether every node has the place and the bytes that it has in `earlier`.
+internal spec fn Volume.only_differs_in_versions(self, earlier: Volume) -> Bool {
+  every id: Id {
+    @state(id)?.place == earlier.state(id)?.place
+      and if @state(id)?.contents is some(file) {
+        earlier.state(id)?.contents is some(it) and file.is_like(it)
+      } else {
+        earlier.state(id)?.contents is none
+      }
+  }
+}
+
 // Whether every folder lists what it did in `earlier`.
 spec fn Volume.lists_as(self, earlier: Volume) -> Bool {
   every place: Place { @listed(place) == earlier.listed(place) }

@@ -1,0 +1,91 @@
+// What it means for a batch to be exactly the difference between two trees. Only claims use this
+// module.
+
+import ./change { Change, Seen, is_expected }
+import ./volume { Id, State, Volume }
+
+// Whether two volumes have the same nodes, in the same places, with the same versions and bytes.
+internal spec fn are_alike(a: Volume, b: Volume) -> Bool {
+  every id: Id { is_in_place(a, b, id) and is_up_to_date(a, b, id) }
+}
+
+// Whether a node is in the same place in both, or in neither.
+internal spec fn is_in_place(a: Volume, b: Volume, id: Id) -> Bool {
+  a.state(id)?.place == b.state(id)?.place
+}
+
+// Whether a node that's in both has the same version and bytes.
+internal spec fn is_up_to_date(a: Volume, b: Volume, id: Id) -> Bool {
+  one = a.state(id) else return true
+  other = b.state(id) else return true
+  one.version == other.version
+    and if one.contents is some(file) {
+      other.contents is some(it) and file.is_like(it)
+    } else {
+      other.contents is none
+    }
+}
+
+// Whether each change is true of the two trees, none is repeated, and no difference is left out.
+internal spec fn is_diff(from: Volume, to: Volume, changes: [Change]) -> Bool {
+  opaque
+
+  every change in changes { is_faithful(from, to, change) }
+    and are_in_order(changes)
+    and every id: Id {
+      is_in_place(from, to, id) or any change in changes { change.relocates(id) }
+    }
+    and every id: Id {
+      is_up_to_date(from, to, id) or any change in changes { change.rewrites(id) }
+    }
+}
+
+internal spec fn are_in_order(changes: [Change]) -> Bool {
+  every j, later in changes {
+    every i in 0..j { may_precede(changes[i], later) }
+  }
+}
+
+// Edits go first, and no node is edited twice, or moved or removed twice.
+internal spec fn may_precede(first: Change, later: Change) -> Bool {
+  if later.is_rewrite() { return first.is_rewrite() and first.id() != later.id() }
+  every id: Id { not (first.relocates(id) and later.relocates(id)) }
+}
+
+// Whether a change expects what `from` has, and gives what `to` has.
+internal spec fn is_faithful(from: Volume, to: Volume, change: Change) -> Bool {
+  opaque
+
+  if change.victim() is some(seen) and not is_removed(from, to, seen) { return false }
+  was = from.state(change.id())
+  now = to.state(change.id()) else return change is :remove(_)
+  match change {
+    :make_folder(id, place) =>
+      was is none and now.place == place and now.version == id and now.contents is none
+    :make_file(_, place, _, version, _) => {
+      was is none
+        and now.place == place
+        and now.version == version
+        and change.builds(from, now.contents)
+    }
+    :rewrite(seen, version, _) =>
+      is_seen(was, seen) and now.version == version and change.builds(from, now.contents)
+    :move(_, origin, place, _, backup) => {
+      was is some(node)
+        and node.place == origin
+        and now.place == place
+        and origin != place
+        and is_expected(node.version, backup)
+        and is_expected(now.version, backup)
+    }
+    :remove(_) => false
+  }
+}
+
+internal spec fn is_removed(from: Volume, to: Volume, seen: Seen) -> Bool {
+  is_seen(from.state(seen.id), seen) and to.state(seen.id) is none
+}
+
+spec fn is_seen(state: State?, seen: Seen) -> Bool {
+  state is some(node) and node.place == seen.place and node.version == seen.version
+}

@@ -1,0 +1,64 @@
+// Why a plan is exactly the difference between the log's base and the volume.
+
+part of plan
+
+spec fn are_rewrites(from: Volume, to: Volume, planned: [Planned]) -> Bool {
+  every j, it in planned {
+    it.change.is_rewrite()
+      and is_faithful(from, to, it.change)
+      and every i in 0..j { planned[i].change.id() != it.change.id() }
+  }
+}
+
+spec fn are_relocations(from: Volume, to: Volume, planned: [Planned]) -> Bool {
+  every it in planned {
+    not it.change.is_rewrite() and is_faithful(from, to, it.change)
+  } and every id: Id { relocations_of(id, planned) <= 1 }
+}
+
+spec fn relocations_of(id: Id, planned: [Planned]) -> Int {
+  planned.count(it => it.change.relocates(id))
+}
+
+spec fn rewrite_all(from: Volume, to: Volume, planned: [Planned]) -> Bool {
+  are_rewrites(from, to, planned) and every id: Id {
+    is_up_to_date(from, to, id) or any it in planned { it.change.id() == id }
+  }
+}
+
+spec fn relocate_all(from: Volume, to: Volume, planned: [Planned]) -> Bool {
+  are_relocations(from, to, planned) and every id: Id {
+    is_in_place(from, to, id) or relocations_of(id, planned) == 1
+  }
+}
+
+proof fn in_any_order(from: Volume, to: Volume, unsorted: [Planned], sorted: [Planned]) {
+  require relocate_all(from, to, unsorted) and is_permutation(sorted, unsorted)
+  claim relocate_all(from, to, sorted)
+
+  prove every id: Id { relocations_of(id, sorted) == relocations_of(id, unsorted) }
+}
+
+proof fn make_a_diff(from: Volume, to: Volume, edits: [Planned], rest: [Planned]) {
+  require rewrite_all(from, to, edits) and relocate_all(from, to, rest)
+  claim is_diff(from, to, (edits + rest).map(it => it.change))
+
+  changes = (edits + rest).map(it => it.change)
+  prove every j, it in rest {
+    every i in 0..j { may_precede(rest[i].change, it.change) }
+  }
+
+  prove every i, it in edits { identical(changes[i], it.change) }
+  prove every i, it in rest { identical(changes[edits.size + i], it.change) }
+}
+
+spec fn are_removed_files(from: Volume, to: Volume, vacated: Map<Place, Seen>) -> Bool {
+  every place, it in vacated {
+    it.place == place and is_removed(from, to, it) and not from.is_folder(it.id)
+  }
+}
+
+// Whether a node that's gone was a file, and another has taken its name.
+spec fn is_replaced(from: Volume, vacated: Map<Place, Seen>, id: Id) -> Bool {
+  from.state(id) is some(node) and node.contents is not none and not vacated.has(node.place)
+}
