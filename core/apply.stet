@@ -101,11 +101,18 @@ internal spec fn is_placed(changes: [Change], holds: [Hold?], id: Id) -> Bool {
   any i, change in changes { is_member(holds, i) and change.places(id) }
 }
 
-// Whether a change's node now has the place and version that it gives, and its victim is gone.
+// Whether a change's node now has the place, version and bytes that it gives, and its victim is
+// gone.
 internal spec fn took_effect(was: Volume, now: Volume, change: Change) -> Bool {
   (change is :remove(_) or is_prepared(was, now, change))
     and if change.destination() is some(to) { now.state(change.id())?.place == to } else { true }
     and if change.victim() is some(seen) { now.state(seen.id) is none } else { true }
+}
+
+internal spec fn took_effect_alone(was: Volume, now: Volume, change: Change) -> Bool {
+  took_effect(was, now, change) and every id: Id {
+    change.touches(id) or identical(now.state(id), was.state(id))
+  }
 }
 
 // Whether a change's node has been made or edited, though it may not be in its place yet.
@@ -113,13 +120,10 @@ spec fn is_prepared(was: Volume, now: Volume, change: Change) -> Bool {
   earlier = was.state(change.id())
   node = now.state(change.id()) else return change is :remove(_)
   match change {
-    :make_folder(_, _) => node.contents is none
-    :make_file(_, _, _, version, _) => node.contents is not none and node.version == version
+    :make_folder(id, _) => node.contents is none and node.version == id
+    :make_file(_, _, _, version, _) => change.builds(was, node.contents) and node.version == version
     :rewrite(_, version, _) => {
-      node.contents is not none
-        and earlier?.contents is not none
-        and node.version == version
-        and earlier?.place == node.place
+      change.builds(was, node.contents) and node.version == version and earlier?.place == node.place
     }
     :move(_, _, _, _, _) =>
       earlier is some(it) and it.version == node.version and identical(it.contents, node.contents)

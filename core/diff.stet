@@ -1,8 +1,16 @@
 // What it means for a batch to be exactly the difference between two trees. Only claims use this
 // module.
 
-import ./change { Change, Seen, is_expected }
-import ./volume { Id, State, Volume }
+part proofs/diff
+
+import ./apply {
+  close_no_loop, meet_all_needs, spares_the_rest, took_effect, took_effect_alone, would_be_cut_off,
+}
+import ./change { Change, Obstacle, Seen, buries_edit, is_expected, is_needed, is_unopposed }
+import ./group { Hold, all_fit, never_clash, no_holds, relocate_once }
+import ./patch { rebuilds_from_alike }
+import ./tree { has_parent_among, is_cut_off, is_linked, is_tree }
+import ./volume { Id, Place, State, Volume }
 
 // Whether two volumes have the same nodes, in the same places, with the same versions and bytes.
 internal spec fn are_alike(a: Volume, b: Volume) -> Bool {

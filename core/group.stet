@@ -87,6 +87,23 @@ internal spec fn relocate_once(changes: [Change]) -> Bool {
   }
 }
 
+// Whether there's no reason to hold any of these changes.
+internal spec fn all_fit(volume: Volume, reserved: Map<Place, Id>, changes: [Change]) -> Bool {
+  opaque
+
+  never_clash(volume, changes)
+    and is_independent(volume, reserved, changes, no_holds(changes.size))
+    and close_no_loop(volume, changes, no_holds(changes.size))
+}
+
+internal spec fn no_holds(count: Int) -> [Hold?] {
+  opaque
+
+  claim result.size == max(count, 0) and every hold in result { hold is none }
+
+  if count <= 0 { [] } else { no_holds(count - 1) + [none] }
+}
+
 // Returns why each change has to be held, or none for those that can be applied together.
 internal fn judge(volume: Volume, reserved: Map<Place, Id>, changes: [Change]) -> List<Hold?> {
   proved require is_linked(volume)
@@ -94,6 +111,8 @@ internal fn judge(volume: Volume, reserved: Map<Place, Id>, changes: [Change]) -
   claim if never_clash(volume, changes) and not result.has(none) and not result.any(is_for_loop) {
     are_all_stuck(volume, reserved, changes)
   }
+
+  claim if all_fit(volume, reserved, changes) { result == no_holds(changes.size) }
 
   holds = settle(volume, reserved, changes, List<Hold?>.filled(changes.size, none))
   if holds.has(none) { return holds }
@@ -112,12 +131,15 @@ fn settle(
   changes: [Change],
   take holds: List<Hold?>,
 ) -> List<Hold?> {
+  spec is_whole = all_fit(volume, reserved, changes) and old holds == no_holds(changes.size)
   require holds.size == changes.size
   proved require is_linked(volume)
   claim can_go(volume, reserved, changes, result)
   claim if never_clash(volume, changes) and are_forced(volume, reserved, changes, holds) {
     result.any(is_for_loop) or are_forced(volume, reserved, changes, result)
   }
+
+  claim if is_whole { result == holds }
 
   spec is_fair = never_clash(volume, changes) and are_forced(volume, reserved, changes, holds)
   var verdicts = Verdicts {
@@ -147,6 +169,7 @@ fn settle(
     if verdicts.holds[i] is none { verdicts.link_needs(volume, reserved, changes, i) }
   }
 
+  proof if is_whole { none_is_forced(volume, reserved, changes, verdicts.holds) }
   var fresh = List<Size>()
   for i, hold in verdicts.holds {
     invariant every j in 0..i { is_member(verdicts.holds, j) or fresh.has(j) }
@@ -161,6 +184,7 @@ fn settle(
   loop {
     invariant verdicts.follows(linked) and verdicts.has_passed_on(fresh)
     invariant verdicts.holds.any(is_for_loop) or (identical(verdicts, linked) and fresh == first)
+    invariant if is_whole { verdicts.holds == old holds and fresh.is_empty() }
 
     verdicts.hold_dependents(fresh)
     proof if is_fair and not verdicts.holds.any(is_for_loop) {
@@ -342,8 +366,10 @@ fn Verdicts.hold_dependents(edit self, take fresh: List<Size>) {
   proved require @has_passed_on(fresh)
   claim @follows(old self) and @has_passed_on([])
   claim @only_adds_dependents(old self, fresh)
+  claim if fresh.is_empty() { @holds == old @holds }
 
   while fresh.pop() is some(held) {
+    invariant if (old fresh).is_empty() { fresh.is_empty() and @holds == old @holds }
     invariant @follows(old self) and @has_passed_on(fresh)
     invariant @only_adds_dependents(old self, old fresh)
       and every it in fresh { (old self).leads_to(old fresh, it) }
@@ -373,6 +399,11 @@ fn Verdicts.break_loops(edit self, volume: Volume, changes: [Change]) -> List<Si
     @holds.any(is_for_loop)
   }
 
+  // A move is only held if there really is a loop.
+  claim if are_apart(changes, old @holds) and close_no_loop(volume, changes, old @holds) {
+    result.is_empty()
+  }
+
   var arrivals = Map<Id, Size>(), parents = Map<Id, Id>()
   for i, change in changes {
     invariant are_new_parents(parents, changes, @holds, i)
@@ -385,6 +416,10 @@ fn Verdicts.break_loops(edit self, volume: Volume, changes: [Change]) -> List<Si
 
   found = loops(volume, parents, parents.keys())
   proof if found.is_empty() { none_closes_a_loop(volume, parents, changes, @holds) }
+  proof if are_apart(changes, @holds) and close_no_loop(volume, changes, @holds) {
+    all_reach_root(volume, parents, changes, @holds)
+  }
+
   var broken = List<Size>()
   for i, nodes in found {
     invariant @follows(old self) and @has_passed_on(broken)
@@ -403,9 +438,12 @@ fn Verdicts.break_loops(edit self, volume: Volume, changes: [Change]) -> List<Si
 
 // Returns the nodes of each loop that would be above the `starts`, if some nodes had new parents.
 internal fn loops(volume: Volume, parents: Map<Id, Id>, starts: [Id]) -> List<List<Id>> {
+  spec is_open = every it in starts { reaches_root(volume, parents, it) }
   claim if result.is_empty() {
     every id in starts { reaches_root(volume, parents, id) }
   }
+
+  claim if is_open { result.is_empty() }
 
   var found = List<List<Id>>(), visited = Set<Id>(), trail = List<Id>()
   for i, start in starts {
@@ -413,6 +451,8 @@ internal fn loops(volume: Volume, parents: Map<Id, Id>, starts: [Id]) -> List<Li
       every id in visited { reaches_root(volume, parents, id) }
         and every j in 0..i { reaches_root(volume, parents, starts[j]) }
     }
+
+    invariant if is_open { found.is_empty() }
 
     spec settled = visited
     var at = start
@@ -424,12 +464,15 @@ internal fn loops(volume: Volume, parents: Map<Id, Id>, starts: [Id]) -> List<Li
           and every id in trail { reaches_root(volume, parents, id) }
       }
 
+      invariant is_way_up(volume, parents, start, trail, at)
+
       proof reaches_root_by_parent(volume, parents, at)
       trail.push(at)
       at = parents.get(at) else volume.existing(at).place.folder
     }
 
     proof reaches_root_by_parent(volume, parents, at)
+    proof if trail.has(at) { never_reaches_root(volume, parents, start, trail, at) }
     if trail.find(at) is some(first) { found.push(copy trail[first..]) }
   }
 

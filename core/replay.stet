@@ -4,9 +4,18 @@
 // some only work together, as when two files have traded names. A backup always waits, and so does
 // whatever takes its old name. Otherwise another ship's edit could follow the file between the two.
 
-import ./apply { apply_group, can_go, is_member, one_closes_no_loop, took_effect }
+part proofs/replay
+
+import ./apply {
+  apply_group, can_go, is_member, one_closes_no_loop, spares_the_rest, took_effect,
+  took_effect_alone,
+}
 import ./change { Change, Obstacle, buries_edit, is_needed, is_unopposed, mismatch, needs }
-import ./group { Hold, are_all_stuck, is_for_loop, judge, never_clash }
+import ./diff {
+  are_alike, diff_goes_together, diff_is_unopposed, diff_without_one, is_diff,
+  whole_diff_gives_target,
+}
+import ./group { Hold, all_fit, are_all_stuck, is_for_loop, judge, never_clash }
 import ./tree { is_outside, is_tree }
 import ./volume { Id, Place, Volume }
 
@@ -55,6 +64,36 @@ internal spec fn Replay.remembers(self, earlier: Replay) -> Bool {
   every n: Size { @applied.has(n) or not earlier.applied.has(n) }
 }
 
+// Whether the waiting changes and the `coming` ones are all that's between a volume and a target.
+internal spec fn Replay.heads_for(self, volume: Volume, target: Volume, coming: [Change]) -> Bool {
+  opaque
+
+  is_tree(target)
+    and is_diff(volume, target, @waiting + coming)
+    and every change in @waiting { not change.is_rewrite() }
+    and every name, _ in @reserved {
+      any change in @waiting { change.reused_name() == name }
+    }
+}
+
+// What `offer` does to the waiting changes, the reserved names and the volume.
+spec fn took_offer(
+  earlier: Replay,
+  was: Volume,
+  replay: Replay,
+  now: Volume,
+  change: Change,
+) -> Bool {
+  every name: Place {
+    change.reused_name() == name or replay.reserved.get(name) == earlier.reserved.get(name)
+  }
+    and if change.reused_name() is none and is_free(was, earlier.reserved, change) {
+      took_effect_alone(was, now, change) and identical(replay.waiting, earlier.waiting)
+    } else {
+      identical(now, was) and identical(replay.waiting, earlier.waiting + [change])
+    }
+}
+
 // A change that was held back. Here `hold.waits_for` is a position in the batch, as `number` is.
 internal data Held { number: Size, hold: Hold }
 
@@ -67,14 +106,15 @@ internal fn Replay.offer(edit self, edit volume: Volume, take change: Change) {
   claim identical(@offered, old @offered + [change])
 
   // A change that has nothing in its way is applied at once, unless it's a backup. Any other waits.
-  claim if change.reused_name() is none and is_free(old volume, old @reserved, change) {
-    @applied.has(old @count) and took_effect(old volume, volume, change)
-  } else {
-    identical(volume, old volume)
-  }
-
-  claim every name: Place {
-    change.reused_name() == name or @reserved.get(name) == (old @reserved).get(name)
+  claim took_offer(old self, old volume, self, volume, change)
+  claim every target: Volume {
+    every coming: List<Change> {
+      if (old self).heads_for(old volume, target, [change] + coming) {
+        @heads_for(volume, target, coming)
+      }
+    }
+  } by {
+    stays_on_course(old self, old volume, self, volume, change, target, coming)
   }
 
   @offered = proof_only(@offered + [change])
@@ -93,16 +133,13 @@ internal fn Replay.finish(edit self, edit volume: Volume) -> List<Held> {
   proved require is_tree(volume) and @accounts_for_all()
   claim is_tree(volume) and @accounts_for_all() and @remembers(old self)
 
-  // Nothing is held that could have gone alone. All that's held is reported, though a removal
-  // needn't be.
-  claim every change in @waiting { not is_free(volume, @reserved, change) }
-  claim every i, number in @numbers {
-    @waiting[i] is :remove(_) or any it in result { it.number == number }
-  }
+  claim @holds_only_what_it_must(volume, result)
 
-  // Unless folder moves closed a loop, no group of the held changes could have gone either.
-  claim if never_clash(volume, @waiting) and every it in result { not is_for_loop(it.hold) } {
-    are_all_stuck(volume, @reserved, @waiting)
+  // A batch that's the difference between the volume and some target gives that target.
+  claim every target: Volume {
+    if (old self).heads_for(old volume, target, []) {
+      result.is_empty() and are_alike(volume, target)
+    }
   }
 
   // A backup's old name is only kept from others if its file was edited ashore.
@@ -112,62 +149,124 @@ internal fn Replay.finish(edit self, edit volume: Volume) -> List<Held> {
     }
   }
 
-  for change in @waiting {
+  for i, change in @waiting {
+    invariant every name, _ in @reserved {
+      (old @reserved).has(name) and every j in 0..i {
+        @waiting[j].reused_name() != name or buries_edit(volume, @waiting[j])
+      }
+    }
+
     if change.reused_name() is some(name) and not buries_edit(volume, change) {
       @reserved.swap_remove(name)
     }
   }
 
+  prove every target: Volume {
+    if (old self).heads_for(volume, target, []) {
+      is_last_step(volume, target, @reserved, @waiting)
+    }
+  } by {
+    diff_is_unopposed(volume, target, @waiting)
+  }
+
+  // What's applied in one round may clear the way for more. The reasons come from a round in which
+  // nothing was, so they describe the final tree.
   loop {
     invariant is_tree(volume) and @accounts_for_all() and @remembers(old self)
-
-    changes = @waiting.take()
-    numbers = @numbers.take()
-    holds = judge(volume, @reserved, changes)
-    @apply_together(edit volume, changes, proof_only(numbers), holds)
-
-    // What's applied now may clear the way for more. The reasons come from a round in which nothing
-    // was, so they describe the final tree.
-    var held = List<Held>()
-    spec judged = self
-    spec tree = volume
-    spec round = changes
-    for i, change in take changes {
-      invariant is_tree(volume) and @remembers(judged)
-      invariant @accounts_up_to(numbers.get(i) else @count)
-      invariant every n: Size {
-        n < (numbers.get(i) else @count) or @applied.has(n) == judged.applied.has(n)
+    invariant every target: Volume {
+      if (old self).heads_for(old volume, target, []) {
+        is_last_step(volume, target, @reserved, @waiting)
       }
-
-      invariant @waiting.size <= i
-      invariant if @waiting.size == i {
-        identical(volume, tree)
-          and identical(@waiting, round[..i])
-          and @numbers == numbers[..i]
-          and every j in 0..i {
-            holds[j] is not none and not is_free(tree, @reserved, round[j])
-          }
-      }
-
-      invariant every j in 0..i {
-        holds[j] is none or round[j] is :remove(_) or any it in held { it.number == numbers[j] }
-      }
-
-      invariant every j in 0..i {
-        not is_for_loop(holds[j]) or any it in held { is_for_loop(it.hold) }
-      }
-
-      hold = holds[i] else continue
-      waits_for = hold.waits_for.map(other => numbers[other])
-      if @ashore(change, hold.obstacle) is some(obstacle) {
-        held.push(Held { number: numbers[i], hold: Hold { obstacle, waits_for } })
-      }
-
-      @try_alone(edit volume, change, numbers[i])
     }
 
-    if @waiting.size == numbers.size { return held }
+    before = @waiting.size
+    held = @try_waiting(edit volume)
+    if @waiting.size == before { return held }
   }
+}
+
+// Whether none of the waiting changes could go alone, and all are reported, though a removal
+// needn't be. Unless folder moves closed a loop, no group of them could go either.
+spec fn Replay.holds_only_what_it_must(self, volume: Volume, held: [Held]) -> Bool {
+  every change in @waiting { not is_free(volume, @reserved, change) }
+    and every i, number in @numbers {
+      @waiting.get(i) is some(:remove(_)) or any it in held { it.number == number }
+    }
+    and (are_all_stuck(volume, @reserved, @waiting)
+      or any it in held { is_for_loop(it.hold) }
+      or not never_clash(volume, @waiting))
+}
+
+// Applies the waiting changes that can go together, and then those that can go alone. It returns
+// why the others couldn't go with the first.
+fn Replay.try_waiting(edit self, edit volume: Volume) -> List<Held> {
+  proved require is_tree(volume) and @accounts_for_all()
+  claim is_tree(volume) and @accounts_for_all() and @remembers(old self)
+  claim if @waiting.size == old @waiting.size { @holds_only_what_it_must(volume, result) }
+  claim every target: Volume {
+    if is_last_step(old volume, target, @reserved, old @waiting) {
+      result.is_empty()
+        and @waiting.is_empty()
+        and is_last_step(volume, target, @reserved, @waiting)
+    }
+  }
+
+  changes = @waiting.take()
+  numbers = @numbers.take()
+  holds = judge(volume, @reserved, changes)
+  @apply_together(edit volume, changes, proof_only(numbers), holds)
+  prove every target: Volume {
+    if is_last_step(old volume, target, @reserved, changes) {
+      is_diff(volume, target, []) and every it in holds { it is none }
+    }
+  } by {
+    diff_goes_together(old volume, target, @reserved, changes)
+    whole_diff_gives_target(old volume, volume, target, changes, holds)
+  }
+
+  var held = List<Held>()
+  spec judged = self
+  spec tree = volume
+  spec round = changes
+  for i, change in take changes {
+    invariant is_tree(volume) and @remembers(judged)
+    invariant @accounts_up_to(numbers.get(i) else @count)
+    invariant every n: Size {
+      n < (numbers.get(i) else @count) or @applied.has(n) == judged.applied.has(n)
+    }
+
+    invariant @waiting.size <= i
+    invariant if every it in holds { it is none } {
+      @waiting.is_empty() and held.is_empty() and identical(volume, tree)
+    }
+
+    invariant if @waiting.size == i {
+      identical(volume, tree)
+        and identical(@waiting, round[..i])
+        and @numbers == numbers[..i]
+        and every j in 0..i {
+          holds[j] is not none and not is_free(tree, @reserved, round[j])
+        }
+    }
+
+    invariant every j in 0..i {
+      holds[j] is none or round[j] is :remove(_) or any it in held { it.number == numbers[j] }
+    }
+
+    invariant every j in 0..i {
+      not is_for_loop(holds[j]) or any it in held { is_for_loop(it.hold) }
+    }
+
+    hold = holds[i] else continue
+    waits_for = hold.waits_for.map(other => numbers[other])
+    if @ashore(change, hold.obstacle) is some(obstacle) {
+      held.push(Held { number: numbers[i], hold: Hold { obstacle, waits_for } })
+    }
+
+    @try_alone(edit volume, change, numbers[i])
+  }
+
+  held
 }
 
 // Returns the part of an obstacle that's the shore's doing. If a node's old name went to another of
@@ -183,7 +282,7 @@ fn Replay.try_alone(edit self, edit volume: Volume, take change: Change, number:
   claim every n: Size { n == number or @applied.has(n) == (old @applied).has(n) }
   claim if is_free(old volume, @reserved, change) {
     @applied.has(number)
-      and took_effect(old volume, volume, change)
+      and took_effect_alone(old volume, volume, change)
       and identical(@waiting, old @waiting)
   } else {
     identical(volume, old volume)
@@ -246,6 +345,7 @@ fn Replay.apply_together(
     if is_member(holds, i) { took_effect(old volume, volume, change) }
   }
 
+  claim spares_the_rest(old volume, volume, changes, holds)
   claim holds.has(none) or identical(volume, old volume)
 
   apply_group(edit volume, @reserved, changes, holds)

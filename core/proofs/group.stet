@@ -259,3 +259,49 @@ proof fn dependents_are_forced(
   prove every i in 0..was.holds.size { stuck.has(i) == is_stuck(volume, reserved, changes, i) }
   prove was.is_closed(starts, stuck)
 }
+
+proof fn none_is_forced(
+  volume: Volume,
+  reserved: Map<Place, Id>,
+  changes: [Change],
+  holds: [Hold?],
+) {
+  require holds.size == changes.size <= 1 << 48
+  require all_fit(volume, reserved, changes) and are_forced(volume, reserved, changes, holds)
+  claim holds == no_holds(changes.size)
+
+  prove every i in 0..changes.size { not is_stuck(volume, reserved, changes, i) } by {
+    prove is_member(no_holds(changes.size), i)
+  }
+}
+
+proof fn all_reach_root(volume: Volume, parents: Map<Id, Id>, changes: [Change], holds: [Hold?]) {
+  require are_new_parents(parents, changes, holds, changes.size)
+  require are_apart(changes, holds) and close_no_loop(volume, changes, holds)
+  claim every id, _ in parents { reaches_root(volume, parents, id) }
+
+  prove every id: Id { is_placed(changes, holds, id) == parents.has(id) }
+  prove every i, change in changes {
+    if is_member(holds, i) and change.destination() is some(to) {
+      parents.get(change.id()) == to.folder
+    }
+  }
+
+  prove every nodes: SpecSet<Id> {
+    if is_cut_off_with(volume, parents, nodes) { would_be_cut_off(volume, changes, holds, nodes) }
+  }
+}
+
+// Whether going up from `start` passes just the nodes of `trail`, and then comes to `end`.
+spec fn is_way_up(volume: Volume, parents: Map<Id, Id>, start: Id, trail: [Id], end: Id) -> Bool {
+  (start == end or trail.has(start)) and every id in trail {
+    id != root and parent_with(volume, parents, id) is some(up) and (up == end or trail.has(up))
+  }
+}
+
+proof fn never_reaches_root(volume: Volume, parents: Map<Id, Id>, start: Id, trail: [Id], end: Id) {
+  require is_way_up(volume, parents, start, trail, end) and trail.has(end)
+  claim not reaches_root(volume, parents, start)
+
+  prove is_cut_off_with(volume, parents, SpecSet.of(trail))
+}

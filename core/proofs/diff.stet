@@ -1,0 +1,219 @@
+// Why replaying a difference gives its target: what's left after any step is still a difference,
+// and all of a difference can go together.
+
+part of diff
+
+internal proof fn diff_from_alike(from: Volume, other: Volume, to: Volume, changes: [Change]) {
+  require is_diff(from, to, changes) and are_alike(other, from)
+  claim is_diff(other, to, changes)
+
+  prove every change in changes { is_faithful(other, to, change) } by {
+    stays_faithful(from, other, to, change)
+  }
+
+  prove every id: Id {
+    if is_up_to_date(from, to, id) { is_up_to_date(other, to, id) }
+  } by {
+    prove is_in_place(other, from, id) and is_up_to_date(other, from, id)
+  }
+}
+
+proof fn stays_faithful(was: Volume, now: Volume, to: Volume, change: Change) {
+  require is_faithful(was, to, change)
+  require every id: Id {
+    if change.touches(id) { is_in_place(now, was, id) and is_up_to_date(now, was, id) }
+  }
+
+  claim is_faithful(now, to, change)
+
+  prove change.touches(change.id())
+
+  if change.victim() is some(victim) { prove change.touches(victim.id) }
+  if change is :make_file(_, _, some(seen), _, patch) | :rewrite(seen, _, patch)
+      and was.state(seen.id)?.contents is some(basis)
+      and now.state(seen.id)?.contents is some(other)
+      and to.state(change.id())?.contents is some(after) {
+    rebuilds_from_alike(patch, basis, other, after)
+  }
+}
+
+proof fn faithful_is_unopposed(from: Volume, to: Volume, change: Change) {
+  require is_linked(from) and is_linked(to) and is_faithful(from, to, change)
+  claim is_unopposed(from, change)
+
+  if change.destination() is some(place) { prove to.listed(place) == change.id() }
+}
+
+// Whether the part of the difference that a change stands for is gone.
+spec fn is_settled(now: Volume, to: Volume, change: Change) -> Bool {
+  every id: Id {
+    if change.relocates(id) { is_in_place(now, to, id) }
+  } and (change is :move(_, _, _, _, _) or is_up_to_date(now, to, change.id()))
+}
+
+proof fn faithful_settles(was: Volume, now: Volume, to: Volume, change: Change) {
+  require is_faithful(was, to, change) and took_effect(was, now, change)
+  claim is_settled(now, to, change)
+  claim every id: Id {
+    if change.touches(id) and is_up_to_date(was, to, id) { is_up_to_date(now, to, id) }
+  }
+}
+
+proof fn others_stay_faithful(
+  was: Volume,
+  now: Volume,
+  to: Volume,
+  applied: Change,
+  other: Change,
+) {
+  require is_faithful(was, to, applied) and is_faithful(was, to, other)
+  require took_effect_alone(was, now, applied) and may_precede(applied, other)
+  claim is_faithful(now, to, other)
+
+  if not (applied.is_rewrite() and applied.id() == other.id()) {
+    prove every id: Id { not (applied.touches(id) and other.touches(id)) }
+    stays_faithful(was, now, to, other)
+  }
+}
+
+// Taking one change out of a difference, and applying it, leaves a difference.
+internal proof fn diff_without_one(
+  was: Volume,
+  now: Volume,
+  to: Volume,
+  before: [Change],
+  applied: Change,
+  after: [Change],
+) {
+  require is_diff(was, to, before + [applied] + after) and took_effect_alone(was, now, applied)
+  require every change in before { not change.is_rewrite() }
+  claim is_diff(now, to, before + after)
+
+  all = before + [applied] + after
+  rest = before + after
+  prove identical(all[before.size], applied)
+  prove is_faithful(was, to, applied)
+  prove every i, change in rest {
+    identical(change, all[if i < before.size { i } else { i + 1 }])
+  }
+
+  prove every i, change in all {
+    i == before.size or identical(change, rest[if i < before.size { i } else { i - 1 }])
+  }
+
+  prove are_in_order(rest)
+  prove every change in rest {
+    is_faithful(was, to, change) and may_precede(applied, change)
+  }
+
+  prove every change in rest { is_faithful(now, to, change) } by {
+    others_stay_faithful(was, now, to, applied, change)
+  }
+
+  faithful_settles(was, now, to, applied)
+  prove every id: Id {
+    is_in_place(now, to, id) or not (is_in_place(was, to, id) or applied.relocates(id))
+  }
+
+  prove every id: Id {
+    is_up_to_date(now, to, id) or not (is_up_to_date(was, to, id) or applied.rewrites(id))
+  }
+}
+
+// No change of a difference has a conflict, and none is a backup that would bury an edit.
+internal proof fn diff_is_unopposed(from: Volume, to: Volume, changes: [Change]) {
+  require is_linked(from) and is_linked(to) and is_diff(from, to, changes)
+  claim every change in changes {
+    is_unopposed(from, change) and not buries_edit(from, change)
+  } by {
+    faithful_is_unopposed(from, to, change)
+  }
+}
+
+internal proof fn diff_goes_together(
+  from: Volume,
+  to: Volume,
+  reserved: Map<Place, Id>,
+  changes: [Change],
+) {
+  require is_tree(from) and is_tree(to) and is_diff(from, to, changes)
+  require every name: Place { not reserved.has(name) }
+  require every change in changes { not change.is_rewrite() }
+  claim all_fit(from, reserved, changes)
+
+  holds = no_holds(changes.size)
+  diff_is_unopposed(from, to, changes)
+  prove every change in changes { agrees_with(to, change) } by { faithful_agrees(from, to, change) }
+  prove relocate_once(changes)
+  prove never_clash(from, changes)
+  prove every change in changes {
+    every need: Obstacle {
+      if is_needed(from, reserved, change, need) {
+        any helper in changes { helper.meets(need) }
+      }
+    }
+  } by {
+    prove not is_in_place(from, to, need.node)
+  }
+
+  prove meet_all_needs(from, reserved, changes, holds)
+  diff_closes_no_loop(from, to, changes)
+}
+
+// Whether a change puts its node where `to` has it, and only removes what `to` lacks.
+spec fn agrees_with(to: Volume, change: Change) -> Bool {
+  (if change.destination() is some(place) { to.listed(place) == change.id() } else { true })
+    and if change.victim() is some(seen) { to.state(seen.id) is none } else { true }
+}
+
+proof fn faithful_agrees(from: Volume, to: Volume, change: Change) {
+  require is_linked(from) and is_linked(to) and is_faithful(from, to, change)
+  claim agrees_with(to, change)
+}
+
+proof fn diff_closes_no_loop(from: Volume, to: Volume, changes: [Change]) {
+  require is_tree(to) and every change in changes { agrees_with(to, change) }
+  require every id: Id {
+    is_in_place(from, to, id) or any change in changes { change.relocates(id) }
+  }
+
+  claim close_no_loop(from, changes, no_holds(changes.size))
+
+  holds = no_holds(changes.size)
+  prove every nodes: SpecSet<Id> {
+    if would_be_cut_off(from, changes, holds, nodes) {
+      every id: Id { not nodes.has(id) or to.state(id) is none }
+    }
+  } by {
+    kept = nodes.filter(id => to.state(id) is not none)
+    prove every id: Id { kept.has(id) == (nodes.has(id) and to.state(id) is not none) }
+    prove every id: Id {
+      if kept.has(id) { has_parent_among(to, id, nodes) }
+    }
+
+    prove is_cut_off(to, kept)
+  }
+}
+
+internal proof fn whole_diff_gives_target(
+  was: Volume,
+  now: Volume,
+  to: Volume,
+  changes: [Change],
+  holds: [Hold?],
+) {
+  require is_diff(was, to, changes) and spares_the_rest(was, now, changes, holds)
+  require every change in changes { took_effect(was, now, change) }
+  claim is_diff(now, to, [])
+
+  prove every change in changes {
+    is_settled(now, to, change) and every id: Id {
+      if change.touches(id) and is_up_to_date(was, to, id) { is_up_to_date(now, to, id) }
+    }
+  } by {
+    faithful_settles(was, now, to, change)
+  }
+
+  prove every id: Id { is_in_place(now, to, id) }
+  prove every id: Id { is_up_to_date(now, to, id) }
+}
