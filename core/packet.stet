@@ -4,7 +4,7 @@
 
 import crc
 import cursor
-import ./wire { Malformed, get_size, put_size }
+import ./wire { Malformed, get_size, put_size, size_bytes }
 
 // The largest header and the checksum take 49 bytes, so this always leaves room for some data.
 const min_packet_size = 64
@@ -49,14 +49,17 @@ internal spec fn Packet.is_part_of(self, stream: [u8]) -> Bool {
 // Returns a packet with as much of `stream`, from the header's offset on, as fits.
 internal fn write_packet(volume: Str, sender: Sender, header: Header, stream: [u8]) -> List<u8> {
   require header.offset <= stream.size
+  claim read_packet(volume, sender, result) returns packet
+    and packet.header == header
+    and packet.is_part_of(stream)
 
   var out = List<u8>()
-  for n in [header.ship, header.batch, header.received, header.offset, header.limit] {
-    put_size(edit out, n)
-  }
-
+  put_header(edit out, header)
   out.extend(stream[header.offset..].first_items(header.limit - out.size - checksum_size))
+  spec body = out
   out.put_le32(checksum(volume, sender, out))
+  prove out[..out.size - 4] == body
+  prove is_intact(volume, sender, out)
   out
 }
 
@@ -70,6 +73,14 @@ internal fn read_packet(volume: Str, sender: Sender, bytes: [u8]) -> Packet fail
   from bytes
   claim never panics
   claim (fails :damaged) == not is_intact(volume, sender, bytes)
+  claim every sent: Header {
+    if is_intact(volume, sender, bytes)
+        and bytes[..bytes.size - 4].starts_with(header_bytes(sent)) {
+      succeeds
+        and result.header == sent
+        and bytes[..bytes.size - 4] == header_bytes(sent) + result.payload
+    }
+  }
 
   sum = bytes.le32(bytes.size - checksum_size) else fail :damaged
   body = bytes[..bytes.size - checksum_size]
@@ -79,7 +90,29 @@ internal fn read_packet(volume: Str, sender: Sender, bytes: [u8]) -> Packet fail
   Packet { header, payload: input.rest }
 }
 
+spec fn header_bytes(header: Header) -> List<u8> {
+  size_bytes(header.ship)
+    + size_bytes(header.batch)
+    + size_bytes(header.received)
+    + size_bytes(header.offset)
+    + size_bytes(header.limit)
+}
+
+fn put_header(edit out: List<u8>, header: Header) {
+  claim out == old out + header_bytes(header)
+
+  for n in [header.ship, header.batch, header.received, header.offset, header.limit] {
+    put_size(edit out, n)
+  }
+}
+
 fn get_header(edit input: cursor.Cursor) -> Header fails Malformed {
+  claim every sent: Header {
+    if (old input.rest).starts_with(header_bytes(sent)) {
+      succeeds and result == sent and old input.rest == header_bytes(sent) + input.rest
+    }
+  }
+
   Header {
     ship: get_size(edit input),
     batch: get_size(edit input),

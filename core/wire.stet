@@ -10,6 +10,8 @@
 //   patch    kept, size, the number of pieces, the pieces
 //   change   a tag from 0 to 4, or 5 for a move with a backup, and then its case's values in order
 
+part proofs/wire
+
 import cursor { Cursor }
 import leb128
 import ./change { Backup, Change, Seen }
@@ -19,39 +21,84 @@ import ./volume { Place, Stamp, is_name }
 // The bytes aren't what any ship or shore would write.
 internal data Malformed {}
 
-internal fn put_size(edit out: List<u8>, n: Size) { leb128.put(edit out, u64(n)) }
+// Whether a change's names are valid, and any file that it replaces is at its destination.
+internal spec fn can_be_sent(change: Change) -> Bool {
+  match change {
+    :make_folder(_, to) => is_name(to.name)
+    :make_file(_, to, replaces, _, _) => is_name(to.name) and is_at(replaces, to)
+    :rewrite(seen, _, _) | :remove(seen) => is_name(seen.place.name)
+    :move(_, from, to, replaces, _) =>
+      is_name(from.name) and is_name(to.name) and is_at(replaces, to)
+  }
+}
+
+spec fn is_at(victim: Seen?, place: Place) -> Bool { victim is none or victim?.place == place }
+
+internal fn put_size(edit out: List<u8>, n: Size) {
+  claim out == old out + size_bytes(n)
+
+  leb128.put(edit out, u64(n))
+}
 
 internal fn get_size(edit input: Cursor) -> Size fails Malformed {
+  claim every sent: Size {
+    if (old input.rest).starts_with(size_bytes(sent)) {
+      succeeds and result == sent and old input.rest == size_bytes(sent) + input.rest
+    }
+  }
+
   input.varint_size() catch _ { fail Malformed {} }
 }
 
 internal fn get_bytes(edit input: Cursor) -> [u8] fails Malformed {
+  claim every sent: List<u8> {
+    if (old input.rest).starts_with(counted_bytes(sent)) {
+      succeeds and result == sent and old input.rest == counted_bytes(sent) + input.rest
+    }
+  }
+
   input.length_prefixed() catch _ { fail Malformed {} }
 }
 
 internal fn get_text(edit input: Cursor) -> Text fails Malformed {
+  claim every sent: Text {
+    if (old input.rest).starts_with(counted_bytes(sent)) {
+      succeeds and result == sent and old input.rest == counted_bytes(sent) + input.rest
+    }
+  }
+
   get_bytes(edit input).utf8() else fail Malformed {}
 }
 
 internal fn put_flag(edit out: List<u8>, flag: Bool) {
+  claim out == old out + flag_bytes(flag)
+
   out.push(if flag { 1 } else { 0 })
 }
 
 internal fn get_flag(edit input: Cursor) -> Bool fails Malformed {
+  claim every sent: Bool {
+    if (old input.rest).starts_with(flag_bytes(sent)) {
+      succeeds and result == sent and old input.rest == flag_bytes(sent) + input.rest
+    }
+  }
+
   n = get_size(edit input)
   if n > 1 { fail Malformed {} }
   n == 1
 }
 
 internal fn put_change(edit out: List<u8>, change: Change) {
+  claim out == old out + change_bytes(change)
+
   match change {
     :make_folder(id, to) => {
-      out.push(0)
+      put_size(edit out, 0)
       put_stamp(edit out, id)
       put_place(edit out, to)
     }
     :make_file(id, to, replaces, version, patch) => {
-      out.push(1)
+      put_size(edit out, 1)
       put_stamp(edit out, id)
       put_place(edit out, to)
       put_victim(edit out, replaces)
@@ -59,13 +106,13 @@ internal fn put_change(edit out: List<u8>, change: Change) {
       put_patch(edit out, patch)
     }
     :rewrite(seen, version, patch) => {
-      out.push(2)
+      put_size(edit out, 2)
       put_seen(edit out, seen)
       put_stamp(edit out, version)
       put_patch(edit out, patch)
     }
     :move(id, from, to, replaces, backup) => {
-      out.push(if backup is none { 3 } else { 5 })
+      put_size(edit out, if backup is none { 3 } else { 5 })
       put_stamp(edit out, id)
       put_place(edit out, from)
       put_place(edit out, to)
@@ -73,7 +120,7 @@ internal fn put_change(edit out: List<u8>, change: Change) {
       if backup is some(versions) { put_backup(edit out, versions) }
     }
     :remove(seen) => {
-      out.push(4)
+      put_size(edit out, 4)
       put_seen(edit out, seen)
     }
   }
@@ -82,10 +129,25 @@ internal fn put_change(edit out: List<u8>, change: Change) {
 // Reads a change that takes up all of `bytes`.
 internal fn read_change(bytes: [u8]) -> Change fails Malformed {
   claim never panics
+  claim every sent: Change {
+    if bytes == change_bytes(sent) and can_be_sent(sent) { succeeds and result == sent }
+  }
 
   var input = cursor.new(bytes)
+  change = get_change(edit input)
+  if not input.is_at_end() { fail Malformed {} }
+  change
+}
+
+fn get_change(edit input: Cursor) -> Change {
+  claim every sent: Change {
+    if (old input.rest).starts_with(change_bytes(sent)) and can_be_sent(sent) {
+      succeeds and result == sent and old input.rest == change_bytes(sent) + input.rest
+    }
+  }
+
   tag = get_size(edit input)
-  change: Change = match tag {
+  match tag {
     0 => :make_folder(get_stamp(edit input), get_place(edit input))
     1 => {
       id = get_stamp(edit input)
@@ -104,43 +166,66 @@ internal fn read_change(bytes: [u8]) -> Change fails Malformed {
     4 => :remove(get_seen(edit input))
     else => fail Malformed {}
   }
-
-  if not input.is_at_end() { fail Malformed {} }
-  change
 }
 
 fn put_stamp(edit out: List<u8>, stamp: Stamp) {
+  claim out == old out + stamp_bytes(stamp)
+
   put_size(edit out, stamp.issuer)
   put_size(edit out, stamp.serial)
 }
 
 fn get_stamp(edit input: Cursor) -> Stamp {
+  claim every sent: Stamp {
+    if (old input.rest).starts_with(stamp_bytes(sent)) {
+      succeeds and result == sent and old input.rest == stamp_bytes(sent) + input.rest
+    }
+  }
+
   Stamp { issuer: get_size(edit input), serial: get_size(edit input) }
 }
 
 fn put_place(edit out: List<u8>, place: Place) {
+  claim out == old out + place_bytes(place)
+
   put_stamp(edit out, place.folder)
   cursor.put_length_prefixed(edit out, place.name)
 }
 
 // The root's own name is empty, so no change can move or remove the root.
 fn get_place(edit input: Cursor) -> Place {
+  claim every sent: Place {
+    if (old input.rest).starts_with(place_bytes(sent)) and is_name(sent.name) {
+      succeeds and result == sent and old input.rest == place_bytes(sent) + input.rest
+    }
+  }
+
   place = Place { folder: get_stamp(edit input), name: get_text(edit input) }
   if not is_name(place.name) { fail Malformed {} }
   place
 }
 
 fn put_seen(edit out: List<u8>, seen: Seen) {
+  claim out == old out + seen_bytes(seen)
+
   put_stamp(edit out, seen.id)
   put_place(edit out, seen.place)
   put_stamp(edit out, seen.version)
 }
 
 fn get_seen(edit input: Cursor) -> Seen {
+  claim every sent: Seen {
+    if (old input.rest).starts_with(seen_bytes(sent)) and is_name(sent.place.name) {
+      succeeds and result == sent and old input.rest == seen_bytes(sent) + input.rest
+    }
+  }
+
   Seen { id: get_stamp(edit input), place: get_place(edit input), version: get_stamp(edit input) }
 }
 
 fn put_victim(edit out: List<u8>, victim: Seen?) {
+  claim out == old out + victim_bytes(victim)
+
   put_flag(edit out, victim is not none)
   seen = victim else return
   put_stamp(edit out, seen.id)
@@ -148,51 +233,117 @@ fn put_victim(edit out: List<u8>, victim: Seen?) {
 }
 
 fn get_victim(edit input: Cursor, place: Place) -> Seen? {
+  claim every sent: Seen? {
+    if (old input.rest).starts_with(victim_bytes(sent)) and is_at(sent, place) {
+      succeeds and result == sent and old input.rest == victim_bytes(sent) + input.rest
+    }
+  }
+
   if not get_flag(edit input) { return none }
   Seen { id: get_stamp(edit input), place, version: get_stamp(edit input) }
 }
 
 fn put_backup(edit out: List<u8>, backup: Backup) {
+  claim out == old out + backup_bytes(backup)
+
   put_stamp(edit out, backup.earlier)
   put_flag(edit out, backup.edited is not none)
   if backup.edited is some(version) { put_stamp(edit out, version) }
 }
 
 fn get_backup(edit input: Cursor) -> Backup {
+  claim every sent: Backup {
+    if (old input.rest).starts_with(backup_bytes(sent)) {
+      succeeds and result == sent and old input.rest == backup_bytes(sent) + input.rest
+    }
+  }
+
   earlier = get_stamp(edit input)
   Backup { earlier, edited: if get_flag(edit input) { get_stamp(edit input) } else { none } }
 }
 
 internal fn put_patch(edit out: List<u8>, patch: Patch) {
+  claim out == old out + patch_bytes(patch)
+
   put_size(edit out, patch.kept)
   put_size(edit out, patch.size)
   put_size(edit out, patch.pieces.size)
-  for piece in patch.pieces {
+  spec head = out
+  for i, piece in patch.pieces {
+    invariant out == head + patch.pieces[..i].flat_map(piece_bytes)
+
     put_size(edit out, piece.gap)
-    match piece.source {
-      :bytes(bytes) => {
-        put_flag(edit out, false)
-        cursor.put_length_prefixed(edit out, bytes)
-      }
-      :basis(from, length) => {
-        put_flag(edit out, true)
-        put_size(edit out, from)
-        put_size(edit out, length)
-      }
+    put_source(edit out, piece.source)
+  }
+}
+
+fn put_source(edit out: List<u8>, source: Source) {
+  claim out == old out + source_bytes(source)
+
+  match source {
+    :bytes(bytes) => {
+      put_flag(edit out, false)
+      cursor.put_length_prefixed(edit out, bytes)
+    }
+    :basis(from, length) => {
+      put_flag(edit out, true)
+      put_size(edit out, from)
+      put_size(edit out, length)
     }
   }
 }
 
 internal fn get_patch(edit input: Cursor) -> Patch fails Malformed {
-  var patch = Patch { kept: get_size(edit input), size: get_size(edit input), pieces: [] }
-  for _ in 0..get_size(edit input) {
-    patch.pieces.push(Piece { gap: get_size(edit input), source: get_source(edit input) })
+  claim every sent: Patch {
+    if (old input.rest).starts_with(patch_bytes(sent)) {
+      succeeds and result == sent and old input.rest == patch_bytes(sent) + input.rest
+    }
   }
 
-  patch
+  Patch { kept: get_size(edit input), size: get_size(edit input), pieces: get_pieces(edit input) }
+}
+
+fn get_pieces(edit input: Cursor) -> List<Piece> {
+  claim every sent: List<Piece> {
+    if (old input.rest).starts_with(pieces_bytes(sent)) {
+      succeeds and result == sent and old input.rest == pieces_bytes(sent) + input.rest
+    }
+  }
+
+  count = get_size(edit input)
+  var pieces = List<Piece>()
+  for i in 0..count {
+    invariant every sent: List<Piece> {
+      if (old input.rest).starts_with(pieces_bytes(sent)) {
+        count == sent.size
+          and pieces == sent[..i]
+          and old input.rest == size_bytes(count) + sent[..i].flat_map(piece_bytes) + input.rest
+      }
+    }
+
+    pieces.push(get_piece(edit input))
+  }
+
+  pieces
+}
+
+fn get_piece(edit input: Cursor) -> Piece {
+  claim every sent: Piece {
+    if (old input.rest).starts_with(piece_bytes(sent)) {
+      succeeds and result == sent and old input.rest == piece_bytes(sent) + input.rest
+    }
+  }
+
+  Piece { gap: get_size(edit input), source: get_source(edit input) }
 }
 
 fn get_source(edit input: Cursor) -> Source {
+  claim every sent: Source {
+    if (old input.rest).starts_with(source_bytes(sent)) {
+      succeeds and result == sent and old input.rest == source_bytes(sent) + input.rest
+    }
+  }
+
   if not get_flag(edit input) { return :bytes(get_bytes(edit input)) }
   :basis(get_size(edit input), ReusedLength.of(get_size(edit input)) else fail Malformed {})
 }

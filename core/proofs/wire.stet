@@ -1,0 +1,80 @@
+// The format again, for the proof that a change reads back. Each writer claims to add these bytes,
+// and each reader to give back the value that they stand for.
+
+part of wire
+
+internal spec fn size_bytes(n: Int) -> List<u8> { leb128.encoding(max(n, 0)) }
+
+spec fn counted_bytes(bytes: [u8]) -> List<u8> { size_bytes(bytes.size) + bytes }
+
+spec fn flag_bytes(flag: Bool) -> List<u8> {
+  size_bytes(if flag { 1 } else { 0 })
+}
+
+spec fn stamp_bytes(stamp: Stamp) -> List<u8> {
+  size_bytes(stamp.issuer) + size_bytes(stamp.serial)
+}
+
+spec fn place_bytes(place: Place) -> List<u8> {
+  stamp_bytes(place.folder) + counted_bytes(place.name)
+}
+
+spec fn seen_bytes(seen: Seen) -> List<u8> {
+  stamp_bytes(seen.id) + place_bytes(seen.place) + stamp_bytes(seen.version)
+}
+
+spec fn victim_bytes(victim: Seen?) -> List<u8> {
+  seen = victim else return flag_bytes(false)
+  flag_bytes(true) + stamp_bytes(seen.id) + stamp_bytes(seen.version)
+}
+
+spec fn backup_bytes(backup: Backup) -> List<u8> {
+  edited = backup.edited else return stamp_bytes(backup.earlier) + flag_bytes(false)
+  stamp_bytes(backup.earlier) + flag_bytes(true) + stamp_bytes(edited)
+}
+
+spec fn source_bytes(source: Source) -> List<u8> {
+  match source {
+    :bytes(bytes) => flag_bytes(false) + counted_bytes(bytes)
+    :basis(from, length) => flag_bytes(true) + size_bytes(from) + size_bytes(length)
+  }
+}
+
+spec fn piece_bytes(piece: Piece) -> List<u8> { size_bytes(piece.gap) + source_bytes(piece.source) }
+
+spec fn pieces_bytes(pieces: [Piece]) -> List<u8> {
+  size_bytes(pieces.size) + pieces.flat_map(piece_bytes)
+}
+
+spec fn patch_bytes(patch: Patch) -> List<u8> {
+  size_bytes(patch.kept) + size_bytes(patch.size) + pieces_bytes(patch.pieces)
+}
+
+internal spec fn change_bytes(change: Change) -> List<u8> {
+  opaque
+
+  claim not result.is_empty()
+
+  match change {
+    :make_folder(id, to) => size_bytes(0) + stamp_bytes(id) + place_bytes(to)
+    :make_file(id, to, replaces, version, patch) => {
+      size_bytes(1)
+        + stamp_bytes(id)
+        + place_bytes(to)
+        + victim_bytes(replaces)
+        + stamp_bytes(version)
+        + patch_bytes(patch)
+    }
+    :rewrite(seen, version, patch) =>
+      size_bytes(2) + seen_bytes(seen) + stamp_bytes(version) + patch_bytes(patch)
+    :move(id, from, to, replaces, backup) => {
+      fields = stamp_bytes(id) + place_bytes(from) + place_bytes(to) + victim_bytes(replaces)
+      if backup is some(it) {
+        size_bytes(5) + fields + backup_bytes(it)
+      } else {
+        size_bytes(3) + fields
+      }
+    }
+    :remove(seen) => size_bytes(4) + seen_bytes(seen)
+  }
+}
