@@ -4,10 +4,12 @@
 // of it the shore has applied. What's done at sea in the meantime goes into a new log.
 
 import ./conflict { Conflict, read_report }
-import ./inbox { Inbox, put_frame }
+import ./diff { Voyage }
+import ./inbox { Frames, Inbox, put_frame, stream_of }
 import ./packet { LinkError, Packet }
 import ./plan { Note, Planned }
-import ./wire { put_change }
+import ./volume { Volume }
+import ./wire { change_bytes, put_change }
 
 type Stage = open | finished | broken
 
@@ -18,11 +20,23 @@ internal type Batch {
   internal readonly confirmed: Size = 0,
   internal readonly reports: Inbox = Inbox.new(),
   stage: Stage = :open,
+  internal readonly voyage: ProofOnly<Voyage>,
 }
+  claim @stream == stream_of(@voyage.frames())
 
-internal fn Batch.of(take planned: List<Planned>) -> Batch {
+internal fn Batch.of(
+  take planned: List<Planned>,
+  from: ProofOnly<Volume>,
+  to: ProofOnly<Volume>,
+) -> Batch {
+  spec changes = (old planned).map(it => it.change)
+  claim identical(result.voyage, Voyage { from, to, changes })
+
+  voyage: ProofOnly<Voyage> = proof_only(Voyage { from, to, changes })
   var stream = List<u8>(), notes = List<Note>(), frame = List<u8>()
-  for Planned { change, note } in take planned {
+  for i, Planned { change, note } in take planned {
+    invariant stream == stream_of(Frames { list: voyage.frames().list[..i] })
+
     frame.clear()
     put_change(edit frame, change)
     put_frame(edit stream, frame)
@@ -30,7 +44,7 @@ internal fn Batch.of(take planned: List<Planned>) -> Batch {
   }
 
   put_frame(edit stream, [])
-  Batch { stream, notes }
+  Batch { stream, notes, voyage }
 }
 
 // Whether the shore has replayed it all, and every conflict has come back.

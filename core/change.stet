@@ -4,7 +4,7 @@
 import ./contents { Contents }
 import ./patch { Patch }
 import ./tree { is_linked }
-import ./volume { Id, Place, Version, Volume, root }
+import ./volume { Id, Place, Version, Volume, is_name, root }
 
 // A node as the ship last knew it ashore.
 internal data Seen { id: Id, place: Place, version: Version }
@@ -94,11 +94,12 @@ internal spec fn Change.meets(self, need: Obstacle) -> Bool {
   @relocates(need.node) and (need.reason is not :no_folder or self is :make_folder(_, _))
 }
 
-// No ship changes the root, or has a node replace itself or the folder that it goes in.
+// No ship changes the root, gives a bad name, or has a node replace itself or its own folder.
 internal fn is_sensible(change: Change) -> Bool {
   if change.id() == root { return false }
-  victim = change.victim() else return true
   to = change.destination() else return true
+  if not is_name(to.name) { return false }
+  victim = change.victim() else return true
   victim.id != root and victim.id != change.id() and victim.id != to.folder
 }
 

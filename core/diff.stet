@@ -8,12 +8,29 @@ import ./apply {
 }
 import ./change { Change, Obstacle, Seen, buries_edit, is_expected, is_needed, is_unopposed }
 import ./group { Hold, all_fit, never_clash, no_holds, relocate_once }
+import ./inbox { Frames }
 import ./patch { rebuilds_from_alike }
 import ./tree { has_parent_among, is_cut_off, is_linked, is_tree }
 import ./volume { Id, Place, State, Volume }
+import ./wire { can_be_sent, change_bytes }
+
+// A batch, with the tree that the ship started from and the one that it ended with.
+internal data Voyage { from: Volume, to: Volume, changes: List<Change> }
+
+internal spec fn Voyage.is_exact(self) -> Bool {
+  opaque
+
+  is_tree(@to) and is_diff(@from, @to, @changes)
+}
+
+internal spec fn Voyage.frames(self) -> Frames {
+  Frames { list: @changes.map(change_bytes) + [[]] }
+}
 
 // Whether two volumes have the same nodes, in the same places, with the same versions and bytes.
 internal spec fn are_alike(a: Volume, b: Volume) -> Bool {
+  opaque
+
   every id: Id { is_in_place(a, b, id) and is_up_to_date(a, b, id) }
 }
 
@@ -64,6 +81,7 @@ internal spec fn may_precede(first: Change, later: Change) -> Bool {
 internal spec fn is_faithful(from: Volume, to: Volume, change: Change) -> Bool {
   opaque
 
+  if not can_be_sent(change) { return false }
   if change.victim() is some(seen) and not is_removed(from, to, seen) { return false }
   was = from.state(change.id())
   now = to.state(change.id()) else return change is :remove(_)

@@ -29,18 +29,23 @@ internal spec fn Inbox.follows(self, stream: [u8]) -> Bool {
   @start + @bytes.size <= stream.size and @bytes == stream[@start..@start + @bytes.size]
 }
 
+// All of a stream's frames, as its sender wrote them.
+internal spec data Frames { list: List<List<u8>> }
+
 // The stream that `put_frame` makes of some frames.
-internal spec fn stream_of(frames: [List<u8>]) -> [u8] { frames.flat_map(frame => framed(frame)) }
+internal spec fn stream_of(frames: Frames) -> [u8] { joined(frames.list) }
+
+spec fn joined(list: [List<u8>]) -> [u8] { list.flat_map(frame => framed(frame)) }
 
 spec fn framed(frame: [u8]) -> List<u8> { leb128.encoding(frame.size) + frame }
 
 // Whether the inbox has handed out the first few of these frames, and is at the start of the next.
-internal spec fn Inbox.is_reading(self, frames: [List<u8>]) -> Bool {
+internal spec fn Inbox.is_reading(self, frames: Frames) -> Bool {
   opaque
 
   @follows(stream_of(frames))
-    and @handed_out.is_prefix_of(frames)
-    and @start + @used == stream_of(@handed_out).size
+    and @handed_out.is_prefix_of(frames.list)
+    and @start + @used == joined(@handed_out).size
 }
 
 // Whether every frame that has wholly arrived has been handed out.
@@ -60,7 +65,7 @@ internal fn Inbox.accept(edit self, offset: Size, payload: [u8]) {
     identical(self, old self)
   }
 
-  claim every frames: List<List<u8>> {
+  claim every frames: Frames {
     if (old self).is_reading(frames) and appears_at(stream_of(frames), payload, offset) {
       @is_reading(frames)
     }
@@ -89,7 +94,7 @@ fn Inbox.pass_frame(edit self) -> Size? {
     identical(self, old self)
   }
 
-  claim every frames: List<List<u8>> {
+  claim every frames: Frames {
     if (old self).is_reading(frames) { @is_reading(frames) }
   } by {
     next_is_in_line(old self, frames)
@@ -109,23 +114,23 @@ internal fn put_frame(edit stream: List<u8>, frame: [u8]) {
   cursor.put_length_prefixed(edit stream, frame)
 }
 
-proof fn next_is_in_line(inbox: Inbox, frames: [List<u8>]) {
+proof fn next_is_in_line(inbox: Inbox, frames: Frames) {
   require inbox.is_reading(frames)
 
   spec rest = inbox.bytes[inbox.used..]
   claim inbox.is_drained()
-    or (frames.get(inbox.handed_out.size) is some(next)
+    or (frames.list.get(inbox.handed_out.size) is some(next)
       and framed(next).is_prefix_of(rest)
       and leb128.end(rest, 0) == leb128.encoding(next.size).size
       and leb128.first(rest) == next.size)
 
   count = inbox.handed_out.size
   if inbox.is_drained() { return }
-  prove count < frames.size
-  next = frames[count]
-  later = framed(next) + stream_of(frames[count + 1..])
-  prove frames == inbox.handed_out + [next] + frames[count + 1..]
-  prove stream_of(frames) == stream_of(inbox.handed_out) + later
+  prove count < frames.list.size
+  next = frames.list[count]
+  later = framed(next) + joined(frames.list[count + 1..])
+  prove frames.list == inbox.handed_out + [next] + frames.list[count + 1..]
+  prove stream_of(frames) == joined(inbox.handed_out) + later
   prove rest.is_prefix_of(later)
   leb128.reads_back(later, u64(next.size))
   ends_alike(rest, later, 0)

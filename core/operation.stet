@@ -36,13 +36,13 @@ internal spec fn is_allowed(volume: Volume, step: Step) -> Bool {
   id = step.id
   match step.action {
     :make_folder(place) | :make_file(place, _) =>
-      volume.state(id) is none and volume.is_folder(place.folder) and volume.listed(place) is none
+      volume.state(id) is none and volume.can_hold(place) and volume.listed(place) is none
     :write(_, []) => false
     :save(_) | :write(_, _) | :resize(_) => volume.state(id)?.contents is not none
     :move(place, replaced) => {
       id != root
         and volume.state(id) is not none
-        and volume.is_folder(place.folder)
+        and volume.can_hold(place)
         and is_outside(volume, place.folder, id)
         and volume.listed(place) == replaced
         and if replaced is some(other) { other != id and not volume.is_folder(other) } else { true }
@@ -215,7 +215,7 @@ internal fn perform(edit volume: Volume, step: Step, stamp: Stamp) {
 
 fn make(edit volume: Volume, id: Id, place: Place, version: Stamp, take body: Body) {
   proved require is_tree(volume) and volume.state(id) is none
-  proved require volume.is_folder(place.folder) and volume.listed(place) is none
+  proved require volume.can_hold(place) and volume.listed(place) is none
   proved require if body is :folder(children) { children.is_empty() }
   claim is_tree(volume)
 
@@ -226,7 +226,7 @@ fn make(edit volume: Volume, id: Id, place: Place, version: Stamp, take body: Bo
 
 fn move(edit volume: Volume, id: Id, place: Place) {
   proved require is_tree(volume) and id != root and is_outside(volume, place.folder, id)
-  proved require volume.is_folder(place.folder) and volume.listed(place) is none
+  proved require volume.can_hold(place) and volume.listed(place) is none
   claim is_tree(volume)
 
   volume.detach(id)

@@ -35,7 +35,7 @@ internal fn plan(take log: Log, edit volume: Volume) -> List<Planned> {
 }
 
 fn rewrites(log: Log, volume: Volume) -> List<Planned> {
-  proved require log.tracks(volume)
+  proved require log.tracks(volume) and is_tree(log.base)
   claim rewrite_all(log.base, volume, result)
 
   var planned = List<Planned>()
@@ -68,7 +68,7 @@ fn rewrites(log: Log, volume: Volume) -> List<Planned> {
 
 // Returns the changes that make, move or remove something.
 fn relocations(log: Log, volume: Volume) -> List<Planned> {
-  proved require log.tracks(volume) and is_tree(log.base)
+  proved require log.tracks(volume) and is_tree(log.base) and is_tree(volume)
   claim relocate_all(log.base, volume, result)
 
   var planned = List<Planned>(), vacated = removed_files(log, volume)
@@ -116,9 +116,12 @@ fn relocations(log: Log, volume: Volume) -> List<Planned> {
 
 // Returns the change that puts a node where it is now.
 fn placement(log: Log, volume: Volume, id: Id, replaces: Seen?) -> Planned {
-  proved require log.tracks(volume) and not is_in_place(log.base, volume, id)
+  proved require log.tracks(volume) and is_tree(log.base) and is_tree(volume)
+  proved require not is_in_place(log.base, volume, id)
   proved require if replaces is some(victim) {
-    is_removed(log.base, volume, victim) and not volume.is_folder(id)
+    is_removed(log.base, volume, victim)
+      and not volume.is_folder(id)
+      and volume.state(id)?.place == victim.place
   }
 
   claim is_faithful(log.base, volume, result.change) and not result.change.is_rewrite()

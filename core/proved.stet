@@ -1,6 +1,54 @@
 // Laws about several calls. This file is only here for its proofs, and users can't import it.
 
+import ./diff { are_alike }
 import ./inbox { Inbox }
+import ./packet { PacketSize, read_packet }
+import ./ship { Ship }
+import ./shore { Shore }
+
+// The ship sends a packet, any packet that it has ever sent arrives, or it gets any reply at all.
+internal type Weather = send(PacketSize) | arrive(Size) | reply(List<u8>)
+
+// If the shore is as it was when the ship's log began, then once it has finished the batch it has
+// the ship's tree, whatever the link did in between.
+internal fn replay_in_any_weather(edit ship: Ship, edit shore: Shore, weather: [Weather]) {
+  proved require ship.home == shore.name
+    and ship.batch is none
+    and shore.has_finished(ship.number, ship.batches)
+  proved require are_alike(shore.volume, ship.log.base)
+  claim ship.volume.only_differs_in_versions(old ship.volume)
+  claim if shore.has_finished(ship.number, old ship.batches + 1) {
+    are_alike(shore.volume, ship.volume)
+  }
+
+  var sent: List<List<u8>> = [ship.next_packet() else return]
+  spec sealed = ship
+  spec batch = ship.batch else never
+  for event in weather {
+    invariant ship.number == sealed.number
+      and ship.batches == sealed.batches
+      and ship.home == shore.name
+    invariant identical(ship.volume, sealed.volume)
+      and (ship.batch is none or ship.batch?.stream == batch.stream)
+    invariant shore.is_replaying(ship.number, ship.batches, batch.voyage)
+    invariant every bytes in sent {
+      read_packet(ship.home, :ship, bytes) returns packet
+        and packet.header.ship == ship.number
+        and packet.header.batch == ship.batches
+        and packet.is_part_of(batch.stream)
+    }
+
+    match event {
+      :send(limit) => if ship.batch is not none and ship.next_packet(limit) is some(bytes) {
+        sent.push(bytes)
+      }
+      :arrive(number) => if sent.get(number) is some(bytes) {
+        _ = shore.receive(bytes) catch _ {}
+      }
+      :reply(bytes) => ship.receive(bytes) catch _ {}
+    }
+  }
+}
 
 // The link delivers some part of the stream, or the receiver asks for a frame.
 internal type Event = deliver(offset: Size, size: Size) | ask

@@ -2,12 +2,13 @@
 
 import ./change { Change }
 import ./conflict { write_report }
-import ./inbox { Inbox, put_frame, stream_of }
+import ./diff { Voyage, are_alike, diff_from_alike }
+import ./inbox { Frames, Inbox, put_frame, stream_of }
 import ./packet { LinkError, Packet }
 import ./replay { Replay }
 import ./tree { is_tree }
 import ./volume { Volume }
-import ./wire { read_change }
+import ./wire { can_be_sent, change_bytes, read_change }
 
 type Stage = open | finished | broken
 
@@ -38,7 +39,25 @@ spec fn was_read_from(change: Change, frame: [u8]) -> Bool {
 }
 
 fn decoded(frame: [u8]) -> Change? {
+  claim every sent: Change {
+    if frame == change_bytes(sent) and can_be_sent(sent) { result == sent }
+  }
+
   read_change(frame) catch _ { none }
+}
+
+// Whether a frame has the change that follows a voyage's first few, or else marks their end.
+spec fn is_next(voyage: Voyage, done: Int, frame: [u8]) -> Bool {
+  change = voyage.changes.get(done) else return frame.is_empty() and done == voyage.changes.size
+  frame == change_bytes(change)
+    and identical(voyage.changes[done..], [change] + voyage.changes[done + 1..])
+}
+
+proof fn comes_next(voyage: Voyage, inbox: Inbox) {
+  require inbox.is_reading(voyage.frames())
+  claim if inbox.handed_out.last() is some(frame) {
+    is_next(voyage, inbox.handed_out.size - 1, frame)
+  }
 }
 
 // Whether nothing is left to do with the bytes that have arrived.
@@ -59,7 +78,36 @@ internal spec fn Session.goes_on_from(self, earlier: Session) -> Bool {
     and (@stage is not :open or (earlier.stage is :open and @replay.remembers(earlier.replay)))
 }
 
-internal fn Session.new(batch: Size) -> Session { Session { batch } }
+// Whether the rest of a voyage's batch will give the ship's tree, or it has, with no conflict.
+internal spec fn Session.is_replaying(self, volume: Volume, voyage: Voyage) -> Bool {
+  opaque
+
+  match @stage {
+    :open => {
+      @changes.is_reading(voyage.frames())
+        and @reports.is_empty()
+        and every change in voyage.changes { can_be_sent(change) }
+        and @replay.offered.size <= voyage.changes.size
+        and @replay.heads_for(volume, voyage.to, voyage.changes[@replay.offered.size..])
+    }
+    :finished => are_alike(volume, voyage.to) and @reports == [0]
+    :broken => false
+  }
+}
+
+internal fn Session.new(batch: Size) -> Session {
+  claim every volume: Volume {
+    every voyage: Voyage {
+      if voyage.is_exact() and are_alike(volume, voyage.from) {
+        result.is_replaying(volume, voyage)
+      }
+    }
+  } by {
+    diff_from_alike(voyage.from, volume, voyage.to, voyage.changes)
+  }
+
+  Session { batch }
+}
 
 // What the shore has for a ship that hasn't sent anything yet.
 internal fn Session.before_first() -> Session { Session { batch: 0, stage: :finished } }
@@ -76,9 +124,16 @@ internal fn Session.receive(edit self, edit volume: Volume, packet: Packet) fail
 
   // A packet is taken whole, unless there's a gap before it.
   claim if succeeds and (old self).is_past(@batch, packet.header.offset) { @is_past(@batch, end) }
-  claim every frames: List<List<u8>> {
+  claim every frames: Frames {
     if (old @changes).is_reading(frames) and packet.is_part_of(stream_of(frames)) {
       @changes.is_reading(frames)
+    }
+  }
+
+  claim every voyage: Voyage {
+    if (old self).is_replaying(old volume, voyage)
+        and packet.is_part_of(stream_of(voyage.frames())) {
+      @is_replaying(volume, voyage)
     }
   }
 
@@ -86,32 +141,76 @@ internal fn Session.receive(edit self, edit volume: Volume, packet: Packet) fail
   if @stage is :finished { return }
   @changes.accept(packet.header.offset, packet.payload)
   spec accepted = @changes
-  while @changes.next_frame() is some(frame) {
+  while @take_frame(edit volume) {
     invariant is_tree(volume) and @stage is :open and @goes_on_from(old self)
-    invariant @replay.accounts_for_all() and were_read_from(@replay.offered, @changes.handed_out)
     invariant every size: Int { @changes.has_received(size) == accepted.has_received(size) }
     invariant if accepted.is_drained() { @changes.is_drained() and identical(volume, old volume) }
-    invariant every frames: List<List<u8>> {
+    invariant every frames: Frames {
       if accepted.is_reading(frames) { @changes.is_reading(frames) }
     }
 
-    if frame.is_empty() {
-      @stage = :finished
-      return @finish(edit volume)
+    invariant every voyage: Voyage {
+      if (old self).is_replaying(old volume, voyage)
+          and packet.is_part_of(stream_of(voyage.frames())) {
+        @is_replaying(volume, voyage)
+      }
     }
-
-    change = decoded(frame) else {
-      @stage = :broken  // Carrying on would pass over a change in silence.
-      fail :malformed
-    }
-
-    @replay.offer(edit volume, change)
   }
+}
+
+// Replays the next frame, if all of it has arrived. It returns whether to look for another.
+fn Session.take_frame(edit self, edit volume: Volume) -> Bool fails LinkError {
+  proved require is_tree(volume) and @stage is :open
+  claim is_tree(volume) and @goes_on_from(old self) and not fails :damaged
+  claim if succeeds and result { @stage is :open } else { @is_at_rest() }
+  claim if (old @changes).is_drained() {
+    identical(self, old self) and identical(volume, old volume)
+  }
+
+  claim every size: Int {
+    @changes.has_received(size) == (old @changes).has_received(size)
+  }
+
+  claim every frames: Frames {
+    if (old @changes).is_reading(frames) { @changes.is_reading(frames) }
+  }
+
+  claim every voyage: Voyage {
+    if (old self).is_replaying(old volume, voyage) { @is_replaying(volume, voyage) }
+  }
+
+  frame = @changes.next_frame() else return false
+  prove every voyage: Voyage {
+    if (old self).is_replaying(volume, voyage) {
+      @changes.is_reading(voyage.frames()) and is_next(voyage, @replay.offered.size, frame)
+    }
+  } by {
+    comes_next(voyage, @changes)
+  }
+
+  if frame.is_empty() {
+    @stage = :finished
+    @finish(edit volume)
+    return false
+  }
+
+  change = decoded(frame) else {
+    @stage = :broken  // Carrying on would pass over a change in silence.
+    fail :malformed
+  }
+
+  @replay.offer(edit volume, change)
+  true
 }
 
 fn Session.finish(edit self, edit volume: Volume) {
   proved require is_tree(volume) and @is_finished()
   claim is_tree(volume)
+  claim every target: Volume {
+    if (old @replay).heads_for(old volume, target, []) {
+      are_alike(volume, target) and @reports == old @reports + [0]
+    }
+  }
 
   var replay = replace(edit @replay, Replay.new())
   for held in replay.finish(edit volume) { put_frame(edit @reports, write_report(volume, held)) }

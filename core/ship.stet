@@ -2,6 +2,7 @@
 
 import ./batch { Batch }
 import ./conflict { Conflict }
+import ./diff { are_alike }
 import ./log { Backlog, Log }
 import ./operation { Operation, perform, resolve, stamps_edits }
 import ./packet { Header, LinkError, PacketSize, is_intact, read_packet, write_packet }
@@ -15,19 +16,38 @@ const default_packet_size = 64 * 1024
 // It can't be copied, since two copies would issue the same stamps for different things.
 pub unique type Ship {
   // The name of the shore's volume.
-  home: Text,
+  internal readonly home: Text,
   internal readonly number: Size,
   pub readonly volume: Volume,
   serial: Size = 0,
   internal readonly log: Log,
   // The replay that's under way, which is the last of the `batches` that have been sealed.
-  batch: Batch? = none,
-  batches: Size = 0,
+  internal readonly batch: Batch? = none,
+  internal readonly batches: Size = 0,
   conflicts: List<Conflict> = [],
 }
   claim is_tree(@volume) and is_tree(@log.base)
   claim @log.tracks(@volume)
   claim every method { @serial >= old @serial and @number == old @number }
+  claim if @batch is some(batch) { batch.voyage.is_exact() }
+  // A batch's number is never used for other changes, or again once the batch has ended.
+  claim every method {
+    @batches > old @batches
+      or (@batches == old @batches and (@batch is none or @batch?.stream == (old @batch)?.stream))
+  }
+
+// Whether all that was logged has been sealed into a batch, or else had canceled out.
+spec fn Ship.has_sealed(self, earlier: Ship) -> Bool {
+  @volume.only_differs_in_versions(earlier.volume)
+    and identical(@log.base, @volume)
+    and if @batch is some(batch) {
+      @batches == earlier.batches + 1
+        and identical(batch.voyage.from, earlier.log.base)
+        and identical(batch.voyage.to, @volume)
+    } else {
+      are_alike(earlier.log.base, @volume)
+    }
+}
 
 // The bytes that crossed the link in each direction.
 pub data Traffic { sent: Size, received: Size }
@@ -83,6 +103,17 @@ pub fn Ship.backlog(self) -> Backlog { @log.backlog() }
 // What's logged by the first call of a replay can't be trimmed against later operations, so wait
 // until the link is up.
 pub fn Ship.next_packet(edit self, limit: PacketSize = default_packet_size) -> List<u8>? {
+  claim if old @batch is none { @has_sealed(old self) } else { identical(self, old self) }
+  claim if @batch is some(batch) {
+    result is some(bytes)
+      and read_packet(@home, :ship, bytes) returns packet
+      and packet.header.ship == @number
+      and packet.header.batch == @batches
+      and packet.is_part_of(batch.stream)
+  } else {
+    result is none
+  }
+
   if @batch is none { @seal() }
   batch = try @batch
   header = Header {
@@ -97,10 +128,14 @@ pub fn Ship.next_packet(edit self, limit: PacketSize = default_packet_size) -> L
 }
 
 fn Ship.seal(edit self) {
+  proved require @batch is none
+  claim @has_sealed(old self)
+
+  from = @log.base
   planned = plan(replace(edit @log, Log.new(@volume)), edit @volume)
   @log = Log.new(@volume)  // Planning may have changed some versions.
   if planned.is_empty() { return }
-  @batch = Batch.of(planned)
+  @batch = Batch.of(planned, from, proof_only(@volume))
   @batches += 1
 }
 

@@ -1,7 +1,8 @@
 // The shore's end: the volume that everyone shares, and how far each ship's replay has got.
 
 import ./apply
-import ./inbox { stream_of }
+import ./diff { Voyage, are_alike }
+import ./inbox { Frames, stream_of }
 import ./operation { Operation, perform, resolve, stamps_edits }
 import ./packet { Header, LinkError, Packet, is_intact, read_packet, write_packet }
 import ./replay
@@ -36,9 +37,21 @@ spec fn Shore.is_past(self, packet: Packet) -> Bool {
 }
 
 // Whether all that the shore has taken from a ship's batch is the first few of these frames.
-spec fn Shore.is_reading(self, ship: Size, batch: Size, frames: [List<u8>]) -> Bool {
+spec fn Shore.is_reading(self, ship: Size, batch: Size, frames: Frames) -> Bool {
   session = @sessions.get(ship - 1) else return true
   session.batch != batch or session.changes.is_reading(frames)
+}
+
+internal spec fn Shore.has_finished(self, ship: Size, batch: Int) -> Bool {
+  @sessions.get(ship - 1) is some(session) and session.batch == batch and session.is_finished()
+}
+
+// Whether the shore is still as a voyage found it, or has only been changed by that voyage's batch.
+internal spec fn Shore.is_replaying(self, ship: Size, batch: Size, voyage: Voyage) -> Bool {
+  if @has_finished(ship, batch - 1) { return voyage.is_exact() and are_alike(@volume, voyage.from) }
+  @sessions.get(ship - 1) is some(session)
+    and session.batch == batch
+    and session.is_replaying(@volume, voyage)
 }
 
 // Makes an empty volume. Give each one its own name, so that it refuses another's packets.
@@ -87,12 +100,25 @@ pub fn Shore.receive(edit self, bytes: [u8]) -> List<u8> fails LinkError {
   claim if read_packet(old @name, :ship, bytes) returns packet {
     every ship: Size {
       every batch: Size {
-        every frames: List<List<u8>> {
+        every frames: Frames {
           is_other = packet.header.ship != ship or packet.header.batch != batch
           if (old self).is_reading(ship, batch, frames)
               and (is_other or packet.is_part_of(stream_of(frames))) {
             @is_reading(ship, batch, frames)
           }
+        }
+      }
+    }
+  }
+
+  // An unchanged shore stays on course for the ship's tree, whichever of its packets comes.
+  claim if read_packet(old @name, :ship, bytes) returns packet {
+    every batch: Size {
+      every voyage: Voyage {
+        Header { ship, batch: sent, .. } = packet.header
+        is_own = sent < batch or (sent == batch and packet.is_part_of(stream_of(voyage.frames())))
+        if is_own and (old self).is_replaying(ship, batch, voyage) {
+          @is_replaying(ship, batch, voyage)
         }
       }
     }

@@ -1,10 +1,11 @@
 // What it means for a volume to be a tree. Only claims use this module.
 
-import ./volume { Id, Place, Volume, root }
+import ./volume { Id, Place, Volume, is_name, root }
 
 internal spec fn is_tree(volume: Volume) -> Bool { is_linked(volume) and is_rooted(volume) }
 
-// The root is a folder. Every other node is listed by its folder, under its name, and nowhere else.
+// The root is a folder. Every other node is listed by its folder, under a valid name, and nowhere
+// else.
 internal spec fn is_linked(volume: Volume) -> Bool {
   volume.is_folder(root)
     and volume.state(root)?.place == Place { folder: root, name: "" }
@@ -12,7 +13,9 @@ internal spec fn is_linked(volume: Volume) -> Bool {
       if id != root and volume.state(id) is some(node) { volume.listed(node.place) == id }
     }
     and every place: Place {
-      if volume.listed(place) is some(id) { id != root and volume.state(id)?.place == place }
+      if volume.listed(place) is some(id) {
+        id != root and is_name(place.name) and volume.state(id)?.place == place
+      }
     }
 }
 

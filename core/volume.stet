@@ -70,6 +70,10 @@ internal spec fn Volume.is_folder(self, id: Id) -> Bool {
   @state(id) is some(node) and node.contents is none
 }
 
+internal spec fn Volume.can_hold(self, place: Place) -> Bool {
+  @is_folder(place.folder) and is_name(place.name)
+}
+
 // Returns the node that a folder lists under a name.
 internal spec fn Volume.listed(self, place: Place) -> Id? {
   opaque
@@ -183,7 +187,7 @@ internal fn Volume.find(self, path: Str) -> Id fails PathError {
 
 // Returns the place that a path names, which may be vacant, or none for the root.
 internal fn Volume.locate(self, path: Str) -> Place? fails PathError {
-  claim if succeeds and result is some(place) and @is_folder(root) { @is_folder(place.folder) }
+  claim if succeeds and result is some(place) and @is_folder(root) { @can_hold(place) }
 
   var folder = root, last: Str = ""
   for name in path.split('/') {
