@@ -160,6 +160,23 @@ internal fn apply_group(
   claim spares_the_rest(old volume, volume, changes, holds)
   claim holds.has(none) or identical(volume, old volume)
 
+  // No file loses its bytes unless a change named the very version that it has. No name loses its
+  // node unless a change moves or removes that node.
+  claim every id: Id {
+    if (old volume).state(id) is some(node)
+        and not changes.any(it => it.expects(id, node.version)) {
+      volume.state(id) is some(kept)
+        and kept.version == node.version
+        and identical(kept.contents, node.contents)
+    }
+  }
+
+  claim every name: Place {
+    if (old volume).listed(name) is some(id) and not changes.any(it => it.relocates(id)) {
+      volume.listed(name) == id
+    }
+  }
+
   spec was = volume
   for i, change in changes {
     invariant are_prepared(was, volume, changes, holds, i)

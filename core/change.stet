@@ -78,6 +78,12 @@ internal spec fn Change.is_rewrite(self) -> Bool { self is :rewrite(_, _, _) }
 
 internal spec fn Change.rewrites(self, id: Id) -> Bool { @is_rewrite() and @id() == id }
 
+// Whether this change is meant to overwrite or remove this version of a node.
+internal spec fn Change.expects(self, id: Id, version: Version) -> Bool {
+  (self is :rewrite(file, _, _) and file.id == id and file.version == version)
+    or (@victim() is some(seen) and seen.id == id and seen.version == version)
+}
+
 // Whether this change's patch makes these bytes, out of what a volume has.
 internal spec fn Change.builds(self, volume: Volume, contents: Contents?) -> Bool {
   file = contents else return false
