@@ -12,6 +12,7 @@ fn main() {
   rotated_names(10_000 * scale, has_conflict: false)
   rotated_names(10_000 * scale, has_conflict: true)
   kept_backups(10_000 * scale)
+  crossed_folders(5_000 * scale)
   deep_folders(500 * scale)
 }
 
@@ -127,6 +128,19 @@ fn kept_backups(files: Int) {
       ship.apply(:rename("{n}", "{n}.bak"))
       ship.apply(:save("{n}", "stew"))
       if n % 2 == 0 { ashore.apply(:save("{n}", "salad")) }
+    }
+  })
+}
+
+// Each of the ship's moves closes a loop with one of the shore's, so each is searched, and held.
+fn crossed_folders(pairs: Int) {
+  var shore = Shore.new("office")
+  for n in 0..2 * pairs { shore.apply(:make_folder("{n}")) }
+  title = "{pairs.with_commas()} pairs of folders moved into each other"
+  voyage(title, edit shore, pairs, (edit ship, edit ashore) => {
+    for n in 0..pairs {
+      ship.apply(:rename("{2 * n}", "{2 * n + 1}/inner"))
+      ashore.apply(:rename("{2 * n + 1}", "{2 * n}/inner"))
     }
   })
 }
