@@ -3,6 +3,8 @@
 // A packet says where its bytes belong in the stream, and only bytes that extend the stream are
 // kept. So each frame comes out once, and that's why a resumed replay applies nothing twice.
 
+part proofs/inbox
+
 import cursor
 import leb128
 
@@ -112,37 +114,4 @@ internal fn put_frame(edit stream: List<u8>, frame: [u8]) {
   claim stream == old stream + framed(frame)
 
   cursor.put_length_prefixed(edit stream, frame)
-}
-
-proof fn next_is_in_line(inbox: Inbox, frames: Frames) {
-  require inbox.is_reading(frames)
-
-  spec rest = inbox.bytes[inbox.used..]
-  claim inbox.is_drained()
-    or (frames.list.get(inbox.handed_out.size) is some(next)
-      and framed(next).is_prefix_of(rest)
-      and leb128.end(rest, 0) == leb128.encoding(next.size).size
-      and leb128.first(rest) == next.size)
-
-  count = inbox.handed_out.size
-  if inbox.is_drained() { return }
-  prove count < frames.list.size
-  next = frames.list[count]
-  later = framed(next) + joined(frames.list[count + 1..])
-  prove frames.list == inbox.handed_out + [next] + frames.list[count + 1..]
-  prove stream_of(frames) == joined(inbox.handed_out) + later
-  prove rest.is_prefix_of(later)
-  leb128.reads_back(later, u64(next.size))
-  ends_alike(rest, later, 0)
-  values_alike(rest, later, leb128.end(rest, 0))
-}
-
-proof fn ends_alike(part: [u8], whole: [u8], at: Int) {
-  require part.is_prefix_of(whole) and leb128.end(part, at) > 0
-  claim leb128.end(whole, at) == leb128.end(part, at)
-}
-
-proof fn values_alike(part: [u8], whole: [u8], size: Int) {
-  require part.is_prefix_of(whole) and size <= part.size
-  claim leb128.value(whole, size) == leb128.value(part, size)
 }
