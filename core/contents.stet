@@ -25,10 +25,6 @@ internal spec fn Contents.is_like(self, other: Contents) -> Bool {
 internal proof fn equal_is_alike(a: Contents, b: Contents) {
   require a == b
   claim a.is_like(b)
-
-  prove every number: Int {
-    page_in(a.pages.value, number) == page_in(b.pages.value, number)
-  }
 }
 
 // Whether a file has these bytes, from `start` on.
@@ -80,8 +76,6 @@ pub fn Contents.slice(self, start: Int, end: Int) -> List<u8> {
   var bytes = List<u8>()
   bytes.reserve_exact(end - start)
   while start + bytes.size < end {
-    invariant start + bytes.size <= end and @has_at(start, bytes)
-
     at = start + bytes.size
     wanted = min(end - at, page_size - at % page_size)
     stored = @stored_from(at).first_items(wanted)
@@ -120,15 +114,8 @@ internal fn Contents.write(edit self, offset: Size, bytes: [u8]) {
   if bytes.is_empty() { return }
   @size = max(@size, offset + bytes.size)
   @pages.edit_value(pages => {
-    spec earlier = pages
     var done = 0
     while done < bytes.size {
-      invariant are_pages(pages) and 0 <= done <= bytes.size
-      invariant every i: Size {
-        byte_in(pages, i)
-          == if offset <= i < offset + done { bytes[i - offset] } else { byte_in(earlier, i) }
-      }
-
       at = offset + done
       part = bytes[done..].first_items(page_size - at % page_size)
       write_in_page(edit pages, at, part)

@@ -162,10 +162,6 @@ fn settle(
         and verdicts.are_links_real(volume, reserved, changes)
     }
 
-    invariant every j in 0..i {
-      if is_member(verdicts.holds, j) { verdicts.has_helpers(volume, reserved, changes, j) }
-    }
-
     if verdicts.holds[i] is none { verdicts.link_needs(volume, reserved, changes, i) }
   }
 
@@ -173,7 +169,6 @@ fn settle(
   var fresh = List<Size>()
   for i, hold in verdicts.holds {
     invariant every j in 0..i { is_member(verdicts.holds, j) or fresh.has(j) }
-    invariant every j in fresh { j < i and not is_member(verdicts.holds, j) }
 
     if hold is not none { fresh.push(i) }
   }
@@ -182,7 +177,6 @@ fn settle(
   spec linked = verdicts
   spec first = fresh
   loop {
-    invariant verdicts.follows(linked) and verdicts.has_passed_on(fresh)
     invariant verdicts.holds.any(is_for_loop) or (identical(verdicts, linked) and fresh == first)
     invariant if is_whole { verdicts.holds == old holds and fresh.is_empty() }
 
@@ -204,8 +198,6 @@ internal fn movers(changes: [Change]) -> Map<Id, Size> {
 
   var movers = Map<Id, Size>()
   for i, change in changes {
-    invariant are_movers(movers, changes) and has_all_movers(movers, changes[..i])
-
     if change.destination() is not none { movers[change.id()] = i }
     if change.victim() is some(seen) { movers[seen.id] = i }
   }
@@ -221,18 +213,6 @@ fn Verdicts.hold_mismatches(edit self, volume: Volume, changes: [Change]) {
   }
 
   for i, change in changes {
-    invariant @follows(old self)
-    invariant every j in 0..i {
-      if is_member(@holds, j) {
-        is_sensible(changes[j]) and spares_shore_work(volume, changes[j])
-      }
-    }
-
-    invariant if is_linked(volume) { keeps_unopposed(volume, changes, old @holds, @holds) }
-    invariant every j in 0..i {
-      if is_linked(volume) and is_member(@holds, j) { is_unopposed(volume, changes[j]) }
-    }
-
     if mismatch(volume, change) is some(obstacle) { @holds[i] = Hold { obstacle } }
   }
 }
@@ -328,11 +308,7 @@ fn Verdicts.link_needs(
 
   obstacles = needs(volume, reserved, changes[change])
   for i, obstacle in obstacles {
-    invariant @follows(old self)
     invariant every j in 0..i { @has_helper(changes, change, obstacles[j]) }
-    invariant if is_fair {
-      are_forced(volume, reserved, changes, @holds) and @are_links_real(volume, reserved, changes)
-    }
 
     proof if is_fair {
       stuck_without_helper(volume, reserved, changes, @movers, change, obstacle)

@@ -56,10 +56,7 @@ internal fn write_packet(volume: Str, sender: Sender, header: Header, stream: [u
   var out = List<u8>()
   put_header(edit out, header)
   out.extend(stream[header.offset..].first_items(header.limit - out.size - checksum_size))
-  spec body = out
   out.put_le32(checksum(volume, sender, out))
-  prove out[..out.size - 4] == body
-  prove is_intact(volume, sender, out)
   out
 }
 

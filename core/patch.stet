@@ -75,7 +75,6 @@ internal fn Patch.between(basis: Contents, after: Contents, edits: Edits) -> Pat
       and done <= after.size
     invariant rebuild_up_to(basis, after, edits.kept, pieces, done)
 
-    prove every offset in done..start { not edits.written.has(offset) }
     var bytes = after.slice(start, end), gap = start - done, at = 0
     runs = index.matches(basis, bytes, start)
     for j, run in runs {
@@ -84,36 +83,27 @@ internal fn Patch.between(basis: Contents, after: Contents, edits: Edits) -> Pat
       invariant rebuild_up_to(basis, after, edits.kept, pieces, start + at)
 
       if at < run.at {
-        piece = Piece { gap: replace(edit gap, 0), source: :bytes(bytes[at..run.at]) }
-        proof one_more_piece(basis, after, edits.kept, pieces, piece)
-        pieces.push(piece)
+        pieces.push(Piece { gap: replace(edit gap, 0), source: :bytes(bytes[at..run.at]) })
       }
 
       at = run.at
       while at < run.at + run.length {
-        invariant run.at <= at <= run.at + run.length and (gap == 0 or at == 0)
         invariant end_of(pieces) + gap == start + at
         invariant rebuild_up_to(basis, after, edits.kept, pieces, start + at)
 
         length = min(run.at + run.length - at, max_reused)
-        piece = Piece { gap: replace(edit gap, 0), source: :basis(run.from + at - run.at, length) }
-        proof one_more_piece(basis, after, edits.kept, pieces, piece)
-        pieces.push(piece)
+        source = Source.basis(run.from + at - run.at, length)
+        pieces.push(Piece { gap: replace(edit gap, 0), source })
         at += length
       }
     }
 
     bytes.remove_range(0, at)
-    if not bytes.is_empty() {
-      piece = Piece { gap, source: :bytes(bytes) }
-      proof one_more_piece(basis, after, edits.kept, pieces, piece)
-      pieces.push(piece)
-    }
+    if not bytes.is_empty() { pieces.push(Piece { gap, source: :bytes(bytes) }) }
 
     done = end
   }
 
-  prove every offset: Size { offset < done or not edits.written.has(offset) }
   Patch { kept: edits.kept, size: after.size, pieces }
 }
 
@@ -148,11 +138,7 @@ internal fn Patch.fits(self, basis: Contents) -> Bool {
   claim result == @is_inside(basis)
 
   var room: Int = @size
-  for i, piece in @pieces {
-    invariant 0 <= room
-      and room == @size - end_of(@pieces[..i])
-      and are_within(@pieces[..i], basis.size)
-
+  for piece in @pieces {
     room -= piece.gap + piece.source.size()
     if room < 0 { return false }
     if piece.source is :basis(from, length) and from + length > basis.size { return false }
@@ -174,7 +160,6 @@ internal fn Patch.applied_to(self, basis: Contents) -> Contents {
       contents.byte(offset) == patched(basis, @kept, @pieces[..i], offset)
     }
 
-    prove end_of(@pieces[..i + 1]) <= end_of(@pieces)
     at += piece.gap
     match piece.source {
       :bytes(bytes) => contents.write(at, bytes)

@@ -26,10 +26,8 @@ internal fn plan(take log: Log, edit volume: Volume) -> List<Planned> {
 
   log.forget_canceled_edits(edit volume)
   var rest = relocations(log, volume)
-  spec unsorted = rest
   rest.sort_by(rank)
   edits = rewrites(log, volume)
-  proof in_any_order(log.base, volume, unsorted, rest)
   proof make_a_diff(log.base, volume, edits, rest)
   edits + rest
 }
@@ -172,7 +170,6 @@ fn removed_files(log: Log, volume: Volume) -> Map<Place, Seen> {
 
   var removed = Map<Place, Seen>()
   for id, entry in log.entries {
-    invariant are_removed_files(log.base, volume, removed)
     invariant every other: Id {
       _rest.has(other)
         or volume.state(other) is not none

@@ -60,7 +60,6 @@ internal fn Ranges.cut(edit self, size: Int) {
   claim every at: Int { @has(at) == ((old self).has(at) and at < size) }
 
   while last_starting_by(@ends, Int.max_value()) is some((from, to)) and to > size {
-    invariant @ends.is_valid() and are_apart(@ends.entries())
     invariant every at: Int {
       at >= size or cover(@ends.entries(), at) == (old self).has(at)
     }

@@ -172,7 +172,6 @@ internal fn Replay.finish(edit self, edit volume: Volume) -> List<Held> {
   // What's applied in one round may clear the way for more. The reasons come from a round in which
   // nothing was, so they describe the final tree.
   loop {
-    invariant is_tree(volume) and @accounts_for_all() and @remembers(old self)
     invariant every target: Volume {
       if (old self).heads_for(old volume, target, []) {
         is_last_step(volume, target, @reserved, @waiting)
@@ -236,9 +235,6 @@ fn Replay.try_waiting(edit self, edit volume: Volume) -> List<Held> {
     }
 
     invariant @waiting.size <= i
-    invariant if every it in holds { it is none } {
-      @waiting.is_empty() and held.is_empty() and identical(volume, tree)
-    }
 
     invariant if @waiting.size == i {
       identical(volume, tree)
@@ -247,10 +243,6 @@ fn Replay.try_waiting(edit self, edit volume: Volume) -> List<Held> {
         and every j in 0..i {
           holds[j] is not none and not is_free(tree, @reserved, round[j])
         }
-    }
-
-    invariant every j in 0..i {
-      holds[j] is none or round[j] is :remove(_) or any it in held { it.number == numbers[j] }
     }
 
     invariant every j in 0..i {
@@ -350,10 +342,6 @@ fn Replay.apply_together(
 
   apply_group(edit volume, @reserved, changes, holds)
   for i, change in changes {
-    invariant every n: Size {
-      @applied.has(n) == ((old @applied).has(n) or is_among(n, numbers, holds, i))
-    }
-
     if holds[i] is not none { continue }
     @applied = proof_only(@applied.with_key(numbers[i]))
     if change.destination() is not none { @placed.add(change.id()) }

@@ -125,8 +125,6 @@ fn common_length(basis: Contents, from: Int, bytes: [u8]) -> Int {
   limit = min(bytes.size, basis.size - from)
   var length = 0
   while length < limit {
-    invariant 0 <= length <= max(limit, 0) and basis.has_at(from, bytes[..length])
-
     part = bytes[length..limit].first_items(page_size - (from + length) % page_size)
     stored = basis.stored_from(from + length)
     var same = part.common_prefix(stored).size

@@ -110,6 +110,8 @@ internal fn Session.receive(edit self, edit volume: Volume, packet: Packet) fail
   claim identical(volume, old volume)
     or (@is_past(@batch, end) and not (old self).is_past(@batch, end))
 
+  claim if old @stage is not :open { identical(self, old self) and identical(volume, old volume) }
+
   // A packet is taken whole, unless there's a gap before it.
   claim if succeeds and (old self).is_past(@batch, packet.header.offset) { @is_past(@batch, end) }
   claim every frames: Frames {
@@ -172,8 +174,6 @@ fn Session.take_frame(edit self, edit volume: Volume) -> Bool fails LinkError {
     if (old self).is_replaying(volume, voyage) {
       @changes.is_reading(voyage.frames()) and is_next(voyage, @replay.offered.size, frame)
     }
-  } by {
-    comes_next(voyage, @changes)
   }
 
   if frame.is_empty() {

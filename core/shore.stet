@@ -141,6 +141,13 @@ pub fn Shore.receive(edit self, bytes: [u8]) -> List<u8> fails LinkError {
     session = Session.new(header.batch)
   }
 
+  // Starting the batch keeps the shore on course.
+  prove every voyage: Voyage {
+    if (old self).is_replaying(header.ship, header.batch, voyage) {
+      session.is_replaying(@volume, voyage)
+    }
+  }
+
   session.receive(edit @volume, packet)
   reply = Header { ..header, received: session.changes.received(), offset: header.received }
   write_packet(@name, :shore, reply, session.reports)

@@ -60,10 +60,6 @@ internal proof fn rooted_with_same_places(was: Volume, now: Volume) {
   }
 
   claim is_rooted(now)
-
-  prove every nodes: SpecSet<Id> {
-    if is_cut_off(now, nodes) { is_cut_off(was, nodes) }
-  }
 }
 
 internal proof fn rooted_with_new_leaf(was: Volume, now: Volume, leaf: Id) {
@@ -79,7 +75,6 @@ internal proof fn rooted_with_new_leaf(was: Volume, now: Volume, leaf: Id) {
     }
   } by {
     prove is_cut_off(was, nodes.without(leaf))
-    prove every id: Id { not nodes.without(leaf).has(id) }
   }
 }
 
@@ -88,6 +83,7 @@ internal proof fn rooted_after_move(was: Volume, now: Volume, moved: Id) {
   require now.state(moved) is some(node) and is_outside(was, node.place.folder, moved)
   claim is_rooted(now)
 
+  // A loop can't pass through the moved node, whose new folder leads to the root. So it isn't new.
   prove every nodes: SpecSet<Id> {
     if is_cut_off(now, nodes) { is_cut_off(was, nodes) }
   } by {

@@ -314,5 +314,4 @@ internal fn Volume.edit_file(edit self, id: Id, version: Version, change: fn(edi
   node.version = version
   :file(contents) = edit node.body else panic("only files are edited")
   change(edit contents)
-  proof if is_tree(old self) { rooted_with_same_places(old self, self) }
 }

@@ -73,22 +73,6 @@ proof fn one_more_prepared(
   }
 
   claim are_prepared(was, now, changes, holds, next + 1)
-
-  if is_member(holds, next) {
-    prove every id: Id {
-      if changes[next].touches(id) { identical(last.state(id), was.state(id)) }
-    }
-
-    prove every place: Place {
-      gives_up(last, changes[next], place) == gives_up(was, changes[next], place)
-    }
-
-    prove every i, change in changes {
-      if i < next and is_member(holds, i) {
-        identical(now.state(change.id()), last.state(change.id()))
-      }
-    }
-  }
 }
 
 // Whether a change's victim is empty, and its new name is vacant.
@@ -123,7 +107,6 @@ proof fn all_have_room(
   } by {
     prove was.is_folder(to.folder)
       or is_needed(was, reserved, change, Obstacle { reason: :no_folder, node: to.folder })
-    prove now.is_folder(to.folder)
     if was.listed(to) is some(node) {
       prove change.touches(node)
         or is_needed(was, reserved, change, Obstacle { reason: :name_taken, node })
@@ -138,7 +121,6 @@ proof fn all_have_room(
   } by {
     if was.listed(place) is some(node) {
       prove is_needed(was, reserved, change, Obstacle { reason: :not_empty, node })
-      prove is_given_up(was, changes, holds, changes.size, place)
     }
   }
 }
@@ -211,15 +193,6 @@ proof fn one_more_completed(
   }
 
   claim are_completed(was, now, changes, holds, next + 1)
-
-  if is_member(holds, next) {
-    prove identical(last.state(changes[next].id()), was.state(changes[next].id()))
-    prove every i, change in changes {
-      if i < next and is_member(holds, i) { is_completed(was, now, change) }
-    } by {
-      prove not overlap(change, changes[next])
-    }
-  }
 }
 
 proof fn all_took_effect(
@@ -234,10 +207,6 @@ proof fn all_took_effect(
   require are_completed(prepared, now, changes, holds, changes.size)
   claim every i, change in changes {
     if is_member(holds, i) { took_effect(was, now, change) }
-  } by {
-    prove is_prepared(was, prepared, change) and is_completed(prepared, now, change)
-    prove change.relocates(change.id())
-      or identical(now.state(change.id()), prepared.state(change.id()))
   }
 
   claim spares_the_rest(was, now, changes, holds)
@@ -274,11 +243,6 @@ proof fn ends_linked(
     every place: Place {
       if id != root and now.state(id)?.place == place { now.listed(place) == id }
     }
-  } by {
-    if not is_relocated(changes, holds, id) {
-      prove was.listed(place) == id
-      prove prepared.listed(place) == id
-    }
   }
 }
 
@@ -300,12 +264,6 @@ proof fn ends_rooted(was: Volume, now: Volume, changes: [Change], holds: [Hold?]
       or is_placed(changes, holds, id)
       or now.state(id)?.place == was.state(id)?.place
   }
-
-  prove every nodes: SpecSet<Id> {
-    if is_cut_off(now, nodes) { is_cut_off(was, nodes) }
-  } by {
-    prove would_be_cut_off(was, changes, holds, nodes)
-  }
 }
 
 internal proof fn one_closes_no_loop(volume: Volume, reserved: Map<Place, Id>, change: Change) {
@@ -317,15 +275,10 @@ internal proof fn one_closes_no_loop(volume: Volume, reserved: Map<Place, Id>, c
   id = change.id()
   if change.destination() is some(to) {
     prove not is_needed(volume, reserved, change, Obstacle { reason: :no_folder, node: to.folder })
-    prove volume.is_folder(to.folder)
     prove every nodes: SpecSet<Id> {
       if would_be_cut_off(volume, [change], [none], nodes) { not nodes.has(id) }
     } by {
-      prove is_cut_off_by(volume, nodes, id) and nodes.has(to.folder)
-      if change is not :move(_, _, _, _, _) {
-        prove is_cut_off(volume, nodes.without(id))
-        prove not nodes.without(id).has(to.folder)
-      }
+      if change is not :move(_, _, _, _, _) { prove is_cut_off(volume, nodes.without(id)) }
     }
   }
 }

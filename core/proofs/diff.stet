@@ -10,12 +10,6 @@ internal proof fn diff_from_alike(from: Volume, other: Volume, to: Volume, chang
   prove every change in changes { is_faithful(other, to, change) } by {
     stays_faithful(from, other, to, change)
   }
-
-  prove every id: Id {
-    if is_up_to_date(from, to, id) { is_up_to_date(other, to, id) }
-  } by {
-    prove is_in_place(other, from, id) and is_up_to_date(other, from, id)
-  }
 }
 
 proof fn stays_faithful(was: Volume, now: Volume, to: Volume, change: Change) {
@@ -26,9 +20,6 @@ proof fn stays_faithful(was: Volume, now: Volume, to: Volume, change: Change) {
 
   claim is_faithful(now, to, change)
 
-  prove change.touches(change.id())
-
-  if change.victim() is some(victim) { prove change.touches(victim.id) }
   if change is :make_file(_, _, some(seen), _, patch) | :rewrite(seen, _, patch)
       and was.state(seen.id)?.contents is some(basis)
       and now.state(seen.id)?.contents is some(other)
@@ -40,8 +31,6 @@ proof fn stays_faithful(was: Volume, now: Volume, to: Volume, change: Change) {
 proof fn faithful_is_unopposed(from: Volume, to: Volume, change: Change) {
   require is_linked(from) and is_linked(to) and is_faithful(from, to, change)
   claim is_unopposed(from, change)
-
-  if change.destination() is some(place) { prove to.listed(place) == change.id() }
 }
 
 // Whether the part of the difference that a change stands for is gone.
@@ -69,11 +58,6 @@ proof fn others_stay_faithful(
   require is_faithful(was, to, applied) and is_faithful(was, to, other)
   require took_effect_alone(was, now, applied) and may_precede(applied, other)
   claim is_faithful(now, to, other)
-
-  if not (applied.is_rewrite() and applied.id() == other.id()) {
-    prove every id: Id { not (applied.touches(id) and other.touches(id)) }
-    stays_faithful(was, now, to, other)
-  }
 }
 
 // Taking one change out of a difference, and applying it, leaves a difference.
@@ -89,35 +73,13 @@ internal proof fn diff_without_one(
   require every change in before { not change.is_rewrite() }
   claim is_diff(now, to, before + after)
 
-  all = before + [applied] + after
   rest = before + after
-  prove identical(all[before.size], applied)
-  prove is_faithful(was, to, applied)
-  prove every i, change in rest {
-    identical(change, all[if i < before.size { i } else { i + 1 }])
-  }
-
-  prove every i, change in all {
-    i == before.size or identical(change, rest[if i < before.size { i } else { i - 1 }])
-  }
-
-  prove are_in_order(rest)
-  prove every change in rest {
-    is_faithful(was, to, change) and may_precede(applied, change)
-  }
 
   prove every change in rest { is_faithful(now, to, change) } by {
     others_stay_faithful(was, now, to, applied, change)
   }
 
   faithful_settles(was, now, to, applied)
-  prove every id: Id {
-    is_in_place(now, to, id) or not (is_in_place(was, to, id) or applied.relocates(id))
-  }
-
-  prove every id: Id {
-    is_up_to_date(now, to, id) or not (is_up_to_date(was, to, id) or applied.rewrites(id))
-  }
 }
 
 // No change of a difference has a conflict, and none is a backup that would bury an edit.
@@ -141,7 +103,6 @@ internal proof fn diff_goes_together(
   require every change in changes { not change.is_rewrite() }
   claim all_fit(from, reserved, changes)
 
-  holds = no_holds(changes.size)
   diff_is_unopposed(from, to, changes)
   prove every change in changes { agrees_with(to, change) } by { faithful_agrees(from, to, change) }
   prove relocate_once(changes)
@@ -156,7 +117,6 @@ internal proof fn diff_goes_together(
     prove not is_in_place(from, to, need.node)
   }
 
-  prove meet_all_needs(from, reserved, changes, holds)
   diff_closes_no_loop(from, to, changes)
 }
 
@@ -186,7 +146,6 @@ proof fn diff_closes_no_loop(from: Volume, to: Volume, changes: [Change]) {
     }
   } by {
     kept = nodes.filter(id => to.state(id) is not none)
-    prove every id: Id { kept.has(id) == (nodes.has(id) and to.state(id) is not none) }
     prove every id: Id {
       if kept.has(id) { has_parent_among(to, id, nodes) }
     }
@@ -213,7 +172,4 @@ internal proof fn whole_diff_gives_target(
   } by {
     faithful_settles(was, now, to, change)
   }
-
-  prove every id: Id { is_in_place(now, to, id) }
-  prove every id: Id { is_up_to_date(now, to, id) }
 }

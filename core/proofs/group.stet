@@ -107,10 +107,6 @@ proof fn none_closes_a_loop(
   require every id, _ in parents { reaches_root(volume, parents, id) }
   claim close_no_loop(volume, changes, holds)
 
-  prove every id: Id {
-    if is_placed(changes, holds, id) { parents.has(id) }
-  }
-
   prove every nodes: SpecSet<Id> {
     if would_be_cut_off(volume, changes, holds, nodes) { is_cut_off_with(volume, parents, nodes) }
   }
@@ -257,7 +253,6 @@ proof fn dependents_are_forced(
   stuck =
     SpecSet.of(range_list(0, was.holds.size)).filter(i => is_stuck(volume, reserved, changes, i))
   prove every i in 0..was.holds.size { stuck.has(i) == is_stuck(volume, reserved, changes, i) }
-  prove was.is_closed(starts, stuck)
 }
 
 proof fn none_is_forced(
@@ -269,10 +264,6 @@ proof fn none_is_forced(
   require holds.size == changes.size <= 1 << 48
   require all_fit(volume, reserved, changes) and are_forced(volume, reserved, changes, holds)
   claim holds == no_holds(changes.size)
-
-  prove every i in 0..changes.size { not is_stuck(volume, reserved, changes, i) } by {
-    prove is_member(no_holds(changes.size), i)
-  }
 }
 
 proof fn all_reach_root(volume: Volume, parents: Map<Id, Id>, changes: [Change], holds: [Hold?]) {
@@ -280,15 +271,10 @@ proof fn all_reach_root(volume: Volume, parents: Map<Id, Id>, changes: [Change],
   require are_apart(changes, holds) and close_no_loop(volume, changes, holds)
   claim every id, _ in parents { reaches_root(volume, parents, id) }
 
-  prove every id: Id { is_placed(changes, holds, id) == parents.has(id) }
   prove every i, change in changes {
     if is_member(holds, i) and change.destination() is some(to) {
       parents.get(change.id()) == to.folder
     }
-  }
-
-  prove every nodes: SpecSet<Id> {
-    if is_cut_off_with(volume, parents, nodes) { would_be_cut_off(volume, changes, holds, nodes) }
   }
 }
 

@@ -32,24 +32,13 @@ spec fn relocate_all(from: Volume, to: Volume, planned: [Planned]) -> Bool {
   }
 }
 
-proof fn in_any_order(from: Volume, to: Volume, unsorted: [Planned], sorted: [Planned]) {
-  require relocate_all(from, to, unsorted) and is_permutation(sorted, unsorted)
-  claim relocate_all(from, to, sorted)
-
-  prove every id: Id { relocations_of(id, sorted) == relocations_of(id, unsorted) }
-}
-
 proof fn make_a_diff(from: Volume, to: Volume, edits: [Planned], rest: [Planned]) {
   require rewrite_all(from, to, edits) and relocate_all(from, to, rest)
   claim is_diff(from, to, (edits + rest).map(it => it.change))
 
-  changes = (edits + rest).map(it => it.change)
   prove every j, it in rest {
     every i in 0..j { may_precede(rest[i].change, it.change) }
   }
-
-  prove every i, it in edits { identical(changes[i], it.change) }
-  prove every i, it in rest { identical(changes[edits.size + i], it.change) }
 }
 
 spec fn are_removed_files(from: Volume, to: Volume, vacated: Map<Place, Seen>) -> Bool {

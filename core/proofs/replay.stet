@@ -16,10 +16,7 @@ proof fn stays_on_course(
   claim replay.heads_for(now, target, coming)
 
   all = earlier.waiting + [change] + coming
-  prove identical(all, earlier.waiting + ([change] + coming))
-    and identical(all[earlier.waiting.size], change)
   diff_is_unopposed(was, target, all)
-  prove is_unopposed(was, change)
   if change.reused_name() is none and is_free(was, earlier.reserved, change) {
     diff_without_one(was, now, target, earlier.waiting, change, coming)
   } else {

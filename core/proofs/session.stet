@@ -8,10 +8,3 @@ spec fn is_next(voyage: Voyage, done: Int, frame: [u8]) -> Bool {
   frame == change_bytes(change)
     and identical(voyage.changes[done..], [change] + voyage.changes[done + 1..])
 }
-
-proof fn comes_next(voyage: Voyage, inbox: Inbox) {
-  require inbox.is_reading(voyage.frames())
-  claim if inbox.handed_out.last() is some(frame) {
-    is_next(voyage, inbox.handed_out.size - 1, frame)
-  }
-}
