@@ -5,7 +5,7 @@
   The old name is then vacant ashore, so the ship's new file could go in. It's held all the same, as
   depending on the move, since both sides edited the document and both versions have to come back.
 - **May the search of a tangle of folder moves give up?** Finding held moves that can go together can
-  take twice as long with each move. So that one ship can't hang the shore, it stops after 4,096 tries
+  take twice as long with each move. To keep that in bounds, the shore stops after 4,096 tries
   for a move, which then stays held, though rule 3 might let it go. That takes over a dozen folder moves
   in one tangle. Random voyages that moved hundreds of folders needed 12 tries at most.
 

@@ -65,7 +65,8 @@ goes into the backup with no conflict.
   working, in a new log.
 - **The shore** applies each change as it arrives, if it passes its checks (change.stet). At the end it
   applies those that only work together, such as a trade of names or a save that keeps a backup, and
-  holds the rest (group.stet).
+  holds the rest (group.stet). If folder moves close a loop, it searches the held changes for a group
+  that can still go (tangle.stet).
 - **Resuming** is by position in the batch's bytes (inbox.stet), even in the middle of a file.
 
 test/large.stet times these, when it's built and given the argument 10. On one core:
@@ -78,31 +79,56 @@ test/large.stet times these, when it's built and given the argument 10. On one c
 | A 250 MB file replaced with noise | 0.1 s | 3.2 s | 250 MB |
 | 100,000 names rotated in one cycle | 0.0 s | 0.2 s | 2.7 MB |
 | 100,000 files saved with backups, half of them edited ashore | 0.2 s | 0.7 s | 6.0 MB |
+| 50,000 folder moves that each close a loop | 0.2 s | 0.2 s | 1.2 MB |
 
 ## What's proved
-- A replay applies a change only if the file that it overwrites or removes still has the version that
-  the change expects, and what it moves or removes is still in the expected place. A file that's moved
-  as a backup must also have a version that the move expects. A move or a removal that the shore has
-  made too also passes. That every edit gives a file a new version, that the ship expects the right
-  one, and that it marks the right moves as backups, are only tested.
-- However a batch's packets are lost, repeated or reordered, the code that reassembles it hands on its
-  bytes unchanged and in order, and none of them twice. That it cuts them into the right changes and
-  skips none, and that an old batch isn't started again, are only tested.
-- No bytes can crash the code that reads a packet or a change. Applying a forged change and reading
-  a conflict are only tested.
-- A refresh is refused exactly when the log isn't empty, a replay is under way or the volume has
+The proofs are about calls that return. That a replay comes to an end, and that nothing panics on the
+way, are only tested. The names in brackets say where the claims are, in core/.
+
+- **The trimmed log gives the full log's tree.** If the shore is as it was when the log began, then once
+  it has finished the batch, it has the tree that the ship got by doing every operation, byte for byte,
+  and has reported no conflict. That holds however the ship's packets are lost, repeated or reordered,
+  and it covers the trimming, the patches and the bytes on the wire (`replay_in_any_weather`,
+  `Shore.receive`). That `apply`, `read` and `list` treat paths as a plain file system does is only tested.
+- **A conflict holds back only what depends on it.** A change depends on another if it needs that one
+  to make its folder, vacate its name or empty the folder that it removes. What was to take a backup's
+  name depends on the backup, if the file was edited ashore. No change stays held that could go alone.
+  No group stays held that could go together, unless a move was held for closing a loop of folders, or
+  the changes contradict each other (`Replay.finish`). What's held around such a loop is only tested,
+  and so is that a real ship's changes don't contradict each other on a shore that has changed.
+- **Nothing is applied twice.** A packet that the shore has already taken, or one from an earlier batch,
+  leaves the volume alone, and an old batch is never started again. However a batch is cut into packets,
+  its changes reach the replay in order, once each, with none passed over (`Shore.receive`). Each is
+  applied at most once (`Replay.apply_together`). The ship never sends other changes under the same
+  batch's number. That it keeps sending until the shore has finished is only tested.
+- **A replay spares the shore's work.** It overwrites or removes a file only if that still has the version
+  that the change expects, and it moves or removes only what's still in the expected place. A file
+  that's moved as a backup must also have a version that the move expects. A move or a removal that the
+  shore has made too also passes. A taken name keeps its file or folder, unless a change moves or removes
+  that very one (`apply_group`). Each edit gives its file a version that its end has never given out
+  (`apply`). The ship expects the versions and places that its log began with, and marks a file's move
+  as a backup exactly if something else has its old name (`plan`, `placement`). That a held change
+  comes back to the ship, with the right reason and both versions, is only tested.
+- **Both volumes stay trees,** whatever is applied and whatever arrives, even if it's forged. Each file
+  and folder is in just one folder, under a valid name, and no folder is inside itself (`Shore`, `Ship`).
+- **A refused operation or a damaged packet changes nothing,** at either end. A packet with a wrong
+  checksum is always refused as damaged (`apply`, `receive`). That damage makes the checksum wrong is
+  only tested, and a 32-bit checksum can't catch all of it.
+- **No bytes can crash the code that reads a packet or a change.** That applying a forged change or
+  reading a conflict doesn't crash is only tested.
+- **A refresh** is refused exactly when the log isn't empty, a replay is under way or the volume has
   another name. It keeps the conflicts that haven't been taken.
 
 ## What's only tested
-- The trimmed log gives the same tree as the full one: random voyages, against a plain file system.
+- A volume allows and does what a plain file system does, and random voyages end with its tree.
 - No work is lost when both sides edit at random, and conflicts carry both versions.
 - If both sides saved a document, by any of six kinds of editor, the shore's save stays and both versions
   come back. In random voyages, a file that was edited ashore doesn't lose its name to another.
-- A conflict holds back only what depends on it: in random voyages, brute force finds no set of the held
-  changes that could have been applied. What was to take a backup's name counts as depending on it, if
-  the file was edited ashore. Some of those voyages only move folders, so that they close loops.
-- A link that loses, repeats, delays and damages packets gives the same result as a good one. Other
-  tests have the office working during a replay, and several ships replaying at once.
-- Transfers are small, and patches rebuild their files exactly.
+- Brute force finds no set of the held changes that could have been applied, even in random voyages
+  that only move folders, and so close many loops. No test reaches the search's limit, which NOTES.md
+  gives.
+- A link that loses, repeats, delays and damages packets gives the same tree and conflicts as a good
+  one. Other tests have the office working during a replay, and several ships replaying at once.
+- Transfers are small.
 
 Other indexes and sums are checked at run time, as is a `slice` that's outside its file.

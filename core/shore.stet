@@ -126,6 +126,9 @@ pub fn Shore.receive(edit self, bytes: [u8]) -> List<u8> fails LinkError {
 
   // Nothing gets round the checks and the count that `apply_together` requires.
   claim never uses apply.apply_group except [replay.Replay.apply_together]
+  claim never uses Volume.attach except [apply.apply_group]
+  claim never uses Volume.detach except [apply.apply_group]
+  claim never uses Volume.edit_file except [apply.apply_group]
 
   packet = read_packet(@name, :ship, bytes)
   header = packet.header
