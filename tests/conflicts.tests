@@ -91,6 +91,20 @@ test "a rename on one side and an edit on the other both stand" {
   expect shore.volume.read("staff/rota").text() == "Cy"
 }
 
+test "an edit stands if both sides moved its file alike, whatever has the old name" {
+  var shore = office(), ship = shore.launch()
+  both: List<Operation> = [:rename("menu", "old/menu"), :rename("prices", "menu")]
+  for move in both {
+    ship.apply(move)
+    shore.apply(move)
+  }
+
+  ship.apply(:save("old/menu", "stew"))
+  _ = ship.replay(edit shore)
+  expect summary(ship.take_conflicts()) == []
+  expect shore.volume.read("old/menu").text() == "stew"
+}
+
 test "a name that the ship only passed through causes no conflict" {
   var shore = office(), ship = shore.launch()
   ship.apply(:rename("menu", "tmp"))
