@@ -1,6 +1,6 @@
 import logbook { Conflict, Operation }
 import random
-import ./model { Act, Tree, files_of, operation, perform, random_acts, tree_of }
+import ./model { Act, Tree, files_of, operation, perform, random_act, random_acts, tree_of }
 import ./office { office, random_office }
 
 // Returns the bytes that just one file had at the start, and that neither side wrote to another.
@@ -77,6 +77,24 @@ test "conflicts in one folder hold back nothing in another" (seed: u64) {
   expect ship.take_conflicts().all(conflict => conflict.path.starts_with("busy/"))
   expect tree_of(shore.volume).filter((path, _) => path.starts_with("old/"))
     == Map.of_pairs(calm.map((path, entry) => ("old/{path}", entry)))
+}
+
+test "a shore that only made the ship's own moves and removals holds nothing" (seed: u64) {
+  var rng = random.new(seed)
+  for _ in 0..10 {
+    var shore = random_office(edit rng), ship = shore.launch(), tree = tree_of(shore.volume)
+    for _ in 0..30 {
+      act = random_act(edit rng, tree)
+      is_creation = act is :make_folder(path) | :save(path, _) and not tree.has(path)
+      if is_creation or not perform(edit tree, act) { continue }
+      ship.apply(operation(act))
+      if act is :rename(_, _) | :remove(_) { shore.apply(operation(act)) }
+    }
+
+    _ = ship.replay(edit shore)
+    expect summary(ship.take_conflicts()) == []
+    expect tree_of(shore.volume) == tree
+  }
 }
 
 test "a rename on one side and an edit on the other both stand" {
