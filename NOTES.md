@@ -16,7 +16,7 @@
    of mine that's held back comes back to me with both versions.
 3. A conflict holds back only the operations that depend on it.
 4. If we both edited a document, I get a conflict with both versions, even when my editor keeps a
-   backup. That leaves out a shore that made the same move and left the name vacant, and a name that's
+   backup. That leaves out a side that made the same move and left the name vacant, and a name that's
    only reused in a later replay.
 5. However often the link breaks, no operation is applied twice, and none is skipped.
 6. I don't pay to send what no longer matters: overwritten bytes, or files that I made and removed.
@@ -34,7 +34,8 @@
 - Any `write` or `resize` ashore counts as a change, even if it's later undone. Saving the same bytes
   doesn't. At sea, edits that cancel out aren't sent.
 - A file's contents and its name are separate changes, so one can be applied while the other is held.
-- An edit follows a file that was renamed ashore, unless something else has taken its old name.
+- An edit follows a file that was renamed ashore, unless something else has taken its old name. Even
+  then it does, if the ship made the same move.
 - A file's move is a *backup* if, in the same replay, something else of the ship's ends up with its old
   name. That means the same name in the same folder, and not in a new folder with the same path.
 - A backup is held if the file's contents have changed ashore, other than by the ship's own edits. Its

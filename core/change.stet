@@ -16,10 +16,11 @@ internal data Backup { earlier: Version, edited: Version? }
 
 // A file that ends up with a removed file's name `replaces` it, in the same change, so the shore
 // never loses the one without getting the other. A new file's patch has that file as its basis.
+// A rewrite says where its file has `moved_to` at sea, though that move is a change of its own.
 internal type Change =
   | make_folder(id: Id, to: Place)
   | make_file(id: Id, to: Place, replaces: Seen?, version: Version, patch: Patch)
-  | rewrite(file: Seen, version: Version, patch: Patch)
+  | rewrite(file: Seen, moved_to: Place?, version: Version, patch: Patch)
   | move(id: Id, from: Place, to: Place, replaces: Seen?, backup: Backup?)
   | remove(node: Seen)
 
@@ -41,14 +42,14 @@ internal data Obstacle { reason: Reason, node: Id }
 internal fn Change.id(self) -> Id {
   match self {
     :make_folder(id, _) | :make_file(id, _, _, _, _) | :move(id, _, _, _, _) => id
-    :rewrite(seen, _, _) | :remove(seen) => seen.id
+    :rewrite(seen, _, _, _) | :remove(seen) => seen.id
   }
 }
 
 internal fn Change.destination(self) -> read Place? {
   match self {
     :make_folder(_, to) | :make_file(_, to, _, _, _) | :move(_, _, to, _, _) => to
-    :rewrite(_, _, _) | :remove(_) => none
+    :rewrite(_, _, _, _) | :remove(_) => none
   }
 }
 
@@ -57,7 +58,7 @@ internal fn Change.victim(self) -> read Seen? {
   match self {
     :make_file(_, _, replaces, _, _) | :move(_, _, _, replaces, _) => try replaces
     :remove(seen) => seen
-    :make_folder(_, _) | :rewrite(_, _, _) => none
+    :make_folder(_, _) | :rewrite(_, _, _, _) => none
   }
 }
 
@@ -74,13 +75,13 @@ internal spec fn Change.relocates(self, id: Id) -> Bool { @places(id) or @remove
 
 internal spec fn Change.touches(self, id: Id) -> Bool { @id() == id or @removes(id) }
 
-internal spec fn Change.is_rewrite(self) -> Bool { self is :rewrite(_, _, _) }
+internal spec fn Change.is_rewrite(self) -> Bool { self is :rewrite(_, _, _, _) }
 
 internal spec fn Change.rewrites(self, id: Id) -> Bool { @is_rewrite() and @id() == id }
 
 // Whether this change is meant to overwrite or remove this version of a node.
 internal spec fn Change.expects(self, id: Id, version: Version) -> Bool {
-  (self is :rewrite(file, _, _) and file.id == id and file.version == version)
+  (self is :rewrite(file, _, _, _) and file.id == id and file.version == version)
     or (@victim() is some(seen) and seen.id == id and seen.version == version)
 }
 
@@ -89,7 +90,7 @@ internal spec fn Change.builds(self, volume: Volume, contents: Contents?) -> Boo
   file = contents else return false
   match self {
     :make_file(_, _, none, _, patch) => patch.rebuilds(Contents.empty(), file)
-    :make_file(_, _, some(seen), _, patch) | :rewrite(seen, _, patch) =>
+    :make_file(_, _, some(seen), _, patch) | :rewrite(seen, _, _, patch) =>
       volume.state(seen.id)?.contents is some(start) and patch.rebuilds(start, file)
     else => false
   }
@@ -115,7 +116,7 @@ internal spec fn spares_shore_work(volume: Volume, change: Change) -> Bool {
   match change {
     :make_folder(id, _) | :make_file(id, _, none, _, _) => volume.node(id) is none
     :make_file(id, _, some(seen), _, _) => volume.node(id) is none and is_as_seen(volume, seen)
-    :rewrite(seen, _, _) => volume.node(seen.id) is some(node) and node.version == seen.version
+    :rewrite(seen, _, _, _) => volume.node(seen.id) is some(node) and node.version == seen.version
     :move(id, from, to, replaces, backup) => {
       volume.node(id) is some(node)
         and (node.place == to or (node.place == from and is_expected(node.version, backup)))
@@ -145,8 +146,8 @@ internal spec fn is_unopposed(volume: Volume, change: Change) -> Bool {
     :make_file(_, _, none, _, patch) => patch.fits(Contents.empty())
     :make_file(_, _, some(seen), _, patch) =>
       volume.state(seen.id)?.contents is some(it) and patch.fits(it)
-    :rewrite(seen, _, patch) => {
-      has_no_rival(volume, seen.id, seen.place)
+    :rewrite(seen, moved_to, _, patch) => {
+      (has_no_rival(volume, seen.id, seen.place) or volume.state(seen.id)?.place == moved_to)
         and volume.state(seen.id)?.contents is some(it)
         and patch.fits(it)
     }
@@ -177,13 +178,16 @@ internal fn mismatch(volume: Volume, change: Change) -> Obstacle? {
       if replaces is some(seen) and volume.node(seen.id) is none { return gone(volume, seen) }
       unless(volume.node(id) is none and fits(patch, basis(volume, replaces)), :invalid, id)
     }
-    :rewrite(seen, _, patch) => {
+    :rewrite(seen, moved_to, _, patch) => {
       node = volume.node(seen.id) else return gone(volume, seen)
       if node.version != seen.version { return Obstacle { reason: :edited, node: seen.id } }
 
       // An edit follows a file that was renamed ashore, unless its name went to another. Then the
-      // old file is likely a backup, where the edit would never be seen.
-      if volume.occupant(seen.place) is some(other) and other != seen.id {
+      // old file is likely a backup, where the edit would never be seen. That's no danger if the
+      // ship has put the file there too.
+      if moved_to != node.place
+          and volume.occupant(seen.place) is some(other)
+          and other != seen.id {
         return Obstacle { reason: :replaced, node: other }
       }
 

@@ -33,7 +33,7 @@ internal fn plan(take log: Log, edit volume: Volume) -> List<Planned> {
 }
 
 fn rewrites(log: Log, volume: Volume) -> List<Planned> {
-  proved require log.tracks(volume) and is_tree(log.base)
+  proved require log.tracks(volume) and is_tree(log.base) and is_tree(volume)
   claim rewrite_all(log.base, volume, result)
 
   var planned = List<Planned>()
@@ -52,7 +52,9 @@ fn rewrites(log: Log, volume: Volume) -> List<Planned> {
         and earlier.contents is some(basis)
         and volume.node(id) is some(node)
         and node.body is :file(after) {
-      change = Change.rewrite(seen(id, earlier), node.version, Patch.between(basis, after, edits))
+      moved_to = if node.place == earlier.place { none } else { node.place }
+      patch = Patch.between(basis, after, edits)
+      change = Change.rewrite(seen(id, earlier), moved_to, node.version, patch)
       prove is_faithful(log.base, volume, change)
       planned.push(Planned {
         change,

@@ -34,10 +34,11 @@ fn forged_change(edit rng: random.Rng, volume: Volume) -> Change {
   victim: Seen? = if rng.chance(0.4) { Seen { id: other, place: to, version: other } } else { none }
   patch = Patch { kept: rng.below(6), size: rng.below(6), pieces: [] }
   backup = Backup { earlier: if rng.chance(0.7) { id } else { other }, edited: none }
+  moved_to: Place? = if rng.chance(0.5) { to } else { none }
   match rng.below(7) {
     0 => :make_folder(id, to)
     1 => :make_file(id, to, victim, id, patch)
-    2 => :rewrite(Seen { id, place: from, version: id }, id, patch)
+    2 => :rewrite(Seen { id, place: from, version: id }, moved_to, id, patch)
     3 => :remove(Seen { id, place: from, version: id })
     4 => :move(id, from, to, victim, backup)
     else => :move(id, from, to, victim, none)

@@ -8,7 +8,8 @@
 //   backup   the earlier version, and then 0, or 1 and the edited version
 //   piece    gap, and then 0, size and bytes, or else 1 and an offset and a length in the basis
 //   patch    kept, size, the number of pieces, the pieces
-//   change   a tag from 0 to 4, or 5 for a move with a backup, and then its case's values in order
+//   change   a tag, and then its case's values in order
+//   tag      the case's number, or 5 for a move with a backup, or 6 for a rewrite of a moved file
 
 part proofs/wire
 
@@ -26,7 +27,8 @@ internal spec fn can_be_sent(change: Change) -> Bool {
   match change {
     :make_folder(_, to) => is_name(to.name)
     :make_file(_, to, replaces, _, _) => is_name(to.name) and is_at(replaces, to)
-    :rewrite(seen, _, _) | :remove(seen) => is_name(seen.place.name)
+    :rewrite(seen, none, _, _) | :remove(seen) => is_name(seen.place.name)
+    :rewrite(seen, some(to), _, _) => is_name(seen.place.name) and is_name(to.name)
     :move(_, from, to, replaces, _) =>
       is_name(from.name) and is_name(to.name) and is_at(replaces, to)
   }
@@ -105,9 +107,10 @@ internal fn put_change(edit out: List<u8>, change: Change) {
       put_stamp(edit out, version)
       put_patch(edit out, patch)
     }
-    :rewrite(seen, version, patch) => {
-      put_size(edit out, 2)
+    :rewrite(seen, moved_to, version, patch) => {
+      put_size(edit out, if moved_to is none { 2 } else { 6 })
       put_seen(edit out, seen)
+      if moved_to is some(to) { put_place(edit out, to) }
       put_stamp(edit out, version)
       put_patch(edit out, patch)
     }
@@ -155,7 +158,11 @@ fn get_change(edit input: Cursor) -> Change {
       replaces = get_victim(edit input, to)
       :make_file(id, to, replaces, get_stamp(edit input), get_patch(edit input))
     }
-    2 => :rewrite(get_seen(edit input), get_stamp(edit input), get_patch(edit input))
+    2 | 6 => {
+      seen = get_seen(edit input)
+      moved_to = if tag == 6 { get_place(edit input) } else { none }
+      :rewrite(seen, moved_to, get_stamp(edit input), get_patch(edit input))
+    }
     3 | 5 => {
       id = get_stamp(edit input)
       from = get_place(edit input)

@@ -14,7 +14,8 @@ fn samples(id: Stamp, version: Stamp, patch: Patch) -> List<Change> {
     :make_folder(id, place),
     :make_file(id, place, none, version, patch),
     :make_file(id, place, seen, version, patch),
-    :rewrite(seen, id, patch),
+    :rewrite(seen, none, id, patch),
+    :rewrite(seen, from, id, patch),
     :move(id, from, place, none, none),
     :move(id, from, place, seen, none),
     :move(id, from, place, none, Backup { earlier: version, edited: none }),

@@ -65,8 +65,10 @@ internal spec fn change_bytes(change: Change) -> List<u8> {
         + stamp_bytes(version)
         + patch_bytes(patch)
     }
-    :rewrite(seen, version, patch) =>
+    :rewrite(seen, none, version, patch) =>
       size_bytes(2) + seen_bytes(seen) + stamp_bytes(version) + patch_bytes(patch)
+    :rewrite(seen, some(to), version, patch) =>
+      size_bytes(6) + seen_bytes(seen) + place_bytes(to) + stamp_bytes(version) + patch_bytes(patch)
     :move(id, from, to, replaces, backup) => {
       fields = stamp_bytes(id) + place_bytes(from) + place_bytes(to) + victim_bytes(replaces)
       if backup is some(it) {
