@@ -197,3 +197,12 @@ test "if the shore's editor keeps the backup, the conflict still has the shore's
     ],
   }
 }
+
+test "it has the new version even if the shore had edited what became its backup" {
+  ashore: List<Operation> = salad + [:rename("menu.txt", "menu.old"), :save("menu.txt", "Pie")]
+  at_sea: List<Operation> = [:remove("menu.txt"), :save("menu.txt", "Fish stew")]
+  rest =
+    "'menu.txt': the shore has something else in its place; ours Fish stew; theirs menu.txt=Pie"
+  expect replayed(menu, at_sea[1..], ashore).conflicts == ["couldn't edit {rest}"]
+  expect replayed(menu, at_sea, ashore).conflicts == ["couldn't create {rest}"]
+}
