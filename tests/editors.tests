@@ -40,9 +40,8 @@ test "if both sides saved a document, the shore's stays and both versions come b
     for step in saving(each(Editor.all), "stew {day}") { ship.apply(step) }
   }
 
-  editor = each(Editor.all)
   for day in 0..each(1..=2) {
-    for step in saving(editor, "salad {day}") { shore.apply(step) }
+    for step in saving(each(Editor.all), "salad {day}") { shore.apply(step) }
   }
 
   theirs = shore.volume.read("menu")
