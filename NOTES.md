@@ -46,7 +46,7 @@
   even for two folders or for equal files.
 - Removing a file and giving its name to another file is one replacement, applied or held as a whole.
 - If the shore has renamed a file and given its name to another, a held edit or replacement carries
-  that other file. But if the shore has also edited the renamed file, it carries that one.
+  that other file, even if the renamed one was edited too.
 - If several of a ship's moves close a loop with the shore's, the last one sent is held first. Any group
   of the held changes that can still go together is then applied.
 - During an interrupted replay the shore shows the changes so far, but never part of a file's edit.

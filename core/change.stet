@@ -180,18 +180,12 @@ internal fn mismatch(volume: Volume, change: Change) -> Obstacle? {
     }
     :rewrite(seen, moved_to, _, patch) => {
       node = volume.node(seen.id) else return gone(volume, seen)
-      if node.version != seen.version { return Obstacle { reason: :edited, node: seen.id } }
 
       // An edit follows a file that was renamed ashore, unless its name went to another. Then the
       // old file is likely a backup, where the edit would never be seen. That's no danger if the
       // ship has put the file there too.
-      if moved_to != node.place
-          and volume.occupant(seen.place) is some(other)
-          and other != seen.id {
-        return Obstacle { reason: :replaced, node: other }
-      }
-
-      unless(fits(patch, node.contents()), :invalid, seen.id)
+      rival = if moved_to == node.place { none } else { volume.occupant(seen.place) }
+      superseded(volume, seen, rival) else unless(fits(patch, node.contents()), :invalid, seen.id)
     }
     :move(id, from, to, _, _) => {
       node = volume.node(id) else return gone_from(volume, id, from)
@@ -216,18 +210,24 @@ fn victim_mismatch(volume: Volume, seen: Seen, successor: Id) -> Obstacle? {
     return unless(other == successor, :replaced, other)
   }
 
-  if node.version != seen.version { return Obstacle { reason: :edited, node: seen.id } }
-
   // If its name has gone to another file ashore, that one is the rival of the ship's replacement.
+  occupant = volume.occupant(seen.place)
   is_replacement = successor != seen.id
-  if is_replacement
-      and volume.occupant(seen.place) is some(other)
+  rival = if is_replacement and occupant != successor { occupant } else { none }
+  superseded(volume, seen, rival) else unless(node.place == seen.place, :moved, seen.id)
+}
+
+// Checks whether the shore has edited a node, or given its name to a rival. If it has done both, a
+// rival file is what's reported, since the edited one is likely just its backup.
+fn superseded(volume: Volume, seen: Seen, rival: Id?) -> Obstacle? {
+  is_unedited = volume.existing(seen.id).version == seen.version
+  if rival is some(other)
       and other != seen.id
-      and other != successor {
+      and (is_unedited or volume.existing(other).kind() is :file) {
     return Obstacle { reason: :replaced, node: other }
   }
 
-  unless(node.place == seen.place, :moved, seen.id)
+  unless(is_unedited, :edited, seen.id)
 }
 
 fn gone(volume: Volume, seen: Seen) -> Obstacle { gone_from(volume, seen.id, seen.place) }

@@ -53,6 +53,14 @@ test "each change is checked against its file's and its name's earlier state" {
   expect reasons(office(), after) == [none, none, :moved, :moved]
 }
 
+test "a folder that took an edited file's name isn't another version of it" {
+  var after = office()
+  after.apply(:write("menu", 0, "stew"))
+  after.apply(:rename("menu", "dinner"))
+  after.apply(:make_folder("menu"))
+  expect reasons(office(), after) == [:edited, :moved, :edited, :edited]
+}
+
 test "a change needs its folder, a vacant name, and nothing left in what it removes" {
   var shore = office()
   crew = seen(shore, "crew")
