@@ -123,6 +123,20 @@ test "an edit stands if both sides moved its file alike, whatever has the old na
   expect shore.volume.read("old/menu").text() == "stew"
 }
 
+test "a file that the shore only renamed isn't reported as gone" {
+  var shore = office(), ship = shore.launch()
+  ship.apply(:save("menu", "stew"))
+  ship.apply(:rename("menu", "lunch"))
+  shore.apply(:rename("menu", "dinner"))
+  ship.apply(:rename("prices", "menu"))
+  shore.apply(:rename("prices", "menu"))
+  _ = ship.replay(edit shore)
+  expect summary(ship.take_conflicts()) == [
+    "couldn't edit 'lunch': the shore has something else in its place",
+    "couldn't move 'menu' to 'lunch': the shore has it at 'dinner'",
+  ]
+}
+
 test "a name that the ship only passed through causes no conflict" {
   var shore = office(), ship = shore.launch()
   ship.apply(:rename("menu", "tmp"))

@@ -92,6 +92,20 @@ test "a replay resumes in the middle of a file" {
   expect shore.volume.read("photo") == ship.volume.read("photo")
 }
 
+test "a file that the shore took from an interrupted replay can be the shore's version" {
+  var shore = office(), ship = shore.launch()
+  ship.apply(:save("new", "soup"))
+  ship.apply(:remove("menu"))
+  ship.apply(:save("menu", "stew ".repeat(20)))
+  ship.receive(shore.receive(ship.next_packet(64) else panic("there are changes")))
+  shore.apply(:save("new", "salad"))
+  shore.apply(:rename("new", "menu"))
+  _ = ship.replay(edit shore)
+
+  [conflict] = ship.take_conflicts() else panic("there's one conflict")
+  expect conflict.reason == :replaced and conflict.theirs?.contents == shore.volume.read("menu")
+}
+
 test "of three ships that replay at once, one wins each name and the others hear of it" (
   seed: u64,
 ) {
