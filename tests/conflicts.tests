@@ -60,6 +60,41 @@ test "nobody's work is lost" (seed: u64) {
   }
 }
 
+// The shore repeats some of the ship's operations, and works while the replay is interrupted.
+test "each conflict's reason is true of the shore" (seed: u64) {
+  var rng = random.new(seed)
+  for _ in 0..20 {
+    var shore = random_office(edit rng), ship = shore.launch(), at_sea = tree_of(shore.volume)
+    for act in random_acts(edit rng, edit at_sea, 25) {
+      ship.apply(operation(act))
+      if act is :rename(_, _) and rng.chance(0.5) {
+        shore.apply(operation(act)) catch _ {}
+      }
+    }
+
+    // This goes last, and keeps the replay from ending before the shore's work does.
+    ship.apply(:save("z".repeat(300), ""))
+    for _ in 0..4 {
+      var ashore = tree_of(shore.volume)
+      for act in random_acts(edit rng, edit ashore, 3) { shore.apply(operation(act)) }
+      ship.receive(shore.receive(ship.next_packet(64) else panic("there's more")))
+    }
+
+    _ = ship.replay(edit shore)
+    for it in ship.take_conflicts().filter(it => it.waits_for is none) {
+      expect it.reason != :invalid
+      if it.reason is not :no_folder | :inside_itself {
+        expect (it.theirs is none) == (it.reason is :removed)
+      }
+
+      // Only in the root is a path sure to mean the same place at both ends.
+      if it.attempt is :create and it.reason is :removed and not it.path.has('/') {
+        expect shore.volume.kind(it.path) is none
+      }
+    }
+  }
+}
+
 test "conflicts in one folder hold back nothing in another" (seed: u64) {
   var rng = random.new(seed), shore = office(), calm = Tree(), start = Tree()
   for act in random_acts(edit rng, edit calm, 20) { shore.apply(operation(act.inside("old"))) }
