@@ -24,8 +24,8 @@ internal type Replay {
   waiting: List<Change> = [],
   // Each waiting change's position in the batch.
   numbers: List<Size> = [],
-  // The nodes that this batch has put in their places.
-  placed: Set<Id> = Set(),
+  // Where this batch has put each node. The shore may have moved it since.
+  placed: Map<Id, Place> = Map(),
   // The backups' old names, which nothing may take. At the end of the batch, each is released
   // unless its file was edited ashore.
   reserved: Map<Place, Id> = Map(),
@@ -251,7 +251,7 @@ fn Replay.try_waiting(edit self, edit volume: Volume) -> List<Held> {
 
     hold = holds[i] else continue
     waits_for = hold.waits_for.map(other => numbers[other])
-    if @ashore(change, hold.obstacle) is some(obstacle) {
+    if @ashore(volume, change, hold.obstacle) is some(obstacle) {
       held.push(Held { number: numbers[i], hold: Hold { obstacle, waits_for } })
     }
 
@@ -261,10 +261,11 @@ fn Replay.try_waiting(edit self, edit volume: Volume) -> List<Held> {
   held
 }
 
-// Returns the part of an obstacle that's the shore's doing. If a node's old name went to another of
-// the ship's nodes, then all that happened ashore is that it was removed.
-fn Replay.ashore(self, change: Change, obstacle: Obstacle) -> Obstacle? {
-  if obstacle.reason is not :replaced or not @placed.has(obstacle.node) { return obstacle }
+// Returns the part of an obstacle that's the shore's doing. If a node is gone, and it's the ship
+// that gave its old name to another, then all that happened ashore is that it was removed.
+fn Replay.ashore(self, volume: Volume, change: Change, obstacle: Obstacle) -> Obstacle? {
+  if obstacle.reason is not :replaced or volume.node(change.id()) is not none { return obstacle }
+  if @placed.get(obstacle.node) != volume.node(obstacle.node)?.place { return obstacle }
   if change is :remove(_) { none } else { Obstacle { reason: :removed, node: change.id() } }
 }
 
@@ -344,7 +345,7 @@ fn Replay.apply_together(
   for i, change in changes {
     if holds[i] is not none { continue }
     @applied = proof_only(@applied.with_key(numbers[i]))
-    if change.destination() is not none { @placed.add(change.id()) }
+    if change.destination() is some(to) { @placed[change.id()] = to }
   }
 }
 
