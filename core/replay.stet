@@ -142,7 +142,8 @@ internal fn Replay.finish(edit self, edit volume: Volume) -> List<Held> {
     }
   }
 
-  // A backup's old name is only kept from others if its file was edited ashore.
+  // Only a backup's old name is kept from others, and only if its file was edited ashore.
+  claim every name, _ in @reserved { (old @reserved).has(name) }
   claim every change in old @waiting {
     if change.reused_name() is some(name) and @reserved.has(name) {
       buries_edit(old volume, change)
@@ -184,16 +185,20 @@ internal fn Replay.finish(edit self, edit volume: Volume) -> List<Held> {
   }
 }
 
-// Whether none of the waiting changes could go alone, and all are reported, though a removal
-// needn't be. Unless folder moves closed a loop, no group of them could go either.
+// Whether none of the waiting changes could go alone, and all are reported, apart from a removal
+// of what's gone. Unless folder moves closed a loop, no group of them could go either.
 spec fn Replay.holds_only_what_it_must(self, volume: Volume, held: [Held]) -> Bool {
   every change in @waiting { not is_free(volume, @reserved, change) }
     and every i, number in @numbers {
-      @waiting.get(i) is some(:remove(_)) or any it in held { it.number == number }
+      is_moot(volume, @waiting.get(i)) or any it in held { it.number == number }
     }
     and (are_all_stuck(volume, @reserved, @waiting)
       or any it in held { is_for_loop(it.hold) }
       or not never_clash(volume, @waiting))
+}
+
+spec fn is_moot(volume: Volume, change: Change?) -> Bool {
+  change is some(:remove(seen)) and volume.state(seen.id) is none
 }
 
 // Applies the waiting changes that can go together, and then those that can go alone. It returns
@@ -243,6 +248,12 @@ fn Replay.try_waiting(edit self, edit volume: Volume) -> List<Held> {
         and every j in 0..i {
           holds[j] is not none and not is_free(tree, @reserved, round[j])
         }
+    }
+
+    invariant if @waiting.size == i {
+      every j in 0..i {
+        is_moot(tree, round[j]) or any it in held { it.number == numbers[j] }
+      }
     }
 
     invariant every j in 0..i {
