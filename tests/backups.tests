@@ -206,3 +206,12 @@ test "it has the new version even if the shore had edited what became its backup
   expect replayed(menu, at_sea[1..], ashore).conflicts == ["couldn't edit {rest}"]
   expect replayed(menu, at_sea, ashore).conflicts == ["couldn't create {rest}"]
 }
+
+test "the shore's file is sent once, though three conflicts carry it" {
+  at_sea = [Operation.save("menu.txt", "Leek soup")] + backup_save
+  var (ship, shore) = voyage(menu, at_sea, [:remove("menu.txt")])
+  shore.apply(:save("menu.txt", "Green salad".repeat(1000)))
+  expect ship.replay(edit shore).received < 11_100
+  conflicts = ship.take_conflicts()
+  expect conflicts.count(it => it.theirs?.contents == shore.volume.read("menu.txt")) == 3
+}
