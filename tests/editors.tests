@@ -50,6 +50,18 @@ test "if both sides saved a document, the shore's stays and both versions come b
   expect has_both(ship.take_conflicts(), ship.volume.read("menu"), theirs)
 }
 
+test "the reply is hardly larger than the shore's files in it, each counted once" {
+  var shore = office(), ship = shore.launch()
+  for day in 0..2 {
+    for step in saving(each(Editor.all), "stew {day}") { ship.apply(step) }
+    for step in saving(each(Editor.all), "salad {day}".repeat(100)) { shore.apply(step) }
+  }
+
+  traffic = ship.replay(edit shore)
+  paths = Set.of(ship.take_conflicts().filter_map(it => it.theirs?.path))
+  expect traffic.received < paths.keys().sum(path => shore.volume.read(path).size) + 100
+}
+
 // The saves take several packets, so one can arrive at any point in the other's replay.
 test "if two ships saved a document and replay at once, one's stays and the other is told" {
   var shore = office(), first = shore.launch(), second = shore.launch()
