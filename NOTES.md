@@ -51,7 +51,8 @@
   of the held changes that can still go together is then applied.
 - During an interrupted replay the shore shows the changes so far, but never part of a file's edit.
   A backup and what takes its name only show when the replay ends.
-- A conflict carries the shore's whole file, so one about a large file makes a large reply.
+- A conflict carries the shore's whole file, so one about a large file makes a large reply. A file is
+  sent once in a replay, however many conflicts carry it.
 - Until a refresh, the ship keeps its own version of what was held. Later work that builds on that is
   held too, with a reason of its own, since `waits_for` only names changes of the same batch.
 - A change or a conflict that can't be read, though its checksum is right, stops that ship's replay

@@ -3,7 +3,7 @@
 // A batch is a log that has been sealed. It never changes again, since the ship can't know how much
 // of it the shore has applied. What's done at sea in the meantime goes into a new log.
 
-import ./conflict { Conflict, read_report }
+import ./conflict { Ashore, Conflict, read_report }
 import ./diff { Voyage }
 import ./inbox { Frames, Inbox, put_frame, stream_of }
 import ./packet { LinkError, Packet }
@@ -19,6 +19,8 @@ internal type Batch {
   // How much of the stream the shore is known to have.
   internal readonly confirmed: Size = 0,
   internal readonly reports: Inbox = Inbox.new(),
+  // What the reports have carried so far, which later ones may refer to.
+  theirs: List<Ashore> = [],
   stage: Stage = :open,
   internal readonly voyage: ProofOnly<Voyage>,
 }
@@ -60,7 +62,7 @@ internal fn Batch.receive(edit self, reply: Packet, edit conflicts: List<Conflic
     if frame.is_empty() {
       @stage = :finished
     } else {
-      conflict = read_report(frame, @notes) catch _ {
+      conflict = read_report(frame, @notes, edit @theirs) catch _ {
         @stage = :broken  // Carrying on would pass over a conflict in silence.
         fail :malformed
       }

@@ -1,7 +1,8 @@
 // A change that was held back, as the shore reports it and as the ship's user sees it.
 //
 // A report is the change's number, the reason's number, an optional number of the change that it
-// waits for, and the shore's optional path with its optional patch from an empty file. Each
+// waits for, and a number for the shore's node, or 0 for none. A batch's reports count those nodes
+// from 1, and the first to name one adds its path and its optional patch from an empty file. Each
 // optional starts with a 0 or a 1.
 
 import cursor
@@ -10,7 +11,7 @@ import ./contents { Contents }
 import ./patch { Patch }
 import ./plan { Attempt, Note }
 import ./replay { Held }
-import ./volume { Volume }
+import ./volume { Id, Volume }
 import ./wire { Malformed, get_flag, get_patch, get_size, get_text, put_flag, put_patch, put_size }
 
 // What the shore has, and still keeps. A folder has no contents.
@@ -55,7 +56,8 @@ Conflict is Shown {
   }
 }
 
-internal fn write_report(volume: Volume, held: Held) -> List<u8> {
+// `sent` numbers the nodes that the batch's reports have carried so far.
+internal fn write_report(volume: Volume, held: Held, edit sent: Map<Id, Size>) -> List<u8> {
   var out = List<u8>()
   obstacle = held.hold.obstacle
   put_size(edit out, held.number)
@@ -63,20 +65,28 @@ internal fn write_report(volume: Volume, held: Held) -> List<u8> {
   put_flag(edit out, held.hold.waits_for is not none)
   if held.hold.waits_for is some(other) { put_size(edit out, other) }
 
-  has_theirs = held.hold.waits_for is none and volume.node(obstacle.node) is not none
-  put_flag(edit out, has_theirs)
-  if has_theirs {
-    cursor.put_length_prefixed(edit out, volume.path(obstacle.node))
-    contents = volume.existing(obstacle.node).contents()
-    put_flag(edit out, contents is not none)
-    if contents is some(file) { put_patch(edit out, Patch.whole(file)) }
+  if held.hold.waits_for is none and volume.node(obstacle.node) is not none {
+    is_new = not sent.has(obstacle.node)
+    put_size(edit out, sent.get_or_insert(obstacle.node, sent.size + 1))
+    if is_new { put_ashore(edit out, volume, obstacle.node) }
+  } else {
+    put_size(edit out, 0)
   }
 
   out
 }
 
-// `notes` has what the ship remembers of each change in the batch.
-internal fn read_report(bytes: [u8], notes: [Note]) -> Conflict fails Malformed {
+fn put_ashore(edit out: List<u8>, volume: Volume, id: Id) {
+  cursor.put_length_prefixed(edit out, volume.path(id))
+  contents = volume.existing(id).contents()
+  put_flag(edit out, contents is not none)
+  if contents is some(file) { put_patch(edit out, Patch.whole(file)) }
+}
+
+// `notes` has what the ship remembers of each change in the batch, and `received` has what the
+// batch's reports have carried so far.
+internal fn read_report(bytes: [u8], notes: [Note], edit received: List<Ashore>) -> Conflict
+    fails Malformed {
   var input = cursor.new(bytes)
   note = notes.get(get_size(edit input)) else fail Malformed {}
   reason = Reason.all.get(get_size(edit input)) else fail Malformed {}
@@ -85,7 +95,9 @@ internal fn read_report(bytes: [u8], notes: [Note]) -> Conflict fails Malformed 
     waits_for = (notes.get(get_size(edit input)) else fail Malformed {}).path
   }
 
-  if get_flag(edit input) { theirs = get_ashore(edit input) }
+  node = get_size(edit input)
+  if node == received.size + 1 { received.push(get_ashore(edit input)) }
+  if node > 0 { theirs = received.get(node - 1) else fail Malformed {} }
   if not input.is_at_end() { fail Malformed {} }
   Conflict { attempt: note.attempt, path: note.path, reason, waits_for, ours: note.ours, theirs }
 }

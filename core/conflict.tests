@@ -14,11 +14,17 @@ fn report(number: Size, waits_for: Size?) -> List<u8> {
   shore.apply(:save("dinner", "soup"))
   shore.apply(:write("dinner", 1 << 40, "fish"))
   obstacle = Obstacle { reason: :edited, node: shore.volume.find("dinner") }
-  write_report(shore.volume, Held { number, hold: Hold { obstacle, waits_for } })
+  var sent = Map<Id, Size>()
+  write_report(shore.volume, Held { number, hold: Hold { obstacle, waits_for } }, edit sent)
+}
+
+fn read_first(bytes: [u8]) -> Conflict {
+  var received = List<Ashore>()
+  read_report(bytes, notes(), edit received)
 }
 
 test "a conflict has both versions, and a gap in the shore's costs nothing to send" {
-  conflict = read_report(report(0, none), notes())
+  conflict = read_first(report(0, none))
   var theirs = Contents.of("soup")
   theirs.write(1 << 40, "fish")
   expect conflict.ours == Contents.of("stew")
@@ -28,17 +34,19 @@ test "a conflict has both versions, and a gap in the shore's costs nothing to se
 }
 
 test "a dependent change names the one that it waits for" {
-  conflict = read_report(report(1, 0), notes())
+  conflict = read_first(report(1, 0))
   expect conflict.waits_for == "menu" and conflict.theirs is none
   expect "{conflict}" == "couldn't move 'a' to 'b': it depends on 'menu'"
 }
 
 test "a report that's cut short, or about no change that was sent, is refused" {
   bytes = report(0, none)
-  for size in 0..bytes.size {
-    expect read_report(bytes[..size], notes()) fails Malformed {}
-  }
+  for size in 0..bytes.size { expect read_first(bytes[..size]) fails Malformed {} }
 
-  expect read_report(report(2, none), notes()) fails Malformed {}
-  expect read_report(report(1, 2), notes()) fails Malformed {}
+  expect read_first(report(2, none)) fails Malformed {}
+  expect read_first(report(1, 2)) fails Malformed {}
+}
+
+test "a report can't refer to a file that wasn't sent" {
+  expect read_first([0, 0, 0, 2]) fails Malformed {}
 }

@@ -9,7 +9,7 @@ import ./inbox { Frames, Inbox, put_frame, stream_of }
 import ./packet { LinkError, Packet }
 import ./replay { Replay }
 import ./tree { is_tree }
-import ./volume { Volume }
+import ./volume { Id, Volume }
 import ./wire { can_be_sent, change_bytes, read_change }
 
 type Stage = open | finished | broken
@@ -200,7 +200,10 @@ fn Session.finish(edit self, edit volume: Volume) {
     }
   }
 
-  var replay = replace(edit @replay, Replay.new())
-  for held in replay.finish(edit volume) { put_frame(edit @reports, write_report(volume, held)) }
+  var replay = replace(edit @replay, Replay.new()), sent = Map<Id, Size>()
+  for held in replay.finish(edit volume) {
+    put_frame(edit @reports, write_report(volume, held, edit sent))
+  }
+
   put_frame(edit @reports, [])
 }
