@@ -29,7 +29,7 @@ pub unique type Ship {
   claim is_tree(@volume) and is_tree(@log.base)
   claim @log.tracks(@volume)
   claim every method { @serial >= old @serial and @number == old @number }
-  claim if @batch is some(batch) { batch.voyage.is_exact() }
+  claim if @batch is some(batch) { batch.voyage.is_exact() and not batch.is_finished() }
   // A batch's number is never used for other changes, or again once the batch has ended.
   claim every method {
     @batches > old @batches
@@ -144,6 +144,14 @@ pub fn Ship.receive(edit self, bytes: [u8]) fails LinkError {
   // A reply with a wrong checksum is refused as damaged, and a damaged reply changes nothing.
   claim if not is_intact(old @home, :shore, bytes) { fails :damaged }
   claim if fails :damaged { identical(self, old self) }
+
+  // The ship only lets go of a batch when a reply says that the shore has all of it.
+  claim if old @batch is some(sent) and @batch is none {
+    read_packet(@home, :shore, bytes) returns last
+      and last.header.ship == @number
+      and last.header.batch == @batches
+      and last.header.received == sent.stream.size
+  }
 
   reply = read_packet(@home, :shore, bytes)
   if reply.header.ship != @number { fail :damaged }
