@@ -25,6 +25,7 @@ internal type Batch {
   internal readonly voyage: ProofOnly<Voyage>,
 }
   claim @stream == stream_of(@voyage.frames())
+  claim @stage is not :open or @reports.is_drained()
 
 internal fn Batch.of(
   take planned: List<Planned>,
@@ -55,10 +56,16 @@ internal fn Batch.is_finished(self) -> Bool { @stage is :finished }
 // Takes one of the shore's replies about this batch, and adds the conflicts that it completes.
 internal fn Batch.receive(edit self, reply: Packet, edit conflicts: List<Conflict>)
     fails LinkError {
-  if @stage is :broken or reply.header.received > @stream.size { fail :malformed }
+  claim if @is_finished() and not (old self).is_finished() { reply.header.received == @stream.size }
+
+  if @stage is :broken or not @is_possible(reply) { fail :malformed }
   @confirmed = max(@confirmed, reply.header.received)
   @reports.accept(reply.header.offset, reply.payload)
   while @stage is :open and @reports.next_frame() is some(frame) {
+    invariant if reply.payload.is_empty() {
+      @stage == old @stage and identical(@reports, old @reports)
+    }
+
     if frame.is_empty() {
       @stage = :finished
     } else {
@@ -70,4 +77,10 @@ internal fn Batch.receive(edit self, reply: Packet, edit conflicts: List<Conflic
       conflicts.push(conflict)
     }
   }
+}
+
+// A shore that replies has some of the batch. It has reports to send exactly when it has all of it.
+fn Batch.is_possible(self, reply: Packet) -> Bool {
+  received = reply.header.received
+  if reply.payload.is_empty() { 0 < received < @stream.size } else { received == @stream.size }
 }

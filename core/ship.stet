@@ -163,12 +163,15 @@ pub fn Ship.receive(edit self, bytes: [u8]) fails LinkError {
 
 // Replays everything against a shore that's in the same program.
 pub fn Ship.replay(edit self, edit shore: Shore) -> Traffic fails LinkError {
-  var traffic = Traffic { sent: 0, received: 0 }
+  var traffic = Traffic { sent: 0, received: 0 }, last = List<u8>()
   while @next_packet() is some(packet) {
+    // Nothing is lost here, so a packet that has to go twice would go forever.
+    if packet == last { fail :malformed }
     reply = shore.receive(packet)
     @receive(reply)
     traffic.sent += packet.size
     traffic.received += reply.size
+    last = packet
   }
 
   traffic

@@ -26,3 +26,20 @@ test "a ship doesn't keep sending to a shore that has passed its batch" {
   reply = shore.receive(ship.next_packet() else panic("there's a letter"))
   expect ship.receive(reply) fails :malformed
 }
+
+// Sends the first few packets of a long letter.
+fn start_replay(edit ship: Ship, edit shore: Shore, packets: Int) {
+  ship.apply(:save("letter", "Dear guest".repeat(50)))
+  for _ in 0..packets {
+    ship.receive(shore.receive(ship.next_packet(64) else panic("it's long")))
+  }
+}
+
+test "nor does a replay go on forever, if the shore lacks what another had confirmed" {
+  var home = office(), ship = home.launch(), shore = office(), local = shore.launch()
+  start_replay(edit ship, edit home, packets: 2)
+  start_replay(edit local, edit shore, packets: 1)
+  expect ship.replay(edit shore) fails :malformed
+  _ = ship.replay(edit home)
+  expect home.volume.read("letter") == ship.volume.read("letter")
+}
