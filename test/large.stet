@@ -14,6 +14,10 @@ fn main() {
   kept_backups(10_000 * scale)
   crossed_folders(5_000 * scale)
   deep_folders(500 * scale)
+
+  // These aren't scaled, since their time grows with the square of their size.
+  chained_folders(2_000)
+  ring_of_folders(4_200)
 }
 
 // Times the work at sea, and then its replay.
@@ -149,5 +153,52 @@ fn deep_folders(depth: Int) {
   var shore = Shore.new("office")
   voyage("{depth.with_commas()} folders, each inside the last", edit shore, 0, (edit ship, _) => {
     for n in 1..=depth { ship.apply(:make_folder("d/".repeat(n))) }
+  })
+}
+
+fn make_pairs(edit shore: Shore, paths: [Text]) {
+  for path in paths {
+    shore.apply(:make_folder(path))
+    shore.apply(:make_folder("{path}/in"))
+  }
+}
+
+// Turns each pair of folders inside out, and moves it to the next path. So a pair's outer folder
+// can only go with its inner one, and that only with the next pair.
+fn invert_and_shift(edit ship: Ship, paths: [Text]) {
+  for n in 1..paths.size {
+    ship.apply(:rename("{paths[n - 1]}/in", "t{n}"))
+    ship.apply(:rename(paths[n - 1], "t{n}/out"))
+  }
+
+  for n in 1..paths.size { ship.apply(:rename("t{n}", paths[n])) }
+}
+
+// The last name is taken ashore, so the search from each move follows the chain to its end.
+fn chained_folders(pairs: Int) {
+  var shore = Shore.new("office")
+  paths = List.filled_by(pairs + 1, n => n.zero_pad(4))
+  make_pairs(edit shore, paths[..pairs])
+  title = "a chain of {pairs.with_commas()} pairs of folders, all held"
+  voyage(title, edit shore, 2 * pairs, (edit ship, edit ashore) => {
+    invert_and_shift(edit ship, paths)
+    ashore.apply(:save(paths[pairs], ""))
+  })
+}
+
+// Only the move of x has to be held. But its loop has a later move, which is part of the ring, so
+// the search has to find that all of the ring can go.
+fn ring_of_folders(pairs: Int) {
+  var shore = Shore.new("office")
+  for path in ["p", "q", "q/f", "x"] { shore.apply(:make_folder(path)) }
+  paths = List.filled_by(pairs, n => if n == 0 { "q/0" } else { "p/{n}" })
+  make_pairs(edit shore, paths)
+  title = "a ring of {pairs.with_commas()} pairs of folders"
+  voyage(title, edit shore, 1, (edit ship, edit ashore) => {
+    invert_and_shift(edit ship, paths + [paths[0]])
+    ship.apply(:rename("q/f", "p/2/out/in"))
+    ship.apply(:rename("x", "q/f"))
+    ashore.apply(:rename("q", "p/5/q"))
+    ashore.apply(:rename("p", "x/p"))
   })
 }
