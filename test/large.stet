@@ -4,6 +4,9 @@
 import logbook { Ship, Shore, Volume }
 import random
 
+// Each replay takes a few seconds at most, so this leaves room for a slow or busy machine.
+const replay_limit = 60s
+
 fn main() {
   scale = if Env.args() is [arg] { arg.to_int() else panic("the scale is a number") } else { 1 }
   busy_office(10_000 * scale)
@@ -33,6 +36,7 @@ fn voyage(
   docked = Clock.monotonic()
   traffic = ship.replay(edit shore)
   end = Clock.monotonic()
+  if end - docked > replay_limit { panic("the replay took too long") }
   if ship.take_conflicts().size != conflicts { panic("the wrong number of conflicts") }
   if conflicts == 0 and not are_alike(ship.volume, shore.volume) { panic("the trees differ") }
   Console.print(
