@@ -9,8 +9,8 @@ import ./group { Hold, is_for_loop, loops, movers }
 import ./volume { Id, Place, Volume }
 
 // How many groups are tried for each move. The number of them can double with each move in a
-// tangle, and without a limit one ship could keep the shore busy for good. This covers every group
-// that 12 other moves can make.
+// tangle, and without a limit one ship could keep the shore busy for good. A move that's a loop's
+// only way out takes no try.
 const max_tries = 1 << 12
 
 type Choice = undecided | chosen | ruled_out
@@ -44,21 +44,21 @@ internal fn untangle(
   var search = Search { volume, reserved, changes, movers: movers(changes), choices }
   for change, hold in holds {
     search.tries_left = max_tries
-    if is_for_loop(hold) { _ = search.try_with(change, search.trail.size) }
+    if is_for_loop(hold) { _ = search.try_with(change, []) }
   }
 
   search.trail.filter(change => search.choices[change] is :chosen)
 }
 
-// Adds a change to the group that starts at `start` in the trail, with whatever else it takes. If
-// that can't be done, it rules the change out and returns false.
-fn Search.try_with(edit self, change: Size, start: Size) -> Bool {
+// Adds a change to the group, with whatever else it takes. If that can't be done, it rules the
+// change out and returns false. `looped` has a node from each of the group's loops.
+fn Search.try_with(edit self, change: Size, looped: [Id]) -> Bool {
   if @choices[change] is not :undecided or @tries_left == 0 { return false }
   @tries_left -= 1
   mark = @trail.size
 
   // allow(may-not-terminate): each level uses up one of the tries.
-  if @choose(change) and @open_loops(start) { return true }
+  if @open_loops(change, looped) { return true }
   for undone in @trail.split_off(mark) {
     if @choices[undone] is :chosen { @parents.swap_remove(@changes[undone].id()) }
     @choices[undone] = :undecided
@@ -68,9 +68,8 @@ fn Search.try_with(edit self, change: Size, start: Size) -> Bool {
   false
 }
 
-// Chooses a change and all that it needs. It returns false if one of those is ruled out.
-fn Search.choose(edit self, first: Size) -> Bool {
-  var wanted: List<Size> = [first]
+// Chooses some changes and all that they need. It returns false if one of those is ruled out.
+fn Search.choose(edit self, take wanted: List<Size>) -> Bool {
   while wanted.pop() is some(next) {
     if @choices[next] is :ruled_out { return false }
     if @choices[next] is :chosen { continue }
@@ -83,20 +82,26 @@ fn Search.choose(edit self, first: Size) -> Bool {
   true
 }
 
-// A loop only opens if another of its folders moves too. The loop with the fewest such moves goes
-// first, so that a hopeless group is given up early.
-fn Search.open_loops(edit self, start: Size) -> Bool {
-  moved = @trail[start..].map(change => @changes[change].id()).filter(id => @parents.has(id))
-  ways_out = loops(@volume, @parents, moved).map(nodes => {
-    nodes.filter_map(id => @movers.get(id)).filter(change => @choices[change] is :undecided)
-  })
+// Chooses a change, and opens each loop by moving another of its folders. If every loop has several
+// ways out, the one with the fewest goes first, so that a hopeless group is given up early.
+fn Search.open_loops(edit self, first: Size, take looped: List<Id>) -> Bool {
+  var forced: List<Size> = [first]
+  loop {
+    mark = @trail.size
+    if not @choose(forced) { return false }
 
-  fewest = ways_out.min_by(moves => moves.size) else return true
-  for change in fewest {
-    if @try_with(change, start) { return true }
+    // A new loop passes through a node that has just moved, so the rest needn't be looked at.
+    moved = @trail[mark..].map(change => @changes[change].id()).filter(id => @parents.has(id))
+    found = loops(@volume, @parents, looped + moved)
+    looped = found.map(nodes => nodes[0])
+    ways_out = found.map(nodes => {
+      nodes.filter_map(id => @movers.get(id)).filter(change => @choices[change] is :undecided)
+    })
+
+    fewest = ways_out.min_by(moves => moves.size) else return true
+    if fewest.size != 1 { return fewest.any(change => @try_with(change, looped)) }
+    forced = ways_out.filter(moves => moves.size == 1).map(moves => moves[0])
   }
-
-  false
 }
 
 fn Search.decide(edit self, change: Size, choice: Choice) {
