@@ -1,6 +1,6 @@
 import logbook { Conflict, Ship, Shore }
 import random
-import ./model { Tree, files_of, operation, random_acts, tree_of }
+import ./model { Tree, files_of, operation, random_act, random_acts, tree_of }
 import ./office { office, random_office }
 
 // A link that loses, repeats, delays and damages packets in both directions. Each one stays in the
@@ -163,5 +163,36 @@ test "two ships that did anything at all can replay at once, and lose no work" (
     }
 
     expect kept.has_all(files_of(tree_of(ships[i].volume)).difference(files_of(start)))
+  }
+}
+
+// The ships build on what was held, and the shore often does just what one of them did.
+test "however everyone's work interleaves, a packet only drops or adds bytes that its ship had" (
+  seed: u64,
+) {
+  var rng = random.new(seed), shore = random_office(edit rng)
+  var ships = List.filled_by(2, _ => shore.launch()), had = List.filled(2, Set<List<u8>>())
+  for _ in 0..150 {
+    i = rng.below(2)
+    edit ship = ships[i]
+    (at_sea, ashore) = (tree_of(ship.volume), tree_of(shore.volume))
+    had[i].add_all(files_of(at_sea))
+    match rng.below(10) {
+      0 => shore.apply(operation(random_act(edit rng, ashore))) catch _ {}
+      1 => ship.refresh(shore) catch :unsent_changes {}
+      2 | 3 => if ship.next_packet(64 + rng.below(200)) is some(packet) {
+        ship.receive(shore.receive(packet))
+        (before, after) = (files_of(ashore), files_of(tree_of(shore.volume)))
+        expect had[i].has_all(before.difference(after)) and had[i].has_all(after.difference(before))
+        expect ship.take_conflicts().all(it => it.reason != :invalid)
+      }
+      else => {
+        act = random_act(edit rng, at_sea)
+        ship.apply(operation(act)) catch _ {}
+        if rng.chance(0.3) {
+          shore.apply(operation(act)) catch _ {}
+        }
+      }
+    }
   }
 }
