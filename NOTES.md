@@ -1,13 +1,25 @@
 # Notes
 
 ## Open questions about the spec
+- **Should it be a conflict if a document is saved with a backup, and is also renamed?** The ship
+  renames menu to menu.bak, saves menu, and renames that to dinner. The old name is vacant, so as the
+  owner ruled, a shore's edit of menu goes with the move. But then it lies in menu.bak, and nobody is
+  told. The same goes with the sides reversed. The log could remember that a name was reused for a while.
+- **Should an edit wait for its file's move, and the move for the edit?** They're separate now. If the
+  ship renames template to letter and rewrites it, and the name letter is taken ashore, the shore's
+  template gets the letter's text. Tying them would hold more.
+- **Is a whole file small enough, in these cases?** A save that keeps a backup sends all of the new
+  file, and a conflict brings back all of the shore's, even if it was only renamed. Sending differences
+  would take another exchange, since the other end may no longer have the earlier bytes.
+- **Should the unsent part of a replay still be trimmed?** The first `next_packet` seals the log, even
+  if the link is down. A large file that's removed after that is still sent in full, and then removed.
 - **Should a backup hold back its successor if the shore has edited the file and also renamed it?**
   The old name is then vacant ashore, so the ship's new file could go in. It's held all the same, as
   depending on the move, since both sides edited the document and both versions have to come back.
 - **May the search of a tangle of folder moves give up?** Finding held moves that can go together can
   take twice as long with each move. To keep that in bounds, the shore stops after 4,096 tries
-  for a move, which then stays held, though rule 3 might let it go. That takes over a dozen folder moves
-  in one tangle. Random voyages that moved hundreds of folders needed 12 tries at most.
+  for a move, which then stays held, though rule 3 might let it go. Only a loop with several ways out
+  uses up tries. Random voyages that moved hundreds of folders needed 12 at most.
 
 ## Rules that must always hold
 1. If nobody changed anything ashore, the shore ends up with exactly the tree that replaying every
@@ -16,10 +28,11 @@
    of mine that's held back comes back to me with both versions.
 3. A conflict holds back only the operations that depend on it.
 4. If we both edited a document, I get a conflict with both versions, even when my editor keeps a
-   backup. That leaves out a side that made the same move and left the name vacant, and a name that's
-   only reused in a later replay.
+   backup. That leaves out a side that made the same move and left the name vacant, a name that's
+   only reused in a later replay, and a document that was renamed as well as saved in a new file.
 5. However often the link breaks, no operation is applied twice, and none is skipped.
 6. I don't pay to send what no longer matters: overwritten bytes, or files that I made and removed.
+   That leaves out what's in a replay that has begun.
 7. Whatever arrives over the link, the shore's volume stays a tree, and a damaged packet changes nothing.
 
 ## Other rules
@@ -57,3 +70,5 @@
   held too, with a reason of its own, since `waits_for` only names changes of the same batch.
 - A change or a conflict that can't be read, though its checksum is right, stops that ship's replay
   for good, rather than being skipped.
+- A reply that the ship's own shore couldn't have sent is refused as malformed, and the ship keeps its
+  batch. `replay` fails in the same way if it makes no progress.

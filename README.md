@@ -40,7 +40,7 @@ demo/main.stet is a longer story. Build it with `stet build demo/main.stet -o tm
 | `Shore.new(name)`, `shore.launch()` | Makes a volume, and a ship with a copy of it. There can be many ships. |
 | `apply(operation)`, on either | `:make_folder(path)`, `:save(path, bytes)`, `:write(path, offset, bytes)`, `:resize(path, size)`, `:rename(from, to)` or `:remove(path)`. One that fails changes nothing. |
 | `volume.read(path)`, `list(path)`, `kind(path)` | Reads either volume. A file's `Contents` has `size`, `bytes()`, `text()` and `slice(start, end)`. |
-| `ship.backlog()` | Says how much is in the trimmed log. |
+| `ship.backlog()` | Says how much is in the trimmed log, apart from a replay that's under way. |
 | `ship.next_packet(limit)` | Returns what to send now, or none when all is replayed. The limit is 64 bytes or more, and 64 KiB by default. |
 | `shore.receive(packet)`, `ship.receive(reply)` | Takes what arrived. Repeats and latecomers do no harm. |
 | `ship.replay(edit shore)` | Runs that loop within one program, and returns the traffic. |
@@ -48,21 +48,23 @@ demo/main.stet is a longer story. Build it with `stet build demo/main.stet -o tm
 | `ship.refresh(shore)` | Copies the shore's tree to the ship. It refuses while anything is unsent. |
 
 Packets have a checksum, but aren't compressed, encrypted or authenticated. Use a link that only your
-ships can write to. NOTES.md has the finer rules about what conflicts.
+ships can write to. **Give each `Shore.new` a name of its own, even after a restart.** A ship can't
+always tell two shores with one name apart, and may lose work to the wrong one. NOTES.md has the finer
+rules about what conflicts.
 
 Many editors save by renaming a document to a backup, and writing a new file under its name. If the
 shore has edited that document, both steps are held, and the shore's file stays as it is. **That only
 works if both steps are in the same replay,** which takes what was logged by its first `next_packet`.
 If the old name is only reused in a later one, the move counts as a plain one, and the shore's edit
-goes into the backup with no conflict.
+goes into the backup with no conflict. So it does if the new file is then renamed.
 
 ## How it works
 - **The log** (core/log.stet) has one entry for each file or folder that was touched: its earlier
   state, and the ranges written since. Overwritten ranges merge, a chain of renames becomes one, and
   what's made and then removed drops out.
 - **A replay** seals the log into a batch of changes (plan.stet). A file that was saved whole is
-  matched against its earlier bytes, so only what's new is sent (reuse.stet). The office can keep
-  working, in a new log.
+  matched against its earlier bytes, so only what's new is sent (reuse.stet), unless the earlier file
+  was kept as a backup. The office can keep working, in a new log.
 - **The shore** applies each change as it arrives, if it passes its checks (change.stet). At the end it
   applies those that only work together, such as a trade of names or a save that keeps a backup, and
   holds the rest (group.stet). If folder moves close a loop, it searches the held changes for a group
@@ -80,6 +82,9 @@ test/large.stet times these, when it's built and given the argument 10. On one c
 | 100,000 names rotated in one cycle | 0.0 s | 0.2 s | 2.7 MB |
 | 100,000 files saved with backups, half of them edited ashore | 0.2 s | 0.7 s | 6.0 MB |
 | 50,000 folder moves that each close a loop | 0.2 s | 0.2 s | 1.2 MB |
+| 4,000 folder moves, where holding each pair makes the next close a loop | 0.0 s | 0.7 s | 78 KB |
+
+The last one's time grows with the square of the chain's length.
 
 ## What's proved
 The proofs are about calls that return. That a replay comes to an end, and that nothing panics on the
@@ -100,15 +105,17 @@ way, are only tested. The names in brackets say where the claims are, in core/.
   leaves the volume alone, and an old batch is never started again. However a batch is cut into packets,
   its changes reach the replay in order, once each, with none passed over (`Shore.receive`). Each is
   applied at most once (`Replay.apply_together`). The ship never sends other changes under the same
-  batch's number. That it keeps sending until the shore has finished is only tested.
+  batch's number, and keeps a batch until a reply says that the shore has all of it (`Ship.receive`).
+  That it also waits for every conflict is only tested.
 - **A replay spares the shore's work.** It overwrites or removes a file only if that still has the version
   that the change expects, and it moves or removes only what's still in the expected place. A file
   that's moved as a backup must also have a version that the move expects. A move or a removal that the
   shore has made too also passes. A taken name keeps its file or folder, unless a change moves or removes
   that very one (`apply_group`). Each edit gives its file a version that its end has never given out
   (`apply`). The ship expects the versions and places that its log began with, and marks a file's move
-  as a backup exactly if something else has its old name (`plan`, `placement`). That a held change
-  comes back to the ship, with the right reason and both versions, is only tested.
+  as a backup exactly if something else has its old name (`plan`, `placement`). The shore lists every
+  held change, apart from a removal of what's gone (`Replay.finish`). That each comes back to the ship,
+  with the right reason and both versions, is only tested.
 - **Both volumes stay trees,** whatever is applied and whatever arrives, even if it's forged. Each file
   and folder is in just one folder, under a valid name, and no folder is inside itself (`Shore`, `Ship`).
 - **A refused operation or a damaged packet changes nothing,** at either end. A packet with a wrong
@@ -122,13 +129,14 @@ way, are only tested. The names in brackets say where the claims are, in core/.
 ## What's only tested
 - A volume allows and does what a plain file system does, and random voyages end with its tree.
 - No work is lost when both sides edit at random, and conflicts carry both versions.
-- If both sides saved a document, by any of six kinds of editor, the shore's save stays and both versions
-  come back. In random voyages, a file that was edited ashore doesn't lose its name to another.
+- A shore that only made the ship's own moves and removals holds nothing.
+- If both sides saved a document, by any mix of six kinds of editor, the shore's last save stays and both
+  versions come back. In random voyages, a file that was edited ashore doesn't lose its name to another.
 - Brute force finds no set of the held changes that could have been applied, even in random voyages
   that only move folders, and so close many loops. No test reaches the search's limit, which NOTES.md
   gives.
 - A link that loses, repeats, delays and damages packets gives the same tree and conflicts as a good
-  one. Other tests have the office working during a replay, and several ships replaying at once.
+  one. Other tests have both offices working during a replay, and several ships replaying at once.
 - Transfers are small.
 
 Other indexes and sums are checked at run time, as is a `slice` that's outside its file.
