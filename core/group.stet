@@ -149,10 +149,6 @@ fn settle(
   }
 
   verdicts.hold_mismatches(volume, changes)
-  proof if is_fair {
-    mismatches_are_forced(volume, reserved, changes, old holds, verdicts.holds)
-  }
-
   verdicts.hold_clashes(changes)
   spec checked = verdicts
   for i in 0..changes.size {
@@ -165,7 +161,6 @@ fn settle(
     if verdicts.holds[i] is none { verdicts.link_needs(volume, reserved, changes, i) }
   }
 
-  proof if is_whole { none_is_forced(volume, reserved, changes, verdicts.holds) }
   var fresh = List<Size>()
   for i, hold in verdicts.holds {
     invariant every j in 0..i { is_member(verdicts.holds, j) or fresh.has(j) }

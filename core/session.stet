@@ -132,6 +132,7 @@ internal fn Session.receive(edit self, edit volume: Volume, packet: Packet) fail
   @changes.accept(packet.header.offset, packet.payload)
   spec accepted = @changes
   while @take_frame(edit volume) {
+    // Each frame keeps the claims above, so the whole packet does.
     invariant is_tree(volume) and @stage is :open and @goes_on_from(old self)
     invariant every size: Int { @changes.has_received(size) == accepted.has_received(size) }
     invariant if accepted.is_drained() { @changes.is_drained() and identical(volume, old volume) }

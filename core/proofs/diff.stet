@@ -104,7 +104,7 @@ internal proof fn diff_goes_together(
   claim all_fit(from, reserved, changes)
 
   diff_is_unopposed(from, to, changes)
-  prove every change in changes { agrees_with(to, change) } by { faithful_agrees(from, to, change) }
+  prove every change in changes { agrees_with(to, change) }
   prove relocate_once(changes)
   prove never_clash(from, changes)
   prove every change in changes {
@@ -124,11 +124,6 @@ internal proof fn diff_goes_together(
 spec fn agrees_with(to: Volume, change: Change) -> Bool {
   (if change.destination() is some(place) { to.listed(place) == change.id() } else { true })
     and if change.victim() is some(seen) { to.state(seen.id) is none } else { true }
-}
-
-proof fn faithful_agrees(from: Volume, to: Volume, change: Change) {
-  require is_linked(from) and is_linked(to) and is_faithful(from, to, change)
-  claim agrees_with(to, change)
 }
 
 proof fn diff_closes_no_loop(from: Volume, to: Volume, changes: [Change]) {

@@ -156,18 +156,6 @@ spec fn keeps_unopposed(volume: Volume, changes: [Change], was: [Hold?], now: [H
   }
 }
 
-proof fn mismatches_are_forced(
-  volume: Volume,
-  reserved: Map<Place, Id>,
-  changes: [Change],
-  was: [Hold?],
-  now: [Hold?],
-) {
-  require was.size == changes.size and now.size == changes.size
-  require are_forced(volume, reserved, changes, was) and keeps_unopposed(volume, changes, was, now)
-  claim are_forced(volume, reserved, changes, now)
-}
-
 spec fn has_all_movers(found: Map<Id, Size>, changes: [Change]) -> Bool {
   every change in changes {
     every id: Id { found.has(id) or not change.relocates(id) }
@@ -255,27 +243,10 @@ proof fn dependents_are_forced(
   prove every i in 0..was.holds.size { stuck.has(i) == is_stuck(volume, reserved, changes, i) }
 }
 
-proof fn none_is_forced(
-  volume: Volume,
-  reserved: Map<Place, Id>,
-  changes: [Change],
-  holds: [Hold?],
-) {
-  require holds.size == changes.size <= 1 << 48
-  require all_fit(volume, reserved, changes) and are_forced(volume, reserved, changes, holds)
-  claim holds == no_holds(changes.size)
-}
-
 proof fn all_reach_root(volume: Volume, parents: Map<Id, Id>, changes: [Change], holds: [Hold?]) {
   require are_new_parents(parents, changes, holds, changes.size)
   require are_apart(changes, holds) and close_no_loop(volume, changes, holds)
   claim every id, _ in parents { reaches_root(volume, parents, id) }
-
-  prove every i, change in changes {
-    if is_member(holds, i) and change.destination() is some(to) {
-      parents.get(change.id()) == to.folder
-    }
-  }
 }
 
 // Whether going up from `start` passes just the nodes of `trail`, and then comes to `end`.

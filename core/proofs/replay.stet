@@ -19,8 +19,6 @@ proof fn stays_on_course(
   diff_is_unopposed(was, target, all)
   if change.reused_name() is none and is_free(was, earlier.reserved, change) {
     diff_without_one(was, now, target, earlier.waiting, change, coming)
-  } else {
-    prove not change.is_rewrite()
   }
 }
 
