@@ -133,8 +133,9 @@ way, are only tested. The names in brackets say where the claims are, in core/.
 - If both sides saved a document, by any mix of six kinds of editor, the shore's last save stays and both
   versions come back. In random voyages, a file that was edited ashore doesn't lose its name to another.
 - Brute force finds no set of the held changes that could have been applied, even in random voyages
-  that only move folders, and so close many loops. No test reaches the search's limit, which NOTES.md
-  gives.
+  that only move folders, and so close many loops.
+- The search of a tangle gives up at its limit, which NOTES.md gives, and each move that stays held
+  comes back.
 - A link that loses, repeats, delays and damages packets gives the same tree and conflicts as a good
   one. Other tests have both offices working during a replay, and several ships replaying at once.
 - Transfers are small.
