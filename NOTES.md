@@ -1,32 +1,17 @@
 # Notes
 
 ## Open questions about the spec
-- **Should it be a conflict if a document is saved with a backup, and is also renamed?** The ship
-  renames menu to menu.bak, saves menu, and renames that to dinner. The old name is vacant, so as the
-  owner ruled, a shore's edit of menu goes with the move. But then it lies in menu.bak, and nobody is
-  told. The same goes with the sides reversed. The log could remember that a name was reused for a while.
 - **Should an edit wait for its file's move, and the move for the edit?** They're separate now. If the
   ship renames template to letter and rewrites it, and the name letter is taken ashore, the shore's
   template gets the letter's text. Tying them would hold more.
-- **Is a whole file small enough, in these cases?** A save that keeps a backup sends all of the new
-  file, and a conflict brings back all of the shore's, even if it was only renamed. Sending differences
-  would take another exchange, since the other end may no longer have the earlier bytes.
-- **Should the unsent part of a replay still be trimmed?** The first `next_packet` seals the log, even
-  if the link is down. A large file that's removed after that is still sent in full, and then removed.
-- **Should a backup hold back its successor if the shore has edited the file and also renamed it?**
-  The old name is then vacant ashore, so the ship's new file could go in. It's held all the same, as
-  depending on the move, since both sides edited the document and both versions have to come back.
-- **May the search of a tangle of folder moves give up?** Finding held moves that can go together can
-  take twice as long with each move. To keep that in bounds, the shore stops after 4,096 tries
-  for a move, which then stays held, though rule 3 might let it go. Only a loop with several ways out
-  uses up tries. Random voyages that moved hundreds of folders needed 12 at most.
 
 ## Rules that must always hold
 1. If nobody changed anything ashore, the shore ends up with exactly the tree that replaying every
    one of my operations would have given.
 2. Nobody's work is lost. A replay never overwrites or removes what was changed ashore, and a change
    of mine that's held back comes back to me with both versions.
-3. A conflict holds back only the operations that depend on it.
+3. A conflict holds back only the operations that depend on it. That leaves out a tangle of folder
+   moves whose search gives up.
 4. If we both edited a document, I get a conflict with both versions, even when my editor keeps a
    backup. That leaves out a side that made the same move and left the name vacant, a name that's
    only reused in a later replay, and a document that was renamed as well as saved in a new file.
@@ -53,7 +38,11 @@
   name. That means the same name in the same folder, and not in a new folder with the same path.
 - A backup is held if the file's contents have changed ashore, other than by the ship's own edits. Its
   conflict says so and carries the shore's file, whatever else is in its way. What was to take the name
-  is held as depending on it. Any other move takes the shore's edits with it, as a folder's always does.
+  is held as depending on it, even if the shore has also renamed the file and left the name vacant. Any
+  other move takes the shore's edits with it, as a folder's always does.
+- A document that's saved with a backup and also renamed, by either side, raises no conflict. The other
+  side's edit goes into the backup.
+- For now, a save that keeps a backup sends the whole of the new file.
 - Moving or removing what the shore has moved elsewhere is a conflict. Renaming a folder above it isn't.
 - The same move or removal on both sides is no conflict. Making the same name on both sides is one,
   even for two folders or for equal files.
@@ -61,11 +50,15 @@
 - If the shore has renamed a file and given its name to another, a held edit or replacement carries
   that other file, even if the renamed one was edited too.
 - If several of a ship's moves close a loop with the shore's, the last one sent is held first. Any group
-  of the held changes that can still go together is then applied.
+  of the held changes that can still go together is then applied. The search for one gives up after
+  4,096 tries for a move, so that one ship can't stall the shore. Each move that stays held comes back
+  as a conflict.
+- The first `next_packet` seals the log, even if the link is down, and what it seals isn't trimmed. A
+  file that's removed after that is still sent in full, and then removed.
 - During an interrupted replay the shore shows the changes so far, but never part of a file's edit.
   A backup and what takes its name only show when the replay ends.
-- A conflict carries the shore's whole file, so one about a large file makes a large reply. A file is
-  sent once in a replay, however many conflicts carry it.
+- For now, a conflict carries the shore's whole file, even if it was only renamed. A file is sent once
+  in a replay, however many conflicts carry it.
 - Until a refresh, the ship keeps its own version of what was held. Later work that builds on that is
   held too, with a reason of its own, since `waits_for` only names changes of the same batch.
 - A change or a conflict that can't be read, though its checksum is right, stops that ship's replay

@@ -56,7 +56,8 @@ Many editors save by renaming a document to a backup, and writing a new file und
 shore has edited that document, both steps are held, and the shore's file stays as it is. **That only
 works if both steps are in the same replay,** which takes what was logged by its first `next_packet`.
 If the old name is only reused in a later one, the move counts as a plain one, and the shore's edit
-goes into the backup with no conflict. So it does if the new file is then renamed.
+goes into the backup with no conflict. Nor is there a conflict if a document is saved with a backup and
+also renamed. That goes for either side: the other side's edit ends up in the backup.
 
 ## How it works
 - **The log** (core/log.stet) has one entry for each file or folder that was touched: its earlier
