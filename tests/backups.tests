@@ -1,7 +1,7 @@
 // Saves by editors that rename the document to a backup, and write a new file under its name.
 
-import logbook { Conflict, Contents, Operation, Ship, Shore }
-import ./model { tree_of }
+import logbook { Operation }
+import ./voyage { Outcome, outcome, replay_over, replayed, voyage }
 
 const menu: List<Operation> = [:save("menu.txt", "Pea soup")]
 
@@ -15,58 +15,9 @@ const salad: List<Operation> = [:save("menu.txt", "Green salad")]
 const move_held = "couldn't move 'menu.txt' to 'menu.bak': the shore's file has changed; ours Pea soup; theirs menu.txt=Green salad"
 const creation_held = "couldn't create 'menu.txt': it depends on 'menu.bak'; ours Fish stew"
 
-// What the shore ends up with, and the conflicts. Both are sorted.
-data Outcome { files: List<Text>, conflicts: List<Text> = [] }
-
-fn voyage(at_launch: [Operation], at_sea: [Operation], ashore: [Operation]) -> (Ship, Shore) {
-  var shore = Shore.new("office")
-  for operation in at_launch { shore.apply(operation) }
-  var ship = shore.launch()
-  for operation in at_sea { ship.apply(operation) }
-  for operation in ashore { shore.apply(operation) }
-  (ship, shore)
-}
-
-fn replayed(at_launch: [Operation], at_sea: [Operation], ashore: [Operation]) -> Outcome {
-  var (ship, shore) = voyage(at_launch, at_sea, ashore)
-  _ = ship.replay(edit shore)
-  outcome(edit ship, shore)
-}
-
-fn outcome(edit ship: Ship, shore: Shore) -> Outcome {
-  files = tree_of(shore.volume).map((path, entry) => {
-    if entry is :file(bytes) { "{path}={bytes.utf8_lossy()}" } else { "{path}/" }
-  })
-
-  Outcome { files: files.sorted(), conflicts: ship.take_conflicts().map(described).sorted() }
-}
-
-fn described(conflict: Conflict) -> Text {
-  var text = "{conflict}"
-  if conflict.ours is some(file) { text.add("; ours {words(file)}") }
-  if conflict.theirs is some(it) and it.contents is some(file) {
-    text.add("; theirs {it.path}={words(file)}")
-  }
-
-  text
-}
-
-fn words(file: Contents) -> Text { file.text() else panic("these files hold text") }
-
 test "a backup isn't made of a file that was edited ashore, over any link" {
   var (ship, shore) = voyage(menu, backup_save + [:save("rota.txt", "Ann")], salad)
-  if each(true, false) {
-    var replies = 0
-    while ship.next_packet(64) is some(packet) {
-      _ = shore.receive(packet)
-      reply = shore.receive(packet)
-      replies += 1
-      if replies % 2 == 1 { ship.receive(reply) }
-    }
-  } else {
-    _ = ship.replay(edit shore)
-  }
-
+  replay_over(each(:good, :bad), edit ship, edit shore)
   expect outcome(edit ship, shore) == Outcome {
     files: ["menu.txt=Green salad", "rota.txt=Ann"],
     conflicts: [creation_held, move_held],
