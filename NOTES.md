@@ -1,9 +1,7 @@
 # Notes
 
 ## Open questions about the spec
-- **Should an edit wait for its file's move, and the move for the edit?** They're separate now. If the
-  ship renames template to letter and rewrites it, and the name letter is taken ashore, the shore's
-  template gets the letter's text. Tying them would hold more.
+None.
 
 ## Rules that must always hold
 1. If nobody changed anything ashore, the shore ends up with exactly the tree that replaying every
@@ -19,6 +17,8 @@
 6. I don't pay to send what no longer matters: overwritten bytes, or files that I made and removed.
    That leaves out what's in a replay that has begun.
 7. Whatever arrives over the link, the shore's volume stays a tree, and a damaged packet changes nothing.
+8. What I write after moving a file never reaches the shore's copy while that move is held, and it
+   comes back to me in a conflict. Only the file's own move counts, and not its folder's.
 
 ## Other rules
 - Both ends live in memory, and nothing survives a restart. An "interrupted replay" means a link that
@@ -31,9 +31,19 @@
 - Conflicts are about whole files, so edits to different ranges of one file aren't merged.
 - Any `write` or `resize` ashore counts as a change, even if it's later undone. Saving the same bytes
   doesn't. At sea, edits that cancel out aren't sent.
-- A file's contents and its name are separate changes, so one can be applied while the other is held.
-- An edit follows a file that was renamed ashore, unless something else has taken its old name. Even
-  then it does, if the ship made the same move.
+- A file's contents and its name are separate changes, and a move never waits for its edit.
+- An edit depends on its file's move if any of it was made while the file had another name or folder
+  than when the log began, even if that part was later overwritten. Saving the same bytes isn't an
+  edit. If the file ends up back in its place, there's no move to depend on.
+- If that move is held, so is the whole edit. It `waits_for` the move's path, unless the shore has
+  edited or removed the file or given its name to another, which is then its reason.
+- A move that the shore has made too counts as done, so its edit goes in. That's so even if the move
+  comes back as a conflict, because the file that it was to replace has changed.
+- After a file's move is held, its edits in later replays are held as `moved`, with both versions, unless
+  the shore has the file where the ship has it, or where the ship had it all through that edit. That lasts
+  until a refresh, or until a later move of the file goes in.
+- Any other edit follows a file that was renamed ashore, unless something else has taken its old name.
+  Even then it does, if the ship made the same move.
 - A file's move is a *backup* if, in the same replay, something else of the ship's ends up with its old
   name. That means the same name in the same folder, and not in a new folder with the same path.
 - A backup is held if the file's contents have changed ashore, other than by the ship's own edits. Its
@@ -56,11 +66,14 @@
 - The first `next_packet` seals the log, even if the link is down, and what it seals isn't trimmed. A
   file that's removed after that is still sent in full, and then removed.
 - During an interrupted replay the shore shows the changes so far, but never part of a file's edit.
-  A backup and what takes its name only show when the replay ends.
+  An edit that depends on a move shows together with it. A backup and what takes its name only show
+  when the replay ends.
 - For now, a conflict carries the shore's whole file, even if it was only renamed. A file is sent once
   in a replay, however many conflicts carry it.
 - Until a refresh, the ship keeps its own version of what was held. Later work that builds on that is
-  held too, with a reason of its own, since `waits_for` only names changes of the same batch.
+  held too, with a reason of its own, since `waits_for` only names changes of the same batch. So once an
+  edit is held, later ones are too, even if the shore then moves the file to the ship's name. The reason
+  is then `edited`, since the shore lacks the bytes that they build on.
 - A change or a conflict that can't be read, though its checksum is right, stops that ship's replay
   for good, rather than being skipped.
 - A reply that the ship's own shore couldn't have sent is refused as malformed, and the ship keeps its

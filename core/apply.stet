@@ -122,7 +122,7 @@ spec fn is_prepared(was: Volume, now: Volume, change: Change) -> Bool {
   match change {
     :make_folder(id, _) => node.contents is none and node.version == id
     :make_file(_, _, _, version, _) => change.builds(was, node.contents) and node.version == version
-    :rewrite(_, _, version, _) => {
+    :rewrite(_, _, _, version, _) => {
       change.builds(was, node.contents) and node.version == version and earlier?.place == node.place
     }
     :move(_, _, _, _, _) =>
@@ -218,7 +218,7 @@ fn prepare(edit volume: Volume, change: Change) {
       start = basis(volume, replaces) else panic("the replaced file was checked")
       volume.insert(id, Node { place, version, body: :file(patch.applied_to(start)) })
     }
-    :rewrite(seen, _, version, patch) => {
+    :rewrite(seen, _, _, version, patch) => {
       volume.edit_file(seen.id, version, (edit it) => { it = patch.applied_to(it) })
     }
     :move(id, _, _, _, _) => volume.detach(id)

@@ -8,6 +8,7 @@ import ./diff { Voyage }
 import ./inbox { Frames, Inbox, put_frame, stream_of }
 import ./packet { LinkError, Packet }
 import ./plan { Note, Planned }
+import ./unsettled { Unsettled }
 import ./volume { Volume }
 import ./wire { change_bytes, put_change }
 
@@ -54,8 +55,12 @@ internal fn Batch.of(
 internal fn Batch.is_finished(self) -> Bool { @stage is :finished }
 
 // Takes one of the shore's replies about this batch, and adds the conflicts that it completes.
-internal fn Batch.receive(edit self, reply: Packet, edit conflicts: List<Conflict>)
-    fails LinkError {
+internal fn Batch.receive(
+  edit self,
+  reply: Packet,
+  edit conflicts: List<Conflict>,
+  edit unsettled: Unsettled,
+) fails LinkError {
   claim if @is_finished() and not (old self).is_finished() { reply.header.received == @stream.size }
 
   if @stage is :broken or not @is_possible(reply) { fail :malformed }
@@ -69,12 +74,13 @@ internal fn Batch.receive(edit self, reply: Packet, edit conflicts: List<Conflic
     if frame.is_empty() {
       @stage = :finished
     } else {
-      conflict = read_report(frame, @notes, edit @theirs) catch _ {
+      (number, conflict) = read_report(frame, @notes, edit @theirs) catch _ {
         @stage = :broken  // Carrying on would pass over a conflict in silence.
         fail :malformed
       }
 
       conflicts.push(conflict)
+      unsettled.add(@notes[number])
     }
   }
 }

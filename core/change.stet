@@ -14,13 +14,20 @@ internal data Seen { id: Id, place: Place, version: Version }
 // that the ship's own edit gives it.
 internal data Backup { earlier: Version, edited: Version? }
 
+// An edit is tied to its file's place if it was made after a move that the shore may not have. If
+// it `is_after_move`, that's a move in the same batch, and the shore must have the file where that
+// puts it. Otherwise an earlier batch's move was held, and the place that the ship saw will do too.
+// `ashore` is the version that the shore's file has if nobody else has edited it. That's older than
+// the one that the ship saw, if an earlier edit was held.
+internal data Tie { is_after_move: Bool, ashore: Version }
+
 // A file that ends up with a removed file's name `replaces` it, in the same change, so the shore
 // never loses the one without getting the other. A new file's patch has that file as its basis.
 // A rewrite says where its file has `moved_to` at sea, though that move is a change of its own.
 internal type Change =
   | make_folder(id: Id, to: Place)
   | make_file(id: Id, to: Place, replaces: Seen?, version: Version, patch: Patch)
-  | rewrite(file: Seen, moved_to: Place?, version: Version, patch: Patch)
+  | rewrite(file: Seen, moved_to: Place?, tie: Tie?, version: Version, patch: Patch)
   | move(id: Id, from: Place, to: Place, replaces: Seen?, backup: Backup?)
   | remove(node: Seen)
 
@@ -42,14 +49,14 @@ internal data Obstacle { reason: Reason, node: Id }
 internal fn Change.id(self) -> Id {
   match self {
     :make_folder(id, _) | :make_file(id, _, _, _, _) | :move(id, _, _, _, _) => id
-    :rewrite(seen, _, _, _) | :remove(seen) => seen.id
+    :rewrite(seen, _, _, _, _) | :remove(seen) => seen.id
   }
 }
 
 internal fn Change.destination(self) -> read Place? {
   match self {
     :make_folder(_, to) | :make_file(_, to, _, _, _) | :move(_, _, to, _, _) => to
-    :rewrite(_, _, _, _) | :remove(_) => none
+    :rewrite(_, _, _, _, _) | :remove(_) => none
   }
 }
 
@@ -58,13 +65,18 @@ internal fn Change.victim(self) -> read Seen? {
   match self {
     :make_file(_, _, replaces, _, _) | :move(_, _, _, replaces, _) => try replaces
     :remove(seen) => seen
-    :make_folder(_, _) | :rewrite(_, _, _, _) => none
+    :make_folder(_, _) | :rewrite(_, _, _, _, _) => none
   }
 }
 
 // Returns a backup's old name, or none for any other change.
 internal fn Change.reused_name(self) -> read Place? {
   if self is :move(_, from, _, _, some(_)) { from } else { none }
+}
+
+// Whether this is an edit that depends on its file's move, which is the batch's next change.
+internal fn Change.is_after_move(self) -> Bool {
+  self is :rewrite(_, _, some(tie), _, _) and tie.is_after_move
 }
 
 internal spec fn Change.places(self, id: Id) -> Bool { @id() == id and @destination() is not none }
@@ -75,13 +87,13 @@ internal spec fn Change.relocates(self, id: Id) -> Bool { @places(id) or @remove
 
 internal spec fn Change.touches(self, id: Id) -> Bool { @id() == id or @removes(id) }
 
-internal spec fn Change.is_rewrite(self) -> Bool { self is :rewrite(_, _, _, _) }
+internal spec fn Change.is_rewrite(self) -> Bool { self is :rewrite(_, _, _, _, _) }
 
 internal spec fn Change.rewrites(self, id: Id) -> Bool { @is_rewrite() and @id() == id }
 
 // Whether this change is meant to overwrite or remove this version of a node.
 internal spec fn Change.expects(self, id: Id, version: Version) -> Bool {
-  (self is :rewrite(file, _, _, _) and file.id == id and file.version == version)
+  (self is :rewrite(file, _, _, _, _) and file.id == id and file.version == version)
     or (@victim() is some(seen) and seen.id == id and seen.version == version)
 }
 
@@ -90,7 +102,7 @@ internal spec fn Change.builds(self, volume: Volume, contents: Contents?) -> Boo
   file = contents else return false
   match self {
     :make_file(_, _, none, _, patch) => patch.rebuilds(Contents.empty(), file)
-    :make_file(_, _, some(seen), _, patch) | :rewrite(seen, _, _, patch) =>
+    :make_file(_, _, some(seen), _, patch) | :rewrite(seen, _, _, _, patch) =>
       volume.state(seen.id)?.contents is some(start) and patch.rebuilds(start, file)
     else => false
   }
@@ -116,7 +128,13 @@ internal spec fn spares_shore_work(volume: Volume, change: Change) -> Bool {
   match change {
     :make_folder(id, _) | :make_file(id, _, none, _, _) => volume.node(id) is none
     :make_file(id, _, some(seen), _, _) => volume.node(id) is none and is_as_seen(volume, seen)
-    :rewrite(seen, _, _, _) => volume.node(seen.id) is some(node) and node.version == seen.version
+    :rewrite(seen, moved_to, tie, _, _) => {
+      volume.node(seen.id) is some(node)
+        and node.version == seen.version
+        and (tie is none
+          or node.place == moved_to
+          or (node.place == seen.place and tie?.is_after_move == false))
+    }
     :move(id, from, to, replaces, backup) => {
       volume.node(id) is some(node)
         and (node.place == to or (node.place == from and is_expected(node.version, backup)))
@@ -146,7 +164,7 @@ internal spec fn is_unopposed(volume: Volume, change: Change) -> Bool {
     :make_file(_, _, none, _, patch) => patch.fits(Contents.empty())
     :make_file(_, _, some(seen), _, patch) =>
       volume.state(seen.id)?.contents is some(it) and patch.fits(it)
-    :rewrite(seen, moved_to, _, patch) => {
+    :rewrite(seen, moved_to, _, _, patch) => {
       (has_no_rival(volume, seen.id, seen.place) or volume.state(seen.id)?.place == moved_to)
         and volume.state(seen.id)?.contents is some(it)
         and patch.fits(it)
@@ -161,7 +179,7 @@ spec fn has_no_rival(volume: Volume, id: Id, place: Place) -> Bool {
 }
 
 // Checks the earlier state of the nodes that a change is about. No other change can make up for a
-// difference here.
+// difference here, except that a tied edit passes once its file's move has been applied.
 internal fn mismatch(volume: Volume, change: Change) -> Obstacle? {
   claim if result is none { is_sensible(change) and spares_shore_work(volume, change) }
   claim if is_linked(volume) { (result is none) == is_unopposed(volume, change) }
@@ -178,13 +196,20 @@ internal fn mismatch(volume: Volume, change: Change) -> Obstacle? {
       if replaces is some(seen) and volume.node(seen.id) is none { return gone(volume, seen) }
       unless(volume.node(id) is none and fits(patch, basis(volume, replaces)), :invalid, id)
     }
-    :rewrite(seen, moved_to, _, patch) => {
+    :rewrite(seen, moved_to, tied, _, patch) => {
       node = volume.node(seen.id) else return gone(volume, seen)
 
       // An edit follows a file that was renamed ashore, unless its name went to another. Then the
       // old file is likely a backup, where the edit would never be seen. That's no danger if the
       // ship has put the file there too.
       rival = if moved_to == node.place { none } else { volume.occupant(seen.place) }
+      if tied is some(tie)
+          and node.place != moved_to
+          and (tie.is_after_move or node.place != seen.place) {
+        astray = Obstacle { reason: :moved, node: seen.id }
+        return superseded(volume, Seen { ..seen, version: tie.ashore }, rival) else astray
+      }
+
       superseded(volume, seen, rival) else unless(fits(patch, node.contents()), :invalid, seen.id)
     }
     :move(id, from, to, _, _) => {

@@ -23,7 +23,7 @@ fn place(shore: Shore, path: Str) -> Place { shore.volume.locate(path) else pani
 fn reasons(before: Shore, after: Shore) -> List<Reason?> {
   menu = seen(before, "menu")
   changes: List<Change> = [
-    :rewrite(menu, none, fresh, keep_four),
+    :rewrite(menu, none, none, fresh, keep_four),
     :move(menu.id, menu.place, place(before, "crew/menu"), none, none),
     :remove(menu),
     :make_file(fresh, menu.place, menu, fresh, keep_four),

@@ -22,7 +22,8 @@ pub data Conflict {
   // The path on the ship. For a removal, it's the path that the ship found it at.
   path: Text,
   reason: Reason,
-  // If the change was held only because another one was, this is that one's path.
+  // If the change was held only because another one was, this is that one's path. An edit only
+  // ever waits for its own file's move.
   waits_for: Text?,
   // The ship's file when the change was sent. It's none for a folder or a removal.
   ours: Contents?,
@@ -39,7 +40,11 @@ Conflict is Shown {
       :remove => "remove '{@path}'"
     }
 
-    if @waits_for is some(other) { return "couldn't {what}: it depends on '{other}'" }
+    if @waits_for is some(other) {
+      helper = if @attempt is :edit_file { "the file's move" } else { "'{other}'" }
+      return "couldn't {what}: it depends on {helper}"
+    }
+
     why = match @reason {
       :edited => "the shore's file has changed"
       :moved => "the shore has it at '{@theirs?.path else ""}'"
@@ -83,12 +88,13 @@ fn put_ashore(edit out: List<u8>, volume: Volume, id: Id) {
   if contents is some(file) { put_patch(edit out, Patch.whole(file)) }
 }
 
-// `notes` has what the ship remembers of each change in the batch, and `received` has what the
-// batch's reports have carried so far.
-internal fn read_report(bytes: [u8], notes: [Note], edit received: List<Ashore>) -> Conflict
+// Returns the change's number, and its conflict. `notes` has what the ship remembers of each change
+// in the batch, and `received` has what the batch's reports have carried so far.
+internal fn read_report(bytes: [u8], notes: [Note], edit received: List<Ashore>) -> (Size, Conflict)
     fails Malformed {
   var input = cursor.new(bytes)
-  note = notes.get(get_size(edit input)) else fail Malformed {}
+  number = get_size(edit input)
+  note = notes.get(number) else fail Malformed {}
   reason = Reason.all.get(get_size(edit input)) else fail Malformed {}
   var waits_for: Text? = none, theirs: Ashore? = none
   if get_flag(edit input) {
@@ -99,7 +105,8 @@ internal fn read_report(bytes: [u8], notes: [Note], edit received: List<Ashore>)
   if node == received.size + 1 { received.push(get_ashore(edit input)) }
   if node > 0 { theirs = received.get(node - 1) else fail Malformed {} }
   if not input.is_at_end() { fail Malformed {} }
-  Conflict { attempt: note.attempt, path: note.path, reason, waits_for, ours: note.ours, theirs }
+  Note { attempt, path, ours, .. } = note
+  (number, Conflict { attempt, path, reason, waits_for, ours, theirs })
 }
 
 fn get_ashore(edit input: cursor.Cursor) -> Ashore fails Malformed {

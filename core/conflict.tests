@@ -1,11 +1,12 @@
 import ./change { Obstacle }
 import ./group { Hold }
 import ./shore { Shore }
+import ./volume { root }
 
 fn notes() -> List<Note> {
   [
-    Note { attempt: :edit_file, path: "menu", ours: Contents.of("stew") },
-    Note { attempt: :move("a"), path: "b", ours: none },
+    Note { id: root, attempt: :edit_file, path: "menu", ours: Contents.of("stew") },
+    Note { id: root, attempt: :move("a"), path: "b", ours: none },
   ]
 }
 
@@ -20,7 +21,7 @@ fn report(number: Size, waits_for: Size?) -> List<u8> {
 
 fn read_first(bytes: [u8]) -> Conflict {
   var received = List<Ashore>()
-  read_report(bytes, notes(), edit received)
+  read_report(bytes, notes(), edit received).1
 }
 
 test "a conflict has both versions, and a gap in the shore's costs nothing to send" {

@@ -94,7 +94,7 @@ internal spec fn is_faithful(from: Volume, to: Volume, change: Change) -> Bool {
         and now.version == version
         and change.builds(from, now.contents)
     }
-    :rewrite(seen, _, version, _) =>
+    :rewrite(seen, _, _, version, _) =>
       is_seen(was, seen) and now.version == version and change.builds(from, now.contents)
     :move(_, origin, place, _, backup) => {
       was is some(node)

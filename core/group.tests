@@ -5,6 +5,7 @@ import ./log { Log }
 import ./operation { perform, resolve }
 import ./plan { plan }
 import ./replay { Replay }
+import ./unsettled { Unsettled }
 import ./volume { Stamp }
 import ../tests/model { random_act, tree_of }
 
@@ -69,7 +70,7 @@ fn succeeds_edited_file(shore: Volume, held: [Change], change: Change) -> Bool {
 // Replays a log, and tries every set of the changes that were held.
 fn expect_no_more_fit(take shore: Volume, take ship: Volume, log: Log) {
   var replay = Replay.new()
-  changes = plan(log, edit ship).map(it => it.change)
+  changes = plan(log, edit ship, Unsettled.new()).map(it => it.change)
   for change in changes { replay.offer(edit shore, change) }
   held = replay.finish(edit shore).map(it => changes[it.number])
 

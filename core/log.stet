@@ -30,7 +30,13 @@ internal spec fn Edits.explain(self, basis: Contents, after: Contents) -> Bool {
 }
 
 // `earlier` is none for a node that the ship made, and `edits` is none if its bytes are untouched.
-internal data Entry { earlier: Earlier?, edits: Edits? = none }
+internal data Entry {
+  earlier: Earlier?,
+  edits: Edits? = none,
+  // The version with which the node left its earlier place. That's forgotten if it comes back with
+  // the same one, so any other version means that it was edited while it was away.
+  left_with: Version? = none,
+}
 
 internal type Log {
   internal readonly entries: Map<Id, Entry> = Map(),
@@ -113,6 +119,9 @@ internal fn Log.record(edit self, volume: Volume, step: Step) {
       if replaced is some(other) { @record_removal(volume, other) }
       edit entry = @entry(volume, id)
       is_back = entry.earlier is some(earlier) and earlier.place == place
+      version = volume.existing(id).version
+      left_with = entry.left_with else version
+      entry.left_with = if is_back and left_with == version { none } else { left_with }
       if is_back and entry.edits is none { @entries.swap_remove(id) }
     }
     :remove => @record_removal(volume, id)

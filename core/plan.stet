@@ -8,18 +8,26 @@ import ./diff { is_diff, is_faithful, is_in_place, is_removed, is_up_to_date, ma
 import ./log { Earlier, Entry, Log, is_tracked }
 import ./patch { Patch }
 import ./tree { is_tree }
+import ./unsettled { Unsettled }
 import ./volume { Id, Place, Version, Volume, path_by }
 
 // What the ship did, after trimming. A file that was both edited and moved has one of each.
 pub type Attempt = create | edit_file | move(from: Text) | remove
 
 // A change as its user knows it, which is kept in case it comes back as a conflict.
-internal data Note { attempt: Attempt, path: Text, ours: Contents? }
+internal data Note {
+  id: Id,
+  attempt: Attempt,
+  path: Text,
+  ours: Contents?,
+  // For an edit, the version that it was made against.
+  overwrites: Version? = none,
+}
 
 internal data Planned { change: Change, note: Note }
 
 // Returns the changes that turn the volume's earlier tree into its present one.
-internal fn plan(take log: Log, edit volume: Volume) -> List<Planned> {
+internal fn plan(take log: Log, edit volume: Volume, unsettled: Unsettled) -> List<Planned> {
   proved require log.tracks(volume) and is_tree(log.base) and is_tree(volume)
   claim is_diff(log.base, volume, result.map(it => it.change))
   claim is_tree(volume) and volume.only_differs_in_versions(old volume)
@@ -27,12 +35,26 @@ internal fn plan(take log: Log, edit volume: Volume) -> List<Planned> {
   log.forget_canceled_edits(edit volume)
   var rest = relocations(log, volume)
   rest.sort_by(rank)
-  edits = rewrites(log, volume)
+  edits = rewrites(log, volume, unsettled)
   proof make_a_diff(log.base, volume, edits, rest)
-  edits + rest
+  merged(edits, rest)
 }
 
-fn rewrites(log: Log, volume: Volume) -> List<Planned> {
+// Edits go first, since they're checked against names that the other changes may reuse. But one
+// that depends on its file's move goes just before that, so that the shore can show both at once.
+fn merged(take edits: List<Planned>, take rest: List<Planned>) -> List<Planned> {
+  var positions = Map<Id, Size>()
+  for i, it in rest { positions[it.change.id()] = i }
+  var planned = edits + rest
+  planned.sort_by_int(it => {
+    is_first = it.note.attempt is :edit_file and not it.change.is_after_move()
+    if is_first { -1 } else { positions[it.change.id()] }
+  })
+
+  planned
+}
+
+fn rewrites(log: Log, volume: Volume, unsettled: Unsettled) -> List<Planned> {
   proved require log.tracks(volume) and is_tree(log.base) and is_tree(volume)
   claim rewrite_all(log.base, volume, result)
 
@@ -53,13 +75,14 @@ fn rewrites(log: Log, volume: Volume) -> List<Planned> {
         and volume.node(id) is some(node)
         and node.body is :file(after) {
       moved_to = if node.place == earlier.place { none } else { node.place }
+      is_after_move = moved_to is not none and entry.left_with != node.version
+      tie = unsettled.tie(id, earlier.version, is_after_move)
       patch = Patch.between(basis, after, edits)
-      change = Change.rewrite(seen(id, earlier), moved_to, node.version, patch)
+      change = Change.rewrite(seen(id, earlier), moved_to, tie, node.version, patch)
       prove is_faithful(log.base, volume, change)
-      planned.push(Planned {
-        change,
-        note: Note { attempt: :edit_file, path: volume.path(id), ours: after },
-      })
+      path = volume.path(id)
+      note = Note { id, attempt: :edit_file, path, ours: after, overwrites: earlier.version }
+      planned.push(Planned { change, note })
     }
   }
 
@@ -107,7 +130,7 @@ fn relocations(log: Log, volume: Volume) -> List<Planned> {
     earlier = earlier_state(entry)
     was_replaced = earlier.contents is not none and not vacated.has(earlier.place)
     if was_replaced { continue }
-    note = Note { attempt: :remove, path: earlier_path(log, volume, id), ours: none }
+    note = Note { id, attempt: :remove, path: earlier_path(log, volume, id), ours: none }
     planned.push(Planned { change: :remove(seen(id, earlier)), note })
   }
 
@@ -140,19 +163,19 @@ fn placement(log: Log, volume: Volume, id: Id, replaces: Seen?) -> Planned {
   path = volume.path(id)
   earlier = entry.earlier else return Planned {
     change: creation(log, volume, id, replaces),
-    note: Note { attempt: :create, path, ours },
+    note: Note { id, attempt: :create, path, ours },
   }
 
   edited = if entry.edits is none { none } else { node.version }
   is_backup = ours is not none and volume.occupant(earlier.place) is not none
   backup = if is_backup { Backup { earlier: earlier.version, edited } } else { none }
-  note = Note { attempt: :move(earlier_path(log, volume, id)), path, ours }
+  note = Note { id, attempt: :move(earlier_path(log, volume, id)), path, ours }
   Planned { change: :move(id, earlier.place, node.place, replaces, backup), note }
 }
 
-// Edits go first, and then removals from the leaves up, since both are checked against names that
-// the other changes may reuse. Backups are next, so that the shore can reserve their old names. The
-// rest go from the root down, so that few wait for their folder.
+// Removals go first, from the leaves up, since they too are checked against names that the other
+// changes may reuse. Backups are next, so that the shore can reserve their old names. The rest go
+// from the root down, so that few wait for their folder.
 fn rank(planned: Planned) -> (Int, Int) {
   depth = planned.note.path.size
   match planned.note.attempt {

@@ -14,7 +14,7 @@ fn plan_for(operations: [Operation]) -> List<Planned> {
     perform(edit volume, step, stamp)
   }
 
-  plan(log, edit volume)
+  plan(log, edit volume, Unsettled.new())
 }
 
 fn summary(operations: [Operation]) -> List<Text> {

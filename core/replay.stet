@@ -3,6 +3,7 @@
 // A change is applied as it arrives, if it can be. The others wait for the end of the batch, since
 // some only work together, as when two files have traded names. A backup always waits, and so does
 // whatever takes its old name. Otherwise another ship's edit could follow the file between the two.
+// An edit that depends on its file's move arrives just before it, and is applied just after it.
 
 part proofs/replay
 
@@ -29,6 +30,8 @@ internal type Replay {
   // The backups' old names, which nothing may take. At the end of the batch, each is released
   // unless its file was edited ashore.
   reserved: Map<Place, Id> = Map(),
+  // The files that had nothing against their tied edits but their place, when the batch ended.
+  astray: Set<Id> = Set(),
   // The batch so far, and the positions in it of the changes that have been applied.
   internal readonly offered: ProofOnly<List<Change>> = proof_only([]),
   internal readonly applied: ProofOnly<SpecSet<Size>> = proof_only(SpecSet<Size>()),
@@ -76,8 +79,8 @@ internal spec fn Replay.heads_for(self, volume: Volume, target: Volume, coming: 
     }
 }
 
-// What `offer` does to the waiting changes, the reserved names and the volume.
-spec fn took_offer(
+// What `admit` does to the waiting changes, the reserved names and the volume.
+spec fn admitted(
   earlier: Replay,
   was: Volume,
   replay: Replay,
@@ -104,9 +107,35 @@ internal fn Replay.offer(edit self, edit volume: Volume, take change: Change) {
   proved require is_tree(volume) and @accounts_for_all()
   claim is_tree(volume) and @accounts_for_all() and @remembers(old self)
   claim identical(@offered, old @offered + [change])
+  claim every target: Volume {
+    every coming: List<Change> {
+      if (old self).heads_for(old volume, target, [change] + coming) {
+        @heads_for(volume, target, coming)
+      }
+    }
+  }
+
+  @admit(edit volume, change)
+  @release_edit(edit volume)
+}
+
+// If the latest change was applied, and the one before is an edit that was waiting for it, that's
+// tried again.
+fn Replay.release_edit(edit self, edit volume: Volume) {
+  if @numbers.last() == @count - 2 and @waiting.last() is some(last) and last.is_after_move() {
+    number = @numbers.remove(@numbers.size - 1)
+    @try_alone(edit volume, @waiting.remove(@waiting.size - 1), number)
+  }
+}
+
+// Applies a change, or has it wait.
+fn Replay.admit(edit self, edit volume: Volume, take change: Change) {
+  proved require is_tree(volume) and @accounts_for_all()
+  claim is_tree(volume) and @accounts_for_all() and @remembers(old self)
+  claim identical(@offered, old @offered + [change])
 
   // A change that has nothing in its way is applied at once, unless it's a backup. Any other waits.
-  claim took_offer(old self, old volume, self, volume, change)
+  claim admitted(old self, old volume, self, volume, change)
   claim every target: Volume {
     every coming: List<Change> {
       if (old self).heads_for(old volume, target, [change] + coming) {
@@ -161,6 +190,12 @@ internal fn Replay.finish(edit self, edit volume: Volume) -> List<Held> {
       @reserved.swap_remove(name)
     }
   }
+
+  // This has to be seen now, before the ship's own files take the backups' old names.
+  @astray = Set.of(@waiting.filter_map(change => {
+    is_tied = change is :rewrite(_, _, some(_), _, _)
+    if is_tied and mismatch(volume, change)?.reason == :moved { change.id() } else { none }
+  }))
 
   prove every target: Volume {
     if (old self).heads_for(volume, target, []) {
@@ -261,8 +296,12 @@ fn Replay.try_waiting(edit self, edit volume: Volume) -> List<Held> {
     }
 
     hold = holds[i] else continue
-    waits_for = hold.waits_for.map(other => numbers[other])
     if @ashore(volume, change, hold.obstacle) is some(obstacle) {
+      // An edit's move is the next change, and if that's still here, it's held too.
+      next = numbers[i] + 1
+      needs_next =
+        obstacle.reason is :moved and change.is_after_move() and numbers.get(i + 1) == next
+      waits_for = if needs_next { next } else { hold.waits_for.map(other => numbers[other]) }
       held.push(Held { number: numbers[i], hold: Hold { obstacle, waits_for } })
     }
 
@@ -272,9 +311,15 @@ fn Replay.try_waiting(edit self, edit volume: Volume) -> List<Held> {
   held
 }
 
-// Returns the part of an obstacle that's the shore's doing. If a node is gone, and it's the ship
-// that gave its old name to another, then all that happened ashore is that it was removed.
+// Returns the part of an obstacle that's the shore's doing. If it's the ship that gave a node's old
+// name to another, then all that happened ashore is that it was moved or removed.
 fn Replay.ashore(self, volume: Volume, change: Change, obstacle: Obstacle) -> Obstacle? {
+  if change is :rewrite(seen, _, _, _, _)
+      and obstacle.reason is :replaced
+      and @astray.has(seen.id) {
+    return Obstacle { reason: :moved, node: seen.id }
+  }
+
   if obstacle.reason is not :replaced or volume.node(change.id()) is not none { return obstacle }
   if @placed.get(obstacle.node) != volume.node(obstacle.node)?.place { return obstacle }
   if change is :remove(_) { none } else { Obstacle { reason: :removed, node: change.id() } }

@@ -1,6 +1,7 @@
 import ./log { Log }
 import ./operation { Operation, perform, resolve }
 import ./plan { plan }
+import ./unsettled { Unsettled }
 import ./volume { Stamp }
 
 // Performs operations on a volume, and returns their log.
@@ -29,7 +30,7 @@ fn replayed(at_sea: [Operation], ashore: [Operation]) -> (List<Text>, List<Text>
   var ship = copy shore
   log = run(edit ship, 2, at_sea)
   _ = run(edit shore, 3, ashore)
-  planned = plan(log, edit ship)
+  planned = plan(log, edit ship, Unsettled.new())
   for each in planned { replay.offer(edit shore, each.change) }
   held = replay.finish(edit shore).map(it => {
     cause = it.hold.waits_for.map(other => " after {planned[other].note.path}") else ""
@@ -76,8 +77,8 @@ test "a folder that can't be made holds back what goes in it, and nothing else" 
   ]
   expect replayed(at_sea, [:save("n", "N")])
     == (
-      ["a=A!", "d/e/b=B", "n=N", "y=Y"],
-      ["n name_taken", "n/x no_folder after n", "n/a no_folder after n"],
+      ["a=A", "d/e/b=B", "n=N", "y=Y"],
+      ["n name_taken", "n/x no_folder after n", "n/a moved after n/a", "n/a no_folder after n"],
     )
 }
 

@@ -1,7 +1,7 @@
 // What the shore does with packets whose checksum is right, but that no ship would send.
 
 import random
-import ./change { Backup, Change, Seen }
+import ./change { Backup, Change, Seen, Tie }
 import ./packet { Header, write_packet }
 import ./patch { Patch }
 import ./shore { Shore }
@@ -35,10 +35,16 @@ fn forged_change(edit rng: random.Rng, volume: Volume) -> Change {
   patch = Patch { kept: rng.below(6), size: rng.below(6), pieces: [] }
   backup = Backup { earlier: if rng.chance(0.7) { id } else { other }, edited: none }
   moved_to: Place? = if rng.chance(0.5) { to } else { none }
+  tie: Tie? = if rng.chance(0.5) {
+    Tie { is_after_move: rng.chance(0.5), ashore: id }
+  } else {
+    none
+  }
+
   match rng.below(7) {
     0 => :make_folder(id, to)
     1 => :make_file(id, to, victim, id, patch)
-    2 => :rewrite(Seen { id, place: from, version: id }, moved_to, id, patch)
+    2 => :rewrite(Seen { id, place: from, version: id }, moved_to, tie, id, patch)
     3 => :remove(Seen { id, place: from, version: id })
     4 => :move(id, from, to, victim, backup)
     else => :move(id, from, to, victim, none)

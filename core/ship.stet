@@ -9,6 +9,7 @@ import ./packet { Header, LinkError, PacketSize, is_intact, read_packet, write_p
 import ./plan { plan }
 import ./shore { Shore }
 import ./tree { is_tree }
+import ./unsettled { Unsettled }
 import ./volume { PathError, Stamp, Volume }
 
 const default_packet_size = 64 * 1024
@@ -25,6 +26,7 @@ pub unique type Ship {
   internal readonly batch: Batch? = none,
   internal readonly batches: Size = 0,
   conflicts: List<Conflict> = [],
+  unsettled: Unsettled = Unsettled.new(),
 }
   claim is_tree(@volume) and is_tree(@log.base)
   claim @log.tracks(@volume)
@@ -132,9 +134,10 @@ fn Ship.seal(edit self) {
   claim @has_sealed(old self)
 
   from = @log.base
-  planned = plan(replace(edit @log, Log.new(@volume)), edit @volume)
+  planned = plan(replace(edit @log, Log.new(@volume)), edit @volume, @unsettled)
   @log = Log.new(@volume)  // Planning may have changed some versions.
   if planned.is_empty() { return }
+  @unsettled.start_batch(planned)
   @batch = Batch.of(planned, from, proof_only(@volume))
   @batches += 1
 }
@@ -157,7 +160,7 @@ pub fn Ship.receive(edit self, bytes: [u8]) fails LinkError {
   if reply.header.ship != @number { fail :damaged }
   if reply.header.batch != @batches { return }
   edit batch = @batch else return
-  batch.receive(reply, edit @conflicts)
+  batch.receive(reply, edit @conflicts, edit @unsettled)
   if batch.is_finished() { @batch = none }
 }
 
@@ -191,4 +194,5 @@ pub fn Ship.refresh(edit self, shore: Shore) fails RefreshError {
   if @batch is not none or not @log.entries.is_empty() { fail :unsent_changes }
   @volume = shore.volume
   @log = Log.new(@volume)
+  @unsettled = Unsettled.new()
 }

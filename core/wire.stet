@@ -6,16 +6,18 @@
 //   seen     id, place, version
 //   victim   0, or 1 with the id and version of the file that's at the change's destination
 //   backup   the earlier version, and then 0, or 1 and the edited version
+//   tie      0, or 1 if it's after a move in the same batch, and then the version ashore
 //   piece    gap, and then 0, size and bytes, or else 1 and an offset and a length in the basis
 //   patch    kept, size, the number of pieces, the pieces
 //   change   a tag, and then its case's values in order
-//   tag      the case's number, or 5 for a move with a backup, or 6 for a rewrite of a moved file
+//   tag      the case's number, or 5 for a move with a backup, or 6 for a rewrite of a moved file.
+//            A rewrite with a tie has 7 in place of 2, and 8 in place of 6
 
 part proofs/wire
 
 import cursor { Cursor }
 import leb128
-import ./change { Backup, Change, Seen }
+import ./change { Backup, Change, Seen, Tie }
 import ./patch { Patch, Piece, ReusedLength, Source }
 import ./volume { Place, Stamp, is_name }
 
@@ -27,8 +29,8 @@ internal spec fn can_be_sent(change: Change) -> Bool {
   match change {
     :make_folder(_, to) => is_name(to.name)
     :make_file(_, to, replaces, _, _) => is_name(to.name) and is_at(replaces, to)
-    :rewrite(seen, none, _, _) | :remove(seen) => is_name(seen.place.name)
-    :rewrite(seen, some(to), _, _) => is_name(seen.place.name) and is_name(to.name)
+    :rewrite(seen, none, _, _, _) | :remove(seen) => is_name(seen.place.name)
+    :rewrite(seen, some(to), _, _, _) => is_name(seen.place.name) and is_name(to.name)
     :move(_, from, to, replaces, _) =>
       is_name(from.name) and is_name(to.name) and is_at(replaces, to)
   }
@@ -107,10 +109,11 @@ internal fn put_change(edit out: List<u8>, change: Change) {
       put_stamp(edit out, version)
       put_patch(edit out, patch)
     }
-    :rewrite(seen, moved_to, version, patch) => {
-      put_size(edit out, if moved_to is none { 2 } else { 6 })
+    :rewrite(seen, moved_to, tie, version, patch) => {
+      put_size(edit out, rewrite_tag(moved_to is not none, tie is not none))
       put_seen(edit out, seen)
       if moved_to is some(to) { put_place(edit out, to) }
+      if tie is some(it) { put_tie(edit out, it) }
       put_stamp(edit out, version)
       put_patch(edit out, patch)
     }
@@ -127,6 +130,13 @@ internal fn put_change(edit out: List<u8>, change: Change) {
       put_seen(edit out, seen)
     }
   }
+}
+
+table rewrite_tag(is_moved: Bool, is_tied: Bool) -> Size {
+  false | false => 2
+  true  | false => 6
+  false | true  => 7
+  true  | true  => 8
 }
 
 // Reads a change that takes up all of `bytes`.
@@ -158,10 +168,11 @@ fn get_change(edit input: Cursor) -> Change {
       replaces = get_victim(edit input, to)
       :make_file(id, to, replaces, get_stamp(edit input), get_patch(edit input))
     }
-    2 | 6 => {
+    2 | 6 | 7 | 8 => {
       seen = get_seen(edit input)
-      moved_to = if tag == 6 { get_place(edit input) } else { none }
-      :rewrite(seen, moved_to, get_stamp(edit input), get_patch(edit input))
+      moved_to = if tag is 6 | 8 { get_place(edit input) } else { none }
+      tie = if tag is 7 | 8 { get_tie(edit input) } else { none }
+      :rewrite(seen, moved_to, tie, get_stamp(edit input), get_patch(edit input))
     }
     3 | 5 => {
       id = get_stamp(edit input)
@@ -267,6 +278,23 @@ fn get_backup(edit input: Cursor) -> Backup {
 
   earlier = get_stamp(edit input)
   Backup { earlier, edited: if get_flag(edit input) { get_stamp(edit input) } else { none } }
+}
+
+fn put_tie(edit out: List<u8>, tie: Tie) {
+  claim out == old out + tie_bytes(tie)
+
+  put_flag(edit out, tie.is_after_move)
+  put_stamp(edit out, tie.ashore)
+}
+
+fn get_tie(edit input: Cursor) -> Tie {
+  claim every sent: Tie {
+    if (old input.rest).starts_with(tie_bytes(sent)) {
+      succeeds and result == sent and old input.rest == tie_bytes(sent) + input.rest
+    }
+  }
+
+  Tie { is_after_move: get_flag(edit input), ashore: get_stamp(edit input) }
 }
 
 internal fn put_patch(edit out: List<u8>, patch: Patch) {

@@ -14,8 +14,10 @@ fn samples(id: Stamp, version: Stamp, patch: Patch) -> List<Change> {
     :make_folder(id, place),
     :make_file(id, place, none, version, patch),
     :make_file(id, place, seen, version, patch),
-    :rewrite(seen, none, id, patch),
-    :rewrite(seen, from, id, patch),
+    :rewrite(seen, none, none, id, patch),
+    :rewrite(seen, from, none, id, patch),
+    :rewrite(seen, none, Tie { is_after_move: false, ashore: version }, id, patch),
+    :rewrite(seen, from, Tie { is_after_move: true, ashore: version }, id, patch),
     :move(id, from, place, none, none),
     :move(id, from, place, seen, none),
     :move(id, from, place, none, Backup { earlier: version, edited: none }),

@@ -20,7 +20,7 @@ proof fn stays_faithful(was: Volume, now: Volume, to: Volume, change: Change) {
 
   claim is_faithful(now, to, change)
 
-  if change is :make_file(_, _, some(seen), _, patch) | :rewrite(seen, _, _, patch)
+  if change is :make_file(_, _, some(seen), _, patch) | :rewrite(seen, _, _, _, patch)
       and was.state(seen.id)?.contents is some(basis)
       and now.state(seen.id)?.contents is some(other)
       and to.state(change.id())?.contents is some(after) {

@@ -11,7 +11,7 @@ proof fn stays_on_course(
   target: Volume,
   coming: [Change],
 ) {
-  require is_tree(was) and took_offer(earlier, was, replay, now, change)
+  require is_tree(was) and admitted(earlier, was, replay, now, change)
   require earlier.heads_for(was, target, [change] + coming)
   claim replay.heads_for(now, target, coming)
 

@@ -33,6 +33,8 @@ spec fn backup_bytes(backup: Backup) -> List<u8> {
   stamp_bytes(backup.earlier) + flag_bytes(true) + stamp_bytes(edited)
 }
 
+spec fn tie_bytes(tie: Tie) -> List<u8> { flag_bytes(tie.is_after_move) + stamp_bytes(tie.ashore) }
+
 spec fn source_bytes(source: Source) -> List<u8> {
   match source {
     :bytes(bytes) => flag_bytes(false) + counted_bytes(bytes)
@@ -65,10 +67,16 @@ internal spec fn change_bytes(change: Change) -> List<u8> {
         + stamp_bytes(version)
         + patch_bytes(patch)
     }
-    :rewrite(seen, none, version, patch) =>
-      size_bytes(2) + seen_bytes(seen) + stamp_bytes(version) + patch_bytes(patch)
-    :rewrite(seen, some(to), version, patch) =>
-      size_bytes(6) + seen_bytes(seen) + place_bytes(to) + stamp_bytes(version) + patch_bytes(patch)
+    :rewrite(seen, moved_to, tie, version, patch) => {
+      head = match (moved_to, tie) {
+        (none, none) => size_bytes(2) + seen_bytes(seen)
+        (some(to), none) => size_bytes(6) + seen_bytes(seen) + place_bytes(to)
+        (none, some(it)) => size_bytes(7) + seen_bytes(seen) + tie_bytes(it)
+        (some(to), some(it)) => size_bytes(8) + seen_bytes(seen) + place_bytes(to) + tie_bytes(it)
+      }
+
+      head + stamp_bytes(version) + patch_bytes(patch)
+    }
     :move(id, from, to, replaces, backup) => {
       fields = stamp_bytes(id) + place_bytes(from) + place_bytes(to) + victim_bytes(replaces)
       if backup is some(it) {
