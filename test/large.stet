@@ -15,6 +15,7 @@ fn main() {
   rotated_names(10_000 * scale, has_conflict: false)
   rotated_names(10_000 * scale, has_conflict: true)
   kept_backups(10_000 * scale)
+  renamed_and_edited(10_000 * scale)
   crossed_folders(5_000 * scale)
   deep_folders(500 * scale)
 
@@ -136,6 +137,20 @@ fn kept_backups(files: Int) {
       ship.apply(:rename("{n}", "{n}.bak"))
       ship.apply(:save("{n}", "stew"))
       if n % 2 == 0 { ashore.apply(:save("{n}", "salad")) }
+    }
+  })
+}
+
+// Each file that the shore moves holds back two changes: the ship's move, and its edit.
+fn renamed_and_edited(files: Int) {
+  var shore = Shore.new("office")
+  for n in 0..files { shore.apply(:save("{n}", "Ann")) }
+  title = "{files.with_commas()} files renamed and then edited, half of them moved ashore"
+  voyage(title, edit shore, files, (edit ship, edit ashore) => {
+    for n in 0..files {
+      ship.apply(:rename("{n}", "new {n}"))
+      ship.apply(:save("new {n}", "Bo"))
+      if n % 2 == 0 { ashore.apply(:rename("{n}", "old {n}")) }
     }
   })
 }

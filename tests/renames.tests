@@ -85,3 +85,110 @@ test "an edit in a later replay is held too, until a refresh" {
   replay_over(link, edit ship, edit shore)
   expect outcome(edit ship, shore) == Outcome { files: ["old/", "old/jan8=Ann, Dev"] }
 }
+
+test "an edit is held whole if any of it was made away from the file's first place" {
+  at_sea: List<Operation> = match each(0, 1) {
+    0 => [Operation.save("jan8", "B")] + renaming + [:write("jan15", 1, "o")]
+    else =>
+      renaming + [:save("jan15", "B"), :rename("jan15", "jan8"), :write("jan8", 1, "o")] + renaming
+  }
+
+  expect after([at_sea], filing)
+    == Outcome { files: ["old/", "old/jan8=Ann"], conflicts: [edit_waits, filed] }
+}
+
+test "an earlier trip, or saving the same bytes again, doesn't tie an edit to the move" {
+  at_sea = renaming + [:rename("jan15", "jan8"), :save("jan8", "Bo")] + renaming + typing
+  expect after([at_sea], taking_name)
+    == Outcome { files: ["jan15=Cai", "jan8=Bo", "old/"], conflicts: [name_taken] }
+}
+
+test "an edit of a file that ends up back in its place goes in" {
+  expect after([renaming + typing + [:rename("jan15", "jan8")]], filing)
+    == Outcome { files: ["old/", "old/jan8=Bo"] }
+}
+
+test "an edit inside a folder whose move is held goes in" {
+  at_sea: List<Operation> = [:rename("old", "jan15"), :save("jan15/jan8", "Bo")]
+  expect after([filing, at_sea, [:save("jan15/jan8", "Dev")]], taking_name)
+    == Outcome { files: ["jan15=Cai", "old/", "old/jan8=Dev"] }
+}
+
+test "the ship's own new file under the old name isn't taken for the shore's" {
+  expect after([renaming + typing + [:save("jan8", "Dev")]], filing)
+    == Outcome { files: ["jan8=Dev", "old/", "old/jan8=Ann"], conflicts: [edit_waits, filed] }
+}
+
+test "typing on after a held edit doesn't say that the shore's file has changed" {
+  expect after([renaming + [:save("jan15", "B")], typing], filing)
+    == Outcome { files: ["old/", "old/jan8=Ann"], conflicts: [edit_astray] }
+}
+
+test "a later edit keeps its reason if the shore has edited the file" {
+  expect after([renaming, typing], filing + [:save("old/jan8", "Dev")]).conflicts
+    == ["couldn't edit 'jan15': the shore's file has changed; ours Bo; theirs old/jan8=Dev"]
+}
+
+test "a later edit is held though it was made before yet another move" {
+  expect after([renaming, typing + [:rename("jan15", "jan22")]], filing) == Outcome {
+    files: ["old/", "old/jan8=Ann"],
+    conflicts: [
+      edit_astray.replace("jan15", "jan22"),
+      filed.replace("jan15", "jan22").replace("'jan8'", "'jan15'"),
+    ],
+  }
+}
+
+test "a later edit goes in once either side has given the file the other's name" {
+  var (ship, shore) = voyage(at_launch, renaming, filing)
+  _ = ship.replay(edit shore)
+  _ = ship.take_conflicts()
+  ship.apply(:save("jan15", "Bo"))
+  path = each("jan15", "old/jan8")
+  ship.apply(:rename("jan15", path))
+  shore.apply(:rename("old/jan8", path))
+  _ = ship.replay(edit shore)
+  expect ship.take_conflicts().is_empty() and shore.volume.read(path).text() == "Bo"
+}
+
+test "an edit that's made while the rename is being replayed is held too" {
+  var (ship, shore) = voyage(at_launch, renaming, filing)
+  _ = ship.next_packet()
+  ship.apply(:save("jan15", "Bo"))
+  _ = ship.replay(edit shore)
+  expect outcome(edit ship, shore) == Outcome {
+    files: ["old/", "old/jan8=Ann"],
+    conflicts: [edit_astray, filed.replace("Bo", "Ann")],
+  }
+}
+
+test "an edit shows together with its move, so the shore can work on from there" {
+  text = "Bo".repeat(each(1..40))
+  at_sea = renaming + [:save("jan15", text), :save("a long rota", "Eli".repeat(50))]
+  var (ship, shore) = voyage(at_launch, at_sea, [])
+  while shore.volume.kind("jan15") is none {
+    expect shore.volume.read("jan8").text() == "Ann"
+    ship.receive(shore.receive(ship.next_packet(64) else panic("there's more")))
+  }
+
+  expect shore.volume.read("jan15").text() == text and shore.volume.kind("a long rota") is none
+  shore.apply(:rename("jan15", "old/jan15"))
+  _ = ship.replay(edit shore)
+  expect ship.take_conflicts().is_empty()
+}
+
+test "an edit that follows a move only sends what's new, even if the old name is reused" {
+  var (ship, shore) = voyage([:save("jan8", "Ann, ".repeat(10_000))], renaming, [])
+  ship.apply(:write("jan15", 25_000, "Bo"))
+  if each(true, false) { ship.apply(:save("jan8", "")) }
+  expect ship.replay(edit shore).sent < 120
+  expect shore.volume.read("jan15") == ship.volume.read("jan15")
+}
+
+test "a move that the shore made too counts as done, though it kept the file to be replaced" {
+  at_sea = renaming + typing
+  ashore = [Operation.rename("jan15", "old/jan15")] + renaming
+  var (ship, shore) = voyage(at_launch + taking_name, at_sea, ashore)
+  _ = ship.replay(edit shore)
+  expect outcome(edit ship, shore).files == ["jan15=Bo", "old/", "old/jan15=Cai"]
+}
