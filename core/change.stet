@@ -79,6 +79,11 @@ internal fn Change.is_after_move(self) -> Bool {
   self is :rewrite(_, _, some(tie), _, _) and tie.is_after_move
 }
 
+// Whether this is any other edit. Those are sent ahead of all the rest.
+internal fn Change.goes_first(self) -> Bool {
+  self is :rewrite(_, _, _, _, _) and not @is_after_move()
+}
+
 internal spec fn Change.places(self, id: Id) -> Bool { @id() == id and @destination() is not none }
 
 internal spec fn Change.removes(self, id: Id) -> Bool { @victim() is some(seen) and seen.id == id }

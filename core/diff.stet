@@ -4,10 +4,13 @@
 part proofs/diff
 
 import ./apply {
-  close_no_loop, meet_all_needs, spares_the_rest, took_effect, took_effect_alone, would_be_cut_off,
+  close_no_loop, is_member, meet_all_needs, spares_the_rest, took_effect, took_effect_alone,
+  would_be_cut_off,
 }
-import ./change { Change, Obstacle, Seen, buries_edit, is_expected, is_needed, is_unopposed }
-import ./group { Hold, all_fit, never_clash, no_holds, relocate_once }
+import ./change {
+  Change, Obstacle, Seen, buries_edit, is_expected, is_needed, is_unopposed, spares_shore_work,
+}
+import ./group { Hold, all_fit, never_clash, relocate_once, unopposed }
 import ./inbox { Frames }
 import ./patch { rebuilds_from_alike }
 import ./tree { has_parent_among, is_cut_off, is_linked, is_tree }
@@ -71,9 +74,12 @@ internal spec fn are_in_order(changes: [Change]) -> Bool {
   }
 }
 
-// Edits go first, and no node is edited twice, or moved or removed twice.
+// Edits go first, unless they wait for a move. No node is edited twice, or moved or removed twice.
 internal spec fn may_precede(first: Change, later: Change) -> Bool {
-  if later.is_rewrite() { return first.is_rewrite() and first.id() != later.id() }
+  if later.is_rewrite() {
+    return not first.rewrites(later.id()) and (first.goes_first() or later.is_after_move())
+  }
+
   every id: Id { not (first.relocates(id) and later.relocates(id)) }
 }
 
@@ -94,8 +100,13 @@ internal spec fn is_faithful(from: Volume, to: Volume, change: Change) -> Bool {
         and now.version == version
         and change.builds(from, now.contents)
     }
-    :rewrite(seen, _, _, version, _) =>
-      is_seen(was, seen) and now.version == version and change.builds(from, now.contents)
+    :rewrite(seen, moved_to, _, version, _) => {
+      has_moved = change.is_after_move() and is_seen(was, Seen { ..seen, place: now.place })
+      (is_seen(was, seen) or has_moved)
+        and (moved_to == now.place or not change.is_after_move())
+        and now.version == version
+        and change.builds(from, now.contents)
+    }
     :move(_, origin, place, _, backup) => {
       was is some(node)
         and node.place == origin
@@ -108,10 +119,15 @@ internal spec fn is_faithful(from: Volume, to: Volume, change: Change) -> Bool {
   }
 }
 
+// Whether a change is an edit whose file's move is still a part of the difference.
+internal spec fn awaits_move(from: Volume, to: Volume, change: Change) -> Bool {
+  change.is_after_move() and not is_in_place(from, to, change.id())
+}
+
 internal spec fn is_removed(from: Volume, to: Volume, seen: Seen) -> Bool {
   is_seen(from.state(seen.id), seen) and to.state(seen.id) is none
 }
 
-spec fn is_seen(state: State?, seen: Seen) -> Bool {
+internal spec fn is_seen(state: State?, seen: Seen) -> Bool {
   state is some(node) and node.place == seen.place and node.version == seen.version
 }

@@ -87,21 +87,28 @@ internal spec fn relocate_once(changes: [Change]) -> Bool {
   }
 }
 
-// Whether there's no reason to hold any of these changes.
+// Whether there's no reason to hold any of these changes that has no conflict of its own.
 internal spec fn all_fit(volume: Volume, reserved: Map<Place, Id>, changes: [Change]) -> Bool {
   opaque
 
   never_clash(volume, changes)
-    and is_independent(volume, reserved, changes, no_holds(changes.size))
-    and close_no_loop(volume, changes, no_holds(changes.size))
+    and is_independent(volume, reserved, changes, unopposed(volume, changes))
+    and close_no_loop(volume, changes, unopposed(volume, changes))
 }
 
-internal spec fn no_holds(count: Int) -> [Hold?] {
+// The group of all the changes that have no conflict of their own.
+internal spec fn unopposed(volume: Volume, changes: [Change]) -> [Hold?] {
   opaque
 
-  claim result.size == max(count, 0) and every hold in result { hold is none }
+  claim result.size == changes.size
+  claim every i, change in changes { is_member(result, i) == is_unopposed(volume, change) }
 
-  if count <= 0 { [] } else { no_holds(count - 1) + [none] }
+  hold: Hold? = Hold { obstacle: Obstacle { reason: :invalid, node: root } }
+  changes.map(change => if is_unopposed(volume, change) { none } else { hold })
+}
+
+internal spec fn has_all_unopposed(volume: Volume, changes: [Change], holds: [Hold?]) -> Bool {
+  every i, change in changes { is_member(holds, i) or not is_unopposed(volume, change) }
 }
 
 // Returns why each change has to be held, or none for those that can be applied together.
@@ -112,7 +119,7 @@ internal fn judge(volume: Volume, reserved: Map<Place, Id>, changes: [Change]) -
     are_all_stuck(volume, reserved, changes)
   }
 
-  claim if all_fit(volume, reserved, changes) { result == no_holds(changes.size) }
+  claim if all_fit(volume, reserved, changes) { has_all_unopposed(volume, changes, result) }
 
   holds = settle(volume, reserved, changes, List<Hold?>.filled(changes.size, none))
   if holds.has(none) { return holds }
@@ -131,7 +138,7 @@ fn settle(
   changes: [Change],
   take holds: List<Hold?>,
 ) -> List<Hold?> {
-  spec is_whole = all_fit(volume, reserved, changes) and old holds == no_holds(changes.size)
+  spec is_whole = all_fit(volume, reserved, changes) and every hold in old holds { hold is none }
   require holds.size == changes.size
   proved require is_linked(volume)
   claim can_go(volume, reserved, changes, result)
@@ -139,7 +146,7 @@ fn settle(
     result.any(is_for_loop) or are_forced(volume, reserved, changes, result)
   }
 
-  claim if is_whole { result == holds }
+  claim if is_whole { has_all_unopposed(volume, changes, result) }
 
   spec is_fair = never_clash(volume, changes) and are_forced(volume, reserved, changes, holds)
   var verdicts = Verdicts {
@@ -173,11 +180,15 @@ fn settle(
   spec first = fresh
   loop {
     invariant verdicts.holds.any(is_for_loop) or (identical(verdicts, linked) and fresh == first)
-    invariant if is_whole { verdicts.holds == old holds and fresh.is_empty() }
+    invariant if is_whole { identical(verdicts, linked) and fresh == first }
 
     verdicts.hold_dependents(fresh)
-    proof if is_fair and not verdicts.holds.any(is_for_loop) {
+    proof if is_fair and (is_whole or not verdicts.holds.any(is_for_loop)) {
       dependents_are_forced(volume, reserved, changes, linked, first, verdicts)
+    }
+
+    proof if is_whole {
+      only_conflicts_are_held(volume, reserved, changes, verdicts.holds)
     }
 
     fresh = verdicts.break_loops(volume, changes)

@@ -4,7 +4,7 @@ part proofs/plan
 
 import ./change { Backup, Change, Seen }
 import ./contents { Contents }
-import ./diff { is_diff, is_faithful, is_in_place, is_removed, is_up_to_date, may_precede }
+import ./diff { is_diff, is_faithful, is_in_place, is_removed, is_seen, is_up_to_date, may_precede }
 import ./log { Earlier, Entry, Log, is_tracked }
 import ./patch { Patch }
 import ./tree { is_tree }
@@ -36,27 +36,30 @@ internal fn plan(take log: Log, edit volume: Volume, unsettled: Unsettled) -> Li
   var rest = relocations(log, volume)
   rest.sort_by(rank)
   edits = rewrites(log, volume, unsettled)
-  proof make_a_diff(log.base, volume, edits, rest)
-  merged(edits, rest)
+  spec parts = (edits, rest)
+  planned = merged(edits, rest)
+  proof make_a_diff(log.base, volume, parts.0, parts.1, planned)
+  planned
 }
 
 // Edits go first, since they're checked against names that the other changes may reuse. But one
 // that depends on its file's move goes just before that, so that the shore can show both at once.
 fn merged(take edits: List<Planned>, take rest: List<Planned>) -> List<Planned> {
+  claim is_permutation(result, old edits + old rest) and has_edits_first(result)
+
   var positions = Map<Id, Size>()
   for i, it in rest { positions[it.change.id()] = i }
   var planned = edits + rest
-  planned.sort_by_int(it => {
-    is_first = it.note.attempt is :edit_file and not it.change.is_after_move()
-    if is_first { -1 } else { positions[it.change.id()] }
-  })
-
+  planned.sort_by_int(it => if it.change.goes_first() { -1 } else { positions[it.change.id()] })
   planned
 }
 
 fn rewrites(log: Log, volume: Volume, unsettled: Unsettled) -> List<Planned> {
   proved require log.tracks(volume) and is_tree(log.base) and is_tree(volume)
   claim rewrite_all(log.base, volume, result)
+  claim every it in result {
+    it.change is :rewrite(file, _, _, _, _) and is_seen(log.base.state(file.id), file)
+  }
 
   var planned = List<Planned>()
   for id, entry in log.entries {

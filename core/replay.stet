@@ -13,10 +13,10 @@ import ./apply {
 }
 import ./change { Change, Obstacle, buries_edit, is_needed, is_unopposed, mismatch, needs }
 import ./diff {
-  are_alike, diff_goes_together, diff_is_unopposed, diff_without_one, is_diff,
-  whole_diff_gives_target,
+  are_alike, are_edits_left, diff_goes_together, diff_is_unopposed, diff_without_one,
+  group_leaves_edits, is_diff, one_edit_less,
 }
-import ./group { Hold, all_fit, are_all_stuck, is_for_loop, judge, never_clash }
+import ./group { Hold, all_fit, are_all_stuck, has_all_unopposed, is_for_loop, judge, never_clash }
 import ./tree { is_outside, is_tree }
 import ./volume { Id, Place, Volume }
 
@@ -73,7 +73,7 @@ internal spec fn Replay.heads_for(self, volume: Volume, target: Volume, coming: 
 
   is_tree(target)
     and is_diff(volume, target, @waiting + coming)
-    and every change in @waiting { not change.is_rewrite() }
+    and every change in @waiting { not change.goes_first() }
     and every name, _ in @reserved {
       any change in @waiting { change.reused_name() == name }
     }
@@ -122,6 +122,16 @@ internal fn Replay.offer(edit self, edit volume: Volume, take change: Change) {
 // If the latest change was applied, and the one before is an edit that was waiting for it, that's
 // tried again.
 fn Replay.release_edit(edit self, edit volume: Volume) {
+  proved require is_tree(volume) and @accounts_for_all()
+  claim is_tree(volume) and @accounts_for_all() and @remembers(old self)
+  claim every target: Volume {
+    every coming: List<Change> {
+      if (old self).heads_for(old volume, target, coming) { @heads_for(volume, target, coming) }
+    }
+  } by {
+    release_stays_on_course(old self, old volume, self, volume, target, coming)
+  }
+
   if @numbers.last() == @count - 2 and @waiting.last() is some(last) and last.is_after_move() {
     number = @numbers.remove(@numbers.size - 1)
     @try_alone(edit volume, @waiting.remove(@waiting.size - 1), number)
@@ -244,11 +254,11 @@ fn Replay.try_waiting(edit self, edit volume: Volume) -> List<Held> {
   claim if @waiting.size == old @waiting.size { @holds_only_what_it_must(volume, result) }
   claim every target: Volume {
     if is_last_step(old volume, target, @reserved, old @waiting) {
-      result.is_empty()
-        and @waiting.is_empty()
-        and is_last_step(volume, target, @reserved, @waiting)
+      @waiting.is_empty() and is_last_step(volume, target, @reserved, @waiting)
     }
   }
+
+  claim result.size <= old @waiting.size
 
   changes = @waiting.take()
   numbers = @numbers.take()
@@ -256,11 +266,10 @@ fn Replay.try_waiting(edit self, edit volume: Volume) -> List<Held> {
   @apply_together(edit volume, changes, proof_only(numbers), holds)
   prove every target: Volume {
     if is_last_step(old volume, target, @reserved, changes) {
-      is_diff(volume, target, []) and every it in holds { it is none }
+      are_edits_left(volume, target, changes, holds, 0)
     }
   } by {
-    diff_goes_together(old volume, target, @reserved, changes)
-    whole_diff_gives_target(old volume, volume, target, changes, holds)
+    last_step_leaves_edits(old volume, volume, target, @reserved, changes, holds)
   }
 
   var held = List<Held>()
@@ -274,7 +283,12 @@ fn Replay.try_waiting(edit self, edit volume: Volume) -> List<Held> {
       n < (numbers.get(i) else @count) or @applied.has(n) == judged.applied.has(n)
     }
 
-    invariant @waiting.size <= i
+    invariant @waiting.size <= i and held.size <= i
+    invariant every target: Volume {
+      if is_last_step(old volume, target, @reserved, round) {
+        @waiting.is_empty() and are_edits_left(volume, target, round, holds, i)
+      }
+    }
 
     invariant if @waiting.size == i {
       identical(volume, tree)
@@ -305,7 +319,15 @@ fn Replay.try_waiting(edit self, edit volume: Volume) -> List<Held> {
       held.push(Held { number: numbers[i], hold: Hold { obstacle, waits_for } })
     }
 
+    spec last = volume
     @try_alone(edit volume, change, numbers[i])
+    prove every target: Volume {
+      if is_last_step(old volume, target, @reserved, round) {
+        is_free(last, @reserved, round[i]) and are_edits_left(volume, target, round, holds, i + 1)
+      }
+    } by {
+      one_edit_less(last, target, round, holds, i)
+    }
   }
 
   held

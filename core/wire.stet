@@ -162,28 +162,52 @@ fn get_change(edit input: Cursor) -> Change {
   tag = get_size(edit input)
   match tag {
     0 => :make_folder(get_stamp(edit input), get_place(edit input))
-    1 => {
-      id = get_stamp(edit input)
-      to = get_place(edit input)
-      replaces = get_victim(edit input, to)
-      :make_file(id, to, replaces, get_stamp(edit input), get_patch(edit input))
-    }
-    2 | 6 | 7 | 8 => {
-      seen = get_seen(edit input)
-      moved_to = if tag is 6 | 8 { get_place(edit input) } else { none }
-      tie = if tag is 7 | 8 { get_tie(edit input) } else { none }
-      :rewrite(seen, moved_to, tie, get_stamp(edit input), get_patch(edit input))
-    }
-    3 | 5 => {
-      id = get_stamp(edit input)
-      from = get_place(edit input)
-      to = get_place(edit input)
-      replaces = get_victim(edit input, to)
-      :move(id, from, to, replaces, if tag == 5 { get_backup(edit input) } else { none })
-    }
+    1 => get_new_file(edit input)
+    2 | 6 | 7 | 8 => get_rewrite(edit input, tag)
+    3 | 5 => get_move(edit input, tag)
     4 => :remove(get_seen(edit input))
     else => fail Malformed {}
   }
+}
+
+fn get_new_file(edit input: Cursor) -> Change {
+  claim every sent: Change {
+    if tag_of(sent) == 1 and is_next(sent, old input.rest) {
+      succeeds and result == sent and old input.rest == fields_bytes(sent) + input.rest
+    }
+  }
+
+  id = get_stamp(edit input)
+  to = get_place(edit input)
+  replaces = get_victim(edit input, to)
+  :make_file(id, to, replaces, get_stamp(edit input), get_patch(edit input))
+}
+
+fn get_move(edit input: Cursor, tag: Size) -> Change {
+  claim every sent: Change {
+    if sent is :move(_, _, _, _, _) and tag_of(sent) == tag and is_next(sent, old input.rest) {
+      succeeds and result == sent and old input.rest == fields_bytes(sent) + input.rest
+    }
+  }
+
+  id = get_stamp(edit input)
+  from = get_place(edit input)
+  to = get_place(edit input)
+  replaces = get_victim(edit input, to)
+  :move(id, from, to, replaces, if tag == 5 { get_backup(edit input) } else { none })
+}
+
+fn get_rewrite(edit input: Cursor, tag: Size) -> Change {
+  claim every sent: Change {
+    if sent.is_rewrite() and tag_of(sent) == tag and is_next(sent, old input.rest) {
+      succeeds and result == sent and old input.rest == fields_bytes(sent) + input.rest
+    }
+  }
+
+  seen = get_seen(edit input)
+  moved_to = if tag is 6 | 8 { get_place(edit input) } else { none }
+  tie = if tag is 7 | 8 { get_tie(edit input) } else { none }
+  :rewrite(seen, moved_to, tie, get_stamp(edit input), get_patch(edit input))
 }
 
 fn put_stamp(edit out: List<u8>, stamp: Stamp) {

@@ -30,7 +30,8 @@ proof fn stays_faithful(was: Volume, now: Volume, to: Volume, change: Change) {
 
 proof fn faithful_is_unopposed(from: Volume, to: Volume, change: Change) {
   require is_linked(from) and is_linked(to) and is_faithful(from, to, change)
-  claim is_unopposed(from, change)
+  claim is_unopposed(from, change) == not awaits_move(from, to, change)
+  claim is_unopposed(from, change) == spares_shore_work(from, change)
 }
 
 // Whether the part of the difference that a change stands for is gone.
@@ -56,7 +57,8 @@ proof fn others_stay_faithful(
   other: Change,
 ) {
   require is_faithful(was, to, applied) and is_faithful(was, to, other)
-  require took_effect_alone(was, now, applied) and may_precede(applied, other)
+  require took_effect_alone(was, now, applied)
+  require may_precede(applied, other) or (may_precede(other, applied) and not other.goes_first())
   claim is_faithful(now, to, other)
 }
 
@@ -70,7 +72,7 @@ internal proof fn diff_without_one(
   after: [Change],
 ) {
   require is_diff(was, to, before + [applied] + after) and took_effect_alone(was, now, applied)
-  require every change in before { not change.is_rewrite() }
+  require every change in before { not change.goes_first() }
   claim is_diff(now, to, before + after)
 
   rest = before + after
@@ -82,11 +84,14 @@ internal proof fn diff_without_one(
   faithful_settles(was, now, to, applied)
 }
 
-// No change of a difference has a conflict, and none is a backup that would bury an edit.
+// No change of a difference has a conflict, though an edit may await its move. None is a backup
+// that would bury an edit.
 internal proof fn diff_is_unopposed(from: Volume, to: Volume, changes: [Change]) {
   require is_linked(from) and is_linked(to) and is_diff(from, to, changes)
   claim every change in changes {
-    is_unopposed(from, change) and not buries_edit(from, change)
+    is_unopposed(from, change) != awaits_move(from, to, change)
+      and is_unopposed(from, change) == spares_shore_work(from, change)
+      and not buries_edit(from, change)
   } by {
     faithful_is_unopposed(from, to, change)
   }
@@ -100,7 +105,7 @@ internal proof fn diff_goes_together(
 ) {
   require is_tree(from) and is_tree(to) and is_diff(from, to, changes)
   require every name: Place { not reserved.has(name) }
-  require every change in changes { not change.is_rewrite() }
+  require every change in changes { not change.goes_first() }
   claim all_fit(from, reserved, changes)
 
   diff_is_unopposed(from, to, changes)
@@ -117,7 +122,7 @@ internal proof fn diff_goes_together(
     prove not is_in_place(from, to, need.node)
   }
 
-  diff_closes_no_loop(from, to, changes)
+  diff_closes_no_loop(from, to, changes, unopposed(from, changes))
 }
 
 // Whether a change puts its node where `to` has it, and only removes what `to` lacks.
@@ -126,15 +131,15 @@ spec fn agrees_with(to: Volume, change: Change) -> Bool {
     and if change.victim() is some(seen) { to.state(seen.id) is none } else { true }
 }
 
-proof fn diff_closes_no_loop(from: Volume, to: Volume, changes: [Change]) {
+proof fn diff_closes_no_loop(from: Volume, to: Volume, changes: [Change], holds: [Hold?]) {
   require is_tree(to) and every change in changes { agrees_with(to, change) }
   require every id: Id {
     is_in_place(from, to, id) or any change in changes { change.relocates(id) }
   }
 
-  claim close_no_loop(from, changes, no_holds(changes.size))
+  require every i, change in changes { change.is_rewrite() or is_member(holds, i) }
+  claim close_no_loop(from, changes, holds)
 
-  holds = no_holds(changes.size)
   prove every nodes: SpecSet<Id> {
     if would_be_cut_off(from, changes, holds, nodes) {
       every id: Id { not nodes.has(id) or to.state(id) is none }
@@ -149,7 +154,29 @@ proof fn diff_closes_no_loop(from: Volume, to: Volume, changes: [Change]) {
   }
 }
 
-internal proof fn whole_diff_gives_target(
+// Whether all that's left of a difference is the edits that were held, from position `next` on.
+internal spec fn are_edits_left(
+  from: Volume,
+  to: Volume,
+  changes: [Change],
+  holds: [Hold?],
+  next: Int,
+) -> Bool {
+  opaque
+
+  are_in_order(changes)
+    and every i, change in changes {
+      i < next or is_member(holds, i) or (change.is_rewrite() and is_faithful(from, to, change))
+    }
+    and every id: Id { is_in_place(from, to, id) }
+    and every id: Id {
+      is_up_to_date(from, to, id) or any i, change in changes {
+        i >= next and not is_member(holds, i) and change.rewrites(id)
+      }
+    }
+}
+
+internal proof fn group_leaves_edits(
   was: Volume,
   now: Volume,
   to: Volume,
@@ -157,14 +184,67 @@ internal proof fn whole_diff_gives_target(
   holds: [Hold?],
 ) {
   require is_diff(was, to, changes) and spares_the_rest(was, now, changes, holds)
-  require every change in changes { took_effect(was, now, change) }
-  claim is_diff(now, to, [])
+  require every i, change in changes {
+    if is_member(holds, i) { took_effect(was, now, change) } else { change.is_after_move() }
+  }
 
-  prove every change in changes {
-    is_settled(now, to, change) and every id: Id {
-      if change.touches(id) and is_up_to_date(was, to, id) { is_up_to_date(now, to, id) }
+  claim are_edits_left(now, to, changes, holds, 0)
+
+  prove every i, change in changes {
+    if is_member(holds, i) {
+      is_settled(now, to, change) and every id: Id {
+        if change.touches(id) and is_up_to_date(was, to, id) { is_up_to_date(now, to, id) }
+      }
     }
   } by {
     faithful_settles(was, now, to, change)
   }
+
+  prove every id: Id { is_in_place(now, to, id) }
+  prove every i, change in changes {
+    if not is_member(holds, i) { is_faithful(now, to, change) }
+  } by {
+    prove every j, other in changes {
+      if is_member(holds, j) and other.touches(change.id()) {
+        other is :move(_, _, _, _, _) and other.id() == change.id()
+      }
+    }
+
+    edit_survives_move(was, now, to, change)
+  }
+}
+
+proof fn edit_survives_move(was: Volume, now: Volume, to: Volume, change: Change) {
+  require is_faithful(was, to, change) and change.is_after_move()
+  require is_in_place(now, to, change.id())
+  require now.state(change.id())?.version == was.state(change.id())?.version
+  require identical(now.state(change.id())?.contents, was.state(change.id())?.contents)
+  claim is_faithful(now, to, change)
+}
+
+// The next of those edits has nothing against it, and applying it leaves the others.
+internal proof fn one_edit_less(
+  was: Volume,
+  to: Volume,
+  changes: [Change],
+  holds: [Hold?],
+  next: Size,
+) {
+  require is_linked(was) and is_linked(to) and are_edits_left(was, to, changes, holds, next)
+  require next < changes.size and not is_member(holds, next)
+  claim changes[next].is_rewrite() and is_unopposed(was, changes[next])
+  claim every now: Volume {
+    if took_effect_alone(was, now, changes[next]) {
+      are_edits_left(now, to, changes, holds, next + 1)
+    }
+  } by {
+    faithful_settles(was, now, to, changes[next])
+    prove every i, change in changes {
+      if i > next and not is_member(holds, i) { is_faithful(now, to, change) }
+    } by {
+      others_stay_faithful(was, now, to, changes[next], change)
+    }
+  }
+
+  faithful_is_unopposed(was, to, changes[next])
 }

@@ -243,6 +243,26 @@ proof fn dependents_are_forced(
   prove every i in 0..was.holds.size { stuck.has(i) == is_stuck(volume, reserved, changes, i) }
 }
 
+proof fn only_conflicts_are_held(
+  volume: Volume,
+  reserved: Map<Place, Id>,
+  changes: [Change],
+  holds: [Hold?],
+) {
+  require holds.size == changes.size
+  require all_fit(volume, reserved, changes) and are_forced(volume, reserved, changes, holds)
+  require every i, change in changes { is_unopposed(volume, change) or not is_member(holds, i) }
+  claim has_all_unopposed(volume, changes, holds) and close_no_loop(volume, changes, holds)
+
+  group = unopposed(volume, changes)
+  prove every i in 0..changes.size { is_member(holds, i) == is_member(group, i) }
+  prove every nodes: SpecSet<Id> {
+    if would_be_cut_off(volume, changes, holds, nodes) {
+      would_be_cut_off(volume, changes, group, nodes)
+    }
+  }
+}
+
 proof fn all_reach_root(volume: Volume, parents: Map<Id, Id>, changes: [Change], holds: [Hold?]) {
   require are_new_parents(parents, changes, holds, changes.size)
   require are_apart(changes, holds) and close_no_loop(volume, changes, holds)

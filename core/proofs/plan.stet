@@ -3,11 +3,12 @@
 part of plan
 
 spec fn are_rewrites(from: Volume, to: Volume, planned: [Planned]) -> Bool {
-  every j, it in planned {
-    it.change.is_rewrite()
-      and is_faithful(from, to, it.change)
-      and every i in 0..j { planned[i].change.id() != it.change.id() }
-  }
+  every it in planned { it.change.is_rewrite() and is_faithful(from, to, it.change) }
+    and every id: Id { rewrites_of(id, planned) <= 1 }
+}
+
+spec fn rewrites_of(id: Id, planned: [Planned]) -> Int {
+  planned.count(it => it.change.rewrites(id))
 }
 
 spec fn are_relocations(from: Volume, to: Volume, planned: [Planned]) -> Bool {
@@ -32,12 +33,21 @@ spec fn relocate_all(from: Volume, to: Volume, planned: [Planned]) -> Bool {
   }
 }
 
-proof fn make_a_diff(from: Volume, to: Volume, edits: [Planned], rest: [Planned]) {
-  require rewrite_all(from, to, edits) and relocate_all(from, to, rest)
-  claim is_diff(from, to, (edits + rest).map(it => it.change))
+spec fn has_edits_first(planned: [Planned]) -> Bool {
+  every j, it in planned {
+    every i in 0..j { planned[i].change.goes_first() or not it.change.goes_first() }
+  }
+}
 
-  prove every j, it in rest {
-    every i in 0..j { may_precede(rest[i].change, it.change) }
+proof fn make_a_diff(from: Volume, to: Volume, edits: [Planned], rest: [Planned], all: [Planned]) {
+  require rewrite_all(from, to, edits) and relocate_all(from, to, rest)
+  require is_permutation(all, edits + rest) and has_edits_first(all)
+  claim is_diff(from, to, all.map(it => it.change))
+
+  prove every id: Id { relocations_of(id, all) == relocations_of(id, rest) }
+  prove every id: Id { rewrites_of(id, all) == rewrites_of(id, edits) }
+  prove every j, it in all {
+    every i in 0..j { may_precede(all[i].change, it.change) }
   }
 }
 

@@ -52,39 +52,53 @@ spec fn patch_bytes(patch: Patch) -> List<u8> {
   size_bytes(patch.kept) + size_bytes(patch.size) + pieces_bytes(patch.pieces)
 }
 
-internal spec fn change_bytes(change: Change) -> List<u8> {
+spec fn tag_of(change: Change) -> Int {
+  match change {
+    :make_folder(_, _) => 0
+    :make_file(_, _, _, _, _) => 1
+    :rewrite(_, moved_to, tie, _, _) => rewrite_tag(moved_to is not none, tie is not none)
+    :move(_, _, _, _, backup) => if backup is none { 3 } else { 5 }
+    :remove(_) => 4
+  }
+}
+
+// What follows a change's tag.
+spec fn fields_bytes(change: Change) -> List<u8> {
   opaque
 
-  claim not result.is_empty()
-
   match change {
-    :make_folder(id, to) => size_bytes(0) + stamp_bytes(id) + place_bytes(to)
+    :make_folder(id, to) => stamp_bytes(id) + place_bytes(to)
     :make_file(id, to, replaces, version, patch) => {
-      size_bytes(1)
-        + stamp_bytes(id)
+      stamp_bytes(id)
         + place_bytes(to)
         + victim_bytes(replaces)
         + stamp_bytes(version)
         + patch_bytes(patch)
     }
     :rewrite(seen, moved_to, tie, version, patch) => {
-      head = match (moved_to, tie) {
-        (none, none) => size_bytes(2) + seen_bytes(seen)
-        (some(to), none) => size_bytes(6) + seen_bytes(seen) + place_bytes(to)
-        (none, some(it)) => size_bytes(7) + seen_bytes(seen) + tie_bytes(it)
-        (some(to), some(it)) => size_bytes(8) + seen_bytes(seen) + place_bytes(to) + tie_bytes(it)
-      }
-
-      head + stamp_bytes(version) + patch_bytes(patch)
+      seen_bytes(seen)
+        + (if moved_to is some(to) { place_bytes(to) } else { [] })
+        + (if tie is some(it) { tie_bytes(it) } else { [] })
+        + stamp_bytes(version)
+        + patch_bytes(patch)
     }
     :move(id, from, to, replaces, backup) => {
       fields = stamp_bytes(id) + place_bytes(from) + place_bytes(to) + victim_bytes(replaces)
-      if backup is some(it) {
-        size_bytes(5) + fields + backup_bytes(it)
-      } else {
-        size_bytes(3) + fields
-      }
+      if backup is some(it) { fields + backup_bytes(it) } else { fields }
     }
-    :remove(seen) => size_bytes(4) + seen_bytes(seen)
+    :remove(seen) => seen_bytes(seen)
   }
+}
+
+// Whether some bytes start with the fields of a change that can be sent.
+spec fn is_next(change: Change, bytes: [u8]) -> Bool {
+  bytes.starts_with(fields_bytes(change)) and can_be_sent(change)
+}
+
+internal spec fn change_bytes(change: Change) -> List<u8> {
+  opaque
+
+  claim not result.is_empty()
+
+  size_bytes(tag_of(change)) + fields_bytes(change)
 }
