@@ -59,6 +59,12 @@ If the old name is only reused in a later one, the move counts as a plain one, a
 goes into the backup with no conflict. Nor is there a conflict if a document is saved with a backup and
 also renamed. That goes for either side: the other side's edit ends up in the backup.
 
+What you write after renaming or moving a file depends on that move. If the move is held, the shore's
+file stays as it is, and the whole edit comes back as a conflict of its own. Until a refresh, edits of
+that file in later replays are held too, unless the shore by then has it where the ship does. **Only the
+file's own move counts:** an edit inside a folder whose move is held still goes in, under the folder's
+old name.
+
 ## How it works
 - **The log** (core/log.stet) has one entry for each file or folder that was touched: its earlier
   state, and the ranges written since. Overwritten ranges merge, a chain of renames becomes one, and
@@ -66,10 +72,12 @@ also renamed. That goes for either side: the other side's edit ends up in the ba
 - **A replay** seals the log into a batch of changes (plan.stet). A file that was saved whole is
   matched against its earlier bytes, so only what's new is sent (reuse.stet), unless the earlier file
   was kept as a backup. The office can keep working, in a new log.
-- **The shore** applies each change as it arrives, if it passes its checks (change.stet). At the end it
-  applies those that only work together, such as a trade of names or a save that keeps a backup, and
-  holds the rest (group.stet). If folder moves close a loop, it searches the held changes for a group
-  that can still go (tangle.stet).
+- **The shore** applies each change as it arrives, if it passes its checks (change.stet). An edit that
+  was made after its file's move is *tied* to it, and only passes once the file is where the ship has it.
+  At the end the shore applies those that only work together, such as a trade of names or a save that
+  keeps a backup, and holds the rest (group.stet). If folder moves close a loop, it searches the held
+  changes for a group that can still go (tangle.stet).
+- **The ship remembers which moves were held** until a refresh, and ties later edits (unsettled.stet).
 - **Resuming** is by position in the batch's bytes (inbox.stet), even in the middle of a file.
 
 test/large.stet times these, when it's built and given the argument 10. On one core:
@@ -82,6 +90,7 @@ test/large.stet times these, when it's built and given the argument 10. On one c
 | A 250 MB file replaced with noise | 0.1 s | 3.2 s | 250 MB |
 | 100,000 names rotated in one cycle | 0.0 s | 0.2 s | 2.7 MB |
 | 100,000 files saved with backups, half of them edited ashore | 0.2 s | 0.7 s | 6.0 MB |
+| 100,000 files renamed and then edited, half of them moved ashore | 0.1 s | 0.2 s | 7.3 MB |
 | 50,000 folder moves that each close a loop | 0.2 s | 0.2 s | 1.2 MB |
 | 4,000 folder moves, where holding each pair makes the next close a loop | 0.0 s | 0.7 s | 78 KB |
 
@@ -98,10 +107,16 @@ way, are only tested. The names in brackets say where the claims are, in core/.
   `Shore.receive`). That `apply`, `read` and `list` treat paths as a plain file system does is only tested.
 - **A conflict holds back only what depends on it.** A change depends on another if it needs that one
   to make its folder, vacate its name or empty the folder that it removes. What was to take a backup's
-  name depends on the backup, if the file was edited ashore. No change stays held that could go alone.
-  No group stays held that could go together, unless a move was held for closing a loop of folders, or
-  the changes contradict each other (`Replay.finish`). What's held around such a loop is only tested,
-  and so is that a real ship's changes don't contradict each other on a shore that has changed.
+  name depends on the backup, if the file was edited ashore, and a tied edit on its file's move. No
+  change stays held that could go alone. No group stays held that could go together, unless a move was
+  held for closing a loop of folders, or the changes contradict each other (`Replay.finish`). What's held
+  around such a loop is only tested, and so is that a real ship's changes don't contradict each other on
+  a shore that has changed.
+- **A tied edit never lands under the old name.** The shore only applies it to a file that's where the
+  ship has it, or, if it's only tied by an earlier replay's held move, where the ship's log found it
+  (`apply_group`). The ship ties an edit exactly if it has on record that a file that has moved was
+  edited while away from its place, or that a file's latest move was held (`rewrites`). That those two
+  records are right is only tested.
 - **Nothing is applied twice.** A packet that the shore has already taken, or one from an earlier batch,
   leaves the volume alone, and an old batch is never started again. However a batch is cut into packets,
   its changes reach the replay in order, once each, with none passed over (`Shore.receive`). Each is
@@ -114,7 +129,7 @@ way, are only tested. The names in brackets say where the claims are, in core/.
   shore has made too also passes. A taken name keeps its file or folder, unless a change moves or removes
   that very one (`apply_group`). Each edit gives its file a version that its end has never given out
   (`apply`). The ship expects the versions and places that its log began with, and marks a file's move
-  as a backup exactly if something else has its old name (`plan`, `placement`). The shore lists every
+  as a backup exactly if something else has its old name (`plan`, `rewrites`, `placement`). The shore lists every
   held change, apart from a removal of what's gone (`Replay.finish`). That each comes back to the ship,
   with the right reason and both versions, is only tested.
 - **Both volumes stay trees,** whatever is applied and whatever arrives, even if it's forged. Each file
@@ -130,6 +145,8 @@ way, are only tested. The names in brackets say where the claims are, in core/.
 ## What's only tested
 - A volume allows and does what a plain file system does, and random voyages end with its tree.
 - No work is lost when both sides edit at random, and conflicts carry both versions.
+- In random voyages with several replays between refreshes, what's written after a move reaches the shore
+  only with that move, whichever packet came last. Otherwise it comes back, with the right reason.
 - A shore that only made the ship's own moves and removals holds nothing.
 - If both sides saved a document, by any mix of six kinds of editor, the shore's last save stays and both
   versions come back. In random voyages, a file that was edited ashore doesn't lose its name to another.

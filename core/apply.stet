@@ -171,6 +171,15 @@ internal fn apply_group(
     }
   }
 
+  // What was written after a move never lands in a file that's anywhere but where that put it.
+  claim every i, change in changes {
+    if is_member(holds, i)
+        and change.is_after_move()
+        and change is :rewrite(file, moved_to, _, _, _) {
+      volume.state(file.id)?.place == moved_to
+    }
+  }
+
   claim every name: Place {
     if (old volume).listed(name) is some(id) and not changes.any(it => it.relocates(id)) {
       volume.listed(name) == id

@@ -61,6 +61,10 @@ fn rewrites(log: Log, volume: Volume, unsettled: Unsettled) -> List<Planned> {
     it.change is :rewrite(file, _, _, _, _) and is_seen(log.base.state(file.id), file)
   }
 
+  // An edit is tied if its file has moved and has had another version since it left, or if its
+  // latest move was held. No other edit is.
+  claim every it in result { is_tied_rightly(log, volume, unsettled, it.change) }
+
   var planned = List<Planned>()
   for id, entry in log.entries {
     invariant are_rewrites(log.base, volume, planned)

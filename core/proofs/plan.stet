@@ -11,6 +11,14 @@ spec fn rewrites_of(id: Id, planned: [Planned]) -> Int {
   planned.count(it => it.change.rewrites(id))
 }
 
+spec fn is_tied_rightly(log: Log, volume: Volume, unsettled: Unsettled, change: Change) -> Bool {
+  :rewrite(file, moved_to, tie, _, _) = change else return true
+  was_edited_away = log.entries.get(file.id)?.left_with != volume.state(file.id)?.version
+  change.is_after_move() == (was_edited_away and not is_in_place(log.base, volume, file.id))
+    and (tie is not none) == (change.is_after_move() or unsettled.moves.has(file.id))
+    and (moved_to else file.place) == volume.state(file.id)?.place
+}
+
 spec fn are_relocations(from: Volume, to: Volume, planned: [Planned]) -> Bool {
   every it in planned {
     not it.change.is_rewrite() and is_faithful(from, to, it.change)
