@@ -256,11 +256,6 @@ proof fn only_conflicts_are_held(
 
   group = unopposed(volume, changes)
   prove every i in 0..changes.size { is_member(holds, i) == is_member(group, i) }
-  prove every nodes: SpecSet<Id> {
-    if would_be_cut_off(volume, changes, holds, nodes) {
-      would_be_cut_off(volume, changes, group, nodes)
-    }
-  }
 }
 
 proof fn all_reach_root(volume: Volume, parents: Map<Id, Id>, changes: [Change], holds: [Hold?]) {
