@@ -1,7 +1,12 @@
 # Notes
 
 ## Open questions about the spec
-None.
+- **Should a removal wait, if the file was renamed and then replaced?** The ship renames jan8 to jan15,
+  and its editor saves through a temporary file. That leaves a removal of jan8 and a new jan15, with no
+  move. If the name jan15 is taken ashore, the new file comes back as a conflict, but jan8 is removed.
+- **Should an edit that builds on a held edit go in, once the shore has the file under the ship's name?**
+  It's held until a refresh, and says that the shore's file has changed, since the shore lacks the bytes
+  that it builds on. For it to go in, the ship would have to send the held edit again.
 
 ## Rules that must always hold
 1. If nobody changed anything ashore, the shore ends up with exactly the tree that replaying every
@@ -41,7 +46,8 @@ None.
   comes back as a conflict, because the file that it was to replace has changed.
 - After a file's move is held, its edits in later replays are held as `moved`, with both versions, unless
   the shore has the file where the ship has it, or where the ship had it all through that edit. That lasts
-  until a refresh, or until a later move of the file goes in.
+  until a refresh, or until a later move of the file goes in. One that depends on a move in its own
+  replay waits for that instead.
 - Any other edit follows a file that was renamed ashore, unless something else has taken its old name.
   Even then it does, if the ship made the same move.
 - A file's move is a *backup* if, in the same replay, something else of the ship's ends up with its old
@@ -71,9 +77,7 @@ None.
 - For now, a conflict carries the shore's whole file, even if it was only renamed. A file is sent once
   in a replay, however many conflicts carry it.
 - Until a refresh, the ship keeps its own version of what was held. Later work that builds on that is
-  held too, with a reason of its own, since `waits_for` only names changes of the same batch. So once an
-  edit is held, later ones are too, even if the shore then moves the file to the ship's name. The reason
-  is then `edited`, since the shore lacks the bytes that they build on.
+  held too, with a reason of its own, since `waits_for` only names changes of the same batch.
 - A change or a conflict that can't be read, though its checksum is right, stops that ship's replay
   for good, rather than being skipped.
 - A reply that the ship's own shore couldn't have sent is refused as malformed, and the ship keeps its

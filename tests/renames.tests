@@ -98,7 +98,8 @@ test "an edit is held whole if any of it was made away from the file's first pla
 }
 
 test "an earlier trip, or saving the same bytes again, doesn't tie an edit to the move" {
-  at_sea = renaming + [:rename("jan15", "jan8"), :save("jan8", "Bo")] + renaming + typing
+  trip = renaming + [:rename("jan15", "jan8")]
+  at_sea = trip + [:save("jan8", "B")] + trip + [:save("jan8", "Bo")] + renaming + typing
   expect after([at_sea], taking_name)
     == Outcome { files: ["jan15=Cai", "jan8=Bo", "old/"], conflicts: [name_taken] }
 }
@@ -149,6 +150,38 @@ test "a later edit goes in once either side has given the file the other's name"
   shore.apply(:rename("old/jan8", path))
   _ = ship.replay(edit shore)
   expect ship.take_conflicts().is_empty() and shore.volume.read(path).text() == "Bo"
+}
+
+test "once a later move has gone in, an edit follows the shore's renames again" {
+  var (ship, shore) = voyage(at_launch, renaming, taking_name)
+  _ = ship.replay(edit shore)
+  _ = ship.take_conflicts()
+  ship.apply(:rename("jan15", "jan8"))
+  _ = ship.replay(edit shore)
+  shore.apply(:rename("jan8", "old/jan8"))
+  ship.apply(:save("jan8", "Bo"))
+  _ = ship.replay(edit shore)
+  expect outcome(edit ship, shore) == Outcome { files: ["jan15=Cai", "old/", "old/jan8=Bo"] }
+}
+
+test "an edit that builds on a held one is held, though the shore has since made the move" {
+  var (ship, shore) = voyage(at_launch, renaming + [:save("jan15", "B")], filing)
+  _ = ship.replay(edit shore)
+  _ = ship.take_conflicts()
+  shore.apply(:rename("old/jan8", "jan15"))
+  ship.apply(:write("jan15", 1, "o"))
+  _ = ship.replay(edit shore)
+  expect outcome(edit ship, shore) == Outcome {
+    files: ["jan15=Ann", "old/"],
+    conflicts: ["couldn't edit 'jan15': the shore's file has changed; ours Bo; theirs jan15=Ann"],
+  }
+}
+
+test "a renamed file that's then replaced counts as removed, and not as moved" {
+  expect after([renaming + [:save("tmp", "Bo"), :rename("tmp", "jan15")]], taking_name) == Outcome {
+    files: ["jan15=Cai", "old/"],
+    conflicts: ["couldn't create 'jan15': the name is taken ashore; ours Bo; theirs jan15=Cai"],
+  }
 }
 
 test "an edit that's made while the rename is being replayed is held too" {
