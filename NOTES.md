@@ -1,12 +1,12 @@
 # Notes
 
 ## Open questions about the spec
-- **Should a removal wait, if the file was renamed and then replaced?** The ship renames jan8 to jan15,
-  and its editor saves through a temporary file. That leaves a removal of jan8 and a new jan15, with no
-  move. If the name jan15 is taken ashore, the new file comes back as a conflict, but jan8 is removed.
-- **Should an edit that builds on a held edit go in, once the shore has the file under the ship's name?**
-  It's held until a refresh, and says that the shore's file has changed, since the shore lacks the bytes
-  that it builds on. For it to go in, the ship would have to send the held edit again.
+- **Is a name free for the shore's changes, if the ship only vacated it during the fetch?** The ship moves
+  a to b, while the shore has moved a to c and made a new a. The new a is put off, as depending on the
+  shore's move. So is the removal of a folder that the ship only emptied during the fetch.
+- **Is a move or a removal put off, if the ship made the very same one during the fetch?** It isn't
+  listed, since there's nothing to bring. But the ship's stays in the log, so what needs the old name or
+  the emptied folder is put off, as above.
 
 ## Rules that must always hold
 1. If nobody changed anything ashore, the shore ends up with exactly the tree that replaying every
@@ -24,12 +24,17 @@
 7. Whatever arrives over the link, the shore's volume stays a tree, and a damaged packet changes nothing.
 8. What I write after moving a file never reaches the shore's copy while that move is held, and it
    comes back to me in a conflict. Only the file's own move counts, and not its folder's.
+9. If we do nothing at sea during a catch-up, we end with exactly the tree that the shore had at one
+   moment, whatever the link did.
+10. A catch-up never loses or undoes our unsent work, and never lets that work overwrite a shore change
+    that we hadn't seen.
+11. The ship's volume stays a tree, whatever arrives.
 
 ## Other rules
 - Both ends live in memory, and nothing survives a restart. An "interrupted replay" means a link that
   loses, repeats, delays or damages packets, for any length of time.
-- The shore's own changes don't travel over the link. A refresh copies the shore's volume directly,
-  once the ship's log is empty.
+- The shore's changes only travel over the link in a catch-up. A refresh copies the shore's volume
+  directly, once the ship's log is empty and no catch-up is under way.
 - Paths use `/`. Extra slashes mean nothing, `.` and `..` are refused, and names are compared exactly.
 - A rename may replace a file with a file, and nothing else. Only an empty folder can be removed.
 - A file can have up to 2^56 bytes. A gap reads as zeros, and takes no memory or transfer.
@@ -46,8 +51,12 @@
   comes back as a conflict, because the file that it was to replace has changed.
 - After a file's move is held, its edits in later replays are held as `moved`, with both versions, unless
   the shore has the file where the ship has it, or where the ship had it all through that edit. That lasts
-  until a refresh, or until a later move of the file goes in. One that depends on a move in its own
-  replay waits for that instead.
+  until a refresh or a catch-up, or until a later move of the file goes in. One that depends on a move in
+  its own replay waits for that instead.
+- An edit that builds on a held edit stays held, even once the shore has the file under the ship's name.
+  It says that the shore's file has changed, since the shore lacks the bytes that it builds on.
+- A file that's renamed and then replaced counts as a removal and a new file, with no move. It's removed
+  ashore even if its successor is held.
 - Any other edit follows a file that was renamed ashore, unless something else has taken its old name.
   Even then it does, if the ship made the same move.
 - A file's move is a *backup* if, in the same replay, something else of the ship's ends up with its old
@@ -76,9 +85,31 @@
   when the replay ends.
 - For now, a conflict carries the shore's whole file, even if it was only renamed. A file is sent once
   in a replay, however many conflicts carry it.
-- Until a refresh, the ship keeps its own version of what was held. Later work that builds on that is
-  held too, with a reason of its own, since `waits_for` only names changes of the same batch.
+- Until a refresh or a catch-up, the ship keeps its own version of what was held. Later work that builds
+  on that is held too, with a reason of its own, since `waits_for` only names changes of the same batch.
 - A change or a conflict that can't be read, though its checksum is right, stops that ship's replay
   for good, rather than being skipped.
 - A reply that the ship's own shore couldn't have sent is refused as malformed, and the ship keeps its
   batch. `replay` fails in the same way if it makes no progress.
+
+### Catching up
+- A catch-up first finishes any replay that's under way, and then replays the log once. What's logged
+  after that log is sealed counts as work done during the fetch. Asking again meanwhile changes nothing.
+- It fetches the shore's tree as it stood when the first request for it arrived, and shows it all at the
+  end. It replaces the ship's side of what was held, ends the holds on later edits, and keeps conflicts.
+- What was made, edited, moved or removed during the fetch stays as the ship has it, and follows a folder
+  above it that the shore moved. Work that has canceled out, or saved the same bytes, doesn't count.
+- The shore's change to such a file or folder is put off. So is one that needs a name that the ship has
+  taken or a folder that it has removed, removes a folder that holds its work, or would put a folder
+  inside itself, and whatever depends on one that's put off. Everything else goes in.
+- A file is put off as a whole, name and bytes, and any hold on its later edits lasts. A replacement is
+  put off as a whole too, so the ship keeps a file until its successor can go in.
+- Undoing the ship's side of what was held counts as a change of the shore's, and can be put off.
+- If several of the shore's moves close a loop with the ship's, they're chosen from as in a replay.
+- The list of what was put off has each path once. It only changes when a catch-up ends.
+- I don't pay for unchanged files or bytes, a moved file's bytes, gaps, what was overwritten or made and
+  removed ashore, our own work, a file that a conflict has brought, or what an earlier catch-up put off.
+  A save that keeps a backup may send the whole new file, and what a refresh brought may be sent again.
+- What the shore keeps for a ship doesn't grow with each save of the same file.
+- If what was fetched can't be read or isn't a tree, its last reply is refused as malformed. The ship's
+  files stay as they are, and it fetches again from the start.
