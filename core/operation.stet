@@ -213,7 +213,7 @@ internal fn perform(edit volume: Volume, step: Step, stamp: Stamp) {
   }
 }
 
-fn make(edit volume: Volume, id: Id, place: Place, version: Stamp, take body: Body) {
+internal fn make(edit volume: Volume, id: Id, place: Place, version: Stamp, take body: Body) {
   proved require is_tree(volume) and volume.state(id) is none
   proved require volume.can_hold(place) and volume.listed(place) is none
   proved require if body is :folder(children) { children.is_empty() }

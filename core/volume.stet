@@ -56,8 +56,8 @@ PathError is Shown {
 
 pub type Volume { nodes: Map<Id, Node> }
 
-// A node as claims see it. A folder has no contents, and what's in it is no part of its state.
-internal spec data State { place: Place, version: Version, contents: Contents? }
+// A node by itself. A folder has no contents, and what's in it is no part of its state.
+internal data State { place: Place, version: Version, contents: Contents? }
 
 internal spec fn Volume.state(self, id: Id) -> State? {
   opaque
@@ -149,6 +149,16 @@ internal fn Node.kind(self) -> Kind {
 
 internal fn Node.contents(self) -> Contents? {
   if @body is :file(contents) { contents } else { none }
+}
+
+internal fn Node.state(self) -> State {
+  State { place: @place, version: @version, contents: @contents() }
+}
+
+internal fn Volume.states(self) -> Map<Id, State> {
+  var states = Map<Id, State>()
+  for id, node in @nodes { states[id] = node.state() }
+  states
 }
 
 internal fn Volume.node(self, id: Id) -> read Node? { @nodes.get(id) }
