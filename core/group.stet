@@ -132,7 +132,7 @@ internal fn judge(volume: Volume, reserved: Map<Place, Id>, changes: [Change]) -
 }
 
 // Adds to the holds, until the other changes can be applied together.
-fn settle(
+internal fn settle(
   volume: Volume,
   reserved: Map<Place, Id>,
   changes: [Change],

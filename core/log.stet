@@ -7,11 +7,16 @@
 import ./contents { Contents, equal_is_alike }
 import ./operation { Step, is_allowed, took_step }
 import ./ranges { Ranges }
+import ./states { assemble, set_state }
 import ./tree { is_tree }
 import ./volume { Id, Place, Stamp, State, Version, Volume }
 
 // What a node was when the log began. A folder has no contents.
 internal data Earlier { place: Place, version: Version, contents: Contents? }
+
+fn Earlier.state(self) -> State {
+  State { place: @place, version: @version, contents: @contents }
+}
 
 // The file is now its first `kept` earlier bytes and then zeros, except in the `written` ranges.
 internal data Edits { kept: Size, written: Ranges }
@@ -149,6 +154,27 @@ internal fn Log.forget_canceled_edits(edit self, edit volume: Volume) {
       entry.edits = none
     }
   }
+}
+
+// Drops each entry whose node is just as it was when the log began.
+internal fn Log.forget_canceled_work(edit self, edit volume: Volume) {
+  proved require @tracks(volume) and is_tree(volume)
+
+  @forget_canceled_edits(edit volume)
+  @entries.retain((id, it) => it.edits is not none or it.earlier?.place != volume.node(id)?.place)
+}
+
+// Returns a volume as it would be without the logged work, or none if that wouldn't be a tree.
+internal fn Log.undone(self, volume: Volume) -> Volume? {
+  var states = volume.states()
+  for id, entry in @entries { set_state(edit states, id, entry.earlier?.state()) }
+  assemble(states)
+}
+
+// Returns the same log, for a volume in which other nodes have changed.
+internal fn Log.rebased(self, volume: Volume) -> Log? {
+  _base = try @undone(volume)
+  Log { entries: @entries, base: proof_only(_base) }
 }
 
 // A node that the shore never heard of is forgotten. For any other, only the removal is left.

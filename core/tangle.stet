@@ -16,7 +16,8 @@ const max_tries = 1 << 12
 type Choice = undecided | chosen | ruled_out
 
 type Search {
-  volume: read Volume,
+  // The group has to fit each of these.
+  volumes: [read Volume],
   reserved: read Map<Place, Id>,
   changes: [Change],
   movers: Map<Id, Size>,
@@ -41,13 +42,42 @@ internal fn untangle(
   })
 
   // Any other change needs a held one, so every group has a move that was held for a loop.
-  var search = Search { volume, reserved, changes, movers: movers(changes), choices }
+  volumes: [read Volume; 1] = [volume]
+  var search = Search { volumes, reserved, changes, movers: movers(changes), choices }
   for change, hold in holds {
-    search.tries_left = max_tries
-    if is_for_loop(hold) { _ = search.try_with(change, []) }
+    if is_for_loop(hold) { search.try_afresh(change) }
   }
 
-  search.trail.filter(change => search.choices[change] is :chosen)
+  search.chosen()
+}
+
+// Takes a group that fits several volumes, and adds all the changes that it can. `looped` has the
+// moves that were left out for closing a loop.
+internal fn enlarge(
+  volumes: [read Volume],
+  changes: [Change],
+  group: [Size],
+  looped: [Size],
+) -> List<Size> {
+  reserved = Map<Place, Id>()
+  choices = List.filled(changes.size, Choice.undecided)
+  var search = Search { volumes, reserved, changes, movers: movers(changes), choices }
+  if not search.choose(group) { panic("a group that fits has all that it needs") }
+  for change in looped { search.try_afresh(change) }
+
+  // Any other change that was left out needs one of those, or can't go at all.
+  if search.chosen().size > group.size {
+    for change in 0..changes.size { search.try_afresh(change) }
+  }
+
+  search.chosen()
+}
+
+fn Search.chosen(self) -> List<Size> { @trail.filter(change => @choices[change] is :chosen) }
+
+fn Search.try_afresh(edit self, change: Size) {
+  @tries_left = max_tries
+  _ = @try_with(change, [])
 }
 
 // Adds a change to the group, with whatever else it takes. If that can't be done, it rules the
@@ -68,7 +98,7 @@ fn Search.try_with(edit self, change: Size, looped: [Id]) -> Bool {
   false
 }
 
-// Chooses some changes and all that they need. It returns false if one of those is ruled out.
+// Chooses some changes and all that they need. It returns false if one is ruled out or missing.
 fn Search.choose(edit self, take wanted: List<Size>) -> Bool {
   while wanted.pop() is some(next) {
     if @choices[next] is :ruled_out { return false }
@@ -76,7 +106,11 @@ fn Search.choose(edit self, take wanted: List<Size>) -> Bool {
     @decide(next, :chosen)
     change = @changes[next]
     if change.destination() is some(to) { @parents[change.id()] = to.folder }
-    for obstacle in needs(@volume, @reserved, change) { wanted.push(@movers[obstacle.node]) }
+    for volume in @volumes {
+      for obstacle in needs(volume, @reserved, change) {
+        wanted.push(@movers.get(obstacle.node) else return false)
+      }
+    }
   }
 
   true
@@ -92,7 +126,11 @@ fn Search.open_loops(edit self, first: Size, take looped: List<Id>) -> Bool {
 
     // A new loop passes through a node that has just moved, so the rest needn't be looked at.
     moved = @trail[mark..].map(change => @changes[change].id()).filter(id => @parents.has(id))
-    found = loops(@volume, @parents, looped + moved)
+    found = @volumes.flat_map(volume => {
+      present = looped.filter(id => @parents.has(id) or volume.node(id) is not none)
+      loops(volume, @parents, present + moved)
+    })
+
     looped = found.map(nodes => nodes[0])
     ways_out = found.map(nodes => {
       nodes.filter_map(id => @movers.get(id)).filter(change => @choices[change] is :undecided)

@@ -155,6 +155,8 @@ internal fn Node.state(self) -> State {
   State { place: @place, version: @version, contents: @contents() }
 }
 
+internal fn Volume.ids(self) -> List<Id> { @nodes.keys() }
+
 internal fn Volume.states(self) -> Map<Id, State> {
   var states = Map<Id, State>()
   for id, node in @nodes { states[id] = node.state() }
