@@ -1,6 +1,6 @@
 // What travels over the link. The ship sends a stream of changes for each batch, and the shore
-// answers with a stream of conflicts. A packet in either direction is five varints, then a part of
-// its sender's stream, and then a CRC-32C.
+// answers with a stream of conflicts, or with its tree if there were no changes. A packet in either
+// direction is five varints, then a part of its sender's stream, and then a CRC-32C.
 
 import crc
 import cursor

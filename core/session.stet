@@ -1,14 +1,17 @@
-// The shore's side of one replay.
+// The shore's side of one replay, or of one fetch.
 
 part proofs/session
 
+import ./baseline { Baseline }
 import ./change { Change }
 import ./conflict { write_report }
 import ./diff { Voyage, are_alike, diff_from_alike }
+import ./fetch { request }
 import ./inbox { Frames, Inbox, put_frame, stream_of }
 import ./packet { LinkError, Packet }
 import ./replay { Replay }
 import ./tree { is_tree }
+import ./update { write_update }
 import ./volume { Id, Volume }
 import ./wire { can_be_sent, change_bytes, read_change }
 
@@ -20,6 +23,8 @@ internal type Session {
   replay: Replay = Replay.new(),
   // The stream of conflicts. It's kept until the next batch, in case a reply is lost.
   internal readonly reports: List<u8> = [],
+  // The stream that's sent instead, if the batch asked for the shore's tree.
+  update: List<u8> = [],
   stage: Stage = :open,
 }
   claim @replay.accounts_for_all()
@@ -102,8 +107,14 @@ internal fn Session.before_first() -> Session { Session { batch: 0, stage: :fini
 
 internal fn Session.is_finished(self) -> Bool { @stage is :finished }
 
+// Returns the stream to send back.
+internal fn Session.answer(self) -> [u8] {
+  if @update.is_empty() { @reports } else { @update }
+}
+
 // Takes one of the ship's packets for this batch, and replays the changes that it completes.
-internal fn Session.receive(edit self, edit volume: Volume, packet: Packet) fails LinkError {
+internal fn Session.receive(edit self, edit volume: Volume, edit baseline: Baseline, packet: Packet)
+    fails LinkError {
   spec end = packet.header.offset + packet.payload.size
   proved require is_tree(volume) and @is_at_rest()
   claim is_tree(volume) and @is_at_rest() and @goes_on_from(old self)
@@ -127,11 +138,11 @@ internal fn Session.receive(edit self, edit volume: Volume, packet: Packet) fail
     }
   }
 
-  if @stage is :broken or packet.header.received > @reports.size { fail :malformed }
+  if @stage is :broken or packet.header.received > @answer().size { fail :malformed }
   if @stage is :finished { return }
   @changes.accept(packet.header.offset, packet.payload)
   spec accepted = @changes
-  while @take_frame(edit volume) {
+  while @take_frame(edit volume, edit baseline) {
     // Each frame keeps the claims above, so the whole packet does.
     invariant is_tree(volume) and @stage is :open and @goes_on_from(old self)
     invariant every size: Int { @changes.has_received(size) == accepted.has_received(size) }
@@ -150,7 +161,8 @@ internal fn Session.receive(edit self, edit volume: Volume, packet: Packet) fail
 }
 
 // Replays the next frame, if all of it has arrived. It returns whether to look for another.
-fn Session.take_frame(edit self, edit volume: Volume) -> Bool fails LinkError {
+fn Session.take_frame(edit self, edit volume: Volume, edit baseline: Baseline) -> Bool
+    fails LinkError {
   proved require is_tree(volume) and @stage is :open
   claim is_tree(volume) and @goes_on_from(old self) and not fails :damaged
   claim if succeeds and result { @stage is :open } else { @is_at_rest() }
@@ -179,7 +191,7 @@ fn Session.take_frame(edit self, edit volume: Volume) -> Bool fails LinkError {
 
   if frame.is_empty() {
     @stage = :finished
-    @finish(edit volume)
+    @finish(edit volume, edit baseline)
     return false
   }
 
@@ -192,7 +204,7 @@ fn Session.take_frame(edit self, edit volume: Volume) -> Bool fails LinkError {
   true
 }
 
-fn Session.finish(edit self, edit volume: Volume) {
+fn Session.finish(edit self, edit volume: Volume, edit baseline: Baseline) {
   proved require is_tree(volume) and @is_finished()
   claim is_tree(volume)
   claim every target: Volume {
@@ -207,4 +219,10 @@ fn Session.finish(edit self, edit volume: Volume) {
   }
 
   put_frame(edit @reports, [])
+
+  // The ship sends no other batch until it has all of this, so the baseline can move on at once.
+  if @changes.position() == request.size {
+    put_frame(edit @update, write_update(baseline, volume))
+    baseline = Baseline.of(volume)
+  }
 }

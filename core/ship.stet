@@ -1,9 +1,12 @@
 // The ship's end: a copy of the shore's volume, and a log of what has been done to it.
 
+import ./baseline { Baseline }
 import ./batch { Batch }
 import ./conflict { Conflict }
 import ./diff { are_alike }
+import ./fetch { Fetch, request }
 import ./log { Backlog, Log }
+import ./merge { merge }
 import ./operation { Operation, perform, resolve, stamps_edits }
 import ./packet { Header, LinkError, PacketSize, is_intact, read_packet, write_packet }
 import ./plan { plan }
@@ -14,6 +17,13 @@ import ./volume { PathError, Stamp, Volume }
 
 const default_packet_size = 64 * 1024
 
+// How far a catch-up has got.
+type Stage =
+  | idle
+  | asked      // The log is still to be sealed.
+  | replaying  // The batch has the last of what has to go first.
+  | fetching(Fetch)
+
 // It can't be copied, since two copies would issue the same stamps for different things.
 pub unique type Ship {
   // The name of the shore's volume.
@@ -22,11 +32,14 @@ pub unique type Ship {
   pub readonly volume: Volume,
   serial: Size = 0,
   internal readonly log: Log,
-  // The replay that's under way, which is the last of the `batches` that have been sealed.
+  // The replay that's under way. That or a fetch is the last of the `batches` that have begun.
   internal readonly batch: Batch? = none,
   internal readonly batches: Size = 0,
   conflicts: List<Conflict> = [],
   unsettled: Unsettled = Unsettled.new(),
+  stage: Stage = :idle,
+  baseline: Baseline,
+  put_off_paths: List<Text> = [],
 }
   claim is_tree(@volume) and is_tree(@log.base)
   claim @log.tracks(@volume)
@@ -54,13 +67,14 @@ spec fn Ship.has_sealed(self, earlier: Ship) -> Bool {
 // The bytes that crossed the link in each direction.
 pub data Traffic { sent: Size, received: Size }
 
-pub type RefreshError = unsent_changes | other_volume
+pub type RefreshError = unsent_changes | other_volume | catching_up
 
 RefreshError is Shown {
   fn text(self) -> Text {
     match self {
       :unsent_changes => "the ship has changes that haven't been replayed"
       :other_volume => "the ship was launched from another volume"
+      :catching_up => "the ship is catching up"
     }
   }
 }
@@ -68,7 +82,7 @@ RefreshError is Shown {
 internal fn Ship.launched(home: Str, number: Size, take volume: Volume) -> Ship {
   proved require is_tree(volume)
 
-  Ship { home, number, log: Log.new(volume), volume }
+  Ship { home, number, log: Log.new(volume), baseline: Baseline.of(volume), volume }
 }
 
 // Makes a change at sea, and logs it. If it fails, nothing has changed.
@@ -99,8 +113,22 @@ fn Ship.next_stamp(self) -> Stamp {
 // Returns what's left in the log after trimming. That leaves out a replay that's under way.
 pub fn Ship.backlog(self) -> Backlog { @log.backlog() }
 
-// Returns the packet to send now, or none once everything has been replayed. Neither it nor its
-// reply has more than `limit` bytes. If no reply comes, just call this again.
+// Asks for a catch-up, unless one is under way. The next packets replay what's been logged, and
+// then fetch the shore's tree, which the volume shows all at once at the end.
+pub fn Ship.catch_up(edit self) {
+  if @stage is :idle { @stage = :asked }
+}
+
+// Whether a catch-up has been asked for, and hasn't ended.
+pub fn Ship.is_catching_up(self) -> Bool { @stage is not :idle }
+
+// Returns what the latest catch-up to end put off, sorted. Each is the shore's path, or the ship's
+// where the shore lacks it.
+pub fn Ship.put_off(self) -> List<Text> { @put_off_paths }
+
+// Returns the packet to send now, or none once everything has been replayed and any catch-up has
+// ended. Neither it nor its reply has more than `limit` bytes. If no reply comes, just call this
+// again.
 //
 // What's logged by the first call of a replay can't be trimmed against later operations, so wait
 // until the link is up.
@@ -116,7 +144,12 @@ pub fn Ship.next_packet(edit self, limit: PacketSize = default_packet_size) -> L
     result is none
   }
 
-  if @batch is none { @seal() }
+  if @batch is none { @begin() }
+  if @stage is :fetching(fetch) {
+    asking = Header { ship: @number, batch: @batches, received: fetch.received(), offset: 0, limit }
+    return write_packet(@home, :ship, asking, request)
+  }
+
   batch = try @batch
   header = Header {
     ship: @number,
@@ -127,6 +160,19 @@ pub fn Ship.next_packet(edit self, limit: PacketSize = default_packet_size) -> L
   }
 
   write_packet(@home, :ship, header, batch.stream)
+}
+
+// Starts a replay or a fetch, if one is due. A catch-up only seals the log once, or a busy office
+// would keep it from ever fetching.
+fn Ship.begin(edit self) {
+  proved require @batch is none
+
+  if @stage is :idle | :asked { @seal() }
+  if @stage is :asked { @stage = :replaying }
+  if @stage is :replaying and @batch is none {
+    @stage = :fetching(Fetch.new())
+    @batches += 1
+  }
 }
 
 fn Ship.seal(edit self) {
@@ -159,12 +205,32 @@ pub fn Ship.receive(edit self, bytes: [u8]) fails LinkError {
   reply = read_packet(@home, :shore, bytes)
   if reply.header.ship != @number { fail :damaged }
   if reply.header.batch != @batches { return }
+  if edit @stage is :fetching(fetch) {
+    if fetch.receive(reply, @baseline) is some(theirs) { @bring_in(theirs) }
+    return
+  }
+
   edit batch = @batch else return
   batch.receive(reply, edit @conflicts, edit @unsettled)
   if batch.is_finished() { @batch = none }
 }
 
-// Replays everything against a shore that's in the same program.
+// Ends a catch-up, with the tree that it fetched.
+fn Ship.bring_in(edit self, take theirs: Volume) fails LinkError {
+  proved require is_tree(theirs)
+
+  baseline = Baseline.of(theirs)
+  @log.forget_canceled_work(edit @volume)
+  merged = merge(@volume, @log, theirs) else fail :malformed
+  @volume = merged.volume
+  @log = merged.log
+  @unsettled.keep_only(merged.behind)
+  @put_off_paths = merged.put_off
+  @baseline = baseline
+  @stage = :idle
+}
+
+// Replays everything, and runs any catch-up, against a shore that's in the same program.
 pub fn Ship.replay(edit self, edit shore: Shore) -> Traffic fails LinkError {
   var traffic = Traffic { sent: 0, received: 0 }, last = List<u8>()
   while @next_packet() is some(packet) {
@@ -186,11 +252,16 @@ pub fn Ship.take_conflicts(edit self) -> List<Conflict> { @conflicts.take() }
 // Replaces the ship's volume with a copy of the shore's, after a replay. The ship's side of each
 // conflict is then only in its Conflict, from which it can be saved again.
 pub fn Ship.refresh(edit self, shore: Shore) fails RefreshError {
-  claim fails == (shore.name != @home or @batch is not none or not @log.entries.is_empty())
+  claim fails
+    == (shore.name != @home
+      or @is_catching_up()
+      or @batch is not none
+      or not @log.entries.is_empty())
   claim identical(@volume, if succeeds { shore.volume } else { old @volume })
   claim identical(@conflicts, old @conflicts)
 
   if shore.name != @home { fail :other_volume }
+  if @is_catching_up() { fail :catching_up }
   if @batch is not none or not @log.entries.is_empty() { fail :unsent_changes }
   @volume = shore.volume
   @log = Log.new(@volume)

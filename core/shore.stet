@@ -1,6 +1,7 @@
 // The shore's end: the volume that everyone shares, and how far each ship's replay has got.
 
 import ./apply
+import ./baseline { Baseline }
 import ./diff { Voyage, are_alike }
 import ./inbox { Frames, stream_of }
 import ./operation { Operation, perform, resolve, stamps_edits }
@@ -16,8 +17,9 @@ pub unique type Shore {
   pub readonly name: Text,
   pub readonly volume: Volume,
   serial: Size = 0,
-  // Each ship's latest replay. Ships are numbered from 1.
+  // Each ship's latest batch, and what it knows of the volume. Ships are numbered from 1.
   sessions: List<Session> = [],
+  baselines: List<Baseline> = [],
 }
   // Whatever arrives over the link, the volume stays a tree.
   claim is_tree(@volume)
@@ -78,6 +80,7 @@ pub fn Shore.launch(edit self) -> Ship {
   claim identical(result.volume, @volume) and identical(result.log.base, @volume)
 
   @sessions.push(Session.before_first())
+  @baselines.push(Baseline.of(@volume))
   Ship.launched(@name, @sessions.size, @volume)
 }
 
@@ -151,7 +154,7 @@ pub fn Shore.receive(edit self, bytes: [u8]) -> List<u8> fails LinkError {
     }
   }
 
-  session.receive(edit @volume, packet)
+  session.receive(edit @volume, edit @baselines[header.ship - 1], packet)
   reply = Header { ..header, received: session.changes.received(), offset: header.received }
-  write_packet(@name, :shore, reply, session.reports)
+  write_packet(@name, :shore, reply, session.answer())
 }

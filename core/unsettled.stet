@@ -1,5 +1,6 @@
-// What a ship remembers of its conflicts, until a refresh. Its volume still shows what was held, so
-// its log can't tell that a later edit was made under a name that the shore never got.
+// What a ship remembers of its conflicts, until a refresh or a catch-up. Its volume still shows
+// what was held, so its log can't tell that a later edit was made under a name that the shore never
+// got.
 
 import ./change { Tie }
 import ./plan { Note, Planned }
@@ -25,6 +26,12 @@ internal fn Unsettled.start_batch(edit self, planned: [Planned]) {
   for it in planned {
     if it.note.attempt is :move(_) { @moves.swap_remove(it.note.id) }
   }
+}
+
+// Ends the holds on all other nodes, which a catch-up has made as the shore has them.
+internal fn Unsettled.keep_only(edit self, nodes: Set<Id>) {
+  @moves.retain(id => nodes.has(id))
+  @versions.retain((id, _) => nodes.has(id))
 }
 
 // Returns the tie for an edit of a file that had the `earlier` version when the log began.

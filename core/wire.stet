@@ -210,14 +210,14 @@ fn get_rewrite(edit input: Cursor, tag: Size) -> Change {
   :rewrite(seen, moved_to, tie, get_stamp(edit input), get_patch(edit input))
 }
 
-fn put_stamp(edit out: List<u8>, stamp: Stamp) {
+internal fn put_stamp(edit out: List<u8>, stamp: Stamp) {
   claim out == old out + stamp_bytes(stamp)
 
   put_size(edit out, stamp.issuer)
   put_size(edit out, stamp.serial)
 }
 
-fn get_stamp(edit input: Cursor) -> Stamp {
+internal fn get_stamp(edit input: Cursor) -> Stamp {
   claim every sent: Stamp {
     if (old input.rest).starts_with(stamp_bytes(sent)) {
       succeeds and result == sent and old input.rest == stamp_bytes(sent) + input.rest
@@ -227,7 +227,7 @@ fn get_stamp(edit input: Cursor) -> Stamp {
   Stamp { issuer: get_size(edit input), serial: get_size(edit input) }
 }
 
-fn put_place(edit out: List<u8>, place: Place) {
+internal fn put_place(edit out: List<u8>, place: Place) {
   claim out == old out + place_bytes(place)
 
   put_stamp(edit out, place.folder)
@@ -235,7 +235,7 @@ fn put_place(edit out: List<u8>, place: Place) {
 }
 
 // The root's own name is empty, so no change can move or remove the root.
-fn get_place(edit input: Cursor) -> Place {
+internal fn get_place(edit input: Cursor) -> Place {
   claim every sent: Place {
     if (old input.rest).starts_with(place_bytes(sent)) and is_name(sent.name) {
       succeeds and result == sent and old input.rest == place_bytes(sent) + input.rest

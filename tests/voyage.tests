@@ -47,7 +47,7 @@ pub fn outcome(edit ship: Ship, shore: Shore) -> Outcome {
   Outcome { files: files.sorted(), conflicts: ship.take_conflicts().map(described).sorted() }
 }
 
-fn described(conflict: Conflict) -> Text {
+pub fn described(conflict: Conflict) -> Text {
   var text = "{conflict}"
   if conflict.ours is some(file) { text.add("; ours {words(file)}") }
   if conflict.theirs is some(it) and it.contents is some(file) {

@@ -1,0 +1,97 @@
+// A ship and its shore, with a link between them that a test can stop at any reply.
+
+import logbook { Operation, Ship, Shore, Traffic, Volume }
+import random
+import ./model { tree_of }
+import ./voyage { Link, described, voyage }
+
+pub data Cruise {
+  ship: Ship,
+  shore: Shore,
+  link: Link,
+  limit: Int = 64 * 1024,
+  // All that has crossed the link.
+  packets: List<List<u8>> = [],
+  replies: List<List<u8>> = [],
+}
+
+pub fn noise(seed: u64, size: Int) -> List<u8> {
+  var rng = random.new(seed)
+  rng.bytes(size)
+}
+
+pub fn Cruise.new(link: Link) -> Cruise {
+  list = noise(0, 1_000_000)
+  at_launch: List<Operation> = [
+    :save("menu", "Pea soup"),
+    :save("rota", "Ann"),
+    :save("jan8", "Ann"),
+    :save("list", list),
+    :make_folder("old"),
+  ]
+
+  (ship, shore) = voyage(at_launch, [], [])
+  Cruise { ship, shore, link }
+}
+
+pub fn Cruise.at_sea(edit self, work: [Operation]) {
+  for operation in work { @ship.apply(operation) }
+}
+
+pub fn Cruise.ashore(edit self, work: [Operation]) {
+  for operation in work { @shore.apply(operation) }
+}
+
+// Gets one new reply to the ship, or returns false if it has nothing to send. A bad link first
+// damages a packet, loses a reply, damages another and delivers old ones, and then repeats the
+// reply.
+pub fn Cruise.step(edit self) -> Bool {
+  packet = @ship.next_packet(@limit) else return false
+  if @link is :bad {
+    expect @shore.receive(packet[1..]) fails :damaged
+    lost = @shore.receive(packet)
+    expect @ship.receive(lost[1..]) fails :damaged
+    if @packets.get(@packets.size / 2) is some(late) { @ship.receive(@shore.receive(late)) }
+    if @replies.get(@replies.size / 3) is some(late) { @ship.receive(late) }
+    expect @ship.next_packet(@limit) == packet
+  }
+
+  reply = @shore.receive(packet)
+  expect packet.size <= @limit and reply.size <= @limit
+  @ship.receive(reply)
+  if @link is :bad { @ship.receive(reply) }
+  @packets.push(packet)
+  @replies.push(reply)
+  true
+}
+
+// Asks for a catch-up, and runs it to its end but no further.
+pub fn Cruise.catch_up(edit self) -> ignorable Traffic {
+  start = @packets.size
+  @ship.catch_up()
+  while @ship.is_catching_up() { expect @step() }
+  Traffic {
+    sent: @packets[start..].sum(it => it.size),
+    received: @replies[start..].sum(it => it.size),
+  }
+}
+
+// Returns the conflicts that there then are, in words.
+pub fn Cruise.replay(edit self) -> List<Text> {
+  while @step() {}
+  @ship.take_conflicts().map(described).sorted()
+}
+
+pub fn Cruise.is_level(self) -> Bool {
+  @ship.volume == @shore.volume and @ship.put_off().is_empty()
+}
+
+// Returns a volume's sorted paths, with the text of each short file.
+pub fn shown(volume: Volume) -> Text {
+  items = tree_of(volume).map((path, entry) => match entry {
+    :folder => "{path}/"
+    :file(bytes) => if bytes.size < 100 { "{path}={bytes.utf8_lossy()}" } else { "{path}" }
+  })
+
+  items.sorted().join(", ")
+}
