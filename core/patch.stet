@@ -16,7 +16,7 @@ internal data Piece { gap: Size, source: Source }
 internal type Source = bytes(List<u8>) | basis(from: Size, length: ReusedLength)
 
 // A longer run takes several pieces. Otherwise a few forged bytes could ask for all of a huge file.
-const max_reused = 1 << 20
+internal const max_reused = 1 << 20
 internal type ReusedLength = Int where 0 <= it <= max_reused
 
 fn Source.size(self) -> Size {

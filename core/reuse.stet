@@ -7,7 +7,7 @@
 import ./contents { Contents, page_size }
 
 // A shorter run isn't worth a piece of its own. It's also how many bytes are hashed.
-const min_match = 16
+internal const min_match = 16
 
 // How far apart the indexed offsets are. It divides the page size, so no hashed run crosses a page.
 const stride = 32
@@ -109,7 +109,7 @@ fn Index.candidate(self, hash: u64) -> Size? {
   if (slot ^ hash) & tag_bits != 0 or slot == 0 { none } else { Int(slot & ~tag_bits) - 1 }
 }
 
-fn hash_at(bytes: [u8], at: Int) -> u64 {
+internal fn hash_at(bytes: [u8], at: Int) -> u64 {
   mixed = (bytes.load_le64(at) *% 0x9e37_79b9_7f4a_7c15) ^ bytes.load_le64(at + 8)
   (mixed ^ (mixed >> 32)) *% 0xd6e8_feb8_6659_fd93
 }
@@ -117,7 +117,7 @@ fn hash_at(bytes: [u8], at: Int) -> u64 {
 fn slot_of(hash: u64, slots: Int) -> Int { Int(hash >> 24) & (slots - 1) }
 
 // Returns how many of the first of `bytes` the basis has, from `from` on.
-fn common_length(basis: Contents, from: Int, bytes: [u8]) -> Int {
+internal fn common_length(basis: Contents, from: Int, bytes: [u8]) -> Int {
   proved require from >= 0
   claim 0 <= result <= bytes.size and (result == 0 or from + result <= basis.size)
   claim basis.has_at(from, bytes[..result])

@@ -2,12 +2,12 @@
 //
 //   update   the number of nodes that are gone, their ids, and then each node that's new or changed
 //   node     id, an optional place, and an optional body. A part that's left out hasn't changed
-//   body     version, and then 0 for a folder, or 1 and a patch
+//   body     version, and then 0 for a folder, or 1 and a patch from the file's bytes in the baseline
 
 import cursor { Cursor }
 import ./baseline { Baseline }
+import ./compare { compare }
 import ./contents { Contents }
-import ./patch { Patch }
 import ./states { States }
 import ./volume { Node, State, Volume }
 import ./wire {
@@ -30,17 +30,19 @@ internal fn write_update(baseline: Baseline, volume: Volume) -> List<u8> {
     put_flag(edit out, is_moved)
     if is_moved { put_place(edit out, node.place) }
     put_flag(edit out, is_edited)
-    if is_edited { put_body(edit out, node) }
+    if is_edited {
+      put_body(edit out, node, known?.contents else Contents.empty())
+    }
   }
 
   out
 }
 
-fn put_body(edit out: List<u8>, node: Node) {
+fn put_body(edit out: List<u8>, node: Node, basis: Contents) {
   put_stamp(edit out, node.version)
   put_flag(edit out, node.kind() is :file)
   :file(contents) = node.body else return
-  put_patch(edit out, Patch.whole(contents))
+  put_patch(edit out, compare(basis, contents))
 }
 
 // Returns all of the shore's nodes.
@@ -58,7 +60,11 @@ internal fn read_update(bytes: [u8], baseline: Baseline) -> States fails Malform
     }
 
     nodes[id] = if get_flag(edit input) {
-      State { place, version: get_stamp(edit input), contents: get_contents(edit input) }
+      State {
+        place,
+        version: get_stamp(edit input),
+        contents: get_contents(edit input, known?.contents else Contents.empty()),
+      }
     } else {
       State { ..(known else fail Malformed {}), place }
     }
@@ -67,9 +73,8 @@ internal fn read_update(bytes: [u8], baseline: Baseline) -> States fails Malform
   nodes
 }
 
-fn get_contents(edit input: Cursor) -> Contents? fails Malformed {
+fn get_contents(edit input: Cursor, basis: Contents) -> Contents? fails Malformed {
   if not get_flag(edit input) { return none }
-  basis = Contents.empty()
   patch = get_patch(edit input)
   if not patch.fits(basis) { fail Malformed {} }
   patch.applied_to(basis)
