@@ -4,12 +4,75 @@
 // It's apart from the ship's volume, which also shows what was held or is unsent, and lacks what
 // was put off. A refresh leaves it alone, since the shore doesn't hear of one.
 
+import ./change { Change }
+import ./contents { Contents }
 import ./states { States }
-import ./volume { Volume }
+import ./volume { Id, Place, State, Version, Volume }
 
 internal type Baseline {
-  // The tree at the ship's launch or its latest catch-up.
+  // The tree at the ship's launch or its latest catch-up, with the ship's changes that have gone in
+  // since. It needn't be a tree, since those may rely on changes that were made ashore.
   internal readonly nodes: States,
+  // The nodes that those changes have added, by their places.
+  added: Map<Place, Id> = Map(),
+}
+
+// What a change does if it isn't held, apart from the bytes that it writes.
+internal data Effect { id: Id, outcome: Outcome, victim: Id? }
+internal type Outcome = made(Place, Version) | edited(Place, Version) | moved(Place) | removed
+
+internal fn Effect.of(change: Change) -> Effect {
+  outcome: Outcome = match change {
+    :make_folder(id, to) => :made(to, id)
+    :make_file(_, to, _, version, _) => :made(to, version)
+    :rewrite(seen, moved_to, _, version, _) => :edited(moved_to else seen.place, version)
+    :move(_, _, to, _, _) => :moved(to)
+    :remove(_) => :removed
+  }
+
+  Effect { id: change.id(), outcome, victim: change.victim()?.id }
 }
 
 internal fn Baseline.of(volume: Volume) -> Baseline { Baseline { nodes: volume.states() } }
+
+// Takes the effects of a batch that has ended, with none for each held change. `written` returns
+// the bytes that the change at a position gave its file.
+internal fn Baseline.add_batch(edit self, effects: [Effect?], written: fn(Size, Id) -> Contents?) {
+  var arrivals = List<Id>()
+  for i, effect in effects {
+    Effect { id, outcome, victim } = effect else continue
+    if victim is some(gone) {
+      @vacate(gone)
+      @nodes.swap_remove(gone)
+    }
+
+    match outcome {
+      :edited(_, version) if @nodes.has(id) => {
+        edit node = @nodes[id]
+        (node.version, node.contents) = (version, written(i, id))
+      }
+      :made(place, version) | :edited(place, version) => {
+        @nodes[id] = State { place, version, contents: written(i, id) }
+        arrivals.push(id)
+      }
+      :moved(place) => {
+        @vacate(id)
+        if edit @nodes.get(id) is some(node) { node.place = place }
+      }
+      :removed => {}
+    }
+  }
+
+  // If two have one place, the shore replaced the first and the ship refreshed. Keeping it would
+  // add a file for each such save.
+  for id in arrivals {
+    node = @nodes.get(id) else continue
+    if @added.put(node.place, id) is some(stale) and stale != id { @nodes.swap_remove(stale) }
+  }
+}
+
+fn Baseline.vacate(edit self, id: Id) {
+  if @nodes.get(id) is some(node) and @added.get(node.place) == id {
+    @added.swap_remove(node.place)
+  }
+}

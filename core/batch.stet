@@ -3,6 +3,7 @@
 // A batch is a log that has been sealed. It never changes again, since the ship can't know how much
 // of it the shore has applied. What's done at sea in the meantime goes into a new log.
 
+import ./baseline { Baseline, Effect }
 import ./conflict { Ashore, Conflict, read_report }
 import ./diff { Voyage }
 import ./inbox { Frames, Inbox, put_frame, stream_of }
@@ -17,6 +18,8 @@ type Stage = open | finished | broken
 internal type Batch {
   internal readonly stream: List<u8>,
   notes: List<Note>,
+  // Each change's effect, or none once it has come back as a conflict.
+  effects: List<Effect?>,
   // How much of the stream the shore is known to have.
   internal readonly confirmed: Size = 0,
   internal readonly reports: Inbox = Inbox.new(),
@@ -37,6 +40,7 @@ internal fn Batch.of(
   claim identical(result.voyage, Voyage { from, to, changes })
 
   voyage: ProofOnly<Voyage> = proof_only(Voyage { from, to, changes })
+  effects: List<Effect?> = planned.map(it => Effect.of(it.change))
   var stream = List<u8>(), notes = List<Note>(), frame = List<u8>()
   for i, Planned { change, note } in take planned {
     invariant stream == stream_of(Frames { list: voyage.frames().list[..i] })
@@ -48,7 +52,7 @@ internal fn Batch.of(
   }
 
   put_frame(edit stream, [])
-  Batch { stream, notes, voyage }
+  Batch { stream, notes, effects, voyage }
 }
 
 // Whether the shore has replayed it all, and every conflict has come back.
@@ -60,6 +64,7 @@ internal fn Batch.receive(
   reply: Packet,
   edit conflicts: List<Conflict>,
   edit unsettled: Unsettled,
+  edit baseline: Baseline,
 ) fails LinkError {
   claim if @is_finished() and not (old self).is_finished() { reply.header.received == @stream.size }
 
@@ -73,6 +78,7 @@ internal fn Batch.receive(
 
     if frame.is_empty() {
       @stage = :finished
+      baseline.add_batch(@effects, (number, _) => @notes[number].ours)
     } else {
       (number, conflict) = read_report(frame, @notes, edit @theirs) catch _ {
         @stage = :broken  // Carrying on would pass over a conflict in silence.
@@ -81,6 +87,7 @@ internal fn Batch.receive(
 
       conflicts.push(conflict)
       unsettled.add(@notes[number])
+      @effects[number] = none
     }
   }
 }

@@ -8,9 +8,10 @@ fn empty_batch() -> Batch {
 
 test "a report that can't be read stops the replay, and isn't skipped" {
   var batch = empty_batch(), conflicts = List<Conflict>(), unsettled = Unsettled.new()
+  var baseline = Baseline.of(Volume.empty())
   reply = Packet { header, payload: [1, 99, 0] }
   for _ in 0..2 {
-    expect batch.receive(reply, edit conflicts, edit unsettled) fails :malformed
+    expect batch.receive(reply, edit conflicts, edit unsettled, edit baseline) fails :malformed
   }
 
   expect not batch.is_finished()
@@ -18,6 +19,7 @@ test "a report that can't be read stops the replay, and isn't skipped" {
 
 test "the shore can't confirm more than was sent" {
   var batch = empty_batch(), conflicts = List<Conflict>(), unsettled = Unsettled.new()
+  var baseline = Baseline.of(Volume.empty())
   reply = Packet { header: Header { ..header, received: 2 }, payload: [] }
-  expect batch.receive(reply, edit conflicts, edit unsettled) fails :malformed
+  expect batch.receive(reply, edit conflicts, edit unsettled, edit baseline) fails :malformed
 }

@@ -12,6 +12,7 @@ import ./apply {
   took_effect_alone,
 }
 import ./change { Change, Obstacle, buries_edit, is_needed, is_unopposed, mismatch, needs }
+import ./contents { Contents }
 import ./diff {
   are_alike, are_edits_left, diff_goes_together, diff_is_unopposed, diff_without_one,
   group_leaves_edits, is_diff, one_edit_less,
@@ -27,6 +28,8 @@ internal type Replay {
   numbers: List<Size> = [],
   // Where this batch has put each node. The shore may have moved it since.
   placed: Map<Id, Place> = Map(),
+  // The bytes that this batch has given each file. The shore may have edited it since.
+  internal readonly written: Map<Id, Contents> = Map(),
   // The backups' old names, which nothing may take. At the end of the batch, each is released
   // unless its file was edited ashore.
   reserved: Map<Place, Id> = Map(),
@@ -424,6 +427,10 @@ fn Replay.apply_together(
     if holds[i] is not none { continue }
     @applied = proof_only(@applied.with_key(numbers[i]))
     if change.destination() is some(to) { @placed[change.id()] = to }
+    if change is :make_file(_, _, _, _, _) | :rewrite(_, _, _, _, _)
+        and volume.existing(change.id()).body is :file(contents) {
+      @written[change.id()] = contents
+    }
   }
 }
 

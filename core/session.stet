@@ -2,7 +2,7 @@
 
 part proofs/session
 
-import ./baseline { Baseline }
+import ./baseline { Baseline, Effect }
 import ./change { Change }
 import ./conflict { write_report }
 import ./diff { Voyage, are_alike, diff_from_alike }
@@ -21,6 +21,8 @@ internal type Session {
   internal readonly batch: Size,
   internal readonly changes: Inbox = Inbox.new(),
   replay: Replay = Replay.new(),
+  // Each change's effect so far.
+  effects: List<Effect?> = [],
   // The stream of conflicts. It's kept until the next batch, in case a reply is lost.
   internal readonly reports: List<u8> = [],
   // The stream that's sent instead, if the batch asked for the shore's tree.
@@ -200,6 +202,7 @@ fn Session.take_frame(edit self, edit volume: Volume, edit baseline: Baseline) -
     fail :malformed
   }
 
+  @effects.push(Effect.of(change))
   @replay.offer(edit volume, change)
   true
 }
@@ -214,11 +217,14 @@ fn Session.finish(edit self, edit volume: Volume, edit baseline: Baseline) {
   }
 
   var replay = replace(edit @replay, Replay.new()), sent = Map<Id, Size>()
+  var effects = @effects.take()
   for held in replay.finish(edit volume) {
+    effects[held.number] = none
     put_frame(edit @reports, write_report(volume, held, edit sent))
   }
 
   put_frame(edit @reports, [])
+  baseline.add_batch(effects, (_, id) => replay.written.get(id))
 
   // The ship sends no other batch until it has all of this, so the baseline can move on at once.
   if @changes.position() == request.size {

@@ -38,7 +38,7 @@ pub unique type Ship {
   conflicts: List<Conflict> = [],
   unsettled: Unsettled = Unsettled.new(),
   stage: Stage = :idle,
-  baseline: Baseline,
+  internal readonly baseline: Baseline,
   put_off_paths: List<Text> = [],
 }
   claim is_tree(@volume) and is_tree(@log.base)
@@ -211,7 +211,7 @@ pub fn Ship.receive(edit self, bytes: [u8]) fails LinkError {
   }
 
   edit batch = @batch else return
-  batch.receive(reply, edit @conflicts, edit @unsettled)
+  batch.receive(reply, edit @conflicts, edit @unsettled, edit @baseline)
   if batch.is_finished() { @batch = none }
 }
 

@@ -19,7 +19,7 @@ pub unique type Shore {
   serial: Size = 0,
   // Each ship's latest batch, and what it knows of the volume. Ships are numbered from 1.
   sessions: List<Session> = [],
-  baselines: List<Baseline> = [],
+  internal readonly baselines: List<Baseline> = [],
 }
   // Whatever arrives over the link, the volume stays a tree.
   claim is_tree(@volume)

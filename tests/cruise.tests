@@ -43,16 +43,16 @@ pub fn Cruise.ashore(edit self, work: [Operation]) {
 }
 
 // Gets one new reply to the ship, or returns false if it has nothing to send. A bad link first
-// damages a packet, loses a reply, damages another and delivers old ones, and then repeats the
-// reply.
+// delivers old packets and replies, damages one of each and loses a reply. It then repeats the
+// last.
 pub fn Cruise.step(edit self) -> Bool {
   packet = @ship.next_packet(@limit) else return false
   if @link is :bad {
+    if @packets.get(@packets.size / 2) is some(late) { @ship.receive(@shore.receive(late)) }
+    if @replies.get(@replies.size / 3) is some(late) { @ship.receive(late) }
     expect @shore.receive(packet[1..]) fails :damaged
     lost = @shore.receive(packet)
     expect @ship.receive(lost[1..]) fails :damaged
-    if @packets.get(@packets.size / 2) is some(late) { @ship.receive(@shore.receive(late)) }
-    if @replies.get(@replies.size / 3) is some(late) { @ship.receive(late) }
     expect @ship.next_packet(@limit) == packet
   }
 

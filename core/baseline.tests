@@ -1,0 +1,42 @@
+import random
+import ../tests/model { operation, random_act, tree_of }
+import ../tests/office { office, random_office }
+
+test "both ends have the same baseline between batches, whatever anyone does" (seed: u64) {
+  var rng = random.new(seed), shore = random_office(edit rng)
+  var ships = List.filled_by(2, _ => shore.launch())
+  for _ in 0..300 {
+    i = rng.below(2)
+    edit ship = ships[i]
+    match rng.below(20) {
+      0 => ship.catch_up()
+      1 => ship.refresh(shore) catch _ {}
+      2..=4 => shore.apply(operation(random_act(edit rng, tree_of(shore.volume)))) catch _ {}
+      5..=11 => if ship.next_packet(64 + rng.below(200)) is some(packet) {
+        ship.receive(shore.receive(packet))
+      } else {
+        expect ship.baseline.nodes == shore.baselines[i].nodes
+      }
+      else => {
+        act = random_act(edit rng, tree_of(ship.volume))
+        ship.apply(operation(act)) catch _ {}
+        if rng.chance(0.3) {
+          shore.apply(operation(act)) catch _ {}
+        }
+      }
+    }
+  }
+}
+
+test "it doesn't grow as both sides take turns to replace a file, with no catch-up" {
+  var shore = office(), ship = shore.launch()
+  for n in 0..50 {
+    shore.apply(:save("tmp", "salad {n}"))
+    shore.apply(:rename("tmp", "menu"))
+    ship.refresh(shore)
+    ship.apply(:save(if n % 3 == 0 { "menu" } else { "tmp" }, "stew {n}"))
+    if n % 3 != 0 { ship.apply(:rename("tmp", "menu")) }
+    _ = ship.replay(edit shore)
+    expect shore.baselines[0].nodes.size == 7 and shore.baselines[0].added.size == 1
+  }
+}

@@ -1,0 +1,75 @@
+// What a catch-up costs.
+
+import ./cruise { Cruise, noise }
+import ./voyage { Link }
+
+// Runs a catch-up that leaves the trees equal, and returns the bytes that it took in all.
+fn Cruise.cost(edit self) -> Int {
+  traffic = @catch_up()
+  expect @is_level()
+  traffic.sent + traffic.received
+}
+
+// Returns a million bytes of noise, with ten more in the middle.
+fn amended(seed: u64) -> List<u8> {
+  bytes = noise(seed, 1_000_000)
+  concat([bytes[..500_000], "0123456789", bytes[500_000..]])
+}
+
+test "only what's new crosses the link" {
+  var cruise = Cruise.new(each(Link.all))
+  cruise.ashore([:save("list", amended(0)), :rename("list", "old/list")])
+  cruise.ashore([:save("scratch", noise(1, 1_000_000)), :remove("scratch")])
+  expect cruise.cost() < 2000
+
+  cruise.at_sea([:save("photo", noise(2, 1_000_000))])
+  expect cruise.catch_up().received < 2000 and cruise.is_level()
+
+  cruise.ashore([:write("photo", 300_000, "0123456789")])
+  expect cruise.cost() < 2000
+}
+
+test "unchanged files cost nothing, and nor do those that we made, edited, moved or removed" {
+  var cruise = Cruise.new(:good)
+  for round in 0..4 {
+    for n in 0..1000 {
+      match round {
+        0 | 1 => cruise.ship.apply(:save("{n}", "round {round}"))
+        2 => cruise.ship.apply(:rename("{n}", "old/{n}"))
+        else => cruise.ship.apply(:remove("old/{n}"))
+      }
+    }
+
+    expect cruise.replay().is_empty() and cruise.cost() < 30
+  }
+}
+
+test "our own file isn't sent back if the shore has edited it since, even during the replay" {
+  var cruise = Cruise.new(:good)
+  cruise.at_sea([:save("photo", noise(1, 1_000_000)), :save("another photo", noise(2, 200_000))])
+  while cruise.shore.volume.kind("photo") is none { expect cruise.step() }
+  expect cruise.shore.volume.kind("another photo") is none
+  cruise.ashore([:save("photo", amended(1))])
+  expect cruise.replay().is_empty() and cruise.cost() < 200
+}
+
+test "nor if a later edit of it was held" {
+  var cruise = Cruise.new(:good)
+  cruise.at_sea([:save("photo", noise(1, 1_000_000))])
+  expect cruise.replay().is_empty()
+  cruise.ashore([:save("cover", "Taken")])
+  cruise.at_sea([:rename("photo", "cover"), :save("cover", "None")])
+  expect cruise.cost() < 300 and cruise.replay().size == 2
+}
+
+test "what was put off isn't sent again" {
+  var cruise = Cruise.new(:good)
+  cruise.ashore([:save("old/photo", noise(1, 1_000_000))])
+  cruise.ship.catch_up()
+  expect cruise.step()
+  cruise.at_sea([:remove("old")])
+  cruise.catch_up()
+  expect cruise.ship.put_off() == ["old/photo"]
+  cruise.ashore([:rename("old/photo", "photo")])
+  expect cruise.cost() < 200
+}
