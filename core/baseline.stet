@@ -4,10 +4,20 @@
 // It's apart from the ship's volume, which also shows what was held or is unsent, and lacks what
 // was put off. A refresh leaves it alone, since the shore doesn't hear of one.
 
-import ./change { Change }
+import ./change { Change, Seen }
 import ./contents { Contents }
 import ./states { States }
 import ./volume { Id, Place, State, Version, Volume }
+
+// A report says which slot its file is for in a byte that it has anyway, and more wouldn't fit.
+const last_slot = 126
+
+// Where a file that a conflict brought is kept. The ship isn't told its id, so it goes by its path.
+// Files that have had the same path, and are all still ashore, have different slots.
+internal data Shelf { path: Text, slot: Size }
+
+// Bytes that both ends have, for a patch to start from.
+internal type Basis = empty | node(Id) | brought(Shelf)
 
 internal type Baseline {
   // The tree at the ship's launch or its latest catch-up, with the ship's changes that have gone in
@@ -15,6 +25,10 @@ internal type Baseline {
   internal readonly nodes: States,
   // The nodes that those changes have added, by their places.
   added: Map<Place, Id> = Map(),
+  // The files that conflicts have brought since, and which each one was, which only the shore
+  // knows.
+  brought: Map<Shelf, Contents> = Map(),
+  internal readonly origins: Map<Shelf, Seen> = Map(),
 }
 
 // What a change does if it isn't held, apart from the bytes that it writes.
@@ -34,6 +48,36 @@ internal fn Effect.of(change: Change) -> Effect {
 }
 
 internal fn Baseline.of(volume: Volume) -> Baseline { Baseline { nodes: volume.states() } }
+
+internal fn Baseline.contents(self, basis: Basis) -> Contents? {
+  match basis {
+    :empty => Contents.empty()
+    :node(id) => @nodes.get(id)?.contents
+    :brought(shelf) => try @brought.get(shelf)
+  }
+}
+
+// Keeps a file that the ship got in a report.
+internal fn Baseline.add_received(edit self, shelf: Shelf, take file: Contents) {
+  @brought[shelf] = file
+}
+
+// Keeps a file that the shore is putting in a report, and returns where. It takes the place of an
+// earlier copy of itself, or of a file that's gone.
+internal fn Baseline.add_reported(edit self, volume: Volume, id: Id, take file: Contents) -> Shelf {
+  var shelf = Shelf { path: volume.path(id), slot: 0 }
+  while @origins.get(shelf) is some(other)
+      and other.id != id
+      and volume.node(other.id) is not none
+      and shelf.slot < last_slot {
+    shelf.slot += 1
+  }
+
+  node = volume.existing(id)
+  @origins[shelf] = Seen { id, place: node.place, version: node.version }
+  @brought[shelf] = file
+  shelf
+}
 
 // Takes the effects of a batch that has ended, with none for each held change. `written` returns
 // the bytes that the change at a position gave its file.

@@ -16,6 +16,7 @@ test "both ends have the same baseline between batches, whatever anyone does" (s
         ship.receive(shore.receive(packet))
       } else {
         expect ship.baseline.nodes == shore.baselines[i].nodes
+        expect ship.baseline.brought == shore.baselines[i].brought
       }
       else => {
         act = random_act(edit rng, tree_of(ship.volume))
@@ -39,4 +40,34 @@ test "it doesn't grow as both sides take turns to replace a file, with no catch-
     _ = ship.replay(edit shore)
     expect shore.baselines[0].nodes.size == 7 and shore.baselines[0].added.size == 1
   }
+}
+
+test "nor as conflicts keep bringing a file, however the shore saves it" {
+  var shore = office(), ship = shore.launch()
+  editor = each(0..3)
+  for n in 0..50 {
+    if editor == 1 { shore.apply(:remove("menu")) }
+    if editor == 2 { shore.apply(:rename("menu", "menu.bak")) }
+    shore.apply(:save("menu", "salad {n}"))
+    ship.apply(:save("menu", "stew {n}"))
+    _ = ship.replay(edit shore)
+  }
+
+  expect ship.baseline.brought == shore.baselines[0].brought
+  expect ship.baseline.brought.size == if editor == 2 { 2 } else { 1 }
+}
+
+test "a report takes no more bytes, however many files have had its path" {
+  var shore = office(), ship = shore.launch(), sizes = Set<Int>()
+  for n in 1..300 {
+    shore.apply(:rename("menu", "menu.{n}"))
+    shore.apply(:save("menu", "salad"))
+    ship.apply(:save("menu", "stew {n}"))
+    batch_size = if n < 128 { 1 } else { 2 }
+    sizes.add(ship.replay(edit shore).received - batch_size)
+  }
+
+  ship.catch_up()
+  _ = ship.replay(edit shore)
+  expect sizes.size == 1 and ship.volume == shore.volume
 }

@@ -80,7 +80,7 @@ internal fn Batch.receive(
       @stage = :finished
       baseline.add_batch(@effects, (number, _) => @notes[number].ours)
     } else {
-      (number, conflict) = read_report(frame, @notes, edit @theirs) catch _ {
+      (number, conflict) = read_report(frame, @notes, edit @theirs, edit baseline) catch _ {
         @stage = :broken  // Carrying on would pass over a conflict in silence.
         fail :malformed
       }

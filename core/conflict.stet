@@ -2,10 +2,12 @@
 //
 // A report is the change's number, the reason's number, an optional number of the change that it
 // waits for, and a number for the shore's node, or 0 for none. A batch's reports count those nodes
-// from 1, and the first to name one adds its path and its optional patch from an empty file. Each
-// optional starts with a 0 or a 1.
+// from 1, and the first to name one adds its path. Then comes a 0 for a folder, or for a file one
+// more than its slot in the baseline, and its patch from an empty file. An optional starts with a 0
+// or a 1.
 
 import cursor
+import ./baseline { Baseline, Shelf }
 import ./change { Reason }
 import ./contents { Contents }
 import ./patch { Patch }
@@ -62,7 +64,12 @@ Conflict is Shown {
 }
 
 // `sent` numbers the nodes that the batch's reports have carried so far.
-internal fn write_report(volume: Volume, held: Held, edit sent: Map<Id, Size>) -> List<u8> {
+internal fn write_report(
+  volume: Volume,
+  held: Held,
+  edit sent: Map<Id, Size>,
+  edit baseline: Baseline,
+) -> List<u8> {
   var out = List<u8>()
   obstacle = held.hold.obstacle
   put_size(edit out, held.number)
@@ -73,7 +80,7 @@ internal fn write_report(volume: Volume, held: Held, edit sent: Map<Id, Size>) -
   if held.hold.waits_for is none and volume.node(obstacle.node) is not none {
     is_new = not sent.has(obstacle.node)
     put_size(edit out, sent.get_or_insert(obstacle.node, sent.size + 1))
-    if is_new { put_ashore(edit out, volume, obstacle.node) }
+    if is_new { put_ashore(edit out, volume, obstacle.node, edit baseline) }
   } else {
     put_size(edit out, 0)
   }
@@ -81,17 +88,24 @@ internal fn write_report(volume: Volume, held: Held, edit sent: Map<Id, Size>) -
   out
 }
 
-fn put_ashore(edit out: List<u8>, volume: Volume, id: Id) {
+fn put_ashore(edit out: List<u8>, volume: Volume, id: Id, edit baseline: Baseline) {
   cursor.put_length_prefixed(edit out, volume.path(id))
-  contents = volume.existing(id).contents()
-  put_flag(edit out, contents is not none)
-  if contents is some(file) { put_patch(edit out, Patch.whole(file)) }
+  if volume.existing(id).body is :file(contents) {
+    put_size(edit out, baseline.add_reported(volume, id, contents).slot + 1)
+    put_patch(edit out, Patch.whole(contents))
+  } else {
+    put_size(edit out, 0)
+  }
 }
 
 // Returns the change's number, and its conflict. `notes` has what the ship remembers of each change
 // in the batch, and `received` has what the batch's reports have carried so far.
-internal fn read_report(bytes: [u8], notes: [Note], edit received: List<Ashore>) -> (Size, Conflict)
-    fails Malformed {
+internal fn read_report(
+  bytes: [u8],
+  notes: [Note],
+  edit received: List<Ashore>,
+  edit baseline: Baseline,
+) -> (Size, Conflict) fails Malformed {
   var input = cursor.new(bytes)
   number = get_size(edit input)
   note = notes.get(number) else fail Malformed {}
@@ -102,17 +116,19 @@ internal fn read_report(bytes: [u8], notes: [Note], edit received: List<Ashore>)
   }
 
   node = get_size(edit input)
-  if node == received.size + 1 { received.push(get_ashore(edit input)) }
+  if node == received.size + 1 { received.push(get_ashore(edit input, edit baseline)) }
   if node > 0 { theirs = received.get(node - 1) else fail Malformed {} }
   if not input.is_at_end() { fail Malformed {} }
   Note { attempt, path, ours, .. } = note
   (number, Conflict { attempt, path, reason, waits_for, ours, theirs })
 }
 
-fn get_ashore(edit input: cursor.Cursor) -> Ashore fails Malformed {
+fn get_ashore(edit input: cursor.Cursor, edit baseline: Baseline) -> Ashore fails Malformed {
   path = get_text(edit input)
-  if not get_flag(edit input) { return Ashore { path, contents: none } }
+  slot = Size.of(get_size(edit input) - 1) else return Ashore { path, contents: none }
   patch = get_patch(edit input)
   if not patch.fits(Contents.empty()) { fail Malformed {} }
-  Ashore { path, contents: patch.applied_to(Contents.empty()) }
+  contents = patch.applied_to(Contents.empty())
+  baseline.add_received(Shelf { path, slot }, contents)
+  Ashore { path, contents }
 }

@@ -15,13 +15,18 @@ fn report(number: Size, waits_for: Size?) -> List<u8> {
   shore.apply(:save("dinner", "soup"))
   shore.apply(:write("dinner", 1 << 40, "fish"))
   obstacle = Obstacle { reason: :edited, node: shore.volume.find("dinner") }
-  var sent = Map<Id, Size>()
-  write_report(shore.volume, Held { number, hold: Hold { obstacle, waits_for } }, edit sent)
+  var sent = Map<Id, Size>(), baseline = Baseline.of(shore.volume)
+  write_report(
+    shore.volume,
+    Held { number, hold: Hold { obstacle, waits_for } },
+    edit sent,
+    edit baseline,
+  )
 }
 
 fn read_first(bytes: [u8]) -> Conflict {
-  var received = List<Ashore>()
-  read_report(bytes, notes(), edit received).1
+  var received = List<Ashore>(), baseline = Baseline.of(Volume.empty())
+  read_report(bytes, notes(), edit received, edit baseline).1
 }
 
 test "a conflict has both versions, and a gap in the shore's costs nothing to send" {

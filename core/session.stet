@@ -220,7 +220,7 @@ fn Session.finish(edit self, edit volume: Volume, edit baseline: Baseline) {
   var effects = @effects.take()
   for held in replay.finish(edit volume) {
     effects[held.number] = none
-    put_frame(edit @reports, write_report(volume, held, edit sent))
+    put_frame(edit @reports, write_report(volume, held, edit sent, edit baseline))
   }
 
   put_frame(edit @reports, [])

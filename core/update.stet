@@ -2,17 +2,19 @@
 //
 //   update   the number of nodes that are gone, their ids, and then each node that's new or changed
 //   node     id, an optional place, and an optional body. A part that's left out hasn't changed
-//   body     version, and then 0 for a folder, or 1 and a patch from the file's bytes in the baseline
+//   body     version, and then 0 for a folder, or 1, a basis and a patch
+//   basis    0 for an empty file, or 1 and a node's id, or 2 and a shelf's path and slot
 
 import cursor { Cursor }
-import ./baseline { Baseline }
+import ./baseline { Baseline, Basis, Shelf }
+import ./bases { Bases }
 import ./compare { compare }
 import ./contents { Contents }
 import ./states { States }
-import ./volume { Node, State, Volume }
+import ./volume { State, Volume }
 import ./wire {
-  Malformed, get_flag, get_patch, get_place, get_size, get_stamp, put_flag, put_patch, put_place,
-  put_size, put_stamp,
+  Malformed, get_flag, get_patch, get_place, get_size, get_stamp, get_text, put_flag, put_patch,
+  put_place, put_size, put_stamp,
 }
 
 internal fn write_update(baseline: Baseline, volume: Volume) -> List<u8> {
@@ -21,6 +23,7 @@ internal fn write_update(baseline: Baseline, volume: Volume) -> List<u8> {
   put_size(edit out, gone.size)
   for id in gone { put_stamp(edit out, id) }
 
+  bases = Bases.of(baseline)
   for id in volume.ids() {
     node = volume.existing(id)
     known = baseline.nodes.get(id)
@@ -30,19 +33,41 @@ internal fn write_update(baseline: Baseline, volume: Volume) -> List<u8> {
     put_flag(edit out, is_moved)
     if is_moved { put_place(edit out, node.place) }
     put_flag(edit out, is_edited)
-    if is_edited {
-      put_body(edit out, node, known?.contents else Contents.empty())
-    }
+    if not is_edited { continue }
+    put_stamp(edit out, node.version)
+    put_flag(edit out, node.kind() is :file)
+    if node.body is :file(contents) { out.extend(shortest(baseline, bases.for_file(id), contents)) }
   }
 
   out
 }
 
-fn put_body(edit out: List<u8>, node: Node, basis: Contents) {
-  put_stamp(edit out, node.version)
-  put_flag(edit out, node.kind() is :file)
-  :file(contents) = node.body else return
-  put_patch(edit out, compare(basis, contents))
+// Returns the shortest way to send a file, as one of these bases and a patch.
+fn shortest(baseline: Baseline, bases: [Basis], file: Contents) -> List<u8> {
+  var best = List<u8>()
+  for basis in bases {
+    var out = List<u8>()
+    put_basis(edit out, basis)
+    put_patch(edit out, compare(baseline.contents(basis) else panic("it's in the baseline"), file))
+    if best.is_empty() or out.size < best.size { best = out }
+  }
+
+  best
+}
+
+fn put_basis(edit out: List<u8>, basis: Basis) {
+  match basis {
+    :empty => put_size(edit out, 0)
+    :node(id) => {
+      put_size(edit out, 1)
+      put_stamp(edit out, id)
+    }
+    :brought(shelf) => {
+      put_size(edit out, 2)
+      cursor.put_length_prefixed(edit out, shelf.path)
+      put_size(edit out, shelf.slot)
+    }
+  }
 }
 
 // Returns all of the shore's nodes.
@@ -60,11 +85,7 @@ internal fn read_update(bytes: [u8], baseline: Baseline) -> States fails Malform
     }
 
     nodes[id] = if get_flag(edit input) {
-      State {
-        place,
-        version: get_stamp(edit input),
-        contents: get_contents(edit input, known?.contents else Contents.empty()),
-      }
+      State { place, version: get_stamp(edit input), contents: get_contents(edit input, baseline) }
     } else {
       State { ..(known else fail Malformed {}), place }
     }
@@ -73,9 +94,19 @@ internal fn read_update(bytes: [u8], baseline: Baseline) -> States fails Malform
   nodes
 }
 
-fn get_contents(edit input: Cursor, basis: Contents) -> Contents? fails Malformed {
+fn get_contents(edit input: Cursor, baseline: Baseline) -> Contents? fails Malformed {
   if not get_flag(edit input) { return none }
+  basis = baseline.contents(get_basis(edit input)) else fail Malformed {}
   patch = get_patch(edit input)
   if not patch.fits(basis) { fail Malformed {} }
   patch.applied_to(basis)
+}
+
+fn get_basis(edit input: Cursor) -> Basis fails Malformed {
+  match get_size(edit input) {
+    0 => :empty
+    1 => :node(get_stamp(edit input))
+    2 => :brought(Shelf { path: get_text(edit input), slot: get_size(edit input) })
+    else => fail Malformed {}
+  }
 }

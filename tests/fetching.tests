@@ -73,3 +73,35 @@ test "what was put off isn't sent again" {
   cruise.ashore([:rename("old/photo", "photo")])
   expect cruise.cost() < 200
 }
+
+test "a file that a conflict brought isn't sent again, and the conflict can be settled at sea" {
+  var cruise = Cruise.new(each(Link.all))
+  cruise.at_sea([:save("menu", "Fish stew"), :write("list", 1_000_000, "Bo")])
+  cruise.ashore([:save("menu", "Green salad"), :write("list", 1_000_000, "Cai")])
+  ours = cruise.ship.volume
+  expect cruise.catch_up().received < 1_100_000 and cruise.is_level()
+  conflicts = cruise.ship.take_conflicts()
+  expect conflicts.map(it => it.path[..]).sorted() == ["list", "menu"]
+  for it in conflicts {
+    expect it.ours == ours.read(it.path)
+      and it.theirs?.contents == cruise.shore.volume.read(it.path)
+  }
+
+  cruise.at_sea([:save("menu", "Fish stew")])
+  expect cruise.replay().is_empty() and cruise.is_level()
+}
+
+test "nor if it was all new, came in an earlier replay, and has been edited or moved since" {
+  var cruise = Cruise.new(:good)
+  path = each("list", "photo")
+  cruise.ship.apply(:save(path, "Ours"))
+  cruise.shore.apply(:save(path, noise(1, 1_000_000)))
+  while cruise.step() {}
+  if each(true, false) { cruise.shore.apply(:save(path, amended(1))) }
+
+  // A second conflict brings another file under the same path.
+  cruise.ashore([:rename(path, "old/first"), :save(path, noise(2, 1_000_000))])
+  cruise.ship.apply(:save(path, "Ours again"))
+  while cruise.step() {}
+  expect cruise.cost() < 200 and cruise.ship.take_conflicts().size == 2
+}
