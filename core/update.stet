@@ -23,7 +23,7 @@ internal fn write_update(baseline: Baseline, volume: Volume) -> List<u8> {
   put_size(edit out, gone.size)
   for id in gone { put_stamp(edit out, id) }
 
-  bases = Bases.of(baseline)
+  var bases = Bases.of(baseline, volume)
   for id in volume.ids() {
     node = volume.existing(id)
     known = baseline.nodes.get(id)
@@ -36,7 +36,9 @@ internal fn write_update(baseline: Baseline, volume: Volume) -> List<u8> {
     if not is_edited { continue }
     put_stamp(edit out, node.version)
     put_flag(edit out, node.kind() is :file)
-    if node.body is :file(contents) { out.extend(shortest(baseline, bases.for_file(id), contents)) }
+    if node.body is :file(contents) {
+      out.extend(shortest(baseline, bases.for_file(id, node.place, contents), contents))
+    }
   }
 
   out

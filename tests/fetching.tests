@@ -1,5 +1,6 @@
 // What a catch-up costs.
 
+import logbook { Operation }
 import ./cruise { Cruise, noise }
 import ./voyage { Link }
 
@@ -104,4 +105,57 @@ test "nor if it was all new, came in an earlier replay, and has been edited or m
   cruise.ship.apply(:save(path, "Ours again"))
   while cruise.step() {}
   expect cruise.cost() < 200 and cruise.ship.take_conflicts().size == 2
+}
+
+test "a save through a temporary file only sends what's new, wherever the file ends up" {
+  var cruise = Cruise.new(:good), other = cruise.shore.launch()
+  (text, path) = (amended(0), each("list", "old/list"))
+  saving: List<Operation> = match each(0..3) {
+    0 => [:save("tmp", text), :rename("tmp", "list")]
+    1 => [:save("tmp", text), :remove("list"), :rename("tmp", "list")]
+    else => [:rename("list", "tmp"), :save("list", text), :remove("tmp")]
+  }
+
+  is_by_other_ship = each(true, false)
+  for operation in saving + [:rename("list", path), :remove("rota")] {
+    if is_by_other_ship { other.apply(operation) } else { cruise.shore.apply(operation) }
+  }
+
+  _ = other.replay(edit cruise.shore)
+  expect cruise.cost() < 200
+}
+
+test "that holds for a file that we sent, or that a conflict brought, and for a half-written one" {
+  var cruise = Cruise.new(:good)
+  photo = noise(1, 1_000_000)
+  story = each(0..3)
+  if story == 0 {
+    cruise.ship.apply(:save("photo", photo))
+  } else {
+    cruise.shore.apply(:save("photo", photo))
+  }
+
+  if story == 1 { cruise.ship.apply(:save("photo", "Ours")) }
+  cruise.ashore([:save("tmp", photo[..1000])])
+  if story == 2 { cruise.ship.catch_up() }
+  while cruise.step() {}
+
+  cruise.ashore([:save("tmp", amended(1)), :rename("tmp", "photo")])
+  expect cruise.cost() < 200
+}
+
+test "letters that share a letterhead are each matched with their own earlier text" {
+  var cruise = Cruise.new(:good)
+  letters = List.filled_by(50, n => noise(99, 30_000) + noise(u64(n + 1), 3000))
+  for n, letter in letters { cruise.shore.apply(:save("{n}", letter)) }
+  cruise.catch_up()
+  for n, letter in letters {
+    cruise.ashore([
+      :save("tmp", concat(["Sent", letter])),
+      :rename("tmp", "{n}"),
+      :rename("{n}", "old/{n}"),
+    ])
+  }
+
+  expect cruise.cost() < 50 * 100
 }
