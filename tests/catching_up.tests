@@ -136,3 +136,64 @@ test "our work follows a folder that the shore moved, but not a file into its ba
   expect cruise.shore.volume.read("archive/note").text() == "Hi"
   expect cruise.shore.volume.read("menu.bak").text() == "Pea soup"
 }
+
+test "a catch-up that's asked for during a replay also replays what was logged since" {
+  var cruise = Cruise.new(each(Link.all))
+  cruise.at_sea([:save("photo", noise(1, 200_000))])
+  expect cruise.step() and not cruise.ship.is_catching_up()
+  cruise.at_sea([:save("bar", "Gin")])
+  cruise.ship.catch_up()
+  expect cruise.ship.is_catching_up() and cruise.ship.refresh(cruise.shore) fails :catching_up
+  cruise.catch_up()
+  expect cruise.is_level() and cruise.shore.volume.read("bar").text() == "Gin"
+}
+
+test "a catch-up after a refresh is exact, even if the shore has undone what that brought" {
+  var cruise = Cruise.new(:good)
+  cruise.ashore([:rename("jan8", "jan15"), :save("bar", "Gin")])
+  cruise.ship.refresh(cruise.shore)
+  cruise.ashore([:rename("jan15", "jan8"), :remove("bar")])
+  cruise.catch_up()
+  expect cruise.is_level()
+}
+
+test "work that has canceled out puts nothing off" {
+  var cruise = midway([:save("menu", "Green salad"), :remove("rota"), :rename("jan8", "old/jan8")])
+  cruise.at_sea([:save("menu", "Pea soup"), :save("rota", "Bo"), :save("rota", "Ann")])
+  cruise.at_sea([:rename("jan8", "jan15"), :rename("jan15", "jan8")])
+  cruise.catch_up()
+  expect cruise.is_level() and not cruise.step()
+}
+
+test "nor does a move or a removal that both sides made, but what needs the old name waits" {
+  both: List<Operation> = [:remove("rota"), :rename("jan8", "jan15")]
+  var cruise = midway(both + [:save("jan8", "Bo")])
+  cruise.at_sea(both)
+  cruise.catch_up()
+  expect cruise.aboard() == "jan15=Ann, list, menu=Pea soup, old/"
+  expect cruise.ship.put_off() == ["jan8"] and cruise.replay().is_empty()
+  cruise.catch_up()
+  expect cruise.is_level()
+}
+
+test "a file is put off with its name and its bytes, and the one that it was to replace stays" {
+  var cruise = midway([:save("rota", "Bo"), :rename("rota", "crew"), :rename("jan8", "menu")])
+  cruise.at_sea([:save("crew", "Cai"), :save("jan8", "Dev")])
+  cruise.catch_up()
+  expect cruise.aboard() == "crew=Cai, jan8=Dev, list, menu=Pea soup, old/, rota=Ann"
+  expect cruise.ship.put_off() == ["crew", "menu"]
+
+  // The ship never saw the shore's rota, so it mustn't overwrite it.
+  cruise.at_sea([:save("rota", "Eli")])
+  _ = cruise.replay()
+  expect cruise.shore.volume.read("crew").text() == "Bo"
+}
+
+test "a file that we removed stays removed, and the shore keeps its edit" {
+  var cruise = midway([:save("menu", "Green salad")])
+  cruise.at_sea([:remove("menu")])
+  cruise.catch_up()
+  expect cruise.ship.volume.kind("menu") is none and cruise.ship.put_off() == ["menu"]
+  expect cruise.replay()
+    == ["couldn't remove 'menu': the shore's file has changed; theirs menu=Green salad"]
+}
