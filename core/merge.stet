@@ -5,7 +5,7 @@
 // entries, and the next replay still has to lead from one tree to another.
 
 import ./change { Change, Seen }
-import ./group { Hold, is_for_loop, movers, settle }
+import ./group { Hold, movers, settle }
 import ./log { Log }
 import ./patch { Patch }
 import ./states { States, assemble, set_state }
@@ -93,28 +93,13 @@ fn seen(id: Id, node: Node) -> Seen { Seen { id, place: node.place, version: nod
 fn fit_both(base: Volume, ours: Volume, changes: [Change]) -> List<Size> {
   proved require is_tree(base) and is_tree(ours)
 
-  var group = List<Size>.filled_by(changes.size, i => i), looped = List<Size>()
+  var holds = List<Hold?>.filled(changes.size, none)
   loop {
-    group = fit(base, changes, group, edit looped)
-    before = group.size
-    group = fit(ours, changes, group, edit looped)
-    if group.size == before { break }
+    before = settle(base, Map(), changes, holds)
+    holds = settle(ours, Map(), changes, copy before)
+    if holds == before { break }
   }
 
   volumes: [read Volume; 2] = [base, ours]
-  enlarge(volumes, changes, group, looped)
-}
-
-// Returns the part of a group that can go into a tree, and adds to the moves that closed a loop.
-fn fit(volume: Volume, changes: [Change], group: [Size], edit looped: List<Size>) -> List<Size> {
-  proved require is_tree(volume)
-
-  holds = settle(volume, Map(), group.map(it => changes[it]), List<Hold?>.filled(group.size, none))
-  var fitting = List<Size>()
-  for i, hold in holds {
-    if hold is none { fitting.push(group[i]) }
-    if is_for_loop(hold) { looped.push(group[i]) }
-  }
-
-  fitting
+  enlarge(volumes, changes, holds)
 }

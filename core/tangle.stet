@@ -51,23 +51,29 @@ internal fn untangle(
   search.chosen()
 }
 
-// Takes a group that fits several volumes, and adds all the changes that it can. `looped` has the
-// moves that were left out for closing a loop.
-internal fn enlarge(
-  volumes: [read Volume],
-  changes: [Change],
-  group: [Size],
-  looped: [Size],
-) -> List<Size> {
+// Takes the holds that leave a group that fits several volumes. It returns that group's positions,
+// with all the held changes that can join it.
+internal fn enlarge(volumes: [read Volume], changes: [Change], holds: [Hold?]) -> List<Size> {
+  var group = List<Size>(), dependents = List.filled(changes.size, List<Size>())
+  for change, hold in holds {
+    if hold is none { group.push(change) }
+    if hold?.waits_for is some(helper) { dependents[helper].push(change) }
+  }
+
   reserved = Map<Place, Id>()
   choices = List.filled(changes.size, Choice.undecided)
   var search = Search { volumes, reserved, changes, movers: movers(changes), choices }
   if not search.choose(group) { panic("a group that fits has all that it needs") }
-  for change in looped { search.try_afresh(change) }
+  var next = search.trail.size
+  for change, hold in holds {
+    if is_for_loop(hold) { search.try_afresh(change) }
+  }
 
-  // Any other change that was left out needs one of those, or can't go at all.
-  if search.chosen().size > group.size {
-    for change in 0..changes.size { search.try_afresh(change) }
+  // Any other change is only worth trying once what it waits for has been chosen.
+  while search.trail.get(next) is some(helper) {
+    next += 1
+    if search.choices[helper] is not :chosen { continue }
+    for change in dependents[helper] { search.try_afresh(change) }
   }
 
   search.chosen()
@@ -126,9 +132,9 @@ fn Search.open_loops(edit self, first: Size, take looped: List<Id>) -> Bool {
 
     // A new loop passes through a node that has just moved, so the rest needn't be looked at.
     moved = @trail[mark..].map(change => @changes[change].id()).filter(id => @parents.has(id))
+    looped.extend(moved)
     found = @volumes.flat_map(volume => {
-      present = looped.filter(id => @parents.has(id) or volume.node(id) is not none)
-      loops(volume, @parents, present + moved)
+      loops(volume, @parents, looped.filter(id => @parents.has(id) or volume.node(id) is not none))
     })
 
     looped = found.map(nodes => nodes[0])
