@@ -80,7 +80,7 @@ fn unequal_pages(a: Contents, b: Contents, pages: [Int]) -> List<(Int, Int)> {
 
 // Returns the long runs that the basis has too. These are found first, since in a table whose lines
 // look alike, the index would go on matching each line with a part of the wrong one.
-fn long_matches(basis: Contents, offsets: Map<u64, Int>, bytes: [u8]) -> List<Match> {
+fn long_matches(basis: Contents, offsets: Map<u64, Size>, bytes: [u8]) -> List<Match> {
   var found = List<Match>(), unmatched = 0
   if basis.size < long_match { return found }
   for mark in landmarks(bytes) {

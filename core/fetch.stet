@@ -4,9 +4,9 @@
 // batch's reports, the shore answers with one frame, which has an update.
 
 import ./baseline { Baseline }
-import ./inbox { Inbox }
+import ./inbox { Frames, Inbox, stream_of }
 import ./packet { LinkError, Packet }
-import ./states { assemble }
+import ./states { States, assemble, describe }
 import ./tree { is_tree }
 import ./update { read_update }
 import ./volume { Volume }
@@ -16,7 +16,25 @@ internal const request: List<u8> = [0]
 
 internal type Fetch { inbox: Inbox = Inbox.new() }
 
-internal fn Fetch.new() -> Fetch { Fetch {} }
+// Whether all that has arrived is the start of the answer that has this update.
+internal spec fn Fetch.is_reading(self, update: List<u8>) -> Bool {
+  @inbox.is_reading(Frames { list: [update] })
+}
+
+internal spec fn brings_part_of(reply: Packet, update: List<u8>) -> Bool {
+  reply.is_part_of(stream_of(Frames { list: [update] }))
+}
+
+// Whether a volume has just the nodes that an update gives.
+internal spec fn is_given_by(volume: Volume, update: List<u8>, baseline: Baseline) -> Bool {
+  update.size <= 1 << 48 and decoded(update, baseline) is some(nodes) and describe(nodes, volume)
+}
+
+internal fn Fetch.new() -> Fetch {
+  claim every update: List<u8> { result.is_reading(update) }
+
+  Fetch {}
+}
 
 // How much of the shore's answer has arrived.
 internal fn Fetch.received(self) -> Size { @inbox.received() }
@@ -26,11 +44,25 @@ internal fn Fetch.received(self) -> Size { @inbox.received() }
 internal fn Fetch.receive(edit self, reply: Packet, baseline: Baseline) -> Volume? fails LinkError {
   claim never fails :damaged
   claim if succeeds and result is some(tree) { is_tree(tree) }
+  claim every update: List<u8> {
+    if (old self).is_reading(update) and brings_part_of(reply, update) {
+      @is_reading(update)
+        and if succeeds and result is some(tree) {
+          is_given_by(tree, update, baseline)
+        } else {
+          true
+        }
+    }
+  }
 
   if reply.header.received != request.size or reply.payload.is_empty() { fail :malformed }
   @inbox.accept(reply.header.offset, reply.payload)
   frame = try @inbox.next_frame()
-  tree = assemble(read_update(frame, baseline)) catch _ { none }
+  nodes = decoded(frame, baseline)
   @inbox = Inbox.new()
-  tree else fail :malformed
+  assemble(nodes else fail :malformed) else fail :malformed
+}
+
+fn decoded(update: [u8], baseline: Baseline) -> States? {
+  read_update(update, baseline) catch _ { none }
 }

@@ -27,8 +27,8 @@ internal fn landmarks(bytes: [u8]) -> List<Landmark> {
 }
 
 // Returns the first offset of each of a file's landmarks, by its hash.
-internal fn landmarks_in(file: Contents) -> Map<u64, Int> {
-  var offsets = Map<u64, Int>()
+internal fn landmarks_in(file: Contents) -> Map<u64, Size> {
+  var offsets = Map<u64, Size>()
   for page in file.stored_offsets() {
     for it in landmarks(file.stored_from(page)) { _ = offsets.get_or_insert(it.hash, page + it.at) }
   }

@@ -159,13 +159,32 @@ internal fn Log.forget_canceled_edits(edit self, edit volume: Volume) {
 // Drops each entry whose node is just as it was when the log began.
 internal fn Log.forget_canceled_work(edit self, edit volume: Volume) {
   proved require @tracks(volume) and is_tree(volume)
+  claim @tracks(volume) and is_tree(volume) and volume.only_differs_in_versions(old volume)
+  claim if (old @entries).is_empty() { @entries.is_empty() }
 
   @forget_canceled_edits(edit volume)
-  @entries.retain((id, it) => it.edits is not none or it.earlier?.place != volume.node(id)?.place)
+  for id in @entries.keys() {
+    invariant @tracks(volume)
+
+    entry = @entries[id]
+    prove is_tracked(id, entry, @base.state(id), volume.state(id))
+    if entry.edits is none and entry.earlier?.place == volume.node(id)?.place {
+      @entries.swap_remove(id)
+    }
+  }
+}
+
+spec fn Log.state_before(self, volume: Volume, id: Id) -> State? {
+  entry = @entries.get(id) else return volume.state(id)
+  entry.earlier?.state()
 }
 
 // Returns a volume as it would be without the logged work, or none if that wouldn't be a tree.
 internal fn Log.undone(self, volume: Volume) -> Volume? {
+  claim if result is some(earlier) {
+    is_tree(earlier) and every id: Id { identical(earlier.state(id), @state_before(volume, id)) }
+  }
+
   var states = volume.states()
   for id, entry in @entries { set_state(edit states, id, entry.earlier?.state()) }
   assemble(states)
@@ -173,6 +192,17 @@ internal fn Log.undone(self, volume: Volume) -> Volume? {
 
 // Returns the same log, for a volume in which other nodes have changed.
 internal fn Log.rebased(self, volume: Volume) -> Log? {
+  proved require every id, entry in @entries {
+    is_tracked(id, entry, @base.state(id), volume.state(id))
+  }
+
+  claim if result is some(log) {
+    is_tree(log.base)
+      and log.tracks(volume)
+      and identical(log.entries, @entries)
+      and every id, _ in @entries { identical(log.base.state(id), @base.state(id)) }
+  }
+
   _base = try @undone(volume)
   Log { entries: @entries, base: proof_only(_base) }
 }

@@ -24,13 +24,36 @@ internal data Merged {
 // Returns none if the result wouldn't be a tree, which takes a forged tree from the shore.
 internal fn merge(ours: Volume, log: Log, take theirs: Volume) -> Merged? {
   proved require is_tree(ours) and is_tree(theirs) and log.tracks(ours)
+  claim if result is some(it) {
+    is_tree(it.volume) and is_tree(it.log.base) and it.log.tracks(it.volume)
+  }
+
+  // What's in the log stays as it is, and so does the state that it expects ashore.
+  claim if result is some(it) {
+    every id, entry in log.entries {
+      identical(it.log.entries.get(id), entry)
+        and identical(it.volume.state(id), ours.state(id))
+        and identical(it.log.base.state(id), log.base.state(id))
+    }
+  }
+
+  // No node gets one side's name and the other's bytes.
+  claim if result is some(it) {
+    every id: Id {
+      identical(it.volume.state(id), ours.state(id))
+        or identical(it.volume.state(id), theirs.state(id))
+    }
+  }
+
+  claim if log.entries.is_empty() {
+    result is some(it) and identical(it.volume, old theirs) and it.put_off.is_empty()
+  }
 
   if log.entries.is_empty() { return Merged { log: Log.new(theirs), volume: theirs } }
   base = try log.undone(ours)
-  var states = theirs.states()
   kept = log.entries.keys() + unmovable(base, ours, log, theirs)
-  for id in kept { set_state(edit states, id, ours.node(id)?.state()) }
-  volume = try assemble(states)
+  volume = try blend(ours, theirs, kept)
+  prove every id, _ in log.entries { kept.has(id) }
 
   behind = kept.filter(id => is_elsewhere(base, theirs, id) or is_edited(base, theirs, id))
   var put_off = behind
@@ -39,6 +62,26 @@ internal fn merge(ours: Volume, log: Log, take theirs: Volume) -> Merged? {
   put_off.sort()
   put_off.dedup()
   Merged { log: try log.rebased(volume), volume, behind: Set.of(behind), put_off }
+}
+
+// Returns the shore's tree with the ship's side of some nodes, or none if that isn't a tree.
+fn blend(ours: Volume, theirs: Volume, kept: [Id]) -> Volume? {
+  claim if result is some(volume) {
+    is_tree(volume) and every id: Id {
+      identical(volume.state(id), if kept.has(id) { ours.state(id) } else { theirs.state(id) })
+    }
+  }
+
+  var states = theirs.states()
+  for i, id in kept {
+    invariant every it: Id {
+      identical(states.get(it), if kept[..i].has(it) { ours.state(it) } else { theirs.state(it) })
+    }
+
+    set_state(edit states, id, ours.node(id)?.state())
+  }
+
+  assemble(states)
 }
 
 // Whether a node has another place in each volume, or is only in one.

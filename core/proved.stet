@@ -13,7 +13,7 @@ internal type Weather = send(PacketSize) | arrive(Size) | reply(List<u8>)
 // the ship's tree, whatever the link did in between.
 internal fn replay_in_any_weather(edit ship: Ship, edit shore: Shore, weather: [Weather]) {
   proved require ship.home == shore.name
-    and ship.batch is none
+    and ship.is_about_to_seal()
     and shore.has_finished(ship.number, ship.batches)
   proved require are_alike(shore.volume, ship.log.base)
   claim ship.volume.only_differs_in_versions(old ship.volume)
@@ -22,6 +22,7 @@ internal fn replay_in_any_weather(edit ship: Ship, edit shore: Shore, weather: [
   }
 
   var sent: List<List<u8>> = [ship.next_packet() else return]
+  if ship.batch is none { return }  // It's catching up, with nothing to replay first.
   spec sealed = ship
   spec batch = ship.batch else never
   for event in weather {

@@ -4,7 +4,7 @@ import ./baseline { Baseline }
 import ./batch { Batch }
 import ./conflict { Conflict }
 import ./diff { are_alike }
-import ./fetch { Fetch, request }
+import ./fetch { Fetch, brings_part_of, is_given_by, request }
 import ./log { Backlog, Log }
 import ./merge { merge }
 import ./operation { Operation, perform, resolve, stamps_edits }
@@ -13,7 +13,7 @@ import ./plan { plan }
 import ./shore { Shore }
 import ./tree { is_tree }
 import ./unsettled { Unsettled }
-import ./volume { PathError, Stamp, Volume }
+import ./volume { Id, PathError, Stamp, Volume }
 
 const default_packet_size = 64 * 1024
 
@@ -45,6 +45,7 @@ pub unique type Ship {
   claim @log.tracks(@volume)
   claim every method { @serial >= old @serial and @number == old @number }
   claim if @batch is some(batch) { batch.voyage.is_exact() and not batch.is_finished() }
+  claim @batch is none or @stage is not :fetching(_)
   // A batch's number is never used for other changes, or again once the batch has ended.
   claim every method {
     @batches > old @batches
@@ -62,6 +63,23 @@ spec fn Ship.has_sealed(self, earlier: Ship) -> Bool {
     } else {
       are_alike(earlier.log.base, @volume)
     }
+}
+
+// Whether the next packet seals the log. A catch-up that has sealed it once doesn't again.
+internal spec fn Ship.is_about_to_seal(self) -> Bool { @batch is none and @stage is :idle | :asked }
+
+// Whether each node that showed unsent work has the same place and bytes, and the next replay will
+// still expect the shore to have it as the ship saw it before that work.
+spec fn Ship.keeps_work(self, earlier: Ship) -> Bool {
+  every id: Id {
+    earlier.volume.shows_alike(earlier.log.base, id)
+      or (@volume.shows_alike(earlier.volume, id)
+        and identical(@log.base.state(id), earlier.log.base.state(id)))
+  }
+}
+
+spec fn Ship.is_fetching(self, update: List<u8>) -> Bool {
+  @stage is :fetching(fetch) and fetch.is_reading(update)
 }
 
 // The bytes that crossed the link in each direction.
@@ -133,7 +151,19 @@ pub fn Ship.put_off(self) -> List<Text> { @put_off_paths }
 // What's logged by the first call of a replay can't be trimmed against later operations, so wait
 // until the link is up.
 pub fn Ship.next_packet(edit self, limit: PacketSize = default_packet_size) -> List<u8>? {
-  claim if old @batch is none { @has_sealed(old self) } else { identical(self, old self) }
+  claim if (old self).is_about_to_seal() {
+    @has_sealed(old self)
+  } else if old @batch is none and old @stage is :replaying {
+    identical(@volume, old @volume) and identical(@log, old @log)
+  } else {
+    identical(self, old self)
+  }
+
+  claim @is_catching_up() == (old self).is_catching_up()
+  claim if @stage is :fetching(_) and old @stage is not :fetching(_) {
+    every update: List<u8> { @is_fetching(update) }
+  }
+
   claim if @batch is some(batch) {
     result is some(bytes)
       and read_packet(@home, :ship, bytes) returns packet
@@ -141,7 +171,7 @@ pub fn Ship.next_packet(edit self, limit: PacketSize = default_packet_size) -> L
       and packet.header.batch == @batches
       and packet.is_part_of(batch.stream)
   } else {
-    result is none
+    (result is none) == not @is_catching_up()
   }
 
   if @batch is none { @begin() }
@@ -176,7 +206,7 @@ fn Ship.begin(edit self) {
 }
 
 fn Ship.seal(edit self) {
-  proved require @batch is none
+  proved require @is_about_to_seal()
   claim @has_sealed(old self)
 
   from = @log.base
@@ -202,6 +232,27 @@ pub fn Ship.receive(edit self, bytes: [u8]) fails LinkError {
       and last.header.received == sent.stream.size
   }
 
+  // No reply loses or undoes unsent work, and only the one that ends a catch-up shows any change.
+  claim @keeps_work(old self)
+  claim @volume.only_differs_in_versions(old @volume)
+    or (old @stage is :fetching(_) and @stage is :idle)
+  claim if old @stage is :fetching(_) { identical(@conflicts, old @conflicts) }
+
+  // However the parts of the shore's answer come, a ship with nothing in its log ends with just the
+  // tree that the answer gives.
+  claim if read_packet(old @home, :shore, bytes) returns part {
+    every update: List<u8> {
+      if (old self).is_fetching(update)
+          and brings_part_of(part, update)
+          and (old @log.entries).is_empty() {
+        (@is_fetching(update) and identical(@baseline, old @baseline) and @log.entries.is_empty())
+          or (@stage is :idle
+            and is_given_by(@volume, update, old @baseline)
+            and @put_off_paths.is_empty())
+      }
+    }
+  }
+
   reply = read_packet(@home, :shore, bytes)
   if reply.header.ship != @number { fail :damaged }
   if reply.header.batch != @batches { return }
@@ -218,6 +269,11 @@ pub fn Ship.receive(edit self, bytes: [u8]) fails LinkError {
 // Ends a catch-up, with the tree that it fetched.
 fn Ship.bring_in(edit self, take theirs: Volume) fails LinkError {
   proved require is_tree(theirs)
+  claim @keeps_work(old self) and not fails :damaged
+  claim if fails { @volume.only_differs_in_versions(old @volume) } else { @stage is :idle }
+  claim if (old @log.entries).is_empty() {
+    succeeds and identical(@volume, old theirs) and @put_off_paths.is_empty()
+  }
 
   baseline = Baseline.of(theirs)
   @log.forget_canceled_work(edit @volume)

@@ -12,6 +12,13 @@ internal spec fn describe(states: States, volume: Volume) -> Bool {
   every id: Id { identical(volume.state(id), states.get(id)) }
 }
 
+// Whether a volume has only some of these nodes.
+spec fn include(states: States, volume: Volume) -> Bool {
+  every id: Id {
+    volume.state(id) is none or identical(volume.state(id), states.get(id))
+  }
+}
+
 // Gives a node a state, or removes it.
 internal fn set_state(edit states: States, id: Id, take state: State?) {
   if take state is some(it) { states[id] = it } else { states.swap_remove(id) }
@@ -21,23 +28,51 @@ internal fn set_state(edit states: States, id: Id, take state: State?) {
 internal fn assemble(states: States) -> Volume? {
   claim if result is some(volume) { is_tree(volume) and describe(states, volume) }
 
-  var volume = Volume.empty(), trail = List<Id>()
+  var volume = Volume.empty()
   if states.get(root) != volume.existing(root).state() { return none }
   for id, _ in states {
-    // The folders above a node have to be made first.
-    var at = id
-    while volume.node(at) is none {
-      if trail.size == states.size { return none }  // They form a loop.
-      trail.push(at)
-      at = (try states.get(at)).place.folder
-    }
+    invariant is_tree(volume) and include(states, volume)
+    invariant every done, _ in states { _rest.has(done) or volume.state(done) is not none }
 
-    while trail.pop() is some(next) {
-      if not add_leaf(edit volume, next, states[next]) { return none }
-    }
+    if not add_with_folders(edit volume, states, id) { return none }
   }
 
   volume
+}
+
+// Adds a node, after the folders above it. It returns false if one of them can't be added.
+fn add_with_folders(edit volume: Volume, states: States, id: Id) -> Bool {
+  proved require is_tree(volume) and include(states, volume)
+  claim if result {
+    is_tree(volume) and include(states, volume) and volume.state(id) is not none
+  }
+
+  claim if result {
+    every it: Id {
+      (old volume).state(it) is none or volume.state(it) is not none
+    }
+  }
+
+  var trail = List<Id>(), at = id
+  while volume.node(at) is none {
+    invariant (trail.first() else at) == id
+
+    if trail.size == states.size { return false }  // They form a loop.
+    trail.push(at)
+    at = (states.get(at) else return false).place.folder
+  }
+
+  while trail.pop() is some(next) {
+    invariant is_tree(volume) and include(states, volume)
+    invariant trail.first() == id or volume.state(id) is not none
+    invariant every it: Id {
+      (old volume).state(it) is none or volume.state(it) is not none
+    }
+
+    if not add_leaf(edit volume, next, states[next]) { return false }
+  }
+
+  true
 }
 
 // Returns false if there's no room for the node.

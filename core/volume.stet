@@ -93,14 +93,17 @@ internal spec fn Volume.only_differs_at(self, earlier: Volume, id: Id) -> Bool {
 
 // Whether every node has the place and the bytes that it has in `earlier`.
 internal spec fn Volume.only_differs_in_versions(self, earlier: Volume) -> Bool {
-  every id: Id {
-    @state(id)?.place == earlier.state(id)?.place
-      and if @state(id)?.contents is some(file) {
-        earlier.state(id)?.contents is some(it) and file.is_like(it)
-      } else {
-        earlier.state(id)?.contents is none
-      }
-  }
+  every id: Id { @shows_alike(earlier, id) }
+}
+
+// The same, for one node. It may be missing from both.
+internal spec fn Volume.shows_alike(self, earlier: Volume, id: Id) -> Bool {
+  @state(id)?.place == earlier.state(id)?.place
+    and if @state(id)?.contents is some(file) {
+      earlier.state(id)?.contents is some(it) and file.is_like(it)
+    } else {
+      earlier.state(id)?.contents is none
+    }
 }
 
 // Whether every folder lists what it did in `earlier`.
@@ -158,6 +161,8 @@ internal fn Node.state(self) -> State {
 internal fn Volume.ids(self) -> List<Id> { @nodes.keys() }
 
 internal fn Volume.states(self) -> Map<Id, State> {
+  claim every id: Id { identical(result.get(id), @state(id)) }
+
   var states = Map<Id, State>()
   for id, node in @nodes { states[id] = node.state() }
   states
