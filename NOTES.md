@@ -105,11 +105,13 @@
 - A file is put off as a whole, name and bytes, and any hold on its later edits lasts. A replacement is
   put off as a whole too, so the ship keeps a file until its successor can go in.
 - Undoing the ship's side of what was held counts as a change of the shore's, and can be put off.
-- If several of the shore's moves close a loop with the ship's, they're chosen from as in a replay.
+- If several of the shore's moves close a loop with the ship's, one is put off first. Any group that can
+  still go in then does, by a replay's search and within its limit.
 - The list of what was put off has each path once. It only changes when a catch-up ends.
 - I don't pay for unchanged files or bytes, a moved file's bytes, gaps, what was overwritten or made and
   removed ashore, our own work, a file that a conflict has brought, or what an earlier catch-up put off.
   A save that keeps a backup may send the whole new file, and what a refresh brought may be sent again.
+  So may a conflict's file, if conflicts brought over 127 under one path and the shore has them all.
 - What the shore keeps for a ship doesn't grow with each save of the same file.
 - If what was fetched can't be read or isn't a tree, its last reply is refused as malformed. The ship's
   files stay as they are, and it fetches again from the start.

@@ -2,7 +2,8 @@
 A file system for a ship's office that keeps working with no link to shore. It logs each operation
 against the ship's copy of a volume, and trims the log as it goes. When the link is back, it replays
 what's left, checking each file's and name's earlier state, and sets conflicts aside with both
-versions. Both volumes are simulated, in memory.
+versions. A *catch-up* also brings the shore's changes to the ship, while the office keeps working.
+Both volumes are simulated, in memory.
 
 Add it to a program with `stet add PATH/TO/THIS/FOLDER sea/logbook`.
 
@@ -18,13 +19,15 @@ fn main() {
   ship.apply(:save("rota.txt", "Ann, Bo"))
   shore.apply(:save("menu.txt", "Green salad"))
 
+  ship.catch_up()  // Without this, the packets only replay the ship's work.
+
   // Carry each packet ashore, and its reply back. If either is lost, just go round again.
   while ship.next_packet() is some(packet) {
     reply = shore.receive(packet) catch :damaged { continue }
     ship.receive(reply) catch :damaged { continue }
   }
 
-  ship.refresh(shore)
+  Console.print(ship.volume.read("menu.txt").text() else "")  // Green salad
   for conflict in ship.take_conflicts() {
     Console.print("{conflict}")  // couldn't edit 'menu.txt': the shore's file has changed
     if conflict.ours is some(file) { ship.apply(:save("menu from ship.txt", file.bytes())) }
@@ -41,11 +44,14 @@ demo/main.stet is a longer story. Build it with `stet build demo/main.stet -o tm
 | `apply(operation)`, on either | `:make_folder(path)`, `:save(path, bytes)`, `:write(path, offset, bytes)`, `:resize(path, size)`, `:rename(from, to)` or `:remove(path)`. One that fails changes nothing. |
 | `volume.read(path)`, `list(path)`, `kind(path)` | Reads either volume. A file's `Contents` has `size`, `bytes()`, `text()` and `slice(start, end)`. |
 | `ship.backlog()` | Says how much is in the trimmed log, apart from a replay that's under way. |
-| `ship.next_packet(limit)` | Returns what to send now, or none when all is replayed. The limit is 64 bytes or more, and 64 KiB by default. |
+| `ship.next_packet(limit)` | Returns what to send now, or none when all is replayed and any catch-up has ended. The limit is 64 bytes or more, and 64 KiB by default. |
 | `shore.receive(packet)`, `ship.receive(reply)` | Takes what arrived. Repeats and latecomers do no harm. |
 | `ship.replay(edit shore)` | Runs that loop within one program, and returns the traffic. |
 | `ship.take_conflicts()` | Hands over each held change, with its `reason`, `ours`, `theirs`, and the change that it `waits_for`. |
-| `ship.refresh(shore)` | Copies the shore's tree to the ship. It refuses while anything is unsent. |
+| `ship.catch_up()` | Asks for a catch-up, which the next packets carry out. Asking again meanwhile changes nothing. |
+| `ship.is_catching_up()` | Says whether one is under way. |
+| `ship.put_off()` | Lists what the latest one put off, sorted, by the shore's path, or the ship's where the shore lacks it. |
+| `ship.refresh(shore)` | Copies the shore's tree to the ship, within one program. It refuses while anything is unsent, or during a catch-up. |
 
 Packets have a checksum, but aren't compressed, encrypted or authenticated. Use a link that only your
 ships can write to. **Give each `Shore.new` a name of its own, even after a restart.** A ship can't
@@ -60,10 +66,29 @@ goes into the backup with no conflict. Nor is there a conflict if a document is 
 also renamed. That goes for either side: the other side's edit ends up in the backup.
 
 What you write after renaming or moving a file depends on that move. If the move is held, the shore's
-file stays as it is, and the whole edit comes back as a conflict of its own. Until a refresh, edits of
-that file in later replays are held too, unless the shore by then has it where the ship does. **Only the
-file's own move counts:** an edit inside a folder whose move is held still goes in, under the folder's
-old name.
+file stays as it is, and the whole edit comes back as a conflict of its own. Until a refresh or a
+catch-up, edits of that file in later replays are held too, unless the shore by then has it where the
+ship does. An edit that builds on a held edit stays held even then. **Only the file's own move counts:**
+an edit inside a folder whose move is held still goes in, under the folder's old name. **A file that's
+renamed and then replaced,** as by a save through a temporary file, counts as a removal and a new file.
+It's removed ashore even if its successor is held.
+
+## Catching up
+A catch-up first replays all that was logged before you asked. Then it fetches the shore's tree, as it
+stood when the shore began to send it, and the ship shows that all at once, at the end. Like a refresh,
+it replaces the ship's side of what was held, and keeps the conflicts that you haven't taken.
+
+What you make, edit, move or remove during the fetch stays as you have it, and goes in the next replay.
+The shore's change to that file or folder is *put off* until a later catch-up. So is one that your work
+leaves no room for, and whatever depends on one that's put off. Everything else goes in. **A file that
+you write during every fetch never gets the shore's change,** so leave it alone for one catch-up to
+settle its conflict. In an office that never stops, `next_packet` always has more to replay, so use
+`is_catching_up` to see the end.
+
+Only what's new crosses the link, though a save that keeps a backup may send the whole new file. For
+that, both ends remember the tree of the ship's launch or latest catch-up, and the files that have
+crossed since. So **the shore keeps a table of every file for each ship,** and the bytes that the ship
+last had, even of a file that has been removed, until that ship catches up. A refresh doesn't free them.
 
 ## How it works
 - **The log** (core/log.stet) has one entry for each file or folder that was touched: its earlier
@@ -77,8 +102,13 @@ old name.
   At the end the shore applies those that only work together, such as a trade of names or a save that
   keeps a backup, and holds the rest (group.stet). If folder moves close a loop, it searches the held
   changes for a group that can still go (tangle.stet).
-- **The ship remembers which moves were held** until a refresh, and ties later edits (unsettled.stet).
+- **The ship remembers which moves were held** until a refresh or a catch-up, and ties later edits
+  (unsettled.stet).
 - **Resuming** is by position in the batch's bytes (inbox.stet), even in the middle of a file.
+- **A fetch** is a batch with no changes (fetch.stet). The shore answers with how its tree differs from
+  what both ends know (update.stet, baseline.stet). It sends each file as a patch (compare.stet) of the
+  best one that the ship has (bases.stet).
+- **The ship merges** that tree with its own work, by a replay's rules for what depends on what (merge.stet).
 
 test/large.stet times these, when it's built and given the argument 10. On one core:
 
@@ -96,9 +126,21 @@ test/large.stet times these, when it's built and given the argument 10. On one c
 
 The last one's time grows with the square of the chain's length.
 
+test/catching_up.stet does the same for catch-ups. Each one goes over all of the volume's names, and all
+of each file that has changed.
+
+| Ashore | Catch-up | Both ways |
+|-|-:|-:|
+| 100,000 files, unchanged | 0.2 s | 25 bytes |
+| 100,000 files of 2 KB, saved through a temporary file with 4 more bytes, and renamed | 2.6 s | 4.9 MB |
+| A 250 MB file saved through a temporary file, with one byte inserted | 2.8 s | 1.5 KB |
+| A million 8-byte writes to a 250 MB file | 4.4 s | 11 MB |
+| A 250 MB file replaced with noise | 8.2 s | 250 MB |
+| 100,000 names rotated in one cycle, all put off | 0.6 s | 1.4 MB |
+
 ## What's proved
-The proofs are about calls that return. That a replay comes to an end, and that nothing panics on the
-way, are only tested. The names in brackets say where the claims are, in core/.
+The proofs are about calls that return. That a replay or a catch-up comes to an end, and that nothing
+panics on the way, are only tested. The names in brackets say where the claims are, in core/.
 
 - **The trimmed log gives the full log's tree.** If the shore is as it was when the log began, then once
   it has finished the batch, it has the tree that the ship got by doing every operation, byte for byte,
@@ -134,13 +176,24 @@ way, are only tested. The names in brackets say where the claims are, in core/.
   with the right reason and both versions, is only tested.
 - **Both volumes stay trees,** whatever is applied and whatever arrives, even if it's forged. Each file
   and folder is in just one folder, under a valid name, and no folder is inside itself (`Shore`, `Ship`).
+  For a catch-up, that's checked on every call: the ship tests the fetched tree and the merged one, and
+  refuses what isn't a tree. That it never refuses its own shore's is only tested.
+- **A catch-up keeps our unsent work,** whatever arrives. Each file or folder whose place or bytes differ
+  from when the log began keeps its name, its folder and its bytes. The log still expects the version and
+  the place that the ship saw before that work, so a replay spares the shore's change, as above
+  (`Ship.receive`). No file gets one side's name and the other's bytes (`merge`).
+- **The ship shows a catch-up all at once.** No reply changes a name or a byte of its volume, except the
+  one that ends a catch-up, and that keeps the conflicts. If the log is empty, the ship then has just the
+  tree that it reads from the shore's answer, and nothing is put off, however the answer's parts were
+  lost, repeated or reordered (`Ship.receive`). That the answer reads as the tree that the shore had is
+  only tested.
 - **A refused operation or a damaged packet changes nothing,** at either end. A packet with a wrong
   checksum is always refused as damaged (`apply`, `receive`). That damage makes the checksum wrong is
   only tested, and a 32-bit checksum can't catch all of it.
 - **No bytes can crash the code that reads a packet or a change.** That applying a forged change or
-  reading a conflict doesn't crash is only tested.
-- **A refresh** is refused exactly when the log isn't empty, a replay is under way or the volume has
-  another name. It keeps the conflicts that haven't been taken.
+  reading a conflict or a fetched tree doesn't crash is only tested.
+- **A refresh** is refused exactly when the log isn't empty, a replay or a catch-up is under way or the
+  volume has another name. It keeps the conflicts that haven't been taken.
 
 ## What's only tested
 - A volume allows and does what a plain file system does, and random voyages end with its tree.
@@ -156,6 +209,11 @@ way, are only tested. The names in brackets say where the claims are, in core/.
   comes back.
 - A link that loses, repeats, delays and damages packets gives the same tree and conflicts as a good
   one. Other tests have both offices working during a replay, and several ships replaying at once.
-- Transfers are small.
+- A ship that does nothing during a catch-up ends with a tree that the shore had, over a bad link and
+  while the shore and another ship work. If both offices work between every two packets, it still ends.
+- What's put off, and how it's listed. Brute force finds no group of it that could have gone in.
+- A catch-up ends the holds on later edits, except for a file that's put off.
+- Both ends agree on what the ship has, and that record doesn't grow with each save of a file.
+- Transfers are small, in both directions.
 
 Other indexes and sums are checked at run time, as is a `slice` that's outside its file.

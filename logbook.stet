@@ -1,7 +1,9 @@
-// A file system that keeps working with no link, and later replays its changes ashore.
+// A file system that keeps working with no link, and later replays its changes ashore and fetches
+// the shore's.
 //
 //     var ship = shore.launch()
 //     ship.apply(:save("menu.txt", "Fish stew"))
+//     ship.catch_up()
 //     _ = ship.replay(edit shore)
 //     for conflict in ship.take_conflicts() { Console.print("{conflict}") }
 

@@ -1,4 +1,4 @@
-// A week in a ship's office, and then a replay over a link that keeps dropping.
+// A week in a ship's office, and then a replay and a catch-up over a link that keeps dropping.
 
 import logbook { Contents, Ship, Shore, Volume }
 
@@ -27,8 +27,14 @@ fn main() {
   Console.print("Ashore there's now:")
   print_tree(shore.volume, "")
 
-  // The ship takes the shore's tree for its next voyage.
-  ship.refresh(shore)
+  // The head office has news, which the ship fetches while its bar stays open.
+  shore.apply(:save("weather.txt", "Calm"))
+  shore.apply(:save("till.txt", "Prices go up on Monday"))
+  shore.apply(:rename("crew", "staff"))
+  catch_up_while_selling(edit ship, edit shore)
+  Console.print("Aboard there's now:")
+  print_tree(ship.volume, "")
+  Console.print("Put off: {ship.put_off().join(", ")}")
 }
 
 fn work_at_sea(edit ship: Ship) {
@@ -57,6 +63,21 @@ fn replay_in_bad_weather(edit ship: Ship, edit shore: Shore) {
   }
 
   Console.print("Sent {bytes} bytes in {packets} packets, and every third reply was lost.")
+}
+
+fn catch_up_while_selling(edit ship: Ship, edit shore: Shore) {
+  var sales = 0, bytes = 0
+  ship.catch_up()
+  while ship.is_catching_up() and ship.next_packet(64) is some(packet) {
+    sales += 1
+    ship.apply(:save("till.txt", "{sales} teas"))
+    reply = shore.receive(packet)
+    bytes += reply.size
+    is_lost = sales % 2 == 0
+    if not is_lost { ship.receive(reply) }
+  }
+
+  Console.print("A catch-up fetched {bytes} bytes, and every other reply was lost.")
 }
 
 fn shown(file: Contents) -> Text {

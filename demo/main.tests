@@ -19,6 +19,15 @@ test "the demo tells its story" {
       menu.txt: Green salad
       passengers.txt: 65000 bytes
       tours: See the brochure
+    A catch-up fetched 272 bytes, and every other reply was lost.
+    Aboard there's now:
+      menu.txt: Green salad
+      passengers.txt: 65000 bytes
+      staff/rota.txt: Ann, Bo
+      till.txt: 5 teas
+      tours: See the brochure
+      weather.txt: Calm
+    Put off: till.txt
 
     """
 }
