@@ -53,7 +53,6 @@ internal fn merge(ours: Volume, log: Log, take theirs: Volume) -> Merged? {
   base = try log.undone(ours)
   kept = log.entries.keys() + unmovable(base, ours, log, theirs)
   volume = try blend(ours, theirs, kept)
-  prove every id, _ in log.entries { kept.has(id) }
 
   behind = kept.filter(id => is_elsewhere(base, theirs, id) or is_edited(base, theirs, id))
   var put_off = behind

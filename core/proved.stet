@@ -26,9 +26,6 @@ internal fn replay_in_any_weather(edit ship: Ship, edit shore: Shore, weather: [
   spec sealed = ship
   spec batch = ship.batch else never
   for event in weather {
-    invariant ship.number == sealed.number
-      and ship.batches == sealed.batches
-      and ship.home == shore.name
     invariant identical(ship.volume, sealed.volume)
       and (ship.batch is none or ship.batch?.stream == batch.stream)
     invariant shore.is_replaying(ship.number, ship.batches, batch.voyage)

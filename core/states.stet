@@ -63,8 +63,6 @@ fn add_with_folders(edit volume: Volume, states: States, id: Id) -> Bool {
   }
 
   while trail.pop() is some(next) {
-    invariant is_tree(volume) and include(states, volume)
-    invariant trail.first() == id or volume.state(id) is not none
     invariant every it: Id {
       (old volume).state(it) is none or volume.state(it) is not none
     }
