@@ -1,12 +1,7 @@
 # Notes
 
 ## Open questions about the spec
-- **Is a name free for the shore's changes, if the ship only vacated it during the fetch?** The ship moves
-  a to b, while the shore has moved a to c and made a new a. The new a is put off, as depending on the
-  shore's move. So is the removal of a folder that the ship only emptied during the fetch.
-- **Is a move or a removal put off, if the ship made the very same one during the fetch?** It isn't
-  listed, since there's nothing to bring. But the ship's stays in the log, so what needs the old name or
-  the emptied folder is put off, as above.
+None.
 
 ## Rules that must always hold
 1. If nobody changed anything ashore, the shore ends up with exactly the tree that replaying every
@@ -29,6 +24,10 @@
 10. A catch-up never loses or undoes our unsent work, and never lets that work overwrite a shore change
     that we hadn't seen.
 11. The ship's volume stays a tree, whatever arrives.
+12. A copy has exactly the bytes that its original had when I copied it, whatever I do to the original
+    afterwards.
+13. Copying a file that the shore already has costs a few bytes, however large it is. That leaves out
+    a copy of what only a refresh brought.
 
 ## Other rules
 - Both ends live in memory, and nothing survives a restart. An "interrupted replay" means a link that
@@ -67,7 +66,6 @@
   other move takes the shore's edits with it, as a folder's always does.
 - A document that's saved with a backup and also renamed, by either side, raises no conflict. The other
   side's edit goes into the backup.
-- For now, a save that keeps a backup sends the whole of the new file.
 - Moving or removing what the shore has moved elsewhere is a conflict. Renaming a folder above it isn't.
 - The same move or removal on both sides is no conflict. Making the same name on both sides is one,
   even for two folders or for equal files.
@@ -92,6 +90,17 @@
 - A reply that the ship's own shore couldn't have sent is refused as malformed, and the ship keeps its
   batch. `replay` fails in the same way if it makes no progress.
 
+### Copies
+- A copy is a save of the first file's present bytes under the second path, and conflicts just as that
+  save would. Nothing that happens to the original, at either end, holds it back. Gaps stay gaps.
+- It's refused if the first path isn't a file, or wherever the save would be. If the second file has
+  those bytes already, nothing changes and nothing is logged.
+- For a copy made at sea, I don't pay again for bytes that the shore has, even if I then edit, move, copy
+  or remove either file. A save at sea that keeps a backup only sends what's new since the file that had
+  its name.
+- New bytes may be sent once for each file that has them, and a copy of what only a refresh brought may
+  be sent whole.
+
 ### Catching up
 - A catch-up first finishes any replay that's under way, and then replays the log once. What's logged
   after that log is sealed counts as work done during the fetch. Asking again meanwhile changes nothing.
@@ -102,6 +111,9 @@
 - The shore's change to such a file or folder is put off. So is one that needs a name that the ship has
   taken or a folder that it has removed, removes a folder that holds its work, or would put a folder
   inside itself, and whatever depends on one that's put off. Everything else goes in.
+- A name that the ship only vacated during the fetch, or a folder that it only emptied then, isn't free
+  for the shore's changes until the next catch-up.
+- A move or a removal that both sides made isn't listed as put off.
 - A file is put off as a whole, name and bytes, and any hold on its later edits lasts. A replacement is
   put off as a whole too, so the ship keeps a file until its successor can go in.
 - Undoing the ship's side of what was held counts as a change of the shore's, and can be put off.
@@ -110,8 +122,8 @@
 - The list of what was put off has each path once. It only changes when a catch-up ends.
 - I don't pay for unchanged files or bytes, a moved file's bytes, gaps, what was overwritten or made and
   removed ashore, our own work, a file that a conflict has brought, or what an earlier catch-up put off.
-  A save that keeps a backup may send the whole new file, and what a refresh brought may be sent again.
-  So may a conflict's file, if conflicts brought over 127 under one path and the shore has them all.
+  A copy or a backup save that was made ashore may be sent whole, and what a refresh brought may be sent
+  again. So may a conflict's file, if conflicts brought over 127 under one path and the shore has them all.
 - What the shore keeps for a ship doesn't grow with each save of the same file.
 - If what was fetched can't be read or isn't a tree, its last reply is refused as malformed. The ship's
   files stay as they are, and it fetches again from the start.
