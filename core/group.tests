@@ -9,13 +9,14 @@ import ./unsettled { Unsettled }
 import ./volume { Stamp }
 import ../tests/model { random_act, tree_of }
 
-// Takes random steps, mostly ones that change the tree's shape, and returns their log.
+// Takes random steps, mostly ones that change the tree's shape, and returns their log. There are no
+// copies, so that a seed below still gives the voyage that it stands for.
 fn wander(edit rng: random.Rng, edit volume: Volume, issuer: Size, steps: Int) -> Log {
   var log = Log.new(volume)
   for serial in 1..=steps {
     tree = tree_of(volume)
-    var act = random_act(edit rng, tree)
-    if act is :write(_, _, _) | :resize(_, _) { act = random_act(edit rng, tree) }
+    var act = random_act(edit rng, tree, may_copy: false)
+    if act is :write(_, _, _) | :resize(_, _) { act = random_act(edit rng, tree, may_copy: false) }
     stamp = Stamp { issuer, serial }
     step = (resolve(volume, model.operation(act), stamp) catch _ { continue }) else continue
     log.record(volume, step)

@@ -5,7 +5,7 @@
 // Its present state is in the ship's volume, so the log holds no second copy of any bytes.
 
 import ./contents { Contents, equal_is_alike }
-import ./operation { Step, is_allowed, took_step }
+import ./operation { Original, Step, is_allowed, took_step }
 import ./ranges { Ranges }
 import ./states { assemble, set_state }
 import ./tree { is_tree }
@@ -19,7 +19,17 @@ fn Earlier.state(self) -> State {
 }
 
 // The file is now its first `kept` earlier bytes and then zeros, except in the `written` ranges.
-internal data Edits { kept: Size, written: Ranges }
+internal data Edits {
+  kept: Size,
+  written: Ranges,
+  // For a copy that keeps some of its original's earlier bytes, those stand in for its own.
+  copied: Contents? = none,
+}
+
+// Whether these edits account for a file whose own earlier bytes are `basis`.
+internal spec fn Edits.lead_from(self, basis: Contents, after: Contents) -> Bool {
+  @explain(@copied else basis, after)
+}
 
 // Whether these edits account for every byte of `after`.
 internal spec fn Edits.explain(self, basis: Contents, after: Contents) -> Bool {
@@ -68,13 +78,15 @@ internal spec fn is_tracked(id: Id, logged: Entry?, was: State?, now: State?) ->
 
 spec fn is_new(id: Id, entry: Entry, node: State) -> Bool {
   file = node.contents else return node.version == id
-  entry.edits is some(edits) and edits.kept == 0 and edits.explain(file, file)
+  entry.edits is some(edits)
+    and (edits.kept == 0 or edits.copied is not none)
+    and edits.lead_from(file, file)
 }
 
 spec fn is_edited_from(earlier: Earlier, entry: Entry, node: State) -> Bool {
   edits = entry.edits
     else return node.version == earlier.version and identical(node.contents, earlier.contents)
-  earlier.contents is some(basis) and node.contents is some(file) and edits.explain(basis, file)
+  earlier.contents is some(basis) and node.contents is some(file) and edits.lead_from(basis, file)
 }
 
 // How much is in the log: the files and folders that it covers, and the bytes written to them.
@@ -112,6 +124,14 @@ internal fn Log.record(edit self, volume: Volume, step: Step) {
     :make_file(_, bytes) => {
       @entries[id] = Entry { earlier: none }
       @edits(volume, id).written.add(0, bytes.size)
+    }
+    :make_copy(_, original) => @entries[id] = Entry {
+      earlier: none,
+      edits: @edits_of_copy(original),
+    }
+    :copy_over(original) => {
+      edits = @edits_of_copy(original)
+      @entry(volume, id).edits = edits
     }
     :save(bytes) => {
       edit edits = @edits(volume, id)
@@ -233,7 +253,21 @@ fn Log.edits(edit self, volume: Volume, id: Id) -> edit Edits {
   entry.edits else panic("it was just set")
 }
 
+// A copy takes over its original's edits, so it doesn't depend on what becomes of that file.
+fn Log.edits_of_copy(self, original: Original) -> Edits {
+  file = original.contents
+  if @entries.get(original.id) is some(entry) and entry.edits is some(edits) {
+    return Edits {
+      ..edits,
+      copied: if edits.kept == 0 { none } else { edits.copied else entry.earlier?.contents },
+    }
+  }
+
+  Edits { kept: file.size, written: Ranges.empty(), copied: file }
+}
+
 internal fn Edits.cut(edit self, size: Size) {
+  if size == 0 { @copied = none }
   @kept = min(@kept, size)
   @written.cut(size)
 }

@@ -15,6 +15,8 @@ pub type Operation =
   | write(path: Str, offset: Int, bytes: [u8])
   // Cuts a file short, or extends it with zeros.
   | resize(path: Str, size: Int)
+  // Saves a file's present bytes under another path. Its gaps stay gaps.
+  | copy(from: Str, to: Str)
   // Moves a file or a folder. A file may replace another file.
   | rename(from: Str, to: Str)
   // Removes a file, or an empty folder.
@@ -22,10 +24,15 @@ pub type Operation =
 
 internal data Step { id: Id, action: Action }
 
+// The file that's being copied.
+internal data Original { id: Id, contents: Contents }
+
 internal type Action =
   | make_folder(Place)
   | make_file(Place, bytes: [u8])
+  | make_copy(Place, Original)
   | save(bytes: [u8])
+  | copy_over(Original)
   | write(offset: Size, bytes: [u8])
   | resize(Size)
   | move(Place, replaced: Id?)
@@ -34,11 +41,16 @@ internal type Action =
 // Whether a step can be taken, and would leave a tree.
 internal spec fn is_allowed(volume: Volume, step: Step) -> Bool {
   id = step.id
+  if step.action is :make_copy(_, original) | :copy_over(original)
+      and not identical(volume.state(original.id)?.contents, original.contents) {
+    return false
+  }
+
   match step.action {
-    :make_folder(place) | :make_file(place, _) =>
+    :make_folder(place) | :make_file(place, _) | :make_copy(place, _) =>
       volume.state(id) is none and volume.can_hold(place) and volume.listed(place) is none
     :write(_, []) => false
-    :save(_) | :write(_, _) | :resize(_) => volume.state(id)?.contents is not none
+    :save(_) | :copy_over(_) | :write(_, _) | :resize(_) => volume.state(id)?.contents is not none
     :move(place, replaced) => {
       id != root
         and volume.state(id) is not none
@@ -68,6 +80,11 @@ spec fn is_outcome(was: State?, now: State?, action: Action, stamp: Stamp) -> Bo
   match action {
     :make_folder(place) => node.place == place and node.version == stamp and node.contents is none
     :make_file(place, bytes) => node.place == place and node.version == stamp and holds(node, bytes)
+    :make_copy(place, original) =>
+      identical(node, State { place, version: stamp, contents: original.contents })
+    :copy_over(original) => was?.place == node.place
+      and node.version == stamp
+      and identical(node.contents, original.contents)
     :save(bytes) => was?.place == node.place
       and holds(node, bytes)
       and (node.version == stamp or identical(now, was))
@@ -145,6 +162,7 @@ internal fn resolve(volume: Volume, operation: Operation, stamp: Stamp) -> Step?
       if not 0 <= size <= max_file_size { fail refusal(path, :out_of_range) }
       Step { id, action: :resize(size) }
     }
+    :copy(from, to) => resolve_copy(volume, from, to, stamp)
     :rename(from, to) => resolve_rename(volume, from, to)
     :remove(path) => {
       id = find_below_root(volume, path)
@@ -155,6 +173,21 @@ internal fn resolve(volume: Volume, operation: Operation, stamp: Stamp) -> Step?
       Step { id, action: :remove }
     }
   }
+}
+
+fn resolve_copy(volume: Volume, from: Str, to: Str, stamp: Stamp) -> Step? fails PathError {
+  from constants
+  proved require is_tree(volume) and volume.state(stamp) is none
+  claim if succeeds and result is some(step) { is_allowed(volume, step) }
+  claim if succeeds and result is some(step) and volume.state(step.id) is none { step.id == stamp }
+
+  source = volume.find(from)
+  :file(contents) = volume.existing(source).body else fail refusal(from, :not_a_file)
+  original = Original { id: source, contents }
+  place = volume.locate(to) else fail refusal(to, :not_a_file)
+  id = volume.occupant(place) else return Step { id: stamp, action: :make_copy(place, original) }
+  :file(present) = volume.existing(id).body else fail refusal(to, :not_a_file)
+  if present == contents { none } else { Step { id, action: :copy_over(original) } }
 }
 
 fn resolve_rename(volume: Volume, from: Str, to: Str) -> Step? fails PathError {
@@ -196,6 +229,8 @@ internal fn perform(edit volume: Volume, step: Step, stamp: Stamp) {
   match step.action {
     :make_folder(place) => make(edit volume, id, place, stamp, :folder(Map()))
     :make_file(place, bytes) => make(edit volume, id, place, stamp, :file(Contents.of(bytes)))
+    :make_copy(place, original) => make(edit volume, id, place, stamp, :file(original.contents))
+    :copy_over(original) => volume.edit_file(id, stamp, (edit it) => { it = original.contents })
     :save(bytes) => {
       // Saving a file unchanged keeps its version, so that it can't cause a conflict.
       saved = Contents.of(bytes)

@@ -3,10 +3,10 @@
 part proofs/plan
 
 import ./change { Backup, Change, Seen }
+import ./cheapest { patch_for }
 import ./contents { Contents }
 import ./diff { is_diff, is_faithful, is_in_place, is_removed, is_seen, is_up_to_date, may_precede }
 import ./log { Earlier, Entry, Log, is_tracked }
-import ./patch { Patch }
 import ./tree { is_tree }
 import ./unsettled { Unsettled }
 import ./volume { Id, Place, Version, Volume, path_by }
@@ -84,7 +84,7 @@ fn rewrites(log: Log, volume: Volume, unsettled: Unsettled) -> List<Planned> {
       moved_to = if node.place == earlier.place { none } else { node.place }
       is_after_move = moved_to is not none and entry.left_with != node.version
       tie = unsettled.tie(id, earlier.version, is_after_move)
-      patch = Patch.between(basis, after, edits)
+      patch = patch_for(basis, after, edits)
       change = Change.rewrite(seen(id, earlier), moved_to, tie, node.version, patch)
       prove is_faithful(log.base, volume, change)
       path = volume.path(id)
@@ -228,7 +228,7 @@ fn creation(log: Log, volume: Volume, id: Id, replaces: Seen?) -> Change {
     Contents.empty()
   }
 
-  :make_file(id, node.place, replaces, node.version, Patch.between(basis, after, edits))
+  :make_file(id, node.place, replaces, node.version, patch_for(basis, after, edits))
 }
 
 fn seen(id: Id, earlier: Earlier) -> Seen {

@@ -28,7 +28,7 @@ fn work_at_sea(edit rng: random.Rng, edit ship: Ship, edit shore: Shore) -> List
   for act in random_acts(edit rng, edit tree, 25) {
     last = ship.volume
     ship.apply(model.operation(act))
-    if act is :save(path, _) | :write(path, _, _) | :resize(path, _) {
+    if act is :save(path, _) | :write(path, _, _) | :resize(path, _) | :copy(_, path) {
       id = ship.volume.find(path)
       now = ship.volume.existing(id)
       if now.version != last.node(id)?.version and now.place != start.node(id)?.place {

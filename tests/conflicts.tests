@@ -12,7 +12,7 @@ fn only_in_one_file(start: Tree, sides: [List<Act>]) -> Set<List<u8>> {
     var tree = copy start
     for act in acts {
       _ = perform(edit tree, act)
-      if act is :save(path, _) | :write(path, _, _) | :resize(path, _)
+      if act is :save(path, _) | :write(path, _, _) | :resize(path, _) | :copy(_, path)
           and tree[path] is :file(bytes) {
         found.swap_remove(bytes)
       }
@@ -120,7 +120,8 @@ test "a shore that only made the ship's own moves and removals holds nothing" (s
     var shore = random_office(edit rng), ship = shore.launch(), tree = tree_of(shore.volume)
     for _ in 0..30 {
       act = random_act(edit rng, tree)
-      is_creation = act is :make_folder(path) | :save(path, _) and not tree.has(path)
+      is_creation =
+        act is :make_folder(path) | :save(path, _) | :copy(_, path) and not tree.has(path)
       if is_creation or not perform(edit tree, act) { continue }
       ship.apply(operation(act))
       if act is :rename(_, _) | :remove(_) { shore.apply(operation(act)) }

@@ -82,6 +82,19 @@ pub fn Cruise.replay(edit self) -> List<Text> {
   @ship.take_conflicts().map(described).sorted()
 }
 
+// Runs a replay that has no conflict and leaves the trees equal, and returns the bytes that it took
+// in all.
+pub fn Cruise.replay_cost(edit self) -> Int {
+  start = @packets.size
+  expect @replay().is_empty() and @is_level()
+  @cost_since(start)
+}
+
+// Returns the size of the packets and replies from a position on.
+pub fn Cruise.cost_since(self, start: Int) -> Int {
+  @packets[start..].sum(it => it.size) + @replies[start..].sum(it => it.size)
+}
+
 pub fn Cruise.is_level(self) -> Bool {
   @ship.volume == @shore.volume and @ship.put_off().is_empty()
 }

@@ -13,6 +13,7 @@ pub type Act =
   | save(Text, List<u8>)
   | write(Text, Int, List<u8>)
   | resize(Text, Int)
+  | copy(Text, Text)
   | rename(Text, Text)
   | remove(Text)
 
@@ -22,6 +23,7 @@ pub fn operation(act: Act) -> Operation {
     :save(path, bytes) => :save(path, bytes)
     :write(path, offset, bytes) => :write(path, offset, bytes)
     :resize(path, size) => :resize(path, size)
+    :copy(from, to) => :copy(from, to)
     :rename(from, to) => :rename(from, to)
     :remove(path) => :remove(path)
   }
@@ -57,6 +59,10 @@ pub fn perform(edit tree: Tree, act: Act) -> Bool {
       file.truncate(size)
       file.grow_to(size, 0)
     }
+    :copy(from, to) => {
+      some(:file(bytes)) = tree.get(from) else return false
+      return perform(edit tree, :save(to, bytes))
+    }
     :rename(from, to) => {
       if not tree.has(from) or not has_parent(tree, to) or is_below(to, from) { return false }
       if from == to { return true }
@@ -89,19 +95,20 @@ pub fn tree_of(volume: Volume) -> Tree {
 }
 
 // Returns an operation that's usually allowed. There are few names, so they often collide.
-pub fn random_act(edit rng: random.Rng, tree: Tree) -> Act {
+pub fn random_act(edit rng: random.Rng, tree: Tree, may_copy: Bool = true) -> Act {
   folders = tree.filter_map((path, entry) => if entry is :folder { "{path}/" } else { none })
   folder = if rng.chance(0.3) { "" } else { rng.choice(folders) else "" }
   target = "{folder}{["a", "b", "c"][rng.below(3)]}"
   source = rng.choice(tree.keys()) else target
   bytes = rng.bytes(rng.below(60))
-  match rng.below(12) {
+  match rng.below(if may_copy { 13 } else { 12 }) {
     0 | 1 => :make_folder(target)
     2 | 3 => :save(target, bytes)
     4 | 5 => :write(source, rng.below(80), bytes)
     6 => :resize(source, rng.below(80))
     7..=9 => :rename(source, target)
-    else => :remove(source)
+    10 | 11 => :remove(source)
+    else => :copy(source, target)
   }
 }
 
@@ -123,6 +130,7 @@ pub fn Act.inside(self, folder: Str) -> Act {
     :save(path, bytes) => :save("{folder}/{path}", bytes)
     :write(path, offset, bytes) => :write("{folder}/{path}", offset, bytes)
     :resize(path, size) => :resize("{folder}/{path}", size)
+    :copy(from, to) => :copy("{folder}/{from}", "{folder}/{to}")
     :rename(from, to) => :rename("{folder}/{from}", "{folder}/{to}")
     :remove(path) => :remove("{folder}/{path}")
   }
