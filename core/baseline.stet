@@ -1,11 +1,12 @@
 // What a ship and the shore both know of the shore's tree. Each end keeps a copy, so a catch-up
-// only has to send how the tree differs from it.
+// only has to send how the tree differs from it, and a replay can borrow its files' bytes.
 //
 // It's apart from the ship's volume, which also shows what was held or is unsent, and lacks what
 // was put off. A refresh leaves it alone, since the shore doesn't hear of one.
 
 import ./change { Change, Seen }
 import ./contents { Contents }
+import ./patch { Loan }
 import ./states { States }
 import ./volume { Id, Place, State, Version, Volume }
 
@@ -55,6 +56,10 @@ internal fn Baseline.contents(self, basis: Basis) -> Contents? {
     :node(id) => @nodes.get(id)?.contents
     :brought(shelf) => try @brought.get(shelf)
   }
+}
+
+internal fn Baseline.loan(self, file: Id) -> Loan? {
+  Loan { file, contents: try @contents(:node(file)) }
 }
 
 // Keeps a file that the ship got in a report.

@@ -2,7 +2,7 @@
 // was made against, and this module checks that against the shore's volume.
 
 import ./contents { Contents }
-import ./patch { Patch }
+import ./patch { Loan, Patch }
 import ./tree { is_linked }
 import ./volume { Id, Place, Version, Volume, is_name, root }
 
@@ -66,6 +66,22 @@ internal fn Change.victim(self) -> read Seen? {
     :make_file(_, _, replaces, _, _) | :move(_, _, _, replaces, _) => try replaces
     :remove(seen) => seen
     :make_folder(_, _) | :rewrite(_, _, _, _, _) => none
+  }
+}
+
+internal fn Change.loan(self) -> read Loan? {
+  :make_file(_, _, _, _, patch) | :rewrite(_, _, _, _, patch) = self else return none
+  try patch.loan
+}
+
+// Returns the same change, with another loan for its patch if it has one.
+internal fn Change.with_loan(take self, take loan: Loan?) -> Change {
+  match take self {
+    :make_file(id, to, replaces, version, patch) =>
+      :make_file(id, to, replaces, version, Patch { ..patch, loan })
+    :rewrite(file, moved_to, tie, version, patch) =>
+      :rewrite(file, moved_to, tie, version, Patch { ..patch, loan })
+    other => other
   }
 }
 

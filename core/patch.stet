@@ -5,9 +5,18 @@ part proofs/patch
 import ./contents { Contents, page_size }
 import ./log { Edits }
 import ./reuse { Index }
+import ./volume { Id }
 
 // Keep the first `kept` bytes of the basis, extend them with zeros to `size`, and write the pieces.
-internal data Patch { kept: Size, size: Size, pieces: List<Piece> }
+// One with a loan starts from that, in place of the basis.
+internal data Patch { kept: Size, size: Size, pieces: List<Piece>, loan: Loan? = none }
+
+// A file of the baseline. Only its id crosses the link, since both ends have its bytes.
+internal data Loan { file: Id, contents: Contents }
+
+fn Patch.start(self, basis: Contents) -> read Contents {
+  if @loan is some(loan) { loan.contents } else { basis }
+}
 
 // A piece starts `gap` bytes after the end of the one before, which takes less to say than its
 // offset.
@@ -32,11 +41,12 @@ internal spec fn Patch.rebuilds(self, basis: Contents, after: Contents) -> Bool 
 
   @is_inside(basis)
     and @size == after.size
-    and every at: Size { patched(basis, @kept, @pieces, at) == after.byte(at) }
+    and every at: Size { patched(@start(basis), @kept, @pieces, at) == after.byte(at) }
 }
 
 internal spec fn Patch.is_inside(self, basis: Contents) -> Bool {
-  @kept <= min(basis.size, @size) and end_of(@pieces) <= @size and are_within(@pieces, basis.size)
+  available = @start(basis).size
+  @kept <= min(available, @size) and end_of(@pieces) <= @size and are_within(@pieces, available)
 }
 
 spec fn are_within(pieces: [Piece], size: Int) -> Bool {
@@ -64,7 +74,7 @@ spec fn Source.byte(self, basis: Contents, at: Int) -> u8? {
 // Returns the patch for a file that was `basis`, and became `after` by these edits.
 internal fn Patch.between(basis: Contents, after: Contents, edits: Edits) -> Patch {
   proved require edits.explain(basis, after)
-  claim result.rebuilds(basis, after)
+  claim result.rebuilds(basis, after) and result.loan is none
 
   written = edits.written.list()
   index = Index.of(basis, displaced(basis, edits.kept, written))
@@ -137,33 +147,35 @@ internal fn Patch.whole(file: Contents) -> Patch {
 internal fn Patch.fits(self, basis: Contents) -> Bool {
   claim result == @is_inside(basis)
 
+  available = @start(basis).size
   var room: Int = @size
   for piece in @pieces {
     room -= piece.gap + piece.source.size()
     if room < 0 { return false }
-    if piece.source is :basis(from, length) and from + length > basis.size { return false }
+    if piece.source is :basis(from, length) and from + length > available { return false }
   }
 
-  @kept <= min(basis.size, @size)
+  @kept <= min(available, @size)
 }
 
 internal fn Patch.applied_to(self, basis: Contents) -> Contents {
   require @fits(basis)
   claim @rebuilds(basis, result)
 
-  var contents = copy basis, at = 0
+  start = @start(basis)
+  var contents = copy start, at = 0
   contents.resize(@kept)
   contents.resize(@size)
   for i, piece in @pieces {
     invariant at == end_of(@pieces[..i]) and contents.size == @size
     invariant every offset: Size {
-      contents.byte(offset) == patched(basis, @kept, @pieces[..i], offset)
+      contents.byte(offset) == patched(start, @kept, @pieces[..i], offset)
     }
 
     at += piece.gap
     match piece.source {
       :bytes(bytes) => contents.write(at, bytes)
-      :basis(from, length) => contents.write(at, basis.slice(from, from + length))
+      :basis(from, length) => contents.write(at, start.slice(from, from + length))
     }
 
     at += piece.source.size()

@@ -44,15 +44,27 @@ spec fn were_read_from(changes: [Change], frames: [List<u8>]) -> Bool {
 spec fn was_read_from(change: Change, frame: [u8]) -> Bool {
   opaque
 
-  frame.size <= 1 << 48 and decoded(frame) is some(it) and identical(it, change)
+  frame.size <= 1 << 48
+    and decoded(frame) is some((it, _))
+    and identical(it, change.with_loan(none))
 }
 
-fn decoded(frame: [u8]) -> Change? {
+fn decoded(frame: [u8]) -> (Change, Id?)? {
   claim every sent: Change {
-    if frame == change_bytes(sent) and can_be_sent(sent) { result == sent }
+    if frame == change_bytes(sent) and can_be_sent(sent) {
+      result == (sent.with_loan(none), sent.loan()?.file)
+    }
   }
 
   read_change(frame) catch _ { none }
+}
+
+// Returns a frame's change, with the bytes that it borrows. They're the baseline's, so nothing that
+// has happened to that file since can affect it.
+fn change_in(frame: [u8], baseline: Baseline) -> Change? {
+  (change, lender) = try decoded(frame)
+  file = lender else return change
+  change.with_loan(try baseline.loan(file))
 }
 
 // Whether nothing is left to do with the bytes that have arrived.
@@ -197,7 +209,7 @@ fn Session.take_frame(edit self, edit volume: Volume, edit baseline: Baseline) -
     return false
   }
 
-  change = decoded(frame) else {
+  change = change_in(frame, baseline) else {
     @stage = :broken  // Carrying on would pass over a change in silence.
     fail :malformed
   }

@@ -2,8 +2,9 @@
 
 import random
 import ./change { Backup, Change, Seen, Tie }
+import ./contents { Contents }
 import ./packet { Header, write_packet }
-import ./patch { Patch }
+import ./patch { Loan, Patch }
 import ./shore { Shore }
 import ./volume { Place, Stamp }
 import ./wire { put_change }
@@ -120,6 +121,38 @@ test "a change that can't be read stops the replay, and isn't skipped" {
   var shore = office()
   packet = write_packet("office", :ship, header, [1, 99, 0])
   for _ in 0..2 { expect shore.receive(packet) fails :malformed }
+}
+
+// Sends a batch that makes the file "copy" of the first bytes of a borrowed one.
+fn borrow(edit shore: Shore, file: Id, size: Size) {
+  var frame = List<u8>(), stream = List<u8>()
+  (id, place) =
+    (Stamp { issuer: 1, serial: 1 }, Place { folder: shore.volume.find(""), name: "copy" })
+  patch = Patch { kept: size, size, pieces: [], loan: Loan { file, contents: Contents.empty() } }
+  put_change(edit frame, :make_file(id, place, none, id, patch))
+  put_frame(edit stream, frame)
+  _ = shore.receive(write_packet("office", :ship, header, stream + [0]))
+}
+
+test "a loan has the bytes that the ship last had, whatever has become of its file" {
+  var shore = office()
+  file = shore.volume.find("a/b")
+  shore.apply(:save("a/b", "stew"))
+  if each(true, false) { shore.apply(:remove("a/b")) }
+  borrow(edit shore, file, 3)
+  expect shore.volume.read("copy").text() == "sou"
+}
+
+test "a folder, a file that the ship never had, or bytes past a file's end can't be borrowed" {
+  var shore = office()
+  shore.apply(:save("new", "stew"))
+  if each(true, false) {
+    expect borrow(edit shore, shore.volume.find(each("a", "new")), 0) fails :malformed
+  } else {
+    borrow(edit shore, shore.volume.find("a/b"), 5)
+  }
+
+  expect shore.volume.kind("copy") is none
 }
 
 test "a header that no ship would write is refused" {

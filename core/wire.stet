@@ -12,6 +12,7 @@
 //   change   a tag, and then its case's values in order
 //   tag      the case's number, or 5 for a move with a backup, or 6 for a rewrite of a moved file.
 //            A rewrite with a tie has 7 in place of 2, and 8 in place of 6
+//   frame    a change. If its patch has a loan, 9 and that file's id come first
 
 part proofs/wire
 
@@ -19,7 +20,9 @@ import cursor { Cursor }
 import leb128
 import ./change { Backup, Change, Seen, Tie }
 import ./patch { Patch, Piece, ReusedLength, Source }
-import ./volume { Place, Stamp, is_name }
+import ./volume { Id, Place, Stamp, is_name }
+
+const loan_tag = 9
 
 // The bytes aren't what any ship or shore would write.
 internal data Malformed {}
@@ -95,6 +98,11 @@ internal fn get_flag(edit input: Cursor) -> Bool fails Malformed {
 internal fn put_change(edit out: List<u8>, change: Change) {
   claim out == old out + change_bytes(change)
 
+  if change.loan() is some(loan) {
+    put_size(edit out, loan_tag)
+    put_stamp(edit out, loan.file)
+  }
+
   match change {
     :make_folder(id, to) => {
       put_size(edit out, 0)
@@ -139,27 +147,32 @@ table rewrite_tag(is_moved: Bool, is_tied: Bool) -> Size {
   true  | true  => 8
 }
 
-// Reads a change that takes up all of `bytes`.
-internal fn read_change(bytes: [u8]) -> Change fails Malformed {
+// Reads a change that takes up all of `bytes`. It comes without its loan, and with that file's id.
+internal fn read_change(bytes: [u8]) -> (Change, Id?) fails Malformed {
   claim never panics
   claim every sent: Change {
-    if bytes == change_bytes(sent) and can_be_sent(sent) { succeeds and result == sent }
-  }
-
-  var input = cursor.new(bytes)
-  change = get_change(edit input)
-  if not input.is_at_end() { fail Malformed {} }
-  change
-}
-
-fn get_change(edit input: Cursor) -> Change {
-  claim every sent: Change {
-    if (old input.rest).starts_with(change_bytes(sent)) and can_be_sent(sent) {
-      succeeds and result == sent and old input.rest == change_bytes(sent) + input.rest
+    if bytes == change_bytes(sent) and can_be_sent(sent) {
+      succeeds and result == (sent.with_loan(none), sent.loan()?.file)
     }
   }
 
-  tag = get_size(edit input)
+  var input = cursor.new(bytes), tag = get_size(edit input), lender: Id? = none
+  if tag == loan_tag {
+    (lender, tag) = (get_stamp(edit input), get_size(edit input))
+  }
+
+  change = get_change(edit input, tag)
+  if not input.is_at_end() { fail Malformed {} }
+  (change, lender)
+}
+
+fn get_change(edit input: Cursor, tag: Size) -> Change {
+  claim every sent: Change {
+    if tag_of(sent) == tag and is_next(sent, old input.rest) {
+      succeeds and result == sent and old input.rest == fields_bytes(sent) + input.rest
+    }
+  }
+
   match tag {
     0 => :make_folder(get_stamp(edit input), get_place(edit input))
     1 => get_new_file(edit input)

@@ -1,3 +1,6 @@
+import ./contents { Contents }
+import ./patch { Loan }
+
 const stamp = Stamp { issuer: 1, serial: 300 }
 const place = Place { folder: Stamp { issuer: 0, serial: 0 }, name: "é" }
 
@@ -30,8 +33,18 @@ test "the format, worked by hand" {
   expect encoded(:make_folder(stamp, place)) == [0, 1, 0xac, 0x02, 0, 0, 2, 0xc3, 0xa9]
 }
 
-test "every kind of change reads back" (id: Stamp, version: Stamp, patch: Patch) {
-  for change in samples(id, version, patch) { expect read_change(encoded(change)) == change }
+test "every kind of change reads back" (
+  id: Stamp,
+  version: Stamp,
+  kept: Size,
+  size: Size,
+  pieces: List<Piece>,
+) {
+  for change in samples(id, version, Patch { kept, size, pieces }) {
+    expect read_change(encoded(change)) == (change, none)
+    borrowing = change.with_loan(Loan { file: id, contents: Contents.of("soup") })
+    expect read_change(encoded(borrowing)) == (change, borrowing.loan()?.file)
+  }
 }
 
 test "a change that's cut short or too long is refused" {
@@ -39,6 +52,7 @@ test "a change that's cut short or too long is refused" {
     kept: 1,
     size: 9,
     pieces: [Piece { gap: 2, source: :bytes([7, 8]) }, Piece { gap: 0, source: :basis(3, 4) }],
+    loan: if each(true, false) { Loan { file: stamp, contents: Contents.empty() } } else { none },
   }
 
   for change in samples(stamp, stamp, patch) {
