@@ -3,18 +3,46 @@
 import ./compare { compare }
 import ./contents { Contents, equal_is_alike }
 import ./log { Edits }
-import ./patch { Patch, rebuilds_from_alike }
+import ./patch { Loan, Patch, rebuilds_from_alike }
+import ./wire { put_patch }
 
-// `basis` is what the shore's file has, or the one that this replaces.
-internal fn patch_for(basis: Contents, after: Contents, edits: Edits) -> Patch {
+// The most bytes that it takes to name a loan.
+const loan_cost = 19
+
+// A patch, and the bytes that it takes.
+data Choice { patch: Patch, cost: Int }
+
+// `basis` is what the shore's file has, or the one that this replaces. A loan is only used if that
+// takes fewer bytes.
+internal fn patch_for(basis: Contents, after: Contents, edits: Edits, loans: [Loan]) -> Patch {
   proved require edits.lead_from(basis, after)
   claim result.rebuilds(basis, after)
 
+  var best: Choice? = none
   if edits.copied is none {
-    Patch.between(basis, after, edits)
-  } else {
-    patch_from(basis, after, edits)
+    patch = Patch.between(basis, after, edits)
+    if loans.is_empty() { return patch }
+    best = cheaper(best, patch, 0)
   }
+
+  for loan in loans {
+    if best is some(it) and it.cost <= 2 * loan_cost { continue }
+    best = cheaper(best, Patch { ..patch_from(loan.contents, after, edits), loan }, loan_cost)
+  }
+
+  // Comparing a copy with an unrelated file reads all of both, so it has to be worth the time.
+  if edits.copied is not none and not (best is some(it) and it.cost < after.size / 100) {
+    best = cheaper(best, patch_from(basis, after, edits), 0)
+  }
+
+  (take best else panic("at least one was tried")).patch
+}
+
+fn cheaper(take best: Choice?, take patch: Patch, extra_cost: Int) -> Choice {
+  var bytes = List<u8>()
+  put_patch(edit bytes, patch)
+  cost = bytes.size + extra_cost
+  if take best is some(it) and it.cost <= cost { it } else { Choice { patch, cost } }
 }
 
 // Returns a patch from any file. Unless that's the very one that was copied, the log can't say how

@@ -7,6 +7,8 @@ import ./cheapest { patch_for }
 import ./contents { Contents }
 import ./diff { is_diff, is_faithful, is_in_place, is_removed, is_seen, is_up_to_date, may_precede }
 import ./log { Earlier, Entry, Log, is_tracked }
+import ./origins { Loans }
+import ./patch { Loan }
 import ./tree { is_tree }
 import ./unsettled { Unsettled }
 import ./volume { Id, Place, Version, Volume, path_by }
@@ -27,15 +29,20 @@ internal data Note {
 internal data Planned { change: Change, note: Note }
 
 // Returns the changes that turn the volume's earlier tree into its present one.
-internal fn plan(take log: Log, edit volume: Volume, unsettled: Unsettled) -> List<Planned> {
+internal fn plan(
+  take log: Log,
+  edit volume: Volume,
+  unsettled: Unsettled,
+  loans: Loans = Map(),
+) -> List<Planned> {
   proved require log.tracks(volume) and is_tree(log.base) and is_tree(volume)
   claim is_diff(log.base, volume, result.map(it => it.change))
   claim is_tree(volume) and volume.only_differs_in_versions(old volume)
 
   log.forget_canceled_edits(edit volume)
-  var rest = relocations(log, volume)
+  var rest = relocations(log, volume, loans)
   rest.sort_by(rank)
-  edits = rewrites(log, volume, unsettled)
+  edits = rewrites(log, volume, unsettled, loans)
   spec parts = (edits, rest)
   planned = merged(edits, rest)
   proof make_a_diff(log.base, volume, parts.0, parts.1, planned)
@@ -54,7 +61,7 @@ fn merged(take edits: List<Planned>, take rest: List<Planned>) -> List<Planned> 
   planned
 }
 
-fn rewrites(log: Log, volume: Volume, unsettled: Unsettled) -> List<Planned> {
+fn rewrites(log: Log, volume: Volume, unsettled: Unsettled, loans: Loans) -> List<Planned> {
   proved require log.tracks(volume) and is_tree(log.base) and is_tree(volume)
   claim rewrite_all(log.base, volume, result)
   claim every it in result {
@@ -84,7 +91,7 @@ fn rewrites(log: Log, volume: Volume, unsettled: Unsettled) -> List<Planned> {
       moved_to = if node.place == earlier.place { none } else { node.place }
       is_after_move = moved_to is not none and entry.left_with != node.version
       tie = unsettled.tie(id, earlier.version, is_after_move)
-      patch = patch_for(basis, after, edits)
+      patch = patch_for(basis, after, edits, loans_for(loans, id, id))
       change = Change.rewrite(seen(id, earlier), moved_to, tie, node.version, patch)
       prove is_faithful(log.base, volume, change)
       path = volume.path(id)
@@ -97,7 +104,7 @@ fn rewrites(log: Log, volume: Volume, unsettled: Unsettled) -> List<Planned> {
 }
 
 // Returns the changes that make, move or remove something.
-fn relocations(log: Log, volume: Volume) -> List<Planned> {
+fn relocations(log: Log, volume: Volume, loans: Loans) -> List<Planned> {
   proved require log.tracks(volume) and is_tree(log.base) and is_tree(volume)
   claim relocate_all(log.base, volume, result)
 
@@ -118,7 +125,7 @@ fn relocations(log: Log, volume: Volume) -> List<Planned> {
     node = volume.node(id) else continue
     if entry.earlier?.place == node.place { continue }
     replaces = if node.kind() is :file { vacated.swap_remove(node.place) } else { none }
-    planned.push(placement(log, volume, id, replaces))
+    planned.push(placement(log, volume, loans, id, replaces))
   }
 
   spec placed = planned
@@ -145,7 +152,7 @@ fn relocations(log: Log, volume: Volume) -> List<Planned> {
 }
 
 // Returns the change that puts a node where it is now.
-fn placement(log: Log, volume: Volume, id: Id, replaces: Seen?) -> Planned {
+fn placement(log: Log, volume: Volume, loans: Loans, id: Id, replaces: Seen?) -> Planned {
   proved require log.tracks(volume) and is_tree(log.base) and is_tree(volume)
   proved require not is_in_place(log.base, volume, id)
   proved require if replaces is some(victim) {
@@ -169,7 +176,7 @@ fn placement(log: Log, volume: Volume, id: Id, replaces: Seen?) -> Planned {
   ours = node.contents()
   path = volume.path(id)
   earlier = entry.earlier else return Planned {
-    change: creation(log, volume, id, replaces),
+    change: creation(log, volume, loans, id, replaces),
     note: Note { id, attempt: :create, path, ours },
   }
 
@@ -216,7 +223,7 @@ fn removed_files(log: Log, volume: Volume) -> Map<Place, Seen> {
   removed
 }
 
-fn creation(log: Log, volume: Volume, id: Id, replaces: Seen?) -> Change {
+fn creation(log: Log, volume: Volume, loans: Loans, id: Id, replaces: Seen?) -> Change {
   proved require log.tracks(volume) and log.base.state(id) is none
 
   node = volume.existing(id)
@@ -228,7 +235,13 @@ fn creation(log: Log, volume: Volume, id: Id, replaces: Seen?) -> Change {
     Contents.empty()
   }
 
-  :make_file(id, node.place, replaces, node.version, patch_for(basis, after, edits))
+  patch = patch_for(basis, after, edits, loans_for(loans, id, replaces?.id))
+  :make_file(id, node.place, replaces, node.version, patch)
+}
+
+// A file needn't borrow the one that's its basis anyway.
+fn loans_for(loans: Loans, id: Id, basis: Id?) -> List<Loan> {
+  (loans.get(id) else return []).filter(loan => loan.file != basis)
 }
 
 fn seen(id: Id, earlier: Earlier) -> Seen {

@@ -8,6 +8,7 @@ import ./fetch { Fetch, brings_part_of, is_given_by, request }
 import ./log { Backlog, Log }
 import ./merge { merge }
 import ./operation { Operation, perform, resolve, stamps_edits }
+import ./origins { Origins }
 import ./packet { Header, LinkError, PacketSize, is_intact, read_packet, write_packet }
 import ./plan { plan }
 import ./shore { Shore }
@@ -37,6 +38,7 @@ pub unique type Ship {
   internal readonly batches: Size = 0,
   conflicts: List<Conflict> = [],
   unsettled: Unsettled = Unsettled.new(),
+  origins: Origins = Origins.new(),
   stage: Stage = :idle,
   internal readonly baseline: Baseline,
   put_off_paths: List<Text> = [],
@@ -114,6 +116,7 @@ pub fn Ship.apply(edit self, operation: Operation) fails PathError {
   stamp = @next_stamp()
   step = resolve(@volume, operation, stamp) else return
   @serial = stamp.serial
+  @origins.record(@log, step)
   @log.record(@volume, step)
   perform(edit @volume, step, stamp)
 }
@@ -210,7 +213,8 @@ fn Ship.seal(edit self) {
   claim @has_sealed(old self)
 
   from = @log.base
-  planned = plan(replace(edit @log, Log.new(@volume)), edit @volume, @unsettled)
+  loans = @origins.seal(@baseline)
+  planned = plan(replace(edit @log, Log.new(@volume)), edit @volume, @unsettled, loans)
   @log = Log.new(@volume)  // Planning may have changed some versions.
   if planned.is_empty() { return }
   @unsettled.start_batch(planned)

@@ -1,4 +1,4 @@
-// What a copy does. copying_cheaply.tests has what it costs.
+// What a copy does. borrowing.tests has what it costs.
 
 import logbook { Backlog, Operation, PathError, Traffic }
 import ./cruise { Cruise }
