@@ -116,7 +116,7 @@ pub fn Ship.apply(edit self, operation: Operation) fails PathError {
   stamp = @next_stamp()
   step = resolve(@volume, operation, stamp) else return
   @serial = stamp.serial
-  @origins.record(@log, step)
+  @origins.record(@log, @volume, step)
   @log.record(@volume, step)
   perform(edit @volume, step, stamp)
 }
@@ -213,7 +213,7 @@ fn Ship.seal(edit self) {
   claim @has_sealed(old self)
 
   from = @log.base
-  loans = @origins.seal(@baseline)
+  loans = @origins.seal(@log, @baseline)
   planned = plan(replace(edit @log, Log.new(@volume)), edit @volume, @unsettled, loans)
   @log = Log.new(@volume)  // Planning may have changed some versions.
   if planned.is_empty() { return }

@@ -2,6 +2,7 @@
 
 import logbook { Operation }
 import ./cruise { Cruise, noise }
+import ./editors { Editor, saving }
 import ./voyage { Link }
 
 const cheap = 2000
@@ -101,4 +102,92 @@ test "a line that's added to a copy of a table costs little" {
   lines.insert(5000, "cabin 99999".pad_end(39) + "\n")
   cruise.at_sea([:copy("jan8", "jan15"), :save("jan15", lines.join(""))])
   expect cruise.replay_cost() < 200
+}
+
+test "a save that keeps a backup only sends what's new" {
+  var cruise = Cruise.new(each(Link.all))
+  (second, third) = (longer(list()), longer(longer(list())))
+  cruise.at_sea([:rename("list", "list.bak"), :save("list", second)])
+  expect cruise.replay_cost() < cheap
+  cruise.at_sea([
+    :save("list.tmp", third),
+    :rename("list", "list.bak"),
+    :rename("list.tmp", "list"),
+  ])
+  expect cruise.replay_cost() < cheap
+  expect cruise.has_ashore("list", third) and cruise.has_ashore("list.bak", second)
+}
+
+// A cruise whose menu, and the menu's backup, each have ten thousand bytes of noise.
+fn with_long_menu() -> Cruise {
+  var cruise = Cruise.new(:good)
+  cruise.ashore([:save("menu", noise(1, 10_000)), :save("menu.1", noise(2, 10_000))])
+  cruise.catch_up()
+  cruise
+}
+
+test "so do any saves of a document or of a copy, by any editors, wherever it's then moved" {
+  var cruise = with_long_menu()
+  if each(true, false) { cruise.at_sea([:remove("menu"), :copy("menu.1", "menu")]) }
+  for _ in 0..each(1..=2) {
+    text = longer(cruise.ship.volume.read("menu").bytes())
+    cruise.at_sea(saving(each(Editor.all), text))
+  }
+
+  cruise.at_sea([:rename("menu", each("menu", "old/menu", "rota"))])
+  expect cruise.replay_cost() < 400
+}
+
+test "or by an editor that uses one temporary file and one backup for every document" {
+  var cruise = Cruise.new(:good)
+  documents = List.filled_by(20, n => noise(u64(n + 1), 10_000))
+  for n, text in documents { cruise.at_sea([:save("{n}", text)]) }
+  _ = cruise.replay_cost()
+  for n, text in documents {
+    cruise.at_sea([:copy("{n}", "tmp"), :save("tmp", longer(text))])
+    cruise.at_sea([:rename("{n}", "~"), :rename("tmp", "{n}")])
+  }
+
+  expect cruise.replay_cost() < 20 * 100
+}
+
+test "or if the new file is written in parts, is an old one, or is copied into place" {
+  var cruise = with_long_menu()
+  text = longer(noise(1, 10_000))
+  cruise.at_sea([:rename("menu", "menu.bak")])
+  cruise.at_sea(match each(0..4) {
+    0 => [:save("menu", ""), :write("menu", 0, text[..999]), :write("menu", 999, text[999..])]
+    1 => [:save("menu.1", text), :rename("menu.1", "menu")]
+    2 => [:rename("menu.1", "menu"), :resize("menu", 0), :write("menu", 0, text)]
+    else => [:save("tmp", text), :copy("tmp", "menu"), :remove("tmp")]
+  })
+
+  expect cruise.replay_cost() < 200
+}
+
+test "or if a replay begins between its two steps" {
+  var cruise = Cruise.new(:good)
+  cruise.at_sea([:rename("list", "list.bak")])
+  _ = cruise.replay_cost()
+  cruise.at_sea([:save("list", longer(list()))])
+  expect cruise.replay_cost() < cheap
+}
+
+test "a save whose backup the shore has removed still goes in" {
+  var cruise = Cruise.new(:good)
+  cruise.ashore([:remove("list")])
+  cruise.at_sea([:rename("list", "list.bak"), :save("list", longer(list()))])
+  while cruise.step() {}
+  expect cruise.ship.take_conflicts().map(it => it.path[..]) == ["list.bak"]
+  expect cruise.has_ashore("list", longer(list())) and cruise.cost_since(0) < cheap
+}
+
+test "a new file that has nothing of its backup costs what it would under another name" {
+  costs = ["list", "lisp"].map(path => {
+    var cruise = Cruise.new(:good)
+    cruise.at_sea([:rename("list", "list.bak"), :save(path, noise(1, 1000))])
+    cruise.replay_cost()
+  })
+
+  expect costs[0] == costs[1] + 3  // A backup's move says which version it expects.
 }

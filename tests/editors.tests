@@ -5,10 +5,16 @@ import random
 import ./model { Act, is_below, operation, random_acts, tree_of }
 import ./office { random_office }
 
-type Editor = in_place | temporary | recreating | backup | backup_and_temporary | numbered_backups
+pub type Editor =
+  | in_place
+  | temporary
+  | recreating
+  | backup
+  | backup_and_temporary
+  | numbered_backups
 
 // Returns the operations by which an editor saves the document "menu".
-fn saving(editor: Editor, text: Str) -> List<Operation> {
+pub fn saving(editor: Editor, text: [u8]) -> List<Operation> {
   match editor {
     :in_place => [:save("menu", text)]
     :temporary => [:save("tmp", text), :rename("tmp", "menu")]
