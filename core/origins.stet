@@ -3,10 +3,11 @@
 // bytes.
 
 import ./baseline { Baseline }
+import ./bases { Bases }
 import ./log { Log }
 import ./operation { Step }
 import ./patch { Loan }
-import ./volume { Id, Place, Volume }
+import ./volume { Id, Place, Version, Volume }
 
 // Each origin may have to be compared with the file. Past this many, those in the middle are
 // dropped.
@@ -25,6 +26,11 @@ internal type Origins {
   // steps, so the names that files left in the log before are kept too.
   names: Map<Place, Namesake> = Map(),
   earlier_names: Map<Place, Id> = Map(),
+  // Where else the baseline may have a file's bytes: the origins of one that was held, or what the
+  // shore replaced one with during a catch-up.
+  stand_ins: Map<Id, List<Id>> = Map(),
+  // The files that the latest batch gave stand-ins to, in case they're held.
+  sent: Map<Id, Version> = Map(),
 }
 
 internal fn Origins.new() -> Origins { Origins {} }
@@ -96,16 +102,70 @@ fn add(edit origins: List<Id>, more: [Id]) {
 }
 
 // Starts on a new log, and returns the loans for the one that's being sealed.
-internal fn Origins.seal(edit self, log: Log, baseline: Baseline) -> Loans {
+internal fn Origins.seal(edit self, log: Log, volume: Volume, baseline: Baseline) -> Loans {
   names = replace(edit @names, Map())
   if not log.entries.is_empty() {
     @earlier_names = Map.of_pairs(names.map((place, it) => (place, it.file)))
   }
 
-  var loans = Loans()
-  for id, origins in replace(edit @files, Map()) {
-    loans[id] = origins.filter_map(file => baseline.loan(file))
+  @forget_arrived(baseline)
+  var loans = Loans(), if_held = Map<Id, List<Id>>()
+  for id, origins in @files {
+    loans[id] = @with_stand_ins(origins).filter_map(file => baseline.loan(file))
+    if_held[id] = @with_stand_ins(@lineage(log, id))
+  }
+
+  @files = Map()
+  for id, stand_ins in take if_held {
+    // A catch-up may have removed a file whose work had canceled out.
+    @sent[id] = (volume.node(id) else continue).version
+    @stand_ins[id] = stand_ins
   }
 
   loans
+}
+
+fn Origins.with_stand_ins(self, files: [Id]) -> List<Id> {
+  var found = List<Id>()
+  for id in files {
+    add(edit found, [id])
+    if @stand_ins.get(id) is some(others) { add(edit found, others) }
+  }
+
+  found
+}
+
+fn Origins.forget_arrived(edit self, baseline: Baseline) {
+  for id, version in replace(edit @sent, Map()) {
+    if baseline.nodes.get(id)?.version == version { @stand_ins.swap_remove(id) }
+  }
+}
+
+// Follows the origins from one baseline to the next, as a catch-up ends. `ours` is the ship's
+// volume until then, and the files that are `behind` stay as it has them.
+internal fn Origins.catch_up(
+  edit self,
+  was: Baseline,
+  now: Baseline,
+  ours: Volume,
+  behind: Set<Id>,
+) {
+  @forget_arrived(was)
+  needed = Set.of(
+    behind.keys()
+      + @files.values().flat_map(origins => origins)
+      + @names.values().flat_map(it => it.lineage)
+  )
+  var stand_ins = Map<Id, List<Id>>(), bases = Bases.of(now, ours)
+  for id in needed {
+    stand_ins[id] = @with_stand_ins([id]).flat_map(file => {
+      known = was.nodes.get(file) else return [file]
+      contents = known.contents else return []
+      if now.nodes.get(file)?.version == known.version { return [file] }
+      bases.for_file(file, known.place, contents)
+        .filter_map(it => if it is :node(heir) { heir } else { none })
+    })
+  }
+
+  @stand_ins = stand_ins
 }

@@ -213,7 +213,7 @@ fn Ship.seal(edit self) {
   claim @has_sealed(old self)
 
   from = @log.base
-  loans = @origins.seal(@log, @baseline)
+  loans = @origins.seal(@log, @volume, @baseline)
   planned = plan(replace(edit @log, Log.new(@volume)), edit @volume, @unsettled, loans)
   @log = Log.new(@volume)  // Planning may have changed some versions.
   if planned.is_empty() { return }
@@ -282,6 +282,7 @@ fn Ship.bring_in(edit self, take theirs: Volume) fails LinkError {
   baseline = Baseline.of(theirs)
   @log.forget_canceled_work(edit @volume)
   merged = merge(@volume, @log, theirs) else fail :malformed
+  @origins.catch_up(@baseline, baseline, @volume, merged.behind)
   @volume = merged.volume
   @log = merged.log
   @unsettled.keep_only(merged.behind)
@@ -326,4 +327,5 @@ pub fn Ship.refresh(edit self, shore: Shore) fails RefreshError {
   @volume = shore.volume
   @log = Log.new(@volume)
   @unsettled = Unsettled.new()
+  @origins = Origins.new()
 }

@@ -191,3 +191,64 @@ test "a new file that has nothing of its backup costs what it would under anothe
 
   expect costs[0] == costs[1] + 3  // A backup's move says which version it expects.
 }
+
+test "our side of a conflict is cheap to copy, however it was saved" {
+  var cruise = with_long_menu()
+  cruise.ashore([:save("menu", "Green salad")])
+  editor = each(Editor.all)
+  for _ in 0..each(1, 12) {
+    cruise.at_sea(saving(editor, longer(cruise.ship.volume.read("menu").bytes())))
+    while cruise.step() {}
+  }
+
+  start = cruise.packets.size
+  cruise.at_sea([:copy("menu", "our menu")])
+  while cruise.step() {}
+  expect cruise.has_ashore("our menu", cruise.ship.volume.read("menu").bytes())
+  expect cruise.cost_since(start) < 300 and cruise.shore.volume.read("menu").text() == "Green salad"
+}
+
+test "so is a copy that was held" {
+  var cruise = Cruise.new(:good)
+  path = each("jan15", "menu")
+  cruise.ashore([:save(path, "Taken")])
+  cruise.at_sea([:copy("list", path)])
+  while cruise.step() {}
+  cruise.at_sea([:write(path, 0, "Bo"), :copy(path, "jan22")])
+  while cruise.step() {}
+  expect cruise.has_ashore("jan22", concat(["Bo", list()[2..]])) and cruise.cost_since(0) < 300
+}
+
+test "a copy that's made during a fetch is cheap, however the shore has saved its original" {
+  var cruise = with_long_menu()
+  (text, editor) = (noise(1, 10_000), each(Editor.all))
+  for day in 1..=2 {
+    cruise.ashore(saving(editor, longer(cruise.shore.volume.read("menu").bytes())))
+  }
+
+  cruise.ashore([:rename("menu", each("menu", "old/menu"))])
+  cruise.ship.catch_up()
+  _ = cruise.ship.next_packet()
+
+  // The copy may also come after the catch-up, if that had to put its original off.
+  is_put_off = each(true, false)
+  cruise.at_sea([if is_put_off { :write("menu", 0, "Bo") } else { :copy("menu", "ours") }])
+  cruise.catch_up()
+  if is_put_off {
+    cruise.at_sea([:copy("menu", "ours"), :save("menu", text), :write("ours", 0, text[..2])])
+  }
+
+  start = cruise.packets.size
+  expect cruise.replay().is_empty() and cruise.has_ashore("ours", text)
+  expect cruise.cost_since(start) < 200
+}
+
+test "if the fetch shows that the shore no longer has the original, the copy is sent whole" {
+  var cruise = with_long_menu()
+  cruise.ashore([if each(true, false) { :remove("menu") } else { :save("menu", "Green salad") }])
+  cruise.ship.catch_up()
+  _ = cruise.ship.next_packet()
+  cruise.at_sea([:copy("menu", "ours")])
+  cruise.catch_up()
+  expect cruise.replay_cost() < 10_100 and cruise.has_ashore("ours", noise(1, 10_000))
+}
