@@ -26,6 +26,8 @@ internal type Baseline {
   internal readonly nodes: States,
   // The nodes that those changes have added, by their places.
   added: Map<Place, Id> = Map(),
+  // Those that only a question added. They stay in `added` when they move, as a backup does next.
+  asked_for: Set<Id> = Set(),
   // The files that conflicts have brought since, and which each one was, which only the shore
   // knows.
   brought: Map<Shelf, Contents> = Map(),
@@ -33,7 +35,7 @@ internal type Baseline {
 }
 
 // What a change does if it isn't held, apart from the bytes that it writes.
-internal data Effect { id: Id, outcome: Outcome, victim: Id? }
+internal data Effect { id: Id, outcome: Outcome, victim: Id?, is_question: Bool }
 internal type Outcome = made(Place, Version) | edited(Place, Version) | moved(Place) | removed
 
 internal fn Effect.of(change: Change) -> Effect {
@@ -45,7 +47,8 @@ internal fn Effect.of(change: Change) -> Effect {
     :remove(_) => :removed
   }
 
-  Effect { id: change.id(), outcome, victim: change.victim()?.id }
+  is_question = change is :rewrite(seen, _, _, version, _) and version == seen.version
+  Effect { id: change.id(), outcome, victim: change.victim()?.id, is_question }
 }
 
 internal fn Baseline.of(volume: Volume) -> Baseline { Baseline { nodes: volume.states() } }
@@ -89,10 +92,10 @@ internal fn Baseline.add_reported(edit self, volume: Volume, id: Id, take file: 
 internal fn Baseline.add_batch(edit self, effects: [Effect?], written: fn(Size, Id) -> Contents?) {
   var arrivals = List<Id>()
   for i, effect in effects {
-    Effect { id, outcome, victim } = effect else continue
+    Effect { id, outcome, victim, is_question } = effect else continue
     if victim is some(gone) {
       @vacate(gone)
-      @nodes.swap_remove(gone)
+      @forget(gone)
     }
 
     match outcome {
@@ -103,10 +106,12 @@ internal fn Baseline.add_batch(edit self, effects: [Effect?], written: fn(Size, 
       :made(place, version) | :edited(place, version) => {
         @nodes[id] = State { place, version, contents: written(i, id) }
         arrivals.push(id)
+        if is_question { @asked_for.add(id) }
       }
       :moved(place) => {
         @vacate(id)
         if edit @nodes.get(id) is some(node) { node.place = place }
+        if @asked_for.has(id) { arrivals.push(id) }
       }
       :removed => {}
     }
@@ -116,8 +121,13 @@ internal fn Baseline.add_batch(edit self, effects: [Effect?], written: fn(Size, 
   // add a file for each such save.
   for id in arrivals {
     node = @nodes.get(id) else continue
-    if @added.put(node.place, id) is some(stale) and stale != id { @nodes.swap_remove(stale) }
+    if @added.put(node.place, id) is some(stale) and stale != id { @forget(stale) }
   }
+}
+
+fn Baseline.forget(edit self, id: Id) {
+  @nodes.swap_remove(id)
+  @asked_for.swap_remove(id)
 }
 
 fn Baseline.vacate(edit self, id: Id) {

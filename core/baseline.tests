@@ -1,4 +1,5 @@
 import random
+import ../tests/cruise { noise }
 import ../tests/model { operation, random_act, tree_of }
 import ../tests/office { office, random_office }
 
@@ -40,6 +41,22 @@ test "it doesn't grow as both sides take turns to replace a file, with no catch-
     _ = ship.replay(edit shore)
     expect shore.baselines[0].nodes.size == 7 and shore.baselines[0].added.size == 1
   }
+}
+
+test "nor as both keep backups, and the ship borrows each file that a refresh brings" {
+  var shore = office(), ship = shore.launch(), sizes = Set<Int>()
+  for n in 0..50 {
+    text = noise(u64(n), 1000)
+    shore.apply(:rename("menu", "menu.bak"))
+    shore.apply(:save("menu", text))
+    ship.refresh(shore)
+    ship.apply(:rename("menu", "menu.bak"))
+    ship.apply(:save("menu", concat([text, "stew"])))
+    expect ship.replay(edit shore).sent < 200 and ship.baseline == shore.baselines[0]
+    sizes.add(ship.baseline.nodes.size + ship.baseline.added.size + ship.baseline.asked_for.size)
+  }
+
+  expect sizes.size == 1
 }
 
 test "nor as conflicts keep bringing a file, however the shore saves it" {

@@ -26,6 +26,8 @@ internal type Batch {
   // What the reports have carried so far, which later ones may refer to.
   theirs: List<Ashore> = [],
   stage: Stage = :open,
+  // Whether the changes are questions. One that's held is just answered with a no.
+  only_asks: Bool,
   internal readonly voyage: ProofOnly<Voyage>,
 }
   claim @stream == stream_of(@voyage.frames())
@@ -35,6 +37,7 @@ internal fn Batch.of(
   take planned: List<Planned>,
   from: ProofOnly<Volume>,
   to: ProofOnly<Volume>,
+  only_asks: Bool = false,
 ) -> Batch {
   spec changes = (old planned).map(it => it.change)
   claim identical(result.voyage, Voyage { from, to, changes })
@@ -52,7 +55,7 @@ internal fn Batch.of(
   }
 
   put_frame(edit stream, [])
-  Batch { stream, notes, effects, voyage }
+  Batch { stream, notes, effects, only_asks, voyage }
 }
 
 // Whether the shore has replayed it all, and every conflict has come back.
@@ -85,9 +88,10 @@ internal fn Batch.receive(
         fail :malformed
       }
 
+      @effects[number] = none
+      if @only_asks { continue }
       conflicts.push(conflict)
       unsettled.add(@notes[number])
-      @effects[number] = none
     }
   }
 }

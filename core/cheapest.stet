@@ -4,30 +4,38 @@ import ./compare { compare }
 import ./contents { Contents, equal_is_alike }
 import ./log { Edits }
 import ./patch { Loan, Patch, rebuilds_from_alike }
+import ./volume { Id }
 import ./wire { put_patch }
 
 // The most bytes that it takes to name a loan.
-const loan_cost = 19
+internal const loan_cost = 19
+
+// A loan, and the bytes that it takes to use it.
+internal data Offer { loan: Loan, cost: Int = loan_cost }
+
+// Those that are worth trying for each file.
+internal type Offers = Map<Id, List<Offer>>
 
 // A patch, and the bytes that it takes.
 data Choice { patch: Patch, cost: Int }
 
 // `basis` is what the shore's file has, or the one that this replaces. A loan is only used if that
 // takes fewer bytes.
-internal fn patch_for(basis: Contents, after: Contents, edits: Edits, loans: [Loan]) -> Patch {
+internal fn patch_for(basis: Contents, after: Contents, edits: Edits, offers: [Offer]) -> Patch {
   proved require edits.lead_from(basis, after)
   claim result.rebuilds(basis, after)
 
   var best: Choice? = none
   if edits.copied is none {
     patch = Patch.between(basis, after, edits)
-    if loans.is_empty() { return patch }
+    if offers.is_empty() { return patch }
     best = cheaper(best, patch, 0)
   }
 
-  for loan in loans {
-    if best is some(it) and it.cost <= 2 * loan_cost { continue }
-    best = cheaper(best, Patch { ..patch_from(loan.contents, after, edits), loan }, loan_cost)
+  for Offer { loan, cost } in offers {
+    // There's next to nothing to save.
+    if best is some(it) and it.cost <= cost + loan_cost { continue }
+    best = cheaper(best, Patch { ..patch_from(loan.contents, after, edits), loan }, cost)
   }
 
   // Comparing a copy with an unrelated file reads all of both, so it has to be worth the time.

@@ -63,12 +63,14 @@ Conflict is Shown {
   }
 }
 
-// `sent` numbers the nodes that the batch's reports have carried so far.
+// `sent` numbers the nodes that the batch's reports have carried so far. The answer to a question
+// carries none.
 internal fn write_report(
   volume: Volume,
   held: Held,
   edit sent: Map<Id, Size>,
   edit baseline: Baseline,
+  is_question: Bool = false,
 ) -> List<u8> {
   var out = List<u8>()
   obstacle = held.hold.obstacle
@@ -77,7 +79,7 @@ internal fn write_report(
   put_flag(edit out, held.hold.waits_for is not none)
   if held.hold.waits_for is some(other) { put_size(edit out, other) }
 
-  if held.hold.waits_for is none and volume.node(obstacle.node) is not none {
+  if not is_question and held.hold.waits_for is none and volume.node(obstacle.node) is not none {
     is_new = not sent.has(obstacle.node)
     put_size(edit out, sent.get_or_insert(obstacle.node, sent.size + 1))
     if is_new { put_ashore(edit out, volume, obstacle.node, edit baseline) }

@@ -69,9 +69,10 @@ fn succeeds_edited_file(shore: Volume, held: [Change], change: Change) -> Bool {
 }
 
 // Replays a log, and tries every set of the changes that were held.
-fn expect_no_more_fit(take shore: Volume, take ship: Volume, log: Log) {
+fn expect_no_more_fit(take shore: Volume, take ship: Volume, take log: Log) {
   var replay = Replay.new()
-  changes = plan(log, edit ship, Unsettled.new()).map(it => it.change)
+  log.forget_canceled_edits(edit ship)
+  changes = plan(log, ship, Unsettled.new()).map(it => it.change)
   for change in changes { replay.offer(edit shore, change) }
   held = replay.finish(edit shore).map(it => changes[it.number])
 

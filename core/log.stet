@@ -194,8 +194,9 @@ internal fn Log.forget_canceled_work(edit self, edit volume: Volume) {
   }
 }
 
-spec fn Log.state_before(self, volume: Volume, id: Id) -> State? {
-  entry = @entries.get(id) else return volume.state(id)
+// Returns a node's state when the log began.
+internal fn Log.state_before(self, volume: Volume, id: Id) -> State? {
+  entry = @entries.get(id) else return volume.node(id)?.state()
   entry.earlier?.state()
 }
 

@@ -6,15 +6,14 @@ import ./baseline { Baseline }
 import ./bases { Bases }
 import ./log { Log }
 import ./operation { Step }
-import ./patch { Loan }
 import ./volume { Id, Place, Version, Volume }
 
 // Each origin may have to be compared with the file. Past this many, those in the middle are
 // dropped.
 const max_origins = 8
 
-// The loans that are worth trying for each file.
-internal type Loans = Map<Id, List<Loan>>
+// The files that each one may borrow from.
+internal type Lenders = Map<Id, List<Id>>
 
 // The file that last had a name, with its lineage at the time.
 data Namesake { file: Id, lineage: List<Id> }
@@ -101,17 +100,17 @@ fn add(edit origins: List<Id>, more: [Id]) {
   while origins.size > max_origins { _ = origins.remove(max_origins / 2) }
 }
 
-// Starts on a new log, and returns the loans for the one that's being sealed.
-internal fn Origins.seal(edit self, log: Log, volume: Volume, baseline: Baseline) -> Loans {
+// Starts on a new log, and returns the lenders for the one that's being sealed.
+internal fn Origins.seal(edit self, log: Log, volume: Volume, baseline: Baseline) -> Lenders {
   names = replace(edit @names, Map())
   if not log.entries.is_empty() {
     @earlier_names = Map.of_pairs(names.map((place, it) => (place, it.file)))
   }
 
   @forget_arrived(baseline)
-  var loans = Loans(), if_held = Map<Id, List<Id>>()
+  var lenders = Lenders(), if_held = Map<Id, List<Id>>()
   for id, origins in @files {
-    loans[id] = @with_stand_ins(origins).filter_map(file => baseline.loan(file))
+    lenders[id] = @with_stand_ins(origins)
     if_held[id] = @with_stand_ins(@lineage(log, id))
   }
 
@@ -122,7 +121,7 @@ internal fn Origins.seal(edit self, log: Log, volume: Volume, baseline: Baseline
     @stand_ins[id] = stand_ins
   }
 
-  loans
+  lenders
 }
 
 fn Origins.with_stand_ins(self, files: [Id]) -> List<Id> {

@@ -3,12 +3,10 @@
 part proofs/plan
 
 import ./change { Backup, Change, Seen }
-import ./cheapest { patch_for }
+import ./cheapest { Offer, Offers, patch_for }
 import ./contents { Contents }
 import ./diff { is_diff, is_faithful, is_in_place, is_removed, is_seen, is_up_to_date, may_precede }
 import ./log { Earlier, Entry, Log, is_tracked }
-import ./origins { Loans }
-import ./patch { Loan }
 import ./tree { is_tree }
 import ./unsettled { Unsettled }
 import ./volume { Id, Place, Version, Volume, path_by }
@@ -28,21 +26,20 @@ internal data Note {
 
 internal data Planned { change: Change, note: Note }
 
-// Returns the changes that turn the volume's earlier tree into its present one.
+// Returns the changes that turn the volume's earlier tree into its present one. Edits that cancel
+// out should have been forgotten first.
 internal fn plan(
-  take log: Log,
-  edit volume: Volume,
+  log: Log,
+  volume: Volume,
   unsettled: Unsettled,
-  loans: Loans = Map(),
+  offers: Offers = Map(),
 ) -> List<Planned> {
   proved require log.tracks(volume) and is_tree(log.base) and is_tree(volume)
   claim is_diff(log.base, volume, result.map(it => it.change))
-  claim is_tree(volume) and volume.only_differs_in_versions(old volume)
 
-  log.forget_canceled_edits(edit volume)
-  var rest = relocations(log, volume, loans)
+  var rest = relocations(log, volume, offers)
   rest.sort_by(rank)
-  edits = rewrites(log, volume, unsettled, loans)
+  edits = rewrites(log, volume, unsettled, offers)
   spec parts = (edits, rest)
   planned = merged(edits, rest)
   proof make_a_diff(log.base, volume, parts.0, parts.1, planned)
@@ -61,7 +58,7 @@ fn merged(take edits: List<Planned>, take rest: List<Planned>) -> List<Planned> 
   planned
 }
 
-fn rewrites(log: Log, volume: Volume, unsettled: Unsettled, loans: Loans) -> List<Planned> {
+fn rewrites(log: Log, volume: Volume, unsettled: Unsettled, offers: Offers) -> List<Planned> {
   proved require log.tracks(volume) and is_tree(log.base) and is_tree(volume)
   claim rewrite_all(log.base, volume, result)
   claim every it in result {
@@ -91,7 +88,7 @@ fn rewrites(log: Log, volume: Volume, unsettled: Unsettled, loans: Loans) -> Lis
       moved_to = if node.place == earlier.place { none } else { node.place }
       is_after_move = moved_to is not none and entry.left_with != node.version
       tie = unsettled.tie(id, earlier.version, is_after_move)
-      patch = patch_for(basis, after, edits, loans_for(loans, id, id))
+      patch = patch_for(basis, after, edits, offers_for(offers, id, id))
       change = Change.rewrite(seen(id, earlier), moved_to, tie, node.version, patch)
       prove is_faithful(log.base, volume, change)
       path = volume.path(id)
@@ -104,7 +101,7 @@ fn rewrites(log: Log, volume: Volume, unsettled: Unsettled, loans: Loans) -> Lis
 }
 
 // Returns the changes that make, move or remove something.
-fn relocations(log: Log, volume: Volume, loans: Loans) -> List<Planned> {
+fn relocations(log: Log, volume: Volume, offers: Offers) -> List<Planned> {
   proved require log.tracks(volume) and is_tree(log.base) and is_tree(volume)
   claim relocate_all(log.base, volume, result)
 
@@ -125,7 +122,7 @@ fn relocations(log: Log, volume: Volume, loans: Loans) -> List<Planned> {
     node = volume.node(id) else continue
     if entry.earlier?.place == node.place { continue }
     replaces = if node.kind() is :file { vacated.swap_remove(node.place) } else { none }
-    planned.push(placement(log, volume, loans, id, replaces))
+    planned.push(placement(log, volume, offers, id, replaces))
   }
 
   spec placed = planned
@@ -152,7 +149,7 @@ fn relocations(log: Log, volume: Volume, loans: Loans) -> List<Planned> {
 }
 
 // Returns the change that puts a node where it is now.
-fn placement(log: Log, volume: Volume, loans: Loans, id: Id, replaces: Seen?) -> Planned {
+fn placement(log: Log, volume: Volume, offers: Offers, id: Id, replaces: Seen?) -> Planned {
   proved require log.tracks(volume) and is_tree(log.base) and is_tree(volume)
   proved require not is_in_place(log.base, volume, id)
   proved require if replaces is some(victim) {
@@ -176,7 +173,7 @@ fn placement(log: Log, volume: Volume, loans: Loans, id: Id, replaces: Seen?) ->
   ours = node.contents()
   path = volume.path(id)
   earlier = entry.earlier else return Planned {
-    change: creation(log, volume, loans, id, replaces),
+    change: creation(log, volume, offers, id, replaces),
     note: Note { id, attempt: :create, path, ours },
   }
 
@@ -223,7 +220,7 @@ fn removed_files(log: Log, volume: Volume) -> Map<Place, Seen> {
   removed
 }
 
-fn creation(log: Log, volume: Volume, loans: Loans, id: Id, replaces: Seen?) -> Change {
+fn creation(log: Log, volume: Volume, offers: Offers, id: Id, replaces: Seen?) -> Change {
   proved require log.tracks(volume) and log.base.state(id) is none
 
   node = volume.existing(id)
@@ -235,13 +232,13 @@ fn creation(log: Log, volume: Volume, loans: Loans, id: Id, replaces: Seen?) -> 
     Contents.empty()
   }
 
-  patch = patch_for(basis, after, edits, loans_for(loans, id, replaces?.id))
+  patch = patch_for(basis, after, edits, offers_for(offers, id, replaces?.id))
   :make_file(id, node.place, replaces, node.version, patch)
 }
 
 // A file needn't borrow the one that's its basis anyway.
-fn loans_for(loans: Loans, id: Id, basis: Id?) -> List<Loan> {
-  (loans.get(id) else return []).filter(loan => loan.file != basis)
+fn offers_for(offers: Offers, id: Id, basis: Id?) -> List<Offer> {
+  (offers.get(id) else return []).filter(it => it.loan.file != basis)
 }
 
 fn seen(id: Id, earlier: Earlier) -> Seen {

@@ -14,7 +14,8 @@ fn plan_for(operations: [Operation]) -> List<Planned> {
     perform(edit volume, step, stamp)
   }
 
-  plan(log, edit volume, Unsettled.new())
+  log.forget_canceled_edits(edit volume)
+  plan(log, volume, Unsettled.new())
 }
 
 fn summary(operations: [Operation]) -> List<Text> {

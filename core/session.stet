@@ -231,8 +231,8 @@ fn Session.finish(edit self, edit volume: Volume, edit baseline: Baseline) {
   var replay = replace(edit @replay, Replay.new()), sent = Map<Id, Size>()
   var effects = @effects.take()
   for held in replay.finish(edit volume) {
-    effects[held.number] = none
-    put_frame(edit @reports, write_report(volume, held, edit sent, edit baseline))
+    is_question = effects[held.number].take()?.is_question == true
+    put_frame(edit @reports, write_report(volume, held, edit sent, edit baseline, is_question))
   }
 
   put_frame(edit @reports, [])

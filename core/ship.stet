@@ -5,12 +5,12 @@ import ./batch { Batch }
 import ./conflict { Conflict }
 import ./diff { are_alike }
 import ./fetch { Fetch, brings_part_of, is_given_by, request }
+import ./loans { Draft, draft }
 import ./log { Backlog, Log }
 import ./merge { merge }
 import ./operation { Operation, perform, resolve, stamps_edits }
-import ./origins { Origins }
+import ./origins { Lenders, Origins }
 import ./packet { Header, LinkError, PacketSize, is_intact, read_packet, write_packet }
-import ./plan { plan }
 import ./shore { Shore }
 import ./tree { is_tree }
 import ./unsettled { Unsettled }
@@ -25,6 +25,9 @@ type Stage =
   | replaying  // The batch has the last of what has to go first.
   | fetching(Fetch)
 
+// A sealed log that's waiting for the shore's answers, with the volume as it then was.
+internal data Sealed { log: Log, volume: Volume, lenders: Lenders }
+
 // It can't be copied, since two copies would issue the same stamps for different things.
 pub unique type Ship {
   // The name of the shore's volume.
@@ -36,9 +39,12 @@ pub unique type Ship {
   // The replay that's under way. That or a fetch is the last of the `batches` that have begun.
   internal readonly batch: Batch? = none,
   internal readonly batches: Size = 0,
+  internal readonly sealed: Sealed? = none,
   conflicts: List<Conflict> = [],
   unsettled: Unsettled = Unsettled.new(),
   origins: Origins = Origins.new(),
+  // The ship's last stamp before its latest refresh, unless it has caught up since.
+  refreshed: Stamp? = none,
   stage: Stage = :idle,
   internal readonly baseline: Baseline,
   put_off_paths: List<Text> = [],
@@ -200,8 +206,13 @@ pub fn Ship.next_packet(edit self, limit: PacketSize = default_packet_size) -> L
 fn Ship.begin(edit self) {
   proved require @batch is none
 
-  if @stage is :idle | :asked { @seal() }
-  if @stage is :asked { @stage = :replaying }
+  if @sealed is not none {
+    @plan_again()
+  } else if @stage is :idle | :asked {
+    @seal()
+    if @stage is :asked { @stage = :replaying }
+  }
+
   if @stage is :replaying and @batch is none {
     @stage = :fetching(Fetch.new())
     @batches += 1
@@ -212,13 +223,27 @@ fn Ship.seal(edit self) {
   proved require @is_about_to_seal()
   claim @has_sealed(old self)
 
-  from = @log.base
-  loans = @origins.seal(@log, @volume, @baseline)
-  planned = plan(replace(edit @log, Log.new(@volume)), edit @volume, @unsettled, loans)
-  @log = Log.new(@volume)  // Planning may have changed some versions.
+  @log.forget_canceled_edits(edit @volume)
+  log = replace(edit @log, Log.new(@volume))
+  lenders = @origins.seal(log, @volume, @baseline)
+  first = draft(log, @volume, @unsettled, @baseline, lenders, @refreshed)
+  if first.only_asks { @sealed = Sealed { log, volume: @volume, lenders } }
+  @start(first, log.base, proof_only(@volume))
+}
+
+// Plans the sealed log once the shore has answered, with only what the baseline now has.
+fn Ship.plan_again(edit self) {
+  sealed = @sealed.take() else panic("a log is waiting")
+  second = draft(sealed.log, sealed.volume, @unsettled, @baseline, sealed.lenders, none)
+  if second.only_asks { panic("only the baseline's files were offered") }
+  @start(second, sealed.log.base, proof_only(sealed.volume))
+}
+
+fn Ship.start(edit self, take next: Draft, from: ProofOnly<Volume>, to: ProofOnly<Volume>) {
+  Draft { planned, only_asks } = take next
   if planned.is_empty() { return }
   @unsettled.start_batch(planned)
-  @batch = Batch.of(planned, from, proof_only(@volume))
+  @batch = Batch.of(planned, from, proof_only(if only_asks { from } else { to }), only_asks)
   @batches += 1
 }
 
@@ -288,6 +313,7 @@ fn Ship.bring_in(edit self, take theirs: Volume) fails LinkError {
   @unsettled.keep_only(merged.behind)
   @put_off_paths = merged.put_off
   @baseline = baseline
+  @refreshed = none
   @stage = :idle
 }
 
@@ -317,15 +343,20 @@ pub fn Ship.refresh(edit self, shore: Shore) fails RefreshError {
     == (shore.name != @home
       or @is_catching_up()
       or @batch is not none
+      or @sealed is not none
       or not @log.entries.is_empty())
   claim identical(@volume, if succeeds { shore.volume } else { old @volume })
   claim identical(@conflicts, old @conflicts)
 
   if shore.name != @home { fail :other_volume }
   if @is_catching_up() { fail :catching_up }
-  if @batch is not none or not @log.entries.is_empty() { fail :unsent_changes }
+  if @batch is not none or @sealed is not none or not @log.entries.is_empty() {
+    fail :unsent_changes
+  }
+
   @volume = shore.volume
   @log = Log.new(@volume)
   @unsettled = Unsettled.new()
   @origins = Origins.new()
+  @refreshed = Stamp { issuer: @number, serial: @serial }
 }

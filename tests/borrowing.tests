@@ -252,3 +252,59 @@ test "if the fetch shows that the shore no longer has the original, the copy is 
   cruise.catch_up()
   expect cruise.replay_cost() < 10_100 and cruise.has_ashore("ours", noise(1, 10_000))
 }
+
+// A cruise whose ship only got its list from a refresh, and has saved that with a backup.
+fn refreshed() -> Cruise {
+  var cruise = Cruise.new(each(Link.all))
+  if each(true, false) { cruise.ashore([:remove("list")]) }
+  cruise.ashore([:save("list", noise(1, 100_000))])
+  cruise.ship.refresh(cruise.shore)
+  cruise.at_sea([:rename("list", "list.bak"), :save("list", longer(noise(1, 100_000)))])
+  cruise
+}
+
+test "a backup save or a copy of what a refresh brought is cheap, while the shore has that" {
+  var cruise = refreshed()
+  cruise.at_sea([:copy("list.bak", "old/list")])
+  expect cruise.replay_cost() < 200
+}
+
+test "if the shore has removed that since, the new file is sent whole, and still goes in" {
+  var cruise = refreshed()
+  cruise.ashore([:remove("list")])
+  while cruise.step() {}
+  expect cruise.ship.take_conflicts().map(it => it.path[..]) == ["list.bak"]
+  expect cruise.has_ashore("list", longer(noise(1, 100_000))) and cruise.cost_since(0) < 100_300
+}
+
+test "if the shore has edited it, that's the usual conflict, which brings its file once" {
+  var cruise = refreshed()
+  cruise.ashore([:write("list", 0, "Bo")])
+  while cruise.step() {}
+  expect cruise.ship.take_conflicts().map(it => "{it}") == [
+    "couldn't move 'list' to 'list.bak': the shore's file has changed",
+    "couldn't create 'list': it depends on 'list.bak'",
+  ]
+
+  expect cruise.replies.sum(it => it.size) < 101_000
+}
+
+test "the log is sealed by the first packet, though that only asks what the shore has" {
+  var cruise = refreshed()
+  before = cruise.shore.volume
+  expect cruise.step() and cruise.shore.volume == before and cruise.ship.backlog().entries == 0
+  expect cruise.ship.refresh(cruise.shore) fails :unsent_changes
+  cruise.at_sea([:remove("list")])
+  is_catching_up = each(true, false)
+  if is_catching_up { cruise.ship.catch_up() }
+  expect cruise.step() and cruise.has_ashore("list", longer(noise(1, 100_000)))
+  if is_catching_up { cruise.catch_up() } else { _ = cruise.replay_cost() }
+  expect cruise.is_level() and cruise.shore.volume.kind("list") is none
+}
+
+test "a catch-up doesn't fetch until what was waiting for that answer has gone in" {
+  var cruise = refreshed()
+  traffic = cruise.catch_up()
+  expect traffic.sent + traffic.received < 300
+  expect cruise.is_level() and cruise.has_ashore("list", longer(noise(1, 100_000)))
+}
