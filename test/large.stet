@@ -12,6 +12,8 @@ fn main() {
   busy_office(10_000 * scale)
   scattered_writes(100_000 * scale)
   saved_whole(25_000_000 * scale)
+  copied(25_000_000 * scale, copies: 1000)
+  backed_up(25_000_000 * scale)
   rotated_names(10_000 * scale, has_conflict: false)
   rotated_names(10_000 * scale, has_conflict: true)
   kept_backups(10_000 * scale)
@@ -24,12 +26,13 @@ fn main() {
   ring_of_folders(4_200)
 }
 
-// Times the work at sea, and then its replay.
+// Times the work at sea, and then its replay, which may send up to `most` bytes.
 fn voyage(
   title: Str,
   edit shore: Shore,
   conflicts: Int,
   work: fn(edit Ship, edit Shore) fails logbook.PathError,
+  most: Int? = none,
 ) {
   var ship = shore.launch()
   start = Clock.monotonic()
@@ -38,6 +41,7 @@ fn voyage(
   traffic = ship.replay(edit shore)
   end = Clock.monotonic()
   if end - docked > replay_limit { panic("the replay took too long") }
+  if most is some(limit) and traffic.sent > limit { panic("the replay sent too much") }
   if ship.take_conflicts().size != conflicts { panic("the wrong number of conflicts") }
   if conflicts == 0 and not are_alike(ship.volume, shore.volume) { panic("the trees differ") }
   Console.print(
@@ -110,6 +114,51 @@ fn saved_whole(size: Int) {
   voyage("{size.with_commas()} bytes all replaced", edit shore, 0, (edit ship, _) => {
     ship.apply(:save("archive", bytes))
   })
+}
+
+fn copied(size: Int, copies: Int) {
+  var shore = Shore.new("office"), rng = random.new(4)
+  shore.apply(:save("archive", rng.bytes(size)))
+  voyage(
+    "{copies.with_commas()} copies of {size.with_commas()} bytes",
+    edit shore,
+    0,
+    (edit ship, _) => {
+      for n in 0..copies { ship.apply(:copy("archive", "{n}")) }
+    },
+    most: 50 * copies,
+  )
+
+  voyage("  20 more, each with 1,000 bytes written", edit shore, 0, (edit ship, _) => {
+    for n in 0..20 {
+      ship.apply(:copy("archive", "edited {n}"))
+      ship.apply(:write("edited {n}", rng.below(size), rng.bytes(1000)))
+    }
+  }, most: 20 * 1100)
+}
+
+fn backed_up(size: Int) {
+  var shore = Shore.new("office"), rng = random.new(5), bytes = rng.bytes(size)
+  shore.apply(:save("archive", bytes))
+  for is_refreshed in [false, true] {
+    bytes.insert(size / 3, 7)
+    title = if is_refreshed {
+      "  after a refresh"
+    } else {
+      "{size.with_commas()} bytes saved with a backup, and one inserted"
+    }
+
+    voyage(title, edit shore, 0, (edit ship, edit ashore) => {
+      if is_refreshed {
+        ashore.apply(:copy("archive", "tmp"))
+        ashore.apply(:rename("tmp", "archive"))
+        ship.refresh(ashore) catch _ { panic("nothing is unsent") }
+      }
+
+      ship.apply(:rename("archive", "archive.bak"))
+      ship.apply(:save("archive", bytes))
+    }, most: size / 50_000)
+  }
 }
 
 // Every move needs the next one, so they can only be applied, or held, all together.
