@@ -34,9 +34,15 @@ internal fn draft(
   proved require log.tracks(volume) and is_tree(log.base) and is_tree(volume)
 
   var offers = Offers()
-  for id, files in lenders {
-    offers[id] = files.filter_map(file => Offer { loan: try baseline.loan(file) })
-      + files.filter_map(file => offer_of_refresh(log, volume, baseline, file, try refreshed))
+  for id, sources in lenders {
+    var found = sources.files.filter_map(file => Offer { loan: try baseline.loan(file) })
+    if sources.may_ask and refreshed is some(stamp) {
+      found.append(
+        sources.files.filter_map(file => offer_of_refresh(log, volume, baseline, file, stamp))
+      )
+    }
+
+    offers[id] = found
   }
 
   planned = plan(log, volume, unsettled, offers)

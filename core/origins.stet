@@ -12,15 +12,23 @@ import ./volume { Id, Place, Version, Volume }
 // dropped.
 const max_origins = 8
 
-// The files that each one may borrow from.
-internal type Lenders = Map<Id, List<Id>>
+// The files that one may borrow from. Asking the shore for one costs bytes even if it says no, so
+// that's only done for a copy or a backup save, and not if a file was merely replaced.
+internal data Sources { files: List<Id> = [], may_ask: Bool = false }
+
+internal type Lenders = Map<Id, Sources>
+
+fn Sources.join(edit self, other: Sources) {
+  add(edit @files, other.files)
+  if other.may_ask { @may_ask = true }
+}
 
 // The file that last had a name, with its lineage at the time.
-data Namesake { file: Id, lineage: List<Id> }
+data Namesake { file: Id, lineage: Sources }
 
 internal type Origins {
   // For files in the log, their origins among those that the log began with.
-  files: Map<Id, List<Id>> = Map(),
+  files: Lenders = Map(),
   // An editor's new file comes from the one that had its name. A replay may begin between the two
   // steps, so the names that files left in the log before are kept too.
   names: Map<Place, Namesake> = Map(),
@@ -44,7 +52,7 @@ internal fn Origins.record(edit self, log: Log, volume: Volume, step: Step) {
     :copy_over(original) => @record_copy(log, id, volume.existing(id).place, original.id)
     :move(place, replaced) => {
       if replaced is some(other) { @record_removal(log, volume, other) }
-      @vacate(log, volume, id)
+      @vacate(volume, id, Sources { ..@lineage(log, id), may_ask: true })
       if is_written_afresh(log, id) { @inherit(id, place) }
     }
     :remove => @record_removal(log, volume, id)
@@ -56,42 +64,41 @@ internal fn Origins.record(edit self, log: Log, volume: Volume, step: Step) {
 fn is_written_afresh(log: Log, id: Id) -> Bool { log.entries.get(id)?.edits?.kept == 0 }
 
 fn Origins.record_copy(edit self, log: Log, id: Id, place: Place, original: Id) {
-  var origins = @lineage(log, original)
+  var origins = Sources { ..@lineage(log, original), may_ask: true }
   if is_written_afresh(log, original) {
     @inherit(id, place)
-    if @files.get(id) is some(own) { add(edit origins, own) }
+    if @files.get(id) is some(own) { origins.join(own) }
   }
 
   @files[id] = origins
 }
 
 fn Origins.record_removal(edit self, log: Log, volume: Volume, id: Id) {
-  @vacate(log, volume, id)
+  @vacate(volume, id, @lineage(log, id))
   @files.swap_remove(id)
 }
 
-fn Origins.vacate(edit self, log: Log, volume: Volume, id: Id) {
-  lineage = @lineage(log, id)
-  if not lineage.is_empty() and volume.existing(id).kind() is :file {
+fn Origins.vacate(edit self, volume: Volume, id: Id, take lineage: Sources) {
+  if not lineage.files.is_empty() and volume.existing(id).kind() is :file {
     @names[volume.existing(id).place] = Namesake { file: id, lineage }
   }
 }
 
 fn Origins.inherit(edit self, id: Id, place: Place) {
   if @names.swap_remove(place) is some(namesake) {
-    add(edit @files.get_or_insert(id, []), namesake.lineage)
+    @files.get_or_insert(id, Sources {}).join(namesake.lineage)
   } else if @earlier_names.swap_remove(place) is some(file) {
-    add(edit @files.get_or_insert(id, []), [file])
+    @files.get_or_insert(id, Sources {}).join(Sources { files: [file] })
   }
 }
 
 // Returns the files that a node's present bytes may come from, which can include itself.
-fn Origins.lineage(self, log: Log, id: Id) -> List<Id> {
-  entry = log.entries.get(id) else return [id]
-  edits = entry.edits else return [id]
-  var found = List<Id>()
-  if @files.get(id) is some(origins) { found.extend(origins) }
-  if entry.earlier is not none and edits.copied is none { add(edit found, [id]) }
+fn Origins.lineage(self, log: Log, id: Id) -> Sources {
+  entry = log.entries.get(id) else return Sources { files: [id] }
+  edits = entry.edits else return Sources { files: [id] }
+  var found = Sources {}
+  if @files.get(id) is some(origins) { found.join(origins) }
+  if entry.earlier is not none and edits.copied is none { add(edit found.files, [id]) }
   found
 }
 
@@ -110,8 +117,8 @@ internal fn Origins.seal(edit self, log: Log, volume: Volume, baseline: Baseline
   @forget_arrived(baseline)
   var lenders = Lenders(), if_held = Map<Id, List<Id>>()
   for id, origins in @files {
-    lenders[id] = @with_stand_ins(origins)
-    if_held[id] = @with_stand_ins(@lineage(log, id))
+    lenders[id] = Sources { ..origins, files: @with_stand_ins(origins.files) }
+    if_held[id] = @with_stand_ins(@lineage(log, id).files)
   }
 
   @files = Map()
@@ -152,8 +159,8 @@ internal fn Origins.catch_up(
   @forget_arrived(was)
   needed = Set.of(
     behind.keys()
-      + @files.values().flat_map(origins => origins)
-      + @names.values().flat_map(it => it.lineage)
+      + @files.values().flat_map(it => it.files)
+      + @names.values().flat_map(it => it.lineage.files)
   )
   var stand_ins = Map<Id, List<Id>>(), bases = Bases.of(now, ours)
   for id in needed {

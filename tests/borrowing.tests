@@ -308,3 +308,17 @@ test "a catch-up doesn't fetch until what was waiting for that answer has gone i
   expect traffic.sent + traffic.received < 300
   expect cruise.is_level() and cruise.has_ashore("list", longer(noise(1, 100_000)))
 }
+
+test "other work never pays for that question" {
+  var cruise = Cruise.new(:good)
+  cruise.ashore([:save("photo", noise(1, 10_000))])
+  cruise.ship.refresh(cruise.shore)
+  text = longer(noise(1, 10_000))
+  cruise.at_sea([
+    :save("tmp", text),
+    :rename("tmp", "photo"),
+    :rename("photo", each("photo", "old/photo")),
+  ])
+  _ = cruise.replay_cost()
+  expect cruise.packets.size == 1
+}
