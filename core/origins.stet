@@ -27,7 +27,7 @@ fn Sources.join(edit self, other: Sources) {
 data Namesake { file: Id, lineage: Sources }
 
 internal type Origins {
-  // For files in the log, their origins among those that the log began with.
+  // For files in the log, their origins.
   files: Lenders = Map(),
   // An editor's new file comes from the one that had its name. A replay may begin between the two
   // steps, so the names that files left in the log before are kept too.
@@ -66,6 +66,7 @@ fn is_written_afresh(log: Log, id: Id) -> Bool { log.entries.get(id)?.edits?.kep
 fn Origins.record_copy(edit self, log: Log, id: Id, place: Place, original: Id) {
   var origins = Sources { ..@lineage(log, original), may_ask: true }
   if is_written_afresh(log, original) {
+    add(edit origins.files, [original])  // It may get ashore though the copy is held.
     @inherit(id, place)
     if @files.get(id) is some(own) { origins.join(own) }
   }
@@ -118,7 +119,8 @@ internal fn Origins.seal(edit self, log: Log, volume: Volume, baseline: Baseline
   var lenders = Lenders(), if_held = Map<Id, List<Id>>()
   for id, origins in @files {
     lenders[id] = Sources { ..origins, files: @with_stand_ins(origins.files) }
-    if_held[id] = @with_stand_ins(@lineage(log, id).files)
+    lineage = @with_stand_ins(@lineage(log, id).files)
+    if_held[id] = lineage + lineage.filter_map(file => successor(log, volume, file))
   }
 
   @files = Map()
@@ -129,6 +131,12 @@ internal fn Origins.seal(edit self, log: Log, volume: Volume, baseline: Baseline
   }
 
   lenders
+}
+
+// Returns what has replaced a file that the log began with.
+fn successor(log: Log, volume: Volume, file: Id) -> Id? {
+  if volume.node(file) is not none { return none }
+  volume.occupant(try log.entries.get(file)?.earlier?.place)
 }
 
 fn Origins.with_stand_ins(self, files: [Id]) -> List<Id> {

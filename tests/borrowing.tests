@@ -219,6 +219,23 @@ test "so is a copy that was held" {
   expect cruise.has_ashore("jan22", concat(["Bo", list()[2..]])) and cruise.cost_since(0) < 300
 }
 
+test "even if its original was new, or was replaced, in the same replay" {
+  var cruise = Cruise.new(:good)
+  cruise.ashore([:save("jan15", "Taken")])
+  if each(true, false) {
+    cruise.at_sea([:save("photo", noise(1, 10_000)), :copy("photo", "jan15")])
+  } else {
+    cruise.at_sea([:copy("list", "jan15"), :remove("list"), :save("list", longer(list()))])
+  }
+
+  while cruise.step() {}
+  start = cruise.packets.size
+  cruise.at_sea([:copy("jan15", "jan22")])
+  while cruise.step() {}
+  expect cruise.has_ashore("jan22", cruise.ship.volume.read("jan15").bytes())
+  expect cruise.cost_since(start) < 100
+}
+
 test "a copy that's made during a fetch is cheap, however the shore has saved its original" {
   var cruise = with_long_menu()
   (text, editor) = (noise(1, 10_000), each(Editor.all))
