@@ -65,6 +65,16 @@ internal fn Baseline.loan(self, file: Id) -> Loan? {
   Loan { file, contents: try @contents(:node(file)) }
 }
 
+// Whether the baseline has the bytes that a change borrows, if there are any.
+internal spec fn Baseline.backs(self, change: Change) -> Bool {
+  loan = change.loan() else return true
+  @nodes.get(loan.file)?.contents is some(file) and file.is_like(loan.contents)
+}
+
+internal spec fn Baseline.backs_all(self, changes: [Change]) -> Bool {
+  every change in changes { @backs(change) }
+}
+
 // Keeps a file that the ship got in a report.
 internal fn Baseline.add_received(edit self, shelf: Shelf, take file: Contents) {
   @brought[shelf] = file

@@ -3,7 +3,7 @@
 import ./compare { compare }
 import ./contents { Contents, equal_is_alike }
 import ./log { Edits }
-import ./patch { Loan, Patch, rebuilds_from_alike }
+import ./patch { Loan, Patch, rebuilds_alike, rebuilds_from_alike, rebuilds_with_loan }
 import ./volume { Id }
 import ./wire { put_patch }
 
@@ -33,9 +33,13 @@ internal fn patch_for(basis: Contents, after: Contents, edits: Edits, offers: [O
   }
 
   for Offer { loan, cost } in offers {
+    invariant if best is some(it) { it.patch.rebuilds(basis, after) }
+
     // There's next to nothing to save.
     if best is some(it) and it.cost <= cost + loan_cost { continue }
-    best = cheaper(best, Patch { ..patch_from(loan.contents, after, edits), loan }, cost)
+    patch = patch_from(loan.contents, after, edits)
+    proof rebuilds_with_loan(patch, loan, basis, after)
+    best = cheaper(best, Patch { ..patch, loan }, cost)
   }
 
   // Comparing a copy with an unrelated file reads all of both, so it has to be worth the time.
@@ -57,13 +61,19 @@ fn cheaper(take best: Choice?, take patch: Patch, extra_cost: Int) -> Choice {
 // they differ.
 fn patch_from(start: Contents, after: Contents, edits: Edits) -> Patch {
   proved require if edits.copied is some(original) { edits.explain(original, after) }
-  claim result.rebuilds(start, after)
+  claim result.rebuilds(start, after) and result.loan is none
 
   if edits.copied is some(original) and start == original {
-    return Patch.between(original, after, edits)
+    patch = Patch.between(original, after, edits)
+    proof equal_is_alike(start, original)
+    proof rebuilds_from_alike(patch, original, start, after)
+    return patch
   }
 
   patch = compare(start, after)
-  if patch.applied_to(start) != after { panic("a comparison's patch rebuilds its file") }
+  rebuilt = patch.applied_to(start)
+  if rebuilt != after { panic("a comparison's patch rebuilds its file") }
+  proof equal_is_alike(rebuilt, after)
+  proof rebuilds_alike(patch, start, rebuilt, after)
   patch
 }

@@ -16,6 +16,8 @@ const long_match = 512
 type Draft { beneath: Contents, pieces: List<Piece> = [], done: Int = 0 }
 
 internal fn compare(basis: Contents, after: Contents) -> Patch {
+  claim result.loan is none
+
   stored = basis.stored_offsets()
   var pages = (stored + after.stored_offsets()).filter(page => page < after.size).sorted()
   pages.dedup()

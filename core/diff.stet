@@ -10,9 +10,10 @@ import ./apply {
 import ./change {
   Change, Obstacle, Seen, buries_edit, is_expected, is_needed, is_unopposed, spares_shore_work,
 }
+import ./contents { Contents }
 import ./group { Hold, all_fit, never_clash, relocate_once, unopposed }
 import ./inbox { Frames }
-import ./patch { rebuilds_from_alike }
+import ./patch { Loan, Patch, rebuilds_from_alike, rebuilds_with_loan }
 import ./tree { has_parent_among, is_cut_off, is_linked, is_tree }
 import ./volume { Id, Place, State, Volume }
 import ./wire { can_be_sent, change_bytes }

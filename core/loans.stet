@@ -7,7 +7,8 @@
 import ./baseline { Baseline }
 import ./change { Change, Seen }
 import ./cheapest { Offer, Offers, loan_cost }
-import ./diff { is_diff }
+import ./contents { equal_is_alike }
+import ./diff { is_diff, is_faithful }
 import ./log { Log }
 import ./origins { Lenders }
 import ./patch { Loan, Patch }
@@ -22,6 +23,12 @@ const question_cost = 128
 // A batch's changes, or the questions that have to go before them.
 internal data Draft { planned: List<Planned>, only_asks: Bool }
 
+// Whether the changes are the difference between two trees, or else questions that change nothing.
+internal spec fn Draft.leads(self, from: Volume, to: Volume) -> Bool {
+  is_diff(from, if @only_asks { from } else { to }, @planned.map(it => it.change))
+    and not (@only_asks and @planned.is_empty())
+}
+
 // `refreshed` is the ship's last stamp before a refresh whose files are worth asking about.
 internal fn draft(
   log: Log,
@@ -32,6 +39,8 @@ internal fn draft(
   refreshed: Stamp?,
 ) -> Draft {
   proved require log.tracks(volume) and is_tree(log.base) and is_tree(volume)
+  claim result.leads(log.base, volume)
+  claim every it in result.planned { baseline.backs(it.change) }
 
   var offers = Offers()
   for id, sources in lenders {
@@ -46,15 +55,32 @@ internal fn draft(
   }
 
   planned = plan(log, volume, unsettled, offers)
+  unknown = unknown_files(planned, baseline)
+  if unknown.is_empty() { return Draft { planned, only_asks: false } }
+  Draft { planned: questions(log, volume, unknown), only_asks: true }
+}
+
+// Returns the files that are borrowed with bytes that the baseline lacks.
+fn unknown_files(planned: [Planned], baseline: Baseline) -> Set<Id> {
+  claim if result.is_empty() {
+    every it in planned { baseline.backs(it.change) }
+  }
+
   var unknown = Set<Id>()
-  for it in planned {
-    if it.change.loan() is some(loan) and baseline.loan(loan.file) != loan {
+  for i, it in planned {
+    invariant if unknown.is_empty() {
+      every j in 0..i { baseline.backs(planned[j].change) }
+    }
+
+    loan = it.change.loan() else continue
+    if baseline.loan(loan.file) is some(known) and known.contents == loan.contents {
+      proof equal_is_alike(known.contents, loan.contents)
+    } else {
       unknown.add(loan.file)
     }
   }
 
-  if unknown.is_empty() { return Draft { planned, only_asks: false } }
-  Draft { planned: unknown.map(file => question(log, volume, file)), only_asks: true }
+  unknown
 }
 
 // Returns an offer of a file as the refresh brought it, if the baseline lacks that version.
@@ -75,7 +101,35 @@ fn offer_of_refresh(
   }
 }
 
+fn questions(log: Log, volume: Volume, files: Set<Id>) -> List<Planned> {
+  proved require log.tracks(volume) and is_tree(log.base)
+  claim is_diff(log.base, log.base, result.map(it => it.change))
+  claim result.is_empty() == files.is_empty() and every it in result { it.change.loan() is none }
+
+  var planned = List<Planned>()
+  for id in files {
+    invariant every i, it in planned {
+      is_question(log.base, it.change)
+        and not _rest.has(it.change.id())
+        and every j in 0..i { planned[j].change.id() != it.change.id() }
+    }
+
+    invariant every file in files { _rest.has(file) or not planned.is_empty() }
+
+    planned.push(question(log, volume, id))
+  }
+
+  planned
+}
+
+spec fn is_question(base: Volume, change: Change) -> Bool {
+  change.goes_first() and change.loan() is none and is_faithful(base, base, change)
+}
+
 fn question(log: Log, volume: Volume, id: Id) -> Planned {
+  proved require log.tracks(volume) and is_tree(log.base)
+  claim is_question(log.base, result.change) and result.change.id() == id
+
   state = log.state_before(volume, id) else panic("it was offered")
   file = state.contents else panic("only files are offered")
   unchanged = Patch { kept: file.size, size: file.size, pieces: [] }

@@ -133,6 +133,15 @@ internal spec fn stamps_edits(
   }
 }
 
+// Whether the file at a place has the bytes that another had, and all the rest are as they were.
+internal spec fn has_copy(was: Volume, now: Volume, original: Id, place: Place) -> Bool {
+  id = now.listed(place) else return false
+  was.state(original)?.contents is some(bytes)
+    and now.state(id)?.contents is some(file)
+    and file.is_like(bytes)
+    and now.only_differs_at(was, id)
+}
+
 // Checks an operation, and returns none if it has nothing to do. `stamp` is the id for a new node.
 internal fn resolve(volume: Volume, operation: Operation, stamp: Stamp) -> Step? fails PathError {
   from operation

@@ -1,5 +1,6 @@
 // Laws about several calls. This file is only here for its proofs, and users can't import it.
 
+import ./batch { Batch }
 import ./diff { are_alike }
 import ./inbox { Inbox }
 import ./packet { PacketSize, read_packet }
@@ -10,25 +11,42 @@ import ./shore { Shore }
 internal type Weather = send(PacketSize) | arrive(Size) | reply(List<u8>)
 
 // If the shore is as it was when the ship's log began, then once it has finished the batch it has
-// the ship's tree, whatever the link did in between.
-internal fn replay_in_any_weather(edit ship: Ship, edit shore: Shore, weather: [Weather]) {
+// the ship's tree, whatever the link did in between. The batch is returned. If it borrows any
+// bytes, the shore's baseline has to have them, as the ship's does. If it only asks questions, the
+// shore is still as it was, and the law holds again for the batch that follows, which asks none.
+internal fn replay_in_any_weather(
+  edit ship: Ship,
+  edit shore: Shore,
+  weather: [Weather],
+) -> Batch? {
   proved require ship.home == shore.name
-    and ship.is_about_to_seal()
+    and (ship.is_about_to_seal() or ship.is_about_to_resume())
     and shore.has_finished(ship.number, ship.batches)
-  proved require are_alike(shore.volume, ship.log.base)
+  proved require are_alike(
+    shore.volume,
+    if ship.sealed is some(it) { it.log.base } else { ship.log.base },
+  )
   claim ship.volume.only_differs_in_versions(old ship.volume)
-  claim if shore.has_finished(ship.number, old ship.batches + 1) {
-    are_alike(shore.volume, ship.volume)
+  claim if result is some(it) { (old ship.baseline).backs_all(it.voyage.changes) }
+  claim ship.sealed is none or old ship.sealed is none
+  claim if shore.has_finished(ship.number, old ship.batches + 1)
+      and (if result is some(it) { (old shore).backs(ship.number, it.voyage) } else { true }) {
+    if ship.sealed is some(waiting) {
+      are_alike(shore.volume, waiting.log.base) and identical(waiting.volume, ship.volume)
+    } else {
+      are_alike(shore.volume, if old ship.sealed is some(it) { it.volume } else { ship.volume })
+    }
   }
 
-  var sent: List<List<u8>> = [ship.next_packet() else return]
-  if ship.batch is none { return }  // It's catching up, with nothing to replay first.
-  spec sealed = ship
-  spec batch = ship.batch else never
+  var sent: List<List<u8>> = [try ship.next_packet()]
+  batch = copy (ship.batch else return none)  // It's catching up, with nothing to replay first.
+  spec started = ship
+  spec is_backed = shore.backs(ship.number, batch.voyage)
   for event in weather {
-    invariant identical(ship.volume, sealed.volume)
+    invariant identical(ship.volume, started.volume)
+      and identical(ship.sealed, started.sealed)
       and (ship.batch is none or ship.batch?.stream == batch.stream)
-    invariant shore.is_replaying(ship.number, ship.batches, batch.voyage)
+    invariant if is_backed { shore.is_replaying(ship.number, ship.batches, batch.voyage) }
     invariant every bytes in sent {
       read_packet(ship.home, :ship, bytes) returns packet
         and packet.header.ship == ship.number
@@ -46,6 +64,8 @@ internal fn replay_in_any_weather(edit ship: Ship, edit shore: Shore, weather: [
       :reply(bytes) => ship.receive(bytes) catch _ {}
     }
   }
+
+  batch
 }
 
 // The link delivers some part of the stream, or the receiver asks for a frame.

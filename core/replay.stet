@@ -14,10 +14,11 @@ import ./apply {
 import ./change { Change, Obstacle, buries_edit, is_needed, is_unopposed, mismatch, needs }
 import ./contents { Contents }
 import ./diff {
-  are_alike, are_edits_left, diff_goes_together, diff_is_unopposed, diff_without_one,
-  group_leaves_edits, is_diff, one_edit_less,
+  are_alike, are_edits_left, diff_goes_together, diff_is_unopposed, diff_with_loan,
+  diff_without_one, group_leaves_edits, is_diff, one_edit_less,
 }
 import ./group { Hold, all_fit, are_all_stuck, has_all_unopposed, is_for_loop, judge, never_clash }
+import ./patch { Loan }
 import ./tree { is_outside, is_tree }
 import ./volume { Id, Place, Volume }
 

@@ -9,7 +9,7 @@ import ./diff { Voyage, are_alike, diff_from_alike }
 import ./fetch { request }
 import ./inbox { Frames, Inbox, put_frame, stream_of }
 import ./packet { LinkError, Packet }
-import ./replay { Replay }
+import ./replay { Replay, on_course_with_loan }
 import ./tree { is_tree }
 import ./update { write_update }
 import ./volume { Id, Volume }
@@ -50,6 +50,7 @@ spec fn was_read_from(change: Change, frame: [u8]) -> Bool {
 }
 
 fn decoded(frame: [u8]) -> (Change, Id?)? {
+  claim if result is some((change, _)) { change.loan() is none }
   claim every sent: Change {
     if frame == change_bytes(sent) and can_be_sent(sent) {
       result == (sent.with_loan(none), sent.loan()?.file)
@@ -62,6 +63,18 @@ fn decoded(frame: [u8]) -> (Change, Id?)? {
 // Returns a frame's change, with the bytes that it borrows. They're the baseline's, so nothing that
 // has happened to that file since can affect it.
 fn change_in(frame: [u8], baseline: Baseline) -> Change? {
+  claim if result is some(change) { was_read_from(change, frame) }
+  claim every sent: Change {
+    if frame == change_bytes(sent) and can_be_sent(sent) and baseline.backs(sent) {
+      result is some(change)
+        and baseline.backs(change)
+        and identical(
+          change,
+          sent.with_loan(if sent.loan() is some(it) { baseline.loan(it.file) } else { none }),
+        )
+    }
+  }
+
   (change, lender) = try decoded(frame)
   file = lender else return change
   change.with_loan(try baseline.loan(file))
@@ -86,7 +99,12 @@ internal spec fn Session.goes_on_from(self, earlier: Session) -> Bool {
 }
 
 // Whether the rest of a voyage's batch will give the ship's tree, or it has, with no conflict.
-internal spec fn Session.is_replaying(self, volume: Volume, voyage: Voyage) -> Bool {
+internal spec fn Session.is_replaying(
+  self,
+  volume: Volume,
+  baseline: Baseline,
+  voyage: Voyage,
+) -> Bool {
   opaque
 
   match @stage {
@@ -94,6 +112,7 @@ internal spec fn Session.is_replaying(self, volume: Volume, voyage: Voyage) -> B
       @changes.is_reading(voyage.frames())
         and @reports.is_empty()
         and every change in voyage.changes { can_be_sent(change) }
+        and baseline.backs_all(voyage.changes)
         and @replay.offered.size <= voyage.changes.size
         and @replay.heads_for(volume, voyage.to, voyage.changes[@replay.offered.size..])
     }
@@ -105,8 +124,12 @@ internal spec fn Session.is_replaying(self, volume: Volume, voyage: Voyage) -> B
 internal fn Session.new(batch: Size) -> Session {
   claim every volume: Volume {
     every voyage: Voyage {
-      if voyage.is_exact() and are_alike(volume, voyage.from) {
-        result.is_replaying(volume, voyage)
+      every baseline: Baseline {
+        if voyage.is_exact()
+            and are_alike(volume, voyage.from)
+            and baseline.backs_all(voyage.changes) {
+          result.is_replaying(volume, baseline, voyage)
+        }
       }
     }
   } by {
@@ -146,9 +169,9 @@ internal fn Session.receive(edit self, edit volume: Volume, edit baseline: Basel
   }
 
   claim every voyage: Voyage {
-    if (old self).is_replaying(old volume, voyage)
+    if (old self).is_replaying(old volume, old baseline, voyage)
         and packet.is_part_of(stream_of(voyage.frames())) {
-      @is_replaying(volume, voyage)
+      @is_replaying(volume, baseline, voyage)
     }
   }
 
@@ -166,9 +189,9 @@ internal fn Session.receive(edit self, edit volume: Volume, edit baseline: Basel
     }
 
     invariant every voyage: Voyage {
-      if (old self).is_replaying(old volume, voyage)
+      if (old self).is_replaying(old volume, old baseline, voyage)
           and packet.is_part_of(stream_of(voyage.frames())) {
-        @is_replaying(volume, voyage)
+        @is_replaying(volume, baseline, voyage)
       }
     }
   }
@@ -193,12 +216,14 @@ fn Session.take_frame(edit self, edit volume: Volume, edit baseline: Baseline) -
   }
 
   claim every voyage: Voyage {
-    if (old self).is_replaying(old volume, voyage) { @is_replaying(volume, voyage) }
+    if (old self).is_replaying(old volume, old baseline, voyage) {
+      @is_replaying(volume, baseline, voyage)
+    }
   }
 
   frame = @changes.next_frame() else return false
   prove every voyage: Voyage {
-    if (old self).is_replaying(volume, voyage) {
+    if (old self).is_replaying(volume, baseline, voyage) {
       @changes.is_reading(voyage.frames()) and is_next(voyage, @replay.offered.size, frame)
     }
   }
@@ -212,6 +237,24 @@ fn Session.take_frame(edit self, edit volume: Volume, edit baseline: Baseline) -
   change = change_in(frame, baseline) else {
     @stage = :broken  // Carrying on would pass over a change in silence.
     fail :malformed
+  }
+
+  prove every voyage: Voyage {
+    if (old self).is_replaying(volume, baseline, voyage) {
+      @replay.heads_for(volume, voyage.to, [change] + voyage.changes[@replay.offered.size + 1..])
+    }
+  } by {
+    next = @replay.offered.size
+    if change.loan() is some(loan) {
+      on_course_with_loan(
+        @replay,
+        volume,
+        voyage.to,
+        voyage.changes[next],
+        voyage.changes[next + 1..],
+        loan,
+      )
+    }
   }
 
   @effects.push(Effect.of(change))

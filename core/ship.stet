@@ -8,7 +8,7 @@ import ./fetch { Fetch, brings_part_of, is_given_by, request }
 import ./loans { Draft, draft }
 import ./log { Backlog, Log }
 import ./merge { merge }
-import ./operation { Operation, perform, resolve, stamps_edits }
+import ./operation { Operation, has_copy, perform, resolve, stamps_edits }
 import ./origins { Lenders, Origins }
 import ./packet { Header, LinkError, PacketSize, is_intact, read_packet, write_packet }
 import ./shore { Shore }
@@ -53,7 +53,10 @@ pub unique type Ship {
   claim @log.tracks(@volume)
   claim every method { @serial >= old @serial and @number == old @number }
   claim if @batch is some(batch) { batch.voyage.is_exact() and not batch.is_finished() }
-  claim @batch is none or @stage is not :fetching(_)
+  claim (@batch is none and @sealed is none) or @stage is not :fetching(_)
+  claim if @sealed is some(it) {
+    is_tree(it.volume) and is_tree(it.log.base) and it.log.tracks(it.volume)
+  }
   // A batch's number is never used for other changes, or again once the batch has ended.
   claim every method {
     @batches > old @batches
@@ -64,17 +67,39 @@ pub unique type Ship {
 spec fn Ship.has_sealed(self, earlier: Ship) -> Bool {
   @volume.only_differs_in_versions(earlier.volume)
     and identical(@log.base, @volume)
-    and if @batch is some(batch) {
-      @batches == earlier.batches + 1
-        and identical(batch.voyage.from, earlier.log.base)
-        and identical(batch.voyage.to, @volume)
+    and @has_started(earlier, earlier.log.base, @volume)
+}
+
+// Whether a new batch leads from one tree to another, and only borrows from the baseline. Or else
+// it changes nothing, and that work is still waiting.
+spec fn Ship.has_started(self, earlier: Ship, from: Volume, to: Volume) -> Bool {
+  batch = @batch else return @sealed is none and are_alike(from, to)
+  @batches == earlier.batches + 1
+    and earlier.baseline.backs_all(batch.voyage.changes)
+    and identical(batch.voyage.from, from)
+    and if @sealed is some(it) {
+      identical(batch.voyage.to, from) and identical(it.log.base, from) and identical(it.volume, to)
     } else {
-      are_alike(earlier.log.base, @volume)
+      identical(batch.voyage.to, to)
     }
 }
 
+// Whether the work that was waiting is now under way, and the present log has been left alone.
+spec fn Ship.has_resumed(self, earlier: Ship) -> Bool {
+  earlier.sealed is some(it)
+    and @sealed is none
+    and @has_started(earlier, it.log.base, it.volume)
+    and identical(@volume, earlier.volume)
+    and identical(@log, earlier.log)
+}
+
 // Whether the next packet seals the log. A catch-up that has sealed it once doesn't again.
-internal spec fn Ship.is_about_to_seal(self) -> Bool { @batch is none and @stage is :idle | :asked }
+internal spec fn Ship.is_about_to_seal(self) -> Bool {
+  @batch is none and @sealed is none and @stage is :idle | :asked
+}
+
+// Whether the next packet starts on a sealed log, whose questions have been answered.
+internal spec fn Ship.is_about_to_resume(self) -> Bool { @batch is none and @sealed is not none }
 
 // Whether each node that showed unsent work has the same place and bytes, and the next replay will
 // still expect the shore to have it as the ship saw it before that work.
@@ -119,6 +144,14 @@ pub fn Ship.apply(edit self, operation: Operation) fails PathError {
   // Every edit gives its file a version that this ship has never given out before.
   claim stamps_edits(old @volume, @volume, @number, (old @serial, @serial))
 
+  // A copy has exactly its original's bytes, and changes no other file.
+  claim if succeeds
+      and operation is :copy(from, to)
+      and (old @volume).find(from) returns original
+      and (old @volume).locate(to) returns target {
+    target is some(place) and has_copy(old @volume, @volume, original, place)
+  }
+
   stamp = @next_stamp()
   step = resolve(@volume, operation, stamp) else return
   @serial = stamp.serial
@@ -162,6 +195,8 @@ pub fn Ship.put_off(self) -> List<Text> { @put_off_paths }
 pub fn Ship.next_packet(edit self, limit: PacketSize = default_packet_size) -> List<u8>? {
   claim if (old self).is_about_to_seal() {
     @has_sealed(old self)
+  } else if (old self).is_about_to_resume() {
+    @has_resumed(old self)
   } else if old @batch is none and old @stage is :replaying {
     identical(@volume, old @volume) and identical(@log, old @log)
   } else {
@@ -207,7 +242,7 @@ fn Ship.begin(edit self) {
   proved require @batch is none
 
   if @sealed is not none {
-    @plan_again()
+    @resume()
   } else if @stage is :idle | :asked {
     @seal()
     if @stage is :asked { @stage = :replaying }
@@ -232,14 +267,23 @@ fn Ship.seal(edit self) {
 }
 
 // Plans the sealed log once the shore has answered, with only what the baseline now has.
-fn Ship.plan_again(edit self) {
+fn Ship.resume(edit self) {
+  proved require @is_about_to_resume()
+  claim @has_resumed(old self)
+
   sealed = @sealed.take() else panic("a log is waiting")
   second = draft(sealed.log, sealed.volume, @unsettled, @baseline, sealed.lenders, none)
-  if second.only_asks { panic("only the baseline's files were offered") }
+  if second.only_asks or second.planned.is_empty() {
+    panic("it has the same changes, and only the baseline's files were offered")
+  }
+
   @start(second, sealed.log.base, proof_only(sealed.volume))
 }
 
 fn Ship.start(edit self, take next: Draft, from: ProofOnly<Volume>, to: ProofOnly<Volume>) {
+  proved require @batch is none and @stage is not :fetching(_)
+  proved require is_tree(from) and is_tree(to) and next.leads(from, to)
+
   Draft { planned, only_asks } = take next
   if planned.is_empty() { return }
   @unsettled.start_batch(planned)
@@ -262,7 +306,7 @@ pub fn Ship.receive(edit self, bytes: [u8]) fails LinkError {
   }
 
   // No reply loses or undoes unsent work, and only the one that ends a catch-up shows any change.
-  claim @keeps_work(old self)
+  claim @keeps_work(old self) and identical(@sealed, old @sealed)
   claim @volume.only_differs_in_versions(old @volume)
     or (old @stage is :fetching(_) and @stage is :idle)
   claim if old @stage is :fetching(_) { identical(@conflicts, old @conflicts) }

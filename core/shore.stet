@@ -4,7 +4,7 @@ import ./apply
 import ./baseline { Baseline }
 import ./diff { Voyage, are_alike }
 import ./inbox { Frames, stream_of }
-import ./operation { Operation, perform, resolve, stamps_edits }
+import ./operation { Operation, has_copy, perform, resolve, stamps_edits }
 import ./packet { Header, LinkError, Packet, is_intact, read_packet, write_packet }
 import ./replay
 import ./session { Session }
@@ -23,6 +23,7 @@ pub unique type Shore {
 }
   // Whatever arrives over the link, the volume stays a tree.
   claim is_tree(@volume)
+  claim @baselines.size == @sessions.size
   claim every method { @serial >= old @serial }
   claim every session in @sessions { session.is_at_rest() }
   // An old batch is never started again, and the shore never forgets how far one has got.
@@ -48,12 +49,21 @@ internal spec fn Shore.has_finished(self, ship: Size, batch: Int) -> Bool {
   @sessions.get(ship - 1) is some(session) and session.batch == batch and session.is_finished()
 }
 
+// Whether the shore has the bytes that a ship's voyage borrows.
+internal spec fn Shore.backs(self, ship: Size, voyage: Voyage) -> Bool {
+  @baselines.get(ship - 1) is some(baseline) and baseline.backs_all(voyage.changes)
+}
+
 // Whether the shore is still as a voyage found it, or has only been changed by that voyage's batch.
 internal spec fn Shore.is_replaying(self, ship: Size, batch: Size, voyage: Voyage) -> Bool {
-  if @has_finished(ship, batch - 1) { return voyage.is_exact() and are_alike(@volume, voyage.from) }
+  if @has_finished(ship, batch - 1) {
+    return voyage.is_exact() and are_alike(@volume, voyage.from) and @backs(ship, voyage)
+  }
+
   @sessions.get(ship - 1) is some(session)
     and session.batch == batch
-    and session.is_replaying(@volume, voyage)
+    and @baselines.get(ship - 1) is some(baseline)
+    and session.is_replaying(@volume, baseline, voyage)
 }
 
 // Makes an empty volume. Give each one its own name, so that it refuses another's packets.
@@ -65,6 +75,14 @@ pub fn Shore.apply(edit self, operation: Operation) fails PathError {
 
   // Every edit gives its file a version that the shore has never given out before.
   claim stamps_edits(old @volume, @volume, 0, (old @serial, @serial))
+
+  // A copy has exactly its original's bytes, and changes no other file.
+  claim if succeeds
+      and operation is :copy(from, to)
+      and (old @volume).find(from) returns original
+      and (old @volume).locate(to) returns target {
+    target is some(place) and has_copy(old @volume, @volume, original, place)
+  }
 
   stamp = @volume.next_stamp(0, @serial)
   step = resolve(@volume, operation, stamp) else return
@@ -150,7 +168,7 @@ pub fn Shore.receive(edit self, bytes: [u8]) -> List<u8> fails LinkError {
   // Starting the batch keeps the shore on course.
   prove every voyage: Voyage {
     if (old self).is_replaying(header.ship, header.batch, voyage) {
-      session.is_replaying(@volume, voyage)
+      session.is_replaying(@volume, @baselines[header.ship - 1], voyage)
     }
   }
 

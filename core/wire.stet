@@ -154,7 +154,11 @@ internal fn read_change(bytes: [u8]) -> (Change, Id?) fails Malformed {
     if bytes == change_bytes(sent) and can_be_sent(sent) {
       succeeds and result == (sent.with_loan(none), sent.loan()?.file)
     }
+  } by {
+    fields_lack_loan(sent)
   }
+
+  claim if succeeds { result.0.loan() is none }
 
   var input = cursor.new(bytes), tag = get_size(edit input), lender: Id? = none
   if tag == loan_tag {
@@ -367,7 +371,7 @@ fn put_source(edit out: List<u8>, source: Source) {
 
 internal fn get_patch(edit input: Cursor) -> Patch fails Malformed {
   claim every sent: Patch {
-    if (old input.rest).starts_with(patch_bytes(sent)) {
+    if (old input.rest).starts_with(patch_bytes(sent)) and sent.loan is none {
       succeeds and result == sent and old input.rest == patch_bytes(sent) + input.rest
     }
   }

@@ -28,6 +28,44 @@ proof fn stays_faithful(was: Volume, now: Volume, to: Volume, change: Change) {
   }
 }
 
+// A difference stays one if a change borrows the other end's copy of the same bytes.
+internal proof fn diff_with_loan(
+  from: Volume,
+  to: Volume,
+  before: [Change],
+  change: Change,
+  after: [Change],
+  loan: Loan,
+) {
+  require is_diff(from, to, before + [change] + after)
+  require change.loan() is some(it) and loan.contents.is_like(it.contents)
+  claim is_diff(from, to, before + [change.with_loan(loan)] + after)
+
+  other = change.with_loan(loan)
+  faithful_with_loan(from, to, change, loan)
+  (was, now) = (before + [change] + after, before + [other] + after)
+  prove every i, it in now {
+    identical(it, was[i]) or (identical(it, other) and identical(was[i], change))
+  }
+
+  prove are_in_order(now)
+}
+
+proof fn faithful_with_loan(from: Volume, to: Volume, change: Change, loan: Loan) {
+  require is_faithful(from, to, change)
+  require change.loan() is some(it) and loan.contents.is_like(it.contents)
+  claim is_faithful(from, to, change.with_loan(loan))
+
+  if change is :make_file(_, _, _, _, patch) | :rewrite(_, _, _, _, patch)
+      and to.state(change.id())?.contents is some(after) {
+    prove every basis: Contents {
+      if patch.rebuilds(basis, after) { Patch { ..patch, loan }.rebuilds(basis, after) }
+    } by {
+      rebuilds_with_loan(patch, loan, basis, after)
+    }
+  }
+}
+
 proof fn faithful_is_unopposed(from: Volume, to: Volume, change: Change) {
   require is_linked(from) and is_linked(to) and is_faithful(from, to, change)
   claim is_unopposed(from, change) == not awaits_move(from, to, change)

@@ -80,3 +80,18 @@ proof fn last_step_leaves_edits(
   diff_is_unopposed(was, target, changes)
   group_leaves_edits(was, now, target, changes, holds)
 }
+
+internal proof fn on_course_with_loan(
+  replay: Replay,
+  volume: Volume,
+  target: Volume,
+  change: Change,
+  coming: [Change],
+  loan: Loan,
+) {
+  require replay.heads_for(volume, target, [change] + coming)
+  require change.loan() is some(it) and loan.contents.is_like(it.contents)
+  claim replay.heads_for(volume, target, [change.with_loan(loan)] + coming)
+
+  diff_with_loan(volume, target, replay.waiting, change, coming, loan)
+}

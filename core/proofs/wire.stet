@@ -90,9 +90,9 @@ spec fn fields_bytes(change: Change) -> List<u8> {
   }
 }
 
-// Whether some bytes start with the fields of a change that can be sent.
+// Whether some bytes start with the fields of a change that can be sent, and has no loan.
 spec fn is_next(change: Change, bytes: [u8]) -> Bool {
-  bytes.starts_with(fields_bytes(change)) and can_be_sent(change)
+  bytes.starts_with(fields_bytes(change)) and can_be_sent(change) and change.loan() is none
 }
 
 internal spec fn change_bytes(change: Change) -> List<u8> {
@@ -100,5 +100,16 @@ internal spec fn change_bytes(change: Change) -> List<u8> {
 
   claim not result.is_empty()
 
-  size_bytes(tag_of(change)) + fields_bytes(change)
+  loan_bytes(change) + size_bytes(tag_of(change)) + fields_bytes(change)
+}
+
+spec fn loan_bytes(change: Change) -> List<u8> {
+  if change.loan() is some(loan) { size_bytes(loan_tag) + stamp_bytes(loan.file) } else { [] }
+}
+
+// A change's fields don't show whether it has a loan.
+proof fn fields_lack_loan(change: Change) {
+  spec bare = change.with_loan(none)
+  claim fields_bytes(bare) == fields_bytes(change) and tag_of(bare) == tag_of(change)
+  claim can_be_sent(bare) == can_be_sent(change) and bare.loan() is none
 }
