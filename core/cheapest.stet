@@ -3,7 +3,7 @@
 import ./compare { compare }
 import ./contents { Contents, equal_is_alike }
 import ./log { Edits }
-import ./patch { Loan, Patch, rebuilds_alike, rebuilds_from_alike, rebuilds_with_loan }
+import ./patch { Loan, Patch, rebuilds_from_alike }
 import ./volume { Id }
 import ./wire { put_patch }
 
@@ -38,7 +38,6 @@ internal fn patch_for(basis: Contents, after: Contents, edits: Edits, offers: [O
     // There's next to nothing to save.
     if best is some(it) and it.cost <= cost + loan_cost { continue }
     patch = patch_from(loan.contents, after, edits)
-    proof rebuilds_with_loan(patch, loan, basis, after)
     best = cheaper(best, Patch { ..patch, loan }, cost)
   }
 
@@ -65,7 +64,6 @@ fn patch_from(start: Contents, after: Contents, edits: Edits) -> Patch {
 
   if edits.copied is some(original) and start == original {
     patch = Patch.between(original, after, edits)
-    proof equal_is_alike(start, original)
     proof rebuilds_from_alike(patch, original, start, after)
     return patch
   }
@@ -74,6 +72,5 @@ fn patch_from(start: Contents, after: Contents, edits: Edits) -> Patch {
   rebuilt = patch.applied_to(start)
   if rebuilt != after { panic("a comparison's patch rebuilds its file") }
   proof equal_is_alike(rebuilt, after)
-  proof rebuilds_alike(patch, start, rebuilt, after)
   patch
 }

@@ -67,11 +67,7 @@ fn unknown_files(planned: [Planned], baseline: Baseline) -> Set<Id> {
   }
 
   var unknown = Set<Id>()
-  for i, it in planned {
-    invariant if unknown.is_empty() {
-      every j in 0..i { baseline.backs(planned[j].change) }
-    }
-
+  for it in planned {
     loan = it.change.loan() else continue
     if baseline.loan(loan.file) is some(known) and known.contents == loan.contents {
       proof equal_is_alike(known.contents, loan.contents)
@@ -113,8 +109,6 @@ fn questions(log: Log, volume: Volume, files: Set<Id>) -> List<Planned> {
         and not _rest.has(it.change.id())
         and every j in 0..i { planned[j].change.id() != it.change.id() }
     }
-
-    invariant every file in files { _rest.has(file) or not planned.is_empty() }
 
     planned.push(question(log, volume, id))
   }

@@ -41,14 +41,9 @@ internal proof fn diff_with_loan(
   require change.loan() is some(it) and loan.contents.is_like(it.contents)
   claim is_diff(from, to, before + [change.with_loan(loan)] + after)
 
-  other = change.with_loan(loan)
   faithful_with_loan(from, to, change, loan)
-  (was, now) = (before + [change] + after, before + [other] + after)
-  prove every i, it in now {
-    identical(it, was[i]) or (identical(it, other) and identical(was[i], change))
-  }
 
-  prove are_in_order(now)
+  prove are_in_order(before + [change.with_loan(loan)] + after)
 }
 
 proof fn faithful_with_loan(from: Volume, to: Volume, change: Change, loan: Loan) {
