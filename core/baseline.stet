@@ -24,9 +24,10 @@ internal type Baseline {
   // The tree at the ship's launch or its latest catch-up, with the ship's changes that have gone in
   // since. It needn't be a tree, since those may rely on changes that were made ashore.
   internal readonly nodes: States,
-  // The nodes that those changes have added, by their places.
-  added: Map<Place, Id> = Map(),
-  // Those that only a question added. They stay in `added` when they move, as a backup does next.
+  // The nodes that those changes have added, by their places and whether they're `asked_for`.
+  added: Map<(Place, Bool), Id> = Map(),
+  // Those that only a question added. They stay in `added` when they move, as a backup does next,
+  // and only take each other's places there.
   asked_for: Set<Id> = Set(),
   // The files that conflicts have brought since, and which each one was, which only the shore
   // knows.
@@ -131,7 +132,9 @@ internal fn Baseline.add_batch(edit self, effects: [Effect?], written: fn(Size, 
   // add a file for each such save.
   for id in arrivals {
     node = @nodes.get(id) else continue
-    if @added.put(node.place, id) is some(stale) and stale != id { @forget(stale) }
+    if @added.put((node.place, @asked_for.has(id)), id) is some(stale) and stale != id {
+      @forget(stale)
+    }
   }
 }
 
@@ -141,7 +144,6 @@ fn Baseline.forget(edit self, id: Id) {
 }
 
 fn Baseline.vacate(edit self, id: Id) {
-  if @nodes.get(id) is some(node) and @added.get(node.place) == id {
-    @added.swap_remove(node.place)
-  }
+  key = (copy (@nodes.get(id) else return).place, @asked_for.has(id))
+  if @added.get(key) == id { @added.swap_remove(key) }
 }

@@ -339,3 +339,13 @@ test "other work never pays for that question" {
   _ = cruise.replay_cost()
   expect cruise.packets.size == 1
 }
+
+test "asking for a file doesn't make the shore forget our own, which had its name" {
+  var cruise = Cruise.new(:good)
+  cruise.at_sea([:save("photo", noise(1, 10_000))])
+  _ = cruise.replay_cost()
+  cruise.ashore([:rename("photo", "photo.bak"), :save("photo", noise(2, 10_000))])
+  cruise.ship.refresh(cruise.shore)
+  cruise.at_sea([:copy("photo.bak", "old/ours"), :copy("photo", "old/theirs")])
+  expect cruise.replay_cost() < 200
+}
