@@ -15,7 +15,7 @@ import ./patch { Loan, Patch }
 import ./plan { Note, Planned, plan }
 import ./tree { is_tree }
 import ./unsettled { Unsettled }
-import ./volume { Id, Stamp, Volume }
+import ./volume { Id, Stamp, Version, Volume }
 
 // More than a batch with one question takes, both ways, apart from the file's name.
 const question_cost = 128
@@ -29,7 +29,7 @@ internal spec fn Draft.leads(self, from: Volume, to: Volume) -> Bool {
     and not (@only_asks and @planned.is_empty())
 }
 
-// `refreshed` is the ship's last stamp before a refresh whose files are worth asking about.
+// `refreshed` is the ship's last stamp before its latest refresh, if that still matters.
 internal fn draft(
   log: Log,
   volume: Volume,
@@ -37,6 +37,7 @@ internal fn draft(
   baseline: Baseline,
   lenders: Lenders,
   refreshed: Stamp?,
+  may_ask: Bool,
 ) -> Draft {
   proved require log.tracks(volume) and is_tree(log.base) and is_tree(volume)
   claim result.leads(log.base, volume)
@@ -45,10 +46,15 @@ internal fn draft(
   var offers = Offers()
   for id, sources in lenders {
     var found = sources.files.filter_map(file => Offer { loan: try baseline.loan(file) })
-    if sources.may_ask and refreshed is some(stamp) {
-      found.append(
-        sources.files.filter_map(file => offer_of_refresh(log, volume, baseline, file, stamp))
-      )
+    if may_ask and sources.may_ask {
+      for file in sources.files {
+        state = log.state_before(volume, file) else continue
+        contents = state.contents else continue
+        if is_worth_asking(baseline, unsettled, refreshed, file, state.version) {
+          cost = loan_cost + question_cost + state.place.name.size
+          found.push(Offer { loan: Loan { file, contents }, cost })
+        }
+      }
     }
 
     offers[id] = found
@@ -79,22 +85,20 @@ fn unknown_files(planned: [Planned], baseline: Baseline) -> Set<Id> {
   unknown
 }
 
-// Returns an offer of a file as the refresh brought it, if the baseline lacks that version.
-fn offer_of_refresh(
-  log: Log,
-  volume: Volume,
+// Whether the shore may have a version of a file, though the baseline doesn't.
+fn is_worth_asking(
   baseline: Baseline,
+  unsettled: Unsettled,
+  refreshed: Stamp?,
   file: Id,
-  refreshed: Stamp,
-) -> Offer? {
-  state = try log.state_before(volume, file)
-  is_ours_since =
-    state.version.issuer == refreshed.issuer and state.version.serial > refreshed.serial
-  if is_ours_since or baseline.nodes.get(file)?.version == state.version { return none }
-  Offer {
-    loan: Loan { file, contents: try state.contents },
-    cost: loan_cost + question_cost + state.place.name.size,
-  }
+  version: Version,
+) -> Bool {
+  known = baseline.nodes.get(file)?.version
+  if known == version { return false }
+
+  // The baseline drops a file whose move was held, if another of the ship's then takes its name.
+  if known is none and unsettled.moves.has(file) { return true }
+  refreshed is some(last) and (version.issuer != last.issuer or version.serial <= last.serial)
 }
 
 fn questions(log: Log, volume: Volume, files: Set<Id>) -> List<Planned> {

@@ -261,7 +261,7 @@ fn Ship.seal(edit self) {
   @log.forget_canceled_edits(edit @volume)
   log = replace(edit @log, Log.new(@volume))
   lenders = @origins.seal(log, @volume, @baseline)
-  first = draft(log, @volume, @unsettled, @baseline, lenders, @refreshed)
+  first = draft(log, @volume, @unsettled, @baseline, lenders, @refreshed, may_ask: true)
   if first.only_asks { @sealed = Sealed { log, volume: @volume, lenders } }
   @start(first, log.base, proof_only(@volume))
 }
@@ -272,7 +272,15 @@ fn Ship.resume(edit self) {
   claim @has_resumed(old self)
 
   sealed = @sealed.take() else panic("a log is waiting")
-  second = draft(sealed.log, sealed.volume, @unsettled, @baseline, sealed.lenders, none)
+  second = draft(
+    sealed.log,
+    sealed.volume,
+    @unsettled,
+    @baseline,
+    sealed.lenders,
+    @refreshed,
+    may_ask: false,
+  )
   if second.only_asks or second.planned.is_empty() {
     panic("it has the same changes, and only the baseline's files were offered")
   }

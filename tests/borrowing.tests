@@ -349,3 +349,16 @@ test "asking for a file doesn't make the shore forget our own, which had its nam
   cruise.at_sea([:copy("photo.bak", "old/ours"), :copy("photo", "old/theirs")])
   expect cruise.replay_cost() < 200
 }
+
+test "our own file is asked for too, if its move was held and a new one has its name" {
+  var cruise = Cruise.new(:good)
+  cruise.at_sea([:save("photo", noise(1, 10_000))])
+  _ = cruise.replay_cost()
+  cruise.ashore([:rename("photo", "old/photo")])
+  cruise.at_sea([:rename("photo", "photo.bak"), :save("photo", "None")])
+  while cruise.step() {}
+  start = cruise.packets.size
+  cruise.at_sea([:copy("photo.bak", "ours")])
+  while cruise.step() {}
+  expect cruise.has_ashore("ours", noise(1, 10_000)) and cruise.cost_since(start) < 200
+}
