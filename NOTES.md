@@ -1,7 +1,9 @@
 # Notes
 
 ## Open questions about the spec
-None.
+- **May a backup save be sent whole, if only a refresh brought the document and the shore has changed it
+  since?** The ticket only lets off a copy. But the shore no longer has those bytes, so the new file is
+  sent whole, or as a patch of an older version.
 
 ## Rules that must always hold
 1. If nobody changed anything ashore, the shore ends up with exactly the tree that replaying every
@@ -27,7 +29,7 @@ None.
 12. A copy has exactly the bytes that its original had when I copied it, whatever I do to the original
     afterwards.
 13. Copying a file that the shore already has costs a few bytes, however large it is. That leaves out
-    a copy of what only a refresh brought.
+    a copy of what only a refresh brought, and the limits under "Copies" below.
 
 ## Other rules
 - Both ends live in memory, and nothing survives a restart. An "interrupted replay" means a link that
@@ -100,6 +102,14 @@ None.
   its name.
 - New bytes may be sent once for each file that has them, and a copy of what only a refresh brought may
   be sent whole.
+- Before it borrows what only a refresh brought, the ship asks whether the shore still has that version,
+  if that could save over about 150 bytes. Only a copy or a backup save ever pays for the question. The
+  log is still sealed by the first `next_packet`.
+- A file is sent as a patch of one other file: its original, one that had its name in this log or the one
+  before, or what the shore has in place of those. Equal bytes in an unrelated file aren't looked for. If
+  a file that's saved whole has had more than eight such files, the first four and the last four are tried.
+- In the backlog, a copy counts as an entry, with the bytes that its original had in the log.
+- Until its log is sealed, the ship remembers each name that a file of the shore's, or a copy, has left.
 
 ### Catching up
 - A catch-up first finishes any replay that's under way, and then replays the log once. What's logged

@@ -41,9 +41,9 @@ demo/main.stet is a longer story. Build it with `stet build demo/main.stet -o tm
 | Call | What it does |
 |-|-|
 | `Shore.new(name)`, `shore.launch()` | Makes a volume, and a ship with a copy of it. There can be many ships. |
-| `apply(operation)`, on either | `:make_folder(path)`, `:save(path, bytes)`, `:write(path, offset, bytes)`, `:resize(path, size)`, `:rename(from, to)` or `:remove(path)`. One that fails changes nothing. |
+| `apply(operation)`, on either | `:make_folder(path)`, `:save(path, bytes)`, `:write(path, offset, bytes)`, `:resize(path, size)`, `:copy(from, to)`, `:rename(from, to)` or `:remove(path)`. One that fails changes nothing. |
 | `volume.read(path)`, `list(path)`, `kind(path)` | Reads either volume. A file's `Contents` has `size`, `bytes()`, `text()` and `slice(start, end)`. |
-| `ship.backlog()` | Says how much is in the trimmed log, apart from a replay that's under way. |
+| `ship.backlog()` | Says how much is in the trimmed log, apart from a replay that's under way. A copy counts its original's unsent bytes. |
 | `ship.next_packet(limit)` | Returns what to send now, or none when all is replayed and any catch-up has ended. The limit is 64 bytes or more, and 64 KiB by default. |
 | `shore.receive(packet)`, `ship.receive(reply)` | Takes what arrived. Repeats and latecomers do no harm. |
 | `ship.replay(edit shore)` | Runs that loop within one program, and returns the traffic. |
@@ -73,6 +73,29 @@ an edit inside a folder whose move is held still goes in, under the folder's old
 renamed and then replaced,** as by a save through a temporary file, counts as a removal and a new file.
 It's removed ashore even if its successor is held.
 
+## Copies and backups
+```stet
+ship.apply(:copy("list", "jan15"))  // The list has a million bytes.
+ship.apply(:write("jan15", 0, "Cruise of 15 January"))
+traffic = ship.replay(edit shore)  // It sends 60 bytes, and gets 12 back.
+```
+
+A copy saves the first file's present bytes under the second path, so it makes a file or edits the one
+that's there, and conflicts just as that save would. Gaps stay gaps. Nothing that either side does to the
+original afterwards changes the copy or holds it back.
+
+**A copy of a file that the shore has costs about 25 bytes,** with a short name, however large the file
+is. After that you only pay for what's new in it, even if you edit, move, copy or remove either file before
+the replay. A save at sea that keeps a backup only sends what's new since the file that had its name.
+
+Three things may still be sent whole:
+- **New bytes,** once for each file that has them. Replay a new photo before you copy it, and it only
+  crosses once.
+- **A copy of what only a refresh brought,** if the shore has since changed that file, or given its name
+  to another. It doesn't hear of a refresh, so the ship first asks whether it still has those bytes. That
+  takes a round trip and about 40 bytes. The same goes for a backup save of such a file.
+- **A copy or a backup save that was made ashore,** or by another ship, when a catch-up brings it.
+
 ## Catching up
 A catch-up first replays all that was logged before you asked. Then it fetches the shore's tree, as it
 stood when the shore began to send it, and the ship shows that all at once, at the end. Like a refresh,
@@ -85,8 +108,8 @@ you write during every fetch never gets the shore's change,** so leave it alone 
 settle its conflict. In an office that never stops, `next_packet` always has more to replay, so use
 `is_catching_up` to see the end.
 
-Only what's new crosses the link, though a save that keeps a backup may send the whole new file. For
-that, both ends remember the tree of the ship's launch or latest catch-up, and the files that have
+Only what's new crosses the link, though a copy or a backup save that was made ashore may be sent whole.
+For that, both ends remember the tree of the ship's launch or latest catch-up, and the files that have
 crossed since. So **the shore keeps a table of every file for each ship,** and the bytes that the ship
 last had, even of a file that has been removed, until that ship catches up. A refresh doesn't free them.
 
@@ -95,8 +118,11 @@ last had, even of a file that has been removed, until that ship catches up. A re
   state, and the ranges written since. Overwritten ranges merge, a chain of renames becomes one, and
   what's made and then removed drops out.
 - **A replay** seals the log into a batch of changes (plan.stet). A file that was saved whole is
-  matched against its earlier bytes, so only what's new is sent (reuse.stet), unless the earlier file
-  was kept as a backup. The office can keep working, in a new log.
+  matched against its earlier bytes, so only what's new is sent (reuse.stet). The office can keep
+  working, in a new log.
+- **A copy or a backup save** *borrows* a file that both ends remember, and is sent as a patch of that. The
+  ship notes where each file's bytes may be from (origins.stet), and sends the shortest patch
+  (cheapest.stet). If it has to ask for a file, a batch of questions goes first (loans.stet).
 - **The shore** applies each change as it arrives, if it passes its checks (change.stet). An edit that
   was made after its file's move is *tied* to it, and only passes once the file is where the ship has it.
   At the end the shore applies those that only work together, such as a trade of names or a save that
@@ -118,7 +144,9 @@ test/large.stet times these, when it's built and given the argument 10. On one c
 | A million 8-byte writes to a 250 MB file | 1.1 s | 0.4 s | 11 MB |
 | A 250 MB file saved again, with one byte inserted | 0.1 s | 0.5 s | 2 KB |
 | A 250 MB file replaced with noise | 0.1 s | 3.2 s | 250 MB |
-| 100,000 names rotated in one cycle | 0.0 s | 0.2 s | 2.7 MB |
+| A 250 MB file saved with a backup, and one byte inserted | 0.1 s | 1.0 s | 1.5 KB |
+| 1,000 copies of a 250 MB file | 0.0 s | 0.6 s | 27 KB |
+| 100,000 names rotated in one cycle | 0.1 s | 0.2 s | 2.7 MB |
 | 100,000 files saved with backups, half of them edited ashore | 0.2 s | 0.7 s | 6.0 MB |
 | 100,000 files renamed and then edited, half of them moved ashore | 0.1 s | 0.2 s | 7.3 MB |
 | 50,000 folder moves that each close a loop | 0.2 s | 0.2 s | 1.2 MB |
@@ -147,6 +175,12 @@ panics on the way, are only tested. The names in brackets say where the claims a
   and has reported no conflict. That holds however the ship's packets are lost, repeated or reordered,
   and it covers the trimming, the patches and the bytes on the wire (`replay_in_any_weather`,
   `Shore.receive`). That `apply`, `read` and `list` treat paths as a plain file system does is only tested.
+  For a batch that borrows, the proof supposes that the shore remembers the same bytes for those files as
+  the ship does, and that's only tested. A patch that's found by comparing two files is checked on every
+  call. A batch of questions leaves such a shore's tree as it was, and the log follows in the next batch.
+- **A copy has exactly its original's bytes,** and changes no other file, on either side (`apply`). An
+  operation on the original changes no file but those that it's about (`perform`), and the replay is proved
+  as above. What a copy costs, and which copies are refused, are only tested.
 - **A conflict holds back only what depends on it.** A change depends on another if it needs that one
   to make its folder, vacate its name or empty the folder that it removes. What was to take a backup's
   name depends on the backup, if the file was edited ashore, and a tied edit on its file's move. No
@@ -215,5 +249,7 @@ panics on the way, are only tested. The names in brackets say where the claims a
 - A catch-up ends the holds on later edits, except for a file that's put off.
 - Both ends agree on what the ship has, and that record doesn't grow with each save of a file.
 - Transfers are small, in both directions.
+- Copies and backup saves are cheap, with six kinds of editor, after a conflict, during a fetch and after
+  a refresh. In random voyages, copies give the same trees and conflicts as saves of the same bytes.
 
 Other indexes and sums are checked at run time, as is a `slice` that's outside its file.
