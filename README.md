@@ -167,32 +167,39 @@ of each file that has changed.
 | 100,000 names rotated in one cycle, all put off | 0.6 s | 1.4 MB |
 
 ## What's proved
-The proofs are about calls that return. That a replay or a catch-up comes to an end, and that nothing
-panics on the way, are only tested. The names in brackets say where the claims are, in core/.
+The names in brackets say where the claims are, in core/. The rules below share these gaps, which are only
+tested:
+- That a replay or a catch-up comes to an end, and that nothing panics on the way. The proofs are about
+  calls that return.
+- That `apply`, `read` and `list` treat paths as a plain file system does, and refuse what it would.
+- That both ends remember the same bytes for a file that a copy or a backup save borrows. The proofs
+  suppose it.
+- That an edit or a copy that goes in has the ship's bytes, once the two sides have drifted apart through
+  work ashore, another ship's work or an earlier conflict.
+- What anything costs to send.
 
-- **The trimmed log gives the full log's tree.** If the shore is as it was when the log began, then once
-  it has finished the batch, it has the tree that the ship got by doing every operation, byte for byte,
-  and has reported no conflict. That holds however the ship's packets are lost, repeated or reordered,
-  and it covers the trimming, the patches and the bytes on the wire (`replay_in_any_weather`,
-  `Shore.receive`). That `apply`, `read` and `list` treat paths as a plain file system does is only tested.
-  For a batch that borrows, the proof supposes that the shore remembers the same bytes for those files as
-  the ship does, and that's only tested. A patch that's found by comparing two files is checked on every
-  call. A batch of questions leaves such a shore's tree as it was, and the log follows in the next batch.
-- **A copy has exactly its original's bytes,** and changes no other file, on either side (`apply`). An
-  operation on the original changes no file but those that it's about (`perform`), and the replay is proved
-  as above. What a copy costs, and which copies are refused, are only tested.
+The rules:
+- **The trimmed log gives the full log's tree.** Suppose that the shore has just what the ship had when the
+  log began, and nobody else changes it. Once it has finished the batch, it has the tree that the ship got
+  by doing every operation, byte for byte, and has reported no conflict. That holds however the ship's
+  packets are lost, repeated or reordered, and it covers the trimming, the patches and the bytes on the wire
+  (`replay_in_any_weather`, `Shore.receive`). If the ship first asks which files it can borrow, that leaves
+  the shore's tree as it was. A patch that the ship finds by comparing two files is checked on every call,
+  and a wrong one would panic.
+- **A copy has exactly its original's bytes,** and changes no other file, on the side where it's made
+  (`apply`). Later work on the original leaves the copy alone (`perform`). It gets ashore by the rule above.
 - **A conflict holds back only what depends on it.** A change depends on another if it needs that one
   to make its folder, vacate its name or empty the folder that it removes. What was to take a backup's
   name depends on the backup, if the file was edited ashore, and a tied edit on its file's move. No
-  change stays held that could go alone. No group stays held that could go together, unless a move was
-  held for closing a loop of folders, or the changes contradict each other (`Replay.finish`). What's held
-  around such a loop is only tested, and so is that a real ship's changes don't contradict each other on
-  a shore that has changed.
-- **A tied edit never lands under the old name.** The shore only applies it to a file that's where the
-  ship has it, or, if it's only tied by an earlier replay's held move, where the ship's log found it
-  (`apply_group`). The ship ties an edit exactly if it has on record that a file that has moved was
-  edited while away from its place, or that a file's latest move was held (`rewrites`). That those two
-  records are right is only tested.
+  change stays held that could go alone. Nor does a group that could go together, with two exceptions
+  (`Replay.finish`). If any move is held for closing a loop of folders, groups are only tested, throughout
+  that batch. And the changes mustn't contradict each other: on a shore that has changed, it's only tested
+  that a real ship's don't.
+- **A tied edit never lands under the old name.** The ship ties an edit if its records say that the file
+  was edited while away from its place and hasn't come back, or that the file's latest move was held. It
+  ties no other (`rewrites`). The shore only applies a tied edit to a file that's where the ship has it.
+  If the tie is only from an earlier replay's held move, the place where the ship's log found the file will
+  do too (`apply_group`). That the ship's records are right is only tested.
 - **Nothing is applied twice.** A packet that the shore has already taken, or one from an earlier batch,
   leaves the volume alone, and an old batch is never started again. However a batch is cut into packets,
   its changes reach the replay in order, once each, with none passed over (`Shore.receive`). Each is
@@ -207,7 +214,8 @@ panics on the way, are only tested. The names in brackets say where the claims a
   (`apply`). The ship expects the versions and places that its log began with, and marks a file's move
   as a backup exactly if something else has its old name (`plan`, `rewrites`, `placement`). The shore lists every
   held change, apart from a removal of what's gone (`Replay.finish`). That each comes back to the ship,
-  with the right reason and both versions, is only tested.
+  with the right reason and both versions, is only tested. So is that nothing takes a held backup's name
+  if the shore has left it vacant.
 - **Both volumes stay trees,** whatever is applied and whatever arrives, even if it's forged. Each file
   and folder is in just one folder, under a valid name, and no folder is inside itself (`Shore`, `Ship`).
   For a catch-up, that's checked on every call: the ship tests the fetched tree and the merged one, and
@@ -215,17 +223,19 @@ panics on the way, are only tested. The names in brackets say where the claims a
 - **A catch-up keeps our unsent work,** whatever arrives. Each file or folder whose place or bytes differ
   from when the log began keeps its name, its folder and its bytes. The log still expects the version and
   the place that the ship saw before that work, so a replay spares the shore's change, as above
-  (`Ship.receive`). No file gets one side's name and the other's bytes (`merge`).
+  (`Ship.receive`). No file gets one side's name and the other's bytes (`merge`). Work that was sent and
+  held isn't unsent: a catch-up replaces it, and then only its conflict has it.
 - **The ship shows a catch-up all at once.** No reply changes a name or a byte of its volume, except the
   one that ends a catch-up, and that keeps the conflicts. If the log is empty, the ship then has just the
   tree that it reads from the shore's answer, and nothing is put off, however the answer's parts were
-  lost, repeated or reordered (`Ship.receive`). That the answer reads as the tree that the shore had is
-  only tested.
+  lost, repeated or reordered (`Ship.receive`). That this is the tree that the shore had, with the same
+  bytes, is only tested. Unlike the ship's patches, the shore's are neither proved nor checked.
 - **A refused operation or a damaged packet changes nothing,** at either end. A packet with a wrong
   checksum is always refused as damaged (`apply`, `receive`). That damage makes the checksum wrong is
   only tested, and a 32-bit checksum can't catch all of it.
-- **No bytes can crash the code that reads a packet or a change.** That applying a forged change or
-  reading a conflict or a fetched tree doesn't crash is only tested.
+- **No bytes can crash the code that decodes one packet or one change** (`read_packet`, `read_change`).
+  That nothing crashes in joining packets, applying a forged change or reading a conflict or a fetched
+  tree is only tested.
 - **A refresh** is refused exactly when the log isn't empty, a replay or a catch-up is under way or the
   volume has another name. It keeps the conflicts that haven't been taken.
 
