@@ -1,7 +1,9 @@
 // Saves through a temporary file, where a catch-up ends between the save and the rename.
 
 import logbook { Operation, PathError }
+import random
 import ./cruise { Cruise, shown }
+import ./model { Act, Tree, files_of, operation, tree_of }
 import ./voyage { Link, voyage }
 
 // The shore has saved the menu, and the ship has saved two temporary files during the fetch.
@@ -48,4 +50,99 @@ test "it can take the name if the shore's version is kept as a backup" {
   var cruise = overtaken()
   cruise.at_sea([:rename("menu", "menu.bak"), :rename("menu.tmp", "menu")])
   expect cruise.settled() == "menu.bak=Green salad, menu=Fish stew, rota.tmp=Bo, rota=Ann"
+}
+
+// What a user who watches the ship's files knows of one of them.
+data Watched {
+  is_written_in_this_fetch: Bool = false,
+  was_written_in_last_fetch: Bool = false,
+  // What the last catch-up did to it.
+  has_new_bytes: Bool = false,
+  put_at: Text? = none,
+}
+
+data Watcher { files: Map<Text, Watched> = Map(), is_fetching: Bool = false }
+
+fn Watcher.forbids(self, act: Act) -> Bool {
+  :rename(from, to) = act else return false
+  (ours, theirs) = (@files.get(from) else Watched {}, @files.get(to) else Watched {})
+  from != to and ours.was_written_in_last_fetch and (theirs.has_new_bytes or theirs.put_at == to)
+}
+
+fn Watcher.see(edit self, act: Act) {
+  match act {
+    :rename(from, to) => @files[to] = @files.swap_remove(from) else Watched {}
+    :remove(path) | :make_folder(path) => { @files.swap_remove(path) }
+    :save(path, _) | :write(path, _, _) | :resize(path, _) | :copy(_, path) => {
+      edit file = @files.get_or_insert(path, Watched {})
+      (file.is_written_in_this_fetch, file.was_written_in_last_fetch) = (@is_fetching, false)
+    }
+  }
+}
+
+// No two files are ever alike, so one that has moved is known by its bytes.
+fn Watcher.see_catch_up(edit self, before: Tree, after: Tree) {
+  var files = Map<Text, Watched>()
+  for path, entry in after {
+    :file(bytes) = entry else continue
+    files[path] = Watched {
+      was_written_in_last_fetch: @files.get(path)?.is_written_in_this_fetch == true,
+      has_new_bytes: not files_of(before).has(bytes),
+      put_at: if before.get(path) == entry { none } else { path },
+    }
+  }
+
+  self = Watcher { files }
+}
+
+fn chore(edit rng: random.Rng, tree: Tree) -> Act {
+  path = "{rng.below(6)}"
+  file = rng.choice(tree.keys()) else return :save(path, rng.bytes(20))
+  match rng.below(10) {
+    0..=3 => :save(path, rng.bytes(20))
+    4 => :write(file, rng.below(30), rng.bytes(20))
+    5 => :remove(file)
+    else => :rename(file, path)
+  }
+}
+
+test "in any voyage, a rename is refused just if it would bury what a catch-up brought" (
+  seed: u64,
+) {
+  var rng = random.new(seed), (ship, shore) = voyage([], [], []), watcher = Watcher {}
+  for _ in 0..60 {
+    for _ in 0..rng.below(4) {
+      shore.apply(operation(chore(edit rng, tree_of(shore.volume))))
+    }
+
+    // A fetch begins, or one ends, or there's a replay and perhaps a refresh.
+    if watcher.is_fetching {
+      before = tree_of(ship.volume)
+      while ship.is_catching_up() and ship.next_packet(64) is some(packet) {
+        ship.receive(shore.receive(packet))
+      }
+
+      watcher.see_catch_up(before, tree_of(ship.volume))
+    } else if rng.chance(0.6) {
+      ship.catch_up()
+      _ = ship.next_packet()
+      watcher.is_fetching = true
+    } else {
+      _ = ship.replay(edit shore)
+      if rng.chance(0.3) {
+        ship.refresh(shore)
+        watcher = Watcher {}
+      }
+    }
+
+    for _ in 0..rng.below(5) {
+      act = chore(edit rng, tree_of(ship.volume))
+      if watcher.forbids(act) {
+        expect ship.apply(operation(act)) fails PathError { .. }
+      } else {
+        ship.apply(operation(act))
+        watcher.see(act)
+      }
+    }
+  }
 }
