@@ -24,12 +24,14 @@
 9. If we do nothing at sea during a catch-up, we end with exactly the tree that the shore had at one
    moment, whatever the link did.
 10. A catch-up never loses or undoes our unsent work, and never lets that work overwrite a shore change
-    that we hadn't seen.
+    that we hadn't seen. For this and rule 4, we've seen a change once the ship's volume shows it.
 11. The ship's volume stays a tree, whatever arrives.
 12. A copy has exactly the bytes that its original had when I copied it, whatever I do to the original
     afterwards.
 13. Copying a file that the shore already has costs a few bytes, however large it is. That leaves out
     a copy of what only a refresh brought, and the limits under "Copies" below.
+14. A file that I wrote during a fetch can't be renamed over a change that the same catch-up brought,
+    until I save it again or catch up or refresh again.
 
 ## Other rules
 - Both ends live in memory, and nothing survives a restart. An "interrupted replay" means a link that
@@ -129,6 +131,10 @@
 - Undoing the ship's side of what was held counts as a change of the shore's, and can be put off.
 - If several of the shore's moves close a loop with the ship's, one is put off first. Any group that can
   still go in then does, by a replay's search and within its limit.
+- For rule 14, any `save`, `write`, `resize` or `copy` onto a file writes it, even if it changes no byte.
+  Renaming the file doesn't end the refusal, and nor does saving the one that it was to replace.
+- A file that the catch-up made or gave other bytes is protected wherever I then move it, and one that it
+  only moved is protected under that name. A folder's move only counts for a file whose path another had.
 - The list of what was put off has each path once. It only changes when a catch-up ends.
 - I don't pay for unchanged files or bytes, a moved file's bytes, gaps, what was overwritten or made and
   removed ashore, our own work, a file that a conflict has brought, or what an earlier catch-up put off.

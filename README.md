@@ -108,6 +108,12 @@ you write during every fetch never gets the shore's change,** so leave it alone 
 settle its conflict. In an office that never stops, `next_packet` always has more to replay, so use
 `is_catching_up` to see the end.
 
+If a file was written during a fetch, renaming it over a file whose bytes that catch-up changed, or that it
+put under that name, fails with the problem `changed_by_catch_up`. That lasts, through any replays, until
+your file is next saved or written, even with the same bytes, or until another catch-up or a refresh ends.
+**Any other save overwrites what a catch-up brought,** with no conflict, so an editor should read its
+document again when one ends.
+
 Only what's new crosses the link, though a copy or a backup save that was made ashore may be sent whole.
 For that, both ends remember the tree of the ship's launch or latest catch-up, and the files that have
 crossed since. So **the shore keeps a table of every file for each ship,** and the bytes that the ship
@@ -255,6 +261,7 @@ The rules:
   one. Other tests have both offices working during a replay, and several ships replaying at once.
 - A ship that does nothing during a catch-up ends with a tree that the shore had, over a bad link and
   while the shore and another ship work. If both offices work between every two packets, it still ends.
+- A rename is refused just if a file that was written during a fetch would replace what that catch-up changed.
 - What's put off, and how it's listed. Brute force finds no group of it that could have gone in.
 - A catch-up ends the holds on later edits, except for a file that's put off.
 - Both ends agree on what the ship has, and that record doesn't grow with each save of a file.

@@ -22,6 +22,14 @@ pub type Operation =
   // Removes a file, or an empty folder.
   | remove(path: Str)
 
+// Returns the path of the file that an operation saves or writes.
+internal fn Operation.written_path(self) -> Str? {
+  match self {
+    :save(path, _) | :write(path, _, _) | :resize(path, _) | :copy(_, path) => path
+    :make_folder(_) | :rename(_, _) | :remove(_) => none
+  }
+}
+
 internal data Step { id: Id, action: Action }
 
 // The file that's being copied.

@@ -8,8 +8,9 @@ import ./fetch { Fetch, brings_part_of, is_given_by, request }
 import ./loans { Draft, draft }
 import ./log { Backlog, Log }
 import ./merge { merge }
-import ./operation { Operation, has_copy, perform, resolve, stamps_edits }
+import ./operation { Operation, Step, has_copy, perform, resolve, stamps_edits }
 import ./origins { Lenders, Origins }
+import ./overtaken { Overtaken }
 import ./packet { Header, LinkError, PacketSize, is_intact, read_packet, write_packet }
 import ./shore { Shore }
 import ./tree { is_tree }
@@ -43,6 +44,7 @@ pub unique type Ship {
   conflicts: List<Conflict> = [],
   unsettled: Unsettled = Unsettled.new(),
   origins: Origins = Origins.new(),
+  overtaken: Overtaken = Overtaken.new(),
   // The ship's last stamp before its latest refresh, unless it has caught up since.
   refreshed: Stamp? = none,
   stage: Stage = :idle,
@@ -153,7 +155,20 @@ pub fn Ship.apply(edit self, operation: Operation) fails PathError {
   }
 
   stamp = @next_stamp()
-  step = resolve(@volume, operation, stamp) else return
+  resolved = resolve(@volume, operation, stamp)
+  if operation is :rename(_, path)
+      and resolved is some(Step { id, action: :move(place, some(target)) })
+      and @overtaken.forbids(id, target, place) {
+    fail PathError { path, problem: :changed_by_catch_up }
+  }
+
+  // A write counts even if it changes nothing, and so has no step.
+  if operation.written_path() is some(path) {
+    file = resolved?.id else @volume.find(path)
+    @overtaken.record_write(file, is_during_fetch: @stage is :replaying | :fetching(_))
+  }
+
+  step = resolved else return
   @serial = stamp.serial
   @origins.record(@log, @volume, step)
   @log.record(@volume, step)
@@ -360,6 +375,7 @@ fn Ship.bring_in(edit self, take theirs: Volume) fails LinkError {
   @log.forget_canceled_work(edit @volume)
   merged = merge(@volume, @log, theirs) else fail :malformed
   @origins.catch_up(@baseline, baseline, @volume, merged.behind)
+  @overtaken.catch_up(@volume, merged.volume)
   @volume = merged.volume
   @log = merged.log
   @unsettled.keep_only(merged.behind)
@@ -410,5 +426,6 @@ pub fn Ship.refresh(edit self, shore: Shore) fails RefreshError {
   @log = Log.new(@volume)
   @unsettled = Unsettled.new()
   @origins = Origins.new()
+  @overtaken = Overtaken.new()
   @refreshed = Stamp { issuer: @number, serial: @serial }
 }

@@ -32,6 +32,8 @@ pub type PathProblem =
   | is_root
   | inside_itself
   | out_of_range
+  // A file that was written during a fetch was to replace one that the same catch-up changed.
+  | changed_by_catch_up
 
 // An operation or a read was refused, and nothing was changed.
 pub data PathError { path: Text, problem: PathProblem }
@@ -48,6 +50,7 @@ PathError is Shown {
       :is_root => "is the root"
       :inside_itself => "is inside the folder that's being moved"
       :out_of_range => "can't have a negative offset or size, or one over 2^56"
+      :changed_by_catch_up => "can't be replaced, since a catch-up changed it"
     }
 
     "'{@path}' {reason}"

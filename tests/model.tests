@@ -1,7 +1,7 @@
 // A plain file system to compare against: a table of whole paths, which performs every operation in
 // full. It uses none of the package's logic.
 
-import logbook { Operation, Volume }
+import logbook { Operation, PathError, Ship, Volume }
 import random
 
 pub type Entry = file(List<u8>) | folder
@@ -26,6 +26,16 @@ pub fn operation(act: Act) -> Operation {
     :copy(from, to) => :copy(from, to)
     :rename(from, to) => :rename(from, to)
     :remove(path) => :remove(path)
+  }
+}
+
+// Does something at sea. If it's refused because of a catch-up, the user writes the file again,
+// with the same bytes, and tries once more.
+pub fn insist(edit ship: Ship, act: Act) {
+  ship.apply(operation(act)) catch PathError { problem: :changed_by_catch_up, .. } {
+    :rename(from, _) = act else panic("only a rename is refused for that")
+    ship.apply(:copy(from, from))
+    ship.apply(operation(act))
   }
 }
 

@@ -30,19 +30,35 @@ fn Cruise.settled(edit self) -> Text {
   shown(@shore.volume)
 }
 
+fn Cruise.expect_refusal(edit self, from: Str, to: Str) {
+  expect @ship.apply(:rename(from, to)) fails PathError { problem: :changed_by_catch_up, .. }
+}
+
 test "a file that was written during a fetch can't replace what the catch-up changed" {
   var cruise = overtaken()
   before = (cruise.ship.volume, cruise.ship.backlog())
-  expect cruise.ship.apply(:rename("menu.tmp", "menu")) fails PathError { path: "menu", .. }
+  var words: Text = ""
+  cruise.ship.apply(:rename("menu.tmp", "menu")) catch e { words = "{e}" }
+  expect words == "'menu' can't be replaced, since a catch-up changed it"
   expect (cruise.ship.volume, cruise.ship.backlog()) == before
   cruise.at_sea([:rename("rota.tmp", "rota")])
   expect cruise.settled() == "menu.tmp=Fish stew, menu=Green salad, rota=Bo"
 }
 
-test "it can once it has been saved again" {
+// Saves or writes a file that has "Fish stew", without changing its bytes.
+fn same_bytes(path: Str) -> Operation {
+  match each(0..4) {
+    0 => :save(path, "Fish stew")
+    1 => :write(path, 0, "Fish")
+    2 => :resize(path, 9)
+    else => :copy(path, path)
+  }
+}
+
+test "it can once it has been saved or written again, even with the same bytes" {
   var cruise = overtaken()
-  expect cruise.ship.apply(:rename("menu.tmp", "menu")) fails PathError { .. }
-  cruise.at_sea([:save("menu.tmp", "Fish stew"), :rename("menu.tmp", "menu")])
+  cruise.expect_refusal("menu.tmp", "menu")
+  cruise.at_sea([same_bytes("menu.tmp"), :rename("menu.tmp", "menu")])
   expect cruise.settled() == "menu=Fish stew, rota.tmp=Bo, rota=Ann"
 }
 
@@ -50,6 +66,30 @@ test "it can take the name if the shore's version is kept as a backup" {
   var cruise = overtaken()
   cruise.at_sea([:rename("menu", "menu.bak"), :rename("menu.tmp", "menu")])
   expect cruise.settled() == "menu.bak=Green salad, menu=Fish stew, rota.tmp=Bo, rota=Ann"
+}
+
+test "saving the same bytes during the fetch counts as writing the file" {
+  var cruise = Cruise.new(:good)
+  cruise.at_sea([:save("tmp", "Fish stew")])
+  cruise.ashore([:save("menu", "Green salad")])
+  cruise.ship.catch_up()
+  _ = cruise.ship.next_packet()
+  cruise.at_sea([same_bytes("tmp")])
+  cruise.catch_up()
+  cruise.expect_refusal("tmp", "menu")
+}
+
+test "a file isn't changed by getting the same bytes, or by its folder's move to a free name" {
+  var cruise = Cruise.new(:good)
+  cruise.ashore([:make_folder("crew"), :rename("rota", "crew/rota"), :rename("jan8", "old/rota")])
+  cruise.catch_up()
+  cruise.ashore([:write("menu", 0, "Pea"), :rename("crew", "staff"), :rename("old", "crew")])
+  cruise.ship.catch_up()
+  _ = cruise.ship.next_packet()
+  cruise.at_sea([:save("a", "Fish stew"), :save("b", "Bo"), :save("c", "Cai")])
+  cruise.catch_up()
+  cruise.at_sea([:rename("a", "menu"), :rename("b", "staff/rota")])
+  cruise.expect_refusal("c", "crew/rota")  // That path now names another file.
 }
 
 // What a user who watches the ship's files knows of one of them.
@@ -138,7 +178,7 @@ test "in any voyage, a rename is refused just if it would bury what a catch-up b
     for _ in 0..rng.below(5) {
       act = chore(edit rng, tree_of(ship.volume))
       if watcher.forbids(act) {
-        expect ship.apply(operation(act)) fails PathError { .. }
+        expect ship.apply(operation(act)) fails PathError { problem: :changed_by_catch_up, .. }
       } else {
         ship.apply(operation(act))
         watcher.see(act)

@@ -2,7 +2,7 @@
 
 import logbook { Conflict, Shore }
 import random
-import ./model { Act, Tree, operation, perform, random_act, tree_of }
+import ./model { Act, Tree, insist, operation, perform, random_act, tree_of }
 import ./storm { Storm }
 
 fn office(edit rng: random.Rng) -> Shore {
@@ -78,10 +78,10 @@ fn voyages(seed: u64, copies: Bool) -> List<Ending> {
     }
 
     work(edit rng, tree_of(shore.volume), copies, act => shore.apply(operation(act)))
-    work(edit rng, tree_of(ship.volume), copies, act => ship.apply(operation(act)))
+    work(edit rng, tree_of(ship.volume), copies, act => insist(edit ship, act))
     if rng.chance(0.3) { ship.catch_up() }
     _ = ship.next_packet()
-    work(edit rng, tree_of(ship.volume), copies, act => ship.apply(operation(act)))
+    work(edit rng, tree_of(ship.volume), copies, act => insist(edit ship, act))
     if copies {
       storm = Storm { rng: storm.rng }
       while storm.step(edit ship, edit shore) {}

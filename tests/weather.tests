@@ -2,13 +2,13 @@
 
 import logbook { Conflict, Ship, Shore }
 import random
-import ./model { Tree, files_of, operation, random_acts, tree_of }
+import ./model { Tree, files_of, insist, operation, random_acts, tree_of }
 import ./office { random_office }
 import ./storm { Storm }
 
 fn work_at_sea(edit rng: random.Rng, edit ship: Ship, tries: Int) {
   var tree = tree_of(ship.volume)
-  for act in random_acts(edit rng, edit tree, tries) { ship.apply(operation(act)) }
+  for act in random_acts(edit rng, edit tree, tries) { insist(edit ship, act) }
 }
 
 fn work_ashore(edit rng: random.Rng, edit shore: Shore, tries: Int) {
