@@ -166,3 +166,32 @@ test "the shore's file is sent once, though three conflicts carry it" {
   conflicts = ship.take_conflicts()
   expect conflicts.count(it => it.theirs?.contents == shore.volume.read("menu.txt")) == 3
 }
+
+// Returns the conflicts, if the shore does something as the ship's backup replaces an older one.
+fn over_old_backup(ashore: [Operation]) -> List<Text> {
+  ending = replayed(menu + [:save("menu.bak", "old")], backup_save, ashore)
+  if not ashore.any(it => it is :save("menu.txt", _) | :rename("menu.txt", _)) {
+    expect ending.files.has("menu.txt=Pea soup") and ending.conflicts.has(creation_held)
+  }
+
+  ending.conflicts
+    .filter(it => it != creation_held)
+    .map(it => it.trim_prefix("couldn't move 'menu.txt' to 'menu.bak': "))
+}
+
+test "a move that's held because of the file that it was to replace says so" {
+  expect over_old_backup([:rename("menu.bak", "archive")])
+    == ["the file that it was to replace is at 'archive'; ours Pea soup; theirs archive=old"]
+  expect over_old_backup([:save("menu.bak", "Green salad")])
+    == ["the file that it was to replace has changed; ours Pea soup; theirs menu.bak=Green salad"]
+  expect over_old_backup([:remove("menu.bak"), :save("menu.bak", "Pie")]) == [
+    "the shore has something else in place of the file that it was to replace; ours Pea soup; theirs menu.bak=Pie",
+  ]
+}
+
+test "one that's held because of its own file doesn't" {
+  expect over_old_backup([:rename("menu.txt", "archive")])
+    == ["the shore has it at 'archive'; ours Pea soup; theirs archive=Pea soup"]
+  expect over_old_backup(salad)
+    == ["the shore's file has changed; ours Pea soup; theirs menu.txt=Green salad"]
+}
