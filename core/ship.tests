@@ -118,3 +118,37 @@ test "what's written after a move only reaches the shore with it, or else comes 
     history.add_moves(trees, conflicts)
   }
 }
+
+test "a held move's words are about the file that's in its way" (seed: u64) {
+  var rng = random.new(seed)
+  for _ in 0..20 {
+    var shore = random_office(edit rng)
+    for name in ["a", "b", "c"] {
+      shore.apply(:save(name, name)) catch _ {}
+    }
+
+    var ship = shore.launch()
+    start = ship.volume
+    _ = work_at_sea(edit rng, edit ship, edit shore)
+    var tree = tree_of(shore.volume)
+    for act in random_acts(edit rng, edit tree, 12) { shore.apply(model.operation(act)) }
+    _ = ship.replay(edit shore)
+    for it in ship.take_conflicts() {
+      var is_about_target = false
+      if it.attempt is :move(_) and it.reason is :edited | :moved | :replaced {
+        id = ship.volume.find(it.path)
+        place = ship.volume.existing(id).place
+        target = start.occupant(place)
+          .map(file => start.existing(file).kind() is :file and ship.volume.node(file) is none)
+        in_the_way = shore.volume.find(it.theirs?.path else panic("it's ashore"))
+        is_about_target = if it.reason is :replaced {
+          target == true and shore.volume.existing(in_the_way).place == place
+        } else {
+          in_the_way != id
+        }
+      }
+
+      expect "{it}".contains("the file that it was to replace") == is_about_target
+    }
+  }
+}
