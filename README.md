@@ -65,6 +65,9 @@ If the old name is only reused in a later one, the move counts as a plain one, a
 goes into the backup with no conflict. Nor is there a conflict if a document is saved with a backup and
 also renamed. That goes for either side: the other side's edit ends up in the backup.
 
+If a rename is held because of the file that it was to replace, its conflict says so, and has
+`is_about_target` set. Its `reason` and `theirs` are then about that file, and not the one that you renamed.
+
 What you write after renaming or moving a file depends on that move. If the move is held, the shore's
 file stays as it is, and the whole edit comes back as a conflict of its own. Until a refresh or a
 catch-up, edits of that file in later replays are held too, unless the shore by then has it where the
@@ -247,7 +250,8 @@ The rules:
 
 ## What's only tested
 - A volume allows and does what a plain file system does, and random voyages end with its tree.
-- No work is lost when both sides edit at random, and conflicts carry both versions.
+- No work is lost when both sides edit at random, and conflicts carry both versions. A held move's says
+  which file is in its way.
 - In random voyages with several replays between refreshes, what's written after a move reaches the shore
   only with that move, whichever packet came last. Otherwise it comes back, with the right reason.
 - A shore that only made the ship's own moves and removals holds nothing.

@@ -249,6 +249,11 @@ internal fn buries_edit(volume: Volume, change: Change) -> Bool {
   node.place != to and node.version != backup.earlier and backup.edited != node.version
 }
 
+// Whether a change is a move, and is held because of the file that it was to replace.
+internal fn blames_target(volume: Volume, change: Change, obstacle: Obstacle) -> Bool {
+  change is :move(id, _, _, some(seen), _) and victim_mismatch(volume, seen, id) == obstacle
+}
+
 // A node may be removed if it's just as the ship saw it, or if the shore has removed it too.
 fn victim_mismatch(volume: Volume, seen: Seen, successor: Id) -> Obstacle? {
   node = volume.node(seen.id) else {

@@ -4,7 +4,7 @@
 // waits for, and a number for the shore's node, or 0 for none. A batch's reports count those nodes
 // from 1, and the first to name one adds its path. Then comes a 0 for a folder, or for a file one
 // more than its slot in the baseline, and its patch from an empty file. An optional starts with a 0
-// or a 1.
+// or a 1. The reason's number is doubled, and 1 is added if it's about a move's target.
 
 import cursor
 import ./baseline { Baseline, Shelf }
@@ -31,6 +31,9 @@ pub data Conflict {
   ours: Contents?,
   // What's in the change's way. It's none if that's something missing, or another held change.
   theirs: Ashore?,
+  // Whether a move was held because of the file that it was to replace. Then `reason` and `theirs`
+  // are about that file, and not the one that was moved.
+  is_about_target: Bool = false,
 }
 
 Conflict is Shown {
@@ -47,7 +50,11 @@ Conflict is Shown {
       return "couldn't {what}: it depends on {helper}"
     }
 
+    target = "the file that it was to replace"
     why = match @reason {
+      :edited if @is_about_target => "{target} has changed"
+      :moved if @is_about_target => "{target} is at '{@theirs?.path else ""}'"
+      :replaced if @is_about_target => "the shore has something else in place of {target}"
       :edited => "the shore's file has changed"
       :moved => "the shore has it at '{@theirs?.path else ""}'"
       :removed => "the shore doesn't have it"
@@ -75,7 +82,7 @@ internal fn write_report(
   var out = List<u8>()
   obstacle = held.hold.obstacle
   put_size(edit out, held.number)
-  put_size(edit out, Int(obstacle.reason))
+  put_size(edit out, 2 * Int(obstacle.reason) + if held.is_about_target { 1 } else { 0 })
   put_flag(edit out, held.hold.waits_for is not none)
   if held.hold.waits_for is some(other) { put_size(edit out, other) }
 
@@ -111,7 +118,8 @@ internal fn read_report(
   var input = cursor.new(bytes)
   number = get_size(edit input)
   note = notes.get(number) else fail Malformed {}
-  reason = Reason.all.get(get_size(edit input)) else fail Malformed {}
+  cause = get_size(edit input)
+  reason = Reason.all.get(cause / 2) else fail Malformed {}
   var waits_for: Text? = none, theirs: Ashore? = none
   if get_flag(edit input) {
     waits_for = (notes.get(get_size(edit input)) else fail Malformed {}).path
@@ -122,7 +130,10 @@ internal fn read_report(
   if node > 0 { theirs = received.get(node - 1) else fail Malformed {} }
   if not input.is_at_end() { fail Malformed {} }
   Note { attempt, path, ours, .. } = note
-  (number, Conflict { attempt, path, reason, waits_for, ours, theirs })
+  (
+    number,
+    Conflict { attempt, path, reason, waits_for, ours, theirs, is_about_target: cause % 2 == 1 },
+  )
 }
 
 fn get_ashore(edit input: cursor.Cursor, edit baseline: Baseline) -> Ashore fails Malformed {

@@ -11,7 +11,9 @@ import ./apply {
   apply_group, can_go, is_member, one_closes_no_loop, spares_the_rest, took_effect,
   took_effect_alone,
 }
-import ./change { Change, Obstacle, buries_edit, is_needed, is_unopposed, mismatch, needs }
+import ./change {
+  Change, Obstacle, blames_target, buries_edit, is_needed, is_unopposed, mismatch, needs,
+}
 import ./contents { Contents }
 import ./diff {
   are_alike, are_edits_left, diff_goes_together, diff_is_unopposed, diff_with_loan,
@@ -102,7 +104,7 @@ spec fn admitted(
 }
 
 // A change that was held back. Here `hold.waits_for` is a position in the batch, as `number` is.
-internal data Held { number: Size, hold: Hold }
+internal data Held { number: Size, hold: Hold, is_about_target: Bool = false }
 
 internal fn Replay.new() -> Replay { Replay {} }
 
@@ -320,7 +322,8 @@ fn Replay.try_waiting(edit self, edit volume: Volume) -> List<Held> {
       needs_next =
         obstacle.reason is :moved and change.is_after_move() and numbers.get(i + 1) == next
       waits_for = if needs_next { next } else { hold.waits_for.map(other => numbers[other]) }
-      held.push(Held { number: numbers[i], hold: Hold { obstacle, waits_for } })
+      is_about_target = blames_target(volume, change, obstacle)
+      held.push(Held { number: numbers[i], hold: Hold { obstacle, waits_for }, is_about_target })
     }
 
     spec last = volume

@@ -149,6 +149,7 @@ test "a held move's words are about the file that's in its way" (seed: u64) {
       }
 
       expect "{it}".contains("the file that it was to replace") == is_about_target
+      expect it.is_about_target == is_about_target
     }
   }
 }
