@@ -1,10 +1,11 @@
 // What it costs to add or remove a line of a table whose lines look alike.
 
 import logbook { Operation }
+import random
 import ./cruise { Cruise }
 import ./voyage { voyage }
 
-type Way = in_place | temporary | after_copy | after_rename
+type Way = in_place | temporary | after_copy | after_rename | overwriting | overwriting_a_copy
 
 // Returns the operations that save "list".
 fn saving(way: Way, text: [u8]) -> List<Operation> {
@@ -13,6 +14,13 @@ fn saving(way: Way, text: [u8]) -> List<Operation> {
     :temporary => [:save("tmp", text), :rename("tmp", "list")]
     :after_copy => [:copy("list", "list.bak"), :save("list", text)]
     :after_rename => [:rename("list", "list.bak"), :save("list", text)]
+    :overwriting => [:write("list", 0, text), :resize("list", text.size)]
+    :overwriting_a_copy => [
+      :copy("list", "tmp"),
+      :resize("tmp", text.size),
+      :write("tmp", 0, text),
+      :rename("tmp", "list"),
+    ]
   }
 }
 
@@ -41,4 +49,59 @@ test "a line that's taken out of a passenger list, or added to it, costs little"
 test "so does one that's taken out of a list of padded lines" {
   before = List.filled_by(25_000, n => "cabin {n.zero_pad(5)}".pad_end(39) + "\n")
   expect cost_at_sea(before, before[..12_500] + before[12_501..], each(Way.all)) < 200
+}
+
+// Lines differ by a number, or else a few or many of them have a mark.
+data Layout { width: Int, column: Int, padding: Text, marked: F64? }
+
+fn Layout.line(self, edit rng: random.Rng, n: Int) -> Text {
+  field: Text = if @marked is some(share) {
+    if rng.chance(share) { "taken" } else { "empty" }
+  } else {
+    n.zero_pad(5)
+  }
+
+  "{@padding.repeat(@column)}{field}{@padding.repeat(@width - @column - 6)}\n"
+}
+
+fn any_layout(edit rng: random.Rng) -> Layout {
+  width = if rng.chance(0.3) { 8 << rng.below(8) } else { 6 + rng.below(120) }
+  marks: List<F64?> = [none, none, none, 0.5, 0.1, 0.005, 0.0]
+  Layout {
+    width,
+    column: rng.below(width - 5),
+    padding: if rng.chance(0.8) { " " } else { "\0" },
+    marked: marks[rng.below(marks.size)],
+  }
+}
+
+test "in any table, a few lines cost about themselves, however and wherever it's saved" (
+  seed: u64,
+) {
+  var rng = random.new(seed)
+  layout = any_layout(edit rng)
+  var lines = List.filled_by(400_000 / layout.width, n => layout.line(edit rng, n))
+  var cruise = launched_with(lines.join(""))
+  changes = if rng.chance(0.5) { 1 } else { 2 + rng.below(4) }
+  for _ in 0..changes {
+    at = rng.below(lines.size)
+    if rng.chance(0.5) {
+      _ = lines.remove(at)
+    } else {
+      lines.insert(at, layout.line(edit rng, 99_999))
+    }
+  }
+
+  (text, way) = (lines.join(""), Way.all[rng.below(Way.all.size)])
+
+  // A catch-up may bring a backup save whole.
+  if way is not :after_copy | :after_rename and rng.chance(0.4) {
+    cruise.ashore(saving(way, text))
+    cruise.catch_up()
+  } else {
+    cruise.at_sea(saving(way, text))
+  }
+
+  _ = cruise.replay_cost()
+  expect cruise.cost_since(0) < 150 + changes * layout.width + (changes - 1) * 400
 }
