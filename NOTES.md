@@ -32,6 +32,7 @@
     a copy of what only a refresh brought, and the limits under "Copies" below.
 14. A file that I wrote during a fetch can't be renamed over a change that the same catch-up brought,
     until I save it again or catch up or refresh again.
+15. Adding or removing a line of a large table costs about that line, however alike the lines are.
 
 ## Other rules
 - Both ends live in memory, and nothing survives a restart. An "interrupted replay" means a link that
@@ -41,6 +42,8 @@
 - Paths use `/`. Extra slashes mean nothing, `.` and `..` are refused, and names are compared exactly.
 - A rename may replace a file with a file, and nothing else. Only an empty folder can be removed.
 - A file can have up to 2^56 bytes. A gap reads as zeros, and takes no memory or transfer.
+- At sea, each written range of a file is matched by itself. So for rule 15, a program that moves a table's
+  lines with many separate small writes, and leaves out the bytes between them, pays for each write.
 - Conflicts are about whole files, so edits to different ranges of one file aren't merged.
 - Any `write` or `resize` ashore counts as a change, even if it's later undone. Saving the same bytes
   doesn't. At sea, edits that cancel out aren't sent.

@@ -127,8 +127,8 @@ last had, even of a file that has been removed, until that ship catches up. A re
   state, and the ranges written since. Overwritten ranges merge, a chain of renames becomes one, and
   what's made and then removed drops out.
 - **A replay** seals the log into a batch of changes (plan.stet). A file that was saved whole is
-  matched against its earlier bytes, so only what's new is sent (reuse.stet). The office can keep
-  working, in a new log.
+  matched against its earlier bytes, so only what's new is sent, even in a table whose lines look alike
+  (finder.stet). The office can keep working, in a new log.
 - **A copy or a backup save** *borrows* a file that both ends remember, and is sent as a patch of that. The
   ship notes where each file's bytes may be from (origins.stet), and sends the shortest patch
   (cheapest.stet). If it has to ask for a file, a batch of questions goes first (loans.stet).
@@ -269,7 +269,7 @@ The rules:
 - What's put off, and how it's listed. Brute force finds no group of it that could have gone in.
 - A catch-up ends the holds on later edits, except for a file that's put off.
 - Both ends agree on what the ship has, and that record doesn't grow with each save of a file.
-- Transfers are small, in both directions.
+- Transfers are small, in both directions, even for a line of a table whose lines look alike.
 - Copies and backup saves are cheap, with six kinds of editor, after a conflict, during a fetch and after
   a refresh. In random voyages, copies give the same trees and conflicts as saves of the same bytes.
 

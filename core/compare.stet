@@ -1,16 +1,12 @@
 // Finds the patch between two files by comparing them, since the shore keeps no log of its edits.
 
-import ./contents { Contents, page_size }
-import ./landmarks { landmarks, landmarks_in }
+import ./contents { Contents, worth_reading }
+import ./finder { Finder }
 import ./patch { Patch, Piece, max_reused }
 import ./ranges { Ranges }
-import ./reuse { Index, Match, common_length }
 
 // About how many bytes it takes to start another piece.
 const piece_cost = 8
-
-// A run this long is more than a line or two that happen to look alike.
-const long_match = 512
 
 // A patch that's being written. Its pieces go over the bytes `beneath`, and end at `done`.
 type Draft { beneath: Contents, pieces: List<Piece> = [], done: Int = 0 }
@@ -24,12 +20,11 @@ internal fn compare(basis: Contents, after: Contents) -> Patch {
   kept = worth_keeping(basis, after, pages)
   var draft = Draft { beneath: Patch { kept, size: after.size, pieces: [] }.applied_to(basis) }
 
-  index = Index.of(basis, stored.map(page => (page, page + basis.stored_from(page).size)))
-  offsets = landmarks_in(basis)
+  var finder = Finder.of(basis)
   for (start, end) in unequal_pages(draft.beneath, after, pages) {
     bytes = after.slice(start, end)
     var at = 0
-    for run in matches(basis, index, long_matches(basis, offsets, bytes), bytes, start) {
+    for run in finder.matches(basis, bytes, start, after.size) {
       draft.write(start + at, bytes[at..run.at])
       draft.reuse(start + run.at, run.from, run.length, kept)
       at = run.at + run.length
@@ -64,58 +59,21 @@ fn zeroed(was: [u8], now: [u8]) -> Int {
   count
 }
 
-// Returns ranges that cover all that differs between two files of the same size.
+// Returns ranges that cover all that differs between two files of the same size. One only ends at a
+// gap, since lines that have shifted can leave a page as it was, and a run should go on through it.
 fn unequal_pages(a: Contents, b: Contents, pages: [Int]) -> List<(Int, Int)> {
-  var ranges = Ranges.empty()
+  var ranges = Ranges.empty(), start: Int? = none, end = 0
   for page in pages {
     (one, other) = (a.stored_from(page), b.stored_from(page))
-    if one == other { continue }
-
-    // Whole pages join up into long matches, but one that's mostly a gap isn't worth reading.
-    used = max(one.size, other.size)
-    length = if used > page_size / 8 { page_size } else { used }
-    ranges.add(page, min(page + length, b.size))
+    if page > end { start = none }
+    end = min(page + worth_reading(max(one.size, other.size)), b.size)
+    if one != other {
+      ranges.add(start else page, end)
+      start = page
+    }
   }
 
   ranges.list()
-}
-
-// Returns the long runs that the basis has too. These are found first, since in a table whose lines
-// look alike, the index would go on matching each line with a part of the wrong one.
-fn long_matches(basis: Contents, offsets: Map<u64, Size>, bytes: [u8]) -> List<Match> {
-  var found = List<Match>(), unmatched = 0
-  if basis.size < long_match { return found }
-  for mark in landmarks(bytes) {
-    if mark.at < unmatched { continue }
-    var at = mark.at, from = offsets.get(mark.hash) else continue
-    end = at + common_length(basis, from, bytes[at..])
-    if end - at < long_match { continue }
-    while at > unmatched and from > 0 and common_length(basis, from - 1, bytes[at - 1..at]) == 1 {
-      (at, from) = (at - 1, from - 1)
-    }
-
-    found.push(Match { at, from, length: end - at })
-    unmatched = end
-  }
-
-  found
-}
-
-// Returns the long matches, with the index's between them. The bytes are at `offset` in their file.
-fn matches(basis: Contents, index: Index, long: [Match], bytes: [u8], offset: Size) -> List<Match> {
-  var found = List<Match>(), at = 0, from: Int = offset
-  for i in 0..=long.size {
-    end = long.get(i)?.at else bytes.size
-    for run in index.matches(basis, bytes[at..end], from) {
-      found.push(Match { ..run, at: at + run.at })
-    }
-
-    next = long.get(i) else break
-    found.push(next)
-    (at, from) = (next.at + next.length, next.from + next.length)
-  }
-
-  found
 }
 
 // Adds the bytes that differ from those beneath them, which leaves out a gap's zeros.

@@ -1,4 +1,5 @@
 import random
+import ./contents { page_size }
 import ./wire { put_patch }
 import ../tests/cruise { noise }
 

@@ -103,6 +103,12 @@ internal fn Contents.stored_offsets(self) -> List<Int> {
   @pages.map((number, _) => number * page_size).sorted()
 }
 
+// Returns how much of a page is worth reading, if it stores this many bytes. Whole pages join up
+// into long runs, but one that's mostly a gap isn't worth it.
+internal fn worth_reading(stored: Size) -> Size {
+  if stored > page_size / 8 { page_size } else { stored }
+}
+
 // Overwrites the bytes at `offset`. If that's past the end, the gap reads as zeros.
 internal fn Contents.write(edit self, offset: Size, bytes: [u8]) {
   require bytes.size <= max_file_size - offset

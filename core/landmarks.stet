@@ -7,9 +7,9 @@ import ./reuse { hash_at, min_match }
 // Of each this many offsets, the one whose bytes have the lowest hash is a landmark.
 const spacing = 256
 
-internal data Landmark { hash: u64, at: Int }
+data Landmark { hash: u64, at: Int }
 
-internal fn landmarks(bytes: [u8]) -> List<Landmark> {
+fn landmarks(bytes: [u8]) -> List<Landmark> {
   var found = List<Landmark>()
   end = bytes.size - min_match + 1
   for start in 0..end by spacing {

@@ -2,9 +2,9 @@
 
 part proofs/patch
 
-import ./contents { Contents, page_size }
+import ./contents { Contents }
+import ./finder { Finder }
 import ./log { Edits }
-import ./reuse { Index }
 import ./volume { Id }
 
 // Keep the first `kept` bytes of the basis, extend them with zeros to `size`, and write the pieces.
@@ -77,8 +77,7 @@ internal fn Patch.between(basis: Contents, after: Contents, edits: Edits) -> Pat
   claim result.rebuilds(basis, after) and result.loan is none
 
   written = edits.written.list()
-  index = Index.of(basis, displaced(basis, edits.kept, written))
-  var pieces = List<Piece>(), done = 0
+  var finder = Finder.of_displaced(basis, edits.kept, written), pieces = List<Piece>(), done = 0
   for i, (start, end) in written {
     invariant done == (if i == 0 { 0 } else { written[i - 1].1 })
       and done == end_of(pieces)
@@ -86,7 +85,7 @@ internal fn Patch.between(basis: Contents, after: Contents, edits: Edits) -> Pat
     invariant rebuild_up_to(basis, after, edits.kept, pieces, done)
 
     var bytes = after.slice(start, end), gap = start - done, at = 0
-    runs = index.matches(basis, bytes, start)
+    runs = finder.matches(basis, bytes, start, after.size)
     for j, run in runs {
       invariant 0 <= at <= (runs.get(j)?.at else bytes.size) and (gap == 0 or at == 0)
       invariant end_of(pieces) + gap == start + at
@@ -115,20 +114,6 @@ internal fn Patch.between(basis: Contents, after: Contents, edits: Edits) -> Pat
   }
 
   Patch { kept: edits.kept, size: after.size, pieces }
-}
-
-// Returns the ranges of the basis that were overwritten or cut off. Looking only there keeps a
-// small edit to a large file cheap.
-fn displaced(basis: Contents, kept: Size, written: [(Int, Int)]) -> List<(Int, Int)> {
-  var ranges =
-    written.filter_map(((start, end)) => if start < kept { (start, min(end, kept)) } else { none })
-  if kept < basis.size {
-    for page in basis.stored_offsets() {
-      if page + page_size > kept { ranges.push((max(page, kept), page + page_size)) }
-    }
-  }
-
-  ranges
 }
 
 // Returns the patch that makes a file from an empty one.

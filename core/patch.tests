@@ -1,4 +1,5 @@
 import random
+import ./contents { page_size }
 import ./ranges { Ranges }
 
 type Offset = Int where 0 <= it <= 200

@@ -20,8 +20,14 @@ const tag_bits: u64 = 0xff00_0000_0000_0000
 // `length` of the new bytes, from `at` on, are the same as the basis has from `from` on.
 internal data Match { at: Int, from: Int, length: Int }
 
+internal fn Match.end(self) -> Int { @at + @length }
+
 internal spec fn is_match(run: Match, basis: Contents, bytes: [u8]) -> Bool {
-  0 <= run.at < run.at + run.length <= bytes.size
+  run.length > 0 and is_same(run, basis, bytes)
+}
+
+internal spec fn is_same(run: Match, basis: Contents, bytes: [u8]) -> Bool {
+  0 <= run.at <= run.at + run.length <= bytes.size
     and 0 <= run.from <= basis.size - run.length
     and basis.has_at(run.from, bytes[run.at..run.at + run.length])
 }
@@ -87,19 +93,36 @@ internal fn Index.matches(self, basis: Contents, bytes: [u8], offset: Size) -> L
       continue
     }
 
-    while at > unmatched and from > 0 and common_length(basis, from - 1, bytes[at - 1..at]) == 1 {
-      invariant unmatched <= at and is_match(Match { at, from, length }, basis, bytes)
-
-      (at, from, length) = (at - 1, from - 1, length + 1)
-    }
-
-    found.push(Match { at, from, length })
+    found.push(extended_back(Match { at, from, length }, basis, bytes, unmatched))
     shift = from - at
     at += length
     unmatched = at
   }
 
   found
+}
+
+// Returns a match with all that's the same just before it, as far back as `limit`. It may be empty.
+internal fn extended_back(run: Match, basis: Contents, bytes: [u8], limit: Int) -> Match {
+  proved require 0 <= limit <= run.at and is_same(run, basis, bytes)
+  claim limit <= result.at <= run.at and is_same(result, basis, bytes)
+  claim result.at + result.length == run.at + run.length
+
+  var longer = run, step = 1
+  while step > 0 {
+    invariant limit <= longer.at <= run.at and is_same(longer, basis, bytes)
+    invariant longer.at + longer.length == run.at + run.length
+
+    (at, from) = (longer.at - step, longer.from - step)
+    if at >= limit and from >= 0 and common_length(basis, from, bytes[at..longer.at]) == step {
+      longer = Match { at, from, length: longer.length + step }
+      step *= 2
+    } else {
+      step /= 2
+    }
+  }
+
+  longer
 }
 
 fn Index.candidate(self, hash: u64) -> Size? {
