@@ -3,7 +3,10 @@
 import logbook { Ship, Shore }
 import random
 
-fn main() { rotated_log() }
+fn main() {
+  cleared_backups()
+  rotated_log()
+}
 
 fn launched(size: Int, copies: Int, edit rng: random.Rng) -> (Ship, Shore) {
   var shore = Shore.new("office")
@@ -37,4 +40,13 @@ fn rotated_log() {
   }
 
   expect_quick("500 small logs after a large one", edit ship, edit shore, 62_000)
+}
+
+fn cleared_backups() {
+  var rng = random.new(2)
+  var (ship, shore) = launched(10_000_000, 500, edit rng)
+  for n in 0..500 { shore.apply(:remove("day{n}")) }
+  shore.apply(:save("note", "Done"))
+  ship.catch_up()
+  expect_quick("a note after 500 large copies were removed", edit ship, edit shore, 2000)
 }
