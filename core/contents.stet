@@ -4,6 +4,8 @@
 // table of pages and the pages that it touches. That lets the log remember what a file held before
 // its first edit at almost no cost. Zeros that nobody wrote take no memory.
 
+import splitmix
+
 internal const page_size = 4096
 internal const max_file_size = 1 << 56
 
@@ -11,9 +13,18 @@ internal const max_file_size = 1 << 56
 // stored alike, and == compares what the files hold.
 type Page = Frozen<List<u8>>
 
-pub type Contents { pub readonly size: Size, pages: Frozen<Map<Int, Page>> }
+// `digest` is the sum of a hash of each word and its offset, so an edit only hashes what it
+// touches.
+pub type Contents { pub readonly size: Size, digest: u64 = 0, pages: Frozen<Map<Int, Page>> }
   claim are_pages(@pages.value)
   claim every at: Size { at < @size or byte_in(@pages.value, at) == 0 }
+
+// Files with the same bytes have the same fingerprint, and others almost never do.
+internal data Fingerprint { size: Size, digest: u64 }
+
+internal fn Contents.fingerprint(self) -> Fingerprint {
+  Fingerprint { size: @size, digest: @digest }
+}
 
 // Returns a file's byte at an offset. Past its end, that's a zero.
 internal spec fn Contents.byte(self, at: Int) -> u8 { byte_in(@pages.value, at) }
@@ -99,8 +110,39 @@ internal fn Contents.stored_from(self, offset: Int) -> [u8] {
 }
 
 // Returns the offset of each page that isn't all zeros, in order.
-internal fn Contents.stored_offsets(self) -> List<Int> {
-  @pages.map((number, _) => number * page_size).sorted()
+internal fn Contents.stored_offsets(self) -> List<Int> { @stored_between(0, @size) }
+
+// The same, for the pages that overlap a range.
+internal fn Contents.stored_between(self, start: Size, end: Size) -> List<Int> {
+  (first, last) = (start / page_size, end.ceil_div(page_size))
+  numbers = if last - first < @pages.size {
+    List.filled_by(max(last - first, 0), i => first + i).filter(number => @pages.has(number))
+  } else {
+    @pages.keys().filter(number => first <= number < last).sorted()
+  }
+
+  numbers.map(number => number * page_size)
+}
+
+// Returns what the words that overlap a range add to the digest.
+fn Contents.digest_between(self, start: Size, end: Size) -> u64 {
+  var sum: u64 = 0, at = start - start % 8
+  while at < end {
+    stored = @stored_from(at).first_items((end - at).round_up(8))
+    whole = stored.size - stored.size % 8
+    for i in 0..whole by 8 { sum = sum +% word_hash(stored.load_le64(i), at + i) }
+    var rest: u64 = 0
+    for byte in reverse stored[whole..] { rest = (rest <<% 8) | u64(byte) }
+    sum = sum +% word_hash(rest, at + whole)
+    at += page_size - at % page_size
+  }
+
+  sum
+}
+
+// Zeros add nothing, so a gap needn't be read.
+fn word_hash(word: u64, offset: Int) -> u64 {
+  if word == 0 { 0 } else { splitmix.mix(word +% u64(offset) *% splitmix.increment) }
 }
 
 // Returns how much of a page is worth reading, if it stores this many bytes. Whole pages join up
@@ -118,7 +160,9 @@ internal fn Contents.write(edit self, offset: Size, bytes: [u8]) {
   }
 
   if bytes.is_empty() { return }
-  @size = max(@size, offset + bytes.size)
+  end = offset + bytes.size
+  lost = @digest_between(offset, end)
+  @size = max(@size, end)
   @pages.edit_value(pages => {
     var done = 0
     while done < bytes.size {
@@ -128,6 +172,8 @@ internal fn Contents.write(edit self, offset: Size, bytes: [u8]) {
       done += part.size
     }
   })
+
+  @digest = @digest -% lost +% @digest_between(offset, end)
 }
 
 // Cuts the file short, or extends it with zeros.
@@ -138,8 +184,20 @@ internal fn Contents.resize(edit self, size: Size) {
   }
 
   end = @size
-  if size < end { @pages.edit_value(pages => cut_pages(edit pages, size, end)) }
-  @size = size
+  if size >= end {
+    @size = size
+  } else if size < @pages.size * page_size / 8 {
+    self = Contents.of(@slice(0, size))  // That's quicker than going over all that's cut off.
+  } else {
+    var lost: u64 = 0
+    for page in @stored_between(size, end) {
+      lost = lost +% @digest_between(max(page, size), page + page_size)
+    }
+
+    @pages.edit_value(pages => cut_pages(edit pages, size, end))
+    @size = size
+    @digest = @digest -% lost +% @digest_between(size, size + 1)
+  }
 }
 
 fn write_in_page(edit pages: Map<Int, Page>, offset: Size, part: [u8]) {

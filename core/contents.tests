@@ -34,6 +34,7 @@ test "contents behave like a plain list of bytes" (edits: List<Edit>, from: Spot
 
   expect contents.bytes() == plain
   expect contents == Contents.of(plain)
+  expect contents.fingerprint() == Contents.of(plain).fingerprint()
   end = min(to.offset(), plain.size)
   start = min(from.offset(), end)
   expect contents.slice(start, end) == plain[start..end]
@@ -53,4 +54,18 @@ test "a gap takes no memory" {
   expect contents.slice(max_file_size - 6, max_file_size) == "\0stern".bytes
   contents.resize(2)
   expect contents == Contents.of("bo")
+}
+
+test "a byte that's changed or moved, or a zero that's added, changes the fingerprint" {
+  var seen = Set<Fingerprint>()
+  for size in [page_size + 20, page_size + 21] {
+    for at in 0..page_size + 20 {
+      for byte in [u8(1), u8(128)] {
+        var contents = Contents.empty()
+        contents.resize(size)
+        contents.write(at, [byte])
+        expect seen.add(contents.fingerprint())
+      }
+    }
+  }
 }
