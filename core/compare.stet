@@ -11,16 +11,14 @@ const piece_cost = 8
 // A patch that's being written. Its pieces go over the bytes `beneath`, and end at `done`.
 type Draft { beneath: Contents, pieces: List<Piece> = [], done: Int = 0 }
 
-internal fn compare(basis: Contents, after: Contents) -> Patch {
+internal fn compare(basis: Contents, after: Contents, edit finder: Finder) -> Patch {
   claim result.loan is none
 
-  stored = basis.stored_offsets()
-  var pages = (stored + after.stored_offsets()).filter(page => page < after.size).sorted()
+  var pages = (basis.stored_between(0, after.size) + after.stored_offsets()).sorted()
   pages.dedup()
   kept = worth_keeping(basis, after, pages)
   var draft = Draft { beneath: Patch { kept, size: after.size, pieces: [] }.applied_to(basis) }
 
-  var finder = Finder.of(basis)
   for (start, end) in unequal_pages(draft.beneath, after, pages) {
     bytes = after.slice(start, end)
     var at = 0

@@ -5,7 +5,8 @@ import ../tests/cruise { noise }
 
 // Checks the patch between two files, and returns its size on the link.
 fn cost(basis: Contents, after: Contents) -> Int {
-  patch = compare(basis, after)
+  var finder = Finder.of(basis)
+  patch = compare(basis, after, edit finder)
   expect patch.applied_to(basis) == after
   var out = List<u8>()
   put_patch(edit out, patch)

@@ -109,6 +109,14 @@ internal fn Contents.stored_from(self, offset: Int) -> [u8] {
   page.value[min(offset % page_size, page.size)..]
 }
 
+// Returns about how many of its bytes aren't in a gap.
+internal fn Contents.stored_size(self) -> Int { @pages.size * page_size }
+
+// Whether it stores well over twice as much as another file.
+internal fn Contents.dwarfs(self, other: Contents) -> Bool {
+  @pages.size > 2 * other.pages.size + 2
+}
+
 // Returns the offset of each page that isn't all zeros, in order.
 internal fn Contents.stored_offsets(self) -> List<Int> { @stored_between(0, @size) }
 
@@ -186,7 +194,7 @@ internal fn Contents.resize(edit self, size: Size) {
   end = @size
   if size >= end {
     @size = size
-  } else if size < @pages.size * page_size / 8 {
+  } else if size < @stored_size() / 8 {
     self = Contents.of(@slice(0, size))  // That's quicker than going over all that's cut off.
   } else {
     var lost: u64 = 0

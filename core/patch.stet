@@ -72,12 +72,17 @@ spec fn Source.byte(self, basis: Contents, at: Int) -> u8? {
 }
 
 // Returns the patch for a file that was `basis`, and became `after` by these edits.
-internal fn Patch.between(basis: Contents, after: Contents, edits: Edits) -> Patch {
+internal fn Patch.between(
+  basis: Contents,
+  after: Contents,
+  edits: Edits,
+  edit finder: Finder,
+) -> Patch {
   proved require edits.explain(basis, after)
   claim result.rebuilds(basis, after) and result.loan is none
 
   written = edits.written.list()
-  var finder = Finder.of_displaced(basis, edits.kept, written), pieces = List<Piece>(), done = 0
+  var pieces = List<Piece>(), done = 0
   for i, (start, end) in written {
     invariant done == (if i == 0 { 0 } else { written[i - 1].1 })
       and done == end_of(pieces)

@@ -21,7 +21,8 @@ fn edited(basis: Contents, changes: [Edit]) -> (Contents, Patch) {
     }
   }
 
-  (after, Patch.between(basis, after, edits))
+  var finder = Finder.of_displaced(basis, edits.kept, edits.written.list())
+  (after, Patch.between(basis, after, edits, edit finder))
 }
 
 test "a patch turns its basis into the edited file" (first: List<u8>, changes: List<Edit>) {

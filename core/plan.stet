@@ -7,6 +7,7 @@ import ./cheapest { Offer, Offers, patch_for }
 import ./contents { Contents }
 import ./diff { is_diff, is_faithful, is_in_place, is_removed, is_seen, is_up_to_date, may_precede }
 import ./log { Earlier, Entry, Log, is_tracked }
+import ./patcher { Patcher }
 import ./tree { is_tree }
 import ./unsettled { Unsettled }
 import ./volume { Id, Place, Version, Volume, path_by }
@@ -37,9 +38,9 @@ internal fn plan(
   proved require log.tracks(volume) and is_tree(log.base) and is_tree(volume)
   claim is_diff(log.base, volume, result.map(it => it.change))
 
-  var rest = relocations(log, volume, offers)
+  var patcher = Patcher.new(), rest = relocations(log, volume, offers, edit patcher)
   rest.sort_by(rank)
-  edits = rewrites(log, volume, unsettled, offers)
+  edits = rewrites(log, volume, unsettled, offers, edit patcher)
   spec parts = (edits, rest)
   planned = merged(edits, rest)
   proof make_a_diff(log.base, volume, parts.0, parts.1, planned)
@@ -58,7 +59,13 @@ fn merged(take edits: List<Planned>, take rest: List<Planned>) -> List<Planned> 
   planned
 }
 
-fn rewrites(log: Log, volume: Volume, unsettled: Unsettled, offers: Offers) -> List<Planned> {
+fn rewrites(
+  log: Log,
+  volume: Volume,
+  unsettled: Unsettled,
+  offers: Offers,
+  edit patcher: Patcher,
+) -> List<Planned> {
   proved require log.tracks(volume) and is_tree(log.base) and is_tree(volume)
   claim rewrite_all(log.base, volume, result)
   claim every it in result {
@@ -88,7 +95,7 @@ fn rewrites(log: Log, volume: Volume, unsettled: Unsettled, offers: Offers) -> L
       moved_to = if node.place == earlier.place { none } else { node.place }
       is_after_move = moved_to is not none and entry.left_with != node.version
       tie = unsettled.tie(id, earlier.version, is_after_move)
-      patch = patch_for(basis, after, edits, offers_for(offers, id, id))
+      patch = patch_for(basis, after, edits, offers_for(offers, id, id), edit patcher)
       change = Change.rewrite(seen(id, earlier), moved_to, tie, node.version, patch)
       prove is_faithful(log.base, volume, change)
       path = volume.path(id)
@@ -101,7 +108,7 @@ fn rewrites(log: Log, volume: Volume, unsettled: Unsettled, offers: Offers) -> L
 }
 
 // Returns the changes that make, move or remove something.
-fn relocations(log: Log, volume: Volume, offers: Offers) -> List<Planned> {
+fn relocations(log: Log, volume: Volume, offers: Offers, edit patcher: Patcher) -> List<Planned> {
   proved require log.tracks(volume) and is_tree(log.base) and is_tree(volume)
   claim relocate_all(log.base, volume, result)
 
@@ -122,7 +129,7 @@ fn relocations(log: Log, volume: Volume, offers: Offers) -> List<Planned> {
     node = volume.node(id) else continue
     if entry.earlier?.place == node.place { continue }
     replaces = if node.kind() is :file { vacated.swap_remove(node.place) } else { none }
-    planned.push(placement(log, volume, offers, id, replaces))
+    planned.push(placement(log, volume, offers, id, replaces, edit patcher))
   }
 
   spec placed = planned
@@ -149,7 +156,14 @@ fn relocations(log: Log, volume: Volume, offers: Offers) -> List<Planned> {
 }
 
 // Returns the change that puts a node where it is now.
-fn placement(log: Log, volume: Volume, offers: Offers, id: Id, replaces: Seen?) -> Planned {
+fn placement(
+  log: Log,
+  volume: Volume,
+  offers: Offers,
+  id: Id,
+  replaces: Seen?,
+  edit patcher: Patcher,
+) -> Planned {
   proved require log.tracks(volume) and is_tree(log.base) and is_tree(volume)
   proved require not is_in_place(log.base, volume, id)
   proved require if replaces is some(victim) {
@@ -173,7 +187,7 @@ fn placement(log: Log, volume: Volume, offers: Offers, id: Id, replaces: Seen?) 
   ours = node.contents()
   path = volume.path(id)
   earlier = entry.earlier else return Planned {
-    change: creation(log, volume, offers, id, replaces),
+    change: creation(log, volume, offers, id, replaces, edit patcher),
     note: Note { id, attempt: :create, path, ours },
   }
 
@@ -220,7 +234,14 @@ fn removed_files(log: Log, volume: Volume) -> Map<Place, Seen> {
   removed
 }
 
-fn creation(log: Log, volume: Volume, offers: Offers, id: Id, replaces: Seen?) -> Change {
+fn creation(
+  log: Log,
+  volume: Volume,
+  offers: Offers,
+  id: Id,
+  replaces: Seen?,
+  edit patcher: Patcher,
+) -> Change {
   proved require log.tracks(volume) and log.base.state(id) is none
 
   node = volume.existing(id)
@@ -232,7 +253,7 @@ fn creation(log: Log, volume: Volume, offers: Offers, id: Id, replaces: Seen?) -
     Contents.empty()
   }
 
-  patch = patch_for(basis, after, edits, offers_for(offers, id, replaces?.id))
+  patch = patch_for(basis, after, edits, offers_for(offers, id, replaces?.id), edit patcher)
   :make_file(id, node.place, replaces, node.version, patch)
 }
 

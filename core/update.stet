@@ -8,8 +8,8 @@
 import cursor { Cursor }
 import ./baseline { Baseline, Basis, Shelf }
 import ./bases { Bases }
-import ./compare { compare }
 import ./contents { Contents }
+import ./patcher { Patcher, is_outdone }
 import ./states { States }
 import ./volume { State, Volume }
 import ./wire {
@@ -23,7 +23,7 @@ internal fn write_update(baseline: Baseline, volume: Volume) -> List<u8> {
   put_size(edit out, gone.size)
   for id in gone { put_stamp(edit out, id) }
 
-  var bases = Bases.of(baseline, volume)
+  var bases = Bases.of(baseline, volume), patcher = Patcher.new()
   for id in volume.ids() {
     node = volume.existing(id)
     known = baseline.nodes.get(id)
@@ -37,7 +37,9 @@ internal fn write_update(baseline: Baseline, volume: Volume) -> List<u8> {
     put_stamp(edit out, node.version)
     put_flag(edit out, node.kind() is :file)
     if node.body is :file(contents) {
-      out.extend(shortest(baseline, bases.for_file(id, node.place, contents), contents))
+      out.extend(
+        shortest(baseline, bases.for_file(id, node.place, contents), contents, edit patcher)
+      )
     }
   }
 
@@ -45,13 +47,18 @@ internal fn write_update(baseline: Baseline, volume: Volume) -> List<u8> {
 }
 
 // Returns the shortest way to send a file, as one of these bases and a patch.
-fn shortest(baseline: Baseline, bases: [Basis], file: Contents) -> List<u8> {
+fn shortest(baseline: Baseline, bases: [Basis], file: Contents, edit patcher: Patcher) -> List<u8> {
+  starts = bases.map(it => (it, baseline.contents(it) else panic("it's in the baseline")))
   var best = List<u8>()
-  for basis in bases {
+  for (basis, start) in starts.sorted_by(it => file.dwarfs(it.1)) {
+    if not best.is_empty() and is_outdone(start, file, best.size) { continue }
     var out = List<u8>()
     put_basis(edit out, basis)
-    put_patch(edit out, compare(baseline.contents(basis) else panic("it's in the baseline"), file))
-    if best.is_empty() or out.size < best.size { best = out }
+    priced = patcher.patch(start, file)
+    if best.is_empty() or out.size + priced.cost < best.size {
+      put_patch(edit out, priced.patch)
+      best = out
+    }
   }
 
   best
