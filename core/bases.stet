@@ -5,7 +5,7 @@
 // their places and by their bytes.
 
 import ./baseline { Baseline, Basis }
-import ./contents { Contents }
+import ./contents { Contents, Fingerprint }
 import ./landmarks { landmarks_in }
 import ./volume { Id, Place, Volume }
 
@@ -20,6 +20,8 @@ internal type Bases {
   gone: List<Basis> = [],
   gone_from: Map<Place, Basis> = Map(),
   owners: Map<u64, Owner>? = none,
+  // The answers so far of `most_like`, so that a file's copies aren't read again.
+  likest: Map<Fingerprint, Basis?> = Map(),
 }
 
 internal fn Bases.of(baseline: Baseline, volume: Volume) -> Bases {
@@ -61,22 +63,30 @@ internal fn Bases.for_file(edit self, id: Id, place: Place, file: Contents) -> L
 // Returns the file that's gone and has the most of this one's landmarks. Those that several have,
 // such as a letterhead's, only break a tie.
 fn Bases.most_like(edit self, file: Contents) -> Basis? {
+  if @likest.get(file.fingerprint()) is some(known) { return known }
+  landmarks = landmarks_in(file)
+  if landmarks.is_empty() { return none }
   if @owners is none { @owners = owners_among(@baseline, @gone) }
   owners = @owners else panic("they were just found")
   var votes = Map<Size, (Int, Int)>()
-  for hash, _ in landmarks_in(file) {
+  for hash, _ in landmarks {
     owner = owners.get(hash) else continue
     edit tally = votes.get_or_insert(owner.file, (0, 0))
     if owner.is_shared { tally.1 += 1 } else { tally.0 += 1 }
   }
 
-  @gone[try votes.keys().max_by(it => votes[it])]
+  found = votes.keys().max_by(it => votes[it]).map(it => @gone[it])
+  @likest[file.fingerprint()] = found
+  found
 }
 
+// Of files that have the same bytes, only the first is read.
 fn owners_among(baseline: Baseline, gone: [Basis]) -> Map<u64, Owner> {
-  var owners = Map<u64, Owner>()
+  var owners = Map<u64, Owner>(), seen = Set<Fingerprint>()
   for file, basis in gone {
-    for hash, _ in landmarks_in(baseline.contents(basis) else panic("it's in the baseline")) {
+    contents = baseline.contents(basis) else panic("it's in the baseline")
+    if not seen.add(contents.fingerprint()) { continue }
+    for hash, _ in landmarks_in(contents) {
       owners[hash] = Owner { file, is_shared: owners.has(hash) }
     }
   }
