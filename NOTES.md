@@ -33,6 +33,9 @@
 14. A file that I wrote during a fetch can't be renamed over a change that the same catch-up brought,
     until I save it again or catch up or refresh again.
 15. Adding or removing a line of a large table costs about that line, however alike the lines are.
+16. A large file doesn't add its own time again for each of many small files or plain copies, in a replay
+    or a catch-up. That leaves out a copy whose bytes cross the link, and a check of the file's table of
+    pages, which takes a millisecond or two for each copy of 250 MB.
 
 ## Other rules
 - Both ends live in memory, and nothing survives a restart. An "interrupted replay" means a link that

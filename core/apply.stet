@@ -3,6 +3,7 @@
 
 part proofs/apply
 
+import ./builder { Builder }
 import ./change { Change, Obstacle, basis, is_needed, is_sensible, spares_shore_work }
 import ./group { Hold }
 import ./tree {
@@ -150,6 +151,7 @@ internal fn apply_group(
   reserved: Map<Place, Id>,
   changes: [Change],
   holds: [Hold?],
+  edit builder: Builder,
 ) {
   proved require is_tree(volume) and can_go(volume, reserved, changes, holds)
   claim is_tree(volume)
@@ -192,7 +194,7 @@ internal fn apply_group(
     invariant holds.has(none) or identical(volume, was)
 
     spec last = volume
-    if holds[i] is none { prepare(edit volume, change) }
+    if holds[i] is none { prepare(edit volume, change, edit builder) }
     proof one_more_prepared(was, last, volume, changes, holds, i)
   }
 
@@ -217,7 +219,7 @@ internal fn apply_group(
 }
 
 // Makes or edits a change's node, and vacates the names that it gives up.
-fn prepare(edit volume: Volume, change: Change) {
+fn prepare(edit volume: Volume, change: Change, edit builder: Builder) {
   proved require is_sensible(change) and spares_shore_work(volume, change)
   claim was_prepared(old volume, volume, change)
 
@@ -225,10 +227,10 @@ fn prepare(edit volume: Volume, change: Change) {
     :make_folder(id, place) => volume.insert(id, Node { place, version: id, body: :folder(Map()) })
     :make_file(id, place, replaces, version, patch) => {
       start = basis(volume, replaces) else panic("the replaced file was checked")
-      volume.insert(id, Node { place, version, body: :file(patch.applied_to(start)) })
+      volume.insert(id, Node { place, version, body: :file(builder.apply(patch, start)) })
     }
     :rewrite(seen, _, _, version, patch) => {
-      volume.edit_file(seen.id, version, (edit it) => { it = patch.applied_to(it) })
+      volume.edit_file(seen.id, version, (edit it) => { it = builder.apply(patch, it) })
     }
     :move(id, _, _, _, _) => volume.detach(id)
     :remove(_) => {}

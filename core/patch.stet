@@ -14,7 +14,7 @@ internal data Patch { kept: Size, size: Size, pieces: List<Piece>, loan: Loan? =
 // A file of the baseline. Only its id crosses the link, since both ends have its bytes.
 internal data Loan { file: Id, contents: Contents }
 
-fn Patch.start(self, basis: Contents) -> read Contents {
+internal fn Patch.start(self, basis: Contents) -> read Contents {
   if @loan is some(loan) { loan.contents } else { basis }
 }
 

@@ -11,6 +11,7 @@ import ./apply {
   apply_group, can_go, is_member, one_closes_no_loop, spares_the_rest, took_effect,
   took_effect_alone,
 }
+import ./builder { Builder }
 import ./change {
   Change, Obstacle, blames_target, buries_edit, is_needed, is_unopposed, mismatch, needs,
 }
@@ -38,6 +39,7 @@ internal type Replay {
   reserved: Map<Place, Id> = Map(),
   // The files that had nothing against their tied edits but their place, when the batch ended.
   astray: Set<Id> = Set(),
+  builder: Builder = Builder.new(),
   // The batch so far, and the positions in it of the changes that have been applied.
   internal readonly offered: ProofOnly<List<Change>> = proof_only([]),
   internal readonly applied: ProofOnly<SpecSet<Size>> = proof_only(SpecSet<Size>()),
@@ -426,7 +428,7 @@ fn Replay.apply_together(
   claim spares_the_rest(old volume, volume, changes, holds)
   claim holds.has(none) or identical(volume, old volume)
 
-  apply_group(edit volume, @reserved, changes, holds)
+  apply_group(edit volume, @reserved, changes, holds, edit @builder)
   for i, change in changes {
     if holds[i] is not none { continue }
     @applied = proof_only(@applied.with_key(numbers[i]))

@@ -8,6 +8,7 @@
 import cursor { Cursor }
 import ./baseline { Baseline, Basis, Shelf }
 import ./bases { Bases }
+import ./builder { Builder }
 import ./contents { Contents }
 import ./patcher { Patcher, is_outdone }
 import ./states { States }
@@ -81,7 +82,7 @@ fn put_basis(edit out: List<u8>, basis: Basis) {
 
 // Returns all of the shore's nodes.
 internal fn read_update(bytes: [u8], baseline: Baseline) -> States fails Malformed {
-  var input = cursor.new(bytes), nodes = copy baseline.nodes
+  var input = cursor.new(bytes), nodes = copy baseline.nodes, builder = Builder.new()
   for _ in 0..get_size(edit input) { nodes.swap_remove(get_stamp(edit input)) }
 
   while not input.is_at_end() {
@@ -94,7 +95,8 @@ internal fn read_update(bytes: [u8], baseline: Baseline) -> States fails Malform
     }
 
     nodes[id] = if get_flag(edit input) {
-      State { place, version: get_stamp(edit input), contents: get_contents(edit input, baseline) }
+      version = get_stamp(edit input)
+      State { place, version, contents: get_contents(edit input, baseline, edit builder) }
     } else {
       State { ..(known else fail Malformed {}), place }
     }
@@ -103,12 +105,13 @@ internal fn read_update(bytes: [u8], baseline: Baseline) -> States fails Malform
   nodes
 }
 
-fn get_contents(edit input: Cursor, baseline: Baseline) -> Contents? fails Malformed {
+fn get_contents(edit input: Cursor, baseline: Baseline, edit builder: Builder) -> Contents?
+    fails Malformed {
   if not get_flag(edit input) { return none }
   basis = baseline.contents(get_basis(edit input)) else fail Malformed {}
   patch = get_patch(edit input)
   if not patch.fits(basis) { fail Malformed {} }
-  patch.applied_to(basis)
+  builder.apply(patch, basis)
 }
 
 fn get_basis(edit input: Cursor) -> Basis fails Malformed {

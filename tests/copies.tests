@@ -1,6 +1,7 @@
 // What a copy does. borrowing.tests has what it costs.
 
 import logbook { Backlog, Operation, PathError, Traffic }
+import random
 import ./cruise { Cruise }
 import ./voyage { Link, Outcome, replayed }
 
@@ -91,5 +92,27 @@ test "gaps stay gaps" {
     }
 
     cruise.at_sea([:copy("big", "list"), :copy("big", "bigger")])
+  }
+}
+
+test "copies that share a patch keep their own bytes, however they're then written" (seed: u64) {
+  var rng = random.new(seed), cruise = Cruise.new(:good)
+  cruise.at_sea([:save("menu", rng.bytes(10_000))])
+  for n in 0..8 { cruise.at_sea([:copy("menu", "{n}")]) }
+  cruise.catch_up()
+  for is_at_sea in [true, false] {
+    for _ in 0..12 {
+      (from, to, text) = ("{rng.below(8)}", "{rng.below(8)}", "{rng.below(2)}")
+      work: Operation = if rng.chance(0.6) {
+        :copy(from, to)
+      } else {
+        :write(to, 5000 * rng.below(3), text)
+      }
+
+      if is_at_sea { cruise.at_sea([work]) } else { cruise.ashore([work]) }
+    }
+
+    if not is_at_sea { cruise.ship.catch_up() }
+    _ = cruise.replay_cost()
   }
 }
