@@ -69,7 +69,21 @@ internal fn Baseline.loan(self, file: Id) -> Loan? {
 // Whether the baseline has the bytes that a change borrows, if there are any.
 internal spec fn Baseline.backs(self, change: Change) -> Bool {
   loan = change.loan() else return true
-  @nodes.get(loan.file)?.contents is some(file) and file.is_like(loan.contents)
+  @nodes.get(loan.file)?.contents is some(file)
+    and file.is_like(loan.contents)
+    and file.checksum() == loan.contents.checksum()
+}
+
+// Whether the baseline has other bytes than a change borrows, and yet they have the same checksum.
+internal spec fn Baseline.collides_with(self, change: Change) -> Bool {
+  loan = change.loan() else return false
+  @nodes.get(loan.file)?.contents is some(file)
+    and not file.is_like(loan.contents)
+    and file.checksum() == loan.contents.checksum()
+}
+
+internal spec fn Baseline.collides_with_none(self, changes: [Change]) -> Bool {
+  every change in changes { not @collides_with(change) }
 }
 
 internal spec fn Baseline.backs_all(self, changes: [Change]) -> Bool {

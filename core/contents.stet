@@ -26,6 +26,9 @@ internal fn Contents.fingerprint(self) -> Fingerprint {
   Fingerprint { size: @size, digest: @digest }
 }
 
+// A short form of the fingerprint, for the link.
+internal fn Contents.checksum(self) -> u32 { u32.wrap(splitmix.mix(@digest +% u64(@size))) }
+
 // Returns a file's byte at an offset. Past its end, that's a zero.
 internal spec fn Contents.byte(self, at: Int) -> u8 { byte_in(@pages.value, at) }
 
@@ -35,7 +38,7 @@ internal spec fn Contents.is_like(self, other: Contents) -> Bool {
 
 internal proof fn equal_is_alike(a: Contents, b: Contents) {
   require a == b
-  claim a.is_like(b)
+  claim a.is_like(b) and a.checksum() == b.checksum()
 }
 
 // Whether a file has these bytes, from `start` on.

@@ -11,8 +11,13 @@ import ./volume { Id }
 // One with a loan starts from that, in place of the basis.
 internal data Patch { kept: Size, size: Size, pieces: List<Piece>, loan: Loan? = none }
 
-// A file of the baseline. Only its id crosses the link, since both ends have its bytes.
+// A file of the baseline. Both ends have its bytes, so only its `Lender` crosses the link.
 internal data Loan { file: Id, contents: Contents }
+
+// The checksum lets the shore see that it remembers the same bytes as the ship.
+internal data Lender { file: Id, checksum: u32 }
+
+internal fn Loan.lender(self) -> Lender { Lender { file: @file, checksum: @contents.checksum() } }
 
 internal fn Patch.start(self, basis: Contents) -> read Contents {
   if @loan is some(loan) { loan.contents } else { basis }

@@ -11,9 +11,10 @@ import ./shore { Shore }
 internal type Weather = send(PacketSize) | arrive(Size) | reply(List<u8>)
 
 // If the shore is as it was when the ship's log began, then once it has finished the batch it has
-// the ship's tree, whatever the link did in between. The batch is returned. If it borrows any
-// bytes, the shore's baseline has to have them, as the ship's does. If it only asks questions, the
-// shore is still as it was, and the law holds again for the batch that follows, which asks none.
+// the ship's tree, whatever the link did in between. The batch is returned. The shore needn't
+// remember the bytes that it borrows, so long as any others have another checksum. If it only asks
+// questions, the shore is still as it was, and the law holds again for the batch that follows,
+// which asks none.
 internal fn replay_in_any_weather(
   edit ship: Ship,
   edit shore: Shore,
@@ -30,7 +31,7 @@ internal fn replay_in_any_weather(
   claim if result is some(it) { (old ship.baseline).backs_all(it.voyage.changes) }
   claim ship.sealed is none or old ship.sealed is none
   claim if shore.has_finished(ship.number, old ship.batches + 1)
-      and (if result is some(it) { (old shore).backs(ship.number, it.voyage) } else { true }) {
+      and (if result is some(it) { (old shore).can_check(ship.number, it.voyage) } else { true }) {
     if ship.sealed is some(waiting) {
       are_alike(shore.volume, waiting.log.base) and identical(waiting.volume, ship.volume)
     } else {
@@ -41,12 +42,12 @@ internal fn replay_in_any_weather(
   var sent: List<List<u8>> = [try ship.next_packet()]
   batch = copy (ship.batch else return none)  // It's catching up, with nothing to replay first.
   spec started = ship
-  spec is_backed = shore.backs(ship.number, batch.voyage)
+  spec is_checked = shore.can_check(ship.number, batch.voyage)
   for event in weather {
     invariant identical(ship.volume, started.volume)
       and identical(ship.sealed, started.sealed)
       and (ship.batch is none or ship.batch?.stream == batch.stream)
-    invariant if is_backed { shore.is_replaying(ship.number, ship.batches, batch.voyage) }
+    invariant if is_checked { shore.is_replaying(ship.number, ship.batches, batch.voyage) }
     invariant every bytes in sent {
       read_packet(ship.home, :ship, bytes) returns packet
         and packet.header.ship == ship.number

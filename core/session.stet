@@ -9,6 +9,7 @@ import ./diff { Voyage, are_alike, diff_from_alike }
 import ./fetch { request }
 import ./inbox { Frames, Inbox, put_frame, stream_of }
 import ./packet { LinkError, Packet }
+import ./patch { Lender }
 import ./replay { Replay, on_course_with_loan }
 import ./tree { is_tree }
 import ./update { write_update }
@@ -49,11 +50,11 @@ spec fn was_read_from(change: Change, frame: [u8]) -> Bool {
     and identical(it, change.with_loan(none))
 }
 
-fn decoded(frame: [u8]) -> (Change, Id?)? {
+fn decoded(frame: [u8]) -> (Change, Lender?)? {
   claim if result is some((change, _)) { change.loan() is none }
   claim every sent: Change {
     if frame == change_bytes(sent) and can_be_sent(sent) {
-      result == (sent.with_loan(none), sent.loan()?.file)
+      result == (sent.with_loan(none), sent.loan()?.lender())
     }
   }
 
@@ -61,23 +62,28 @@ fn decoded(frame: [u8]) -> (Change, Id?)? {
 }
 
 // Returns a frame's change, with the bytes that it borrows. They're the baseline's, so nothing that
-// has happened to that file since can affect it.
+// has happened to that file since can affect it. It's none if they don't have the ship's checksum.
 fn change_in(frame: [u8], baseline: Baseline) -> Change? {
   claim if result is some(change) { was_read_from(change, frame) }
   claim every sent: Change {
-    if frame == change_bytes(sent) and can_be_sent(sent) and baseline.backs(sent) {
-      result is some(change)
-        and baseline.backs(change)
-        and identical(
-          change,
-          sent.with_loan(if sent.loan() is some(it) { baseline.loan(it.file) } else { none }),
-        )
+    if frame == change_bytes(sent) and can_be_sent(sent) {
+      if result is some(change) {
+        (baseline.backs(sent) or baseline.collides_with(sent))
+          and baseline.backs(change)
+          and identical(
+            change,
+            sent.with_loan(if sent.loan() is some(it) { baseline.loan(it.file) } else { none }),
+          )
+      } else {
+        not baseline.backs(sent)
+      }
     }
   }
 
   (change, lender) = try decoded(frame)
-  file = lender else return change
-  change.with_loan(try baseline.loan(file))
+  Lender { file, checksum } = lender else return change
+  loan = try baseline.loan(file)
+  if loan.contents.checksum() == checksum { change.with_loan(loan) } else { none }
 }
 
 // Whether nothing is left to do with the bytes that have arrived.
@@ -98,7 +104,8 @@ internal spec fn Session.goes_on_from(self, earlier: Session) -> Bool {
     and (@stage is not :open or (earlier.stage is :open and @replay.remembers(earlier.replay)))
 }
 
-// Whether the rest of a voyage's batch will give the ship's tree, or it has, with no conflict.
+// Whether the rest of a voyage's batch will give the ship's tree, or it has, with no conflict. It
+// may only stop short if the baseline lacks some bytes that the batch borrows.
 internal spec fn Session.is_replaying(
   self,
   volume: Volume,
@@ -112,12 +119,12 @@ internal spec fn Session.is_replaying(
       @changes.is_reading(voyage.frames())
         and @reports.is_empty()
         and every change in voyage.changes { can_be_sent(change) }
-        and baseline.backs_all(voyage.changes)
+        and baseline.collides_with_none(voyage.changes)
         and @replay.offered.size <= voyage.changes.size
         and @replay.heads_for(volume, voyage.to, voyage.changes[@replay.offered.size..])
     }
     :finished => are_alike(volume, voyage.to) and @reports == [0]
-    :broken => false
+    :broken => not baseline.backs_all(voyage.changes)
   }
 }
 
@@ -127,7 +134,7 @@ internal fn Session.new(batch: Size) -> Session {
       every baseline: Baseline {
         if voyage.is_exact()
             and are_alike(volume, voyage.from)
-            and baseline.backs_all(voyage.changes) {
+            and baseline.collides_with_none(voyage.changes) {
           result.is_replaying(volume, baseline, voyage)
         }
       }

@@ -123,12 +123,13 @@ test "a change that can't be read stops the replay, and isn't skipped" {
   for _ in 0..2 { expect shore.receive(packet) fails :malformed }
 }
 
-// Sends a batch that makes the file "copy" of the first bytes of a borrowed one.
-fn borrow(edit shore: Shore, file: Id, size: Size) {
+// Sends a batch that makes the file "copy" of the first bytes of a borrowed one, which the ship
+// remembers as `text`.
+fn borrow(edit shore: Shore, file: Id, size: Size, text: Str = "soup") {
   var frame = List<u8>(), stream = List<u8>()
   (id, place) =
     (Stamp { issuer: 1, serial: 1 }, Place { folder: shore.volume.find(""), name: "copy" })
-  patch = Patch { kept: size, size, pieces: [], loan: Loan { file, contents: Contents.empty() } }
+  patch = Patch { kept: size, size, pieces: [], loan: Loan { file, contents: Contents.of(text) } }
   put_change(edit frame, :make_file(id, place, none, id, patch))
   put_frame(edit stream, frame)
   _ = shore.receive(write_packet("office", :ship, header, stream + [0]))
@@ -143,11 +144,26 @@ test "a loan has the bytes that the ship last had, whatever has become of its fi
   expect shore.volume.read("copy").text() == "sou"
 }
 
+test "the shore stops, and takes nothing, if the ship remembers other bytes for a loan" {
+  var shore = office()
+  text = each("soap", "Soup", "soup\0", "sou")
+  for _ in 0..2 {
+    expect borrow(edit shore, shore.volume.find("a/b"), 3, text) fails :malformed
+  }
+
+  expect shore.volume.kind("copy") is none
+}
+
 test "a folder, a file that the ship never had, or bytes past a file's end can't be borrowed" {
   var shore = office()
   shore.apply(:save("new", "stew"))
   if each(true, false) {
-    expect borrow(edit shore, shore.volume.find(each("a", "new")), 0) fails :malformed
+    expect borrow(
+      edit shore,
+      shore.volume.find(each("a", "new")),
+      0,
+      each("", "stew"),
+    ) fails :malformed
   } else {
     borrow(edit shore, shore.volume.find("a/b"), 5)
   }

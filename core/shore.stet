@@ -49,15 +49,16 @@ internal spec fn Shore.has_finished(self, ship: Size, batch: Int) -> Bool {
   @sessions.get(ship - 1) is some(session) and session.batch == batch and session.is_finished()
 }
 
-// Whether the shore has the bytes that a ship's voyage borrows.
-internal spec fn Shore.backs(self, ship: Size, voyage: Voyage) -> Bool {
-  @baselines.get(ship - 1) is some(baseline) and baseline.backs_all(voyage.changes)
+// Whether a checksum would show any difference between the bytes that a ship's voyage borrows and
+// those that the shore remembers.
+internal spec fn Shore.can_check(self, ship: Size, voyage: Voyage) -> Bool {
+  @baselines.get(ship - 1) is some(baseline) and baseline.collides_with_none(voyage.changes)
 }
 
 // Whether the shore is still as a voyage found it, or has only been changed by that voyage's batch.
 internal spec fn Shore.is_replaying(self, ship: Size, batch: Size, voyage: Voyage) -> Bool {
   if @has_finished(ship, batch - 1) {
-    return voyage.is_exact() and are_alike(@volume, voyage.from) and @backs(ship, voyage)
+    return voyage.is_exact() and are_alike(@volume, voyage.from) and @can_check(ship, voyage)
   }
 
   @sessions.get(ship - 1) is some(session)

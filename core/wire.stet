@@ -1,4 +1,4 @@
-// The bytes that stand for a change. Every number is an unsigned LEB128 varint.
+// The bytes that stand for a change. Every number but a checksum is an unsigned LEB128 varint.
 //
 //   stamp    issuer, serial
 //   text     size, UTF-8
@@ -12,14 +12,14 @@
 //   change   a tag, and then its case's values in order
 //   tag      the case's number, or 5 for a move with a backup, or 6 for a rewrite of a moved file.
 //            A rewrite with a tie has 7 in place of 2, and 8 in place of 6
-//   frame    a change. If its patch has a loan, 9 and that file's id come first
+//   frame    a change. If its patch has a loan, 9, that file's id and its 4-byte checksum come first
 
 part proofs/wire
 
 import cursor { Cursor }
 import leb128
 import ./change { Backup, Change, Seen, Tie }
-import ./patch { Patch, Piece, ReusedLength, Source }
+import ./patch { Lender, Patch, Piece, ReusedLength, Source }
 import ./volume { Id, Place, Stamp, is_name }
 
 const loan_tag = 9
@@ -100,7 +100,7 @@ internal fn put_change(edit out: List<u8>, change: Change) {
 
   if change.loan() is some(loan) {
     put_size(edit out, loan_tag)
-    put_stamp(edit out, loan.file)
+    put_lender(edit out, loan.lender())
   }
 
   match change {
@@ -147,12 +147,12 @@ table rewrite_tag(is_moved: Bool, is_tied: Bool) -> Size {
   true  | true  => 8
 }
 
-// Reads a change that takes up all of `bytes`. It comes without its loan, and with that file's id.
-internal fn read_change(bytes: [u8]) -> (Change, Id?) fails Malformed {
+// Reads a change that takes up all of `bytes`. It comes without its loan, and with its lender.
+internal fn read_change(bytes: [u8]) -> (Change, Lender?) fails Malformed {
   claim never panics
   claim every sent: Change {
     if bytes == change_bytes(sent) and can_be_sent(sent) {
-      succeeds and result == (sent.with_loan(none), sent.loan()?.file)
+      succeeds and result == (sent.with_loan(none), sent.loan()?.lender())
     }
   } by {
     fields_lack_loan(sent)
@@ -160,9 +160,9 @@ internal fn read_change(bytes: [u8]) -> (Change, Id?) fails Malformed {
 
   claim if succeeds { result.0.loan() is none }
 
-  var input = cursor.new(bytes), tag = get_size(edit input), lender: Id? = none
+  var input = cursor.new(bytes), tag = get_size(edit input), lender: Lender? = none
   if tag == loan_tag {
-    (lender, tag) = (get_stamp(edit input), get_size(edit input))
+    (lender, tag) = (get_lender(edit input), get_size(edit input))
   }
 
   change = get_change(edit input, tag)
@@ -242,6 +242,33 @@ internal fn get_stamp(edit input: Cursor) -> Stamp {
   }
 
   Stamp { issuer: get_size(edit input), serial: get_size(edit input) }
+}
+
+fn put_lender(edit out: List<u8>, lender: Lender) {
+  claim out == old out + lender_bytes(lender)
+
+  put_stamp(edit out, lender.file)
+  out.put_le32(lender.checksum)
+}
+
+fn get_lender(edit input: Cursor) -> Lender {
+  claim every sent: Lender {
+    if (old input.rest).starts_with(lender_bytes(sent)) {
+      succeeds and result == sent and old input.rest == lender_bytes(sent) + input.rest
+    }
+  }
+
+  Lender { file: get_stamp(edit input), checksum: get_checksum(edit input) }
+}
+
+fn get_checksum(edit input: Cursor) -> u32 fails Malformed {
+  claim every sent: u32 {
+    if (old input.rest).starts_with(checksum_bytes(sent)) {
+      succeeds and result == sent and old input.rest == checksum_bytes(sent) + input.rest
+    }
+  }
+
+  input.le32() catch _ { fail Malformed {} }
 }
 
 internal fn put_place(edit out: List<u8>, place: Place) {

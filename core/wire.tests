@@ -43,7 +43,7 @@ test "every kind of change reads back" (
   for change in samples(id, version, Patch { kept, size, pieces }) {
     expect read_change(encoded(change)) == (change, none)
     borrowing = change.with_loan(Loan { file: id, contents: Contents.of("soup") })
-    expect read_change(encoded(borrowing)) == (change, borrowing.loan()?.file)
+    expect read_change(encoded(borrowing)) == (change, borrowing.loan()?.lender())
   }
 }
 

@@ -15,6 +15,14 @@ spec fn stamp_bytes(stamp: Stamp) -> List<u8> {
   size_bytes(stamp.issuer) + size_bytes(stamp.serial)
 }
 
+spec fn checksum_bytes(n: u32) -> List<u8> {
+  [u8.wrap(n), u8.wrap(n >> 8), u8.wrap(n >> 16), u8.wrap(n >> 24)]
+}
+
+spec fn lender_bytes(lender: Lender) -> List<u8> {
+  stamp_bytes(lender.file) + checksum_bytes(lender.checksum)
+}
+
 spec fn place_bytes(place: Place) -> List<u8> {
   stamp_bytes(place.folder) + counted_bytes(place.name)
 }
@@ -104,7 +112,7 @@ internal spec fn change_bytes(change: Change) -> List<u8> {
 }
 
 spec fn loan_bytes(change: Change) -> List<u8> {
-  if change.loan() is some(loan) { size_bytes(loan_tag) + stamp_bytes(loan.file) } else { [] }
+  if change.loan() is some(loan) { size_bytes(loan_tag) + lender_bytes(loan.lender()) } else { [] }
 }
 
 // A change's fields don't show whether it has a loan.
