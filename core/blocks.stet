@@ -85,9 +85,9 @@ fn hash_of(block: [u8]) -> u64 {
 }
 
 fn power(exponent: Int) -> u64 {
-  if exponent == 0 { return 1 }
-  root = power(exponent / 2)
-  root *% root *% if exponent % 2 == 1 { base } else { 1 }
+  var product: u64 = 1
+  for _ in 0..exponent { product = product *% base }
+  product
 }
 
 fn slot_of(hash: u64, slots: Int) -> Int { Int(hash >> 32) & (slots - 1) }

@@ -5,7 +5,7 @@ import ./compare { compare }
 import ./contents { Contents, Fingerprint, equal_is_alike, page_size }
 import ./finder { Finder }
 import ./log { Edits }
-import ./patch { Patch }
+import ./patch { Patch, rebuilds_alike, rebuilds_from_alike }
 import ./wire { put_patch }
 
 // A patch, the two files that it's between, and the bytes that it takes.
@@ -45,6 +45,8 @@ internal fn Patcher.patch(
   if @pairs.get(pair) is some(some(known)) and known.start == start and known.after == after {
     proof equal_is_alike(known.start, start)
     proof equal_is_alike(known.after, after)
+    proof rebuilds_from_alike(known.patch, known.start, start, known.after)
+    proof rebuilds_alike(known.patch, start, known.after, after)
     return known
   }
 
