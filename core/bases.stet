@@ -69,7 +69,7 @@ fn Bases.most_like(edit self, file: Contents) -> Basis? {
   if @owners is none { @owners = owners_among(@baseline, @gone) }
   owners = @owners else panic("they were just found")
   var votes = Map<Size, (Int, Int)>()
-  for hash, _ in landmarks {
+  for hash in landmarks {
     owner = owners.get(hash) else continue
     edit tally = votes.get_or_insert(owner.file, (0, 0))
     if owner.is_shared { tally.1 += 1 } else { tally.0 += 1 }
@@ -86,7 +86,7 @@ fn owners_among(baseline: Baseline, gone: [Basis]) -> Map<u64, Owner> {
   for file, basis in gone {
     contents = baseline.contents(basis) else panic("it's in the baseline")
     if not seen.add(contents.fingerprint()) { continue }
-    for hash, _ in landmarks_in(contents) {
+    for hash in landmarks_in(contents) {
       owners[hash] = Owner { file, is_shared: owners.has(hash) }
     }
   }
