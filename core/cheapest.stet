@@ -7,7 +7,7 @@ import ./patcher { Patcher, Priced, is_outdone }
 import ./volume { Id }
 
 // The most bytes that it takes to name a loan.
-internal const loan_cost = 19
+internal const loan_cost = 23
 
 // A loan, and the bytes that it takes to use it.
 internal data Offer { loan: Loan, cost: Int = loan_cost }
