@@ -1,9 +1,7 @@
 # Notes
 
 ## Open questions about the spec
-- **May a backup save be sent whole, if only a refresh brought the document and the shore has changed it
-  since?** The ticket only lets off a copy. But the shore no longer has those bytes, so the new file is
-  sent whole, or as a patch of an older version.
+None.
 
 ## Rules that must always hold
 1. If nobody changed anything ashore, the shore ends up with exactly the tree that replaying every
@@ -32,10 +30,11 @@
     a copy of what only a refresh brought, and the limits under "Copies" below.
 14. A file that I wrote during a fetch can't be renamed over a change that the same catch-up brought,
     until I save it again or catch up or refresh again.
-15. Adding or removing a line of a large table costs about that line, however alike the lines are.
+15. Adding or removing a line of a large table costs about that line, however alike the lines are. That
+    leaves out what may be sent whole, under "Copies" and "Catching up" below.
 16. A large file doesn't add its own time again for each of many small files or plain copies, in a replay
     or a catch-up. That leaves out a copy whose bytes cross the link, and a check of the file's table of
-    pages, which takes a millisecond or two for each copy of 250 MB.
+    pages, which takes a few milliseconds for each copy of 250 MB.
 
 ## Other rules
 - Both ends live in memory, and nothing survives a restart. An "interrupted replay" means a link that
@@ -107,7 +106,12 @@
   those bytes already, nothing changes and nothing is logged.
 - For a copy made at sea, I don't pay again for bytes that the shore has, even if I then edit, move, copy
   or remove either file. A save at sea that keeps a backup only sends what's new since the file that had
-  its name.
+  its name, with the two exceptions below.
+- A backup save may be sent whole if only a refresh brought the document and the shore has changed it since.
+- For now, it may also be sent whole if only a refresh brought the document, and I first saved that through
+  a temporary file in the same replay.
+- If the shore remembers other bytes than the ship for a file that's borrowed, it refuses the change as
+  malformed. That stops the ship's replay for good, as a change that can't be read does.
 - New bytes may be sent once for each file that has them, and a copy of what only a refresh brought may
   be sent whole.
 - Before it borrows what only a refresh brought, the ship asks whether the shore still has that version,
@@ -146,6 +150,8 @@
   removed ashore, our own work, a file that a conflict has brought, or what an earlier catch-up put off.
   A copy or a backup save that was made ashore may be sent whole, and what a refresh brought may be sent
   again. So may a conflict's file, if conflicts brought over 127 under one path and the shore has them all.
-- What the shore keeps for a ship doesn't grow with each save of the same file.
+- What the shore keeps for a ship doesn't grow with each save of the same file, with one exception for now.
+  If a replay falls between saving a temporary file and renaming it, and the shore then replaces that file
+  and the ship refreshes, both ends keep one more file until the next catch-up.
 - If what was fetched can't be read or isn't a tree, its last reply is refused as malformed. The ship's
   files stay as they are, and it fetches again from the start.

@@ -80,23 +80,25 @@ It's removed ashore even if its successor is held.
 ```stet
 ship.apply(:copy("list", "jan15"))  // The list has a million bytes.
 ship.apply(:write("jan15", 0, "Cruise of 15 January"))
-traffic = ship.replay(edit shore)  // It sends 60 bytes, and gets 12 back.
+traffic = ship.replay(edit shore)  // It sends 64 bytes, and gets 12 back.
 ```
 
 A copy saves the first file's present bytes under the second path, so it makes a file or edits the one
 that's there, and conflicts just as that save would. Gaps stay gaps. Nothing that either side does to the
 original afterwards changes the copy or holds it back.
 
-**A copy of a file that the shore has costs about 25 bytes,** with a short name, however large the file
+**A copy of a file that the shore has costs about 30 bytes,** with a short name, however large the file
 is. After that you only pay for what's new in it, even if you edit, move, copy or remove either file before
 the replay. A save at sea that keeps a backup only sends what's new since the file that had its name.
 
-Three things may still be sent whole:
+Four things may still be sent whole:
 - **New bytes,** once for each file that has them. Replay a new photo before you copy it, and it only
   crosses once.
 - **A copy of what only a refresh brought,** if the shore has since changed that file, or given its name
   to another. It doesn't hear of a refresh, so the ship first asks whether it still has those bytes. That
   takes a round trip and about 40 bytes. The same goes for a backup save of such a file.
+- **A backup save of what only a refresh brought,** if you first saved it through a temporary file, in the
+  same replay. That's so even if the shore hasn't changed it.
 - **A copy or a backup save that was made ashore,** or by another ship, when a catch-up brings it.
 
 ## Catching up
@@ -121,6 +123,8 @@ Only what's new crosses the link, though a copy or a backup save that was made a
 For that, both ends remember the tree of the ship's launch or latest catch-up, and the files that have
 crossed since. So **the shore keeps a table of every file for each ship,** and the bytes that the ship
 last had, even of a file that has been removed, until that ship catches up. A refresh doesn't free them.
+**That record can grow by a file with each save,** if a replay falls between saving a temporary file and
+renaming it, and the shore then replaces that file and the ship refreshes. A catch-up frees those too.
 
 ## How it works
 - **The log** (core/log.stet) has one entry for each file or folder that was touched: its earlier
@@ -131,7 +135,10 @@ last had, even of a file that has been removed, until that ship catches up. A re
   (finder.stet). The office can keep working, in a new log.
 - **A copy or a backup save** *borrows* a file that both ends remember, and is sent as a patch of that. The
   ship notes where each file's bytes may be from (origins.stet), and sends the shortest patch
-  (cheapest.stet). If it has to ask for a file, a batch of questions goes first (loans.stet).
+  (cheapest.stet). If it has to ask for a file, a batch of questions goes first (loans.stet). The shore
+  tests what's borrowed against the ship's checksum of it.
+- **A large file is read once or twice,** however many small files or plain copies are patched from it
+  (patcher.stet, builder.stet). Copies are known by a fingerprint that each file keeps (contents.stet).
 - **The shore** applies each change as it arrives, if it passes its checks (change.stet). An edit that
   was made after its file's move is *tied* to it, and only passes once the file is where the ship has it.
   At the end the shore applies those that only work together, such as a trade of names or a save that
@@ -144,6 +151,7 @@ last had, even of a file that has been removed, until that ship catches up. A re
   what both ends know (update.stet, baseline.stet). It sends each file as a patch (compare.stet) of the
   best one that the ship has (bases.stet).
 - **The ship merges** that tree with its own work, by a replay's rules for what depends on what (merge.stet).
+  It remembers what that changed, and what was written during the fetch (overtaken.stet).
 
 test/large.stet times these, when it's built and given the argument 10. On one core:
 
@@ -151,10 +159,10 @@ test/large.stet times these, when it's built and given the argument 10. On one c
 |-|-:|-:|-:|
 | 6 million operations on 100,000 files, writing 2.2 GB | 4.8 s | 0.5 s | 24 MB |
 | A million 8-byte writes to a 250 MB file | 1.1 s | 0.4 s | 11 MB |
-| A 250 MB file saved again, with one byte inserted | 0.1 s | 0.5 s | 2 KB |
-| A 250 MB file replaced with noise | 0.1 s | 3.2 s | 250 MB |
-| A 250 MB file saved with a backup, and one byte inserted | 0.1 s | 1.0 s | 1.5 KB |
-| 1,000 copies of a 250 MB file | 0.0 s | 0.6 s | 27 KB |
+| A 250 MB file saved again, with one byte inserted | 0.2 s | 0.3 s | 2 KB |
+| A 250 MB file replaced with noise | 0.2 s | 3.2 s | 250 MB |
+| A 250 MB file saved with a backup, and one byte inserted | 0.2 s | 0.5 s | 1.5 KB |
+| 1,000 copies of a 250 MB file | 0.0 s | 0.6 s | 31 KB |
 | 100,000 names rotated in one cycle | 0.1 s | 0.2 s | 2.7 MB |
 | 100,000 files saved with backups, half of them edited ashore | 0.2 s | 0.7 s | 6.0 MB |
 | 100,000 files renamed and then edited, half of them moved ashore | 0.1 s | 0.2 s | 7.3 MB |
@@ -164,16 +172,20 @@ test/large.stet times these, when it's built and given the argument 10. On one c
 The last one's time grows with the square of the chain's length.
 
 test/catching_up.stet does the same for catch-ups. Each one goes over all of the volume's names, and all
-of each file that has changed.
+of each file that has changed. To match a new file, it also reads those that were removed, once for all that
+have the same bytes.
 
 | Ashore | Catch-up | Both ways |
 |-|-:|-:|
 | 100,000 files, unchanged | 0.2 s | 25 bytes |
-| 100,000 files of 2 KB, saved through a temporary file with 4 more bytes, and renamed | 2.6 s | 4.9 MB |
-| A 250 MB file saved through a temporary file, with one byte inserted | 2.8 s | 1.5 KB |
+| 100,000 files of 2 KB, saved through a temporary file with 4 more bytes, and renamed | 1.9 s | 4.9 MB |
+| A 250 MB file saved through a temporary file, with one byte inserted | 1.5 s | 1.5 KB |
 | A million 8-byte writes to a 250 MB file | 4.4 s | 11 MB |
 | A 250 MB file replaced with noise | 8.2 s | 250 MB |
 | 100,000 names rotated in one cycle, all put off | 0.6 s | 1.4 MB |
+
+test/many_files.stet checks that many small files or plain copies add little to a large file's time. With
+250 MB, a small file adds next to nothing, and a copy a few milliseconds.
 
 ## What's proved
 The names in brackets say where the claims are, in core/. The rules below share these gaps, which are only
@@ -181,11 +193,9 @@ tested:
 - That a replay or a catch-up comes to an end, and that nothing panics on the way. The proofs are about
   calls that return.
 - That `apply`, `read` and `list` treat paths as a plain file system does, and refuse what it would.
-- That both ends remember the same bytes for a file that a copy or a backup save borrows. The proofs
-  suppose it.
 - That an edit or a copy that goes in has the ship's bytes, once the two sides have drifted apart through
   work ashore, another ship's work or an earlier conflict.
-- What anything costs to send.
+- What anything costs to send, and how long it takes.
 
 The rules:
 - **The trimmed log gives the full log's tree.** Suppose that the shore has just what the ship had when the
@@ -195,6 +205,11 @@ The rules:
   (`replay_in_any_weather`, `Shore.receive`). If the ship first asks which files it can borrow, that leaves
   the shore's tree as it was. A patch that the ship finds by comparing two files is checked on every call,
   and a wrong one would panic.
+- **The shore doesn't take wrong bytes for a copy or a backup save.** That both ends remember the same bytes
+  for what's borrowed is checked on every call, by a 32-bit checksum, and the shore refuses the change if
+  that differs (`change_in`). So the rule above covers these too, unless different bytes have the same
+  checksum, which is about one chance in four billion. That a real ship's change is never refused is only
+  tested.
 - **A copy has exactly its original's bytes,** and changes no other file, on the side where it's made
   (`apply`). Later work on the original leaves the copy alone (`perform`). It gets ashore by the rule above.
 - **A conflict holds back only what depends on it.** A change depends on another if it needs that one
@@ -238,7 +253,7 @@ The rules:
   one that ends a catch-up, and that keeps the conflicts. If the log is empty, the ship then has just the
   tree that it reads from the shore's answer, and nothing is put off, however the answer's parts were
   lost, repeated or reordered (`Ship.receive`). That this is the tree that the shore had, with the same
-  bytes, is only tested. Unlike the ship's patches, the shore's are neither proved nor checked.
+  bytes, is only tested. The shore checks each of its patches on every call, and a wrong one would panic.
 - **A refused operation or a damaged packet changes nothing,** at either end. A packet with a wrong
   checksum is always refused as damaged (`apply`, `receive`). That damage makes the checksum wrong is
   only tested, and a 32-bit checksum can't catch all of it.
@@ -268,7 +283,9 @@ The rules:
 - A rename is refused just if a file that was written during a fetch would replace what that catch-up changed.
 - What's put off, and how it's listed. Brute force finds no group of it that could have gone in.
 - A catch-up ends the holds on later edits, except for a file that's put off.
-- Both ends agree on what the ship has, and that record doesn't grow with each save of a file.
+- Both ends agree on what the ship has, and that record doesn't grow with each save of a file, apart from
+  the case under "Catching up".
+- A large file doesn't add its own time again for each of many small files or plain copies.
 - Transfers are small, in both directions, even for a line of a table whose lines look alike.
 - Copies and backup saves are cheap, with six kinds of editor, after a conflict, during a fetch and after
   a refresh. In random voyages, copies give the same trees and conflicts as saves of the same bytes.

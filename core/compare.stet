@@ -1,4 +1,4 @@
-// Finds the patch between two files by comparing them, since the shore keeps no log of its edits.
+// Finds the patch between two files by comparing them, where no log says how they differ.
 
 import ./contents { Contents, worth_reading }
 import ./finder { Finder }
