@@ -163,6 +163,8 @@ internal fn Patch.applied_to(self, basis: Contents) -> Contents {
   contents.resize(@size)
   for i, piece in @pieces {
     invariant at == end_of(@pieces[..i]) and contents.size == @size
+
+    // The file has what the pieces so far give.
     invariant every offset: Size {
       contents.byte(offset) == patched(start, @kept, @pieces[..i], offset)
     }

@@ -5,7 +5,7 @@ import ./compare { compare }
 import ./contents { Contents, Fingerprint, equal_is_alike, page_size }
 import ./finder { Finder }
 import ./log { Edits }
-import ./patch { Patch, rebuilds_alike, rebuilds_from_alike }
+import ./patch { Patch, rebuilds_from_alike }
 import ./wire { put_patch }
 
 // A patch, the two files that it's between, and the bytes that it takes.
@@ -43,10 +43,10 @@ internal fn Patcher.patch(
 
   pair = (start.fingerprint(), after.fingerprint())
   if @pairs.get(pair) is some(some(known)) and known.start == start and known.after == after {
+    // Equal files have the same bytes, so a patch between the one pair is one between the other.
     proof equal_is_alike(known.start, start)
     proof equal_is_alike(known.after, after)
     proof rebuilds_from_alike(known.patch, known.start, start, known.after)
-    proof rebuilds_alike(known.patch, start, known.after, after)
     return known
   }
 

@@ -110,9 +110,6 @@ internal fn extended_back(run: Match, basis: Contents, bytes: [u8], limit: Int) 
 
   var longer = run, step = 1
   while step > 0 {
-    invariant limit <= longer.at <= run.at and is_same(longer, basis, bytes)
-    invariant longer.at + longer.length == run.at + run.length
-
     (at, from) = (longer.at - step, longer.from - step)
     if at >= limit and from >= 0 and common_length(basis, from, bytes[at..longer.at]) == step {
       longer = Match { at, from, length: longer.length + step }

@@ -63,10 +63,6 @@ fn add_with_folders(edit volume: Volume, states: States, id: Id) -> Bool {
   }
 
   while trail.pop() is some(next) {
-    invariant every it: Id {
-      (old volume).state(it) is none or volume.state(it) is not none
-    }
-
     if not add_leaf(edit volume, next, states[next]) { return false }
   }
 

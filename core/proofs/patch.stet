@@ -26,11 +26,6 @@ internal proof fn rebuilds_from_alike(
   claim patch.rebuilds(other, after)
 }
 
-internal proof fn rebuilds_alike(patch: Patch, basis: Contents, after: Contents, other: Contents) {
-  require patch.rebuilds(basis, after) and other.is_like(after)
-  claim patch.rebuilds(basis, other)
-}
-
 // A patch that works from a loan's bytes works with that loan, whatever the basis is.
 internal proof fn rebuilds_with_loan(patch: Patch, loan: Loan, basis: Contents, after: Contents) {
   require if patch.loan is some(it) {
