@@ -211,7 +211,7 @@ The rules:
   checksum, which is about one chance in four billion. That a real ship's change is never refused is only
   tested.
 - **A copy has exactly its original's bytes,** and changes no other file, on the side where it's made
-  (`apply`). Later work on the original leaves the copy alone (`perform`). It gets ashore by the rule above.
+  (`apply`). Later work on the original leaves the copy alone (`perform`). It gets ashore by the rules above.
 - **A conflict holds back only what depends on it.** A change depends on another if it needs that one
   to make its folder, vacate its name or empty the folder that it removes. What was to take a backup's
   name depends on the backup, if the file was edited ashore, and a tied edit on its file's move. No
