@@ -12,7 +12,7 @@
 //   change   a tag, and then its case's values in order
 //   tag      the case's number, or 5 for a move with a backup, or 6 for a rewrite of a moved file.
 //            A rewrite with a tie has 7 in place of 2, and 8 in place of 6
-//   frame    a change. If its patch has a loan, 9, that file's id and its 4-byte checksum come first
+//   frame    a change. If its patch has a loan, 9, its id and its 4-byte checksum come first
 
 part proofs/wire
 
