@@ -33,6 +33,14 @@ test "the format, worked by hand" {
   expect encoded(:make_folder(stamp, place)) == [0, 1, 0xac, 0x02, 0, 0, 2, 0xc3, 0xa9]
 }
 
+test "each form of change keeps its tag" {
+  patch = Patch { kept: 0, size: 0, pieces: [] }
+  tags = samples(stamp, stamp, patch).map(change => encoded(change)[0])
+  expect tags == [0, 1, 1, 2, 6, 7, 8, 3, 3, 5, 5, 4]
+  loan = Loan { file: stamp, contents: Contents.empty() }
+  expect encoded(:make_file(stamp, place, none, stamp, Patch { ..patch, loan }))[0] == 9
+}
+
 test "every kind of change reads back" (
   id: Stamp,
   version: Stamp,

@@ -92,6 +92,38 @@ test "a file isn't changed by getting the same bytes, or by its folder's move to
   cruise.expect_refusal("c", "crew/rota")  // That path now names another file.
 }
 
+// The ship has saved "tmp" during a fetch, which has since brought this work.
+fn overtaken_by(ashore: [Operation]) -> Cruise {
+  (ship, shore) = voyage([:save("menu", "Pea soup"), :save("rota", "Ann")], [], ashore)
+  var cruise = Cruise { ship, shore, link: :good }
+  cruise.ship.catch_up()
+  _ = cruise.ship.next_packet()
+  cruise.at_sea([:save("tmp", "Fish stew")])
+  cruise.catch_up()
+  cruise
+}
+
+test "a file that a catch-up edited is protected through saves and renames, until a refresh" {
+  var cruise = overtaken_by([:save("menu", "Green salad")])
+  cruise.at_sea([:rename("tmp", "draft")])
+  cruise.expect_refusal("draft", "menu")
+  cruise.at_sea([:save("menu", "Curry")])
+  cruise.expect_refusal("draft", "menu")
+  cruise.at_sea([:rename("menu", "lunch")])
+  cruise.expect_refusal("draft", "lunch")
+  expect cruise.replay().is_empty()
+  cruise.ship.refresh(cruise.shore)
+  cruise.at_sea([:rename("draft", "lunch")])
+  expect cruise.settled() == "lunch=Fish stew, rota=Ann"
+}
+
+test "a file that a catch-up only moved is protected under that name alone" {
+  var cruise = overtaken_by([:rename("rota", "crew")])
+  cruise.expect_refusal("tmp", "crew")
+  cruise.at_sea([:rename("crew", "staff"), :rename("tmp", "staff")])
+  expect cruise.settled() == "menu=Pea soup, staff=Fish stew"
+}
+
 // What a user who watches the ship's files knows of one of them.
 data Watched {
   is_written_in_this_fetch: Bool = false,

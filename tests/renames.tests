@@ -1,7 +1,8 @@
 // What's written after a rename mustn't land in the shore's file while that rename is held.
 
 import logbook { Operation }
-import ./voyage { Link, Outcome, outcome, replay_over, voyage }
+import ./cruise { shown }
+import ./voyage { Link, Outcome, described, outcome, replay_over, voyage }
 
 const at_launch: List<Operation> = [:save("jan8", "Ann"), :make_folder("old")]
 const renaming: List<Operation> = [:rename("jan8", "jan15")]
@@ -224,4 +225,18 @@ test "a move that the shore made too counts as done, though it kept the file to 
   var (ship, shore) = voyage(at_launch + taking_name, at_sea, ashore)
   _ = ship.replay(edit shore)
   expect outcome(edit ship, shore).files == ["jan15=Bo", "old/", "old/jan15=Cai"]
+}
+
+test "a rename over a file is held if the shore has edited that file, but not if it has removed it" {
+  files: List<Operation> = [:save("a", "A"), :save("b", "B")]
+  var (ship, shore) = voyage(files, [:rename("a", "b")], [:save("b", "B2")])
+  _ = ship.replay(edit shore)
+  [conflict] = ship.take_conflicts() else panic("there's one conflict")
+  expect conflict.is_about_target and shown(shore.volume) == "a=A, b=B2"
+  expect described(conflict)
+    == "couldn't move 'a' to 'b': the file that it was to replace has changed; ours A; theirs b=B2"
+
+  (ship, shore) = voyage(files, [:rename("a", "b")], [:remove("b")])
+  _ = ship.replay(edit shore)
+  expect outcome(edit ship, shore) == Outcome { files: ["b=A"] } and ship.volume == shore.volume
 }

@@ -2,6 +2,7 @@ import logbook { Backlog, Traffic }
 import random
 import ./model { operation, random_acts, tree_of }
 import ./office { office, random_office }
+import ./voyage { Outcome, outcome, voyage }
 
 test "the trimmed log gives the same tree as the full one, voyage after voyage" (seed: u64) {
   var rng = random.new(seed), shore = random_office(edit rng), ship = shore.launch()
@@ -66,4 +67,17 @@ test "a document that's saved whole, or through a temporary file, makes a small 
   ship.apply(:rename(name, "guide"))
   expect ship.replay(edit shore).sent < 100
   expect shore.volume.read("guide") == ship.volume.read("guide")
+}
+
+test "writing no bytes is no edit, and names that differ by case or an accent are other files" {
+  var (ship, shore) = voyage([:save("menu", "Pea soup")], [], [:save("menu", "Green salad")])
+  ship.apply(:write("menu", 100, ""))
+  expect ship.volume.read("menu").text() == "Pea soup"
+  expect ship.backlog() == Backlog { entries: 0, bytes: 0 }
+  expect ship.replay(edit shore) == Traffic { sent: 0, received: 0 }
+
+  ship.apply(:save("Menu", ""))
+  ship.apply(:save("menú", "Sopa"))
+  _ = ship.replay(edit shore)
+  expect outcome(edit ship, shore) == Outcome { files: ["Menu=", "menu=Green salad", "menú=Sopa"] }
 }

@@ -105,3 +105,17 @@ test "in any table, a few lines cost about themselves, however and wherever it's
   _ = cruise.replay_cost()
   expect cruise.cost_since(0) < 150 + changes * layout.width + (changes - 1) * 400
 }
+
+test "25 lines that are taken out all through a passenger list cost under 300 bytes, from either end" {
+  numbers = List.filled_by(25_000, n => n)
+  var cruise = launched_with(numbers.map(passenger).join(""))
+  text = numbers.filter(n => n % 1000 != 500).map(passenger).join("")
+  if each(true, false) {
+    cruise.at_sea([:save("list", text)])
+  } else {
+    cruise.ashore([:save("list", text)])
+    cruise.ship.catch_up()
+  }
+
+  expect cruise.replay_cost() < 300
+}
