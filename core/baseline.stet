@@ -6,6 +6,7 @@
 
 import ./change { Change, Seen }
 import ./contents { Contents }
+import ./kinds { BatchKind }
 import ./patch { Loan }
 import ./states { States }
 import ./volume { Id, Place, State, Version, Volume }
@@ -20,14 +21,17 @@ internal data Shelf { path: Text, slot: Size }
 // Bytes that both ends have, for a patch to start from.
 internal type Basis = empty | node(Id) | brought(Shelf)
 
+// Where an added node is. One only pushes out another that the same kind of batch added, so asking
+// for the shore's file doesn't drop the ship's own that had its name.
+data Berth { place: Place, added_by: BatchKind }
+
 internal type Baseline {
   // The tree at the ship's launch or its latest catch-up, with the ship's changes that have gone in
   // since. It needn't be a tree, since those may rely on changes that were made ashore.
   internal readonly nodes: States,
-  // The nodes that those changes have added, by their places and whether they're `asked_for`.
-  added: Map<(Place, Bool), Id> = Map(),
-  // Those that only a question added. They stay in `added` when they move, as a backup does next,
-  // and only take each other's places there.
+  // The nodes that those changes have added, under their `Baseline.berth`.
+  added: Map<Berth, Id> = Map(),
+  // Those that only a question added. They stay in `added` when they move, as a backup does next.
   asked_for: Set<Id> = Set(),
   // The files that conflicts have brought since, and which each one was, which only the shore
   // knows.
@@ -36,7 +40,7 @@ internal type Baseline {
 }
 
 // What a change does if it isn't held, apart from the bytes that it writes.
-internal data Effect { id: Id, outcome: Outcome, victim: Id?, is_question: Bool }
+internal data Effect { id: Id, outcome: Outcome, victim: Id?, sent_in: BatchKind }
 internal type Outcome = made(Place, Version) | edited(Place, Version) | moved(Place) | removed
 
 internal fn Effect.of(change: Change) -> Effect {
@@ -48,8 +52,7 @@ internal fn Effect.of(change: Change) -> Effect {
     :remove(_) => :removed
   }
 
-  is_question = change is :rewrite(seen, _, _, version, _) and version == seen.version
-  Effect { id: change.id(), outcome, victim: change.victim()?.id, is_question }
+  Effect { id: change.id(), outcome, victim: change.victim()?.id, sent_in: BatchKind.of(change) }
 }
 
 internal fn Baseline.of(volume: Volume) -> Baseline { Baseline { nodes: volume.states() } }
@@ -117,7 +120,7 @@ internal fn Baseline.add_reported(edit self, volume: Volume, id: Id, take file: 
 internal fn Baseline.add_batch(edit self, effects: [Effect?], written: fn(Size, Id) -> Contents?) {
   var arrivals = List<Id>()
   for i, effect in effects {
-    Effect { id, outcome, victim, is_question } = effect else continue
+    Effect { id, outcome, victim, sent_in } = effect else continue
     if victim is some(gone) {
       @vacate(gone)
       @forget(gone)
@@ -131,7 +134,7 @@ internal fn Baseline.add_batch(edit self, effects: [Effect?], written: fn(Size, 
       :made(place, version) | :edited(place, version) => {
         @nodes[id] = State { place, version, contents: written(i, id) }
         arrivals.push(id)
-        if is_question { @asked_for.add(id) }
+        if sent_in is :questions { @asked_for.add(id) }
       }
       :moved(place) => {
         @vacate(id)
@@ -145,11 +148,14 @@ internal fn Baseline.add_batch(edit self, effects: [Effect?], written: fn(Size, 
   // If two have one place, the shore replaced the first and the ship refreshed. Keeping it would
   // add a file for each such save.
   for id in arrivals {
-    node = @nodes.get(id) else continue
-    if @added.put((node.place, @asked_for.has(id)), id) is some(stale) and stale != id {
-      @forget(stale)
-    }
+    berth = @berth(id) else continue
+    if @added.put(berth, id) is some(stale) and stale != id { @forget(stale) }
   }
+}
+
+fn Baseline.berth(self, id: Id) -> Berth? {
+  node = try @nodes.get(id)
+  Berth { place: node.place, added_by: if @asked_for.has(id) { :questions } else { :replay } }
 }
 
 fn Baseline.forget(edit self, id: Id) {
@@ -158,6 +164,5 @@ fn Baseline.forget(edit self, id: Id) {
 }
 
 fn Baseline.vacate(edit self, id: Id) {
-  key = (copy (@nodes.get(id) else return).place, @asked_for.has(id))
-  if @added.get(key) == id { @added.swap_remove(key) }
+  if @berth(id) is some(berth) and @added.get(berth) == id { @added.swap_remove(berth) }
 }

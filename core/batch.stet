@@ -1,4 +1,4 @@
-// The ship's side of one replay.
+// The ship's side of one replay, or of the questions before one. fetch.stet has the third kind.
 //
 // A batch is a log that has been sealed. It never changes again, since the ship can't know how much
 // of it the shore has applied. What's done at sea in the meantime goes into a new log.
@@ -7,6 +7,7 @@ import ./baseline { Baseline, Effect }
 import ./conflict { Ashore, Conflict, read_report }
 import ./diff { Voyage }
 import ./inbox { Frames, Inbox, put_frame, stream_of }
+import ./kinds { BatchKind }
 import ./packet { LinkError, Packet }
 import ./plan { Note, Planned }
 import ./unsettled { Unsettled }
@@ -16,6 +17,7 @@ import ./wire { change_bytes, put_change }
 type Stage = open | finished | broken
 
 internal type Batch {
+  kind: BatchKind,
   internal readonly stream: List<u8>,
   notes: List<Note>,
   // Each change's effect, or none once it has come back as a conflict.
@@ -26,18 +28,16 @@ internal type Batch {
   // What the reports have carried so far, which later ones may refer to.
   theirs: List<Ashore> = [],
   stage: Stage = :open,
-  // Whether the changes are questions. One that's held is just answered with a no.
-  only_asks: Bool,
   internal readonly voyage: ProofOnly<Voyage>,
 }
   claim @stream == stream_of(@voyage.frames())
   claim @stage is not :open or @reports.is_drained()
 
 internal fn Batch.of(
+  kind: BatchKind,
   take planned: List<Planned>,
   from: ProofOnly<Volume>,
   to: ProofOnly<Volume>,
-  only_asks: Bool = false,
 ) -> Batch {
   spec changes = (old planned).map(it => it.change)
   claim identical(result.voyage, Voyage { from, to, changes })
@@ -55,7 +55,7 @@ internal fn Batch.of(
   }
 
   put_frame(edit stream, [])
-  Batch { stream, notes, effects, only_asks, voyage }
+  Batch { kind, stream, notes, effects, voyage }
 }
 
 // Whether the shore has replayed it all, and every conflict has come back.
@@ -89,7 +89,7 @@ internal fn Batch.receive(
       }
 
       @effects[number] = none
-      if @only_asks { continue }
+      if @kind is :questions { continue }
       conflicts.push(conflict)
       unsettled.add(@notes[number])
     }

@@ -3,7 +3,7 @@ import ./packet { Header }
 const header = Header { ship: 1, batch: 1, received: 1, offset: 0, limit: 64 }
 
 fn empty_batch() -> Batch {
-  Batch.of([], proof_only(Volume.empty()), proof_only(Volume.empty()))
+  Batch.of(:replay, [], proof_only(Volume.empty()), proof_only(Volume.empty()))
 }
 
 test "a report that can't be read stops the replay, and isn't skipped" {

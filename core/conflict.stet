@@ -16,6 +16,8 @@ import ./replay { Held }
 import ./volume { Id, Volume }
 import ./wire { Malformed, get_flag, get_patch, get_size, get_text, put_flag, put_patch, put_size }
 
+const no_node = 0
+
 // What the shore has, and still keeps. A folder has no contents.
 pub data Ashore { path: Text, contents: Contents? }
 
@@ -70,31 +72,40 @@ Conflict is Shown {
   }
 }
 
-// `sent` numbers the nodes that the batch's reports have carried so far. The answer to a question
-// carries none.
+// `sent` numbers the nodes that the batch's reports have carried so far.
 internal fn write_report(
   volume: Volume,
   held: Held,
   edit sent: Map<Id, Size>,
   edit baseline: Baseline,
-  is_question: Bool = false,
 ) -> List<u8> {
   var out = List<u8>()
-  obstacle = held.hold.obstacle
-  put_size(edit out, held.number)
-  put_size(edit out, 2 * Int(obstacle.reason) + if held.is_about_target { 1 } else { 0 })
-  put_flag(edit out, held.hold.waits_for is not none)
-  if held.hold.waits_for is some(other) { put_size(edit out, other) }
-
-  if not is_question and held.hold.waits_for is none and volume.node(obstacle.node) is not none {
-    is_new = not sent.has(obstacle.node)
-    put_size(edit out, sent.get_or_insert(obstacle.node, sent.size + 1))
-    if is_new { put_ashore(edit out, volume, obstacle.node, edit baseline) }
+  put_held(edit out, held)
+  node = held.hold.obstacle.node
+  if held.hold.waits_for is none and volume.node(node) is not none {
+    is_new = not sent.has(node)
+    put_size(edit out, sent.get_or_insert(node, sent.size + 1))
+    if is_new { put_ashore(edit out, volume, node, edit baseline) }
   } else {
-    put_size(edit out, 0)
+    put_size(edit out, no_node)
   }
 
   out
+}
+
+// Returns the report that says no to a question. It carries nothing of the shore's.
+internal fn write_refusal(held: Held) -> List<u8> {
+  var out = List<u8>()
+  put_held(edit out, held)
+  put_size(edit out, no_node)
+  out
+}
+
+fn put_held(edit out: List<u8>, held: Held) {
+  put_size(edit out, held.number)
+  put_size(edit out, 2 * Int(held.hold.obstacle.reason) + if held.is_about_target { 1 } else { 0 })
+  put_flag(edit out, held.hold.waits_for is not none)
+  if held.hold.waits_for is some(other) { put_size(edit out, other) }
 }
 
 fn put_ashore(edit out: List<u8>, volume: Volume, id: Id, edit baseline: Baseline) {
@@ -127,7 +138,7 @@ internal fn read_report(
 
   node = get_size(edit input)
   if node == received.size + 1 { received.push(get_ashore(edit input, edit baseline)) }
-  if node > 0 { theirs = received.get(node - 1) else fail Malformed {} }
+  if node != no_node { theirs = received.get(node - 1) else fail Malformed {} }
   if not input.is_at_end() { fail Malformed {} }
   Note { attempt, path, ours, .. } = note
   (

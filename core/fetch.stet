@@ -1,18 +1,14 @@
-// The ship's side of fetching the shore's tree.
-//
-// The ship asks by sending a batch with no changes, which a replay never does. In place of that
-// batch's reports, the shore answers with one frame, which has an update.
+// The ship's side of fetching the shore's tree. The shore's answer is one frame, which has an
+// update.
 
 import ./baseline { Baseline }
 import ./inbox { Frames, Inbox, stream_of }
+import ./kinds { fetch_stream }
 import ./packet { LinkError, Packet }
 import ./states { States, assemble, describe }
 import ./tree { is_tree }
 import ./update { read_update }
 import ./volume { Volume }
-
-// The stream of a batch with no changes.
-internal const request: List<u8> = [0]
 
 internal type Fetch { inbox: Inbox = Inbox.new() }
 
@@ -55,7 +51,7 @@ internal fn Fetch.receive(edit self, reply: Packet, baseline: Baseline) -> Volum
     }
   }
 
-  if reply.header.received != request.size or reply.payload.is_empty() { fail :malformed }
+  if reply.header.received != fetch_stream.size or reply.payload.is_empty() { fail :malformed }
   @inbox.accept(reply.header.offset, reply.payload)
   frame = try @inbox.next_frame()
   nodes = decoded(frame, baseline)

@@ -1,17 +1,17 @@
 // Plans a batch that only borrows what's in the baseline.
 //
 // The shore doesn't hear of a refresh, so it may not have kept a file that one brought. Before the
-// ship borrows such a file, it sends a batch of questions. Each is an edit that changes nothing. If
-// the shore still has that version, it goes in, and so adds the file to the baseline at both ends.
+// ship borrows such a file, it sends a batch of questions, which kinds.stet describes.
 
 import ./baseline { Baseline }
 import ./change { Change, Seen }
 import ./cheapest { Offer, Offers, loan_cost }
 import ./contents { equal_is_alike }
 import ./diff { is_diff, is_faithful }
+import ./kinds { BatchKind, question_about }
 import ./log { Log }
 import ./origins { Lenders }
-import ./patch { Loan, Patch }
+import ./patch { Loan }
 import ./plan { Note, Planned, plan }
 import ./tree { is_tree }
 import ./unsettled { Unsettled }
@@ -20,17 +20,21 @@ import ./volume { Id, Stamp, Version, Volume }
 // More than a batch with one question takes, both ways, apart from the file's name.
 const question_cost = 128
 
-// A batch's changes, or the questions that have to go before them.
-internal data Draft { planned: List<Planned>, only_asks: Bool }
+// What to send next for a sealed log: its replay, or the questions that have to go before that.
+internal data BatchPlan { kind: BatchKind, planned: List<Planned> }
 
 // Whether the changes are the difference between two trees, or else questions that change nothing.
-internal spec fn Draft.leads(self, from: Volume, to: Volume) -> Bool {
-  is_diff(from, if @only_asks { from } else { to }, @planned.map(it => it.change))
-    and not (@only_asks and @planned.is_empty())
+internal spec fn BatchPlan.leads(self, from: Volume, to: Volume) -> Bool {
+  changes = @planned.map(it => it.change)
+  match @kind {
+    :replay => is_diff(from, to, changes)
+    :questions => is_diff(from, from, changes) and not @planned.is_empty()
+    :fetch => false
+  }
 }
 
 // `refreshed` is the ship's last stamp before its latest refresh, if that still matters.
-internal fn draft(
+internal fn plan_batch(
   log: Log,
   volume: Volume,
   unsettled: Unsettled,
@@ -38,7 +42,7 @@ internal fn draft(
   lenders: Lenders,
   refreshed: Stamp?,
   may_ask: Bool,
-) -> Draft {
+) -> BatchPlan {
   proved require log.tracks(volume) and is_tree(log.base) and is_tree(volume)
   claim result.leads(log.base, volume)
   claim every it in result.planned { baseline.backs(it.change) }
@@ -62,8 +66,8 @@ internal fn draft(
 
   planned = plan(log, volume, unsettled, offers)
   unknown = unknown_files(planned, baseline)
-  if unknown.is_empty() { return Draft { planned, only_asks: false } }
-  Draft { planned: questions(log, volume, unknown), only_asks: true }
+  if unknown.is_empty() { return BatchPlan { kind: :replay, planned } }
+  BatchPlan { kind: :questions, planned: questions(log, volume, unknown) }
 }
 
 // Returns the files that are borrowed with bytes that the baseline lacks.
@@ -109,7 +113,7 @@ fn questions(log: Log, volume: Volume, files: Set<Id>) -> List<Planned> {
   var planned = List<Planned>()
   for id in files {
     invariant every i, it in planned {
-      is_question(log.base, it.change)
+      changes_nothing(log.base, it.change)
         and not _rest.has(it.change.id())
         and every j in 0..i { planned[j].change.id() != it.change.id() }
     }
@@ -120,25 +124,18 @@ fn questions(log: Log, volume: Volume, files: Set<Id>) -> List<Planned> {
   planned
 }
 
-spec fn is_question(base: Volume, change: Change) -> Bool {
+spec fn changes_nothing(base: Volume, change: Change) -> Bool {
   change.goes_first() and change.loan() is none and is_faithful(base, base, change)
 }
 
 fn question(log: Log, volume: Volume, id: Id) -> Planned {
   proved require log.tracks(volume) and is_tree(log.base)
-  claim is_question(log.base, result.change) and result.change.id() == id
+  claim changes_nothing(log.base, result.change) and result.change.id() == id
 
   state = log.state_before(volume, id) else panic("it was offered")
   file = state.contents else panic("only files are offered")
-  unchanged = Patch { kept: file.size, size: file.size, pieces: [] }
   Planned {
-    change: :rewrite(
-      Seen { id, place: state.place, version: state.version },
-      none,
-      none,
-      state.version,
-      unchanged,
-    ),
+    change: question_about(Seen { id, place: state.place, version: state.version }, file.size),
     note: Note { id, attempt: :edit_file, path: state.place.name, ours: file },
   }
 }

@@ -1,13 +1,13 @@
-// The shore's side of one replay, or of one fetch.
+// The shore's side of one batch, of any kind.
 
 part proofs/session
 
 import ./baseline { Baseline, Effect }
 import ./change { Change }
-import ./conflict { write_report }
+import ./conflict { write_refusal, write_report }
 import ./diff { Voyage, are_alike, diff_from_alike }
-import ./fetch { request }
 import ./inbox { Frames, Inbox, put_frame, stream_of }
+import ./kinds { BatchKind }
 import ./packet { LinkError, Packet }
 import ./patch { Lender }
 import ./replay { Replay, on_course_with_loan }
@@ -20,13 +20,15 @@ type Stage = open | finished | broken
 
 internal type Session {
   internal readonly batch: Size,
+  // What the frames so far show it to be.
+  kind: BatchKind = :replay,
   internal readonly changes: Inbox = Inbox.new(),
   replay: Replay = Replay.new(),
   // Each change's effect so far.
   effects: List<Effect?> = [],
   // The stream of conflicts. It's kept until the next batch, in case a reply is lost.
   internal readonly reports: List<u8> = [],
-  // The stream that's sent instead, if the batch asked for the shore's tree.
+  // The stream that's sent instead, for a fetch.
   update: List<u8> = [],
   stage: Stage = :open,
 }
@@ -153,7 +155,10 @@ internal fn Session.is_finished(self) -> Bool { @stage is :finished }
 
 // Returns the stream to send back.
 internal fn Session.answer(self) -> [u8] {
-  if @update.is_empty() { @reports } else { @update }
+  match @kind {
+    :replay | :questions => @reports
+    :fetch => @update
+  }
 }
 
 // Takes one of the ship's packets for this batch, and replays the changes that it completes.
@@ -237,6 +242,7 @@ fn Session.take_frame(edit self, edit volume: Volume, edit baseline: Baseline) -
 
   if frame.is_empty() {
     @stage = :finished
+    @kind = @kind.once_ended(@changes.position())
     @finish(edit volume, edit baseline)
     return false
   }
@@ -264,6 +270,7 @@ fn Session.take_frame(edit self, edit volume: Volume, edit baseline: Baseline) -
     }
   }
 
+  @kind = BatchKind.of(change)
   @effects.push(Effect.of(change))
   @replay.offer(edit volume, change)
   true
@@ -281,15 +288,20 @@ fn Session.finish(edit self, edit volume: Volume, edit baseline: Baseline) {
   var replay = replace(edit @replay, Replay.new()), sent = Map<Id, Size>()
   var effects = @effects.take()
   for held in replay.finish(edit volume) {
-    is_question = effects[held.number].take()?.is_question == true
-    put_frame(edit @reports, write_report(volume, held, edit sent, edit baseline, is_question))
+    report = if effects[held.number].take()?.sent_in == :questions {
+      write_refusal(held)
+    } else {
+      write_report(volume, held, edit sent, edit baseline)
+    }
+
+    put_frame(edit @reports, report)
   }
 
   put_frame(edit @reports, [])
   baseline.add_batch(effects, (_, id) => replay.written.get(id))
 
   // The ship sends no other batch until it has all of this, so the baseline can move on at once.
-  if @changes.position() == request.size {
+  if @kind is :fetch {
     put_frame(edit @update, write_update(baseline, volume))
     baseline = Baseline.of(volume)
   }

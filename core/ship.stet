@@ -4,8 +4,9 @@ import ./baseline { Baseline }
 import ./batch { Batch }
 import ./conflict { Conflict }
 import ./diff { are_alike }
-import ./fetch { Fetch, brings_part_of, is_given_by, request }
-import ./loans { Draft, draft }
+import ./fetch { Fetch, brings_part_of, is_given_by }
+import ./kinds { fetch_stream }
+import ./loans { BatchPlan, plan_batch }
 import ./log { Backlog, Log }
 import ./merge { merge }
 import ./operation { Operation, Step, has_copy, perform, resolve, stamps_edits }
@@ -236,7 +237,7 @@ pub fn Ship.next_packet(edit self, limit: PacketSize = default_packet_size) -> L
   if @batch is none { @begin() }
   if @stage is :fetching(fetch) {
     asking = Header { ship: @number, batch: @batches, received: fetch.received(), offset: 0, limit }
-    return write_packet(@home, :ship, asking, request)
+    return write_packet(@home, :ship, asking, fetch_stream)
   }
 
   batch = try @batch
@@ -276,8 +277,8 @@ fn Ship.seal(edit self) {
   @log.forget_canceled_edits(edit @volume)
   log = replace(edit @log, Log.new(@volume))
   lenders = @origins.seal(log, @volume, @baseline)
-  first = draft(log, @volume, @unsettled, @baseline, lenders, @refreshed, may_ask: true)
-  if first.only_asks { @sealed = Sealed { log, volume: @volume, lenders } }
+  first = plan_batch(log, @volume, @unsettled, @baseline, lenders, @refreshed, may_ask: true)
+  if first.kind is :questions { @sealed = Sealed { log, volume: @volume, lenders } }
   @start(first, log.base, proof_only(@volume))
 }
 
@@ -287,7 +288,7 @@ fn Ship.resume(edit self) {
   claim @has_resumed(old self)
 
   sealed = @sealed.take() else panic("a log is waiting")
-  second = draft(
+  second = plan_batch(
     sealed.log,
     sealed.volume,
     @unsettled,
@@ -296,21 +297,21 @@ fn Ship.resume(edit self) {
     @refreshed,
     may_ask: false,
   )
-  if second.only_asks or second.planned.is_empty() {
+  if second.kind is not :replay or second.planned.is_empty() {
     panic("it has the same changes, and only the baseline's files were offered")
   }
 
   @start(second, sealed.log.base, proof_only(sealed.volume))
 }
 
-fn Ship.start(edit self, take next: Draft, from: ProofOnly<Volume>, to: ProofOnly<Volume>) {
+fn Ship.start(edit self, take next: BatchPlan, from: ProofOnly<Volume>, to: ProofOnly<Volume>) {
   proved require @batch is none and @stage is not :fetching(_)
   proved require is_tree(from) and is_tree(to) and next.leads(from, to)
 
-  Draft { planned, only_asks } = take next
+  BatchPlan { kind, planned } = take next
   if planned.is_empty() { return }
   @unsettled.start_batch(planned)
-  @batch = Batch.of(planned, from, proof_only(if only_asks { from } else { to }), only_asks)
+  @batch = Batch.of(kind, planned, from, proof_only(if kind is :questions { from } else { to }))
   @batches += 1
 }
 
