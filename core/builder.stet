@@ -4,13 +4,14 @@
 import xxh
 import ./contents { Contents, Fingerprint, equal_is_alike, page_size }
 import ./patch { Patch, rebuilds_from_alike }
+import ./repeats { Repeats }
 
 // A patch, and the two files that it's between.
 type Built { start: Contents, patch: Patch, after: Contents }
   claim @patch.rebuilds(@start, @after) and @patch.loan is none
 
-// Each start and hash of a patch so far. A result is only kept once those have come up again.
-internal type Builder { built: Map<(Fingerprint, u64), Built?> = Map() }
+// What has been built is known by its start and a hash of its patch.
+internal type Builder { built: Repeats<(Fingerprint, u64), Built> = Repeats.new() }
 
 internal fn Builder.new() -> Builder { Builder {} }
 
@@ -22,7 +23,7 @@ internal fn Builder.apply(edit self, patch: Patch, basis: Contents) -> Contents 
   if is_unchanged or patch.size <= page_size { return patch.applied_to(basis) }
 
   key = (start.fingerprint(), hash_of(patch))
-  if @built.get(key) is some(some(it))
+  if @built.get(key) is some(it)
       and (it.patch.kept, it.patch.size) == (patch.kept, patch.size)
       and it.patch.pieces == patch.pieces
       and it.start == start {
@@ -32,10 +33,8 @@ internal fn Builder.apply(edit self, patch: Patch, basis: Contents) -> Contents 
   }
 
   after = patch.applied_to(basis)
-  @built[key] = if @built.has(key) {
-    Built { start, patch: Patch { ..patch, loan: none }, after }
-  } else {
-    none
+  if @built.comes_again(key) {
+    @built.keep(key, Built { start, patch: Patch { ..patch, loan: none }, after })
   }
 
   after

@@ -6,6 +6,7 @@ import ./contents { Contents, Fingerprint, equal_is_alike, page_size }
 import ./finder { Finder }
 import ./log { Edits }
 import ./patch { Patch, rebuilds_from_alike }
+import ./repeats { Repeats }
 import ./wire { put_patch }
 
 // A patch, the two files that it's between, and the bytes that it takes.
@@ -22,8 +23,8 @@ internal fn Priced.into_patch(take self) -> Patch { take @patch }
 internal type Patcher {
   // For each file that has dwarfed one that was matched against it.
   finders: Map<Fingerprint, Finder> = Map(),
-  // Each pair of large files so far. A patch is only kept once its pair has come up again.
-  pairs: Map<(Fingerprint, Fingerprint), Frozen<Priced>?> = Map(),
+  // The patches between pairs of large files.
+  pairs: Repeats<(Fingerprint, Fingerprint), Frozen<Priced>> = Repeats.new(),
 }
 
 internal fn Patcher.new() -> Patcher { Patcher {} }
@@ -42,7 +43,7 @@ internal fn Patcher.patch(
   if is_small_edit or after.size <= page_size { return @make(start, after, edits) }
 
   pair = (start.fingerprint(), after.fingerprint())
-  if @pairs.get(pair) is some(some(known)) and known.start == start and known.after == after {
+  if @pairs.get(pair) is some(known) and known.start == start and known.after == after {
     // Equal files have the same bytes, so a patch between the one pair is one between the other.
     proof equal_is_alike(known.start, start)
     proof equal_is_alike(known.after, after)
@@ -51,7 +52,7 @@ internal fn Patcher.patch(
   }
 
   made = @make(start, after, edits)
-  @pairs[pair] = if @pairs.has(pair) { made } else { none }
+  if @pairs.comes_again(pair) { @pairs.keep(pair, made) }
   made
 }
 
