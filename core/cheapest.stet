@@ -1,95 +1,96 @@
-// Chooses the patch to send for a file that was made or edited at sea.
+// Finds the cheapest patch for a file, out of those from several others. Both ends search this way.
 
-import ./contents { Contents, equal_is_alike }
+import ./contents { Contents }
 import ./log { Edits }
-import ./patch { Loan, Patch, rebuilds_from_alike }
-import ./patcher { Patcher, Priced, is_outdone }
-import ./volume { Id }
+import ./patch { rebuilds_from_alike }
+import ./patcher { Patcher, Priced }
 
-// The most bytes that it takes to name a loan.
-internal const loan_cost = 23
+// When a candidate is tried. The likely ones go first, since a cheap patch lets others be skipped.
+internal type Prospect = likely | long_shot | last_resort
 
-// A loan, and the bytes that it takes to use it.
-internal data Offer { loan: Loan, cost: Int = loan_cost }
-
-// Those that are worth trying for each file.
-internal type Offers = Map<Id, List<Offer>>
-
-// A patch, what it borrows, and the bytes that those take.
-data Choice { priced: Frozen<Priced>, loan: Loan?, cost: Int }
-
-spec fn Choice.rebuilds(self, basis: Contents, after: Contents) -> Bool {
-  @priced.patch.loan is none and @priced.patch.rebuilds(@loan?.contents else basis, after)
-}
-
-// `basis` is what the shore's file has, or the one that this replaces. A loan is only used if that
-// takes fewer bytes.
-internal fn patch_for(
-  basis: Contents,
-  after: Contents,
-  edits: Edits,
-  offers: [Offer],
-  edit patcher: Patcher,
-) -> Patch {
-  proved require edits.lead_from(basis, after)
-  claim result.rebuilds(basis, after)
-
-  var best: Choice? = none
-  if edits.copied is none and not after.dwarfs(basis) {
-    best = cheaper(best, patcher.patch(basis, after, edits), none, 0)
-  }
-
-  for Offer { loan, cost } in offers.sorted_by(it => after.dwarfs(it.loan.contents)) {
-    invariant if best is some(it) { it.rebuilds(basis, after) }
-
-    // There's next to nothing to save.
-    if best is some(it)
-        and (it.cost <= cost + loan_cost or is_outdone(loan.contents, after, it.cost)) {
-      continue
-    }
-
-    best = cheaper(best, patch_from(loan.contents, after, edits, edit patcher), loan, cost)
-  }
-
-  if edits.copied is not none {
-    // Comparing a copy with an unrelated file reads all of both, so it has to be worth the time.
-    if not (best is some(it) and it.cost < after.size / 100) {
-      best = cheaper(best, patch_from(basis, after, edits, edit patcher), none, 0)
-    }
-  } else if after.dwarfs(basis) and not (best is some(it) and is_outdone(basis, after, it.cost)) {
-    best = cheaper(best, patcher.patch(basis, after, edits), none, 0)
-  }
-
-  Choice { priced, loan, .. } = take best else panic("at least one was tried")
-  Patch { ..priced.into_owned().into_patch(), loan }
-}
-
-fn cheaper(
-  take best: Choice?,
-  take priced: Frozen<Priced>,
-  take loan: Loan?,
-  extra: Int,
-) -> Choice {
-  cost = priced.cost + extra
-  if take best is some(it) and it.cost <= cost { it } else { Choice { priced, loan, cost } }
-}
-
-// Returns a patch from any file. Unless that's the very one that was copied, the log can't say how
-// they differ.
-fn patch_from(
+// A file that a patch could start from.
+internal data Candidate {
   start: Contents,
-  after: Contents,
-  edits: Edits,
-  edit patcher: Patcher,
-) -> Frozen<Priced> {
-  proved require if edits.copied is some(original) { edits.explain(original, after) }
-  claim result.patch.rebuilds(start, after) and result.patch.loan is none
+  prospect: Prospect,
+  // The bytes that it takes to say that the patch starts from this one.
+  overhead: Int,
+  // It's skipped if there's already a patch that takes fewer bytes than this.
+  good_enough: Int,
+  // Whether the log's edits were made to these very bytes.
+  is_edited: Bool = false,
+}
 
-  if edits.copied is some(original) and start == original {
+// A candidate's position, its patch, and the bytes that those take.
+internal data Found { at: Size, priced: Frozen<Priced>, cost: Int }
+
+// Returns a cost that's so small beside a file's size that it isn't worth reading the file again to
+// try for less.
+internal fn negligible_cost(size: Int) -> Int { size / 100 }
+
+// A start that has less than half as much as the file is a long shot.
+internal fn Candidate.of(take start: Contents, after: Contents, overhead: Int) -> Candidate {
+  if not after.dwarfs(start) {
+    return Candidate { start, prospect: :likely, overhead, good_enough: 0 }
+  }
+
+  good_enough = negligible_cost(after.stored_size())
+  Candidate { start, prospect: :long_shot, overhead, good_enough }
+}
+
+spec fn Candidate.suits(self, after: Contents, edits: Edits?) -> Bool {
+  logged = edits else return true
+  (not @is_edited or logged.explain(@start, after))
+    and if logged.copied is some(original) { logged.explain(original, after) } else { true }
+}
+
+// `edits` are what the log has for the file, if it was written at sea. Of two candidates that cost
+// the same, the one that's tried first wins.
+internal fn cheapest(
+  candidates: [Candidate],
+  after: Contents,
+  edits: Edits?,
+  edit patcher: Patcher,
+) -> Found {
+  proved require every it in candidates { it.suits(after, edits) }
+  claim is_from(result, candidates, after)
+
+  var best: Found? = none
+  for prospect in Prospect.all {
+    invariant if best is some(it) { is_from(it, candidates, after) }
+
+    for at, candidate in candidates {
+      invariant if best is some(it) { is_from(it, candidates, after) }
+
+      if candidate.prospect != prospect { continue }
+      if best is some(it) and it.cost < candidate.good_enough { continue }
+      priced = candidate.patch(after, edits, edit patcher)
+      cost = priced.cost + candidate.overhead
+      if best is some(it) and it.cost <= cost { continue }
+      best = Found { at, priced, cost }
+    }
+  }
+
+  take best else panic("there's at least one candidate")
+}
+
+spec fn is_from(found: Found, candidates: [Candidate], after: Contents) -> Bool {
+  candidates.get(found.at) is some(it)
+    and found.priced.patch.rebuilds(it.start, after)
+    and found.priced.patch.loan is none
+}
+
+// The log only says how a file differs from the bytes that were edited, or that were copied. Any
+// other start has to be compared with it.
+fn Candidate.patch(self, after: Contents, edits: Edits?, edit patcher: Patcher) -> Frozen<Priced> {
+  proved require @suits(after, edits)
+  claim result.patch.rebuilds(@start, after) and result.patch.loan is none
+
+  if @is_edited { return patcher.patch(@start, after, edits) }
+  if edits is some(it) and it.copied is some(original) and @start == original {
     priced = patcher.patch(original, after, edits)
-    proof rebuilds_from_alike(priced.patch, original, start, after)
+    proof rebuilds_from_alike(priced.patch, original, @start, after)
     return priced
   }
 
-  patcher.patch(start, after)
+  patcher.patch(@start, after)
 }

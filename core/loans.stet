@@ -5,11 +5,11 @@
 
 import ./baseline { Baseline }
 import ./change { Change, Seen }
-import ./cheapest { Offer, Offers, loan_cost }
 import ./contents { equal_is_alike }
 import ./diff { is_diff, is_faithful }
 import ./kinds { BatchKind, question_about }
 import ./log { Log }
+import ./offers { Offer, Offers, loan_cost }
 import ./origins { Lenders }
 import ./patch { Loan }
 import ./plan { Note, Planned, plan }

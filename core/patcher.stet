@@ -84,9 +84,3 @@ fn found_by(edit finder: Finder, start: Contents, after: Contents, edits: Edits?
   proof equal_is_alike(rebuilt, after)
   patch
 }
-
-// Whether a file can be sent for so little that it isn't worth reading again, to try a start that
-// has less than half of it. So such starts are tried last.
-internal fn is_outdone(start: Contents, after: Contents, best_cost: Int) -> Bool {
-  after.dwarfs(start) and best_cost < after.stored_size() / 100
-}

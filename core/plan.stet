@@ -3,10 +3,10 @@
 part proofs/plan
 
 import ./change { Backup, Change, Seen }
-import ./cheapest { Offer, Offers, patch_for }
 import ./contents { Contents }
 import ./diff { is_diff, is_faithful, is_in_place, is_removed, is_seen, is_up_to_date, may_precede }
 import ./log { Earlier, Entry, Log, is_tracked }
+import ./offers { Offer, Offers, patch_for }
 import ./patcher { Patcher }
 import ./tree { is_tree }
 import ./unsettled { Unsettled }

@@ -9,8 +9,9 @@ import cursor { Cursor }
 import ./baseline { Baseline, Basis, Shelf }
 import ./bases { Bases }
 import ./builder { Builder }
+import ./cheapest { Candidate, cheapest }
 import ./contents { Contents }
-import ./patcher { Patcher, is_outdone }
+import ./patcher { Patcher }
 import ./states { States }
 import ./volume { State, Volume }
 import ./wire {
@@ -38,31 +39,31 @@ internal fn write_update(baseline: Baseline, volume: Volume) -> List<u8> {
     put_stamp(edit out, node.version)
     put_flag(edit out, node.kind() is :file)
     if node.body is :file(contents) {
-      out.extend(
-        shortest(baseline, bases.for_file(id, node.place, contents), contents, edit patcher)
-      )
+      put_file(edit out, baseline, bases.for_file(id, node.place, contents), contents, edit patcher)
     }
   }
 
   out
 }
 
-// Returns the shortest way to send a file, as one of these bases and a patch.
-fn shortest(baseline: Baseline, bases: [Basis], file: Contents, edit patcher: Patcher) -> List<u8> {
-  starts = bases.map(it => (it, baseline.contents(it) else panic("it's in the baseline")))
-  var best = List<u8>()
-  for (basis, start) in starts.sorted_by(it => file.dwarfs(it.1)) {
-    if not best.is_empty() and is_outdone(start, file, best.size) { continue }
-    var out = List<u8>()
-    put_basis(edit out, basis)
-    priced = patcher.patch(start, file)
-    if best.is_empty() or out.size + priced.cost < best.size {
-      put_patch(edit out, priced.patch)
-      best = out
-    }
-  }
+// Adds a file in the shortest way, as one of these bases and a patch.
+fn put_file(
+  edit out: List<u8>,
+  baseline: Baseline,
+  bases: [Basis],
+  file: Contents,
+  edit patcher: Patcher,
+) {
+  var name = List<u8>()
+  candidates = bases.map(basis => {
+    name.clear()
+    put_basis(edit name, basis)
+    Candidate.of(baseline.contents(basis) else panic("it's in the baseline"), file, name.size)
+  })
 
-  best
+  found = cheapest(candidates, file, none, edit patcher)
+  put_basis(edit out, bases[found.at])
+  put_patch(edit out, found.priced.patch)
 }
 
 fn put_basis(edit out: List<u8>, basis: Basis) {
