@@ -36,7 +36,7 @@ internal type Baseline {
   // The files that conflicts have brought since, and which each one was, which only the shore
   // knows.
   brought: Map<Shelf, Contents> = Map(),
-  internal readonly origins: Map<Shelf, Seen> = Map(),
+  internal readonly reported: Map<Shelf, Seen> = Map(),
 }
 
 // What a change does if it isn't held, apart from the bytes that it writes.
@@ -102,7 +102,7 @@ internal fn Baseline.add_received(edit self, shelf: Shelf, take file: Contents) 
 // earlier copy of itself, or of a file that's gone.
 internal fn Baseline.add_reported(edit self, volume: Volume, id: Id, take file: Contents) -> Shelf {
   var shelf = Shelf { path: volume.path(id), slot: 0 }
-  while @origins.get(shelf) is some(other)
+  while @reported.get(shelf) is some(other)
       and other.id != id
       and volume.node(other.id) is not none
       and shelf.slot < last_slot {
@@ -110,7 +110,7 @@ internal fn Baseline.add_reported(edit self, volume: Volume, id: Id, take file: 
   }
 
   node = volume.existing(id)
-  @origins[shelf] = Seen { id, place: node.place, version: node.version }
+  @reported[shelf] = Seen { id, place: node.place, version: node.version }
   @brought[shelf] = file
   shelf
 }

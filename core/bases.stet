@@ -14,8 +14,8 @@ data Owner { file: Size, is_shared: Bool }
 
 internal type Bases {
   baseline: read Baseline,
-  // The copies of each file that conflicts have brought.
-  copies: Map<Id, List<Basis>> = Map(),
+  // Where conflicts have left each of the shore's files, in any of its versions.
+  brought: Map<Id, List<Basis>> = Map(),
   // The files that the shore no longer has. Their landmarks aren't found until they're needed.
   gone: List<Basis> = [],
   gone_from: Map<Place, Basis> = Map(),
@@ -34,9 +34,9 @@ internal fn Bases.of(baseline: Baseline, volume: Volume) -> Bases {
     }
   }
 
-  for shelf, origin in baseline.origins {
-    bases.copies.get_or_insert(origin.id, []).push(:brought(shelf))
-    if volume.node(origin.id) is none { bases.add_gone(:brought(shelf), origin.place) }
+  for shelf, file in baseline.reported {
+    bases.brought.get_or_insert(file.id, []).push(:brought(shelf))
+    if volume.node(file.id) is none { bases.add_gone(:brought(shelf), file.place) }
   }
 
   bases
@@ -51,7 +51,7 @@ fn Bases.add_gone(edit self, basis: Basis, place: Place) {
 internal fn Bases.for_file(edit self, id: Id, place: Place, file: Contents) -> List<Basis> {
   var found = List<Basis>()
   if @baseline.nodes.get(id)?.contents is not none { found.push(:node(id)) }
-  if @copies.get(id) is some(copies) { found.extend(copies) }
+  if @brought.get(id) is some(shelved) { found.extend(shelved) }
   if not @gone.is_empty() and @baseline.nodes.get(id)?.place != place {
     if @gone_from.get(place) is some(basis) { found.push(basis) }
     if @most_like(file) is some(basis) { found.push_unique(basis) }

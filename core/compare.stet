@@ -9,7 +9,7 @@ import ./ranges { Ranges }
 const piece_cost = 8
 
 // A patch that's being written. Its pieces go over the bytes `beneath`, and end at `done`.
-type Draft { beneath: Contents, pieces: List<Piece> = [], done: Int = 0 }
+type PatchWriter { beneath: Contents, pieces: List<Piece> = [], done: Int = 0 }
 
 internal fn compare(basis: Contents, after: Contents, edit finder: Finder) -> Patch {
   claim result.loan is none
@@ -17,21 +17,23 @@ internal fn compare(basis: Contents, after: Contents, edit finder: Finder) -> Pa
   var pages = (basis.stored_between(0, after.size) + after.stored_offsets()).sorted()
   pages.dedup()
   kept = worth_keeping(basis, after, pages)
-  var draft = Draft { beneath: Patch { kept, size: after.size, pieces: [] }.applied_to(basis) }
+  var writer = PatchWriter {
+    beneath: Patch { kept, size: after.size, pieces: [] }.applied_to(basis),
+  }
 
-  for (start, end) in unequal_pages(draft.beneath, after, pages) {
+  for (start, end) in unequal_pages(writer.beneath, after, pages) {
     bytes = after.slice(start, end)
     var at = 0
     for run in finder.matches(basis, bytes, start, after.size) {
-      draft.write(start + at, bytes[at..run.at])
-      draft.reuse(start + run.at, run.from, run.length, kept)
+      writer.write(start + at, bytes[at..run.at])
+      writer.reuse(start + run.at, run.from, run.length, kept)
       at = run.at + run.length
     }
 
-    draft.write(start + at, bytes[at..])
+    writer.write(start + at, bytes[at..])
   }
 
-  Patch { kept, size: after.size, pieces: draft.pieces }
+  Patch { kept, size: after.size, pieces: writer.pieces }
 }
 
 // Returns how much of the basis to start from. Keeping a page saves a piece if it's unchanged, but
@@ -75,7 +77,7 @@ fn unequal_pages(a: Contents, b: Contents, pages: [Int]) -> List<(Int, Int)> {
 }
 
 // Adds the bytes that differ from those beneath them, which leaves out a gap's zeros.
-fn Draft.write(edit self, offset: Int, bytes: [u8]) {
+fn PatchWriter.write(edit self, offset: Int, bytes: [u8]) {
   for (start, end) in unequal_runs(bytes, @beneath.slice(offset, offset + bytes.size)) {
     @pieces.push(Piece { gap: offset + start - @done, source: :bytes(bytes[start..end]) })
     @done = offset + end
@@ -83,7 +85,7 @@ fn Draft.write(edit self, offset: Int, bytes: [u8]) {
 }
 
 // Adds a run of the basis, unless it's in that place already.
-fn Draft.reuse(edit self, offset: Int, from: Int, length: Int, kept: Size) {
+fn PatchWriter.reuse(edit self, offset: Int, from: Int, length: Int, kept: Size) {
   if from == offset and from + length <= kept { return }
   for start in 0..length by max_reused {
     part = min(length - start, max_reused)

@@ -10,7 +10,7 @@ import ./diff { is_diff, is_faithful }
 import ./kinds { BatchKind, question_about }
 import ./log { Log }
 import ./offers { Offer, Offers, loan_cost }
-import ./origins { Lenders }
+import ./origins { Lineages }
 import ./patch { Loan }
 import ./plan { Note, Planned, plan }
 import ./tree { is_tree }
@@ -39,7 +39,7 @@ internal fn plan_batch(
   volume: Volume,
   unsettled: Unsettled,
   baseline: Baseline,
-  lenders: Lenders,
+  lineages: Lineages,
   refreshed: Stamp?,
   may_ask: Bool,
 ) -> BatchPlan {
@@ -48,10 +48,10 @@ internal fn plan_batch(
   claim every it in result.planned { baseline.backs(it.change) }
 
   var offers = Offers()
-  for id, sources in lenders {
-    var found = sources.files.filter_map(file => Offer { loan: try baseline.loan(file) })
-    if may_ask and sources.may_ask {
-      for file in sources.files {
+  for id, lineage in lineages {
+    var found = lineage.files.filter_map(file => Offer { loan: try baseline.loan(file) })
+    if may_ask and lineage.may_ask {
+      for file in lineage.files {
         state = log.state_before(volume, file) else continue
         contents = state.contents else continue
         if is_worth_asking(baseline, unsettled, refreshed, file, state.version) {

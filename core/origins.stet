@@ -12,23 +12,23 @@ import ./volume { Id, Place, Version, Volume }
 // dropped.
 const max_origins = 8
 
-// The files that one may borrow from. Asking the shore for one costs bytes even if it says no, so
-// that's only done for a copy or a backup save, and not if a file was merely replaced.
-internal data Sources { files: List<Id> = [], may_ask: Bool = false }
+// The origins that one file may borrow from. Asking the shore for one costs bytes even if it says
+// no, so that's only done for a copy or a backup save, and not if a file was merely replaced.
+internal data Lineage { files: List<Id> = [], may_ask: Bool = false }
 
-internal type Lenders = Map<Id, Sources>
+internal type Lineages = Map<Id, Lineage>
 
-fn Sources.join(edit self, other: Sources) {
+fn Lineage.join(edit self, other: Lineage) {
   add(edit @files, other.files)
   if other.may_ask { @may_ask = true }
 }
 
 // The file that last had a name, with its lineage at the time.
-data Namesake { file: Id, lineage: Sources }
+data Namesake { file: Id, lineage: Lineage }
 
 internal type Origins {
   // For files in the log, their origins.
-  files: Lenders = Map(),
+  files: Lineages = Map(),
   // An editor's new file comes from the one that had its name. A replay may begin between the two
   // steps, so the names that files left in the log before are kept too.
   names: Map<Place, Namesake> = Map(),
@@ -52,7 +52,7 @@ internal fn Origins.record(edit self, log: Log, volume: Volume, step: Step) {
     :copy_over(original) => @record_copy(log, id, volume.existing(id).place, original.id)
     :move(place, replaced) => {
       if replaced is some(other) { @record_removal(log, volume, other) }
-      @vacate(volume, id, Sources { ..@lineage(log, id), may_ask: true })
+      @vacate(volume, id, Lineage { ..@lineage(log, id), may_ask: true })
       if is_written_afresh(log, id) { @inherit(id, place) }
     }
     :remove => @record_removal(log, volume, id)
@@ -64,7 +64,7 @@ internal fn Origins.record(edit self, log: Log, volume: Volume, step: Step) {
 fn is_written_afresh(log: Log, id: Id) -> Bool { log.entries.get(id)?.edits?.kept == 0 }
 
 fn Origins.record_copy(edit self, log: Log, id: Id, place: Place, original: Id) {
-  var origins = Sources { ..@lineage(log, original), may_ask: true }
+  var origins = Lineage { ..@lineage(log, original), may_ask: true }
   if is_written_afresh(log, original) {
     add(edit origins.files, [original])  // It may get ashore though the copy is held.
     @inherit(id, place)
@@ -79,7 +79,7 @@ fn Origins.record_removal(edit self, log: Log, volume: Volume, id: Id) {
   @files.swap_remove(id)
 }
 
-fn Origins.vacate(edit self, volume: Volume, id: Id, take lineage: Sources) {
+fn Origins.vacate(edit self, volume: Volume, id: Id, take lineage: Lineage) {
   if not lineage.files.is_empty() and volume.existing(id).kind() is :file {
     @names[volume.existing(id).place] = Namesake { file: id, lineage }
   }
@@ -87,17 +87,17 @@ fn Origins.vacate(edit self, volume: Volume, id: Id, take lineage: Sources) {
 
 fn Origins.inherit(edit self, id: Id, place: Place) {
   if @names.swap_remove(place) is some(namesake) {
-    @files.get_or_insert(id, Sources {}).join(namesake.lineage)
+    @files.get_or_insert(id, Lineage {}).join(namesake.lineage)
   } else if @earlier_names.swap_remove(place) is some(file) {
-    @files.get_or_insert(id, Sources {}).join(Sources { files: [file] })
+    @files.get_or_insert(id, Lineage {}).join(Lineage { files: [file] })
   }
 }
 
 // Returns the files that a node's present bytes may come from, which can include itself.
-fn Origins.lineage(self, log: Log, id: Id) -> Sources {
-  entry = log.entries.get(id) else return Sources { files: [id] }
-  edits = entry.edits else return Sources { files: [id] }
-  var found = Sources {}
+fn Origins.lineage(self, log: Log, id: Id) -> Lineage {
+  entry = log.entries.get(id) else return Lineage { files: [id] }
+  edits = entry.edits else return Lineage { files: [id] }
+  var found = Lineage {}
   if @files.get(id) is some(origins) { found.join(origins) }
   if entry.earlier is not none and edits.copied is none { add(edit found.files, [id]) }
   found
@@ -108,17 +108,17 @@ fn add(edit origins: List<Id>, more: [Id]) {
   while origins.size > max_origins { _ = origins.remove(max_origins / 2) }
 }
 
-// Starts on a new log, and returns the lenders for the one that's being sealed.
-internal fn Origins.seal(edit self, log: Log, volume: Volume, baseline: Baseline) -> Lenders {
+// Starts on a new log, and returns the lineages for the one that's being sealed.
+internal fn Origins.seal(edit self, log: Log, volume: Volume, baseline: Baseline) -> Lineages {
   names = replace(edit @names, Map())
   if not log.entries.is_empty() {
     @earlier_names = Map.of_pairs(names.map((place, it) => (place, it.file)))
   }
 
   @forget_arrived(baseline)
-  var lenders = Lenders(), if_held = Map<Id, List<Id>>()
+  var lineages = Lineages(), if_held = Map<Id, List<Id>>()
   for id, origins in @files {
-    lenders[id] = Sources { ..origins, files: @with_stand_ins(origins.files) }
+    lineages[id] = Lineage { ..origins, files: @with_stand_ins(origins.files) }
     lineage = @with_stand_ins(@lineage(log, id).files)
     if_held[id] = lineage + lineage.filter_map(file => successor(log, volume, file))
   }
@@ -130,7 +130,7 @@ internal fn Origins.seal(edit self, log: Log, volume: Volume, baseline: Baseline
     @stand_ins[id] = stand_ins
   }
 
-  lenders
+  lineages
 }
 
 // Returns what has replaced a file that the log began with.

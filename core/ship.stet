@@ -10,7 +10,7 @@ import ./loans { BatchPlan, plan_batch }
 import ./log { Backlog, Log }
 import ./merge { merge }
 import ./operation { Operation, Step, has_copy, perform, resolve, stamps_edits }
-import ./origins { Lenders, Origins }
+import ./origins { Lineages, Origins }
 import ./overtaken { Overtaken }
 import ./packet { Header, LinkError, PacketSize, is_intact, read_packet, write_packet }
 import ./shore { Shore }
@@ -21,14 +21,14 @@ import ./volume { Id, PathError, Stamp, Volume }
 const default_packet_size = 64 * 1024
 
 // How far a catch-up has got.
-type Stage =
+type CatchUpStage =
   | idle
   | asked      // The log is still to be sealed.
   | replaying  // The batch has the last of what has to go first.
   | fetching(Fetch)
 
 // A sealed log that's waiting for the shore's answers, with the volume as it then was.
-internal data Sealed { log: Log, volume: Volume, lenders: Lenders }
+internal data Sealed { log: Log, volume: Volume, lineages: Lineages }
 
 // It can't be copied, since two copies would issue the same stamps for different things.
 pub unique type Ship {
@@ -48,7 +48,7 @@ pub unique type Ship {
   overtaken: Overtaken = Overtaken.new(),
   // The ship's last stamp before its latest refresh, unless it has caught up since.
   refreshed: Stamp? = none,
-  stage: Stage = :idle,
+  stage: CatchUpStage = :idle,
   internal readonly baseline: Baseline,
   put_off_paths: List<Text> = [],
 }
@@ -276,9 +276,9 @@ fn Ship.seal(edit self) {
 
   @log.forget_canceled_edits(edit @volume)
   log = replace(edit @log, Log.new(@volume))
-  lenders = @origins.seal(log, @volume, @baseline)
-  first = plan_batch(log, @volume, @unsettled, @baseline, lenders, @refreshed, may_ask: true)
-  if first.kind is :questions { @sealed = Sealed { log, volume: @volume, lenders } }
+  lineages = @origins.seal(log, @volume, @baseline)
+  first = plan_batch(log, @volume, @unsettled, @baseline, lineages, @refreshed, may_ask: true)
+  if first.kind is :questions { @sealed = Sealed { log, volume: @volume, lineages } }
   @start(first, log.base, proof_only(@volume))
 }
 
@@ -293,7 +293,7 @@ fn Ship.resume(edit self) {
     sealed.volume,
     @unsettled,
     @baseline,
-    sealed.lenders,
+    sealed.lineages,
     @refreshed,
     may_ask: false,
   )
