@@ -109,8 +109,7 @@ internal fn Baseline.add_reported(edit self, volume: Volume, id: Id, take file: 
     shelf.slot += 1
   }
 
-  node = volume.existing(id)
-  @reported[shelf] = Seen { id, place: node.place, version: node.version }
+  @reported[shelf] = Seen.of(id, volume.existing(id).state())
   @brought[shelf] = file
   shelf
 }

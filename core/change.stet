@@ -4,10 +4,15 @@
 import ./contents { Contents }
 import ./patch { Loan, Patch }
 import ./tree { is_linked }
-import ./volume { Id, Place, Version, Volume, is_name, root }
+import ./volume { Id, Place, State, Version, Volume, is_name, root }
 
 // A node as the ship last knew it ashore.
 internal data Seen { id: Id, place: Place, version: Version }
+
+internal fn Seen.of(id: Id, take state: State) -> Seen {
+  State { place, version, .. } = take state
+  Seen { id, place, version }
+}
 
 // A file is moved as a backup if something else of the ship's ends up with its old name. An edit
 // made ashore mustn't go with it, so it has to have its `earlier` version still, or else the one

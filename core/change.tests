@@ -13,8 +13,7 @@ fn office() -> Shore {
 
 fn seen(shore: Shore, path: Str) -> Seen {
   id = shore.volume.find(path)
-  node = shore.volume.existing(id)
-  Seen { id, place: node.place, version: node.version }
+  Seen.of(id, shore.volume.existing(id).state())
 }
 
 fn place(shore: Shore, path: Str) -> Place { shore.volume.locate(path) else panic("it's the root") }

@@ -135,7 +135,7 @@ fn question(log: Log, volume: Volume, id: Id) -> Planned {
   state = log.state_before(volume, id) else panic("it was offered")
   file = state.contents else panic("only files are offered")
   Planned {
-    change: question_about(Seen { id, place: state.place, version: state.version }, file.size),
+    change: question_about(Seen.of(id, state), file.size),
     note: Note { id, attempt: :edit_file, path: state.place.name, ours: file },
   }
 }

@@ -9,14 +9,7 @@ import ./operation { Original, Step, is_allowed, took_step }
 import ./ranges { Ranges }
 import ./states { assemble, set_state }
 import ./tree { is_tree }
-import ./volume { Id, Place, Stamp, State, Version, Volume }
-
-// What a node was when the log began. A folder has no contents.
-internal data Earlier { place: Place, version: Version, contents: Contents? }
-
-fn Earlier.state(self) -> State {
-  State { place: @place, version: @version, contents: @contents }
-}
+import ./volume { Id, Stamp, State, Version, Volume }
 
 // The file is now its first `kept` earlier bytes and then zeros, except in the `written` ranges.
 internal data Edits {
@@ -44,9 +37,10 @@ internal spec fn Edits.explain(self, basis: Contents, after: Contents) -> Bool {
   }
 }
 
-// `earlier` is none for a node that the ship made, and `edits` is none if its bytes are untouched.
+// `earlier` is what the node was when the log began, or none if the ship made it. `edits` is none
+// if its bytes are untouched.
 internal data Entry {
-  earlier: Earlier?,
+  earlier: State?,
   edits: Edits? = none,
   // The version with which the node left its earlier place. That's forgotten if it comes back with
   // the same one, so any other version means that it was edited while it was away.
@@ -69,11 +63,8 @@ internal spec fn Log.tracks(self, volume: Volume) -> Bool {
 internal spec fn is_tracked(id: Id, logged: Entry?, was: State?, now: State?) -> Bool {
   entry = logged else return identical(now, was)
   earlier = entry.earlier else return was is none and now is some(made) and is_new(id, entry, made)
-  identical(was, State {
-    place: earlier.place,
-    version: earlier.version,
-    contents: earlier.contents,
-  }) and if now is some(node) { is_edited_from(earlier, entry, node) } else { true }
+  identical(was, earlier)
+    and if now is some(node) { is_edited_from(earlier, entry, node) } else { true }
 }
 
 spec fn is_new(id: Id, entry: Entry, node: State) -> Bool {
@@ -83,7 +74,7 @@ spec fn is_new(id: Id, entry: Entry, node: State) -> Bool {
     and edits.lead_from(file, file)
 }
 
-spec fn is_edited_from(earlier: Earlier, entry: Entry, node: State) -> Bool {
+spec fn is_edited_from(earlier: State, entry: Entry, node: State) -> Bool {
   edits = entry.edits
     else return node.version == earlier.version and identical(node.contents, earlier.contents)
   earlier.contents is some(basis) and node.contents is some(file) and edits.lead_from(basis, file)
@@ -197,7 +188,7 @@ internal fn Log.forget_canceled_work(edit self, edit volume: Volume) {
 // Returns a node's state when the log began.
 internal fn Log.state_before(self, volume: Volume, id: Id) -> State? {
   entry = @entries.get(id) else return volume.node(id)?.state()
-  entry.earlier?.state()
+  entry.earlier
 }
 
 // Returns a volume as it would be without the logged work, or none if that wouldn't be a tree.
@@ -207,7 +198,7 @@ internal fn Log.undone(self, volume: Volume) -> Volume? {
   }
 
   var states = volume.states()
-  for id, entry in @entries { set_state(edit states, id, entry.earlier?.state()) }
+  for id, entry in @entries { set_state(edit states, id, entry.earlier) }
   assemble(states)
 }
 
@@ -236,12 +227,7 @@ fn Log.record_removal(edit self, volume: Volume, id: Id) {
 }
 
 fn Log.entry(edit self, volume: Volume, id: Id) -> edit Entry {
-  @entries.get_or_insert_by(id, () => {
-    node = volume.existing(id)
-    Entry {
-      earlier: Earlier { place: node.place, version: node.version, contents: node.contents() },
-    }
-  })
+  @entries.get_or_insert_by(id, () => Entry { earlier: volume.existing(id).state() })
 }
 
 fn Log.edits(edit self, volume: Volume, id: Id) -> edit Edits {

@@ -11,7 +11,7 @@ import ./patch { Patch }
 import ./states { States, assemble, set_state }
 import ./tangle { enlarge }
 import ./tree { is_tree }
-import ./volume { Id, Node, Place, Volume }
+import ./volume { Id, Place, Volume }
 
 internal data Merged {
   volume: Volume,
@@ -108,7 +108,7 @@ fn relocation(ours: Volume, log: Log, theirs: Volume, id: Id) -> Change? {
   node = theirs.node(id) else {
     gone = ours.existing(id)
     is_replaced = gone.kind() is :file and file_at(theirs, gone.place) is not none
-    return if is_replaced { none } else { :remove(seen(id, gone)) }
+    return if is_replaced { none } else { :remove(Seen.of(id, gone.state())) }
   }
 
   var replaces: Seen? = none
@@ -116,7 +116,7 @@ fn relocation(ours: Volume, log: Log, theirs: Volume, id: Id) -> Change? {
       and file_at(ours, node.place) is some(other)
       and theirs.node(other) is none
       and not log.entries.has(other) {
-    replaces = seen(other, ours.existing(other))
+    replaces = Seen.of(other, ours.existing(other).state())
   }
 
   if ours.node(id) is some(earlier) { return :move(id, earlier.place, node.place, replaces, none) }
@@ -128,8 +128,6 @@ fn file_at(volume: Volume, place: Place) -> Id? {
   id = try volume.occupant(place)
   if volume.existing(id).kind() is :file { id } else { none }
 }
-
-fn seen(id: Id, node: Node) -> Seen { Seen { id, place: node.place, version: node.version } }
 
 // Returns the positions of the changes that can go into both trees.
 fn fit_both(base: Volume, ours: Volume, changes: [Change]) -> List<Size> {

@@ -5,12 +5,12 @@ part proofs/plan
 import ./change { Backup, Change, Seen }
 import ./contents { Contents }
 import ./diff { is_diff, is_faithful, is_in_place, is_removed, is_seen, is_up_to_date, may_precede }
-import ./log { Earlier, Entry, Log, is_tracked }
+import ./log { Entry, Log, is_tracked }
 import ./offers { Offer, Offers, patch_for }
 import ./patcher { Patcher }
 import ./tree { is_tree }
 import ./unsettled { Unsettled }
-import ./volume { Id, Place, Version, Volume, path_by }
+import ./volume { Id, Place, State, Version, Volume, path_by }
 
 // What the ship did, after trimming. A file that was both edited and moved has one of each.
 pub type Attempt = create | edit_file | move(from: Text) | remove
@@ -96,7 +96,7 @@ fn rewrites(
       is_after_move = moved_to is not none and entry.left_with != node.version
       tie = unsettled.tie(id, earlier.version, is_after_move)
       patch = patch_for(basis, after, edits, offers_for(offers, id, id), edit patcher)
-      change = Change.rewrite(seen(id, earlier), moved_to, tie, node.version, patch)
+      change = Change.rewrite(Seen.of(id, earlier), moved_to, tie, node.version, patch)
       prove is_faithful(log.base, volume, change)
       path = volume.path(id)
       note = Note { id, attempt: :edit_file, path, ours: after, overwrites: earlier.version }
@@ -149,7 +149,7 @@ fn relocations(log: Log, volume: Volume, offers: Offers, edit patcher: Patcher) 
     was_replaced = earlier.contents is not none and not vacated.has(earlier.place)
     if was_replaced { continue }
     note = Note { id, attempt: :remove, path: earlier_path(log, volume, id), ours: none }
-    planned.push(Planned { change: :remove(seen(id, earlier)), note })
+    planned.push(Planned { change: :remove(Seen.of(id, earlier)), note })
   }
 
   planned
@@ -227,7 +227,7 @@ fn removed_files(log: Log, volume: Volume) -> Map<Place, Seen> {
     }
 
     if entry.earlier is some(earlier) and earlier.contents is not none and volume.node(id) is none {
-      removed[earlier.place] = seen(id, earlier)
+      removed[earlier.place] = Seen.of(id, earlier)
     }
   }
 
@@ -262,11 +262,7 @@ fn offers_for(offers: Offers, id: Id, basis: Id?) -> List<Offer> {
   (offers.get(id) else return []).filter(it => it.loan.file != basis)
 }
 
-fn seen(id: Id, earlier: Earlier) -> Seen {
-  Seen { id, place: earlier.place, version: earlier.version }
-}
-
-fn earlier_state(entry: Entry) -> read Earlier {
+fn earlier_state(entry: Entry) -> read State {
   entry.earlier else panic("the node was there when the log began")
 }
 
