@@ -1,10 +1,12 @@
 // A change that was held back, as the shore reports it and as the ship's user sees it.
 //
-// A report is the change's number, the reason's number, an optional number of the change that it
-// waits for, and a number for the shore's node, or 0 for none. A batch's reports count those nodes
-// from 1, and the first to name one adds its path. Then comes a 0 for a folder, or for a file one
-// more than its slot in the baseline, and its patch from an empty file. An optional starts with a 0
-// or a 1. The reason's number is doubled, and 1 is added if it's about a move's target.
+//   report   the change's number, a cause, an optional number of the change that it waits for, and
+//            a node. An optional starts with a 0 or a 1
+//   cause    one number, as `Cause.number` gives it
+//   node     0 for none, or else its number. A batch's reports count the shore's nodes from 1, and
+//            the first to name one adds its path and its body
+//   body     0 for a folder. For a file, one more than its slot in the baseline, and its patch from
+//            an empty file
 
 import cursor
 import ./baseline { Baseline, Shelf }
@@ -72,6 +74,18 @@ Conflict is Shown {
   }
 }
 
+// Why a change was held. The two parts share one number, so that they only take a byte.
+data Cause { reason: Reason, is_about_target: Bool }
+
+// The lowest bit is `is_about_target`, and the rest are the reason's position.
+fn Cause.number(self) -> Size {
+  2 * Int(@reason) + if @is_about_target { 1 } else { 0 }
+}
+
+fn Cause.of(number: Size) -> Cause? {
+  Cause { reason: try Reason.all.get(number / 2), is_about_target: number % 2 == 1 }
+}
+
 // `sent` numbers the nodes that the batch's reports have carried so far.
 internal fn write_report(
   volume: Volume,
@@ -102,8 +116,9 @@ internal fn write_refusal(held: Held) -> List<u8> {
 }
 
 fn put_held(edit out: List<u8>, held: Held) {
+  cause = Cause { reason: held.hold.obstacle.reason, is_about_target: held.is_about_target }
   put_size(edit out, held.number)
-  put_size(edit out, 2 * Int(held.hold.obstacle.reason) + if held.is_about_target { 1 } else { 0 })
+  put_size(edit out, cause.number())
   put_flag(edit out, held.hold.waits_for is not none)
   if held.hold.waits_for is some(other) { put_size(edit out, other) }
 }
@@ -129,8 +144,7 @@ internal fn read_report(
   var input = cursor.new(bytes)
   number = get_size(edit input)
   note = notes.get(number) else fail Malformed {}
-  cause = get_size(edit input)
-  reason = Reason.all.get(cause / 2) else fail Malformed {}
+  Cause { reason, is_about_target } = Cause.of(get_size(edit input)) else fail Malformed {}
   var waits_for: Text? = none, theirs: Ashore? = none
   if get_flag(edit input) {
     waits_for = (notes.get(get_size(edit input)) else fail Malformed {}).path
@@ -141,10 +155,7 @@ internal fn read_report(
   if node != no_node { theirs = received.get(node - 1) else fail Malformed {} }
   if not input.is_at_end() { fail Malformed {} }
   Note { attempt, path, ours, .. } = note
-  (
-    number,
-    Conflict { attempt, path, reason, waits_for, ours, theirs, is_about_target: cause % 2 == 1 },
-  )
+  (number, Conflict { attempt, path, reason, waits_for, ours, theirs, is_about_target })
 }
 
 fn get_ashore(edit input: cursor.Cursor, edit baseline: Baseline) -> Ashore fails Malformed {

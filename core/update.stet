@@ -3,7 +3,7 @@
 //   update   the number of nodes that are gone, their ids, and then each node that's new or changed
 //   node     id, an optional place, and an optional body. A part that's left out hasn't changed
 //   body     version, and then 0 for a folder, or 1, a basis and a patch
-//   basis    0 for an empty file, or 1 and a node's id, or 2 and a shelf's path and slot
+//   basis    the position of a `BasisTag` from 0, and then a node's id, or a shelf's path and slot
 
 import cursor { Cursor }
 import ./baseline { Baseline, Basis, Shelf }
@@ -18,6 +18,9 @@ import ./wire {
   Malformed, get_flag, get_patch, get_place, get_size, get_stamp, get_text, put_flag, put_patch,
   put_place, put_size, put_stamp,
 }
+
+// The order is part of the format.
+type BasisTag = empty | node | brought
 
 internal fn write_update(baseline: Baseline, volume: Volume) -> List<u8> {
   var out = List<u8>()
@@ -68,13 +71,13 @@ fn put_file(
 
 fn put_basis(edit out: List<u8>, basis: Basis) {
   match basis {
-    :empty => put_size(edit out, 0)
+    :empty => put_size(edit out, Int(BasisTag.empty))
     :node(id) => {
-      put_size(edit out, 1)
+      put_size(edit out, Int(BasisTag.node))
       put_stamp(edit out, id)
     }
     :brought(shelf) => {
-      put_size(edit out, 2)
+      put_size(edit out, Int(BasisTag.brought))
       cursor.put_length_prefixed(edit out, shelf.path)
       put_size(edit out, shelf.slot)
     }
@@ -116,10 +119,10 @@ fn get_contents(edit input: Cursor, baseline: Baseline, edit builder: Builder) -
 }
 
 fn get_basis(edit input: Cursor) -> Basis fails Malformed {
-  match get_size(edit input) {
-    0 => :empty
-    1 => :node(get_stamp(edit input))
-    2 => :brought(Shelf { path: get_text(edit input), slot: get_size(edit input) })
-    else => fail Malformed {}
+  tag = BasisTag.all.get(get_size(edit input)) else fail Malformed {}
+  match tag {
+    :empty => :empty
+    :node => :node(get_stamp(edit input))
+    :brought => :brought(Shelf { path: get_text(edit input), slot: get_size(edit input) })
   }
 }

@@ -10,9 +10,8 @@
 //   piece    gap, and then 0, size and bytes, or else 1 and an offset and a length in the basis
 //   patch    kept, size, the number of pieces, the pieces
 //   change   a tag, and then its case's values in order
-//   tag      the case's number, or 5 for a move with a backup, or 6 for a rewrite of a moved file.
-//            A rewrite with a tie has 7 in place of 2, and 8 in place of 6
-//   frame    a change. If its patch has a loan, 9, its id and its 4-byte checksum come first
+//   tag      the position of its case in `Tag`, from 0
+//   frame    a change. If its patch has a loan, that tag, its id and its 4-byte checksum come first
 
 part proofs/wire
 
@@ -22,7 +21,18 @@ import ./change { Backup, Change, Seen, Tie }
 import ./patch { Lender, Patch, Piece, ReusedLength, Source }
 import ./volume { Id, Place, Stamp, is_name }
 
-const loan_tag = 9
+// Which change follows, and which of its optional parts it has. The order is part of the format.
+type Tag =
+  | make_folder
+  | make_file
+  | rewrite
+  | move
+  | remove
+  | backup_move
+  | moved_rewrite
+  | tied_rewrite
+  | moved_tied_rewrite
+  | loan
 
 // The bytes aren't what any ship or shore would write.
 internal data Malformed {}
@@ -99,18 +109,18 @@ internal fn put_change(edit out: List<u8>, change: Change) {
   claim out == old out + change_bytes(change)
 
   if change.loan() is some(loan) {
-    put_size(edit out, loan_tag)
+    put_tag(edit out, :loan)
     put_lender(edit out, loan.lender())
   }
 
   match change {
     :make_folder(id, to) => {
-      put_size(edit out, 0)
+      put_tag(edit out, :make_folder)
       put_stamp(edit out, id)
       put_place(edit out, to)
     }
     :make_file(id, to, replaces, version, patch) => {
-      put_size(edit out, 1)
+      put_tag(edit out, :make_file)
       put_stamp(edit out, id)
       put_place(edit out, to)
       put_victim(edit out, replaces)
@@ -118,7 +128,7 @@ internal fn put_change(edit out: List<u8>, change: Change) {
       put_patch(edit out, patch)
     }
     :rewrite(seen, moved_to, tie, version, patch) => {
-      put_size(edit out, rewrite_tag(moved_to is not none, tie is not none))
+      put_tag(edit out, rewrite_tag(moved_to is not none, tie is not none))
       put_seen(edit out, seen)
       if moved_to is some(to) { put_place(edit out, to) }
       if tie is some(it) { put_tie(edit out, it) }
@@ -126,7 +136,7 @@ internal fn put_change(edit out: List<u8>, change: Change) {
       put_patch(edit out, patch)
     }
     :move(id, from, to, replaces, backup) => {
-      put_size(edit out, if backup is none { 3 } else { 5 })
+      put_tag(edit out, if backup is none { :move } else { :backup_move })
       put_stamp(edit out, id)
       put_place(edit out, from)
       put_place(edit out, to)
@@ -134,17 +144,27 @@ internal fn put_change(edit out: List<u8>, change: Change) {
       if backup is some(versions) { put_backup(edit out, versions) }
     }
     :remove(seen) => {
-      put_size(edit out, 4)
+      put_tag(edit out, :remove)
       put_seen(edit out, seen)
     }
   }
 }
 
-table rewrite_tag(is_moved: Bool, is_tied: Bool) -> Size {
-  false | false => 2
-  true  | false => 6
-  false | true  => 7
-  true  | true  => 8
+table rewrite_tag(is_moved: Bool, is_tied: Bool) -> Tag {
+  false | false => :rewrite
+  true  | false => :moved_rewrite
+  false | true  => :tied_rewrite
+  true  | true  => :moved_tied_rewrite
+}
+
+fn put_tag(edit out: List<u8>, tag: Tag) {
+  claim out == old out + size_bytes(Int(tag))
+
+  put_size(edit out, Int(tag))
+}
+
+fn get_tag(edit input: Cursor) -> Tag fails Malformed {
+  Tag.all.get(get_size(edit input)) else fail Malformed {}
 }
 
 // Reads a change that takes up all of `bytes`. It comes without its loan, and with its lender.
@@ -160,9 +180,9 @@ internal fn read_change(bytes: [u8]) -> (Change, Lender?) fails Malformed {
 
   claim if succeeds { result.0.loan() is none }
 
-  var input = cursor.new(bytes), tag = get_size(edit input), lender: Lender? = none
-  if tag == loan_tag {
-    (lender, tag) = (get_lender(edit input), get_size(edit input))
+  var input = cursor.new(bytes), tag = get_tag(edit input), lender: Lender? = none
+  if tag is :loan {
+    (lender, tag) = (get_lender(edit input), get_tag(edit input))
   }
 
   change = get_change(edit input, tag)
@@ -170,26 +190,26 @@ internal fn read_change(bytes: [u8]) -> (Change, Lender?) fails Malformed {
   (change, lender)
 }
 
-fn get_change(edit input: Cursor, tag: Size) -> Change {
+fn get_change(edit input: Cursor, tag: Tag) -> Change {
   claim every sent: Change {
-    if tag_of(sent) == tag and is_next(sent, old input.rest) {
+    if tag_of(sent) == Int(tag) and is_next(sent, old input.rest) {
       succeeds and result == sent and old input.rest == fields_bytes(sent) + input.rest
     }
   }
 
   match tag {
-    0 => :make_folder(get_stamp(edit input), get_place(edit input))
-    1 => get_new_file(edit input)
-    2 | 6 | 7 | 8 => get_rewrite(edit input, tag)
-    3 | 5 => get_move(edit input, tag)
-    4 => :remove(get_seen(edit input))
-    else => fail Malformed {}
+    :make_folder => :make_folder(get_stamp(edit input), get_place(edit input))
+    :make_file => get_new_file(edit input)
+    :rewrite | :moved_rewrite | :tied_rewrite | :moved_tied_rewrite => get_rewrite(edit input, tag)
+    :move | :backup_move => get_move(edit input, tag)
+    :remove => :remove(get_seen(edit input))
+    :loan => fail Malformed {}  // A change has one at most.
   }
 }
 
 fn get_new_file(edit input: Cursor) -> Change {
   claim every sent: Change {
-    if tag_of(sent) == 1 and is_next(sent, old input.rest) {
+    if sent is :make_file(_, _, _, _, _) and is_next(sent, old input.rest) {
       succeeds and result == sent and old input.rest == fields_bytes(sent) + input.rest
     }
   }
@@ -200,9 +220,9 @@ fn get_new_file(edit input: Cursor) -> Change {
   :make_file(id, to, replaces, get_stamp(edit input), get_patch(edit input))
 }
 
-fn get_move(edit input: Cursor, tag: Size) -> Change {
+fn get_move(edit input: Cursor, tag: Tag) -> Change {
   claim every sent: Change {
-    if sent is :move(_, _, _, _, _) and tag_of(sent) == tag and is_next(sent, old input.rest) {
+    if sent is :move(_, _, _, _, _) and tag_of(sent) == Int(tag) and is_next(sent, old input.rest) {
       succeeds and result == sent and old input.rest == fields_bytes(sent) + input.rest
     }
   }
@@ -211,19 +231,19 @@ fn get_move(edit input: Cursor, tag: Size) -> Change {
   from = get_place(edit input)
   to = get_place(edit input)
   replaces = get_victim(edit input, to)
-  :move(id, from, to, replaces, if tag == 5 { get_backup(edit input) } else { none })
+  :move(id, from, to, replaces, if tag is :backup_move { get_backup(edit input) } else { none })
 }
 
-fn get_rewrite(edit input: Cursor, tag: Size) -> Change {
+fn get_rewrite(edit input: Cursor, tag: Tag) -> Change {
   claim every sent: Change {
-    if sent.is_rewrite() and tag_of(sent) == tag and is_next(sent, old input.rest) {
+    if sent.is_rewrite() and tag_of(sent) == Int(tag) and is_next(sent, old input.rest) {
       succeeds and result == sent and old input.rest == fields_bytes(sent) + input.rest
     }
   }
 
   seen = get_seen(edit input)
-  moved_to = if tag is 6 | 8 { get_place(edit input) } else { none }
-  tie = if tag is 7 | 8 { get_tie(edit input) } else { none }
+  moved_to = if tag is :moved_rewrite | :moved_tied_rewrite { get_place(edit input) } else { none }
+  tie = if tag is :tied_rewrite | :moved_tied_rewrite { get_tie(edit input) } else { none }
   :rewrite(seen, moved_to, tie, get_stamp(edit input), get_patch(edit input))
 }
 

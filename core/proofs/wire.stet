@@ -60,11 +60,15 @@ spec fn patch_bytes(patch: Patch) -> List<u8> {
   size_bytes(patch.kept) + size_bytes(patch.size) + pieces_bytes(patch.pieces)
 }
 
+// The numbers are written out here, so that a change to the order of `Tag` fails the proof.
 spec fn tag_of(change: Change) -> Int {
   match change {
     :make_folder(_, _) => 0
     :make_file(_, _, _, _, _) => 1
-    :rewrite(_, moved_to, tie, _, _) => rewrite_tag(moved_to is not none, tie is not none)
+    :rewrite(_, none, none, _, _) => 2
+    :rewrite(_, some(_), none, _, _) => 6
+    :rewrite(_, none, some(_), _, _) => 7
+    :rewrite(_, some(_), some(_), _, _) => 8
     :move(_, _, _, _, backup) => if backup is none { 3 } else { 5 }
     :remove(_) => 4
   }
@@ -112,7 +116,7 @@ internal spec fn change_bytes(change: Change) -> List<u8> {
 }
 
 spec fn loan_bytes(change: Change) -> List<u8> {
-  if change.loan() is some(loan) { size_bytes(loan_tag) + lender_bytes(loan.lender()) } else { [] }
+  if change.loan() is some(loan) { size_bytes(9) + lender_bytes(loan.lender()) } else { [] }
 }
 
 // A change's fields don't show whether it has a loan.
