@@ -233,8 +233,8 @@ internal fn Replay.finish(edit self, edit volume: Volume) -> List<Held> {
     }
 
     before = @waiting.size
-    held = @try_waiting(edit volume)
-    if @waiting.size == before { return held }
+    holds = @try_waiting(edit volume)
+    if @waiting.size == before { return @explain(volume, holds) }
   }
 }
 
@@ -254,19 +254,29 @@ spec fn is_moot(volume: Volume, change: Change?) -> Bool {
   change is some(:remove(seen)) and volume.state(seen.id) is none
 }
 
+// Whether each waiting change has a hold, and none could go alone. Unless folder moves closed a
+// loop, no group of them could go either.
+spec fn Replay.is_stuck(self, volume: Volume, holds: [Hold?]) -> Bool {
+  holds.size == @waiting.size
+    and every i, change in @waiting {
+      holds[i] is not none and not is_free(volume, @reserved, change)
+    }
+    and (are_all_stuck(volume, @reserved, @waiting)
+      or holds.any(is_for_loop)
+      or not never_clash(volume, @waiting))
+}
+
 // Applies the waiting changes that can go together, and then those that can go alone. It returns
 // why the others couldn't go with the first.
-fn Replay.try_waiting(edit self, edit volume: Volume) -> List<Held> {
+fn Replay.try_waiting(edit self, edit volume: Volume) -> List<Hold?> {
   proved require is_tree(volume) and @accounts_for_all()
   claim is_tree(volume) and @accounts_for_all() and @remembers(old self)
-  claim if @waiting.size == old @waiting.size { @holds_only_what_it_must(volume, result) }
+  claim if @waiting.size == old @waiting.size { @is_stuck(volume, result) }
   claim every target: Volume {
     if is_last_step(old volume, target, @reserved, old @waiting) {
       @waiting.is_empty() and is_last_step(volume, target, @reserved, @waiting)
     }
   }
-
-  claim result.size <= old @waiting.size
 
   changes = @waiting.take()
   numbers = @numbers.take()
@@ -280,7 +290,6 @@ fn Replay.try_waiting(edit self, edit volume: Volume) -> List<Held> {
     last_step_leaves_edits(old volume, volume, target, @reserved, changes, holds)
   }
 
-  var held = List<Held>()
   spec judged = self
   spec tree = volume
   spec round = changes
@@ -291,7 +300,7 @@ fn Replay.try_waiting(edit self, edit volume: Volume) -> List<Held> {
       n < (numbers.get(i) else @count) or @applied.has(n) == judged.applied.has(n)
     }
 
-    invariant @waiting.size <= i and held.size <= i
+    invariant @waiting.size <= i
     invariant every target: Volume {
       if is_last_step(old volume, target, @reserved, round) {
         @waiting.is_empty() and are_edits_left(volume, target, round, holds, i)
@@ -307,27 +316,7 @@ fn Replay.try_waiting(edit self, edit volume: Volume) -> List<Held> {
         }
     }
 
-    invariant if @waiting.size == i {
-      every j in 0..i {
-        is_moot(tree, round[j]) or any it in held { it.number == numbers[j] }
-      }
-    }
-
-    invariant every j in 0..i {
-      not is_for_loop(holds[j]) or any it in held { is_for_loop(it.hold) }
-    }
-
-    hold = holds[i] else continue
-    if @ashore(volume, change, hold.obstacle) is some(obstacle) {
-      // An edit's move is the next change, and if that's still here, it's held too.
-      next = numbers[i] + 1
-      needs_next =
-        obstacle.reason is :moved and change.is_after_move() and numbers.get(i + 1) == next
-      waits_for = if needs_next { next } else { hold.waits_for.map(other => numbers[other]) }
-      is_about_target = blames_target(volume, change, obstacle)
-      held.push(Held { number: numbers[i], hold: Hold { obstacle, waits_for }, is_about_target })
-    }
-
+    if holds[i] is none { continue }
     spec last = volume
     @try_alone(edit volume, change, numbers[i])
     prove every target: Volume {
@@ -337,6 +326,37 @@ fn Replay.try_waiting(edit self, edit volume: Volume) -> List<Held> {
     } by {
       one_edit_less(last, target, round, holds, i)
     }
+  }
+
+  holds
+}
+
+// Works out what each conflict should say, once no waiting change can go.
+fn Replay.explain(self, volume: Volume, holds: [Hold?]) -> List<Held> {
+  proved require @accounts_for_all() and @is_stuck(volume, holds)
+  claim @holds_only_what_it_must(volume, result) and result.size <= @waiting.size
+
+  var held = List<Held>()
+  for i, change in @waiting {
+    invariant held.size <= i
+    invariant every j in 0..i {
+      is_moot(volume, @waiting[j]) or any it in held { it.number == @numbers[j] }
+    }
+
+    invariant every j in 0..i {
+      not is_for_loop(holds[j]) or any it in held { is_for_loop(it.hold) }
+    }
+
+    hold = holds[i] else panic("every waiting change is held")
+    obstacle = @ashore(volume, change, hold.obstacle) else continue
+
+    // An edit's move is the next change, and if that's still here, it's held too.
+    next = @numbers[i] + 1
+    needs_next =
+      obstacle.reason is :moved and change.is_after_move() and @numbers.get(i + 1) == next
+    waits_for = if needs_next { next } else { hold.waits_for.map(other => @numbers[other]) }
+    is_about_target = blames_target(volume, change, obstacle)
+    held.push(Held { number: @numbers[i], hold: Hold { obstacle, waits_for }, is_about_target })
   }
 
   held
