@@ -72,7 +72,7 @@ fn succeeds_edited_file(shore: Volume, held: [Change], change: Change) -> Bool {
 fn expect_no_more_fit(take shore: Volume, take ship: Volume, take log: Log) {
   var replay = Replay.new()
   log.forget_canceled_edits(edit ship)
-  changes = plan(log, ship, Unsettled.new()).map(it => it.change)
+  changes = plan(log, ship, Unsettled.new(), Map()).map(it => it.change)
   for change in changes { replay.offer(edit shore, change) }
   held = replay.finish(edit shore).map(it => changes[it.number])
 

@@ -29,12 +29,7 @@ internal data Planned { change: Change, note: Note }
 
 // Returns the changes that turn the volume's earlier tree into its present one. Edits that cancel
 // out should have been forgotten first.
-internal fn plan(
-  log: Log,
-  volume: Volume,
-  unsettled: Unsettled,
-  offers: Offers = Map(),
-) -> List<Planned> {
+internal fn plan(log: Log, volume: Volume, unsettled: Unsettled, offers: Offers) -> List<Planned> {
   proved require log.tracks(volume) and is_tree(log.base) and is_tree(volume)
   claim is_diff(log.base, volume, result.map(it => it.change))
 

@@ -15,7 +15,7 @@ fn plan_for(operations: [Operation]) -> List<Planned> {
   }
 
   log.forget_canceled_edits(edit volume)
-  plan(log, volume, Unsettled.new())
+  plan(log, volume, Unsettled.new(), Map())
 }
 
 fn summary(operations: [Operation]) -> List<Text> {

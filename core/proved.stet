@@ -77,6 +77,9 @@ internal data Taken { bytes: List<u8>, end: Size }
 
 // Whichever parts of a stream arrive, in whatever order and however often, each frame that comes
 // out is a part of that stream, and lies wholly after every frame before it.
+//
+// `Shore.receive` only claims that of the shore, and of a stream that `put_frame` wrote. This holds
+// for any inbox and any bytes, even if a frame's size is padded or the stream ends in nonsense.
 internal fn receive_in_any_order(stream: [u8], events: [Event]) -> List<Taken> {
   claim are_apart_and_intact(result, stream)
 

@@ -30,7 +30,7 @@ fn replayed(at_sea: [Operation], ashore: [Operation]) -> (List<Text>, List<Text>
   var ship = copy shore
   log = run(edit ship, 2, at_sea)
   _ = run(edit shore, 3, ashore)
-  planned = plan(log, ship, Unsettled.new())
+  planned = plan(log, ship, Unsettled.new(), Map())
   for each in planned { replay.offer(edit shore, each.change) }
   held = replay.finish(edit shore).map(it => {
     cause = it.hold.waits_for.map(other => " after {planned[other].note.path}") else ""

@@ -1,8 +1,8 @@
-// Finds runs of new bytes that the shore already has, in the part of a file that they displaced.
+// Finds short runs of a file's new bytes in a basis that both ends have. The ship uses it for a
+// replay and the shore for a fetch, both through finder.stet.
 //
-// Most programs save a document by writing all of it again, so the log alone would send the whole
-// file for a small edit. This is rsync's idea, without its round trip, since the ship has both
-// files.
+// Most programs save a document by writing all of it again, so a small edit would otherwise send
+// the whole file. This is rsync's idea, without its round trip, since the sender has both files.
 
 import ./contents { Contents, page_size }
 
