@@ -2,7 +2,7 @@
 
 import logbook { Operation }
 import ./cruise { Cruise, noise }
-import ./editors { Editor, saving }
+import ./saving { Editor, saving }
 import ./voyage { Link }
 
 const cheap = 2000

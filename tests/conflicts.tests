@@ -2,6 +2,7 @@ import logbook { Conflict, Operation }
 import random
 import ./model { Act, Tree, files_of, operation, perform, random_act, random_acts, tree_of }
 import ./office { office, random_office }
+import ./saving { saving }
 
 // Returns the bytes that just one file had at the start, and that neither side wrote to another.
 // Two files can be alike by chance, as empty ones are, and each side may then remove a different
@@ -184,22 +185,14 @@ test "a name that the ship only passed through causes no conflict" {
 
 test "both versions come back when either side saves through a temporary file" {
   var shore = office(), ship = shore.launch()
-  for act in saving("menu", "stew", each(true, false)) { ship.apply(operation(act)) }
-  for act in saving("menu", "salad", each(true, false)) { shore.apply(operation(act)) }
+  for step in saving(each(:in_place, :temporary), "stew") { ship.apply(step) }
+  for step in saving(each(:in_place, :temporary), "salad") { shore.apply(step) }
   _ = ship.replay(edit shore)
 
   [conflict] = ship.take_conflicts() else panic("there's one conflict")
   expect conflict.ours is some(ours) and ours.text() == "stew"
   expect conflict.theirs?.contents is some(theirs) and theirs.text() == "salad"
   expect shore.volume.read("menu").text() == "salad"
-}
-
-fn saving(path: Str, text: Str, uses_temporary: Bool) -> List<Act> {
-  if uses_temporary {
-    [:save("tmp", copy text.bytes), :rename("tmp", path)]
-  } else {
-    [:save(path, copy text.bytes)]
-  }
 }
 
 test "later work on a file that conflicted is held back too" {

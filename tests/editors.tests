@@ -1,33 +1,10 @@
 // When two sides save one document, neither save may vanish, however their editors go about it.
 
-import logbook { Conflict, Contents, Operation, Shore }
+import logbook { Conflict, Contents, Shore }
 import random
 import ./model { Act, is_below, operation, random_acts, tree_of }
 import ./office { random_office }
-
-pub type Editor =
-  | in_place
-  | temporary
-  | recreating
-  | backup
-  | backup_and_temporary
-  | numbered_backups
-
-// Returns the operations by which an editor saves the document "menu".
-pub fn saving(editor: Editor, text: [u8]) -> List<Operation> {
-  match editor {
-    :in_place => [:save("menu", text)]
-    :temporary => [:save("tmp", text), :rename("tmp", "menu")]
-    :recreating => [:remove("menu"), :save("menu", text)]
-    :backup => [:rename("menu", "~"), :save("menu", text)]
-    :backup_and_temporary => [:save("tmp", text), :rename("menu", "menu.1"), :rename("tmp", "menu")]
-    :numbered_backups => [
-      :rename("menu.1", "menu.2"),
-      :rename("menu", "menu.1"),
-      :save("menu", text),
-    ]
-  }
-}
+import ./saving { Editor, saving }
 
 fn office() -> Shore {
   var shore = Shore.new("office")
@@ -42,12 +19,16 @@ fn has_both(conflicts: [Conflict], ours: Contents, theirs: Contents) -> Bool {
 
 test "if both sides saved a document, the shore's stays and both versions come back" {
   var shore = office(), ship = shore.launch()
-  for day in 0..each(1..=3) {
-    for step in saving(each(Editor.all), "stew {day}") { ship.apply(step) }
+
+  // Every mix of all the editors would take too long for three saves.
+  saves = each(1..=3)
+  editors = Editor.all.filter(it => saves < 3 or it.is_simple)
+  for day in 0..saves {
+    for step in saving(each(editors), "stew {day}") { ship.apply(step) }
   }
 
   for day in 0..each(1..=2) {
-    for step in saving(each(Editor.all), "salad {day}") { shore.apply(step) }
+    for step in saving(each(editors), "salad {day}") { shore.apply(step) }
   }
 
   theirs = shore.volume.read("menu")

@@ -1,37 +1,18 @@
 // What it costs to add or remove a line of a table whose lines look alike.
 
-import logbook { Operation }
 import random
 import ./cruise { Cruise }
+import ./saving { Editor, saving }
 import ./voyage { voyage }
 
-type Way = in_place | temporary | after_copy | after_rename | overwriting | overwriting_a_copy
-
-// Returns the operations that save "list".
-fn saving(way: Way, text: [u8]) -> List<Operation> {
-  match way {
-    :in_place => [:save("list", text)]
-    :temporary => [:save("tmp", text), :rename("tmp", "list")]
-    :after_copy => [:copy("list", "list.bak"), :save("list", text)]
-    :after_rename => [:rename("list", "list.bak"), :save("list", text)]
-    :overwriting => [:write("list", 0, text), :resize("list", text.size)]
-    :overwriting_a_copy => [
-      :copy("list", "tmp"),
-      :resize("tmp", text.size),
-      :write("tmp", 0, text),
-      :rename("tmp", "list"),
-    ]
-  }
-}
-
 fn launched_with(text: [u8]) -> Cruise {
-  (ship, shore) = voyage([:save("list", text)], [], [])
+  (ship, shore) = voyage([:save("menu", text), :save("menu.1", "")], [], [])
   Cruise { ship, shore, link: :good }
 }
 
-fn cost_at_sea(before: [Text], after: [Text], way: Way) -> Int {
+fn cost_at_sea(before: [Text], after: [Text], editor: Editor) -> Int {
   var cruise = launched_with(before.join(""))
-  cruise.at_sea(saving(way, after.join("")))
+  cruise.at_sea(saving(editor, after.join("")))
   cruise.replay_cost()
 }
 
@@ -43,12 +24,12 @@ test "a line that's taken out of a passenger list, or added to it, costs little"
   before = List.filled_by(25_000, n => passenger(n))
   var after = copy before
   if each(true, false) { _ = after.remove(1) } else { after.insert(1, passenger(29_999)) }
-  expect cost_at_sea(before, after, each(Way.all)) < 200
+  expect cost_at_sea(before, after, each(Editor.all)) < 200
 }
 
 test "so does one that's taken out of a list of padded lines" {
   before = List.filled_by(25_000, n => "cabin {n.zero_pad(5)}".pad_end(39) + "\n")
-  expect cost_at_sea(before, before[..12_500] + before[12_501..], each(Way.all)) < 200
+  expect cost_at_sea(before, before[..12_500] + before[12_501..], each(Editor.all)) < 200
 }
 
 // Lines differ by a number, or else a few or many of them have a mark.
@@ -92,14 +73,14 @@ test "in any table, a few lines cost about themselves, however and wherever it's
     }
   }
 
-  (text, way) = (lines.join(""), Way.all[rng.below(Way.all.size)])
+  (text, editor) = (lines.join(""), Editor.all[rng.below(Editor.all.size)])
 
   // A catch-up may bring a backup save whole.
-  if way is not :after_copy | :after_rename and rng.chance(0.4) {
-    cruise.ashore(saving(way, text))
+  if not editor.keeps_backup and rng.chance(0.4) {
+    cruise.ashore(saving(editor, text))
     cruise.catch_up()
   } else {
-    cruise.at_sea(saving(way, text))
+    cruise.at_sea(saving(editor, text))
   }
 
   _ = cruise.replay_cost()
@@ -111,9 +92,9 @@ test "25 lines that are taken out all through a passenger list cost under 300 by
   var cruise = launched_with(numbers.map(passenger).join(""))
   text = numbers.filter(n => n % 1000 != 500).map(passenger).join("")
   if each(true, false) {
-    cruise.at_sea([:save("list", text)])
+    cruise.at_sea([:save("menu", text)])
   } else {
-    cruise.ashore([:save("list", text)])
+    cruise.ashore([:save("menu", text)])
     cruise.ship.catch_up()
   }
 
