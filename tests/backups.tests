@@ -1,7 +1,8 @@
 // Saves by editors that rename the document to a backup, and write a new file under its name.
 
 import logbook { Operation }
-import ./voyage { Outcome, outcome, replay_over, replayed, voyage }
+import ./cruise { Cruise }
+import ./voyage { Outcome, outcome, replayed, voyage }
 
 const menu: List<Operation> = [:save("menu.txt", "Pea soup")]
 
@@ -16,9 +17,10 @@ const move_held = "couldn't move 'menu.txt' to 'menu.bak': the shore's file has 
 const creation_held = "couldn't create 'menu.txt': it depends on 'menu.bak'; ours Fish stew"
 
 test "a backup isn't made of a file that was edited ashore, over any link" {
-  var (ship, shore) = voyage(menu, backup_save + [:save("rota.txt", "Ann")], salad)
-  replay_over(each(:good, :bad), edit ship, edit shore)
-  expect outcome(edit ship, shore) == Outcome {
+  var cruise = Cruise.over_each_link(menu)
+  cruise.at_sea(backup_save + [:save("rota.txt", "Ann")])
+  cruise.ashore(salad)
+  expect cruise.outcome() == Outcome {
     files: ["menu.txt=Green salad", "rota.txt=Ann"],
     conflicts: [creation_held, move_held],
   }

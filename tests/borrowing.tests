@@ -1,9 +1,8 @@
 // What copies and backup saves cost.
 
 import logbook { Operation }
-import ./cruise { Cruise, noise }
+import ./cruise { Cruise, Link, noise }
 import ./saving { Editor, saving }
-import ./voyage { Link }
 
 const cheap = 2000
 

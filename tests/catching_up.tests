@@ -1,6 +1,5 @@
 import logbook { Operation }
-import ./cruise { Cruise, noise, shown }
-import ./voyage { Link }
+import ./cruise { Cruise, Link, noise, shown }
 
 // Starts a long catch-up, and stops once the ship has taken 100 replies.
 fn Cruise.run_to_midway(edit self) {

@@ -2,8 +2,8 @@
 
 import logbook { Backlog, Operation, PathError, Traffic }
 import random
-import ./cruise { Cruise }
-import ./voyage { Link, Outcome, replayed }
+import ./cruise { Cruise, Link }
+import ./voyage { Outcome, replayed }
 
 const at_launch: List<Operation> = [:save("menu", "Pea soup"), :save("rota", "Ann")]
 

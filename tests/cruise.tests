@@ -3,7 +3,12 @@
 import logbook { Operation, Ship, Shore, Traffic, Volume }
 import random
 import ./model { tree_of }
-import ./voyage { Link, described, voyage }
+import ./voyage { Outcome, described, outcome, voyage }
+
+// A good link carries each packet and reply once. Before a bad one gets a reply through, it
+// delivers an old packet and an old reply, damages one of each, repeats the packet and loses both
+// of its replies. It then repeats the one that gets through. Packets' size is up to `Cruise.limit`.
+pub type Link = good | bad
 
 pub data Cruise {
   ship: Ship,
@@ -20,6 +25,7 @@ pub fn noise(seed: u64, size: Int) -> List<u8> {
   rng.bytes(size)
 }
 
+// It starts with a few small files, a list of a million bytes and an empty folder.
 pub fn Cruise.new(link: Link) -> Cruise {
   list = noise(0, 1_000_000)
   at_launch: List<Operation> = [
@@ -30,8 +36,19 @@ pub fn Cruise.new(link: Link) -> Cruise {
     :make_folder("old"),
   ]
 
+  Cruise.of(link, at_launch)
+}
+
+pub fn Cruise.of(link: Link, at_launch: [Operation]) -> Cruise {
   (ship, shore) = voyage(at_launch, [], [])
   Cruise { ship, shore, link }
+}
+
+// Runs the test once over a good link, and once over a bad one with the smallest packets.
+pub fn Cruise.over_each_link(at_launch: [Operation]) -> Cruise {
+  var cruise = Cruise.of(each(Link.all), at_launch)
+  if cruise.link is :bad { cruise.limit = 64 }
+  cruise
 }
 
 pub fn Cruise.at_sea(edit self, work: [Operation]) {
@@ -42,15 +59,14 @@ pub fn Cruise.ashore(edit self, work: [Operation]) {
   for operation in work { @shore.apply(operation) }
 }
 
-// Gets one new reply to the ship, or returns false if it has nothing to send. A bad link first
-// delivers old packets and replies, damages one of each and loses a reply. It then repeats the
-// last.
+// Gets one new reply to the ship, or returns false if it has nothing to send.
 pub fn Cruise.step(edit self) -> Bool {
   packet = @ship.next_packet(@limit) else return false
   if @link is :bad {
     if @packets.get(@packets.size / 2) is some(late) { @ship.receive(@shore.receive(late)) }
     if @replies.get(@replies.size / 3) is some(late) { @ship.receive(late) }
     expect @shore.receive(packet[1..]) fails :damaged
+    _ = @shore.receive(packet)
     lost = @shore.receive(packet)
     expect @ship.receive(lost[1..]) fails :damaged
     expect @ship.next_packet(@limit) == packet
@@ -80,6 +96,12 @@ pub fn Cruise.catch_up(edit self) -> ignorable Traffic {
 pub fn Cruise.replay(edit self) -> List<Text> {
   while @step() {}
   @ship.take_conflicts().map(described).sorted()
+}
+
+// Replays, and returns the shore's files with the conflicts.
+pub fn Cruise.outcome(edit self) -> Outcome {
+  while @step() {}
+  outcome(edit @ship, @shore)
 }
 
 // Runs a replay that has no conflict and leaves the trees equal, and returns the bytes that it took

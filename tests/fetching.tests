@@ -1,8 +1,7 @@
 // What a catch-up costs.
 
 import logbook { Operation }
-import ./cruise { Cruise, noise }
-import ./voyage { Link }
+import ./cruise { Cruise, Link, noise }
 
 // Runs a catch-up that leaves the trees equal, and returns the bytes that it took in all.
 fn Cruise.cost(edit self) -> Int {

@@ -2,9 +2,11 @@
 
 import logbook { Operation, PathError }
 import random
-import ./cruise { Cruise, shown }
+import ./cruise { Cruise, Link, shown }
 import ./model { Act, Tree, files_of, operation, tree_of }
-import ./voyage { Link, voyage }
+import ./voyage { voyage }
+
+const at_launch: List<Operation> = [:save("menu", "Pea soup"), :save("rota", "Ann")]
 
 // The shore has saved the menu, and the ship has saved two temporary files during the fetch.
 fn overtaken() -> Cruise {
@@ -14,8 +16,8 @@ fn overtaken() -> Cruise {
     [:save("tmp", "Green salad"), :rename("tmp", "menu")]
   }
 
-  (ship, shore) = voyage([:save("menu", "Pea soup"), :save("rota", "Ann")], [], ashore)
-  var cruise = Cruise { ship, shore, link: each(Link.all) }
+  var cruise = Cruise.of(each(Link.all), at_launch)
+  cruise.ashore(ashore)
   cruise.ship.catch_up()
   _ = cruise.ship.next_packet()
   cruise.at_sea([:save("menu.tmp", "Fish stew"), :save("rota.tmp", "Bo")])
@@ -94,8 +96,8 @@ test "a file isn't changed by getting the same bytes, or by its folder's move to
 
 // The ship has saved "tmp" during a fetch, which has since brought this work.
 fn overtaken_by(ashore: [Operation]) -> Cruise {
-  (ship, shore) = voyage([:save("menu", "Pea soup"), :save("rota", "Ann")], [], ashore)
-  var cruise = Cruise { ship, shore, link: :good }
+  var cruise = Cruise.of(:good, at_launch)
+  cruise.ashore(ashore)
   cruise.ship.catch_up()
   _ = cruise.ship.next_packet()
   cruise.at_sea([:save("tmp", "Fish stew")])

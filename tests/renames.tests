@@ -1,8 +1,8 @@
 // What's written after a rename mustn't land in the shore's file while that rename is held.
 
 import logbook { Operation }
-import ./cruise { shown }
-import ./voyage { Link, Outcome, described, outcome, replay_over, voyage }
+import ./cruise { Cruise, shown }
+import ./voyage { Outcome, described, outcome, voyage }
 
 const at_launch: List<Operation> = [:save("jan8", "Ann"), :make_folder("old")]
 const renaming: List<Operation> = [:rename("jan8", "jan15")]
@@ -23,15 +23,14 @@ const edit_astray =
 
 // Runs over each kind of link. The outcome has the last replay's conflicts.
 fn after(replays: [List<Operation>], ashore: [Operation]) -> Outcome {
-  var (ship, shore) = voyage(at_launch, [], ashore)
-  link = each(Link.all)
+  var cruise = Cruise.over_each_link(at_launch), last = Outcome { files: [] }
+  cruise.ashore(ashore)
   for at_sea in replays {
-    _ = ship.take_conflicts()
-    for operation in at_sea { ship.apply(operation) }
-    replay_over(link, edit ship, edit shore)
+    cruise.at_sea(at_sea)
+    last = cruise.outcome()
   }
 
-  outcome(edit ship, shore)
+  last
 }
 
 test "an edit waits for its file's move, if the new name is taken ashore" {
@@ -71,20 +70,17 @@ test "a move doesn't wait for its edit" {
 }
 
 test "an edit in a later replay is held too, until a refresh" {
-  var (ship, shore) = voyage(at_launch, renaming, filing)
-  link = each(Link.all)
-  replay_over(link, edit ship, edit shore)
-  expect outcome(edit ship, shore).conflicts == [filed.replace("Bo", "Ann")]
+  var cruise = Cruise.over_each_link(at_launch)
+  cruise.at_sea(renaming)
+  cruise.ashore(filing)
+  expect cruise.outcome().conflicts == [filed.replace("Bo", "Ann")]
 
-  ship.apply(:save("jan15", "Bo"))
-  replay_over(link, edit ship, edit shore)
-  expect outcome(edit ship, shore)
-    == Outcome { files: ["old/", "old/jan8=Ann"], conflicts: [edit_astray] }
+  cruise.at_sea(typing)
+  expect cruise.outcome() == Outcome { files: ["old/", "old/jan8=Ann"], conflicts: [edit_astray] }
 
-  ship.refresh(shore)
-  ship.apply(:save("old/jan8", "Ann, Dev"))
-  replay_over(link, edit ship, edit shore)
-  expect outcome(edit ship, shore) == Outcome { files: ["old/", "old/jan8=Ann, Dev"] }
+  cruise.ship.refresh(cruise.shore)
+  cruise.at_sea([:save("old/jan8", "Ann, Dev")])
+  expect cruise.outcome() == Outcome { files: ["old/", "old/jan8=Ann, Dev"] }
 }
 
 test "an edit is held whole if any of it was made away from the file's first place" {

@@ -3,11 +3,9 @@
 import random
 import ./cruise { Cruise }
 import ./saving { Editor, saving }
-import ./voyage { voyage }
 
 fn launched_with(text: [u8]) -> Cruise {
-  (ship, shore) = voyage([:save("menu", text), :save("menu.1", "")], [], [])
-  Cruise { ship, shore, link: :good }
+  Cruise.of(:good, [:save("menu", text), :save("menu.1", "")])
 }
 
 fn cost_at_sea(before: [Text], after: [Text], editor: Editor) -> Int {

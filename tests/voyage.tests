@@ -21,24 +21,6 @@ pub fn replayed(at_launch: [Operation], at_sea: [Operation], ashore: [Operation]
   outcome(edit ship, shore)
 }
 
-// A bad link takes 64-byte packets, repeats each one, and loses every other reply.
-pub type Link = good | bad
-
-pub fn replay_over(link: Link, edit ship: Ship, edit shore: Shore) {
-  if link is :good {
-    _ = ship.replay(edit shore)
-    return
-  }
-
-  var replies = 0
-  while ship.next_packet(64) is some(packet) {
-    _ = shore.receive(packet)
-    reply = shore.receive(packet)
-    replies += 1
-    if replies % 2 == 1 { ship.receive(reply) }
-  }
-}
-
 pub fn outcome(edit ship: Ship, shore: Shore) -> Outcome {
   files = tree_of(shore.volume).map((path, entry) => {
     if entry is :file(bytes) { "{path}={bytes.utf8_lossy()}" } else { "{path}/" }
