@@ -1,17 +1,12 @@
 // What copies and backup saves cost.
 
 import logbook { Operation }
-import ./cruise { Cruise, Link, noise }
+import ./cruise { Cruise, Link, longer, noise }
 import ./saving { Editor, saving }
 
 const cheap = 2000
 
 fn list() -> List<u8> { noise(0, 1_000_000) }
-
-// Returns some bytes with ten more in the middle.
-fn longer(bytes: [u8]) -> List<u8> {
-  concat([bytes[..bytes.size / 2], "0123456789", bytes[bytes.size / 2..]])
-}
 
 fn Cruise.has_ashore(self, path: Str, bytes: [u8]) -> Bool {
   @shore.volume.read(path).bytes() == bytes
@@ -20,7 +15,7 @@ fn Cruise.has_ashore(self, path: Str, bytes: [u8]) -> Bool {
 test "a copy costs a few bytes, whether it makes a file or edits one" {
   var cruise = Cruise.new(each(Link.all))
   cruise.at_sea([:copy("list", "old/list"), :copy("list", "menu")])
-  expect cruise.replay_cost() < 100
+  expect cruise.cost_of(:replay) < 100
   expect ["list", "old/list", "menu"].all(path => cruise.has_ashore(path, list()))
 }
 
@@ -28,7 +23,7 @@ test "it's cheap though the copy is saved, copied, moved and removed" {
   var cruise = Cruise.new(each(Link.all))
   cruise.at_sea([:copy("list", "jan15"), :save("jan15", longer(list())), :copy("jan15", "jan22")])
   cruise.at_sea([:rename("jan22", "old/jan22"), :remove("jan15")])
-  expect cruise.replay_cost() < cheap
+  expect cruise.cost_of(:replay) < cheap
   expect cruise.has_ashore("old/jan22", longer(list())) and cruise.has_ashore("list", list())
   expect ["jan15", "jan22"].all(path => cruise.shore.volume.kind(path) is none)
 }
@@ -36,7 +31,7 @@ test "it's cheap though the copy is saved, copied, moved and removed" {
 test "it's cheap though the original is then saved" {
   var cruise = Cruise.new(each(Link.all))
   cruise.at_sea([:copy("list", "list.bak"), :save("list", longer(list()))])
-  expect cruise.replay_cost() < cheap
+  expect cruise.cost_of(:replay) < cheap
   expect cruise.has_ashore("list", longer(list())) and cruise.has_ashore("list.bak", list())
 }
 
@@ -83,37 +78,37 @@ test "a copy of a file that's still on its way ashore is cheap" {
 test "a chain of copies is cheap, however long it is" {
   var cruise = Cruise.new(:good), path: Text = "list"
   for n in 0..20 { cruise.at_sea([:save("{n}", "Old")]) }
-  _ = cruise.replay_cost()
+  _ = cruise.cost_of(:replay)
   for n in 0..20 {
     cruise.at_sea([:copy(path, "{n}"), :remove(path)])
     path = "{n}"
     cruise.at_sea([:save(path, longer(cruise.ship.volume.read(path).bytes()))])
   }
 
-  expect cruise.replay_cost() < cheap
+  expect cruise.cost_of(:replay) < cheap
 }
 
 test "a line that's added to a copy of a table costs little" {
   var lines = List.filled_by(10_000, n => "cabin {n.zero_pad(5)}".pad_end(39) + "\n")
   var cruise = Cruise.new(:good)
   cruise.at_sea([:save("jan8", lines.join(""))])
-  _ = cruise.replay_cost()
+  _ = cruise.cost_of(:replay)
   lines.insert(5000, "cabin 99999".pad_end(39) + "\n")
   cruise.at_sea([:copy("jan8", "jan15"), :save("jan15", lines.join(""))])
-  expect cruise.replay_cost() < 200
+  expect cruise.cost_of(:replay) < 200
 }
 
 test "a save that keeps a backup only sends what's new" {
   var cruise = Cruise.new(each(Link.all))
   (second, third) = (longer(list()), longer(longer(list())))
   cruise.at_sea([:rename("list", "list.bak"), :save("list", second)])
-  expect cruise.replay_cost() < cheap
+  expect cruise.cost_of(:replay) < cheap
   cruise.at_sea([
     :save("list.tmp", third),
     :rename("list", "list.bak"),
     :rename("list.tmp", "list"),
   ])
-  expect cruise.replay_cost() < cheap
+  expect cruise.cost_of(:replay) < cheap
   expect cruise.has_ashore("list", third) and cruise.has_ashore("list.bak", second)
 }
 
@@ -134,20 +129,20 @@ test "so do any saves of a document or of a copy, by any editors, wherever it's 
   }
 
   cruise.at_sea([:rename("menu", each("menu", "old/menu", "rota"))])
-  expect cruise.replay_cost() < 400
+  expect cruise.cost_of(:replay) < 400
 }
 
 test "or by an editor that uses one temporary file and one backup for every document" {
   var cruise = Cruise.new(:good)
   documents = List.filled_by(20, n => noise(u64(n + 1), 10_000))
   for n, text in documents { cruise.at_sea([:save("{n}", text)]) }
-  _ = cruise.replay_cost()
+  _ = cruise.cost_of(:replay)
   for n, text in documents {
     cruise.at_sea([:copy("{n}", "tmp"), :save("tmp", longer(text))])
     cruise.at_sea([:rename("{n}", "~"), :rename("tmp", "{n}")])
   }
 
-  expect cruise.replay_cost() < 20 * 100
+  expect cruise.cost_of(:replay) < 20 * 100
 }
 
 test "or if the new file is written in parts, is an old one, or is copied into place" {
@@ -161,15 +156,15 @@ test "or if the new file is written in parts, is an old one, or is copied into p
     else => [:save("tmp", text), :copy("tmp", "menu"), :remove("tmp")]
   })
 
-  expect cruise.replay_cost() < 200
+  expect cruise.cost_of(:replay) < 200
 }
 
 test "or if a replay begins between its two steps" {
   var cruise = Cruise.new(:good)
   cruise.at_sea([:rename("list", "list.bak")])
-  _ = cruise.replay_cost()
+  _ = cruise.cost_of(:replay)
   cruise.at_sea([:save("list", longer(list()))])
-  expect cruise.replay_cost() < cheap
+  expect cruise.cost_of(:replay) < cheap
 }
 
 test "a save whose backup the shore has removed still goes in" {
@@ -185,7 +180,7 @@ test "a new file that has nothing of its backup costs what it would under anothe
   costs = ["list", "lisp"].map(path => {
     var cruise = Cruise.new(:good)
     cruise.at_sea([:rename("list", "list.bak"), :save(path, noise(1, 1000))])
-    cruise.replay_cost()
+    cruise.cost_of(:replay)
   })
 
   expect costs[0] == costs[1] + 3  // A backup's move says which version it expects.
@@ -266,7 +261,7 @@ test "if the fetch shows that the shore no longer has the original, the copy is 
   _ = cruise.ship.next_packet()
   cruise.at_sea([:copy("menu", "ours")])
   cruise.catch_up()
-  expect cruise.replay_cost() < 10_100 and cruise.has_ashore("ours", noise(1, 10_000))
+  expect cruise.cost_of(:replay) < 10_100 and cruise.has_ashore("ours", noise(1, 10_000))
 }
 
 // A cruise whose ship only got its list from a refresh, and has saved that with a backup.
@@ -282,7 +277,7 @@ fn refreshed() -> Cruise {
 test "a backup save or a copy of what a refresh brought is cheap, while the shore has that" {
   var cruise = refreshed()
   cruise.at_sea([:copy("list.bak", "old/list")])
-  expect cruise.replay_cost() < 200
+  expect cruise.cost_of(:replay) < 200
 }
 
 test "if the shore has removed that since, the new file is sent whole, and still goes in" {
@@ -314,7 +309,7 @@ test "the log is sealed by the first packet, though that only asks what the shor
   is_catching_up = each(true, false)
   if is_catching_up { cruise.ship.catch_up() }
   expect cruise.step() and cruise.has_ashore("list", longer(noise(1, 100_000)))
-  if is_catching_up { cruise.catch_up() } else { _ = cruise.replay_cost() }
+  if is_catching_up { cruise.catch_up() } else { _ = cruise.cost_of(:replay) }
   expect cruise.is_level() and cruise.shore.volume.kind("list") is none
 }
 
@@ -335,24 +330,24 @@ test "other work never pays for that question" {
     :rename("tmp", "photo"),
     :rename("photo", each("photo", "old/photo")),
   ])
-  _ = cruise.replay_cost()
+  _ = cruise.cost_of(:replay)
   expect cruise.packets.size == 1
 }
 
 test "asking for a file doesn't make the shore forget our own, which had its name" {
   var cruise = Cruise.new(:good)
   cruise.at_sea([:save("photo", noise(1, 10_000))])
-  _ = cruise.replay_cost()
+  _ = cruise.cost_of(:replay)
   cruise.ashore([:rename("photo", "photo.bak"), :save("photo", noise(2, 10_000))])
   cruise.ship.refresh(cruise.shore)
   cruise.at_sea([:copy("photo.bak", "old/ours"), :copy("photo", "old/theirs")])
-  expect cruise.replay_cost() < 200
+  expect cruise.cost_of(:replay) < 200
 }
 
 test "our own file is asked for too, if its move was held and a new one has its name" {
   var cruise = Cruise.new(:good)
   cruise.at_sea([:save("photo", noise(1, 10_000))])
-  _ = cruise.replay_cost()
+  _ = cruise.cost_of(:replay)
   cruise.ashore([:rename("photo", "old/photo")])
   cruise.at_sea([:rename("photo", "photo.bak"), :save("photo", "None")])
   while cruise.step() {}

@@ -85,7 +85,7 @@ test "gaps stay gaps" {
   size = 1 << 56
   cruise.at_sea([:save("big", "A"), :write("big", size - 1, "Z"), :copy("big", "old/big")])
   for paths in [["big", "old/big"], ["list", "bigger"]] {
-    expect cruise.replay_cost() < 2000
+    expect cruise.cost_of(:replay) < 2000
     for path in paths {
       file = cruise.shore.volume.read(path)
       expect file.size == size and file.slice(0, 2) + file.slice(size - 2, size) == "A\0\0Z".bytes
@@ -113,6 +113,6 @@ test "copies that share a patch keep their own bytes, however they're then writt
     }
 
     if not is_at_sea { cruise.ship.catch_up() }
-    _ = cruise.replay_cost()
+    _ = cruise.cost_of(:replay)
   }
 }

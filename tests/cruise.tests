@@ -25,6 +25,11 @@ pub fn noise(seed: u64, size: Int) -> List<u8> {
   rng.bytes(size)
 }
 
+// Returns some bytes with ten more in the middle.
+pub fn longer(bytes: [u8]) -> List<u8> {
+  concat([bytes[..bytes.size / 2], "0123456789", bytes[bytes.size / 2..]])
+}
+
 // It starts with a few small files, a list of a million bytes and an empty folder.
 pub fn Cruise.new(link: Link) -> Cruise {
   list = noise(0, 1_000_000)
@@ -104,11 +109,18 @@ pub fn Cruise.outcome(edit self) -> Outcome {
   outcome(edit @ship, @shore)
 }
 
-// Runs a replay that has no conflict and leaves the trees equal, and returns the bytes that it took
-// in all.
-pub fn Cruise.replay_cost(edit self) -> Int {
+pub type Exchange = replay | catch_up
+
+// Runs a replay that has no conflict, or a catch-up, and returns the bytes that it took in all. It
+// has to leave the trees equal.
+pub fn Cruise.cost_of(edit self, exchange: Exchange) -> Int {
   start = @packets.size
-  expect @replay().is_empty() and @is_level()
+  match exchange {
+    :replay => { expect @replay().is_empty() }
+    :catch_up => @catch_up()
+  }
+
+  expect @is_level()
   @cost_since(start)
 }
 

@@ -1,32 +1,19 @@
 // What a catch-up costs.
 
 import logbook { Operation }
-import ./cruise { Cruise, Link, noise }
-
-// Runs a catch-up that leaves the trees equal, and returns the bytes that it took in all.
-fn Cruise.cost(edit self) -> Int {
-  traffic = @catch_up()
-  expect @is_level()
-  traffic.sent + traffic.received
-}
-
-// Returns a million bytes of noise, with ten more in the middle.
-fn amended(seed: u64) -> List<u8> {
-  bytes = noise(seed, 1_000_000)
-  concat([bytes[..500_000], "0123456789", bytes[500_000..]])
-}
+import ./cruise { Cruise, Link, longer, noise }
 
 test "only what's new crosses the link" {
   var cruise = Cruise.new(each(Link.all))
-  cruise.ashore([:save("list", amended(0)), :rename("list", "old/list")])
+  cruise.ashore([:save("list", longer(noise(0, 1_000_000))), :rename("list", "old/list")])
   cruise.ashore([:save("scratch", noise(1, 1_000_000)), :remove("scratch")])
-  expect cruise.cost() < 2000
+  expect cruise.cost_of(:catch_up) < 2000
 
   cruise.at_sea([:save("photo", noise(2, 1_000_000))])
   expect cruise.catch_up().received < 2000 and cruise.is_level()
 
   cruise.ashore([:write("photo", 300_000, "0123456789")])
-  expect cruise.cost() < 2000
+  expect cruise.cost_of(:catch_up) < 2000
 }
 
 test "unchanged files cost nothing, and nor do those that we made, edited, moved or removed" {
@@ -40,7 +27,7 @@ test "unchanged files cost nothing, and nor do those that we made, edited, moved
       }
     }
 
-    expect cruise.replay().is_empty() and cruise.cost() < 30
+    expect cruise.replay().is_empty() and cruise.cost_of(:catch_up) < 30
   }
 }
 
@@ -49,8 +36,8 @@ test "our own file isn't sent back if the shore has edited it since, even during
   cruise.at_sea([:save("photo", noise(1, 1_000_000)), :save("another photo", noise(2, 200_000))])
   while cruise.shore.volume.kind("photo") is none { expect cruise.step() }
   expect cruise.shore.volume.kind("another photo") is none
-  cruise.ashore([:save("photo", amended(1))])
-  expect cruise.replay().is_empty() and cruise.cost() < 200
+  cruise.ashore([:save("photo", longer(noise(1, 1_000_000)))])
+  expect cruise.replay().is_empty() and cruise.cost_of(:catch_up) < 200
 }
 
 test "nor if a later edit of it was held" {
@@ -59,7 +46,7 @@ test "nor if a later edit of it was held" {
   expect cruise.replay().is_empty()
   cruise.ashore([:save("cover", "Taken")])
   cruise.at_sea([:rename("photo", "cover"), :save("cover", "None")])
-  expect cruise.cost() < 300 and cruise.replay().size == 2
+  expect cruise.cost_of(:catch_up) < 300 and cruise.replay().size == 2
 }
 
 test "what was put off isn't sent again" {
@@ -71,7 +58,7 @@ test "what was put off isn't sent again" {
   cruise.catch_up()
   expect cruise.ship.put_off() == ["old/photo"]
   cruise.ashore([:rename("old/photo", "photo")])
-  expect cruise.cost() < 200
+  expect cruise.cost_of(:catch_up) < 200
 }
 
 test "a file that a conflict brought isn't sent again, and the conflict can be settled at sea" {
@@ -97,31 +84,31 @@ test "nor if it was all new, came in an earlier replay, and has been edited or m
   cruise.ship.apply(:save(path, "Ours"))
   cruise.shore.apply(:save(path, noise(1, 1_000_000)))
   while cruise.step() {}
-  if each(true, false) { cruise.shore.apply(:save(path, amended(1))) }
+  if each(true, false) { cruise.shore.apply(:save(path, longer(noise(1, 1_000_000)))) }
 
   // A second conflict brings another file under the same path.
   cruise.ashore([:rename(path, "old/first"), :save(path, noise(2, 1_000_000))])
   cruise.ship.apply(:save(path, "Ours again"))
   while cruise.step() {}
-  expect cruise.cost() < 200 and cruise.ship.take_conflicts().size == 2
+  expect cruise.cost_of(:catch_up) < 200 and cruise.ship.take_conflicts().size == 2
 }
 
 test "a save through a temporary file only sends what's new, wherever the file ends up" {
   var cruise = Cruise.new(:good), other = cruise.shore.launch()
-  (text, path) = (amended(0), each("list", "old/list"))
-  saving: List<Operation> = match each(0..3) {
+  (text, path) = (longer(noise(0, 1_000_000)), each("list", "old/list"))
+  steps: List<Operation> = match each(0..3) {
     0 => [:save("tmp", text), :rename("tmp", "list")]
     1 => [:save("tmp", text), :remove("list"), :rename("tmp", "list")]
     else => [:rename("list", "tmp"), :save("list", text), :remove("tmp")]
   }
 
   is_by_other_ship = each(true, false)
-  for operation in saving + [:rename("list", path), :remove("rota")] {
+  for operation in steps + [:rename("list", path), :remove("rota")] {
     if is_by_other_ship { other.apply(operation) } else { cruise.shore.apply(operation) }
   }
 
   _ = other.replay(edit cruise.shore)
-  expect cruise.cost() < 200
+  expect cruise.cost_of(:catch_up) < 200
 }
 
 test "that holds for a file that we sent, or that a conflict brought, and for a half-written one" {
@@ -139,8 +126,8 @@ test "that holds for a file that we sent, or that a conflict brought, and for a 
   if story == 2 { cruise.ship.catch_up() }
   while cruise.step() {}
 
-  cruise.ashore([:save("tmp", amended(1)), :rename("tmp", "photo")])
-  expect cruise.cost() < 200
+  cruise.ashore([:save("tmp", longer(photo)), :rename("tmp", "photo")])
+  expect cruise.cost_of(:catch_up) < 200
 }
 
 test "letters that share a letterhead are each matched with their own earlier text" {
@@ -156,5 +143,5 @@ test "letters that share a letterhead are each matched with their own earlier te
     ])
   }
 
-  expect cruise.cost() < 50 * 100
+  expect cruise.cost_of(:catch_up) < 50 * 100
 }

@@ -28,7 +28,7 @@ fn overtaken() -> Cruise {
 
 // Replays, and returns what both sides then have.
 fn Cruise.settled(edit self) -> Text {
-  _ = @replay_cost()
+  _ = @cost_of(:replay)
   shown(@shore.volume)
 }
 

@@ -11,7 +11,7 @@ fn launched_with(text: [u8]) -> Cruise {
 fn cost_at_sea(before: [Text], after: [Text], editor: Editor) -> Int {
   var cruise = launched_with(before.join(""))
   cruise.at_sea(saving(editor, after.join("")))
-  cruise.replay_cost()
+  cruise.cost_of(:replay)
 }
 
 fn passenger(n: Int) -> Text {
@@ -81,7 +81,7 @@ test "in any table, a few lines cost about themselves, however and wherever it's
     cruise.at_sea(saving(editor, text))
   }
 
-  _ = cruise.replay_cost()
+  _ = cruise.cost_of(:replay)
   expect cruise.cost_since(0) < 150 + changes * layout.width + (changes - 1) * 400
 }
 
@@ -96,5 +96,5 @@ test "25 lines that are taken out all through a passenger list cost under 300 by
     cruise.ship.catch_up()
   }
 
-  expect cruise.replay_cost() < 300
+  expect cruise.cost_of(:replay) < 300
 }
