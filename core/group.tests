@@ -2,7 +2,7 @@
 
 import random
 import ./log { Log }
-import ./operation { perform, resolve }
+import ./logging { apply_logged }
 import ./plan { plan }
 import ./replay { Replay }
 import ./unsettled { Unsettled }
@@ -17,10 +17,7 @@ fn wander(edit rng: random.Rng, edit volume: Volume, issuer: Size, steps: Int) -
     tree = tree_of(volume)
     var act = random_act(edit rng, tree, may_copy: false)
     if act is :write(_, _, _) | :resize(_, _) { act = random_act(edit rng, tree, may_copy: false) }
-    stamp = Stamp { issuer, serial }
-    step = (resolve(volume, model.operation(act), stamp) catch _ { continue }) else continue
-    log.record(volume, step)
-    perform(edit volume, step, stamp)
+    apply_logged(edit volume, edit log, model.operation(act), Stamp { issuer, serial }) catch _ {}
   }
 
   log
@@ -121,9 +118,7 @@ fn shuffle_folders(edit rng: random.Rng, edit volume: Volume, steps: Int) -> Log
       :rename(volume.path(id), to)
     }
 
-    step = (resolve(volume, model.operation(act), id) catch _ { continue }) else continue
-    log.record(volume, step)
-    perform(edit volume, step, id)
+    apply_logged(edit volume, edit log, model.operation(act), id) catch _ {}
   }
 
   log

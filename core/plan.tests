@@ -1,19 +1,11 @@
-import ./operation { Operation, perform, resolve }
-import ./volume { Stamp }
+import ./logging { log_of }
+import ./operation { Operation }
 
 // Returns the plan for some operations on a volume that has the files "a" and "d/b".
 fn plan_for(operations: [Operation]) -> List<Planned> {
-  var volume = Volume.empty(), log = Log.new(volume), serial = 0
-  setup: List<Operation> = [:save("a", "one"), :make_folder("d"), :save("d/b", "two")]
-  for operation in setup + copy operations {
-    if serial == setup.size { log = Log.new(volume) }
-    serial += 1
-    stamp = Stamp { issuer: 1, serial }
-    step = resolve(volume, operation, stamp) else continue
-    log.record(volume, step)
-    perform(edit volume, step, stamp)
-  }
-
+  var volume = Volume.empty()
+  _ = log_of(edit volume, 0, [:save("a", "one"), :make_folder("d"), :save("d/b", "two")])
+  var log = log_of(edit volume, 1, operations)
   log.forget_canceled_edits(edit volume)
   plan(log, volume, Unsettled.new(), Map())
 }

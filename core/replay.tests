@@ -1,26 +1,12 @@
-import ./log { Log }
-import ./operation { Operation, perform, resolve }
+import ./logging { log_of }
+import ./operation { Operation }
 import ./plan { plan }
 import ./unsettled { Unsettled }
-import ./volume { Stamp }
-
-// Performs operations on a volume, and returns their log.
-fn run(edit volume: Volume, issuer: Size, operations: [Operation]) -> Log {
-  var log = Log.new(volume)
-  for i, operation in operations {
-    stamp = Stamp { issuer, serial: i + 1 }
-    step = resolve(volume, operation, stamp) else continue
-    log.record(volume, step)
-    perform(edit volume, step, stamp)
-  }
-
-  log
-}
 
 // Returns the paths of the shore's files with their text, and what was held.
 fn replayed(at_sea: [Operation], ashore: [Operation]) -> (List<Text>, List<Text>) {
   var shore = Volume.empty(), replay = Replay.new()
-  _ = run(edit shore, 1, [
+  _ = log_of(edit shore, 1, [
     :save("a", "A"),
     :make_folder("d"),
     :make_folder("d/e"),
@@ -28,8 +14,8 @@ fn replayed(at_sea: [Operation], ashore: [Operation]) -> (List<Text>, List<Text>
     :make_folder("f"),
   ])
   var ship = copy shore
-  log = run(edit ship, 2, at_sea)
-  _ = run(edit shore, 3, ashore)
+  log = log_of(edit ship, 2, at_sea)
+  _ = log_of(edit shore, 3, ashore)
   planned = plan(log, ship, Unsettled.new(), Map())
   for each in planned { replay.offer(edit shore, each.change) }
   held = replay.finish(edit shore).map(it => {
