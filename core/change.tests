@@ -4,7 +4,7 @@ import ./volume { Stamp }
 const fresh = Stamp { issuer: 1, serial: 1 }
 const keep_four = Patch { kept: 4, size: 4, pieces: [] }
 
-fn office() -> Shore {
+fn menu_and_crew() -> Shore {
   var shore = Shore.new("office")
   shore.apply(:save("menu", "soup"))
   shore.apply(:make_folder("crew"))
@@ -32,36 +32,36 @@ fn reasons(before: Shore, after: Shore) -> List<Reason?> {
 }
 
 test "each change is checked against its file's and its name's earlier state" {
-  var after = office()
-  expect reasons(office(), after) == [none, none, none, none]
+  var after = menu_and_crew()
+  expect reasons(menu_and_crew(), after) == [none, none, none, none]
   after.apply(:write("menu", 0, "stew"))
-  expect reasons(office(), after) == [:edited, none, :edited, :edited]
+  expect reasons(menu_and_crew(), after) == [:edited, none, :edited, :edited]
 
-  after = office()
+  after = menu_and_crew()
   after.apply(:rename("menu", "menu.bak"))
-  expect reasons(office(), after) == [none, :moved, :moved, :moved]
+  expect reasons(menu_and_crew(), after) == [none, :moved, :moved, :moved]
   after.apply(:save("menu", "stew"))
-  expect reasons(office(), after) == [:replaced, :moved, :moved, :replaced]
+  expect reasons(menu_and_crew(), after) == [:replaced, :moved, :moved, :replaced]
   after.apply(:remove("menu.bak"))
-  expect reasons(office(), after) == [:replaced, :replaced, :replaced, :replaced]
+  expect reasons(menu_and_crew(), after) == [:replaced, :replaced, :replaced, :replaced]
   after.apply(:remove("menu"))
-  expect reasons(office(), after) == [:removed, :removed, none, :removed]
+  expect reasons(menu_and_crew(), after) == [:removed, :removed, none, :removed]
 
-  after = office()
+  after = menu_and_crew()
   after.apply(:rename("menu", "crew/menu"))
-  expect reasons(office(), after) == [none, none, :moved, :moved]
+  expect reasons(menu_and_crew(), after) == [none, none, :moved, :moved]
 }
 
 test "a folder that took an edited file's name isn't another version of it" {
-  var after = office()
+  var after = menu_and_crew()
   after.apply(:write("menu", 0, "stew"))
   after.apply(:rename("menu", "dinner"))
   after.apply(:make_folder("menu"))
-  expect reasons(office(), after) == [:edited, :moved, :edited, :edited]
+  expect reasons(menu_and_crew(), after) == [:edited, :moved, :edited, :edited]
 }
 
 test "a change needs its folder, a vacant name, and nothing left in what it removes" {
-  var shore = office()
+  var shore = menu_and_crew()
   crew = seen(shore, "crew")
   arrival = Change.make_folder(fresh, place(shore, "crew/deck"))
   expect needs(shore.volume, Map(), arrival) == []

@@ -101,13 +101,13 @@ test "our work stays, and no group of what's put off could have gone in" (seed: 
 test "that holds when both sides only move folders, and so close many loops" (seed: u64) {
   var rng = random.new(seed)
   for _ in 0..10 {
-    var office = Shore.new("office")
-    for n in 0..7 { office.apply(:make_folder("{n}")) }
-    var at_sea = tree_of(office.volume)
-    for act in folder_moves(edit rng, edit at_sea, 5) { office.apply(operation(act)) }
+    var shore = Shore.new("office")
+    for n in 0..7 { shore.apply(:make_folder("{n}")) }
+    var at_sea = tree_of(shore.volume)
+    for act in folder_moves(edit rng, edit at_sea, 5) { shore.apply(operation(act)) }
     var ashore = copy at_sea
     check_merge(
-      office,
+      shore,
       folder_moves(edit rng, edit at_sea, 3),
       folder_moves(edit rng, edit ashore, 12),
     )

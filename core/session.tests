@@ -11,8 +11,8 @@ import ./wire { put_change }
 
 const header = Header { ship: 1, batch: 1, received: 0, offset: 0, limit: 1 << 20 }
 
-// Its nodes have the serial numbers 1 to 5.
-fn office() -> Shore {
+// Returns a shore that has launched a ship. Its nodes have the serial numbers 1 to 5.
+fn five_nodes() -> Shore {
   var shore = Shore.new("office")
   for path in ["a", "b", "a/a"] { shore.apply(:make_folder(path)) }
   for path in ["a/b", "b/a"] { shore.apply(:save(path, "soup")) }
@@ -55,7 +55,7 @@ fn forged_change(edit rng: random.Rng, volume: Volume) -> Change {
 test "forged changes leave the volume a tree" (seed: u64) {
   var rng = random.new(seed)
   for _ in 0..50 {
-    var shore = office(), stream = List<u8>()
+    var shore = five_nodes(), stream = List<u8>()
     for _ in 0..rng.below(12) {
       var frame = List<u8>()
       put_change(edit frame, forged_change(edit rng, shore.volume))
@@ -78,7 +78,7 @@ test "forged changes leave the volume a tree" (seed: u64) {
 }
 
 test "a file can't replace itself" {
-  var shore = office()
+  var shore = five_nodes()
   id = shore.volume.find("a/b")
   place = copy shore.volume.existing(id).place
   var frame = List<u8>(), stream = List<u8>()
@@ -89,7 +89,7 @@ test "a file can't replace itself" {
 }
 
 test "an id that a forged change took isn't given to another node" {
-  var shore = office(), ship = shore.launch(), stream = List<u8>()
+  var shore = five_nodes(), ship = shore.launch(), stream = List<u8>()
   for (name, id) in [("x", Stamp { issuer: 0, serial: 6 }), ("y", Stamp { issuer: 2, serial: 1 })] {
     var frame = List<u8>()
     put_change(edit frame, :make_folder(id, Place { folder: shore.volume.find(""), name }))
@@ -105,7 +105,7 @@ test "an id that a forged change took isn't given to another node" {
 }
 
 test "nor is it after the ship has removed that node" {
-  var shore = office(), ship = shore.launch(), frame = List<u8>(), stream = List<u8>()
+  var shore = five_nodes(), ship = shore.launch(), frame = List<u8>(), stream = List<u8>()
   place = Place { folder: shore.volume.find(""), name: "x" }
   put_change(edit frame, :make_folder(Stamp { issuer: 2, serial: 2 }, place))
   put_frame(edit stream, frame)
@@ -118,7 +118,7 @@ test "nor is it after the ship has removed that node" {
 }
 
 test "a change that can't be read stops the replay, and isn't skipped" {
-  var shore = office()
+  var shore = five_nodes()
   packet = write_packet("office", :ship, header, [1, 99, 0])
   for _ in 0..2 { expect shore.receive(packet) fails :malformed }
 }
@@ -136,7 +136,7 @@ fn borrow(edit shore: Shore, file: Id, size: Size, text: Str = "soup") {
 }
 
 test "a loan has the bytes that the ship last had, whatever has become of its file" {
-  var shore = office()
+  var shore = five_nodes()
   file = shore.volume.find("a/b")
   shore.apply(:save("a/b", "stew"))
   if each(true, false) { shore.apply(:remove("a/b")) }
@@ -145,7 +145,7 @@ test "a loan has the bytes that the ship last had, whatever has become of its fi
 }
 
 test "the shore stops, and takes nothing, if the ship remembers other bytes for a loan" {
-  var shore = office()
+  var shore = five_nodes()
   text = each("soap", "Soup", "soup\0", "sou")
   for _ in 0..2 {
     expect borrow(edit shore, shore.volume.find("a/b"), 3, text) fails :malformed
@@ -155,7 +155,7 @@ test "the shore stops, and takes nothing, if the ship remembers other bytes for 
 }
 
 test "a folder, a file that the ship never had, or bytes past a file's end can't be borrowed" {
-  var shore = office()
+  var shore = five_nodes()
   shore.apply(:save("new", "stew"))
   if each(true, false) {
     expect borrow(
@@ -172,7 +172,7 @@ test "a folder, a file that the ship never had, or bytes past a file's end can't
 }
 
 test "a header that no ship would write is refused" {
-  var shore = office()
+  var shore = five_nodes()
   expect shore.receive(write_packet("office", :ship, Header { ..header, ship: each(0, 2) }, [
     0,
   ])) fails :damaged

@@ -6,7 +6,7 @@ import ./model { Act, is_below, operation, random_acts, tree_of }
 import ./office { random_office }
 import ./saving { Editor, saving }
 
-fn office() -> Shore {
+fn menu_with_backup() -> Shore {
   var shore = Shore.new("office")
   shore.apply(:save("menu", "soup"))
   shore.apply(:save("menu.1", "gruel"))
@@ -18,7 +18,7 @@ fn has_both(conflicts: [Conflict], ours: Contents, theirs: Contents) -> Bool {
 }
 
 test "if both sides saved a document, the shore's stays and both versions come back" {
-  var shore = office(), ship = shore.launch()
+  var shore = menu_with_backup(), ship = shore.launch()
 
   // Every mix of all the editors would take too long for three saves.
   saves = each(1..=3)
@@ -38,7 +38,7 @@ test "if both sides saved a document, the shore's stays and both versions come b
 }
 
 test "the reply is hardly larger than the shore's files in it, each counted once" {
-  var shore = office(), ship = shore.launch()
+  var shore = menu_with_backup(), ship = shore.launch()
   for day in 0..2 {
     for step in saving(each(Editor.all), "stew {day}") { ship.apply(step) }
     for step in saving(each(Editor.all), "salad {day}".repeat(100)) { shore.apply(step) }
@@ -51,7 +51,7 @@ test "the reply is hardly larger than the shore's files in it, each counted once
 
 // The saves take several packets, so one can arrive at any point in the other's replay.
 test "if two ships saved a document and replay at once, one's stays and the other is told" {
-  var shore = office(), first = shore.launch(), second = shore.launch()
+  var shore = menu_with_backup(), first = shore.launch(), second = shore.launch()
   for step in saving(each(Editor.all), "stew ".repeat(30)) { first.apply(step) }
   for step in saving(each(Editor.all), "salad ".repeat(30)) { second.apply(step) }
 

@@ -5,7 +5,7 @@ import random
 import ./model { Act, Tree, insist, operation, perform, random_act, tree_of }
 import ./storm { Storm }
 
-fn office(edit rng: random.Rng) -> Shore {
+fn four_large_files(edit rng: random.Rng) -> Shore {
   var shore = Shore.new("office")
   shore.apply(:make_folder("c"))
   for path in ["a", "b", "c/a", "c/b"] { shore.apply(:save(path, rng.bytes(3000))) }
@@ -26,7 +26,7 @@ fn chore(edit rng: random.Rng, tree: Tree) -> List<Act> {
 }
 
 test "with an unchanged shore, no file's earlier bytes cross the link" (seed: u64) {
-  var rng = random.new(seed), shore = office(edit rng), ship = shore.launch()
+  var rng = random.new(seed), shore = four_large_files(edit rng), ship = shore.launch()
   var tree = tree_of(shore.volume)
   for _ in 0..4 {
     for _ in 0..8 {
@@ -68,7 +68,7 @@ data Ending { aboard: Tree, ashore: Tree, conflicts: List<Conflict>, put_off: Li
 // Returns how each exchange ended. The work depends only on the seed.
 fn voyages(seed: u64, copies: Bool) -> List<Ending> {
   var rng = random.new(seed)
-  var shore = office(edit rng)
+  var shore = four_large_files(edit rng)
   var ships = List.filled_by(2, _ => shore.launch())
   var storm = Storm { rng: random.stream(seed, 1) }, ends = List<Ending>()
   for _ in 0..10 {
