@@ -30,7 +30,7 @@ test "both ends have the same baseline between batches, whatever anyone does" (s
   }
 }
 
-test "it doesn't grow as both sides take turns to replace a file, with no catch-up" {
+test "the baseline doesn't grow as both sides take turns to replace a file, with no catch-up" {
   var shore = office(), ship = shore.launch()
   for n in 0..50 {
     shore.apply(:save("tmp", "salad {n}"))
@@ -43,7 +43,7 @@ test "it doesn't grow as both sides take turns to replace a file, with no catch-
   }
 }
 
-test "nor as both keep backups, and the ship borrows each file that a refresh brings" {
+test "the baseline doesn't grow as both sides keep backups of what refreshes bring" {
   var shore = office(), ship = shore.launch(), sizes = Set<Int>()
   for n in 0..50 {
     text = noise(u64(n), 1000)
@@ -59,7 +59,7 @@ test "nor as both keep backups, and the ship borrows each file that a refresh br
   expect sizes.size == 1
 }
 
-test "nor as conflicts keep bringing a file, however the shore saves it" {
+test "the baseline doesn't grow as conflicts keep bringing a file, however the shore saves it" {
   var shore = office(), ship = shore.launch()
   editor = each(0..3)
   for n in 0..50 {

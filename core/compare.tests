@@ -54,7 +54,7 @@ test "a gap costs nothing, wherever it starts and whatever it replaces" {
   expect cost(basis, after) < 60
 }
 
-test "nor do a sparse file's other pages, if a byte of it is zeroed" {
+test "zeroing a byte of a sparse file costs nothing for its other pages" {
   var basis = Contents.empty()
   for n in 0..1000 { basis.write(n << 40, "island") }
   var after = copy basis

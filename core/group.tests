@@ -99,7 +99,9 @@ fn check_voyages(seed: u64) {
 
 test "no set of the held changes could have been applied" (seed: u64) { check_voyages(seed) }
 
-test "the voyage whose folder moves once held back too much" { check_voyages(4063121283984915541) }
+test "no held changes could have gone in the voyage whose folder moves once held back too much" {
+  check_voyages(4063121283984915541)
+}
 
 const folder_count = 7
 
@@ -124,7 +126,7 @@ fn shuffle_folders(edit rng: random.Rng, edit volume: Volume, steps: Int) -> Log
   log
 }
 
-test "nor could any, when both sides do nothing but move folders" (seed: u64) {
+test "no held changes could have been applied when both sides only move folders" (seed: u64) {
   var rng = random.new(seed)
   for _ in 0..10 {
     var shore = Volume.empty()

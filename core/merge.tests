@@ -98,7 +98,9 @@ test "our work stays, and no group of what's put off could have gone in" (seed: 
   }
 }
 
-test "that holds when both sides only move folders, and so close many loops" (seed: u64) {
+test "our work stays, and nothing is put off needlessly, when both sides only move folders" (
+  seed: u64,
+) {
   var rng = random.new(seed)
   for _ in 0..10 {
     var shore = Shore.new("office")

@@ -104,7 +104,7 @@ test "an id that a forged change took isn't given to another node" {
   expect ship.volume.kind("y") == :folder
 }
 
-test "nor is it after the ship has removed that node" {
+test "an id that a forged change took isn't reused after the ship has removed that node" {
   var shore = five_nodes(), ship = shore.launch(), frame = List<u8>(), stream = List<u8>()
   place = Place { folder: shore.volume.find(""), name: "x" }
   put_change(edit frame, :make_folder(Stamp { issuer: 2, serial: 2 }, place))

@@ -29,7 +29,7 @@ fn samples(id: Stamp, version: Stamp, patch: Patch) -> List<Change> {
   ]
 }
 
-test "the format, worked by hand" {
+test "a new folder's change has the bytes that were worked out by hand" {
   expect encoded(:make_folder(stamp, place)) == [0, 1, 0xac, 0x02, 0, 0, 2, 0xc3, 0xa9]
 }
 

@@ -60,7 +60,7 @@ test "the ship's own edits to a backup aren't a change ashore" {
   )
 }
 
-test "if the old name is left vacant, the shore's edit goes with the move" {
+test "if a moved file's old name is left vacant, the shore's edit goes with the move" {
   expect replayed(menu, backup_save + [:remove("menu.txt")], salad)
     == Outcome { files: ["menu.bak=Green salad"] }
 }
@@ -108,7 +108,7 @@ test "a file that the shore edited and renamed still holds back what was to take
   expect replayed(menu, at_sea, renaming).files == ["dinner=Pea soup", "menu.txt=Fish stew"]
 }
 
-test "a folder that was to take the name is held too, with what's in it" {
+test "a folder that was to take a held backup's name is held too, with what's in it" {
   at_sea: List<Operation> = [
     :rename("menu.txt", "menu.bak"),
     :make_folder("menu.txt"),
@@ -151,7 +151,7 @@ test "if the shore's editor keeps the backup, the conflict still has the shore's
   }
 }
 
-test "it has the new version even if the shore had edited what became its backup" {
+test "a conflict has the shore's new version even if the shore had edited what became its backup" {
   ashore: List<Operation> = salad + [:rename("menu.txt", "menu.old"), :save("menu.txt", "Pie")]
   at_sea: List<Operation> = [:remove("menu.txt"), :save("menu.txt", "Fish stew")]
   rest =
@@ -191,7 +191,7 @@ test "a move that's held because of the file that it was to replace says so" {
   ]
 }
 
-test "one that's held because of its own file doesn't" {
+test "a move that's held because of its own file doesn't blame the one that it was to replace" {
   expect over_old_backup([:rename("menu.txt", "archive")])
     == ["the shore has it at 'archive'; ours Pea soup; theirs archive=Pea soup"]
   expect over_old_backup(salad)

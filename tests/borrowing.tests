@@ -19,7 +19,7 @@ test "a copy costs a few bytes, whether it makes a file or edits one" {
   expect ["list", "old/list", "menu"].all(path => cruise.has_ashore(path, list()))
 }
 
-test "it's cheap though the copy is saved, copied, moved and removed" {
+test "a copy is cheap though it's then saved, copied, moved and removed" {
   var cruise = Cruise.new(each(Link.all))
   cruise.at_sea([:copy("list", "jan15"), :save("jan15", longer(list())), :copy("jan15", "jan22")])
   cruise.at_sea([:rename("jan22", "old/jan22"), :remove("jan15")])
@@ -28,14 +28,14 @@ test "it's cheap though the copy is saved, copied, moved and removed" {
   expect ["jan15", "jan22"].all(path => cruise.shore.volume.kind(path) is none)
 }
 
-test "it's cheap though the original is then saved" {
+test "a copy is cheap though its original is then saved" {
   var cruise = Cruise.new(each(Link.all))
   cruise.at_sea([:copy("list", "list.bak"), :save("list", longer(list()))])
   expect cruise.cost_of(:replay) < cheap
   expect cruise.has_ashore("list", longer(list())) and cruise.has_ashore("list.bak", list())
 }
 
-test "or is written, replaced, moved or removed, on either side" {
+test "a copy is cheap though either side then writes, replaces, moves or removes its original" {
   work: List<Operation> = [
     :write("list", 7, "Bo"),
     :resize("list", 0),
@@ -120,7 +120,7 @@ fn with_long_menu() -> Cruise {
   cruise
 }
 
-test "so do any saves of a document or of a copy, by any editors, wherever it's then moved" {
+test "any editors' saves of a document or a copy only send what's new, wherever it's then moved" {
   var cruise = with_long_menu()
   if each(true, false) { cruise.at_sea([:remove("menu"), :copy("menu.1", "menu")]) }
   for _ in 0..each(1..=2) {
@@ -132,7 +132,7 @@ test "so do any saves of a document or of a copy, by any editors, wherever it's 
   expect cruise.cost_of(:replay) < 400
 }
 
-test "or by an editor that uses one temporary file and one backup for every document" {
+test "saves only send what's new though every document shares one temporary file and one backup" {
   var cruise = Cruise.new(:good)
   documents = List.filled_by(20, n => noise(u64(n + 1), 10_000))
   for n, text in documents { cruise.at_sea([:save("{n}", text)]) }
@@ -145,7 +145,7 @@ test "or by an editor that uses one temporary file and one backup for every docu
   expect cruise.cost_of(:replay) < 20 * 100
 }
 
-test "or if the new file is written in parts, is an old one, or is copied into place" {
+test "a backup save is cheap if the new file is written in parts, is an old one, or is copied in" {
   var cruise = with_long_menu()
   text = longer(noise(1, 10_000))
   cruise.at_sea([:rename("menu", "menu.bak")])
@@ -159,7 +159,7 @@ test "or if the new file is written in parts, is an old one, or is copied into p
   expect cruise.cost_of(:replay) < 200
 }
 
-test "or if a replay begins between its two steps" {
+test "a backup save is cheap if a replay begins between its two steps" {
   var cruise = Cruise.new(:good)
   cruise.at_sea([:rename("list", "list.bak")])
   _ = cruise.cost_of(:replay)
@@ -202,7 +202,7 @@ test "our side of a conflict is cheap to copy, however it was saved" {
   expect cruise.cost_since(start) < 300 and cruise.shore.volume.read("menu").text() == "Green salad"
 }
 
-test "so is a copy that was held" {
+test "a copy that was held is cheap to copy again" {
   var cruise = Cruise.new(:good)
   path = each("jan15", "menu")
   cruise.ashore([:save(path, "Taken")])
@@ -213,7 +213,7 @@ test "so is a copy that was held" {
   expect cruise.has_ashore("jan22", concat(["Bo", list()[2..]])) and cruise.cost_since(0) < 300
 }
 
-test "even if its original was new, or was replaced, in the same replay" {
+test "a held copy is cheap to copy, even if its original was new or replaced in the same replay" {
   var cruise = Cruise.new(:good)
   cruise.ashore([:save("jan15", "Taken")])
   if each(true, false) {
@@ -280,7 +280,7 @@ test "a backup save or a copy of what a refresh brought is cheap, while the shor
   expect cruise.cost_of(:replay) < 200
 }
 
-test "if the shore has removed that since, the new file is sent whole, and still goes in" {
+test "a backup save of a refreshed file that the shore has removed is sent whole, and goes in" {
   var cruise = refreshed()
   cruise.ashore([:remove("list")])
   while cruise.step() {}
@@ -288,7 +288,7 @@ test "if the shore has removed that since, the new file is sent whole, and still
   expect cruise.has_ashore("list", longer(noise(1, 100_000))) and cruise.cost_since(0) < 100_300
 }
 
-test "if the shore has edited it, that's the usual conflict, which brings its file once" {
+test "a backup save of a refreshed file that the shore has edited conflicts, and brings it once" {
   var cruise = refreshed()
   cruise.ashore([:write("list", 0, "Bo")])
   while cruise.step() {}
@@ -313,14 +313,14 @@ test "the log is sealed by the first packet, though that only asks what the shor
   expect cruise.is_level() and cruise.shore.volume.kind("list") is none
 }
 
-test "a catch-up doesn't fetch until what was waiting for that answer has gone in" {
+test "a catch-up doesn't fetch until the replay that waited for its questions has gone in" {
   var cruise = refreshed()
   traffic = cruise.catch_up()
   expect traffic.sent + traffic.received < 300
   expect cruise.is_level() and cruise.has_ashore("list", longer(noise(1, 100_000)))
 }
 
-test "other work never pays for that question" {
+test "a save through a temporary file never pays for a question after a refresh" {
   var cruise = Cruise.new(:good)
   cruise.ashore([:save("photo", noise(1, 10_000))])
   cruise.ship.refresh(cruise.shore)
@@ -344,7 +344,7 @@ test "asking for a file doesn't make the shore forget our own, which had its nam
   expect cruise.cost_of(:replay) < 200
 }
 
-test "our own file is asked for too, if its move was held and a new one has its name" {
+test "the ship asks for its own file if that one's move was held and a new one has its name" {
   var cruise = Cruise.new(:good)
   cruise.at_sea([:save("photo", noise(1, 10_000))])
   _ = cruise.cost_of(:replay)

@@ -164,7 +164,7 @@ test "work that has canceled out puts nothing off" {
   expect cruise.is_level() and not cruise.step()
 }
 
-test "nor does a move or a removal that both sides made, but what needs the old name waits" {
+test "a move or a removal that both sides made isn't put off, but what needs the old name is" {
   both: List<Operation> = [:remove("rota"), :rename("jan8", "jan15")]
   var cruise = midway(both + [:save("jan8", "Bo")])
   cruise.at_sea(both)

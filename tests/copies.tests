@@ -80,7 +80,7 @@ test "a copy only adds its original's unsent bytes to the log, and nothing once 
   expect cruise.ship.replay(edit cruise.shore) == Traffic { sent: 0, received: 0 }
 }
 
-test "gaps stay gaps" {
+test "a copy's gaps stay gaps" {
   var cruise = Cruise.new(each(Link.all))
   size = 1 << 56
   cruise.at_sea([:save("big", "A"), :write("big", size - 1, "Z"), :copy("big", "old/big")])

@@ -3,7 +3,7 @@
 import logbook { Operation }
 import ./cruise { Cruise, Link, longer, noise }
 
-test "only what's new crosses the link" {
+test "only what's new crosses the link in a catch-up" {
   var cruise = Cruise.new(each(Link.all))
   cruise.ashore([:save("list", longer(noise(0, 1_000_000))), :rename("list", "old/list")])
   cruise.ashore([:save("scratch", noise(1, 1_000_000)), :remove("scratch")])
@@ -40,7 +40,7 @@ test "our own file isn't sent back if the shore has edited it since, even during
   expect cruise.replay().is_empty() and cruise.cost_of(:catch_up) < 200
 }
 
-test "nor if a later edit of it was held" {
+test "a catch-up doesn't send our own file back if a later edit of it was held" {
   var cruise = Cruise.new(:good)
   cruise.at_sea([:save("photo", noise(1, 1_000_000))])
   expect cruise.replay().is_empty()
@@ -78,7 +78,7 @@ test "a file that a conflict brought isn't sent again, and the conflict can be s
   expect cruise.replay().is_empty() and cruise.is_level()
 }
 
-test "nor if it was all new, came in an earlier replay, and has been edited or moved since" {
+test "a file that an earlier conflict brought isn't sent again, though it's edited or moved since" {
   var cruise = Cruise.new(:good)
   path = each("list", "photo")
   cruise.ship.apply(:save(path, "Ours"))
@@ -111,7 +111,7 @@ test "a save through a temporary file only sends what's new, wherever the file e
   expect cruise.cost_of(:catch_up) < 200
 }
 
-test "that holds for a file that we sent, or that a conflict brought, and for a half-written one" {
+test "a save through a temporary file is cheap to fetch, however the ship got the earlier bytes" {
   var cruise = Cruise.new(:good)
   photo = noise(1, 1_000_000)
   story = each(0..3)

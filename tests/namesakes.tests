@@ -35,7 +35,7 @@ fn start_replay(edit ship: Ship, edit shore: Shore, packets: Int) {
   }
 }
 
-test "nor does a replay go on forever, if the shore lacks what another had confirmed" {
+test "a replay doesn't go on forever if the shore lacks what its namesake had confirmed" {
   var home = office(), ship = home.launch(), shore = office(), local = shore.launch()
   start_replay(edit ship, edit home, packets: 2)
   start_replay(edit local, edit shore, packets: 1)

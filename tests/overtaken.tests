@@ -57,14 +57,14 @@ fn same_bytes(path: Str) -> Operation {
   }
 }
 
-test "it can once it has been saved or written again, even with the same bytes" {
+test "a refused rename is allowed once its file is written again, even with the same bytes" {
   var cruise = overtaken()
   cruise.expect_refusal("menu.tmp", "menu")
   cruise.at_sea([same_bytes("menu.tmp"), :rename("menu.tmp", "menu")])
   expect cruise.settled() == "menu=Fish stew, rota.tmp=Bo, rota=Ann"
 }
 
-test "it can take the name if the shore's version is kept as a backup" {
+test "a file written during a fetch can take a changed file's name if that's kept as a backup" {
   var cruise = overtaken()
   cruise.at_sea([:rename("menu", "menu.bak"), :rename("menu.tmp", "menu")])
   expect cruise.settled() == "menu.bak=Green salad, menu=Fish stew, rota.tmp=Bo, rota=Ann"

@@ -45,7 +45,7 @@ test "an edit waits for its file's move, if the shore has moved the file elsewhe
     == Outcome { files: ["old/", "old/jan8=Ann"], conflicts: [edit_waits, filed] }
 }
 
-test "a new file under the old name waits for the move too" {
+test "a new file under a moved file's old name waits for that move" {
   expect after([renaming + typing + [:save("jan8", "Ann")]], taking_name) == Outcome {
     files: ["jan15=Cai", "jan8=Ann", "old/"],
     conflicts: ["couldn't create 'jan8': it depends on 'jan15'; ours Ann", edit_waits, name_taken],
@@ -69,7 +69,7 @@ test "a move doesn't wait for its edit" {
   }
 }
 
-test "an edit in a later replay is held too, until a refresh" {
+test "after a file's move is held, its edits in later replays are held until a refresh" {
   var cruise = Cruise.over_each_link(at_launch)
   cruise.at_sea(renaming)
   cruise.ashore(filing)
@@ -223,7 +223,7 @@ test "a move that the shore made too counts as done, though it kept the file to 
   expect outcome(edit ship, shore).files == ["jan15=Bo", "old/", "old/jan15=Cai"]
 }
 
-test "a rename over a file is held if the shore has edited that file, but not if it has removed it" {
+test "a rename over a file is held if the shore has edited that file, but not if it's removed" {
   files: List<Operation> = [:save("a", "A"), :save("b", "B")]
   var (ship, shore) = voyage(files, [:rename("a", "b")], [:save("b", "B2")])
   _ = ship.replay(edit shore)

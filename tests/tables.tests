@@ -25,7 +25,7 @@ test "a line that's taken out of a passenger list, or added to it, costs little"
   expect cost_at_sea(before, after, each(Editor.all)) < 200
 }
 
-test "so does one that's taken out of a list of padded lines" {
+test "a line that's taken out of a list of padded lines costs little" {
   before = List.filled_by(25_000, n => "cabin {n.zero_pad(5)}".pad_end(39) + "\n")
   expect cost_at_sea(before, before[..12_500] + before[12_501..], each(Editor.all)) < 200
 }
@@ -85,7 +85,7 @@ test "in any table, a few lines cost about themselves, however and wherever it's
   expect cruise.cost_since(0) < 150 + changes * layout.width + (changes - 1) * 400
 }
 
-test "25 lines that are taken out all through a passenger list cost under 300 bytes, from either end" {
+test "taking 25 scattered lines out of a passenger list costs under 300 bytes, at either end" {
   numbers = List.filled_by(25_000, n => n)
   var cruise = launched_with(numbers.map(passenger).join(""))
   text = numbers.filter(n => n % 1000 != 500).map(passenger).join("")
