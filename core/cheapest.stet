@@ -59,8 +59,6 @@ internal fn cheapest(
     invariant if best is some(it) { is_from(it, candidates, after) }
 
     for at, candidate in candidates {
-      invariant if best is some(it) { is_from(it, candidates, after) }
-
       if candidate.prospect != prospect { continue }
       if best is some(it) and it.cost < candidate.good_enough { continue }
       priced = candidate.patch(after, edits, edit patcher)

@@ -294,13 +294,11 @@ fn Replay.try_waiting(edit self, edit volume: Volume) -> List<Hold?> {
   spec tree = volume
   spec round = changes
   for i, change in take changes {
-    invariant is_tree(volume) and @remembers(judged)
     invariant @accounts_up_to(numbers.get(i) else @count)
     invariant every n: Size {
       n < (numbers.get(i) else @count) or @applied.has(n) == judged.applied.has(n)
     }
 
-    invariant @waiting.size <= i
     invariant every target: Volume {
       if is_last_step(old volume, target, @reserved, round) {
         @waiting.is_empty() and are_edits_left(volume, target, round, holds, i)
